@@ -1,0 +1,73 @@
+const page = PageId { file: 1, number: 2 }
+
+fn one_of_each() -> List<Record> {
+  [
+    :change(page, :write(3, "ab")),
+    :change(page, :insert(4, "c")),
+    :change(page, :delete(5, 6)),
+    :move(Move { from: page, from_at: 7, to: PageId { file: 8, number: 9 }, to_at: 10 }),
+    :truncate(11, 12),
+  ]
+}
+
+fn frame_around(body: [u8]) -> List<u8> {
+  var frame = List<u8>()
+  _ = put_commit(edit frame, body, 99) catch _ { panic("the commit is small") }
+  frame
+}
+
+fn frame_of(commit: [Record]) -> List<u8> {
+  var body = List<u8>()
+  for record in commit { put_record(edit body, record) }
+  frame_around(body)
+}
+
+test "a record's bytes, worked by hand" {
+  var body = List<u8>()
+  put_record(edit body, :change(page, :write(258, "ab")))
+  expect body == [1, 1, 0, 0, 0, 2, 0, 0, 0, 2, 1, 2, 0, 'a', 'b']
+}
+
+test "a commit reads back, whatever follows it" (rest: List<u8>) {
+  frame = frame_of(one_of_each())
+  bytes = frame + rest
+  expect read_commit(bytes, 512, 99) is some(commit)
+    and commit.records == one_of_each()
+    and commit.size == frame.size
+}
+
+test "a commit that has only partly arrived is neither read nor damaged" {
+  frame = frame_of(one_of_each())
+  for size in 0..frame.size { expect read_commit(frame[..size], 512, 99) is none }
+}
+
+test "any flipped bit in a commit is found" {
+  frame = frame_of(one_of_each())
+  for bit in 0..frame.size * 8 {
+    var damaged = copy frame
+    damaged[bit / 8] ^= u8(1 << (bit % 8))
+    expect read_commit(damaged, 512, 99) fails :bad_size | :bad_checksum
+  }
+}
+
+test "a commit from another history is refused, even an empty one" {
+  expect read_commit(frame_of(one_of_each()), 512, 100) fails :bad_checksum
+  expect read_commit(frame_of([]), 512, 100) fails :bad_checksum
+}
+
+test "an invalid record is refused, even with a good checksum" {
+  expect read_commit(frame_of([:change(page, :write(511, "ab"))]), 512, 99) fails :bad_record
+  expect read_commit(frame_around([1, 1, 0]), 512, 99) fails :bad_record
+  expect read_commit(frame_around([9, 1, 0, 0, 0, 2, 0, 0, 0, 0, 0]), 512, 99) fails :bad_record
+}
+
+test "a header reads back, unless any byte of it has changed" {
+  var header = List<u8>()
+  checksum = put_header(edit header, 4096)
+  var bytes = [u8(0); header_size]
+  bytes.copy_from(header)
+  expect read_header(bytes) == Header { page_size: 4096, checksum }
+
+  bytes[each(0..header_size)] ^= 1
+  expect read_header(bytes) fails :bad_header
+}
