@@ -10,9 +10,16 @@ pub type PageNumber = u32
 
 pub data PageId { file: FileId, number: PageNumber }
 
-pub PageId is Shown {
+pub PageId is Shown, FromText {
   fn text(self) -> Text { "{@file}:{@number}" }
+
+  fn read(text: Str) -> PageId? {
+    (file, number) = text.cut(':')
+    PageId { file: try parse_u32(file), number: try parse_u32(try number) }
+  }
 }
+
+pub fn parse_u32(digits: Str) -> u32? { u32.of(try digits.parse_digits(10)) }
 
 // A change within one page.
 pub type Change =
