@@ -1,0 +1,103 @@
+// Serial replay, written plainly from README.md's words, and random logs to try it on. It shares
+// nothing with the engine but the records' types.
+import random
+import ./records { Move, PageId, Record }
+
+pub const page_size = 512
+
+// Each file's bytes.
+pub type Files = Map<u32, List<u8>>
+
+fn zeros(count: Int) -> List<u8> { List.filled(count, u8(0)) }
+
+fn read_page(edit files: Files, page: PageId) -> List<u8> {
+  edit file = files.get_or_insert(page.file, [])
+  start = Int(page.number) * page_size
+  file.grow_to(start + page_size, 0)
+  copy file[start..start + page_size]
+}
+
+// Cuts or pads the bytes to a page.
+fn write_page(edit files: Files, page: PageId, bytes: [u8]) {
+  start = Int(page.number) * page_size
+  padded = concat([bytes, zeros(page_size)])
+  files.get_or_insert(page.file, [])[start..start + page_size].copy_from(padded[..page_size])
+}
+
+pub fn apply(edit files: Files, record: Record) {
+  match record {
+    :change(page, change) => {
+      had = read_page(edit files, page)
+      write_page(edit files, page, match change {
+        :write(at, bytes) => concat([had[..at], bytes, had[at + bytes.size..]])
+        :insert(at, bytes) => concat([had[..at], bytes, had[at..]])
+        :delete(at, count) => concat([had[..at], had[at + count..]])
+      })
+    }
+    :move(move) => {
+      from = read_page(edit files, move.from)
+      to = read_page(edit files, move.to)
+      write_page(edit files, move.from, from[..move.from_at])
+      write_page(edit files, move.to, concat([to[..move.to_at], from[move.from_at..]]))
+    }
+    :truncate(file, keep) => files.get_or_insert(file, []).truncate(Int(keep) * page_size)
+  }
+}
+
+pub fn replay(commits: [List<Record>]) -> Files {
+  var files = Files()
+  for commit in commits {
+    for record in commit { apply(edit files, record) }
+  }
+
+  files
+}
+
+const letters = "abcdefghijklmnopqrstuvwxyz".repeat(21)
+
+// Most positions are near the start, where records overlap, and some are at the very end.
+fn random_position(edit rng: random.Rng, limit: Int) -> u16 {
+  u16(match rng.below(8) {
+    0 => limit
+    1 => rng.between(0, limit)
+    else => rng.between(0, min(limit, 12))
+  })
+}
+
+fn random_page(edit rng: random.Rng, pages: Int) -> PageId {
+  PageId { file: u32(rng.below(2)), number: u32(rng.below(pages)) }
+}
+
+fn random_record(edit rng: random.Rng, pages: Int) -> Record {
+  page = random_page(edit rng, pages)
+  other = random_page(edit rng, pages)
+  at = random_position(edit rng, page_size)
+  count = random_position(edit rng, page_size - at)
+  bytes = letters.bytes[rng.below(26)..][..count]
+  match rng.below(20) {
+    0 => :truncate(page.file, u32(rng.between(0, pages)))
+    1..=5 if other != page => {
+      :move(Move {
+        from: page,
+        from_at: at,
+        to: other,
+        to_at: random_position(edit rng, page_size),
+      })
+    }
+    6..=7 => :change(page, :delete(at, count))
+    8..=13 => :change(page, :insert(at, bytes))
+    else => :change(page, :write(at, bytes))
+  }
+}
+
+// Returns commits of up to `records` records each, on the first `pages` pages of files 0 and 1.
+pub fn random_commits(seed: Int, count: Size, records: Size, pages: Size) -> List<List<Record>> {
+  var rng = random.new(seed), commits = List<List<Record>>()
+  for _ in 0..count {
+    var commit = List<Record>()
+    for _ in 0..rng.between(0, records) { commit.push(random_record(edit rng, pages)) }
+    commits.push(commit)
+  }
+
+  commits
+}
