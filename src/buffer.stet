@@ -46,7 +46,8 @@ pub fn Buffer.apply<E>(edit self, batch: [Record], load: fn([PageId]) -> List<Li
     lacking[k] = workers[k].begin(batch, replace(edit queues[k], []))
   })
 
-  wanted = lacking.flatten().filter(page => page.number < @extent(page.file).kept)
+  var wanted = lacking.flatten().filter(page => page.number < @extent(page.file).kept)
+  wanted.sort_by(page => (page.file, page.number))  // This is the order that suits the disk.
   for i, bytes in take load(wanted) {
     @workers[owner(wanted[i], @workers.size)].hold(wanted[i], bytes)
   }

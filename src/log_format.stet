@@ -29,6 +29,9 @@ pub table Damage | message: Str {
 
 pub data Header { page_size: PageSize, checksum: u32 }
 
+// The end of a commit, which is numbered from 1. The end of the header counts as commit 0.
+pub data Position { commit: Size, offset: Size, checksum: u32 } where offset >= header_size
+
 // A whole commit. `size` is that of its frame.
 pub data Commit { records: List<Record>, size: Size, checksum: u32 }
 

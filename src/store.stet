@@ -1,0 +1,98 @@
+// A standby's folder.
+//
+//     pages/N   the database's file N, byte for byte
+//     restart   the restart point
+//     journal   a checkpoint that's being installed
+//
+// Records such as inserts and splits can't be applied twice, so the pages are only ever changed by
+// a checkpoint, which can. It's saved whole in the journal first. So the files, with the journal
+// laid over them if there is one, always hold the end of some commit.
+import cores
+import io
+import ./buffer { FileChange }
+import ./checkpoint { Checkpoint, Damaged, RestartPoint }
+import ./records { FileId, PageId, PageSize }
+
+// Each thread reads this many pages at a time.
+const pages_per_load = 128
+
+pub type Store { folder: Path }
+
+pub data NoRestartPoint {}
+
+pub NoRestartPoint is Shown {
+  fn text(self) -> Text { "the standby has pages, but its restart point is missing" }
+}
+
+// Makes the folders that are missing.
+pub fn Store.create(take folder: Path) -> Store {
+  io.make_folders("{folder}/pages")
+  Store { folder }
+}
+
+// Finishes a checkpoint that was interrupted, and returns the restart point. A new standby gets
+// `first` as its own.
+pub fn Store.recover(self, first: RestartPoint) -> RestartPoint {
+  if checkpoint.read_journal(@journal_path()) is some(interrupted) {
+    io.sync(@folder)  // The last run may have been killed before the journal's name was durable.
+    @install(interrupted)
+  }
+
+  if checkpoint.read_restart_point(@restart_path()) is some(point) { return point }
+  if not io.list_names(@pages_path()).is_empty() { fail NoRestartPoint {} }
+  checkpoint.save_restart_point(@restart_path(), first)
+  first
+}
+
+// Makes the changes durable, and then moves the restart point past them.
+pub fn Store.save(self, next: Checkpoint) {
+  checkpoint.save_journal(@journal_path(), next)
+  @install(next)
+}
+
+fn Store.install(self, next: Checkpoint) {
+  for change in next.changes { @update_file(change, next.point.page_size) }
+  io.sync(@pages_path())
+  checkpoint.save_restart_point(@restart_path(), next.point)
+
+  // If a power cut brings the journal back, installing it again changes nothing.
+  io.remove(@journal_path(), durable: false)
+}
+
+fn Store.update_file(self, change: FileChange, page_size: PageSize) {
+  file = io.open_to_write(@file_path(change.file), durable: false)
+  if file.size() < change.kept * page_size { fail Damaged { file: file.name } }
+
+  // Besides a truncation's pages, this drops those that an interrupted try added. If its sync
+  // failed, writing over them wouldn't make them durable.
+  file.resize(change.kept * page_size)
+  file.resize(change.size * page_size)
+  for page in change.pages { file.write_at(Int(page.number) * page_size, page.bytes) }
+  file.sync()
+}
+
+// Reads pages that the files have, on several threads.
+pub fn Store.load(self, wanted: [PageId], page_size: PageSize) -> List<List<u8>> {
+  var loaded = List<List<u8>>()
+  parts = wanted.chunks(pages_per_load).list()
+  for part in take cores.map(parts, part => @read_pages(part, page_size)) { loaded.append(part) }
+  loaded
+}
+
+fn Store.read_pages(self, wanted: [PageId], page_size: PageSize) -> List<List<u8>> {
+  var found = List<List<u8>>()
+  for run in wanted.chunks_by(page => page.file) {
+    file = io.open(@file_path(run[0].file))
+    for page in run {
+      bytes = file.read_exact(Int(page.number) * page_size, page_size)
+      found.push(bytes else fail Damaged { file: file.name })
+    }
+  }
+
+  found
+}
+
+fn Store.pages_path(self) -> Path { "{@folder}/pages" }
+fn Store.file_path(self, file: FileId) -> Path { "{@folder}/pages/{file}" }
+fn Store.restart_path(self) -> Path { "{@folder}/restart" }
+fn Store.journal_path(self) -> Path { "{@folder}/journal" }

@@ -1,0 +1,101 @@
+import system { FakeDisk }
+import ./log_format { Position }
+import ./worker { Page }
+
+with Fs, Disk, FileInfo, FileControl = FakeDisk.new()
+
+const page_size = 4096
+
+fn filled(letter: u8) -> List<u8> { List.filled(page_size, letter) }
+
+fn point_at(commit: Size, pages: u8) -> RestartPoint {
+  position = Position { commit, offset: 16 + commit, checksum: 0 }
+  RestartPoint { page_size, position, sizes: Map.of_pairs([(u32(7), buffer.PageCount(pages))]) }
+}
+
+// File 7 becomes "aaa".
+fn first() -> Checkpoint {
+  pages = List.filled_by(3, i => Page { number: u32(i), bytes: filled('a') })
+  Checkpoint { point: point_at(1, 3), changes: [FileChange { file: 7, kept: 0, size: 3, pages }] }
+}
+
+// It's cut to two pages, and then becomes "ba", a blank page and "c".
+fn second() -> Checkpoint {
+  pages: List<Page> = [
+    Page { number: 0, bytes: filled('b') },
+    Page { number: 3, bytes: filled('c') },
+  ]
+  Checkpoint { point: point_at(2, 4), changes: [FileChange { file: 7, kept: 2, size: 4, pages }] }
+}
+
+fn store_after_first() -> Store {
+  store = Store.create("standby")
+  expect store.recover(point_at(0, 0)) == point_at(0, 0)
+  store.save(first())
+  store
+}
+
+fn expect_pages_at(point: RestartPoint) {
+  expect point == first().point or point == second().point
+  expect io.read("standby/pages/7")
+    == if point == first().point {
+      filled('a').repeat(3)
+    } else {
+      concat([filled('b'), filled('a'), filled(0), filled('c')])
+    }
+}
+
+test "a checkpoint's pages can be loaded" {
+  store = store_after_first()
+  store.save(second())
+  wanted = [3, 1, 2].map(number => PageId { file: 7, number: u32(number) })
+  expect store.load(wanted, page_size) == [filled('c'), filled('a'), filled(0)]
+  expect io.list_names("standby") == ["pages", "restart"]
+}
+
+test "wherever the power fails, the pages are those of the restart point" {
+  store = store_after_first()
+  Disk.power_loss_after = each(0..24)
+  var is_saved = true
+  store.save(second()) catch _ { is_saved = false }
+  Disk.restart(each(0..6))
+
+  point = store.recover(point_at(0, 0))
+  expect_pages_at(point)
+  if is_saved { expect point == second().point }
+}
+
+test "pages whose sync failed are durable once the checkpoint has been finished" {
+  store = store_after_first()
+  Disk.syncs_before_failure = each(0..6)
+  expect store.save(second()) fails io.Error { .. }
+  Disk.syncs_before_failure = none
+
+  point = store.recover(point_at(0, 0))
+  Disk.restart(each(0..4))
+  expect store.recover(point_at(0, 0)) == point
+  expect_pages_at(point)
+}
+
+test "a damaged journal or restart point is refused" {
+  store = store_after_first()
+  name = each("journal", "restart")
+  if name == "journal" { checkpoint.save_journal("standby/journal", second()) }
+  var saved = io.read("standby/{name}")
+  saved[each(0, 5, 7, 20, saved.size / 2, saved.size - 1)] ^= 0x40
+  io.save("standby/{name}", saved)
+  expect store.recover(point_at(0, 0)) fails Damaged { .. }
+}
+
+test "a file that has lost pages isn't taken to be blank" {
+  store = store_after_first()
+  io.save("standby/pages/7", filled('a'))
+  expect store.load([PageId { file: 7, number: 1 }], page_size) fails Damaged { .. }
+  expect store.save(second()) fails Damaged { .. }
+}
+
+test "pages with no restart point aren't overwritten" {
+  store = store_after_first()
+  io.remove("standby/restart")
+  expect store.recover(point_at(0, 0)) fails NoRestartPoint {}
+}
