@@ -20,7 +20,7 @@ type Extent { kept: PageCount, size: PageCount }
 
 pub type Buffer {
   workers: List<Worker>,
-  stored_sizes: Map<FileId, PageCount>,
+  pub readonly stored_sizes: Map<FileId, PageCount>,
   changed: Map<FileId, Extent> = Map(),
 } where workers.size > 0
 

@@ -21,7 +21,6 @@ const move_tag: u8 = 4
 const truncate_tag: u8 = 5
 
 pub table Damage | message: Str {
-  bad_header     | "it doesn't begin with a page log's header"
   bad_size       | "its size doesn't match its checksum"
   bad_checksum   | "its records don't match their checksum"
   bad_record     | "it has an invalid record"
@@ -108,11 +107,11 @@ fn frame_checksum(previous_checksum: u32, size: u32, body: [u8]) -> u32 {
 
 // ## Reading
 
-pub fn read_header(bytes: [u8; header_size]) -> Header {
+pub fn read_header(bytes: [u8]) -> Header? {
+  if bytes.size != header_size or not bytes.starts_with(magic) { return none }
   checksum = crc.crc32(0, bytes[..12])
-  if not bytes.starts_with(magic) or bytes.load_le32(12) != checksum { fail Damage.bad_header }
-  page_size = PageSize.of(bytes.load_le32(8)) else fail Damage.bad_header
-  Header { page_size, checksum }
+  if bytes.load_le32(12) != checksum { return none }
+  Header { page_size: try PageSize.of(bytes.load_le32(8)), checksum }
 }
 
 // Returns how many bytes it takes to read the frame that `bytes` begins with. If its head is cut

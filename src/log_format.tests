@@ -64,10 +64,8 @@ test "an invalid record is refused, even with a good checksum" {
 test "a header reads back, unless any byte of it has changed" {
   var header = List<u8>()
   checksum = put_header(edit header, 4096)
-  var bytes = [u8(0); header_size]
-  bytes.copy_from(header)
-  expect read_header(bytes) == Header { page_size: 4096, checksum }
+  expect read_header(header) == Header { page_size: 4096, checksum }
 
-  bytes[each(0..header_size)] ^= 1
-  expect read_header(bytes) fails :bad_header
+  header[each(0..header_size)] ^= 1
+  expect read_header(header) is none
 }

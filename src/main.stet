@@ -1,21 +1,38 @@
 // The command line. README.md describes each command.
 import cli
+import cores
 import io
 import system
+import ./buffer { WorkerCount }
 import ./records { PageSize }
+import ./replay { BufferPages }
 import ./script
 
 // Replays a page log into a standby, on several workers at once.
 data Options { command: Command }
 
 type Command =
+  | replay(log: cli.File, standby: cli.File, Replay)       // apply the log's new commits
   | encode(script: cli.FileOrDash, log: cli.File, Encode)  // turn a script into a log
+
+data Replay {
+  workers: WorkerCount?,  // how many workers share the pages (default: one for each core)
+  buffer_pages: BufferPages = 32_768,  // save a checkpoint once this many pages have changed
+  checkpoint_every: Duration = 10s,  // save one at least this often
+}
 
 data Encode {
   page_size: PageSize = 8192,  // in bytes: a power of two from 512 to 32768
 }
 
 Options is cli.Cli { command as "COMMAND" }
+
+Replay is cli.Cli {
+  workers as "--workers N"
+  buffer_pages as "--buffer-pages N"
+  checkpoint_every as "--checkpoint-every TIME"
+}
+
 Encode is cli.Cli { page_size as "--page-size BYTES" }
 
 data LogIsScript {}
@@ -41,8 +58,21 @@ fn encode(source: Path?, log: Path, page_size: PageSize) {
   })
 }
 
+fn replay_log(log: Path, standby: Path, options: Replay) {
+  workers = options.workers else cores.count()
+  cores.at_most(workers)
+  end = replay.run(log, standby, replay.Settings {
+    workers,
+    buffer_pages: options.buffer_pages,
+    checkpoint_every: options.checkpoint_every,
+  })
+
+  Console.print("replayed to commit {end.commit}")
+}
+
 fn run(command: Command) {
   match command {
+    :replay(log, standby, options) => replay_log(log.path(), standby.path(), options)
     :encode(source, log, options) => encode(source.path(), log.path(), options.page_size)
   }
 }

@@ -1,5 +1,8 @@
 // These tests run the real main on a simulated machine.
-import server/scenarios { CommandResult, read_file_bytes, run_command, write_file }
+import server/scenarios { CommandResult, power_loss, read_file_bytes, run_command, write_file }
+import ./log_format
+import ./records { Record }
+import ./serial { Files }
 
 with scenarios
 
@@ -30,5 +33,123 @@ test "a script with a mistake leaves no log" {
 
     write_file("script", "commit")
     expect run_command("encode script script") == refusal("the log would overwrite its script")
+  })
+}
+
+// ## Replay
+
+fn log_of(commits: [List<Record>]) -> List<u8> {
+  var log = List<u8>()
+  var checksum = log_format.put_header(edit log, serial.page_size)
+  for commit in commits {
+    var body = List<u8>()
+    for record in commit { log_format.put_record(edit body, record) }
+    checksum = log_format.put_commit(edit log, body, checksum) catch _ { panic("it's small") }
+  }
+
+  log
+}
+
+fn standby_files() -> Files {
+  var files = Files()
+  for file in [u32(0), 1] {
+    if read_file_bytes("standby/pages/{file}") is some(bytes) { files[file] = bytes }
+  }
+
+  files
+}
+
+fn replayed_to(commit: Int) -> CommandResult {
+  CommandResult { stdout: "replayed to commit {commit}\n" }
+}
+
+const world_pages = 4
+
+fn sample(seed: Int, count: Size) -> List<List<Record>> {
+  serial.random_commits(seed, count, records: 8, pages: world_pages)
+}
+
+type FewWorkers = Int where 1 <= it <= 9
+type FewPages = Int where 1 <= it <= 40
+
+test "the files match serial replay's, however the log arrives" (
+  seed: Int,
+  workers: (FewWorkers, FewWorkers),
+  buffer_pages: FewPages,
+  cut: u16,
+) {
+  commits = sample(seed, 10)
+  log = log_of(commits)
+  arrived = 16 + Int(cut) * 37 % (log.size - 16)
+  whole = (List.filled_by(11, n => log_of(commits[..n]).size)).count(size => size <= arrived) - 1
+  with_tool(() => {
+    write_file("log", log[..arrived])
+    command = "replay log standby --buffer-pages {buffer_pages} --workers"
+    expect run_command("{command} {workers.0}") == replayed_to(whole)
+    expect standby_files() == serial.replay(commits[..whole])
+
+    write_file("log", log)
+    for _ in 0..2 {
+      expect run_command("{command} {workers.1}") == replayed_to(10)
+      expect standby_files() == serial.replay(commits)
+    }
+  })
+}
+
+test "whatever fails, the next replay loses nothing and repeats nothing" {
+  commits = sample(1, 4)
+  with_tool(() => {
+    write_file("log", log_of(commits))
+    first = simulate(() => run_command("replay log standby --buffer-pages 6 --workers 2"))
+    if first.exit_code != 0 { expect run_command("replay log standby") == replayed_to(4) }
+
+    power_loss()
+    expect standby_files() == serial.replay(commits)
+    expect run_command("replay log standby") == replayed_to(4)
+    expect standby_files() == serial.replay(commits)
+  })
+}
+
+test "replay stops at damage, and goes on once the log is mended" {
+  commits = sample(2, 4)
+  offset = log_of(commits[..2]).size
+  (at, reason) = each(
+    (offset, "its size doesn't match its checksum"),
+    (offset + 9, "its records don't match their checksum"),
+  )
+
+  var damaged = log_of(commits)
+  damaged[at] ^= 1
+  with_tool(() => {
+    write_file("log", damaged)
+    expect run_command("replay log standby")
+      == refusal("commit 3, at byte {offset} of the log, is damaged: {reason}")
+    expect standby_files() == serial.replay(commits[..2])
+
+    write_file("log", log_of(commits))
+    expect run_command("replay log standby") == replayed_to(4)
+    expect standby_files() == serial.replay(commits)
+  })
+}
+
+test "another database's log is refused" {
+  with_tool(() => {
+    _ = run_command("encode - log", input: "write 0:0 0 a\ncommit\nwrite 0:1 0 b\ncommit")
+    expect run_command("replay log standby") == replayed_to(2)
+    before = standby_files()
+
+    // It differs only in its first commit.
+    other = "write 0:0 0 z\ncommit\nwrite 0:1 0 b\ncommit\nwrite 0:0 0 c\ncommit"
+    _ = run_command("encode - log", input: other)
+    expect run_command("replay log standby")
+      == refusal("this isn't the log that the standby replayed up to commit 2")
+
+    _ = run_command("encode - log", input: "write 0:0 0 a\ncommit")
+    expect run_command("replay log standby") == refusal("the log ends before commit 2")
+
+    write_file("log", "this is some other kind of file")
+    expect run_command("replay log standby")
+      == refusal("the log doesn't begin with a page log's header")
+    expect standby_files() == before
   })
 }

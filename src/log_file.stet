@@ -1,0 +1,78 @@
+// Reads a log in batches of whole commits. Nothing is kept between batches but a position, so the
+// log may grow, or be replaced by a longer copy, at any time.
+import io
+import ./log_format { Damage, Position, checksum_size, header_size }
+import ./records { PageSize, Record }
+
+pub type LogError =
+  | not_a_log
+  | other_history(commit: Size)
+  | too_short(commit: Size)
+  | damaged(after: Position, damage: Damage)
+
+pub LogError is Shown {
+  fn text(self) -> Text {
+    match self {
+      :not_a_log => "the log doesn't begin with a page log's header"
+      :other_history(commit) => "this isn't the log that the standby replayed up to commit {commit}"
+      :too_short(commit) => "the log ends before commit {commit}"
+      :damaged(after, damage) => {
+        "commit {after.commit + 1}, at byte {after.offset} of the log, is damaged: {damage.message}"
+      }
+    }
+  }
+}
+
+// Whole commits, in order. There are none if `end` is where the batch started.
+pub data Batch { records: List<Record>, end: Position }
+
+// Returns the log's page size, and the position before its first commit.
+pub fn read_start(path: Path) -> (PageSize, Position) {
+  bytes = io.open(path).read_exact(0, header_size) else fail LogError.not_a_log
+  header = log_format.read_header(bytes) else fail LogError.not_a_log
+  (header.page_size, Position { commit: 0, offset: header_size, checksum: header.checksum })
+}
+
+// Returns up to `size` bytes from `start` on, or more if it takes more to hold the next commit.
+pub fn read_window(path: Path, start: Position, size: Size) -> List<u8> {
+  file = io.open(path)
+  available = file.size() - start.offset
+  behind = read_part(file, start, start.offset - checksum_size, checksum_size)
+  if behind.le32(0) != start.checksum { fail LogError.other_history(start.commit) }
+
+  window = read_part(file, start, start.offset, min(size, max(available, 0)))
+  needed = log_format.bytes_needed(window) catch damage { fail LogError.damaged(start, damage) }
+  if window.size < needed <= available {
+    read_part(file, start, start.offset, needed)
+  } else {
+    window
+  }
+}
+
+fn read_part(file: io.File, start: Position, at: Int, size: Int) -> List<u8> {
+  file.read_exact(at, size) else fail LogError.too_short(start.commit)
+}
+
+// Decodes a window's whole commits, and stops once it has `enough_records`. Damage only ends the
+// batch if there are good commits before it, so that those get replayed.
+pub fn decode(window: [u8], start: Position, page_size: PageSize, enough_records: Int) -> Batch {
+  var batch = Batch { records: [], end: start }
+  while batch.records.size < enough_records {
+    end = batch.end
+    rest = window[end.offset - start.offset..]
+    found = log_format.read_commit(rest, page_size, end.checksum) catch damage {
+      if end == start { fail LogError.damaged(start, damage) }
+      break
+    }
+
+    commit = found else break
+    batch.records.extend(commit.records)
+    batch.end = Position {
+      commit: end.commit + 1,
+      offset: end.offset + commit.size,
+      checksum: commit.checksum,
+    }
+  }
+
+  batch
+}

@@ -1,0 +1,98 @@
+// The engine's main loop: read a batch of commits, apply it, and now and then save a checkpoint.
+import io
+import ./buffer { Buffer, WorkerCount }
+import ./checkpoint { Checkpoint, RestartPoint }
+import ./log_file { LogError }
+import ./log_format { Position }
+import ./records { PageSize }
+import ./store { Store }
+
+pub type BufferPages = Int where 1 <= it <= 1 << 32
+
+pub data Settings { workers: WorkerCount, buffer_pages: BufferPages, checkpoint_every: Duration }
+
+// A batch of this many records is long enough to share out, and still fits in a processor's cache.
+const max_batch_records = 16_384
+const typical_record_size = 64
+
+pub data AlreadyReplaying {}
+
+pub AlreadyReplaying is Shown {
+  fn text(self) -> Text { "another replay is running on this standby" }
+}
+
+type Replay {
+  log: Path,
+  store: Store,
+  settings: Settings,
+  page_size: PageSize,
+  buffer: Buffer,
+  applied: Position,
+  saved: Position,
+}
+
+// Replays what the standby lacks of the log, and returns the new restart point.
+pub fn run(log: Path, folder: Path, settings: Settings) -> Position {
+  (page_size, start) = log_file.read_start(log)
+  store = Store.create(folder)
+  _only_replay = io.lock("{folder}/replay.lock", wait: 0s) catch io.Error { reason: :busy, .. } {
+    fail AlreadyReplaying {}
+  }
+
+  point = store.recover(RestartPoint { page_size, position: start, sizes: Map() })
+  var replay = Replay {
+    log,
+    store,
+    settings,
+    page_size: point.page_size,
+    buffer: Buffer(settings.workers, point.page_size, point.sizes),
+    applied: point.position,
+    saved: point.position,
+  }
+
+  while replay.advance() {}
+  replay.saved
+}
+
+// Applies batches until a checkpoint is due, and saves it. Returns false at the end of the log.
+fn Replay.advance(edit self) -> Bool {
+  has_more = @apply_until_due() catch LogError(e) {
+    @save()  // The commits before the fault are good.
+    fail e
+  }
+
+  @save()
+  has_more
+}
+
+fn Replay.apply_until_due(edit self) -> Bool {
+  deadline = Clock.monotonic() + @settings.checkpoint_every
+  while @apply_batch() {
+    if @buffer.page_count() >= @settings.buffer_pages or Clock.monotonic() >= deadline {
+      return true
+    }
+  }
+
+  false
+}
+
+// Returns false if there's no whole commit to apply.
+fn Replay.apply_batch(edit self) -> Bool {
+  // A record touches at most two pages, so this is about as much as the buffer may overflow by.
+  enough_records = min(@settings.buffer_pages.ceil_div(2), max_batch_records)
+  window = log_file.read_window(@log, @applied, enough_records * typical_record_size)
+  batch = log_file.decode(window, @applied, @page_size, enough_records)
+  if batch.end == @applied { return false }
+
+  @buffer.apply(batch.records, wanted => @store.load(wanted, @page_size))
+  @applied = batch.end
+  true
+}
+
+fn Replay.save(edit self) {
+  if @applied == @saved { return }
+  changes = @buffer.take_changes()
+  point = RestartPoint { page_size: @page_size, position: @applied, sizes: @buffer.stored_sizes }
+  @store.save(Checkpoint { point, changes })
+  @saved = @applied
+}
