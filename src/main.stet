@@ -7,6 +7,12 @@ import ./buffer { WorkerCount }
 import ./records { PageSize }
 import ./replay { BufferPages }
 import ./script
+import ./store
+import ./checkpoint
+
+// Pages are written, and the restart point is saved, only where the store's claims cover it.
+claim never uses io.File.write_at except [store.Store.update_file, io.save_with]
+claim never uses checkpoint.save_restart_point except [store.Store.install, store.Store.recover]
 
 // Replays a page log into a standby, on several workers at once.
 data Options { command: Command }

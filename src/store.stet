@@ -33,6 +33,9 @@ pub fn Store.create(take folder: Path) -> Store {
 // Finishes a checkpoint that was interrupted, and returns the restart point. A new standby gets
 // `first` as its own.
 pub fn Store.recover(self, first: RestartPoint) -> RestartPoint {
+  // No page is touched until the journal's name has been synced.
+  claim before Store.update_file(_, _, _) { io.sync returned _ }
+
   if checkpoint.read_journal(@journal_path()) is some(interrupted) {
     io.sync(@folder)  // The last run may have been killed before the journal's name was durable.
     @install(interrupted)
@@ -46,12 +49,26 @@ pub fn Store.recover(self, first: RestartPoint) -> RestartPoint {
 
 // Makes the changes durable, and then moves the restart point past them.
 pub fn Store.save(self, next: Checkpoint) {
+  // No page is touched until the journal is durable.
+  claim before Store.update_file(_, _, _) { checkpoint.save_journal returned _ }
+
   checkpoint.save_journal(@journal_path(), next)
   @install(next)
 }
 
 fn Store.install(self, next: Checkpoint) {
-  for change in next.changes { @update_file(change, next.point.page_size) }
+  // The restart point moves only after every file has been updated, and its name synced.
+  claim before checkpoint.save_restart_point(_, _) {
+    io.sync returned _
+      and every change in next.changes { Store.update_file(_, change, _) returned _ }
+  }
+
+  claim before checkpoint.save_restart_point(_, point) { identical(point, next.point) }
+
+  // The journal is kept until then.
+  claim before io.remove(_, _) { checkpoint.save_restart_point returned _ }
+
+  _ = cores.map(next.changes, change => @update_file(change, next.point.page_size))
   io.sync(@pages_path())
   checkpoint.save_restart_point(@restart_path(), next.point)
 
@@ -60,6 +77,14 @@ fn Store.install(self, next: Checkpoint) {
 }
 
 fn Store.update_file(self, change: FileChange, page_size: PageSize) {
+  // It succeeds only if a sync did, and nothing is written after that.
+  claim if succeeds { io.File.sync returned _ }
+  claim before io.File.write_at(_, _, _) { not io.File.sync called }
+  claim before io.File.resize(_, _) { not io.File.sync called }
+  claim if succeeds {
+    io.File.write_at never failed and io.File.write_at.calls.size == change.pages.size
+  }
+
   file = io.open_to_write(@file_path(change.file), durable: false)
   if file.size() < change.kept * page_size { fail Damaged { file: file.name } }
 
