@@ -4,11 +4,13 @@ import cores
 import io
 import system
 import ./buffer { WorkerCount }
-import ./records { PageSize }
+import ./checkpoint
+import ./output
+import ./records { PageId, PageSize }
 import ./replay { BufferPages }
 import ./script
+import ./snapshot { Snapshot }
 import ./store
-import ./checkpoint
 
 // Pages are written, and the restart point is saved, only where the store's claims cover it.
 claim never uses io.File.write_at except [store.Store.update_file, io.save_with]
@@ -18,8 +20,12 @@ claim never uses checkpoint.save_restart_point except [store.Store.install, stor
 data Options { command: Command }
 
 type Command =
-  | replay(log: cli.File, standby: cli.File, Replay)       // apply the log's new commits
+  | replay(log: cli.File, standby: cli.File, Replay)  // apply the log's new commits
+  | read(standby: cli.File, pages: Pages)  // print pages, each named as FILE:PAGE, from one commit
+  | status(standby: cli.File)  // print the commit, the restart point and the files
   | encode(script: cli.FileOrDash, log: cli.File, Encode)  // turn a script into a log
+
+type Pages = List<PageId> where it.size > 0
 
 data Replay {
   workers: WorkerCount?,  // how many workers share the pages (default: one for each core)
@@ -76,9 +82,17 @@ fn replay_log(log: Path, standby: Path, options: Replay) {
   Console.print("replayed to commit {end.commit}")
 }
 
+// Replay goes on before anything is printed, so that a slow pipe can't hold it up.
+fn print_from<E>(standby: Path, describe: fn(Snapshot) -> Text fails E) {
+  text = describe(Snapshot.open(standby))
+  io.write_stdout(text)
+}
+
 fn run(command: Command) {
   match command {
     :replay(log, standby, options) => replay_log(log.path(), standby.path(), options)
+    :read(standby, pages) => print_from(standby.path(), it => output.pages(it, pages))
+    :status(standby) => print_from(standby.path(), output.status)
     :encode(source, log, options) => encode(source.path(), log.path(), options.page_size)
   }
 }

@@ -1,5 +1,9 @@
 // These tests run the real main on a simulated machine.
-import server/scenarios { CommandResult, power_loss, read_file_bytes, run_command, write_file }
+import tasks
+import server/scenarios {
+  CommandResult, check_concurrent, power_loss, read_file_bytes, run_command, set_disk_fault,
+  start_command, wait, write_file,
+}
 import ./log_format
 import ./records { Record }
 import ./serial { Files }
@@ -151,5 +155,122 @@ test "another database's log is refused" {
     expect run_command("replay log standby")
       == refusal("the log doesn't begin with a page log's header")
     expect standby_files() == before
+  })
+}
+
+// ## Reads
+
+test "read and status, worked by hand" {
+  with_tool(() => {
+    expect run_command("status standby") == refusal("there's no standby in that folder")
+    _ = run_command("encode - log", input: "write 1:0 0 fan%20pump\nsplit 1:0 4 1:2\ncommit")
+    _ = run_command("replay log standby")
+
+    expect run_command("read standby 1:0 1:1 1:2 1:3 2:0").stdout == """
+      commit 1
+      1:0 fan%20
+      1:1 (blank)
+      1:2 pump
+      1:3 (past the end)
+      2:0 (past the end)
+
+      """
+    expect run_command("status standby").stdout == """
+      commit 1
+      restart point: commit 1, byte 70 of the log
+      page size: 8192
+      file 1: 3 pages
+
+      """
+    expect run_command("read standby 1").exit_code == 2
+  })
+}
+
+const read_everything = "read standby 0:0 0:1 0:2 0:3 1:0 1:1 1:2 1:3"
+
+// Reads every page, expects them all to be as they were at the end of one commit, and returns it.
+fn checked_read(commits: [List<Record>]) -> Int {
+  result = run_command(read_everything)
+  expect result.exit_code == 0
+  lines = result.stdout.lines()
+  commit = lines[0].trim_prefix("commit ").to_int() else panic("a read names its commit")
+  files = serial.replay(commits[..commit])
+
+  expect lines.size == 1 + 2 * world_pages
+  for i, line in lines[1..] {
+    start = i % world_pages * serial.page_size
+    expected = files.get(u32(i / world_pages))?.slice(start, start + serial.page_size)
+    shown = line[4..]
+    expect (shown == "(past the end)") == (expected is none)
+    if expected is some(page) {
+      var bytes = shown.trim_prefix("(blank)").bytes.percent_decode() else panic("it's escaped")
+      bytes.grow_to(serial.page_size, 0)
+      expect bytes == page
+    }
+  }
+
+  commit
+}
+
+fn restart_commit() -> Int {
+  line = run_command("status standby").stdout.lines()[1]
+  line.trim_prefix("restart point: commit ").cut(',').0.to_int() else panic("it's a number")
+}
+
+// Replays the first commit, and puts the rest in the log.
+fn start_standby(commits: [List<Record>]) {
+  write_file("log", log_of(commits[..1]))
+  expect run_command("replay log standby") == replayed_to(1)
+  write_file("log", log_of(commits))
+}
+
+test "whatever fails, a read shows one commit, and a power cut keeps the restart point's" {
+  commits = sample(each(3, 4), 4)
+  with_tool(() => {
+    start_standby(commits)
+    _ = simulate(() => run_command("replay log standby --buffer-pages 6"))
+    restart = restart_commit()
+    expect checked_read(commits) >= restart
+
+    power_loss()
+    expect checked_read(commits) >= restart
+  })
+}
+
+test "readers beside a replay each see whole commits, in order" {
+  commits = sample(5, 12)
+  with_tool(() => {
+    start_standby(commits)
+    set_disk_fault(:slow(3ms))
+    replay = start_command("replay log standby --buffer-pages 4")
+    seen = simulate(only: [], () => tasks.map_index(3, _ => {
+      var seen = List<Int>()
+      while seen.last() != 12 {
+        seen.push(checked_read(commits))
+        wait(10ms)
+      }
+
+      seen
+    }))
+
+    expect seen.all(reads => reads.is_sorted() and reads.any(commit => 1 < commit < 12))
+    expect replay.wait_for_exit(1m) == 0
+  })
+}
+
+table Concurrent | arguments: Str {
+  replay         | "replay log standby"
+  read           | read_everything
+}
+
+test "two commands at once act as if one ran after the other" {
+  with_tool(() => {
+    start_standby(sample(6, 3))
+    check_concurrent(
+      each(Concurrent.all).arguments,
+      each(Concurrent.all).arguments,
+      reads: [read_everything],
+      busy: ["another replay is running"],
+    )
   })
 }

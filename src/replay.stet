@@ -2,6 +2,7 @@
 import io
 import ./buffer { Buffer, WorkerCount }
 import ./checkpoint { Checkpoint, RestartPoint }
+import ./gate
 import ./log_file { LogError }
 import ./log_format { Position }
 import ./records { PageSize }
@@ -23,39 +24,49 @@ pub AlreadyReplaying is Shown {
 
 type Replay {
   log: Path,
+  folder: Path,
   store: Store,
   settings: Settings,
   page_size: PageSize,
   buffer: Buffer,
   applied: Position,
   saved: Position,
+  _only_replay: io.Lock,
 }
 
 // Replays what the standby lacks of the log, and returns the new restart point.
 pub fn run(log: Path, folder: Path, settings: Settings) -> Position {
+  var replay = Replay.open(log, folder, settings)
+  while replay.advance() {}
+  replay.saved
+}
+
+fn Replay.open(log: Path, folder: Path, settings: Settings) -> Replay {
   (page_size, start) = log_file.read_start(log)
   store = Store.create(folder)
-  _only_replay = io.lock("{folder}/replay.lock", wait: 0s) catch io.Error { reason: :busy, .. } {
+  only_replay = io.lock("{folder}/replay.lock", wait: 0s) catch io.Error { reason: :busy, .. } {
     fail AlreadyReplaying {}
   }
 
+  _pages = gate.enter_to_replay(folder)
   point = store.recover(RestartPoint { page_size, position: start, sizes: Map() })
-  var replay = Replay {
+  Replay {
     log,
+    folder,
     store,
     settings,
     page_size: point.page_size,
     buffer: Buffer(settings.workers, point.page_size, point.sizes),
     applied: point.position,
     saved: point.position,
+    _only_replay: only_replay,
   }
-
-  while replay.advance() {}
-  replay.saved
 }
 
 // Applies batches until a checkpoint is due, and saves it. Returns false at the end of the log.
+// Readers get their turn between calls.
 fn Replay.advance(edit self) -> Bool {
+  _pages = gate.enter_to_replay(@folder)
   has_more = @apply_until_due() catch LogError(e) {
     @save()  // The commits before the fault are good.
     fail e
@@ -68,9 +79,8 @@ fn Replay.advance(edit self) -> Bool {
 fn Replay.apply_until_due(edit self) -> Bool {
   deadline = Clock.monotonic() + @settings.checkpoint_every
   while @apply_batch() {
-    if @buffer.page_count() >= @settings.buffer_pages or Clock.monotonic() >= deadline {
-      return true
-    }
+    is_full = @buffer.page_count() >= @settings.buffer_pages
+    if is_full or Clock.monotonic() >= deadline or gate.is_anyone_waiting(@folder) { return true }
   }
 
   false

@@ -24,10 +24,18 @@ pub NoRestartPoint is Shown {
   fn text(self) -> Text { "the standby has pages, but its restart point is missing" }
 }
 
+pub fn Store.at(take folder: Path) -> Store { Store { folder } }
+
 // Makes the folders that are missing.
 pub fn Store.create(take folder: Path) -> Store {
   io.make_folders("{folder}/pages")
   Store { folder }
+}
+
+pub fn Store.restart_point(self) -> RestartPoint? { checkpoint.read_restart_point(@restart_path()) }
+
+pub fn Store.interrupted_checkpoint(self) -> Checkpoint? {
+  checkpoint.read_journal(@journal_path())
 }
 
 // Finishes a checkpoint that was interrupted, and returns the restart point. A new standby gets
@@ -36,12 +44,12 @@ pub fn Store.recover(self, first: RestartPoint) -> RestartPoint {
   // No page is touched until the journal's name has been synced.
   claim before Store.update_file(_, _, _) { io.sync returned _ }
 
-  if checkpoint.read_journal(@journal_path()) is some(interrupted) {
+  if @interrupted_checkpoint() is some(interrupted) {
     io.sync(@folder)  // The last run may have been killed before the journal's name was durable.
     @install(interrupted)
   }
 
-  if checkpoint.read_restart_point(@restart_path()) is some(point) { return point }
+  if @restart_point() is some(point) { return point }
   if not io.list_names(@pages_path()).is_empty() { fail NoRestartPoint {} }
   checkpoint.save_restart_point(@restart_path(), first)
   first
@@ -104,7 +112,7 @@ pub fn Store.load(self, wanted: [PageId], page_size: PageSize) -> List<List<u8>>
   loaded
 }
 
-fn Store.read_pages(self, wanted: [PageId], page_size: PageSize) -> List<List<u8>> {
+pub fn Store.read_pages(self, wanted: [PageId], page_size: PageSize) -> List<List<u8>> {
   var found = List<List<u8>>()
   for run in wanted.chunks_by(page => page.file) {
     file = io.open(@file_path(run[0].file))

@@ -1,0 +1,32 @@
+import system { FakeDisk }
+import ./script
+
+with Fs, Disk, FileInfo, FileControl = FakeDisk.new()
+
+// Each of the 20 commits changes the same page twice. With room for four pages, that's a batch.
+fn open_replay(checkpoint_every: Duration) -> Replay {
+  var log = List<u8>()
+  var encoder = script.Encoder(edit log, 512)
+  for line in "insert 0:0 0 a\ninsert 0:0 0 b\ncommit\n".repeat(20).lines() {
+    encoder.add_line(edit log, line)
+  }
+
+  io.save("log", log)
+  Replay.open("log", "standby", Settings { workers: 2, buffer_pages: 4, checkpoint_every })
+}
+
+test "with nobody waiting, one checkpoint covers many batches" {
+  var replay = open_replay(1h)
+  expect not replay.advance() and replay.saved.commit == 20
+}
+
+test "a waiting reader makes replay stop after the batch that it's on" {
+  var replay = open_replay(1h)
+  _turnstile = io.lock("standby/")
+  expect replay.apply_until_due() and replay.applied.commit == 1
+}
+
+test "a checkpoint is saved when its time is up, even if the buffer has room" {
+  var replay = open_replay(0s)
+  expect replay.advance() and replay.saved.commit == 1
+}
