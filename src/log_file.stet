@@ -53,11 +53,17 @@ fn read_part(file: io.File, start: Position, at: Int, size: Int) -> List<u8> {
   file.read_exact(at, size) else fail LogError.too_short(start.commit)
 }
 
-// Decodes a window's whole commits, and stops once it has `enough_records`. Damage only ends the
-// batch if there are good commits before it, so that those get replayed.
-pub fn decode(window: [u8], start: Position, page_size: PageSize, enough_records: Int) -> Batch {
+// Decodes a window's whole commits, and stops after `last_commit`, or once it has `enough_records`.
+// Damage only ends the batch if there are good commits before it, so that those get replayed.
+pub fn decode(
+  window: [u8],
+  start: Position,
+  page_size: PageSize,
+  enough_records: Int,
+  last_commit: Size?,
+) -> Batch {
   var batch = Batch { records: [], end: start }
-  while batch.records.size < enough_records {
+  while batch.records.size < enough_records and batch.end.commit != last_commit {
     end = batch.end
     rest = window[end.offset - start.offset..]
     found = log_format.read_commit(rest, page_size, end.checksum) catch damage {

@@ -28,6 +28,8 @@ type Command =
 type Pages = List<PageId> where it.size > 0
 
 data Replay {
+  follow: Bool,  // keep running, and apply commits as they arrive
+  until: Size?,  // stop after this commit
   workers: WorkerCount?,  // how many workers share the pages (default: one for each core)
   buffer_pages: BufferPages = 32_768,  // save a checkpoint once this many pages have changed
   checkpoint_every: Duration = 10s,  // save one at least this often
@@ -40,6 +42,7 @@ data Encode {
 Options is cli.Cli { command as "COMMAND" }
 
 Replay is cli.Cli {
+  until as "--until COMMIT"
   workers as "--workers N"
   buffer_pages as "--buffer-pages N"
   checkpoint_every as "--checkpoint-every TIME"
@@ -77,6 +80,8 @@ fn replay_log(log: Path, standby: Path, options: Replay) {
     workers,
     buffer_pages: options.buffer_pages,
     checkpoint_every: options.checkpoint_every,
+    until: options.until,
+    follow: options.follow,
   })
 
   Console.print("replayed to commit {end.commit}")

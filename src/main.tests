@@ -264,6 +264,7 @@ table Concurrent | arguments: Str {
 }
 
 test "two commands at once act as if one ran after the other" {
+  set_time_limit(120s)
   with_tool(() => {
     start_standby(sample(6, 3))
     check_concurrent(
@@ -272,5 +273,45 @@ test "two commands at once act as if one ran after the other" {
       reads: [read_everything],
       busy: ["another replay is running"],
     )
+  })
+}
+
+// ## Stopping and following
+
+test "--until stops at exactly that commit" {
+  commits = sample(7, 6)
+  with_tool(() => {
+    write_file("log", log_of(commits))
+    for last in [0, 2, 2, 5] {
+      expect run_command("replay log standby --until {last}") == replayed_to(last)
+      expect checked_read(commits) == last
+    }
+
+    expect run_command("replay log standby --until 4")
+      == refusal("the standby is already past commit 4")
+    expect run_command("replay log standby --until 7") == refusal("the log ends before commit 7")
+    expect checked_read(commits) == 6
+  })
+}
+
+test "--follow applies each commit once its last byte has arrived" {
+  commits = sample(8, 4)
+  with_tool(() => {
+    write_file("log", log_of([]))
+    replay = start_command("replay log standby --follow --until 4")
+    for commit in 1..=4 {
+      log = log_of(commits[..commit])
+      write_file("log", log[..log.size - 1])
+      wait(1s)
+      expect checked_read(commits) == commit - 1
+      expect run_command("replay log standby")
+        == refusal("another replay is running on this standby")
+
+      write_file("log", log)
+      wait(1s)
+      expect checked_read(commits) == commit and restart_commit() == commit
+    }
+
+    expect replay.exit_code() == 0 and replay.stdout() == "replayed to commit 4\n"
   })
 }

@@ -1,5 +1,6 @@
 // The engine's main loop: read a batch of commits, apply it, and now and then save a checkpoint.
 import io
+import tasks
 import ./buffer { Buffer, WorkerCount }
 import ./checkpoint { Checkpoint, RestartPoint }
 import ./gate
@@ -10,16 +11,29 @@ import ./store { Store }
 
 pub type BufferPages = Int where 1 <= it <= 1 << 32
 
-pub data Settings { workers: WorkerCount, buffer_pages: BufferPages, checkpoint_every: Duration }
+pub data Settings {
+  workers: WorkerCount,
+  buffer_pages: BufferPages,
+  checkpoint_every: Duration,
+  until: Size? = none,
+  follow: Bool = false,
+}
 
 // A batch of this many records is long enough to share out, and still fits in a processor's cache.
 const max_batch_records = 16_384
 const typical_record_size = 64
 
-pub data AlreadyReplaying {}
+const poll_interval = 50ms
 
-pub AlreadyReplaying is Shown {
-  fn text(self) -> Text { "another replay is running on this standby" }
+pub type Refusal = already_replaying | already_past(commit: Size)
+
+pub Refusal is Shown {
+  fn text(self) -> Text {
+    match self {
+      :already_replaying => "another replay is running on this standby"
+      :already_past(commit) => "the standby is already past commit {commit}"
+    }
+  }
 }
 
 type Replay {
@@ -37,7 +51,15 @@ type Replay {
 // Replays what the standby lacks of the log, and returns the new restart point.
 pub fn run(log: Path, folder: Path, settings: Settings) -> Position {
   var replay = Replay.open(log, folder, settings)
-  while replay.advance() {}
+  if settings.until is some(last) and replay.saved.commit > last { fail Refusal.already_past(last) }
+
+  loop {
+    while replay.advance() {}
+    if replay.saved.commit == settings.until or not settings.follow { break }
+    if tasks.sleep(poll_interval) is not :woke { break }
+  }
+
+  if settings.until is some(last) and replay.saved.commit < last { fail LogError.too_short(last) }
   replay.saved
 }
 
@@ -45,7 +67,7 @@ fn Replay.open(log: Path, folder: Path, settings: Settings) -> Replay {
   (page_size, start) = log_file.read_start(log)
   store = Store.create(folder)
   only_replay = io.lock("{folder}/replay.lock", wait: 0s) catch io.Error { reason: :busy, .. } {
-    fail AlreadyReplaying {}
+    fail Refusal.already_replaying
   }
 
   _pages = gate.enter_to_replay(folder)
@@ -63,8 +85,8 @@ fn Replay.open(log: Path, folder: Path, settings: Settings) -> Replay {
   }
 }
 
-// Applies batches until a checkpoint is due, and saves it. Returns false at the end of the log.
-// Readers get their turn between calls.
+// Applies batches until a checkpoint is due, and saves it. Returns false if there are no more
+// commits to apply. Readers get their turn between calls.
 fn Replay.advance(edit self) -> Bool {
   _pages = gate.enter_to_replay(@folder)
   has_more = @apply_until_due() catch LogError(e) {
@@ -88,10 +110,12 @@ fn Replay.apply_until_due(edit self) -> Bool {
 
 // Returns false if there's no whole commit to apply.
 fn Replay.apply_batch(edit self) -> Bool {
+  if @applied.commit == @settings.until { return false }
+
   // A record touches at most two pages, so this is about as much as the buffer may overflow by.
   enough_records = min(@settings.buffer_pages.ceil_div(2), max_batch_records)
   window = log_file.read_window(@log, @applied, enough_records * typical_record_size)
-  batch = log_file.decode(window, @applied, @page_size, enough_records)
+  batch = log_file.decode(window, @applied, @page_size, enough_records, @settings.until)
   if batch.end == @applied { return false }
 
   @buffer.apply(batch.records, wanted => @store.load(wanted, @page_size))
