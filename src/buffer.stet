@@ -34,9 +34,13 @@ pub fn Buffer.new(
 
 pub fn Buffer.page_count(self) -> Int { @workers.sum(worker => worker.page_count()) }
 
-// Applies a batch of records. `load` returns the pages that it's asked for, as they were at the
-// last checkpoint.
-pub fn Buffer.apply<E>(edit self, batch: [Record], load: fn([PageId]) -> List<List<u8>> fails E) {
+// Applies a batch of records, and returns how many times the workers met. `load` returns the pages
+// that it's asked for, as they were at the last checkpoint.
+pub fn Buffer.apply<E>(
+  edit self,
+  batch: [Record],
+  load: fn([PageId]) -> List<List<u8>> fails E,
+) -> Int {
   var work = deal(batch, @workers.size)
 
   var lacking = List.filled(@workers.size, List<PageId>())
@@ -54,6 +58,7 @@ pub fn Buffer.apply<E>(edit self, batch: [Record], load: fn([PageId]) -> List<Li
 
   @run_rounds(batch, work.steps_in_round)
   for record in batch { @resize_for(record) }
+  max(work.steps_in_round.size - 1, 0)
 }
 
 // Returns all that has changed. The next `load` has to see it.

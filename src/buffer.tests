@@ -20,7 +20,7 @@ fn install(edit disk: Files, changes: [FileChange]) {
 fn check_replay(batches: [List<Record>], workers: WorkerCount, checkpoint_every: Int) {
   var buffer = Buffer(workers, page_size, Map()), disk = Files(), expected = Files()
   for i, batch in batches {
-    buffer.apply(batch, wanted => load_from(disk, wanted))
+    _ = buffer.apply(batch, wanted => load_from(disk, wanted))
     for record in batch { serial.apply(edit expected, record) }
 
     if (i + 1) % checkpoint_every == 0 or i + 1 == batches.size {

@@ -23,6 +23,7 @@ type Command =
   | replay(log: cli.File, standby: cli.File, Replay)  // apply the log's new commits
   | read(standby: cli.File, pages: Pages)  // print pages, each named as FILE:PAGE, from one commit
   | status(standby: cli.File)  // print the commit, the restart point and the files
+  | report(standby: cli.File)  // print which pages limited the latest replay
   | encode(script: cli.FileOrDash, log: cli.File, Encode)  // turn a script into a log
 
 type Pages = List<PageId> where it.size > 0
@@ -93,11 +94,22 @@ fn print_from<E>(standby: Path, describe: fn(Snapshot) -> Text fails E) {
   io.write_stdout(text)
 }
 
+data NoReport {}
+
+NoReport is Shown {
+  fn text(self) -> Text { "no commit has been replayed into that folder" }
+}
+
+fn print_report(standby: Path) {
+  io.write_stdout(store.Store.at(standby).report() else fail NoReport {})
+}
+
 fn run(command: Command) {
   match command {
     :replay(log, standby, options) => replay_log(log.path(), standby.path(), options)
     :read(standby, pages) => print_from(standby.path(), it => output.pages(it, pages))
     :status(standby) => print_from(standby.path(), output.status)
+    :report(standby) => print_report(standby.path())
     :encode(source, log, options) => encode(source.path(), log.path(), options.page_size)
   }
 }

@@ -7,6 +7,7 @@ import ./gate
 import ./log_file { LogError }
 import ./log_format { Position }
 import ./records { PageSize }
+import ./report { Report }
 import ./store { Store }
 
 pub type BufferPages = Int where 1 <= it <= 1 << 32
@@ -45,6 +46,7 @@ type Replay {
   buffer: Buffer,
   applied: Position,
   saved: Position,
+  report: Report,
   _only_replay: io.Lock,
 }
 
@@ -81,6 +83,7 @@ fn Replay.open(log: Path, folder: Path, settings: Settings) -> Replay {
     buffer: Buffer(settings.workers, point.page_size, point.sizes),
     applied: point.position,
     saved: point.position,
+    report: Report(settings.workers, first_commit: point.position.commit + 1),
     _only_replay: only_replay,
   }
 }
@@ -112,21 +115,29 @@ fn Replay.apply_until_due(edit self) -> Bool {
 fn Replay.apply_batch(edit self) -> Bool {
   if @applied.commit == @settings.until { return false }
 
+  started = Clock.monotonic()
+
   // A record touches at most two pages, so this is about as much as the buffer may overflow by.
   enough_records = min(@settings.buffer_pages.ceil_div(2), max_batch_records)
   window = log_file.read_window(@log, @applied, enough_records * typical_record_size)
   batch = log_file.decode(window, @applied, @page_size, enough_records, @settings.until)
   if batch.end == @applied { return false }
 
-  @buffer.apply(batch.records, wanted => @store.load(wanted, @page_size))
+  meetings = @buffer.apply(batch.records, wanted => @store.load(wanted, @page_size))
   @applied = batch.end
+  @report.add_batch(batch.records, meetings, Clock.monotonic() - started)
   true
 }
 
 fn Replay.save(edit self) {
   if @applied == @saved { return }
+
+  started = Clock.monotonic()
   changes = @buffer.take_changes()
   point = RestartPoint { page_size: @page_size, position: @applied, sizes: @buffer.stored_sizes }
   @store.save(Checkpoint { point, changes })
   @saved = @applied
+
+  @report.add_checkpoint(Clock.monotonic() - started)
+  @store.save_report(@report.text(last_commit: @saved.commit))
 }

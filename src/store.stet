@@ -3,6 +3,7 @@
 //     pages/N   the database's file N, byte for byte
 //     restart   the restart point
 //     journal   a checkpoint that's being installed
+//     report    what limited the speed of the latest replay, as text
 //
 // Records such as inserts and splits can't be applied twice, so the pages are only ever changed by
 // a checkpoint, which can. It's saved whole in the journal first. So the files, with the journal
@@ -125,7 +126,14 @@ pub fn Store.read_pages(self, wanted: [PageId], page_size: PageSize) -> List<Lis
   found
 }
 
+pub fn Store.save_report(self, text: Str) { io.save(@report_path(), text) }
+
+pub fn Store.report(self) -> Text? {
+  io.read_text(@report_path()) catch io.Error { reason: :missing, .. } { return none }
+}
+
 fn Store.pages_path(self) -> Path { "{@folder}/pages" }
 fn Store.file_path(self, file: FileId) -> Path { "{@folder}/pages/{file}" }
 fn Store.restart_path(self) -> Path { "{@folder}/restart" }
 fn Store.journal_path(self) -> Path { "{@folder}/journal" }
+fn Store.report_path(self) -> Path { "{@folder}/report" }
