@@ -62,6 +62,14 @@ pub fn decode(
   enough_records: Int,
   last_commit: Size?,
 ) -> Batch {
+  claim if succeeds {
+    every record in result.records { record.is_valid(page_size) }
+  }
+
+  claim if succeeds and last_commit is some(last) and start.commit <= last {
+    result.end.commit <= last
+  }
+
   var batch = Batch { records: [], end: start }
   while batch.records.size < enough_records and batch.end.commit != last_commit {
     end = batch.end

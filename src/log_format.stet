@@ -130,6 +130,14 @@ pub fn read_commit(bytes: [u8], page_size: PageSize, previous_checksum: u32) -> 
     commit.size <= bytes.size and every record in commit.records { record.is_valid(page_size) }
   }
 
+  // A commit is only returned if its checksum, which ends it, continues from the one before.
+  claim if succeeds and result is some(commit) {
+    commit.size == Int(bytes.load_le32(0)) + 12
+      and commit.checksum == bytes.load_le32(commit.size - 4)
+      and commit.checksum
+        == frame_checksum(previous_checksum, bytes.load_le32(0), bytes[8..commit.size - 4])
+  }
+
   size = bytes_needed(bytes)
   if size > bytes.size { return none }
   body = bytes[frame_head_size..size - checksum_size]

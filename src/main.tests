@@ -129,6 +129,7 @@ test "replay stops at damage, and goes on once the log is mended" {
     expect run_command("replay log standby")
       == refusal("commit 3, at byte {offset} of the log, is damaged: {reason}")
     expect standby_files() == serial.replay(commits[..2])
+    expect run_command("replay log standby --until 2") == replayed_to(2)
 
     write_file("log", log_of(commits))
     expect run_command("replay log standby") == replayed_to(4)
