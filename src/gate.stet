@@ -14,6 +14,7 @@ pub fn is_anyone_waiting(folder: Path) -> Bool {
 }
 
 fn enter(folder: Path, shared: Bool) -> io.Lock {
-  _turnstile = io.lock("{folder}/")
+  // Locks aren't granted in order. So readers wait side by side, and all get in at the same pause.
+  _turnstile = io.lock("{folder}/", shared: shared)
   io.lock("{folder}/pages/", shared: shared)
 }

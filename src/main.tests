@@ -1,4 +1,5 @@
 // These tests run the real main on a simulated machine.
+import sim
 import tasks
 import server/scenarios {
   CommandResult, check_concurrent, power_loss, read_file_bytes, run_command, set_disk_fault,
@@ -226,6 +227,7 @@ fn start_standby(commits: [List<Record>]) {
 }
 
 test "whatever fails, a read shows one commit, and a power cut keeps the restart point's" {
+  set_time_limit(120s)
   commits = sample(each(3, 4), 4)
   with_tool(() => {
     start_standby(commits)
@@ -238,24 +240,39 @@ test "whatever fails, a read shows one commit, and a power cut keeps the restart
   })
 }
 
-test "readers beside a replay each see whole commits, in order" {
+// Has three readers read again and again during a replay, and returns the commits that each saw.
+fn read_during_replay(disk_delay: Duration) -> List<List<Int>> {
   commits = sample(5, 12)
+  start_standby(commits)
+  set_disk_fault(:slow(disk_delay))
+  replay = start_command("replay log standby --buffer-pages 4")
+  seen = simulate(only: [], () => tasks.map_index(3, _ => {
+    var seen = List<Int>()
+    while seen.last() != 12 {
+      seen.push(checked_read(commits))
+      wait(10ms)
+    }
+
+    seen
+  }))
+
+  expect replay.wait_for_exit(1m) == 0
+  seen
+}
+
+test "readers beside a replay each see whole commits, in order" {
   with_tool(() => {
-    start_standby(commits)
-    set_disk_fault(:slow(3ms))
-    replay = start_command("replay log standby --buffer-pages 4")
-    seen = simulate(only: [], () => tasks.map_index(3, _ => {
-      var seen = List<Int>()
-      while seen.last() != 12 {
-        seen.push(checked_read(commits))
-        wait(10ms)
-      }
+    expect read_during_replay(3ms).all(reads => reads.is_sorted())
+  })
+}
 
-      seen
-    }))
-
-    expect seen.all(reads => reads.is_sorted() and reads.any(commit => 1 < commit < 12))
-    expect replay.wait_for_exit(1m) == 0
+test "every reader gets a turn before the replay ends" {
+  // Otherwise the simulation may hold a reader up for longer than the whole replay takes.
+  sim.set_max_delay(2ms)
+  with_tool(() => {
+    for reads in read_during_replay(each(3ms, 200ms)) {
+      expect reads.any(commit => 1 < commit < 12)
+    }
   })
 }
 

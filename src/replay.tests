@@ -22,7 +22,7 @@ test "with nobody waiting, one checkpoint covers many batches" {
 
 test "a waiting reader makes replay stop after the batch that it's on" {
   var replay = open_replay(1h)
-  _turnstile = io.lock("standby/")
+  _turnstile = io.lock("standby/", shared: true)
   expect replay.apply_until_due() and replay.applied.commit == 1
 }
 
