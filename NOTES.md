@@ -13,3 +13,21 @@
 3. The restart point never passes a change that isn't durable.
 4. After a crash, a power cut or a failing disk, replay goes on with no change lost or made twice.
 5. Nothing from a damaged log, or from another database's log, gets into my pages.
+
+## Other rules
+- A commit that has only partly arrived isn't an error. Replay stops before it, or with `--follow`
+  waits for the rest. So a log has to grow by appending, and can't be preallocated with zeros.
+- At a damaged commit, replay saves the good commits before it, and fails.
+- Replay fails if the log ends before the restart point, even with `--follow`, as it may if the log's
+  own copy lost its end in a power cut. Run it again once the log has caught up.
+- The log is one file, which the standby never changes or trims.
+- `--until N` fails if the standby is already past N. Without `--follow`, it also fails if the log
+  ends sooner, after saving what there was.
+- Only one replay runs on a standby at a time. A second is refused at once.
+- A read waits for up to a batch and a checkpoint, and replay waits for the reads under way.
+- After a crash, a read may show a commit that's ahead of the restart point. Only the restart point's
+  commit is promised to survive a power cut.
+- A commit is applied whole in memory, so one that changes many pages can exceed `--buffer-pages`.
+- A file exists once any record has named it, even a truncation, and is never removed.
+- The report covers the latest run that applied a commit, up to its last checkpoint. It counts a
+  truncation against the first page that it cuts off.
