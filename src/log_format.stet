@@ -134,8 +134,10 @@ pub fn read_commit(bytes: [u8], page_size: PageSize, previous_checksum: u32) -> 
   claim if succeeds and result is some(commit) {
     commit.size == Int(bytes.load_le32(0)) + 12
       and commit.checksum == bytes.load_le32(commit.size - 4)
-      and commit.checksum
-        == frame_checksum(previous_checksum, bytes.load_le32(0), bytes[8..commit.size - 4])
+      and commit.checksum == crc.crc32(
+        crc.crc32(previous_checksum, bytes.load_le32(0).le_bytes()),
+        bytes[8..commit.size - 4],
+      )
   }
 
   size = bytes_needed(bytes)
