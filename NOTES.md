@@ -28,6 +28,7 @@
 - After a crash, a read may show a commit that's ahead of the restart point. Only the restart point's
   commit is promised to survive a power cut.
 - A commit is applied whole in memory, so one that changes many pages can exceed `--buffer-pages`.
+- Blank pages take up room on the disk, so a record far past the end of a file can fill it.
 - A file exists once any record has named it, even a truncation, and is never removed.
 - The report covers the latest run that applied a commit, up to its last checkpoint. It counts a
   truncation against the first page that it cuts off.

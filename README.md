@@ -89,8 +89,8 @@ memory. `report` shows that. With a `--buffer-pages` that held them all, the sam
   given, and each of its records has passed the bounds check. Decoding never goes past the last
   commit that it's asked for.
 - A checkpoint touches no page until its journal has been saved. It moves the restart point only
-  after each file that it lists has been written and then synced, and removes the journal only after
-  that. That it lists all that changed, and writes it in the right places, is only tested.
+  after each page that it lists has been written and a sync has followed, and removes the journal
+  only after that. That it lists all that changed, and opens the right files, is only tested.
 
 **Only tested:**
 - That the workers follow the schedule, so that the files match serial replay's byte for byte. They're

@@ -12,6 +12,7 @@ import cores
 import io
 import ./buffer { FileChange }
 import ./checkpoint { Checkpoint, Damaged, RestartPoint }
+import ./pages
 import ./records { FileId, PageId, PageSize }
 
 // Each thread reads this many pages at a time.
@@ -91,7 +92,9 @@ fn Store.update_file(self, change: FileChange, page_size: PageSize) {
   claim before io.File.write_at(_, _, _) { not io.File.sync called }
   claim before io.File.resize(_, _) { not io.File.sync called }
   claim if succeeds {
-    io.File.write_at never failed and io.File.write_at.calls.size == change.pages.size
+    every page in change.pages {
+      io.File.write_at(_, Int(page.number) * page_size, page.bytes) returned _
+    }
   }
 
   file = io.open_to_write(@file_path(change.file), durable: false)
@@ -101,8 +104,22 @@ fn Store.update_file(self, change: FileChange, page_size: PageSize) {
   // failed, writing over them wouldn't make them durable.
   file.resize(change.kept * page_size)
   file.resize(change.size * page_size)
-  for page in change.pages { file.write_at(Int(page.number) * page_size, page.bytes) }
+
+  var written: Int = change.kept
+  for page in change.pages {
+    write_blanks(file, written, page.number, page_size)
+    file.write_at(Int(page.number) * page_size, page.bytes)
+    written = max(written, Int(page.number) + 1)
+  }
+
+  write_blanks(file, written, change.size, page_size)
   file.sync()
+}
+
+// A file can't be left with holes. If a later checkpoint wrote into one and its sync failed, only
+// cutting the file off there would repair it, and that would lose the pages after it.
+fn write_blanks(file: io.File, from: Int, to: Int, page_size: PageSize) {
+  for number in from..to { file.write_at(number * page_size, pages.blank(page_size)) }
 }
 
 // Reads pages that the files have, on several threads.

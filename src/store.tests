@@ -55,7 +55,7 @@ test "a checkpoint's pages can be loaded" {
 
 test "wherever the power fails, the pages are those of the restart point" {
   store = store_after_first()
-  Disk.power_loss_after = each(0..24)
+  Disk.power_loss_after = each(0..26)
   var is_saved = true
   store.save(second()) catch _ { is_saved = false }
   Disk.restart(each(0..6))
@@ -75,6 +75,20 @@ test "pages whose sync failed are durable once the checkpoint has been finished"
   Disk.restart(each(0..4))
   expect store.recover(point_at(0, 0)) == point
   expect_pages_at(point)
+}
+
+test "so is a page that was written into a gap in its file" {
+  store = store_after_first()
+  store.save(second())
+  pages: List<Page> = [Page { number: 2, bytes: filled('d') }]
+  changes: List<FileChange> = [FileChange { file: 7, kept: 4, size: 4, pages }]
+  Disk.syncs_before_failure = each(2..5)
+  expect store.save(Checkpoint { point: point_at(3, 4), changes }) fails io.Error { .. }
+  Disk.syncs_before_failure = none
+
+  expect store.recover(point_at(0, 0)) == point_at(3, 4)
+  Disk.restart(each(0..4))
+  expect io.read("standby/pages/7") == concat([filled('b'), filled('a'), filled('d'), filled('c')])
 }
 
 test "a damaged journal or restart point is refused" {
