@@ -73,10 +73,10 @@ Numbers are little-endian. A record's kind takes 1 byte, a position or a count 2
 - **Reads.** A running replay finishes its batch, saves a checkpoint and waits for the readers. After
   a crash, a read lays the journal over the files. See src/gate.stet and src/snapshot.stet.
 
-On four cores, 5 million records on 130 MB of pages took 4.7 s with one worker, 3.7 s with two and
-2.8 s with four. When the changes are scattered over far more pages than the buffer holds, the disk
-sets the pace: a million records on 1 GB took 24 s, of which checkpoints were 22 s, and 390 MB of
-memory. `report` shows that. With a `--buffer-pages` that held them all, the same log took 2.8 s.
+On four cores, 5 million records on 130 MB of pages took about 5 s with one worker, 3.8 s with two
+and 2.8 s with four. When the changes are scattered over far more pages than the buffer holds, the
+disk sets the pace: a million records on 1 GB took 24 s, of which checkpoints were 22 s, and 390 MB
+of memory. `report` shows that. With a `--buffer-pages` that held them all, the same log took 2.8 s.
 
 ## What's proved, and what's only tested
 
