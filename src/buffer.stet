@@ -1,8 +1,8 @@
 // The pages that have changed since the last checkpoint, spread over the workers that change them.
 import parallel
-import ./records { FileId, PageId, PageSize, Record }
+import ./records { FileId, PageId, PageNumber, PageSize, Record }
 import ./schedule
-import ./worker { Page, Parcels, Step, Worker }
+import ./worker { Parcels, Step, Worker }
 
 pub type WorkerCount = Int where 1 <= it <= 256
 
@@ -11,7 +11,7 @@ pub type PageCount = Int where 0 <= it <= 1 << 32
 
 // How to bring a file up to date: cut it to `kept` pages, extend it with zeros to `size`, and write
 // these pages, which are in order. Doing that twice is the same as doing it once.
-pub data FileChange { file: FileId, kept: PageCount, size: PageCount, pages: List<Page> }
+pub data FileChange { file: FileId, kept: PageCount, size: PageCount, pages: List<PageNumber> }
 
 // Waking the other threads takes longer than a round with fewer steps than this.
 const min_parallel_steps = 64
@@ -20,7 +20,7 @@ type Extent { kept: PageCount, size: PageCount }
 
 pub type Buffer {
   workers: List<Worker>,
-  pub readonly stored_sizes: Map<FileId, PageCount>,
+  stored_sizes: Map<FileId, PageCount>,
   changed: Map<FileId, Extent> = Map(),
 } where workers.size > 0
 
@@ -61,18 +61,24 @@ pub fn Buffer.apply<E>(
   max(work.steps_in_round.size - 1, 0)
 }
 
-// Returns all that has changed. The next `load` has to see it.
-pub fn Buffer.take_changes(edit self) -> List<FileChange> {
-  var changes = List<FileChange>()
-  for file, extent in replace(edit @changed, Map()) {
-    var pages = List<Page>()
-    for edit worker in @workers { worker.release(file, edit pages) }
-    pages.sort_by_int(page => page.number)
-    changes.push(FileChange { file, kept: extent.kept, size: extent.size, pages })
-    @stored_sizes[file] = extent.size
-  }
+pub fn Buffer.changes(self) -> List<FileChange> {
+  @changed.map((file, extent) => {
+    var pages = @workers.flat_map(worker => worker.pages_of(file))
+    pages.sort_by_int(number => number)
+    FileChange { file, kept: extent.kept, size: extent.size, pages }
+  })
+}
 
-  changes
+// Returns how long each file is with those changes.
+pub fn Buffer.sizes(self) -> Map<FileId, PageCount> {
+  var sizes = @stored_sizes
+  for file, extent in @changed { sizes[file] = extent.size }
+  sizes
+}
+
+// Brings a page that has changed up to date.
+pub fn Buffer.update(self, page: PageId, edit bytes: [u8]) {
+  @workers[owner(page, @workers.size)].update(page, edit bytes)
 }
 
 // Fibonacci hashing spreads both neighboring pages and evenly spaced ones.

@@ -7,12 +7,14 @@ fn load_from(disk: Files, wanted: [PageId]) -> List<List<u8>> {
   })
 }
 
-fn install(edit disk: Files, changes: [FileChange]) {
-  for change in changes {
+fn install(edit disk: Files, buffer: Buffer) {
+  for change in buffer.changes() {
     edit file = disk.get_or_insert(change.file, [])
     file.truncate(change.kept * page_size)
     file.grow_to(change.size * page_size, 0)
-    for page in change.pages { file.chunk(page.number, page_size).copy_from(page.bytes) }
+    for number in change.pages {
+      buffer.update(PageId { file: change.file, number }, edit file.chunk(number, page_size))
+    }
   }
 }
 
@@ -24,9 +26,9 @@ fn check_replay(batches: [List<Record>], workers: WorkerCount, checkpoint_every:
     for record in batch { serial.apply(edit expected, record) }
 
     if (i + 1) % checkpoint_every == 0 or i + 1 == batches.size {
-      install(edit disk, buffer.take_changes())
+      install(edit disk, buffer)
       expect disk == expected
-      expect buffer.page_count() == 0
+      buffer = Buffer(workers, page_size, buffer.sizes())
     }
   }
 }

@@ -1,25 +1,41 @@
 // What a standby saves besides its pages: the restart point, and the journal of a checkpoint that's
 // under way. Each is a series of blocks, and a block is a size, some bytes and their checksum.
 import bytes { Bytes }
+import cores
 import crc
 import io
 import ./buffer { FileChange, PageCount }
 import ./log_format { Position }
-import ./records { FileId, PageNumber, PageSize }
-import ./worker { Page }
+import ./records { FileId, PageId, PageNumber, PageSize }
+
+const block_head_size = 8
+const block_overhead = block_head_size + 4
+
+// Pages are read and written up to this many bytes at a time, which fit in a processor's cache.
+pub const piece_size = 256 * 1024
+
+// The journal is prepared this many pieces at a time.
+const pieces_at_once = 32
 
 // Where replay goes on from, and how long each file is there.
 pub data RestartPoint { page_size: PageSize, position: Position, sizes: Map<FileId, PageCount> }
 
-// The changes that take the files from the last restart point to this one.
-pub data Checkpoint { point: RestartPoint, changes: List<FileChange> }
-
-// A journal's first block. Each page that it lists follows in a block of its own.
-data Manifest { point: RestartPoint, files: List<ListedFile> }
-data ListedFile { file: FileId, kept: PageCount, size: PageCount, pages: List<PageNumber> }
+// The changes that take the files from the last restart point to this one. It's a journal's first
+// block, and each page that it lists follows in a block of its own.
+pub data Manifest { point: RestartPoint, files: List<FileChange> }
 
 RestartPoint is Bytes { is_saved = true }
 Manifest is Bytes { is_saved = true }
+
+// A journal that's on the disk. It may be far larger than memory, so its pages stay there.
+pub type Journal {
+  pub readonly manifest: Manifest,
+  file: io.File,
+  starts: Map<FileId, Int>,  // where each file's blocks begin
+}
+
+// Neighboring pages of one file, whose blocks begin at `offset` in the journal.
+pub data Run { first: PageNumber, count: Size, offset: Int }
 
 pub data Damaged { file: Text }
 
@@ -28,63 +44,135 @@ pub Damaged is Shown {
 }
 
 pub fn save_restart_point(path: Path, point: RestartPoint) {
-  io.save_with(path, add => put_block(add, bytes.encode(point)))
+  io.save(path, block_of(bytes.encode(point)))
 }
 
 pub fn read_restart_point(path: Path) -> RestartPoint? {
-  var input = io.reader(path) catch io.Error { reason: :missing, .. } { return none }
-  bytes.try_decode<RestartPoint>(read_block(edit input)) else fail Damaged { file: input.name }
+  file = io.open(path) catch io.Error { reason: :missing, .. } { return none }
+  bytes.try_decode<RestartPoint>(read_first_block(file)) else fail Damaged { file: file.name }
 }
 
-pub fn save_journal(path: Path, checkpoint: Checkpoint) {
-  files = checkpoint.changes.map(change => ListedFile {
-    file: change.file,
-    kept: change.kept,
-    size: change.size,
-    pages: change.pages.map(page => page.number),
-  })
-
-  io.save_with(path, add => {
-    put_block(add, bytes.encode(Manifest { point: checkpoint.point, files }))
-    for change in checkpoint.changes {
-      for page in change.pages { put_block(add, page.bytes) }
-    }
-  })
-}
-
-// A journal gets its name only once it's whole, so one that's cut short is damaged.
-pub fn read_journal(path: Path) -> Checkpoint? {
-  var input = io.reader(path) catch io.Error { reason: :missing, .. } { return none }
-  manifest = bytes.try_decode<Manifest>(read_block(edit input))
-    else fail Damaged { file: input.name }
-
-  var changes = List<FileChange>()
-  for listed in manifest.files {
-    var pages = List<Page>()
-    for number in listed.pages { pages.push(Page { number, bytes: read_block(edit input) }) }
-    changes.push(FileChange { file: listed.file, kept: listed.kept, size: listed.size, pages })
+// `contents` returns the new bytes of some pages of a file, end to end.
+pub fn save_journal(
+  path: Path,
+  manifest: Manifest,
+  contents: concurrent fn(FileChange, [PageNumber]) -> List<u8> fails io.Error | Damaged,
+) -> Journal {
+  page_size = manifest.point.page_size
+  var pieces = List<(Size, [PageNumber])>()
+  for i, change in manifest.files {
+    for numbers in change.pages.chunks(piece_size / page_size) { pieces.push((i, numbers)) }
   }
 
-  Checkpoint { point: manifest.point, changes }
+  first_block = block_of(bytes.encode(manifest))
+  io.save_with(path, add => {
+    add(first_block)
+    for group in pieces.chunks(pieces_at_once) {
+      prepared = cores.map(group, ((i, numbers)) => {
+        blocks_of(contents(manifest.files[i], numbers), page_size)
+      })
+
+      for blocks in prepared { add(blocks) }
+    }
+  })
+
+  Journal(io.open(path), manifest, first_block.size)
 }
 
-fn put_block(add: fn([u8]) fails io.Error, block: [u8]) {
-  add(u64(block.size).le_bytes())
-  add(block)
-  add(crc.crc32(0, block).le_bytes())
+// Checks all of the journal. It gets its name only once it's whole, so one that's cut short is
+// damaged.
+pub fn read_journal(path: Path) -> Journal? {
+  file = io.open(path) catch io.Error { reason: :missing, .. } { return none }
+  encoded = read_first_block(file)
+  manifest = bytes.try_decode<Manifest>(encoded) else fail Damaged { file: file.name }
+  journal = Journal(file, manifest, encoded.size + block_overhead)
+  for change in journal.manifest.files {
+    for run in journal.runs(change) { _ = journal.read(run) }
+  }
+
+  journal
 }
 
-fn read_block(edit input: io.Reader) -> List<u8> {
-  size = Size.of(read_exactly(edit input, 8).load_le64(0)) else fail Damaged { file: input.name }
-  block = read_exactly(edit input, size)
-  checksum = read_exactly(edit input, 4).load_le32(0)
-  if checksum != crc.crc32(0, block) { fail Damaged { file: input.name } }
-  block
+fn Journal.new(take file: io.File, take manifest: Manifest, first_block_size: Size) -> Journal {
+  var starts = Map<FileId, Int>(), offset: Int = first_block_size
+  for change in manifest.files {
+    starts[change.file] = offset
+    offset += change.pages.size * (manifest.point.page_size + block_overhead)
+  }
+
+  Journal { manifest, file, starts }
 }
 
-fn read_exactly(edit input: io.Reader, size: Size) -> List<u8> {
-  if input.fill(size) < size { fail Damaged { file: input.name } }
-  found = copy input.buffered()[..size]
-  input.skip(size)
+pub fn Journal.page_size(self) -> PageSize { @manifest.point.page_size }
+fn Journal.block_size(self) -> Size { @page_size() + block_overhead }
+
+// Divides the pages of one of the manifest's files into runs, each of at most one piece.
+pub fn Journal.runs(self, change: FileChange) -> List<Run> {
+  var runs = List<Run>()
+  for i, number in change.pages {
+    if edit runs.last() is some(run)
+        and run.first + run.count == number
+        and run.count * @page_size() < piece_size {
+      run.count += 1
+    } else {
+      runs.push(@run_of_one(change, i))
+    }
+  }
+
+  runs
+}
+
+fn Journal.run_of_one(self, change: FileChange, i: Size) -> Run {
+  Run { first: change.pages[i], count: 1, offset: @starts[change.file] + i * @block_size() }
+}
+
+// Returns a run's pages, end to end.
+pub fn Journal.read(self, run: Run) -> List<u8> {
+  var found = read_exactly(@file, run.offset, run.count * @block_size())
+  for i in 0..run.count {
+    if not is_intact(found.chunk(i, @block_size())) { fail Damaged { file: @file.name } }
+    found.copy_items(i * @block_size() + block_head_size, i * @page_size(), @page_size())
+  }
+
+  found.truncate(run.count * @page_size())
   found
+}
+
+// Returns a page of one of the manifest's files, or none if it isn't listed.
+pub fn Journal.page(self, change: FileChange, number: PageNumber) -> List<u8>? {
+  i = change.pages.partition_point(it => it < number)
+  if change.pages.get(i) != number { return none }
+  @read(@run_of_one(change, i))
+}
+
+fn block_of(contents: [u8]) -> List<u8> { blocks_of(contents, contents.size) }
+
+fn blocks_of(contents: [u8], size: Size) -> List<u8> {
+  var blocks = List<u8>()
+  blocks.reserve(contents.size / size * (size + block_overhead))
+  for part in contents.chunks(size) {
+    blocks.put_le64(u64(size))
+    blocks.extend(part)
+    blocks.put_le32(crc.crc32(0, part))
+  }
+
+  blocks
+}
+
+fn is_intact(block: [u8]) -> Bool {
+  contents = block[block_head_size..block.size - 4]
+  block.load_le64(0) == u64(contents.size)
+    and block.load_le32(block.size - 4) == crc.crc32(0, contents)
+}
+
+fn read_first_block(file: io.File) -> List<u8> {
+  size = read_exactly(file, 0, block_head_size).load_le64(0)
+  if size > u64(file.size()) { fail Damaged { file: file.name } }
+  block = read_exactly(file, 0, Int(size) + block_overhead)
+  if not is_intact(block) { fail Damaged { file: file.name } }
+  copy block[block_head_size..][..Int(size)]
+}
+
+fn read_exactly(file: io.File, at: Int, size: Int) -> List<u8> {
+  file.read_exact(at, size) else fail Damaged { file: file.name }
 }

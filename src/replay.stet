@@ -2,7 +2,7 @@
 import io
 import tasks
 import ./buffer { Buffer, WorkerCount }
-import ./checkpoint { Checkpoint, RestartPoint }
+import ./checkpoint { Manifest, RestartPoint }
 import ./gate
 import ./log_file { LogError }
 import ./log_format { Position }
@@ -133,9 +133,12 @@ fn Replay.save(edit self) {
   if @applied == @saved { return }
 
   started = Clock.monotonic()
-  changes = @buffer.take_changes()
-  point = RestartPoint { page_size: @page_size, position: @applied, sizes: @buffer.stored_sizes }
-  @store.save(Checkpoint { point, changes })
+  point = RestartPoint { page_size: @page_size, position: @applied, sizes: @buffer.sizes() }
+  @store.save(Manifest { point, files: @buffer.changes() }, (page, edit bytes) => {
+    @buffer.update(page, edit bytes)
+  })
+
+  @buffer = Buffer(@settings.workers, @page_size, point.sizes)
   @saved = @applied
 
   @report.add_checkpoint(Clock.monotonic() - started)

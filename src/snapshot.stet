@@ -1,7 +1,6 @@
 // Reading a standby. It changes nothing, so it works even if replay has stopped on a full disk.
 import io
-import ./buffer { FileChange }
-import ./checkpoint { Checkpoint, RestartPoint }
+import ./checkpoint { Journal, RestartPoint }
 import ./gate
 import ./pages
 import ./records { PageId }
@@ -11,7 +10,7 @@ import ./store { Store }
 pub type Snapshot {
   pub readonly visible: RestartPoint,
   pub readonly restart_point: RestartPoint,  // This is behind `visible` if there's a journal.
-  journaled: List<FileChange>,
+  journal: Journal?,
   store: Store,
   _pause: io.Lock,
 }
@@ -27,18 +26,18 @@ pub fn Snapshot.open(folder: Path) -> Snapshot {
   pause = gate.enter_to_read(folder) catch io.Error { reason: :missing, .. } { fail NoStandby {} }
   store = Store.at(folder)
   restart_point = store.restart_point() else fail NoStandby {}
-  Checkpoint { point, changes } =
-    take (store.interrupted_checkpoint() else Checkpoint { point: restart_point, changes: [] })
-  Snapshot { visible: point, restart_point, journaled: changes, store, _pause: pause }
+  journal = store.interrupted_checkpoint()
+  visible = copy (journal?.manifest.point else restart_point)
+  Snapshot { visible, restart_point, journal, store, _pause: pause }
 }
 
 // Returns none for a page that's past the end of its file.
 pub fn Snapshot.page(self, page: PageId) -> List<u8>? {
   if page.number >= try @visible.sizes.get(page.file) { return none }
 
-  if @journaled.first_where(change => change.file == page.file) is some(change) {
-    at = change.pages.partition_point(it => it.number < page.number)
-    if change.pages.get(at) is some(found) and found.number == page.number { return found.bytes }
+  if @journal is some(journal)
+      and journal.manifest.files.first_where(change => change.file == page.file) is some(change) {
+    if journal.page(change, page.number) is some(bytes) { return bytes }
     if page.number >= change.kept { return pages.blank(@visible.page_size) }
   }
 

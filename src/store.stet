@@ -11,9 +11,9 @@
 import cores
 import io
 import ./buffer { FileChange }
-import ./checkpoint { Checkpoint, Damaged, RestartPoint }
+import ./checkpoint { Damaged, Journal, Manifest, RestartPoint, Run }
 import ./pages
-import ./records { FileId, PageId, PageSize }
+import ./records { FileId, PageId, PageNumber, PageSize }
 
 // Each thread reads this many pages at a time.
 const pages_per_load = 128
@@ -36,15 +36,13 @@ pub fn Store.create(take folder: Path) -> Store {
 
 pub fn Store.restart_point(self) -> RestartPoint? { checkpoint.read_restart_point(@restart_path()) }
 
-pub fn Store.interrupted_checkpoint(self) -> Checkpoint? {
-  checkpoint.read_journal(@journal_path())
-}
+pub fn Store.interrupted_checkpoint(self) -> Journal? { checkpoint.read_journal(@journal_path()) }
 
 // Finishes a checkpoint that was interrupted, and returns the restart point. A new standby gets
 // `first` as its own.
 pub fn Store.recover(self, first: RestartPoint) -> RestartPoint {
   // No page is touched until the journal's name has been synced.
-  claim before Store.update_file(_, _, _) { io.sync returned _ }
+  claim before Store.update_file(_, _, _, _) { io.sync returned _ }
 
   if @interrupted_checkpoint() is some(interrupted) {
     io.sync(@folder)  // The last run may have been killed before the journal's name was durable.
@@ -57,46 +55,65 @@ pub fn Store.recover(self, first: RestartPoint) -> RestartPoint {
   first
 }
 
-// Makes the changes durable, and then moves the restart point past them.
-pub fn Store.save(self, next: Checkpoint) {
+// Makes the changes durable, and then moves the restart point past them. `update` brings a page up
+// to date. It's given the stored bytes of one that's kept, and has to overwrite all of any other.
+pub fn Store.save(self, next: Manifest, update: concurrent fn(PageId, edit [u8])) {
   // No page is touched until the journal is durable.
-  claim before Store.update_file(_, _, _) { checkpoint.save_journal returned _ }
+  claim before Store.update_file(_, _, _, _) { checkpoint.save_journal returned _ }
 
-  checkpoint.save_journal(@journal_path(), next)
-  @install(next)
+  page_size = next.point.page_size
+  journal = checkpoint.save_journal(@journal_path(), next, (change, numbers) => {
+    var contents = List.filled(numbers.size * page_size, u8(0))
+    kept = numbers[..numbers.partition_point(number => number < change.kept)]
+    if not kept.is_empty() { @read_into(edit contents, change.file, kept, page_size) }
+    for i, number in numbers {
+      update(PageId { file: change.file, number }, edit contents.chunk(i, page_size))
+    }
+
+    contents
+  })
+
+  @install(journal)
 }
 
-fn Store.install(self, next: Checkpoint) {
+fn Store.install(self, journal: Journal) {
   // The restart point moves only after every file has been updated, and its name synced.
   claim before checkpoint.save_restart_point(_, _) {
     io.sync returned _
-      and every change in next.changes { Store.update_file(_, change, _) returned _ }
+      and every change in journal.manifest.files { Store.update_file(_, _, change, _) returned _ }
   }
 
-  claim before checkpoint.save_restart_point(_, point) { identical(point, next.point) }
+  claim before checkpoint.save_restart_point(_, point) { identical(point, journal.manifest.point) }
 
   // The journal is kept until then.
   claim before io.remove(_, _) { checkpoint.save_restart_point returned _ }
 
-  _ = cores.map(next.changes, change => @update_file(change, next.point.page_size))
+  _ = cores.map(
+    journal.manifest.files,
+    change => @update_file(journal, change, journal.runs(change)),
+  )
   io.sync(@pages_path())
-  checkpoint.save_restart_point(@restart_path(), next.point)
+  checkpoint.save_restart_point(@restart_path(), journal.manifest.point)
 
   // If a power cut brings the journal back, installing it again changes nothing.
   io.remove(@journal_path(), durable: false)
 }
 
-fn Store.update_file(self, change: FileChange, page_size: PageSize) {
+fn Store.update_file(self, journal: Journal, change: FileChange, runs: [Run]) {
   // It succeeds only if a sync did, and nothing is written after that.
   claim if succeeds { io.File.sync returned _ }
   claim before io.File.write_at(_, _, _) { not io.File.sync called }
   claim before io.File.resize(_, _) { not io.File.sync called }
   claim if succeeds {
-    every page in change.pages {
-      io.File.write_at(_, Int(page.number) * page_size, page.bytes) returned _
+    every run in runs {
+      any Journal.read(_, asked) returned contents {
+        asked == run
+          and io.File.write_at(_, Int(run.first) * journal.page_size(), contents) returned _
+      }
     }
   }
 
+  page_size = journal.page_size()
   file = io.open_to_write(@file_path(change.file), durable: false)
   if file.size() < change.kept * page_size { fail Damaged { file: file.name } }
 
@@ -106,10 +123,10 @@ fn Store.update_file(self, change: FileChange, page_size: PageSize) {
   file.resize(change.size * page_size)
 
   var written: Int = change.kept
-  for page in change.pages {
-    write_blanks(file, written, page.number, page_size)
-    file.write_at(Int(page.number) * page_size, page.bytes)
-    written = max(written, Int(page.number) + 1)
+  for run in runs {
+    write_blanks(file, written, run.first, page_size)
+    file.write_at(Int(run.first) * page_size, journal.read(run))
+    written = max(written, run.first + run.count)
   }
 
   write_blanks(file, written, change.size, page_size)
@@ -141,6 +158,14 @@ pub fn Store.read_pages(self, wanted: [PageId], page_size: PageSize) -> List<Lis
   }
 
   found
+}
+
+fn Store.read_into(self, edit into: [u8], id: FileId, numbers: [PageNumber], page_size: PageSize) {
+  file = io.open(@file_path(id))
+  for i, number in numbers {
+    page = file.read_exact(Int(number) * page_size, page_size) else fail Damaged { file: file.name }
+    into.chunk(i, page_size).copy_from(page)
+  }
 }
 
 pub fn Store.save_report(self, text: Str) { io.save(@report_path(), text) }

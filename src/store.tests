@@ -1,6 +1,5 @@
 import system { FakeDisk }
 import ./log_format { Position }
-import ./worker { Page }
 
 with Fs, Disk, FileInfo, FileControl = FakeDisk.new()
 
@@ -13,25 +12,30 @@ fn point_at(commit: Size, pages: u8) -> RestartPoint {
   RestartPoint { page_size, position, sizes: Map.of_pairs([(u32(7), buffer.PageCount(pages))]) }
 }
 
-// File 7 becomes "aaa".
-fn first() -> Checkpoint {
-  pages = List.filled_by(3, i => Page { number: u32(i), bytes: filled('a') })
-  Checkpoint { point: point_at(1, 3), changes: [FileChange { file: 7, kept: 0, size: 3, pages }] }
+// A checkpoint of file 7, and the letter that fills each of its pages afterward.
+data Checkpoint { point: RestartPoint, change: FileChange, letters: List<u8> }
+
+fn Store.save_letters(self, next: Checkpoint) {
+  @save(Manifest { point: next.point, files: [next.change] }, (page, edit bytes) => {
+    bytes.fill(next.letters[page.number])
+  })
 }
 
-// It's cut to two pages, and then becomes "ba", a blank page and "c".
+fn first() -> Checkpoint {
+  change = FileChange { file: 7, kept: 0, size: 3, pages: [0, 1, 2] }
+  Checkpoint { point: point_at(1, 3), change, letters: ['a', 'a', 'a'] }
+}
+
+// The file is cut to two pages, and then grows again.
 fn second() -> Checkpoint {
-  pages: List<Page> = [
-    Page { number: 0, bytes: filled('b') },
-    Page { number: 3, bytes: filled('c') },
-  ]
-  Checkpoint { point: point_at(2, 4), changes: [FileChange { file: 7, kept: 2, size: 4, pages }] }
+  change = FileChange { file: 7, kept: 2, size: 4, pages: [0, 3] }
+  Checkpoint { point: point_at(2, 4), change, letters: ['b', 'a', 0, 'c'] }
 }
 
 fn store_after_first() -> Store {
   store = Store.create("standby")
   expect store.recover(point_at(0, 0)) == point_at(0, 0)
-  store.save(first())
+  store.save_letters(first())
   store
 }
 
@@ -47,7 +51,7 @@ fn expect_pages_at(point: RestartPoint) {
 
 test "a checkpoint's pages can be loaded" {
   store = store_after_first()
-  store.save(second())
+  store.save_letters(second())
   wanted = [3, 1, 2].map(number => PageId { file: 7, number: u32(number) })
   expect store.load(wanted, page_size) == [filled('c'), filled('a'), filled(0)]
   expect io.list_names("standby") == ["pages", "restart"]
@@ -57,7 +61,7 @@ test "wherever the power fails, the pages are those of the restart point" {
   store = store_after_first()
   Disk.power_loss_after = each(0..26)
   var is_saved = true
-  store.save(second()) catch _ { is_saved = false }
+  store.save_letters(second()) catch _ { is_saved = false }
   Disk.restart(each(0..6))
 
   point = store.recover(point_at(0, 0))
@@ -68,7 +72,7 @@ test "wherever the power fails, the pages are those of the restart point" {
 test "pages whose sync failed are durable once the checkpoint has been finished" {
   store = store_after_first()
   Disk.syncs_before_failure = each(0..6)
-  expect store.save(second()) fails io.Error { .. }
+  expect store.save_letters(second()) fails io.Error { .. }
   Disk.syncs_before_failure = none
 
   point = store.recover(point_at(0, 0))
@@ -79,11 +83,11 @@ test "pages whose sync failed are durable once the checkpoint has been finished"
 
 test "so is a page that was written into a gap in its file" {
   store = store_after_first()
-  store.save(second())
-  pages: List<Page> = [Page { number: 2, bytes: filled('d') }]
-  changes: List<FileChange> = [FileChange { file: 7, kept: 4, size: 4, pages }]
+  store.save_letters(second())
+  change = FileChange { file: 7, kept: 4, size: 4, pages: [2] }
+  third = Checkpoint { point: point_at(3, 4), change, letters: ['b', 'a', 'd', 'c'] }
   Disk.syncs_before_failure = each(2..5)
-  expect store.save(Checkpoint { point: point_at(3, 4), changes }) fails io.Error { .. }
+  expect store.save_letters(third) fails io.Error { .. }
   Disk.syncs_before_failure = none
 
   expect store.recover(point_at(0, 0)) == point_at(3, 4)
@@ -94,7 +98,15 @@ test "so is a page that was written into a gap in its file" {
 test "a damaged journal or restart point is refused" {
   store = store_after_first()
   name = each("journal", "restart")
-  if name == "journal" { checkpoint.save_journal("standby/journal", second()) }
+  if name == "journal" {
+    manifest = Manifest { point: second().point, files: [second().change] }
+    _ = checkpoint.save_journal(
+      "standby/journal",
+      manifest,
+      (_, numbers) => filled('b').repeat(numbers.size),
+    )
+  }
+
   var saved = io.read("standby/{name}")
   saved[each(0, 5, 7, 20, saved.size / 2, saved.size - 1)] ^= 0x40
   io.save("standby/{name}", saved)
@@ -105,7 +117,7 @@ test "a file that has lost pages isn't taken to be blank" {
   store = store_after_first()
   io.save("standby/pages/7", filled('a'))
   expect store.load([PageId { file: 7, number: 1 }], page_size) fails Damaged { .. }
-  expect store.save(second()) fails Damaged { .. }
+  expect store.save_letters(second()) fails Damaged { .. }
 }
 
 test "pages with no restart point aren't overwritten" {

@@ -11,8 +11,6 @@ pub data Step { round: Round, index: Size, is_arrival: Bool = false }
 // The bytes that are on their way between two pages, by the index of their move.
 pub type Parcels = Map<Size, List<u8>>
 
-pub data Page { number: PageNumber, bytes: List<u8> }
-
 pub type Worker {
   page_size: PageSize,
   files: Map<FileId, HeldPages> = Map(),
@@ -90,10 +88,13 @@ pub fn Worker.hand_over(edit self, edit arrived: Parcels) {
   for index, bytes in replace(edit @sent, Map()) { arrived[index] = bytes }
 }
 
-// Gives up its pages of a file, in no particular order.
-pub fn Worker.release(edit self, file: FileId, edit into: List<Page>) {
-  held = @files.swap_remove(file) else return
-  for number, bytes in take held.pages { into.push(Page { number, bytes }) }
+// Returns its pages of a file, in no particular order.
+pub fn Worker.pages_of(self, file: FileId) -> List<PageNumber> {
+  @files.get(file)?.pages.keys() else []
+}
+
+pub fn Worker.update(self, page: PageId, edit bytes: [u8]) {
+  bytes.copy_from(@files[page.file].pages[page.number])
 }
 
 // Every page that the disk has was read before the batch began. So one that isn't held is new, or
