@@ -9,9 +9,15 @@ pub type WorkerCount = Int where 1 <= it <= 256
 // A file's length in pages.
 pub type PageCount = Int where 0 <= it <= 1 << 32
 
-// How to bring a file up to date: cut it to `kept` pages, extend it with zeros to `size`, and write
-// these pages, which are in order. Doing that twice is the same as doing it once.
-pub data FileChange { file: FileId, kept: PageCount, size: PageCount, pages: List<PageNumber> }
+// How to bring a file up to date: keep its first `kept` pages, blank the rest up to `size`, and
+// write these pages, which are in order. Doing that twice is the same as doing it once.
+pub data FileChange {
+  file: FileId,
+  kept: PageCount,
+  size: PageCount,
+  pages: List<PageNumber>,
+  appended: PageCount = 0,  // This many pages at its end are durable already, and are left alone.
+}
 
 // Waking the other threads takes longer than a round with fewer steps than this.
 const min_parallel_steps = 64
@@ -20,7 +26,7 @@ type Extent { kept: PageCount, size: PageCount }
 
 pub type Buffer {
   workers: List<Worker>,
-  stored_sizes: Map<FileId, PageCount>,
+  pub readonly stored_sizes: Map<FileId, PageCount>,
   changed: Map<FileId, Extent> = Map(),
 } where workers.size > 0
 
@@ -76,7 +82,7 @@ pub fn Buffer.sizes(self) -> Map<FileId, PageCount> {
   sizes
 }
 
-// Brings a page that has changed up to date.
+// Brings a page up to date, if it has changed or isn't among those that are kept.
 pub fn Buffer.update(self, page: PageId, edit bytes: [u8]) {
   @workers[owner(page, @workers.size)].update(page, edit bytes)
 }

@@ -13,7 +13,13 @@ import ./snapshot { Snapshot }
 import ./store
 
 // Pages are written, and the restart point is saved, only where the store's claims cover it.
-claim never uses io.File.write_at except [store.Store.update_file, io.save, io.save_with]
+claim never uses io.File.write_at except [
+  store.Store.append,
+  store.Store.update_file,
+  io.save,
+  io.save_with,
+]
+
 claim never uses checkpoint.save_restart_point except [store.Store.install, store.Store.recover]
 
 // Replays a page log into a standby, on several workers at once.

@@ -354,14 +354,14 @@ test "the report names the pages that the others had to wait for" {
     _ = run_command("replay log standby --until 1")
     expect run_command("report standby").stdout.contains("records: 0,")
 
-    // Only syncs take simulated time, and a checkpoint of two files waits for six of 5 ms each.
+    // Only syncs take simulated time, so this is how long a checkpoint of two files waits for them.
     _ = run_command("replay log standby --workers 3")
     expect run_command("report standby").stdout == """
       commits: 2 to 3
       workers: 3
       records: 6, of which 1 span pages
       meetings: 1
-      time: 0 ms applying, 30 ms saving checkpoints
+      time: 0 ms applying, 38 ms saving checkpoints
       records that had to go one after another: 4 (1 in 1.5), on these pages:
         1:0 3 (75%)
         1:1 1 (25%)

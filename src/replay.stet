@@ -134,10 +134,8 @@ fn Replay.save(edit self) {
 
   started = Clock.monotonic()
   point = RestartPoint { page_size: @page_size, position: @applied, sizes: @buffer.sizes() }
-  @store.save(Manifest { point, files: @buffer.changes() }, (page, edit bytes) => {
-    @buffer.update(page, edit bytes)
-  })
-
+  next = Manifest { point, files: @buffer.changes() }
+  @store.save(@buffer.stored_sizes, next, (page, edit bytes) => @buffer.update(page, edit bytes))
   @buffer = Buffer(@settings.workers, @page_size, point.sizes)
   @saved = @applied
 

@@ -38,7 +38,9 @@ pub fn Snapshot.page(self, page: PageId) -> List<u8>? {
   if @journal is some(journal)
       and journal.manifest.files.first_where(change => change.file == page.file) is some(change) {
     if journal.page(change, page.number) is some(bytes) { return bytes }
-    if page.number >= change.kept { return pages.blank(@visible.page_size) }
+    if change.kept <= page.number < change.size - change.appended {
+      return pages.blank(@visible.page_size)
+    }
   }
 
   @store.read_pages([page], @visible.page_size)[0]

@@ -6,12 +6,14 @@
 //     report    what limited the speed of the latest replay, as text
 //
 // Records such as inserts and splits can't be applied twice, so the pages are only ever changed by
-// a checkpoint, which can. It's saved whole in the journal first. So the files, with the journal
-// laid over them if there is one, always hold the end of some commit.
+// a checkpoint, which can. What it overwrites is saved in the journal first. What it adds past a
+// file's end is written just once, since nobody looks there until the journal gives the new length.
+// So the files, with the journal laid over them if there is one, always hold the end of some
+// commit.
 import cores
 import io
-import ./buffer { FileChange }
-import ./checkpoint { Damaged, Journal, Manifest, RestartPoint, Run }
+import ./buffer { FileChange, PageCount }
+import ./checkpoint { Damaged, Journal, Manifest, RestartPoint, Run, piece_size }
 import ./pages
 import ./records { FileId, PageId, PageNumber, PageSize }
 
@@ -38,34 +40,69 @@ pub fn Store.restart_point(self) -> RestartPoint? { checkpoint.read_restart_poin
 
 pub fn Store.interrupted_checkpoint(self) -> Journal? { checkpoint.read_journal(@journal_path()) }
 
-// Finishes a checkpoint that was interrupted, and returns the restart point. A new standby gets
-// `first` as its own.
+// Finishes or undoes a checkpoint that was interrupted, and returns the restart point. A new
+// standby gets `first` as its own.
 pub fn Store.recover(self, first: RestartPoint) -> RestartPoint {
   // No page is touched until the journal's name has been synced.
   claim before Store.update_file(_, _, _, _) { io.sync returned _ }
 
-  if @interrupted_checkpoint() is some(interrupted) {
-    io.sync(@folder)  // The last run may have been killed before the journal's name was durable.
-    @install(interrupted)
+  io.sync(@folder)  // The last run may have been killed before a name here was durable.
+  if @interrupted_checkpoint() is some(interrupted) { @install(interrupted) }
+
+  if @restart_point() is some(point) {
+    @drop_pages_past(point)
+    return point
   }
 
-  if @restart_point() is some(point) { return point }
   if not io.list_names(@pages_path()).is_empty() { fail NoRestartPoint {} }
   checkpoint.save_restart_point(@restart_path(), first)
   first
 }
 
-// Makes the changes durable, and then moves the restart point past them. `update` brings a page up
-// to date. It's given the stored bytes of one that's kept, and has to overwrite all of any other.
-pub fn Store.save(self, next: Manifest, update: concurrent fn(PageId, edit [u8])) {
-  // No page is touched until the journal is durable.
+// Removes the pages and files that a checkpoint added, if it never got as far as its journal.
+fn Store.drop_pages_past(self, point: RestartPoint) {
+  for entry in io.list(@pages_path()) {
+    id = records.parse_u32(entry.name) else continue
+    match point.sizes.get(id) {
+      none => io.remove(@file_path(id))
+      some(size) => if entry.stat.size > size * point.page_size {
+        file = io.open_to_write(@file_path(id), durable: false)
+        file.resize(size * point.page_size)
+        file.sync()
+      }
+    }
+  }
+}
+
+// Makes the changes durable, and then moves the restart point past them. `stored_sizes` are the
+// last restart point's. `update` brings a page up to date. It's given the stored bytes of one
+// that's kept, and has to overwrite all of any other, even a blank one that isn't listed.
+pub fn Store.save(
+  self,
+  stored_sizes: Map<FileId, PageCount>,
+  next: Manifest,
+  update: concurrent fn(PageId, edit [u8]),
+) {
+  // No stored page is touched until the journal is durable.
   claim before Store.update_file(_, _, _, _) { checkpoint.save_journal returned _ }
 
+  // The journal is saved only after the pages that it leaves out.
+  claim before checkpoint.save_journal(_, _, _) {
+    io.sync returned _
+      and every change in next.files { Store.append(_, change, _, _, _) returned _ }
+  }
+
   page_size = next.point.page_size
-  journal = checkpoint.save_journal(@journal_path(), next, (change, numbers) => {
+  files = cores.map(next.files, change => {
+    @append(change, stored_sizes.get(change.file) else 0, page_size, update)
+  })
+
+  io.sync(@pages_path())
+  rest = Manifest { point: next.point, files }
+  journal = checkpoint.save_journal(@journal_path(), rest, (change, numbers) => {
     var contents = List.filled(numbers.size * page_size, u8(0))
     kept = numbers[..numbers.partition_point(number => number < change.kept)]
-    if not kept.is_empty() { @read_into(edit contents, change.file, kept, page_size) }
+    @read_into(edit contents, change.file, kept, page_size)
     for i, number in numbers {
       update(PageId { file: change.file, number }, edit contents.chunk(i, page_size))
     }
@@ -74,6 +111,39 @@ pub fn Store.save(self, next: Manifest, update: concurrent fn(PageId, edit [u8])
   })
 
   @install(journal)
+}
+
+// Writes the pages that go past a file's stored end, and returns what's left of the change.
+fn Store.append(
+  self,
+  change: FileChange,
+  stored: PageCount,
+  page_size: PageSize,
+  update: concurrent fn(PageId, edit [u8]),
+) -> FileChange {
+  claim before io.File.write_at(_, at, _) { at >= stored * page_size and not io.File.sync called }
+  claim io.File.resize never called
+  claim if succeeds and change.size > stored { io.File.sync returned _ }
+
+  if change.size <= stored { return change }
+  file = io.open_to_write(@file_path(change.file), durable: false)
+  if file.size() != stored * page_size { fail Damaged { file: file.name } }
+
+  appended = change.size - stored
+  at_once = min(appended, piece_size / page_size)
+  var piece = List.filled(at_once * page_size, u8(0)), written: Int = stored
+  while written < change.size {
+    count = min(at_once, change.size - written)
+    for i in 0..count {
+      update(PageId { file: change.file, number: u32(written + i) }, edit piece.chunk(i, page_size))
+    }
+
+    file.write_at(written * page_size, piece[..count * page_size])
+    written += count
+  }
+
+  file.sync()
+  FileChange { ..change, pages: change.pages.filter(number => number < stored), appended }
 }
 
 fn Store.install(self, journal: Journal) {
@@ -115,12 +185,12 @@ fn Store.update_file(self, journal: Journal, change: FileChange, runs: [Run]) {
 
   page_size = journal.page_size()
   file = io.open_to_write(@file_path(change.file), durable: false)
-  if file.size() < change.kept * page_size { fail Damaged { file: file.name } }
+  durable = if change.appended > 0 { change.size } else { change.kept }
+  if file.size() < durable * page_size { fail Damaged { file: file.name } }
 
   // Besides a truncation's pages, this drops those that an interrupted try added. If its sync
   // failed, writing over them wouldn't make them durable.
-  file.resize(change.kept * page_size)
-  file.resize(change.size * page_size)
+  if change.appended == 0 { file.resize(change.kept * page_size) }
 
   var written: Int = change.kept
   for run in runs {
@@ -129,7 +199,7 @@ fn Store.update_file(self, journal: Journal, change: FileChange, runs: [Run]) {
     written = max(written, run.first + run.count)
   }
 
-  write_blanks(file, written, change.size, page_size)
+  write_blanks(file, written, change.size - change.appended, page_size)
   file.sync()
 }
 

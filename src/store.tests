@@ -1,3 +1,4 @@
+import codec
 import system { FakeDisk }
 import ./log_format { Position }
 
@@ -16,7 +17,8 @@ fn point_at(commit: Size, pages: u8) -> RestartPoint {
 data Checkpoint { point: RestartPoint, change: FileChange, letters: List<u8> }
 
 fn Store.save_letters(self, next: Checkpoint) {
-  @save(Manifest { point: next.point, files: [next.change] }, (page, edit bytes) => {
+  stored = @restart_point() else panic("the store has been recovered")
+  @save(stored.sizes, Manifest { point: next.point, files: [next.change] }, (page, edit bytes) => {
     bytes.fill(next.letters[page.number])
   })
 }
@@ -59,7 +61,7 @@ test "a checkpoint's pages can be loaded" {
 
 test "wherever the power fails, the pages are those of the restart point" {
   store = store_after_first()
-  Disk.power_loss_after = each(0..26)
+  Disk.power_loss_after = each(0..30)
   var is_saved = true
   store.save_letters(second()) catch _ { is_saved = false }
   Disk.restart(each(0..6))
@@ -71,7 +73,7 @@ test "wherever the power fails, the pages are those of the restart point" {
 
 test "pages whose sync failed are durable once the checkpoint has been finished" {
   store = store_after_first()
-  Disk.syncs_before_failure = each(0..6)
+  Disk.syncs_before_failure = each(0..8)
   expect store.save_letters(second()) fails io.Error { .. }
   Disk.syncs_before_failure = none
 
@@ -86,7 +88,7 @@ test "so is a page that was written into a gap in its file" {
   store.save_letters(second())
   change = FileChange { file: 7, kept: 4, size: 4, pages: [2] }
   third = Checkpoint { point: point_at(3, 4), change, letters: ['b', 'a', 'd', 'c'] }
-  Disk.syncs_before_failure = each(2..5)
+  Disk.syncs_before_failure = each(3..6)
   expect store.save_letters(third) fails io.Error { .. }
   Disk.syncs_before_failure = none
 
@@ -124,4 +126,42 @@ test "pages with no restart point aren't overwritten" {
   store = store_after_first()
   io.remove("standby/restart")
   expect store.recover(point_at(0, 0)) fails NoRestartPoint {}
+}
+
+test "pages and files that were added before a journal was saved are removed again" {
+  store = store_after_first()
+  io.save("standby/pages/7", filled('a').repeat(5))
+  io.save("standby/pages/8", filled('a'))
+  expect_pages_at(store.recover(point_at(0, 0)))
+  expect io.list_names("standby/pages") == ["7"]
+}
+
+test "a checkpoint of many pieces, with gaps between its pages" {
+  store = store_after_first()
+  var letters = first().letters
+  for commit, gap_every in [200, 90, 2] {
+    kept = letters.size
+    letters.grow_to(200, 0)
+    pages = List.filled_by(200, i => u32(i)).filter(number => number % gap_every != 1)
+    for number in pages { letters[number] = u8(number + commit + 1) }
+
+    change = FileChange { file: 7, kept, size: 200, pages }
+    store.save_letters(Checkpoint { point: point_at(commit + 2, 200), change, letters })
+    expect io.read("standby/pages/7") == letters.flat_map(filled)
+  }
+}
+
+// The first release left this journal, which cuts file 7 to one page and writes "c" in page 3.
+test "a journal from before pages were appended is still installed" {
+  manifest =
+    "3000000000000000823f74777e83c8a145dd65e96207048387ab02c7b7e31b2326feeb185b02190002a1042f3e"
+      + "38affcfaa9fd4103010407c078fbd0"
+  page = "0002000000000000" + "63" + "00".repeat(511) + "45a86526"
+  store = Store.create("standby")
+  io.save("standby/journal", codec.from_hex(manifest + page) else panic("it's hex"))
+  io.save("standby/pages/7", "a".repeat(3 * 512))
+
+  expect store.recover(point_at(0, 0)).position.commit == 2
+  expect io.read("standby/pages/7")
+    == concat(["a".repeat(512), pages.blank(1024), "c", pages.blank(511)])
 }

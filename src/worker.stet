@@ -94,7 +94,10 @@ pub fn Worker.pages_of(self, file: FileId) -> List<PageNumber> {
 }
 
 pub fn Worker.update(self, page: PageId, edit bytes: [u8]) {
-  bytes.copy_from(@files[page.file].pages[page.number])
+  match @files.get(page.file)?.pages.get(page.number) {
+    some(held) => bytes.copy_from(held)
+    none => bytes.fill(0)
+  }
 }
 
 // Every page that the disk has was read before the batch began. So one that isn't held is new, or
