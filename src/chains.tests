@@ -1,4 +1,6 @@
-import ./records { Move }
+import ./batch { decode }
+import ./plain_chains
+import ./records { Move, Record }
 import ./serial
 
 fn page(number: u32) -> PageId { PageId { file: 1, number } }
@@ -8,7 +10,14 @@ fn split(from: u32, to: u32) -> Record {
   :move(Move { from: page(from), from_at: 8, to: page(to), to_at: 0 })
 }
 
-fn chain_in(batch: [Record]) -> List<u32> { longest(batch).map(it => it.number) }
+fn longest_in(commit: [Record]) -> List<PageId> {
+  log = serial.log_of([commit.list()])
+  decoded = decode(log[16..], serial.start_of(log), serial.page_size, 1, none)
+  longest(log[16..], decoded.entries, decoded.spanning)
+    .flat_map(stretch => List.filled(stretch.records, stretch.page))
+}
+
+fn chain_in(batch: [Record]) -> List<u32> { longest_in(batch).map(it => it.number) }
 
 test "a chain through splits outweighs the busiest page" {
   busiest = [write(9), write(9), write(9), write(9)]
@@ -44,5 +53,12 @@ test "it's as long as the one that comparing every pair finds" (seed: Int) {
     lengths.push(length)
   }
 
-  expect longest(batch).size == (lengths.max() else 0)
+  expect longest_in(batch).size == (lengths.max() else 0)
+}
+
+test "it's the very chain that the plain way finds, even among ties" (seed: Int) {
+  all = serial.random_commits(seed, 1, records: 200, pages: each(3, 100)).flatten()
+  untruncated_files = each(0..=2)
+  batch = all.filter(record => not (record is :truncate(file, _) and file < untruncated_files))
+  expect longest_in(batch) == plain_chains.longest(batch)
 }

@@ -2,7 +2,7 @@
 // log may grow, or be replaced by a longer copy, at any time.
 import io
 import ./log_format { Damage, Position, checksum_size, header_size }
-import ./records { PageSize, Record }
+import ./records { PageSize }
 
 pub type LogError =
   | not_a_log
@@ -22,9 +22,6 @@ pub LogError is Shown {
     }
   }
 }
-
-// Whole commits, in order. There are none if `end` is where the batch started.
-pub data Batch { records: List<Record>, end: Position }
 
 // Returns the log's page size, and the position before its first commit.
 pub fn read_start(path: Path) -> (PageSize, Position) {
@@ -51,42 +48,4 @@ pub fn read_window(path: Path, start: Position, size: Size) -> List<u8> {
 
 fn read_part(file: io.File, start: Position, at: Int, size: Int) -> List<u8> {
   file.read_exact(at, size) else fail LogError.too_short(start.commit)
-}
-
-// Decodes a window's whole commits, and stops after `last_commit`, or once it has `enough_records`.
-// Damage only ends the batch if there are good commits before it, so that those get replayed.
-pub fn decode(
-  window: [u8],
-  start: Position,
-  page_size: PageSize,
-  enough_records: Int,
-  last_commit: Size?,
-) -> Batch {
-  claim if succeeds {
-    every record in result.records { record.is_valid(page_size) }
-  }
-
-  claim if succeeds and last_commit is some(last) and start.commit <= last {
-    result.end.commit <= last
-  }
-
-  var batch = Batch { records: [], end: start }
-  while batch.records.size < enough_records and batch.end.commit != last_commit {
-    end = batch.end
-    rest = window[end.offset - start.offset..]
-    found = log_format.read_commit(rest, page_size, end.checksum) catch damage {
-      if end == start { fail LogError.damaged(start, damage) }
-      break
-    }
-
-    commit = found else break
-    batch.records.extend(commit.records)
-    batch.end = Position {
-      commit: end.commit + 1,
-      offset: end.offset + commit.size,
-      checksum: commit.checksum,
-    }
-  }
-
-  batch
 }

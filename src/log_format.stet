@@ -4,8 +4,7 @@
 // The header and every frame end with a checksum that continues from the one before. So those four
 // bytes identify the whole history up to that point.
 import crc
-import cursor
-import ./records { Move, PageId, PageSize, Record }
+import ./records { Change, Move, PageId, PageSize, Record }
 
 must only panic explicitly
 
@@ -13,6 +12,13 @@ const magic = "STANDBY1"
 pub const header_size = 16
 pub const checksum_size = 4
 const frame_head_size = 8
+
+pub const typical_record_size = 64
+
+// Every record begins with its tag and a page, and the rest are its operands.
+const operands_start = 9
+const change_head_size = operands_start + 4
+const move_size = operands_start + 12
 
 const write_tag: u8 = 1
 const insert_tag: u8 = 2
@@ -31,8 +37,8 @@ pub data Header { page_size: PageSize, checksum: u32 }
 // The end of a commit, which is numbered from 1. The end of the header counts as commit 0.
 pub data Position { commit: Size, offset: Size, checksum: u32 } where offset >= header_size
 
-// A whole commit. `size` is that of its frame.
-pub data Commit { records: List<Record>, size: Size, checksum: u32 }
+// Where a record is among some bytes of the log, and how it begins.
+pub data Entry { page: PageId, start: u32, size: u16, tag: u8 }
 
 // A commit has more bytes than a frame's size can count.
 pub data CommitTooLarge {}
@@ -124,19 +130,15 @@ pub fn bytes_needed(bytes: [u8]) -> Size {
   frame_head_size + Int(bytes.load_le32(0)) + checksum_size
 }
 
-// Reads the commit that `bytes` begins with, or returns none if only a part of it is there.
-pub fn read_commit(bytes: [u8], page_size: PageSize, previous_checksum: u32) -> Commit? {
-  claim if succeeds and result is some(commit) {
-    commit.size <= bytes.size and every record in commit.records { record.is_valid(page_size) }
-  }
-
-  // A commit is only returned if its checksum, which ends it, continues from the one before.
-  claim if succeeds and result is some(commit) {
-    commit.size == Int(bytes.load_le32(0)) + 12
-      and commit.checksum == bytes.load_le32(commit.size - 4)
-      and commit.checksum == crc.crc32(
+// Returns the size of the frame that `bytes` begins with, or none if only a part of it is there.
+pub fn check_commit(bytes: [u8], previous_checksum: u32) -> Size? {
+  // A commit only passes if its checksum, which ends it, continues from the one before.
+  tested claim if succeeds and result is some(size) {
+    size <= bytes.size
+      and size == Int(bytes.load_le32(0)) + 12
+      and bytes.load_le32(size - 4) == crc.crc32(
         crc.crc32(previous_checksum, bytes.load_le32(0).le_bytes()),
-        bytes[8..commit.size - 4],
+        bytes[8..size - 4],
       )
   }
 
@@ -145,38 +147,105 @@ pub fn read_commit(bytes: [u8], page_size: PageSize, previous_checksum: u32) -> 
   body = bytes[frame_head_size..size - checksum_size]
   checksum = frame_checksum(previous_checksum, bytes.load_le32(0), body)
   if bytes.load_le32(size - checksum_size) != checksum { fail Damage.bad_checksum }
-
-  var input = cursor.new(body), records = List<Record>()
-  while not input.is_at_end() {
-    record = read_record(edit input) catch cursor.Error(_) { fail Damage.bad_record }
-    if not record.is_valid(page_size) { fail Damage.bad_record }
-    records.push(record)
-  }
-
-  Commit { records, size, checksum }
+  size
 }
 
-fn read_record(edit input: cursor.Cursor) -> Record {
-  tag = input.u8()
-  page = read_page(edit input)
-  if tag == truncate_tag { return :truncate(page.file, page.number) }
+// Returns the position at the end of the frame that begins at this one.
+pub fn Position.after(self, frame: [u8]) -> Position {
+  require frame.size >= checksum_size
 
-  at = input.le16()
-  match tag {
-    log_format.write_tag => :change(page, :write(at, read_bytes(edit input)))
-    log_format.insert_tag => :change(page, :insert(at, read_bytes(edit input)))
-    log_format.delete_tag => :change(page, :delete(at, input.le16()))
-    log_format.move_tag =>
-      :move(Move { from: page, from_at: at, to: read_page(edit input), to_at: input.le16() })
-    else => fail Damage.bad_record
+  Position {
+    commit: Size.of(@commit + 1) else panic("a log has fewer commits than bytes"),
+    offset: Size.of(@offset + frame.size) else panic("the frame came from a file"),
+    checksum: frame.load_le32(frame.size - checksum_size),
   }
 }
 
-fn read_page(edit input: cursor.Cursor) -> PageId {
-  PageId { file: input.le32(), number: input.le32() }
+// Adds an entry for each record of the last frame in `log`, which begins at `frame_start`. Those
+// that span pages are added to `spanning` too.
+pub fn list_records(
+  log: [u8],
+  frame_start: Size,
+  page_size: PageSize,
+  edit entries: List<Entry>,
+  edit spanning: List<Entry>,
+) {
+  require log.size >= checksum_size
+
+  body = log[..log.size - checksum_size]
+  var start = frame_start + frame_head_size
+  while start < body.size {
+    size = checked_size(body[start..], page_size) else fail Damage.bad_record
+    entry = Entry {
+      page: page_at(body, start + 1),
+      start: u32.of(start) else panic("a huge commit is read by itself"),
+      size,
+      tag: body[start],
+    }
+
+    entries.push(entry)
+    if not entry.is_change() { spanning.push(entry) }
+    start += size
+  }
 }
 
-fn read_bytes(edit input: cursor.Cursor) -> [u8] {
-  count = input.le16()
-  input.bytes(count)
+// Returns the size of the record that `bytes` begins with, if it's whole and valid.
+inline fn checked_size(bytes: [u8], page_size: PageSize) -> u16? {
+  require bytes.size > 0
+
+  tag = bytes[0]
+  if write_tag <= tag <= delete_tag {
+    if bytes.size < change_head_size { return none }
+    count = Int(bytes.load_le16(operands_start + 2))
+    if bytes.load_le16(operands_start) + count > page_size { return none }
+
+    // The kind of change can't be predicted, so there's no branch on it.
+    size = change_head_size + count * Int(tag != delete_tag)
+    if size <= bytes.size { u16(size) } else { none }
+  } else if tag == move_tag and bytes.size >= move_size {
+    if Record.move(move_at(bytes)).is_valid(page_size) { u16(move_size) } else { none }
+  } else if tag == truncate_tag and bytes.size >= operands_start {
+    u16(operands_start)
+  } else {
+    none
+  }
+}
+
+fn page_at(bytes: [u8], at: Int) -> PageId {
+  require 0 <= at <= bytes.size - 8
+
+  PageId { file: bytes.load_le32(at), number: bytes.load_le32(at + 4) }
+}
+
+fn move_at(bytes: [u8]) -> Move {
+  require bytes.size >= move_size
+
+  Move {
+    from: page_at(bytes, 1),
+    from_at: bytes.load_le16(operands_start),
+    to: page_at(bytes, operands_start + 2),
+    to_at: bytes.load_le16(operands_start + 10),
+  }
+}
+
+pub fn Entry.is_change(self) -> Bool { @tag <= delete_tag }
+
+pub inline fn Entry.operands(self, log: [u8]) -> [u8] {
+  log.slice(Int(@start) + operands_start, Int(@start) + @size) else panic("it's in this log")
+}
+
+pub fn Entry.record(self, log: [u8]) -> Record {
+  if @is_change() { return :change(@page, read_change(@tag, @operands(log)).0) }
+  if @tag == truncate_tag { return :truncate(@page.file, @page.number) }
+  :move(move_at(log.slice(@start, Int(@start) + move_size) else panic("it's in this log")))
+}
+
+// Returns the change whose operands `bytes` begins with, and the bytes after those.
+pub inline fn read_change(tag: u8, bytes: [u8]) -> (Change, [u8]) {
+  if bytes.size < 4 { panic("the operands are whole") }
+  (at, count, rest) = (bytes.load_le16(0), bytes.load_le16(2), bytes[4..])
+  if tag == delete_tag { return (:delete(at, count), rest) }
+
+  given = rest.slice(0, count) else panic("the operands are whole")
+  (if tag == write_tag { :write(at, given) } else { :insert(at, given) }, rest[count..])
 }

@@ -1,3 +1,7 @@
+import cursor
+import random
+import ./serial
+
 const page = PageId { file: 1, number: 2 }
 
 fn one_of_each() -> List<Record> {
@@ -20,6 +24,16 @@ fn frame_of(commit: [Record]) -> List<u8> {
   var body = List<u8>()
   for record in commit { put_record(edit body, record) }
   frame_around(body)
+}
+
+pub data Commit { records: List<Record>, size: Size }
+
+pub fn read_commit(bytes: [u8], page_size: PageSize, previous_checksum: u32) -> Commit? {
+  size = try check_commit(bytes, previous_checksum)
+  var entries = List<Entry>(), spanning = List<Entry>()
+  list_records(bytes[..size], 0, page_size, edit entries, edit spanning)
+  expect spanning == entries.filter(entry => entry.record(bytes) is not :change(_, _))
+  Commit { records: entries.map(entry => entry.record(bytes)), size }
 }
 
 test "a record's bytes, worked by hand" {
@@ -68,4 +82,61 @@ test "a header reads back, unless any byte of it has changed" {
 
   header[each(0..header_size)] ^= 1
   expect read_header(header) is none
+}
+
+// ## The plain decoder
+
+fn plain_records(body: [u8]) -> List<Record>? {
+  var input = cursor.new(body), found = List<Record>()
+  while not input.is_at_end() {
+    record = read_record(edit input) catch _ { return none }
+    if not record.is_valid(512) { return none }
+    found.push(record)
+  }
+
+  found
+}
+
+fn read_record(edit input: cursor.Cursor) -> Record {
+  tag = input.u8()
+  id = read_page(edit input)
+  if tag == truncate_tag { return :truncate(id.file, id.number) }
+
+  at = input.le16()
+  match tag {
+    log_format.write_tag => :change(id, :write(at, read_bytes(edit input)))
+    log_format.insert_tag => :change(id, :insert(at, read_bytes(edit input)))
+    log_format.delete_tag => :change(id, :delete(at, input.le16()))
+    log_format.move_tag =>
+      :move(Move { from: id, from_at: at, to: read_page(edit input), to_at: input.le16() })
+    else => fail Damage.bad_record
+  }
+}
+
+fn read_page(edit input: cursor.Cursor) -> PageId {
+  PageId { file: input.le32(), number: input.le32() }
+}
+
+fn read_bytes(edit input: cursor.Cursor) -> [u8] {
+  count = input.le16()
+  input.bytes(count)
+}
+
+test "records are read or refused as the plain decoder does, however they're mangled" (seed: Int) {
+  var rng = random.new(seed)
+  for commit in serial.random_commits(seed, 30, records: 4, pages: 2) {
+    var body = List<u8>()
+    for record in commit { put_record(edit body, record) }
+    for _ in 0..rng.below(3) {
+      if edit body.get(rng.below(40)) is some(byte) { byte = u8(rng.below(7)) }
+    }
+
+    if rng.below(4) == 0 { body.truncate(rng.between(0, body.size)) }
+
+    frame = frame_around(body)
+    match plain_records(body) {
+      some(expected) => expect read_commit(frame, 512, 99)?.records == expected
+      none => expect read_commit(frame, 512, 99) fails :bad_record
+    }
+  }
 }

@@ -5,9 +5,8 @@ import server/scenarios {
   CommandResult, check_concurrent, power_loss, read_file_bytes, run_command, set_disk_fault,
   start_command, wait, write_file,
 }
-import ./log_format
 import ./records { Record }
-import ./serial { Files }
+import ./serial { Files, log_of }
 
 with scenarios
 
@@ -42,18 +41,6 @@ test "a script with a mistake leaves no log" {
 }
 
 // ## Replay
-
-fn log_of(commits: [List<Record>]) -> List<u8> {
-  var log = List<u8>()
-  var checksum = log_format.put_header(edit log, serial.page_size)
-  for commit in commits {
-    var body = List<u8>()
-    for record in commit { log_format.put_record(edit body, record) }
-    checksum = log_format.put_commit(edit log, body, checksum) catch _ { panic("it's small") }
-  }
-
-  log
-}
 
 fn standby_files() -> Files {
   var files = Files()

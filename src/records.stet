@@ -19,6 +19,14 @@ pub PageId is Shown, FromText {
   }
 }
 
+pub fn PageId.key(self) -> u64 { (u64(@file) << 32) | u64(@number) }
+
+// Picks one of `count` places. Fibonacci hashing spreads both neighboring pages and evenly spaced
+// ones.
+pub fn PageId.spread(self, count: Size) -> Size {
+  Int((@key() *% 0x9e37_79b9_7f4a_7c15).mul_high(u64(count)))
+}
+
 pub fn parse_u32(digits: Str) -> u32? { u32.of(try digits.parse_digits(10)) }
 
 // A change within one page.

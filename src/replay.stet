@@ -1,11 +1,12 @@
 // The engine's main loop: read a batch of commits, apply it, and now and then save a checkpoint.
 import io
 import tasks
+import ./batch
 import ./buffer { Buffer, WorkerCount }
 import ./checkpoint { Manifest, RestartPoint }
 import ./gate
 import ./log_file { LogError }
-import ./log_format { Position }
+import ./log_format { Position, typical_record_size }
 import ./records { PageSize }
 import ./report { Report }
 import ./store { Store }
@@ -22,7 +23,6 @@ pub data Settings {
 
 // A batch of this many records is long enough to share out, and still fits in a processor's cache.
 const max_batch_records = 16_384
-const typical_record_size = 64
 
 const poll_interval = 50ms
 
@@ -120,12 +120,16 @@ fn Replay.apply_batch(edit self) -> Bool {
   // A record touches at most two pages, so this is about as much as the buffer may overflow by.
   enough_records = min(@settings.buffer_pages.ceil_div(2), max_batch_records)
   window = log_file.read_window(@log, @applied, enough_records * typical_record_size)
-  batch = log_file.decode(window, @applied, @page_size, enough_records, @settings.until)
-  if batch.end == @applied { return false }
+  decoded = batch.decode(window, @applied, @page_size, enough_records, @settings.until)
+  if decoded.end == @applied {
+    if decoded.damage is some(damage) { fail LogError.damaged(@applied, damage) }
+    return false
+  }
 
-  meetings = @buffer.apply(batch.records, wanted => @store.load(wanted, @page_size))
-  @applied = batch.end
-  @report.add_batch(batch.records, meetings, Clock.monotonic() - started)
+  all = decoded.entries.map(entry => entry.record(window))
+  meetings = @buffer.apply(all, wanted => @store.load(wanted, @page_size))
+  @applied = decoded.end
+  @report.add_batch(decoded, window, meetings, Clock.monotonic() - started)
   true
 }
 

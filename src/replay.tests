@@ -3,7 +3,7 @@ import ./script
 
 with Fs, Disk, FileInfo, FileControl = FakeDisk.new()
 
-// Each of the 20 commits changes the same page twice. With room for four pages, that's a batch.
+// Each of the 20 commits changes the same page twice. With room for two pages, that's a batch.
 fn open_replay(checkpoint_every: Duration) -> Replay {
   var log = List<u8>()
   var encoder = script.Encoder(edit log, 512)
@@ -12,7 +12,7 @@ fn open_replay(checkpoint_every: Duration) -> Replay {
   }
 
   io.save("log", log)
-  Replay.open("log", "standby", Settings { workers: 2, buffer_pages: 4, checkpoint_every })
+  Replay.open("log", "standby", Settings { workers: 2, buffer_pages: 2, checkpoint_every })
 }
 
 test "with nobody waiting, one checkpoint covers many batches" {

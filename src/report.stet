@@ -1,6 +1,6 @@
 // What has limited the speed of one run of replay.
-import ./chains
-import ./records { PageId, Record }
+import ./batch { Batch }
+import ./records { PageId }
 
 const listed_pages = 10
 
@@ -17,12 +17,14 @@ pub type Report {
 
 pub fn Report.new(workers: Int, first_commit: Int) -> Report { Report { workers, first_commit } }
 
-pub fn Report.add_batch(edit self, batch: [Record], meetings: Int, took: Duration) {
-  @records += batch.size
-  @spanning_records += batch.count(record => record is :move(_) | :truncate(_, _))
+pub fn Report.add_batch(edit self, batch: Batch, log: [u8], meetings: Int, took: Duration) {
+  @records += batch.entries.size
+  @spanning_records += batch.spanning.size
   @meetings += meetings
   @applying += took
-  for page in chains.longest(batch) { @chained.increment(page) }
+  for stretch in batch.longest_chain(log) {
+    @chained.get_or_insert(stretch.page, 0) += stretch.records
+  }
 }
 
 pub fn Report.add_checkpoint(edit self, took: Duration) { @saving += took }

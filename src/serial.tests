@@ -1,6 +1,7 @@
-// Serial replay, written plainly from README.md's words, and random logs to try it on. It shares
-// nothing with the engine but the records' types.
+// Serial replay, written plainly from README.md's words, and random logs to try it on. The replay
+// shares nothing with the engine but the records' types.
 import random
+import ./log_format
 import ./records { Move, PageId, Record }
 
 pub const page_size = 512
@@ -100,4 +101,21 @@ pub fn random_commits(seed: Int, count: Size, records: Size, pages: Size) -> Lis
   }
 
   commits
+}
+
+pub fn log_of(commits: [List<Record>]) -> List<u8> {
+  var log = List<u8>()
+  var checksum = log_format.put_header(edit log, page_size)
+  for commit in commits {
+    var body = List<u8>()
+    for record in commit { log_format.put_record(edit body, record) }
+    checksum = log_format.put_commit(edit log, body, checksum) catch _ { panic("it's small") }
+  }
+
+  log
+}
+
+// Returns the position before a log's first commit.
+pub fn start_of(log: [u8]) -> log_format.Position {
+  log_format.Position { commit: 0, offset: 16, checksum: log.load_le32(12) }
 }
