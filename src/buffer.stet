@@ -1,13 +1,11 @@
 // The pages that have changed since the last checkpoint, spread over the workers that change them.
-import parallel
-import ./records { FileId, PageId, PageNumber, PageSize, Record }
+import ./draft { Draft, Image }
+import ./log_format { Entry }
+import ./records { FileId, Move, PageCount, PageId, PageNumber, PageSize }
 import ./schedule
-import ./worker { Parcels, Step, Worker }
+import ./worker { End, Queue, Worker }
 
 pub type WorkerCount = Int where 1 <= it <= 256
-
-// A file's length in pages.
-pub type PageCount = Int where 0 <= it <= 1 << 32
 
 // How to bring a file up to date: keep its first `kept` pages, blank the rest up to `size`, and
 // write these pages, which are in order. Doing that twice is the same as doing it once.
@@ -19,15 +17,54 @@ pub data FileChange {
   appended: PageCount = 0,  // This many pages at its end are durable already, and are left alone.
 }
 
-// Waking the other threads takes longer than a round with fewer steps than this.
-const min_parallel_steps = 64
+// Waking the other threads takes longer than a round with fewer moves than this.
+const min_parallel_moves = 4
 
-type Extent { kept: PageCount, size: PageCount }
+// A batch, dealt out to the workers.
+pub data Work { log: List<u8> = [], queues: List<Queue> = [], moves: List<Move> = [] }
+
+// Hands each record in `log` to the workers that own its pages.
+pub fn Work.deal(edit self, entries: [Entry], workers: WorkerCount) {
+  @moves.clear()
+  @queues.grow_to(workers, Queue {})
+  for edit queue in @queues {
+    queue.entries.clear()
+    queue.ends.clear()
+    queue.truncations.clear()
+  }
+
+  for entry in entries {
+    if entry.is_change() {
+      @queues[entry.page.spread(workers)].entries.push(entry)
+    } else if entry.record(@log) is :move(move) {
+      for side, page in [move.from, move.to] {
+        edit queue = @queues[page.spread(workers)]
+        queue.entries.push(Entry { ..entry, page })
+        queue.ends.push(End {
+          number: 2 * @moves.size + side,
+          is_replaced: side == 1 and move.to_at == 0,
+        })
+      }
+
+      @moves.push(move)
+    } else {
+      // Any worker may hold some of a truncated file's pages.
+      for edit queue in @queues {
+        queue.truncations.push(queue.entries.size)
+        queue.entries.push(entry)
+      }
+    }
+  }
+}
+
+// Which worker has the parcel for an end of a move, and where.
+type Holder { worker: u16, index: u32 }
 
 pub type Buffer {
+  page_size: PageSize,
   workers: List<Worker>,
   pub readonly stored_sizes: Map<FileId, PageCount>,
-  changed: Map<FileId, Extent> = Map(),
+  moves: List<Move> = [],  // those that `begin` has left for `finish`
 } where workers.size > 0
 
 pub fn Buffer.new(
@@ -35,126 +72,115 @@ pub fn Buffer.new(
   page_size: PageSize,
   take stored_sizes: Map<FileId, PageCount>,
 ) -> Buffer {
-  Buffer { workers: List.filled(workers, Worker(page_size)), stored_sizes }
+  Buffer { page_size, workers: List.filled(workers, Worker(page_size)), stored_sizes }
 }
 
-pub fn Buffer.page_count(self) -> Int { @workers.sum(worker => worker.page_count()) }
+// Returns about how many bytes of memory it takes.
+pub fn Buffer.footprint(self) -> Int { @workers.sum(worker => worker.footprint) }
 
-// Applies a batch of records, and returns how many times the workers met. `load` returns the pages
-// that it's asked for, as they were at the last checkpoint.
-pub fn Buffer.apply<E>(
-  edit self,
-  batch: [Record],
-  load: fn([PageId]) -> List<List<u8>> fails E,
-) -> Int {
-  var work = deal(batch, @workers.size)
+// Has each worker take its records of some batches. Returns the stored pages that `finish` needs,
+// in the order that suits the disk.
+pub fn Buffer.begin(edit self, batches: [Work]) -> List<PageId> {
+  stored = @stored_sizes
+  @workers.parallel_each((k, edit worker) => {
+    var first_end = 0
+    for work in batches {
+      worker.run(work.queues[k], work.log, first_end, stored)
+      first_end += 2 * work.moves.size
+    }
 
-  var lacking = List.filled(@workers.size, List<PageId>())
-  edit workers = @workers[..]
-  edit queues = work.queues[..]
-  parallel.each_index(workers.size, k => {
-    lacking[k] = workers[k].begin(batch, replace(edit queues[k], []))
+    worker.prepare_to_meet()
   })
 
-  var wanted = lacking.flatten().filter(page => page.number < @extent(page.file).kept)
-  wanted.sort_by(page => (page.file, page.number))  // This is the order that suits the disk.
-  for i, bytes in take load(wanted) {
-    @workers[owner(wanted[i], @workers.size)].hold(wanted[i], bytes)
+  @moves = batches.flat_map(work => work.moves)
+  @workers.flat_map(worker => worker.wanted.keys()).sorted_by(page => page.key())
+}
+
+// Makes the moves, given the pages that `begin` asked for. Returns how many times the workers met.
+pub fn Buffer.finish(edit self, take loaded: List<(PageId, Image)>) -> Int {
+  for (page, image) in take loaded { @workers[page.spread(@workers.size)].supply(page, image) }
+
+  ends = 2 * @moves.size
+  var holders = List.filled(ends, Holder { worker: 0, index: 0 })
+  var sources = List<Size?>.filled(ends, none), is_awaited = List.filled(ends, false)
+  for k, worker in @workers {
+    for index, parcel in worker.parcels {
+      holders[parcel.end] = Holder { worker: u16(k), index: u32(index) }
+      is_awaited[parcel.end] = parcel.is_awaited
+      if parcel.draft.base is :moved(source) { sources[parcel.end] = source }
+    }
   }
 
-  @run_rounds(batch, work.steps_in_round)
-  for record in batch { @resize_for(record) }
-  max(work.steps_in_round.size - 1, 0)
+  var rounds = List<List<Size>>()
+  for number, planned in schedule.plan(sources, is_awaited) {
+    round = planned else continue
+    rounds.grow_to(round + 1, [])
+    rounds[round].push(number)
+  }
+
+  for round in rounds { @make_moves(round, holders) }
+  @workers.parallel_each((_, edit worker) => worker.leave_meeting())
+  rounds.size
+}
+
+type Job { move: Move, from: Draft, to: Draft }
+
+fn Buffer.make_moves(edit self, numbers: [Size], holders: [Holder]) {
+  var jobs = List<Job>()
+  jobs.reserve(numbers.size)
+  for number in numbers {
+    from = @take_draft(2 * number, holders)
+    to = @take_draft(2 * number + 1, holders)
+    jobs.push(Job { move: @moves[number], from, to })
+  }
+
+  page_size = @page_size
+  if jobs.size < min_parallel_moves {
+    for edit job in jobs { draft.move(edit job.from, edit job.to, job.move, page_size) }
+  } else {
+    jobs.parallel_each((_, edit job) => draft.move(edit job.from, edit job.to, job.move, page_size))
+  }
+
+  // This is where the workers meet.
+  for i, edit job in jobs {
+    swap(edit @draft_at(holders[2 * numbers[i]]), edit job.from)
+    swap(edit @draft_at(holders[2 * numbers[i] + 1]), edit job.to)
+  }
+}
+
+fn Buffer.draft_at(self, holder: Holder) -> edit Draft {
+  @workers[holder.worker].parcels[holder.index].draft
+}
+
+// Takes the draft at an end of a move, with what an earlier move left for it.
+fn Buffer.take_draft(edit self, end: Size, holders: [Holder]) -> Draft {
+  var taken = replace(edit @draft_at(holders[end]), Draft(:moved(end)))
+  if taken.base is :moved(source) { swap(edit taken.base, edit @draft_at(holders[source]).base) }
+  taken
 }
 
 pub fn Buffer.changes(self) -> List<FileChange> {
-  @changed.map((file, extent) => {
-    var pages = @workers.flat_map(worker => worker.pages_of(file))
-    pages.sort_by_int(number => number)
-    FileChange { file, kept: extent.kept, size: extent.size, pages }
-  })
-}
+  var changes = Map<FileId, FileChange>()
+  for worker in @workers {
+    // Every worker has seen each truncation, but only its own pages have extended the file.
+    for file, extent in worker.extents {
+      edit change =
+        changes.get_or_insert(file, FileChange { file, kept: extent.kept, size: 0, pages: [] })
+      change.size = max(change.size, extent.size)
+    }
 
-// Returns how long each file is with those changes.
-pub fn Buffer.sizes(self) -> Map<FileId, PageCount> {
-  var sizes = @stored_sizes
-  for file, extent in @changed { sizes[file] = extent.size }
-  sizes
+    for page, _ in worker.drafts { changes[page.file].pages.push(page.number) }
+  }
+
+  var files = changes.values()
+  files.parallel_each((_, edit change) => change.pages.sort_by_int(number => number))
+  files
 }
 
 // Brings a page up to date, if it has changed or isn't among those that are kept.
 pub fn Buffer.update(self, page: PageId, edit bytes: [u8]) {
-  @workers[owner(page, @workers.size)].update(page, edit bytes)
-}
-
-// Fibonacci hashing spreads both neighboring pages and evenly spaced ones.
-fn owner(page: PageId, workers: Size) -> Size {
-  hash = ((u64(page.file) << 32) | u64(page.number)) *% 0x9e37_79b9_7f4a_7c15
-  Int(hash.mul_high(u64(workers)))
-}
-
-type Work { queues: List<List<Step>>, steps_in_round: List<Int> = [] }
-
-// Hands each step of a batch to the worker that owns its page.
-fn deal(batch: [Record], workers: Size) -> Work {
-  var work = Work { queues: List.filled(workers, List<Step>()) }
-  for index, timing in schedule.plan(batch) {
-    step = Step { round: timing.start, index }
-    match batch[index] {
-      :change(page, _) => work.add(owner(page, workers), step)
-      :move(move) => {
-        work.add(owner(move.from, workers), step)
-        work.add(owner(move.to, workers), Step { round: timing.end, index, is_arrival: true })
-      }
-      // Any worker may hold some of the file's pages.
-      :truncate(_, _) => for worker in 0..workers { work.add(worker, step) }
-    }
+  match @workers[page.spread(@workers.size)].drafts.get(page) {
+    some(held) => held.render(edit bytes)
+    none => bytes.fill(0)
   }
-
-  work
-}
-
-fn Work.add(edit self, worker: Size, step: Step) {
-  @queues[worker].push(step)
-  @steps_in_round.grow_to(step.round + 1, 0)
-  @steps_in_round[step.round] += 1
-}
-
-fn Buffer.run_rounds(edit self, batch: [Record], steps_in_round: [Int]) {
-  var arrived = Parcels()
-  for round, steps in steps_in_round {
-    if steps < min_parallel_steps {
-      for edit worker in @workers { worker.run(round, batch, arrived) }
-    } else {
-      @workers.parallel_each((_, edit worker) => worker.run(round, batch, arrived))
-    }
-
-    // This is where the workers meet.
-    for edit worker in @workers { worker.hand_over(edit arrived) }
-  }
-}
-
-fn Buffer.extent(self, file: FileId) -> Extent {
-  if @changed.get(file) is some(extent) { return extent }
-  size = @stored_sizes.get(file) else 0  // A file that no record has named yet is empty.
-  Extent { kept: size, size }
-}
-
-fn Buffer.resize_for(edit self, record: Record) {
-  match record {
-    :change(page, _) => @extend_to(page)
-    :move(move) => {
-      @extend_to(move.from)
-      @extend_to(move.to)
-    }
-    :truncate(file, keep) => {
-      extent = @extent(file)
-      @changed[file] = Extent { kept: min(extent.kept, keep), size: min(extent.size, keep) }
-    }
-  }
-}
-
-fn Buffer.extend_to(edit self, page: PageId) {
-  extent = @extent(page.file)
-  @changed[page.file] = Extent { ..extent, size: max(extent.size, Int(page.number) + 1) }
 }

@@ -1,9 +1,11 @@
+import ./batch { decode }
+import ./records { Record }
 import ./serial { Files, page_size }
 
-fn load_from(disk: Files, wanted: [PageId]) -> List<List<u8>> {
+fn load_from(disk: Files, wanted: [PageId]) -> List<(PageId, Image)> {
   wanted.map(page => {
     file = disk.get(page.file) else panic("only stored pages are loaded")
-    copy file.chunk(page.number, page_size)
+    (page, draft.pack(file.chunk(page.number, page_size)))
   })
 }
 
@@ -18,17 +20,33 @@ fn install(edit disk: Files, buffer: Buffer) {
   }
 }
 
+fn work_of(commit: [Record], workers: WorkerCount) -> Work {
+  log = serial.log_of([commit.list()])
+  var work = Work { log: log[16..] }
+  work.deal(decode(work.log, serial.start_of(log), page_size, 1, none).entries, workers)
+  work
+}
+
+// Applies the records, as two batches, and returns how many times the workers met.
+fn Buffer.apply(edit self, all: [Record], disk: Files) -> Int {
+  halves = [all[..all.size / 2], all[all.size / 2..]]
+  wanted = @begin(halves.map(half => work_of(half, @workers.size)))
+  @finish(load_from(disk, wanted))
+}
+
 // Replays the batches, and compares the files with serial replay's at each checkpoint.
 fn check_replay(batches: [List<Record>], workers: WorkerCount, checkpoint_every: Int) {
   var buffer = Buffer(workers, page_size, Map()), disk = Files(), expected = Files()
   for i, batch in batches {
-    _ = buffer.apply(batch, wanted => load_from(disk, wanted))
+    _ = buffer.apply(batch, disk)
     for record in batch { serial.apply(edit expected, record) }
 
     if (i + 1) % checkpoint_every == 0 or i + 1 == batches.size {
       install(edit disk, buffer)
       expect disk == expected
-      buffer = Buffer(workers, page_size, buffer.sizes())
+      var sizes = buffer.stored_sizes
+      for change in buffer.changes() { sizes[change.file] = change.size }
+      buffer = Buffer(workers, page_size, sizes)
     }
   }
 }
@@ -55,6 +73,30 @@ test "a page that's cut off comes back blank, wherever its old bytes were" {
 
 test "every worker gets a fair share of evenly spaced pages" {
   stride = each(1, 2, 4, 64)
-  owners = List.filled_by(1000, i => owner(PageId { file: 1, number: u32(i * stride) }, 4))
+  owners = List.filled_by(1000, i => PageId { file: 1, number: u32(i * stride) }.spread(4))
   for worker in 0..4 { expect owners.count(it => it == worker) > 200 }
+}
+
+test "a stored page with many changes is read, unless it's replaced or cut off first" {
+  (page, other) = (PageId { file: 1, number: 1 }, PageId { file: 1, number: 0 })
+  fill: List<Record> = [:change(page, :write(300, "stored")), :change(other, :write(0, "other"))]
+  many = List.filled(100, Record.change(page, :insert(0, "a")))
+  between = each(
+    Record.truncate(1, 1),
+    Record.truncate(1, 2),
+    Record.move(Move { from: other, from_at: 1, to: page, to_at: 0 }),
+    Record.move(Move { from: page, from_at: 1, to: other, to_at: 2 }),
+  )
+  check_replay([fill, [], many + [between] + many, many], 2, 2)
+}
+
+test "a page takes bounded room however often it changes, and none once it's cut off" {
+  var buffer = Buffer(2, page_size, Map())
+  change = Record.change(PageId { file: 1, number: 0 }, :insert(0, "some bytes"))
+  expect buffer.apply(List.filled(2000, change), Files()) == 0
+  expect page_size < buffer.footprint() < 3 * page_size
+
+  _ = buffer.apply(serial.random_commits(1, 9, records: 90, pages: 9).flatten(), Files())
+  _ = buffer.apply([:truncate(0, 0), :truncate(1, 0)], Files())
+  expect buffer.footprint() == 0
 }

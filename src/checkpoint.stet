@@ -4,9 +4,9 @@ import bytes { Bytes }
 import cores
 import crc
 import io
-import ./buffer { FileChange, PageCount }
+import ./buffer { FileChange }
 import ./log_format { Position }
-import ./records { FileId, PageId, PageNumber, PageSize }
+import ./records { FileId, PageCount, PageId, PageNumber, PageSize }
 
 const block_head_size = 8
 const block_overhead = block_head_size + 4

@@ -1,8 +1,9 @@
 // A changed page, as the buffer holds it: what it started as, and the changes that are still to be
 // made. That's far smaller than a page that has had only a few changes. And making many changes to
 // one page together is several times faster, since it stays in the processor's nearest cache.
+import ./log_format
 import ./pages
-import ./records { Change, PageSize }
+import ./records { Move, PageSize }
 
 const block_size = 32
 const most_blocks = 32_768 / block_size
@@ -19,14 +20,9 @@ pub type Base =
 
 pub type Draft {
   pub base: Base,
-  pending: List<u8> = [],  // for each change: its kind, its position, its count and any bytes
+  pending: List<u8> = [],  // each change's tag and operands, as in the log
   room: Size = 0,          // the capacity of `pending`
 }
-
-const write_kind: u8 = 0
-const insert_kind: u8 = 1
-const delete_kind: u8 = 2
-const head_size = 5
 
 // What a draft costs besides its lists' items, in the tables that hold it and in the allocator.
 const overhead = 128
@@ -42,24 +38,40 @@ pub fn Draft.footprint(self) -> Int {
   overhead + @room + blocks * (block_size + 2)
 }
 
-pub inline fn Draft.add(edit self, change: Change) {
-  match change {
-    :write(at, bytes) => @put(write_kind, at, u16(bytes.size), bytes)
-    :insert(at, bytes) => @put(insert_kind, at, u16(bytes.size), bytes)
-    :delete(at, count) => @put(delete_kind, at, count, [])
-  }
+pub inline fn Draft.has_room(self, operands: [u8]) -> Bool { @pending.size + operands.size < @room }
+
+pub fn Draft.make_room(edit self, operands: [u8]) {
+  if @has_room(operands) { return }
+  needed = @pending.size + 1 + operands.size
+  @room = max(needed + needed / 2, 256)
+  @pending.reserve_exact(@room - @pending.size)
 }
 
-inline fn Draft.put(edit self, kind: u8, at: u16, count: u16, bytes: [u8]) {
-  needed = @pending.size + head_size + bytes.size
-  if needed > @room {
-    @room = max(needed + needed / 2, 256)
-    @pending.reserve_exact(@room - @pending.size)
+pub inline fn Draft.prefetch_end(self) {
+  @pending.prefetch(@pending.size)
+  @pending.prefetch(@pending.size + 64)
+}
+
+pub inline fn Draft.add(edit self, tag: u8, operands: [u8]) {
+  @pending.push(tag)
+  @pending.extend(operands)
+}
+
+// Starts again from a new base, and returns the draft as it was, or a blank one if that's to be
+// discarded.
+pub fn Draft.restart(edit self, take base: Base, discard: Bool) -> Draft {
+  var had = Draft.blank()
+  if discard {
+    @base = base
+  } else {
+    had.base = replace(edit @base, base)
+    had.pending.reserve_exact(@room)
+    had.room = @room
+    swap(edit had.pending, edit @pending)
   }
 
-  @pending.push(kind)
-  @pending.put_le32(u32(at) | (u32(count) << 16))
-  @pending.extend(bytes)
+  @pending.clear()
+  had
 }
 
 // Overwrites `page` with the draft's bytes. If its base is stored, `page` has to hold that.
@@ -77,18 +89,9 @@ simd fn Draft.render_over(self, edit page: [u8]) {
 
   var rest = @pending[..]
   while not rest.is_empty() {
-    (kind, at, count) = (rest[0], rest.load_le16(1), rest.load_le16(3))
-    rest = rest[head_size..]
-    if kind == delete_kind {
-      pages.apply(edit page, :delete(at, count))
-    } else {
-      bytes = rest[..count]
-      pages.apply(
-        edit page,
-        if kind == write_kind { :write(at, bytes) } else { :insert(at, bytes) },
-      )
-      rest = rest[count..]
-    }
+    (change, after) = log_format.read_change(rest[0], rest[1..])
+    pages.apply(edit page, change)
+    rest = after
   }
 }
 
@@ -107,25 +110,21 @@ pub fn Draft.settle(edit self, page_size: PageSize) {
   @pending.clear()
 }
 
-// Returns what a move leaves in its two pages. A split replaces all of `to`, and doesn't look at
-// it.
-pub fn move(
-  from: Draft,
-  from_at: Size,
-  to: Draft,
-  to_at: Size,
-  page_size: PageSize,
-) -> (Image, Image) {
+// Leaves each draft as just an image of its page after the move.
+pub fn move(edit from: Draft, edit to: Draft, how: Move, page_size: PageSize) {
   var left = from.padded_bytes(page_size)
-  if to_at == 0 {
-    given = pack(left[from_at..][..(page_size - from_at).round_up(block_size)])
-    left[from_at..][..block_size].fill(0)
-    return (pack(left[..from_at.round_up(block_size)]), given)
+  at = Int(how.from_at)
+  if how.to_at == 0 {
+    // A split's two halves are packed from where they are.
+    to = Draft(:image(pack(left[at..][..(page_size - at).round_up(block_size)])))
+    left[at..][..block_size].fill(0)
+  } else {
+    var right = to.padded_bytes(page_size)
+    pages.receive(edit right[..page_size], how.to_at, pages.give(edit left[..page_size], at))
+    to = Draft(:image(pack(right[..page_size])))
   }
 
-  var right = to.padded_bytes(page_size)
-  pages.receive(edit right[..page_size], to_at, pages.give(edit left[..page_size], from_at))
-  (pack(left[..page_size]), pack(right[..page_size]))
+  from = Draft(:image(pack(left[..at.round_up(block_size)])))
 }
 
 pub simd fn pack(page: [u8]) -> Image {

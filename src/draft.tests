@@ -4,7 +4,10 @@ import ./serial { page_size }
 fn add_changes(edit draft: Draft, edit page: [u8], seed: Int) {
   for record in serial.random_commits(seed, 1, records: 20, pages: 1).flatten() {
     if record is :change(_, change) {
-      draft.add(change)
+      var encoded = List<u8>()
+      log_format.put_record(edit encoded, record)
+      draft.make_room(encoded[9..])
+      draft.add(encoded[0], encoded[9..])
       pages.apply(edit page, change)
     }
   }
@@ -51,8 +54,11 @@ test "a move leaves what its two halves do, from every position" (first: Int, se
   for from_at in 0..=page_size {
     var left = copy from_page, right = copy to_page
     pages.receive(edit right, to_at, pages.give(edit left, from_at))
-    (kept, given) = move(from, from_at, to, to_at, page_size)
-    expect Draft(:image(kept)).bytes() == left and Draft(:image(given)).bytes() == right
+    var kept = copy from, given = copy to
+    page = records.PageId { file: 0, number: 0 }
+    how = Move { from: page, from_at: u16(from_at), to: page, to_at: u16(to_at) }
+    move(edit kept, edit given, how, page_size)
+    expect kept.bytes() == left and given.bytes() == right
   }
 }
 

@@ -234,6 +234,12 @@ pub inline fn Entry.operands(self, log: [u8]) -> [u8] {
   log.slice(Int(@start) + operands_start, Int(@start) + @size) else panic("it's in this log")
 }
 
+pub inline fn Entry.prefetch(self, log: [u8]) {
+  log.prefetch(Int(@start) + operands_start)
+  log.prefetch(Int(@start) + @size / 2)
+  log.prefetch(Int(@start) + @size - 1)
+}
+
 pub fn Entry.record(self, log: [u8]) -> Record {
   if @is_change() { return :change(@page, read_change(@tag, @operands(log)).0) }
   if @tag == truncate_tag { return :truncate(@page.file, @page.number) }

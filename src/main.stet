@@ -35,10 +35,11 @@ type Command =
 type Pages = List<PageId> where it.size > 0
 
 data Replay {
-  follow: Bool,  // keep running, and apply commits as they arrive
-  until: Size?,  // stop after this commit
+  follow: Bool,           // keep running, and apply commits as they arrive
+  until: Size?,           // stop after this commit
   workers: WorkerCount?,  // how many workers share the pages (default: one for each core)
-  buffer_pages: BufferPages = 32_768,  // save a checkpoint once this many pages have changed
+  // save a checkpoint once changes take this many pages of memory
+  buffer_pages: BufferPages = 32_768,
   checkpoint_every: Duration = 10s,  // save one at least this often
 }
 

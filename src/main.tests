@@ -92,7 +92,7 @@ test "whatever fails, the next replay loses nothing and repeats nothing" {
   commits = sample(1, 4)
   with_tool(() => {
     write_file("log", log_of(commits))
-    first = simulate(() => run_command("replay log standby --buffer-pages 6 --workers 2"))
+    first = simulate(() => run_command("replay log standby --buffer-pages 3 --workers 2"))
     if first.exit_code != 0 { expect run_command("replay log standby") == replayed_to(4) }
 
     power_loss()
@@ -218,7 +218,7 @@ test "whatever fails, a read shows one commit, and a power cut keeps the restart
   commits = sample(each(3, 4), 4)
   with_tool(() => {
     start_standby(commits)
-    _ = simulate(() => run_command("replay log standby --buffer-pages 6"))
+    _ = simulate(() => run_command("replay log standby --buffer-pages 3"))
     restart = restart_commit()
     expect checked_read(commits) >= restart
 
@@ -232,7 +232,7 @@ fn read_during_replay(disk_delay: Duration) -> List<List<Int>> {
   commits = sample(5, 12)
   start_standby(commits)
   set_disk_fault(:slow(disk_delay))
-  replay = start_command("replay log standby --buffer-pages 4")
+  replay = start_command("replay log standby --buffer-pages 2")
   seen = simulate(only: [], () => tasks.map_index(3, _ => {
     var seen = List<Int>()
     while seen.last() != 12 {

@@ -8,6 +8,9 @@ pub type PageSize = Int where 512 <= it <= 32_768 and it.is_power_of_two()
 pub type FileId = u32
 pub type PageNumber = u32
 
+// A file's length in pages.
+pub type PageCount = Int where 0 <= it <= 1 << 32
+
 pub data PageId { file: FileId, number: PageNumber }
 
 pub PageId is Shown, FromText {

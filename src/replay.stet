@@ -2,7 +2,7 @@
 import io
 import tasks
 import ./batch
-import ./buffer { Buffer, WorkerCount }
+import ./buffer { Buffer, Work, WorkerCount }
 import ./checkpoint { Manifest, RestartPoint }
 import ./gate
 import ./log_file { LogError }
@@ -104,7 +104,7 @@ fn Replay.advance(edit self) -> Bool {
 fn Replay.apply_until_due(edit self) -> Bool {
   deadline = Clock.monotonic() + @settings.checkpoint_every
   while @apply_batch() {
-    is_full = @buffer.page_count() >= @settings.buffer_pages
+    is_full = @buffer.footprint() >= @settings.buffer_pages * @page_size
     if is_full or Clock.monotonic() >= deadline or gate.is_anyone_waiting(@folder) { return true }
   }
 
@@ -126,8 +126,10 @@ fn Replay.apply_batch(edit self) -> Bool {
     return false
   }
 
-  all = decoded.entries.map(entry => entry.record(window))
-  meetings = @buffer.apply(all, wanted => @store.load(wanted, @page_size))
+  var work = Work { log: window }
+  work.deal(decoded.entries, @settings.workers)
+  wanted = @buffer.begin([work])
+  meetings = @buffer.finish(@store.load(wanted, @page_size))
   @applied = decoded.end
   @report.add_batch(decoded, window, meetings, Clock.monotonic() - started)
   true
@@ -137,8 +139,11 @@ fn Replay.save(edit self) {
   if @applied == @saved { return }
 
   started = Clock.monotonic()
-  point = RestartPoint { page_size: @page_size, position: @applied, sizes: @buffer.sizes() }
-  next = Manifest { point, files: @buffer.changes() }
+  files = @buffer.changes()
+  var sizes = @buffer.stored_sizes
+  for change in files { sizes[change.file] = change.size }
+  point = RestartPoint { page_size: @page_size, position: @applied, sizes }
+  next = Manifest { point, files }
   @store.save(@buffer.stored_sizes, next, (page, edit bytes) => @buffer.update(page, edit bytes))
   @buffer = Buffer(@settings.workers, @page_size, point.sizes)
   @saved = @applied

@@ -1,106 +1,56 @@
-// Works out which records of a batch have to wait for which.
+// Works out which moves have to wait for which.
 //
-// A batch runs in rounds. Within a round each worker changes only its own pages, in log order, and
-// between rounds the workers meet. So a record needs a later round only if it spans pages, or comes
-// after one that does. All the others go in round 0, wherever they are in the batch.
-import ./records { FileId, PageId, Record }
+// A change within a page waits for nothing, since it's only added to the page's draft. A move needs
+// the bytes of its drafts, and those may start from what earlier moves leave. So the moves are made
+// in rounds, and between rounds the workers meet.
+//
+// Move number m has two *ends*: 2m is the page that its bytes leave, and 2m + 1 the one they reach.
 
-pub type Round = Int where it >= 0
-
-// A move's bytes leave their page in round `start`, and reach the other in round `end`. For any
-// other record the two are the same.
-pub data Timing { start: Round, end: Round }
-
-spec fn touches(record: Record, page: PageId) -> Bool {
-  match record {
-    :change(changed, _) => page == changed
-    :move(move) => page == move.from or page == move.to
-    :truncate(file, keep) => page.file == file and page.number >= keep
+// Returns the round of each move, or none if all that it leaves is overwritten or cut off unseen.
+// For each end, `sources` has the earlier end that its draft starts from, if there is one, and
+// `is_awaited` says whether a page that's still there starts from it.
+pub fn plan(sources: [Size?], is_awaited: [Bool]) -> List<Size?> {
+  require sources.size % 2 == 0, is_awaited.size == sources.size
+  require every end in 0..sources.size {
+    if sources[end] is some(source) { source / 2 < end / 2 }
   }
+
+  tested claim result.size == sources.size / 2
+
+  // A move is made if a page is waiting for it.
+  tested claim every end in 0..sources.size {
+    if is_awaited[end] { result[end / 2] is not none }
+  }
+
+  // So is every move whose bytes that one needs, and in an earlier round.
+  tested claim every end in 0..sources.size {
+    if result[end / 2] is some(round) and sources[end] is some(source) {
+      result[source / 2] is some(earlier) and earlier < round
+    }
+  }
+
+  is_needed = needed_moves(sources, is_awaited)
+  rounds = earliest_rounds(sources)
+  List.filled_by(rounds.size, move => if is_needed[move] { rounds[move] } else { none })
 }
 
-spec fn round_on(record: Record, timing: Timing, page: PageId) -> Int {
-  if record is :move(move) and page == move.from { timing.start } else { timing.end }
+fn needed_moves(sources: [Size?], is_awaited: [Bool]) -> List<Bool> {
+  var is_needed =
+    List.filled_by(sources.size / 2, move => is_awaited[2 * move] or is_awaited[2 * move + 1])
+  for end in reverse 0..sources.size {
+    if is_needed[end / 2] and sources[end] is some(source) { is_needed[source / 2] = true }
+  }
+
+  is_needed
 }
 
-// Returns the timing of each record.
-pub fn plan(batch: [Record]) -> List<Timing> {
-  claim result.size == batch.size
-
-  // No record reaches a page in an earlier round than one that came before it in the log.
-  claim every later in 0..batch.size {
-    every earlier in 0..later {
-      every page: PageId {
-        if touches(batch[earlier], page) and touches(batch[later], page) {
-          round_on(batch[earlier], result[earlier], page)
-            <= round_on(batch[later], result[later], page)
-        }
-      }
+fn earliest_rounds(sources: [Size?]) -> List<Size> {
+  var rounds = List<Size>.filled(sources.size / 2, 0)
+  for end in 0..sources.size {
+    if sources[end] is some(source) {
+      rounds[end / 2] = max(rounds[end / 2], rounds[source / 2] + 1)
     }
   }
 
-  // The workers meet between the two halves of a move.
-  claim every i in 0..batch.size {
-    if batch[i] is :move(_) { result[i].start < result[i].end }
-  }
-
-  // Changes within pages never make the workers meet.
-  claim if batch.all(record => record is :change(_, _)) { result.all(timing => timing.end == 0) }
-
-  var progress = Progress {}, timings = List<Timing>()
-  for done, record in batch {
-    invariant timings.size == done
-    invariant every i in 0..done {
-      every page: PageId {
-        if touches(batch[i], page) { round_on(batch[i], timings[i], page) <= progress.ready(page) }
-      }
-    }
-
-    timings.push(progress.place(record))
-  }
-
-  timings
-}
-
-// The rounds that have been handed out so far. What's in none of the maps is still in round 0.
-type Progress {
-  arrived: Map<PageId, Round> = Map(),    // when each page last received a move
-  truncated: Map<FileId, Round> = Map(),  // when each file was last truncated
-  latest: Map<FileId, Round> = Map(),     // the last round in which anything happens to each file
-}
-  claim every page, round in @arrived { round <= (@latest.get(page.file) else 0) }
-  claim every file, round in @truncated { round <= (@latest.get(file) else 0) }
-
-// Returns the first round in which another record may touch the page.
-fn Progress.ready(self, page: PageId) -> Round {
-  max(@arrived.get(page) else 0, @truncated.get(page.file) else 0)
-}
-
-fn Progress.place(edit self, record: Record) -> Timing {
-  claim every page: PageId { (old self).ready(page) <= @ready(page) }
-  claim every page: PageId {
-    if touches(record, page) {
-      (old self).ready(page) <= round_on(record, result, page) <= @ready(page)
-    }
-  }
-
-  match record {
-    :change(page, _) => {
-      round = @ready(page)
-      Timing { start: round, end: round }
-    }
-    :move(move) => {
-      start = @ready(move.from)
-      end = max(start + 1, @ready(move.to))
-      @arrived[move.to] = end
-      @latest[move.to.file] = max(end, @latest.get(move.to.file) else 0)
-      Timing { start, end }
-    }
-    :truncate(file, _) => {
-      round = (@latest.get(file) else 0) + 1
-      @truncated[file] = round
-      @latest[file] = round
-      Timing { start: round, end: round }
-    }
-  }
+  rounds
 }

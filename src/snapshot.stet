@@ -43,5 +43,5 @@ pub fn Snapshot.page(self, page: PageId) -> List<u8>? {
     }
   }
 
-  @store.read_pages([page], @visible.page_size)[0]
+  @store.read_pages(page.file, [page.number], @visible.page_size)
 }

@@ -12,13 +12,11 @@
 // commit.
 import cores
 import io
-import ./buffer { FileChange, PageCount }
+import ./buffer { FileChange }
 import ./checkpoint { Damaged, Journal, Manifest, RestartPoint, Run, piece_size }
+import ./draft { Image }
 import ./pages
-import ./records { FileId, PageId, PageNumber, PageSize }
-
-// Each thread reads this many pages at a time.
-const pages_per_load = 128
+import ./records { FileId, PageCount, PageId, PageNumber, PageSize }
 
 pub type Store { folder: Path }
 
@@ -100,9 +98,9 @@ pub fn Store.save(
   io.sync(@pages_path())
   rest = Manifest { point: next.point, files }
   journal = checkpoint.save_journal(@journal_path(), rest, (change, numbers) => {
-    var contents = List.filled(numbers.size * page_size, u8(0))
     kept = numbers[..numbers.partition_point(number => number < change.kept)]
-    @read_into(edit contents, change.file, kept, page_size)
+    var contents = @read_pages(change.file, kept, page_size)
+    contents.grow_to(numbers.size * page_size, 0)
     for i, number in numbers {
       update(PageId { file: change.file, number }, edit contents.chunk(i, page_size))
     }
@@ -210,32 +208,31 @@ fn write_blanks(file: io.File, from: Int, to: Int, page_size: PageSize) {
 }
 
 // Reads pages that the files have, on several threads.
-pub fn Store.load(self, wanted: [PageId], page_size: PageSize) -> List<List<u8>> {
-  var loaded = List<List<u8>>()
-  parts = wanted.chunks(pages_per_load).list()
-  for part in take cores.map(parts, part => @read_pages(part, page_size)) { loaded.append(part) }
+pub fn Store.load(self, wanted: [PageId], page_size: PageSize) -> List<(PageId, Image)> {
+  var parts = List<[PageId]>(), loaded = List<(PageId, Image)>()
+  for of_one_file in wanted.chunks_by(page => page.file) {
+    for part in of_one_file.chunks(piece_size / page_size) { parts.push(part) }
+  }
+
+  results = cores.map(parts, part => {
+    found = @read_pages(part[0].file, part.map(page => page.number), page_size)
+    List.filled_by(part.size, i => (part[i], draft.pack(found.chunk(i, page_size))))
+  })
+
+  for part in take results { loaded.append(part) }
   loaded
 }
 
-pub fn Store.read_pages(self, wanted: [PageId], page_size: PageSize) -> List<List<u8>> {
-  var found = List<List<u8>>()
-  for run in wanted.chunks_by(page => page.file) {
-    file = io.open(@file_path(run[0].file))
-    for page in run {
-      bytes = file.read_exact(Int(page.number) * page_size, page_size)
-      found.push(bytes else fail Damaged { file: file.name })
-    }
+// Returns some pages of a file, end to end.
+pub fn Store.read_pages(self, id: FileId, numbers: [PageNumber], page_size: PageSize) -> List<u8> {
+  file = io.open(@file_path(id))
+  var found = List.filled(numbers.size * page_size, u8(0))
+  for i, number in numbers {
+    size = file.read_at(Int(number) * page_size, edit found.chunk(i, page_size))
+    if size < page_size { fail Damaged { file: file.name } }
   }
 
   found
-}
-
-fn Store.read_into(self, edit into: [u8], id: FileId, numbers: [PageNumber], page_size: PageSize) {
-  file = io.open(@file_path(id))
-  for i, number in numbers {
-    page = file.read_exact(Int(number) * page_size, page_size) else fail Damaged { file: file.name }
-    into.chunk(i, page_size).copy_from(page)
-  }
 }
 
 pub fn Store.save_report(self, text: Str) { io.save(@report_path(), text) }

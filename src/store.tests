@@ -10,7 +10,7 @@ fn filled(letter: u8) -> List<u8> { List.filled(page_size, letter) }
 
 fn point_at(commit: Size, pages: u8) -> RestartPoint {
   position = Position { commit, offset: 16 + commit, checksum: 0 }
-  RestartPoint { page_size, position, sizes: Map.of_pairs([(u32(7), buffer.PageCount(pages))]) }
+  RestartPoint { page_size, position, sizes: Map.of_pairs([(u32(7), PageCount(pages))]) }
 }
 
 // A checkpoint of file 7, and the letter that fills each of its pages afterward.
@@ -55,7 +55,8 @@ test "a checkpoint's pages can be loaded" {
   store = store_after_first()
   store.save_letters(second())
   wanted = [3, 1, 2].map(number => PageId { file: 7, number: u32(number) })
-  expect store.load(wanted, page_size) == [filled('c'), filled('a'), filled(0)]
+  expect store.load(wanted, page_size)
+    == [(wanted[0], draft.pack(filled('c'))), (wanted[1], draft.pack(filled('a'))), (wanted[2], [])]
   expect io.list_names("standby") == ["pages", "restart"]
 }
 

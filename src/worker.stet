@@ -1,121 +1,176 @@
-// A worker owns some of the pages, and is the only one to change them. It sees the others' work
-// only as parcels, which are handed over between rounds.
-import ./pages
-import ./records { FileId, PageId, PageNumber, PageSize, Record }
-import ./schedule { Round }
+// A worker owns some of the pages, and takes their records in log order. At a move it hands over
+// the page's draft, and goes on with a new one that starts from whatever the move will leave.
+import ./draft { Draft, Image }
+import ./log_format { Entry }
+import ./records { FileId, PageCount, PageId, PageNumber, PageSize }
 
-// A worker's part in the record at this index of the batch. A move takes two steps, and the second
-// is its arrival.
-pub data Step { round: Round, index: Size, is_arrival: Bool = false }
+// Records are taken in groups of this many, so that their memory can be fetched side by side.
+const group_size = 32
 
-// The bytes that are on their way between two pages, by the index of their move.
-pub type Parcels = Map<Size, List<u8>>
+// An end of a move, as the schedule numbers them. A split replaces all of the page that it fills.
+pub data End { number: Size, is_replaced: Bool }
+
+// A worker's part of a batch.
+pub data Queue {
+  entries: List<Entry> = [],     // A move has one for each of its pages.
+  ends: List<End> = [],          // which end of the batch's moves each of those is
+  truncations: List<Size> = [],  // where the truncations are among the entries
+}
+
+// A file's length, as far as this worker has seen, and how many of its stored pages are left.
+pub data Extent { kept: PageCount, size: PageCount }
+
+// A page at one end of a move. It has its draft until the workers meet, and then its new image.
+pub data Parcel { end: Size, page: PageId, draft: Draft, is_awaited: Bool = false }
 
 pub type Worker {
   page_size: PageSize,
-  files: Map<FileId, HeldPages> = Map(),
-  queue: List<Step> = [],
-  steps_done: Size = 0,
-  sent: Parcels = Map(),
-}
+  pub readonly drafts: Map<PageId, Draft> = Map(),
+  pub readonly extents: Map<FileId, Extent> = Map(),
+  pub readonly footprint: Int = 0,
+  pub parcels: List<Parcel> = [],
 
-// A worker's pages of one file, whose numbers are all below `end`.
-type HeldPages { pages: Map<PageNumber, List<u8>> = Map(), end: Int = 0 }
+  // The stored pages that it needs, each for the parcel at an index, or else for the page's draft.
+  pub readonly wanted: Map<PageId, Size?> = Map(),
+}
 
 pub fn Worker.new(page_size: PageSize) -> Worker { Worker { page_size } }
 
-pub fn Worker.page_count(self) -> Int {
-  var count = 0
-  for _, held in @files { count += held.pages.size }
-  count
-}
-
-// Takes its steps of a new batch, in log order. Returns the pages that they need and it lacks.
-pub fn Worker.begin(edit self, batch: [Record], take steps: List<Step>) -> List<PageId> {
-  require @steps_done == @queue.size
-
-  // The sort is stable, so each round's steps stay in log order.
-  steps.sort_by_int(step => step.round)
-
-  var lacking = Set<PageId>()
-  for step in steps {
-    page = page_of(batch[step.index], step) else continue
-    is_held = @files.get(page.file) is some(held) and held.pages.has(page.number)
-    if not is_held { _ = lacking.add(page) }
-  }
-
-  (@queue, @steps_done) = (steps, 0)
-  lacking.keys()
-}
-
-fn page_of(record: Record, step: Step) -> PageId? {
-  match record {
-    :change(page, _) => page
-    :move(move) => if step.is_arrival { move.to } else { move.from }
-    :truncate(_, _) => none
-  }
-}
-
-// Takes a page that was read from the disk.
-pub fn Worker.hold(edit self, page: PageId, take bytes: List<u8>) {
-  edit held = @files.get_or_insert(page.file, HeldPages {})
-  held.end = max(held.end, Int(page.number) + 1)
-  held.pages[page.number] = bytes
-}
-
-// Takes the steps that are due in this round. `arrived` has what was sent in earlier ones.
-pub fn Worker.run(edit self, round: Round, batch: [Record], arrived: Parcels) {
-  while @queue.get(@steps_done) is some(step) and step.round == round {
-    match batch[step.index] {
-      :change(id, change) => pages.apply(edit @page(id), change)
-      :move(move) if step.is_arrival => {
-        given = arrived.get(step.index) else panic("a move leaves in an earlier round")
-        pages.receive(edit @page(move.to), move.to_at, given)
-      }
-      :move(move) => {
-        given = pages.give(edit @page(move.from), move.from_at)
-        @sent[step.index] = given
-      }
-      :truncate(file, keep) => if edit @files.get(file) is some(held) { held.drop_from(keep) }
+// Takes its part of a batch, the ends of whose moves are numbered from `first_end`.
+pub fn Worker.run(
+  edit self,
+  queue: Queue,
+  log: [u8],
+  first_end: Size,
+  stored: Map<FileId, PageCount>,
+) {
+  var done = 0, ends_done = 0, truncations_done = 0, positions = [0; group_size]
+  while done < queue.entries.size {
+    stop = queue.truncations.get(truncations_done) else queue.entries.size
+    if done == stop {
+      cut = queue.entries[done].page
+      @truncate(cut.file, cut.number, stored)
+      (done, truncations_done) = (done + 1, truncations_done + 1)
+      continue
     }
 
-    @steps_done += 1
+    group = queue.entries[done..stop].first_items(group_size)
+    for i, entry in group {
+      entry.prefetch(log)
+      positions[i] = @drafts.position(entry.page) else @start_draft(entry.page, stored)
+      @drafts.value_at(positions[i]).prefetch_end()
+    }
+
+    for i, entry in group {
+      if entry.is_change() {
+        operands = entry.operands(log)
+        if not @drafts.value_at(positions[i]).has_room(operands) {
+          @make_room(positions[i], operands)
+        }
+
+        @drafts.value_at(positions[i]).add(entry.tag, operands)
+      } else {
+        end = queue.ends[ends_done]
+        @hand_over(positions[i], first_end + end.number, end.is_replaced)
+        ends_done += 1
+      }
+    }
+
+    done += group.size
   }
 }
 
-pub fn Worker.hand_over(edit self, edit arrived: Parcels) {
-  if @sent.is_empty() { return }
-  for index, bytes in replace(edit @sent, Map()) { arrived[index] = bytes }
+fn Worker.extent(edit self, file: FileId, stored: Map<FileId, PageCount>) -> edit Extent {
+  @extents.get_or_insert_by(file, () => {
+    size = stored.get(file) else 0  // A file that no record has named yet is empty.
+    Extent { kept: size, size }
+  })
 }
 
-// Returns its pages of a file, in no particular order.
-pub fn Worker.pages_of(self, file: FileId) -> List<PageNumber> {
-  @files.get(file)?.pages.keys() else []
+fn Worker.start_draft(edit self, page: PageId, stored: Map<FileId, PageCount>) -> Int {
+  edit extent = @extent(page.file, stored)
+  extent.size = max(extent.size, Int(page.number) + 1)
+  new = if page.number < extent.kept { Draft(:stored) } else { Draft.blank() }
+  @footprint += new.footprint()
+  @drafts.position_or_insert(page, new)
 }
 
-pub fn Worker.update(self, page: PageId, edit bytes: [u8]) {
-  match @files.get(page.file)?.pages.get(page.number) {
-    some(held) => bytes.copy_from(held)
-    none => bytes.fill(0)
+fn Worker.make_room(edit self, position: Int, operands: [u8]) {
+  page = @drafts.key_at(position)
+  edit held = @drafts.value_at(position)
+  @footprint -= held.footprint()
+  if held.pending_size() >= @page_size / 2 {
+    match held.base {
+      :image(_) => held.settle(@page_size)
+      :stored => @wanted[page] = none
+      :moved(_) => {}
+    }
   }
+
+  held.make_room(operands)
+  @footprint += held.footprint()
 }
 
-// Every page that the disk has was read before the batch began. So one that isn't held is new, or
-// has been cut off since, and either way it's blank.
-fn Worker.page(edit self, page: PageId) -> edit List<u8> {
-  size = @page_size
-  edit held = @files.get_or_insert(page.file, HeldPages {})
-  held.end = max(held.end, Int(page.number) + 1)
-  held.pages.get_or_insert_by(page.number, () => pages.blank(size))
+fn Worker.hand_over(edit self, position: Int, end: Size, is_replaced: Bool) {
+  page = @drafts.key_at(position)
+  edit held = @drafts.value_at(position)
+  @footprint -= held.footprint()
+  had = held.restart(:moved(end), is_replaced)
+  @footprint += held.footprint()
+
+  if had.base is :stored { @wanted[page] = @parcels.size }
+  @parcels.push(Parcel { end, page, draft: had })
 }
 
-fn HeldPages.drop_from(edit self, keep: PageNumber) {
+fn Worker.truncate(edit self, file: FileId, keep: PageNumber, stored: Map<FileId, PageCount>) {
+  edit extent = @extent(file, stored)
+  size = extent.size
+  extent = Extent { kept: min(extent.kept, keep), size: min(size, keep) }
+
   // Trimming a few pages off a large file shouldn't visit all of the rest.
-  if @end - keep < @pages.size {
-    for number in Int(keep)..@end { _ = @pages.swap_remove(u32(number)) }
+  if size - keep < @drafts.size {
+    for number in Int(keep)..size { @forget(PageId { file, number: u32(number) }) }
   } else {
-    @pages.retain((number, _) => number < keep)
+    for page in @drafts.keys() {
+      if page.file == file and page.number >= keep { @forget(page) }
+    }
+  }
+}
+
+fn Worker.forget(edit self, page: PageId) {
+  if @drafts.swap_remove(page) is some(had) { @footprint -= had.footprint() }
+}
+
+// Once it has taken all its records, works out what its pages are still waiting for.
+pub fn Worker.prepare_to_meet(edit self) {
+  for edit parcel in @parcels {
+    parcel.is_awaited =
+      @drafts.get(parcel.page) is some(held) and held.base is :moved(end) and end == parcel.end
+  }
+}
+
+// Takes a page that it wanted.
+pub fn Worker.supply(edit self, page: PageId, take image: Image) {
+  if @wanted[page] is some(index) {
+    @parcels[index].draft.base = :image(image)
+  } else if @drafts.get(page) is some(held) and held.base is :stored {  // It may be gone since.
+    @rebase(page, :image(image))
+  }
+}
+
+// Takes back the parcels that its pages were waiting for.
+pub fn Worker.leave_meeting(edit self) {
+  while @parcels.pop() is some(parcel) {
+    if parcel.is_awaited { @rebase(parcel.page, take parcel.draft.base) }
   }
 
-  @end = min(@end, keep)
+  @wanted.clear()
+}
+
+// Supplies the bytes that a page's draft starts from.
+fn Worker.rebase(edit self, page: PageId, take base: draft.Base) {
+  edit held = @drafts[page]
+  @footprint -= held.footprint()
+  held.base = base
+  @footprint += held.footprint()
 }

@@ -55,7 +55,7 @@ for workers in [1, 2, 4, 7, 256]:
 assert run("report", "standby").splitlines()[6].startswith("  0:0 ")
 
 # With a small buffer, most pages are saved and loaded again many times.
-check_replay(write_busy_log("log", commits=1000, pages=500), "--workers", 4, "--buffer-pages", 1000)
+check_replay(write_busy_log("log", commits=1000, pages=500), "--workers", 4, "--buffer-pages", 50)
 
 check_one_commit(moves_that_each_wait_for_the_last)
 check_one_commit(many_truncations_of_a_large_file)
