@@ -1,6 +1,5 @@
 // Some whole commits from the log. Each batch is checked and decoded apart from the others, and its
 // records stay where they are in its bytes.
-import ./chains { Stretch }
 import ./log_format { Damage, Entry, Position }
 import ./records { PageSize }
 
@@ -49,8 +48,4 @@ pub fn decode(
   }
 
   batch
-}
-
-pub fn Batch.longest_chain(self, log: [u8]) -> List<Stretch> {
-  chains.longest(log, @entries, @spanning)
 }

@@ -30,22 +30,28 @@ pub fn read_start(path: Path) -> (PageSize, Position) {
   (header.page_size, Position { commit: 0, offset: header_size, checksum: header.checksum })
 }
 
-// Returns up to `size` bytes from `start` on, or more if it takes more to hold the next commit.
-pub fn read_window(path: Path, start: Position, size: Size) -> List<u8> {
-  file = io.open(path)
+// Reads up to `size` bytes from `start` on, or more if it takes more to hold the next commit.
+pub fn read_into(edit bytes: List<u8>, file: io.File, start: Position, size: Size) {
   available = file.size() - start.offset
-  behind = read_part(file, start, start.offset - checksum_size, checksum_size)
+  behind = file.read_exact(start.offset - checksum_size, checksum_size)
+    else fail LogError.too_short(start.commit)
   if behind.le32(0) != start.checksum { fail LogError.other_history(start.commit) }
 
-  window = read_part(file, start, start.offset, min(size, max(available, 0)))
-  needed = log_format.bytes_needed(window) catch damage { fail LogError.damaged(start, damage) }
-  if window.size < needed <= available {
-    read_part(file, start, start.offset, needed)
-  } else {
-    window
-  }
+  read_part(edit bytes, file, start, min(size, max(available, 0)))
+  needed = log_format.bytes_needed(bytes) catch damage { fail LogError.damaged(start, damage) }
+  if bytes.size < needed <= available { read_part(edit bytes, file, start, needed) }
 }
 
-fn read_part(file: io.File, start: Position, at: Int, size: Int) -> List<u8> {
-  file.read_exact(at, size) else fail LogError.too_short(start.commit)
+// This runs beside the workers, where a call may block but can't wait, as `io.File.read_at` does.
+fn read_part(edit bytes: List<u8>, file: io.File, start: Position, size: Size) {
+  bytes.truncate(size)
+  bytes.grow_to(size, 0)
+  var done = 0
+  while done < size {
+    match Disk.read_at(file.handle, start.offset + done, edit bytes[done..]) {
+      :ok(0) => fail LogError.too_short(start.commit)
+      :ok(count) => done += count
+      :failed(reason) => fail file.error(reason)
+    }
+  }
 }

@@ -161,6 +161,19 @@ pub fn Position.after(self, frame: [u8]) -> Position {
   }
 }
 
+// Returns where the whole commits that `log` begins with would end, going by their sizes alone.
+pub fn skim(log: [u8], start: Position, last_commit: Size?) -> Position {
+  var end = start, rest = log
+  while end.commit != last_commit and rest.le32(0) is some(body_size) {
+    size = frame_head_size + Int(body_size) + checksum_size
+    if size > rest.size { break }
+    end = end.after(rest[..size])
+    rest = rest[size..]
+  }
+
+  end
+}
+
 // Adds an entry for each record of the last frame in `log`, which begins at `frame_start`. Those
 // that span pages are added to `spanning` too.
 pub fn list_records(

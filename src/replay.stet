@@ -1,8 +1,8 @@
-// The engine's main loop: read a batch of commits, apply it, and now and then save a checkpoint.
+// The engine's main loop: read some commits, apply them, and now and then save a checkpoint.
 import io
+import parallel
 import tasks
-import ./batch
-import ./buffer { Buffer, Work, WorkerCount }
+import ./buffer { Buffer, WorkerCount }
 import ./checkpoint { Manifest, RestartPoint }
 import ./gate
 import ./log_file { LogError }
@@ -10,6 +10,7 @@ import ./log_format { Position, typical_record_size }
 import ./records { PageSize }
 import ./report { Report }
 import ./store { Store }
+import ./window { Window }
 
 pub type BufferPages = Int where 1 <= it <= 1 << 32
 
@@ -23,6 +24,7 @@ pub data Settings {
 
 // A batch of this many records is long enough to share out, and still fits in a processor's cache.
 const max_batch_records = 16_384
+const max_window_batches = 8
 
 const poll_interval = 50ms
 
@@ -101,38 +103,61 @@ fn Replay.advance(edit self) -> Bool {
   has_more
 }
 
+// Each window is read and decoded while the one before it is applied.
 fn Replay.apply_until_due(edit self) -> Bool {
-  deadline = Clock.monotonic() + @settings.checkpoint_every
-  while @apply_batch() {
+  var now = Clock.monotonic()
+  deadline = now + @settings.checkpoint_every
+  var current = Window(@applied, @page_size, @settings.workers, @settings.window_limits())
+  var ahead = copy current
+  current.read(@log, @applied)
+
+  while not current.batches().is_empty() {
+    meetings = @apply(current, edit ahead)
+    started = replace(edit now, Clock.monotonic())
+    @report.add_window(current.tallies, meetings, now - started)
+
     is_full = @buffer.footprint() >= @settings.buffer_pages * @page_size
-    if is_full or Clock.monotonic() >= deadline or gate.is_anyone_waiting(@folder) { return true }
+    if is_full or now >= deadline or gate.is_anyone_waiting(@folder) { return true }
+    swap(edit current, edit ahead)
   }
 
+  if current.fault is some(fault) { fail fault }
   false
 }
 
-// Returns false if there's no whole commit to apply.
-fn Replay.apply_batch(edit self) -> Bool {
-  if @applied.commit == @settings.until { return false }
-
-  started = Clock.monotonic()
-
+fn Settings.window_limits(self) -> window.Limits {
   // A record touches at most two pages, so this is about as much as the buffer may overflow by.
-  enough_records = min(@settings.buffer_pages.ceil_div(2), max_batch_records)
-  window = log_file.read_window(@log, @applied, enough_records * typical_record_size)
-  decoded = batch.decode(window, @applied, @page_size, enough_records, @settings.until)
-  if decoded.end == @applied {
-    if decoded.damage is some(damage) { fail LogError.damaged(@applied, damage) }
-    return false
+  enough_records = min(@buffer_pages.ceil_div(2), max_batch_records)
+  window.Limits {
+    batches: (enough_records * max_window_batches).ceil_div(max_batch_records),
+    batch_size: enough_records * typical_record_size,
+    enough_spanning: enough_records,
+    last_commit: @until,
+  }
+}
+
+// Returns how many times the workers met.
+fn Replay.apply(edit self, current: Window, edit ahead: Window) -> Int {
+  log = @log
+  edit held = @buffer
+  (_, (wanted, early_meetings)) = parallel.both_complete(
+    () => ahead.read(log, current.end),
+    () => {
+      lacking = held.begin(current.batches())
+      meetings = if lacking.is_empty() { held.finish([]) } else { 0 }
+      (lacking, meetings)
+    },
+  )
+
+  // The workers can't read files, so they've stopped short if they need stored pages.
+  meetings = if wanted.is_empty() {
+    early_meetings
+  } else {
+    @buffer.finish(@store.load(wanted, @page_size))
   }
 
-  var work = Work { log: window }
-  work.deal(decoded.entries, @settings.workers)
-  wanted = @buffer.begin([work])
-  meetings = @buffer.finish(@store.load(wanted, @page_size))
-  @applied = decoded.end
-  @report.add_batch(decoded, window, meetings, Clock.monotonic() - started)
-  true
+  @applied = current.end
+  meetings
 }
 
 fn Replay.save(edit self) {

@@ -1,8 +1,17 @@
 // What has limited the speed of one run of replay.
 import ./batch { Batch }
+import ./chains { Stretch }
 import ./records { PageId }
 
 const listed_pages = 10
+
+// What one batch adds to the report.
+pub data Tally { records: Int = 0, spanning_records: Int = 0, chain: List<Stretch> = [] }
+
+pub fn Tally.of(batch: Batch, log: [u8]) -> Tally {
+  chain = chains.longest(log, batch.entries, batch.spanning)
+  Tally { records: batch.entries.size, spanning_records: batch.spanning.size, chain }
+}
 
 pub type Report {
   workers: Int,
@@ -17,13 +26,13 @@ pub type Report {
 
 pub fn Report.new(workers: Int, first_commit: Int) -> Report { Report { workers, first_commit } }
 
-pub fn Report.add_batch(edit self, batch: Batch, log: [u8], meetings: Int, took: Duration) {
-  @records += batch.entries.size
-  @spanning_records += batch.spanning.size
+pub fn Report.add_window(edit self, tallies: [Tally], meetings: Int, took: Duration) {
   @meetings += meetings
   @applying += took
-  for stretch in batch.longest_chain(log) {
-    @chained.get_or_insert(stretch.page, 0) += stretch.records
+  for tally in tallies {
+    @records += tally.records
+    @spanning_records += tally.spanning_records
+    for stretch in tally.chain { @chained.get_or_insert(stretch.page, 0) += stretch.records }
   }
 }
 

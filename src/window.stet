@@ -1,0 +1,95 @@
+// The next few batches of the log, which are read one after another and decoded side by side. Their
+// memory is used again for each window.
+import io
+import parallel
+import ./batch
+import ./buffer { Work, WorkerCount }
+import ./log_file { LogError }
+import ./log_format { Damage, Position }
+import ./records { PageSize }
+import ./report { Tally }
+
+pub data Limits {
+  batches: Size,
+  batch_size: Size,       // in bytes, unless it takes more to hold one commit
+  enough_spanning: Size,  // the window ends once this many of its records span pages
+  last_commit: Size?,
+}
+
+pub type Window {
+  page_size: PageSize,
+  workers: WorkerCount,
+  limits: Limits,
+  work: List<Work>,
+  pub readonly tallies: List<Tally> = [],  // one for each batch
+  pub readonly end: Position,
+  pub readonly fault: LogError? = none,  // what's wrong with the log at `end`
+}
+
+type Outcome { start: Position, end: Position, damage: Damage? = none, tally: Tally = Tally {} }
+
+pub fn Window.new(
+  start: Position,
+  page_size: PageSize,
+  workers: WorkerCount,
+  limits: Limits,
+) -> Window {
+  Window { page_size, workers, limits, work: List.filled(limits.batches, Work {}), end: start }
+}
+
+pub fn Window.batches(self) -> [Work] { @work[..@tallies.size] }
+
+// Fills the window with whole commits from `start` on. A fault in the log only ends it, so that the
+// good commits before that get replayed.
+pub fn Window.read(edit self, log: Path, start: Position) {
+  (@tallies, @end, @fault) = ([], start, none)
+  var outcomes = List<Outcome>()
+  @read_batches(io.open(log), edit outcomes) catch LogError(fault) {
+    if outcomes.is_empty() { @fault = fault }  // Otherwise a later window comes to it.
+  }
+
+  @decode(edit outcomes)
+  var spanning = 0
+  for outcome in take outcomes {
+    // Nothing after a batch that ended early can be used.
+    if outcome.start != @end or spanning >= @limits.enough_spanning { break }
+
+    if outcome.damage is some(damage) { @fault = LogError.damaged(outcome.end, damage) }
+    if outcome.end == @end { break }
+    @end = outcome.end
+    spanning += outcome.tally.spanning_records
+    @tallies.push(outcome.tally)
+  }
+}
+
+// Each batch starts where the sizes in the last one say that it ends. They haven't been checked
+// yet.
+fn Window.read_batches(edit self, file: io.File, edit outcomes: List<Outcome>) {
+  var start = @end, room = @limits.batches * @limits.batch_size
+  for edit work in @work {
+    if start.commit == @limits.last_commit or room <= 0 { break }
+    log_file.read_into(edit work.log, file, start, @limits.batch_size)
+    end = log_format.skim(work.log, start, @limits.last_commit)
+    if end == start { break }
+    outcomes.push(Outcome { start, end })
+    room -= end.offset - start.offset
+    start = end
+  }
+}
+
+fn Window.decode(edit self, edit outcomes: [Outcome]) {
+  (page_size, workers, limits) = (@page_size, @workers, @limits)
+  edit all_work = @work[..]
+  parallel.each_index(outcomes.size, k => {
+    edit work = all_work[k]
+    start = outcomes[k].start
+    decoded = batch.decode(work.log, start, page_size, limits.enough_spanning, limits.last_commit)
+    work.deal(decoded.entries, workers)
+    outcomes[k] = Outcome {
+      start,
+      end: decoded.end,
+      damage: decoded.damage,
+      tally: Tally.of(decoded, work.log),
+    }
+  })
+}
