@@ -1,11 +1,11 @@
-// The pages that have changed since the last checkpoint, spread over the workers that change them.
+// The pages that have changed since the last checkpoint, spread over the shards that change them.
 import ./draft { Draft, Image }
 import ./log_format { Entry }
 import ./records { FileId, Move, PageCount, PageId, PageNumber, PageSize }
 import ./schedule
-import ./worker { End, Queue, Worker }
+import ./shard { End, Queue, Shard }
 
-pub type WorkerCount = Int where 1 <= it <= 256
+pub type ShardCount = Int where 1 <= it <= 256
 
 // How to bring a file up to date: keep its first `kept` pages, blank the rest up to `size`, and
 // write these pages, which are in order. Doing that twice is the same as doing it once.
@@ -20,13 +20,13 @@ pub data FileChange {
 // Waking the other threads takes longer than a round with fewer moves than this.
 const min_parallel_moves = 4
 
-// A batch, dealt out to the workers.
+// A batch, dealt out to the shards.
 pub data Work { log: List<u8> = [], queues: List<Queue> = [], moves: List<Move> = [] }
 
-// Hands each record in `log` to the workers that own its pages.
-pub fn Work.deal(edit self, entries: [Entry], workers: WorkerCount) {
+// Hands each record in `log` to the shards that own its pages.
+pub fn Work.deal(edit self, entries: [Entry], shards: ShardCount) {
   @moves.clear()
-  @queues.grow_to(workers, Queue {})
+  @queues.grow_to(shards, Queue {})
   for edit queue in @queues {
     queue.entries.clear()
     queue.ends.clear()
@@ -35,10 +35,10 @@ pub fn Work.deal(edit self, entries: [Entry], workers: WorkerCount) {
 
   for entry in entries {
     if entry.is_change() {
-      @queues[entry.page.spread(workers)].entries.push(entry)
+      @queues[entry.page.spread(shards)].entries.push(entry)
     } else if entry.record(@log) is :move(move) {
       for side, page in [move.from, move.to] {
-        edit queue = @queues[page.spread(workers)]
+        edit queue = @queues[page.spread(shards)]
         queue.entries.push(Entry { ..entry, page })
         queue.ends.push(End {
           number: 2 * @moves.size + side,
@@ -48,7 +48,7 @@ pub fn Work.deal(edit self, entries: [Entry], workers: WorkerCount) {
 
       @moves.push(move)
     } else {
-      // Any worker may hold some of a truncated file's pages.
+      // Any shard may hold some of a truncated file's pages.
       for edit queue in @queues {
         queue.truncations.push(queue.entries.size)
         queue.entries.push(entry)
@@ -57,55 +57,55 @@ pub fn Work.deal(edit self, entries: [Entry], workers: WorkerCount) {
   }
 }
 
-// Which worker has the parcel for an end of a move, and where.
-type Holder { worker: u16, index: u32 }
+// Which shard has the parcel for an end of a move, and where.
+type Holder { shard: u16, index: u32 }
 
 pub type Buffer {
   page_size: PageSize,
-  workers: List<Worker>,
+  shards: List<Shard>,
   pub readonly stored_sizes: Map<FileId, PageCount>,
   moves: List<Move> = [],  // those that `begin` has left for `finish`
-} where workers.size > 0
+} where shards.size > 0
 
 pub fn Buffer.new(
-  workers: WorkerCount,
+  shards: ShardCount,
   page_size: PageSize,
   take stored_sizes: Map<FileId, PageCount>,
 ) -> Buffer {
-  Buffer { page_size, workers: List.filled(workers, Worker(page_size)), stored_sizes }
+  Buffer { page_size, shards: List.filled(shards, Shard(page_size)), stored_sizes }
 }
 
 // Returns about how many bytes of memory it takes.
-pub fn Buffer.footprint(self) -> Int { @workers.sum(worker => worker.footprint) }
+pub fn Buffer.footprint(self) -> Int { @shards.sum(shard => shard.footprint) }
 
-// Has each worker take its records of some batches. Returns the stored pages that `finish` needs,
-// in the order that suits the disk.
+// Has the workers take each shard's records of some batches. Returns the stored pages that `finish`
+// needs, in the order that suits the disk.
 pub fn Buffer.begin(edit self, batches: [Work]) -> List<PageId> {
   stored = @stored_sizes
-  @workers.parallel_each((k, edit worker) => {
+  @shards.parallel_each((k, edit shard) => {
     var first_end = 0
     for work in batches {
-      worker.run(work.queues[k], work.log, first_end, stored)
+      shard.run(work.queues[k], work.log, first_end, stored)
       first_end += 2 * work.moves.size
     }
 
-    worker.prepare_to_meet()
+    shard.prepare_to_meet()
   })
 
   @moves = batches.flat_map(work => work.moves)
-  @workers.flat_map(worker => worker.wanted.keys()).sorted_by(page => page.key())
+  @shards.flat_map(shard => shard.wanted.keys()).sorted_by(page => page.key())
 }
 
 // Makes the moves, given the pages that `begin` asked for. Returns how many times the workers met.
 pub fn Buffer.finish(edit self, take loaded: List<(PageId, Image)>) -> Int {
-  for (page, image) in take loaded { @workers[page.spread(@workers.size)].supply(page, image) }
+  for (page, image) in take loaded { @shards[page.spread(@shards.size)].supply(page, image) }
 
   ends = 2 * @moves.size
-  var holders = List.filled(ends, Holder { worker: 0, index: 0 })
+  var holders = List.filled(ends, Holder { shard: 0, index: 0 })
   var sources = List<Size?>.filled(ends, none), is_awaited = List.filled(ends, false)
-  for k, worker in @workers {
-    for index, parcel in worker.parcels {
-      holders[parcel.end] = Holder { worker: u16(k), index: u32(index) }
+  for k, shard in @shards {
+    for index, parcel in shard.parcels {
+      holders[parcel.end] = Holder { shard: u16(k), index: u32(index) }
       is_awaited[parcel.end] = parcel.is_awaited
       if parcel.draft.base is :moved(source) { sources[parcel.end] = source }
     }
@@ -119,7 +119,7 @@ pub fn Buffer.finish(edit self, take loaded: List<(PageId, Image)>) -> Int {
   }
 
   for round in rounds { @make_moves(round, holders) }
-  @workers.parallel_each((_, edit worker) => worker.leave_meeting())
+  @shards.parallel_each((_, edit shard) => shard.leave_meeting())
   rounds.size
 }
 
@@ -149,7 +149,7 @@ fn Buffer.make_moves(edit self, numbers: [Size], holders: [Holder]) {
 }
 
 fn Buffer.draft_at(self, holder: Holder) -> edit Draft {
-  @workers[holder.worker].parcels[holder.index].draft
+  @shards[holder.shard].parcels[holder.index].draft
 }
 
 // Takes the draft at an end of a move, with what an earlier move left for it.
@@ -161,15 +161,15 @@ fn Buffer.take_draft(edit self, end: Size, holders: [Holder]) -> Draft {
 
 pub fn Buffer.changes(self) -> List<FileChange> {
   var changes = Map<FileId, FileChange>()
-  for worker in @workers {
-    // Every worker has seen each truncation, but only its own pages have extended the file.
-    for file, extent in worker.extents {
+  for shard in @shards {
+    // Every shard has seen each truncation, but only its own pages have extended the file.
+    for file, extent in shard.extents {
       edit change =
         changes.get_or_insert(file, FileChange { file, kept: extent.kept, size: 0, pages: [] })
       change.size = max(change.size, extent.size)
     }
 
-    for page, _ in worker.drafts { changes[page.file].pages.push(page.number) }
+    for page, _ in shard.drafts { changes[page.file].pages.push(page.number) }
   }
 
   var files = changes.values()
@@ -179,7 +179,7 @@ pub fn Buffer.changes(self) -> List<FileChange> {
 
 // Brings a page up to date, if it has changed or isn't among those that are kept.
 pub fn Buffer.update(self, page: PageId, edit bytes: [u8]) {
-  match @workers[page.spread(@workers.size)].drafts.get(page) {
+  match @shards[page.spread(@shards.size)].drafts.get(page) {
     some(held) => held.render(edit bytes)
     none => bytes.fill(0)
   }

@@ -20,23 +20,23 @@ fn install(edit disk: Files, buffer: Buffer) {
   }
 }
 
-fn work_of(commit: [Record], workers: WorkerCount) -> Work {
+fn work_of(commit: [Record], shards: ShardCount) -> Work {
   log = serial.log_of([commit.list()])
   var work = Work { log: log[16..] }
-  work.deal(decode(work.log, serial.start_of(log), page_size, 1, none).entries, workers)
+  work.deal(decode(work.log, serial.start_of(log), page_size, 1, none).entries, shards)
   work
 }
 
 // Applies the records, as two batches, and returns how many times the workers met.
 fn Buffer.apply(edit self, all: [Record], disk: Files) -> Int {
   halves = [all[..all.size / 2], all[all.size / 2..]]
-  wanted = @begin(halves.map(half => work_of(half, @workers.size)))
+  wanted = @begin(halves.map(half => work_of(half, @shards.size)))
   @finish(load_from(disk, wanted))
 }
 
 // Replays the batches, and compares the files with serial replay's at each checkpoint.
-fn check_replay(batches: [List<Record>], workers: WorkerCount, checkpoint_every: Int) {
-  var buffer = Buffer(workers, page_size, Map()), disk = Files(), expected = Files()
+fn check_replay(batches: [List<Record>], shards: ShardCount, checkpoint_every: Int) {
+  var buffer = Buffer(shards, page_size, Map()), disk = Files(), expected = Files()
   for i, batch in batches {
     _ = buffer.apply(batch, disk)
     for record in batch { serial.apply(edit expected, record) }
@@ -46,13 +46,13 @@ fn check_replay(batches: [List<Record>], workers: WorkerCount, checkpoint_every:
       expect disk == expected
       var sizes = buffer.stored_sizes
       for change in buffer.changes() { sizes[change.file] = change.size }
-      buffer = Buffer(workers, page_size, sizes)
+      buffer = Buffer(shards, page_size, sizes)
     }
   }
 }
 
-test "short batches on a few pages match serial replay" (seed: Int, workers: WorkerCount) {
-  check_replay(serial.random_commits(seed, 12, records: 12, pages: 4), workers, each(1, 3))
+test "short batches on a few pages match serial replay" (seed: Int, shards: ShardCount) {
+  check_replay(serial.random_commits(seed, 12, records: 12, pages: 4), shards, each(1, 3))
 }
 
 test "long batches on many pages match serial replay" (seed: Int) {
@@ -71,10 +71,10 @@ test "a page that's cut off comes back blank, wherever its old bytes were" {
   check_replay([[fill], [], [cut], [touch]], 2, checkpoint_every)
 }
 
-test "every worker gets a fair share of evenly spaced pages" {
+test "every shard gets a fair share of evenly spaced pages" {
   stride = each(1, 2, 4, 64)
   owners = List.filled_by(1000, i => PageId { file: 1, number: u32(i * stride) }.spread(4))
-  for worker in 0..4 { expect owners.count(it => it == worker) > 200 }
+  for shard in 0..4 { expect owners.count(it => it == shard) > 200 }
 }
 
 test "a stored page with many changes is read, unless it's replaced or cut off first" {

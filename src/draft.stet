@@ -22,6 +22,9 @@ pub type Draft {
   pub base: Base,
   pending: List<u8> = [],  // each change's tag and operands, as in the log
   room: Size = 0,          // the capacity of `pending`
+
+  // It's a busy page if it's moved before its shard has seen this many moves.
+  pub busy_until: Size = 0,
 }
 
 // What a draft costs besides its lists' items, in the tables that hold it and in the allocator.
@@ -43,8 +46,19 @@ pub inline fn Draft.has_room(self, operands: [u8]) -> Bool { @pending.size + ope
 pub fn Draft.make_room(edit self, operands: [u8]) {
   if @has_room(operands) { return }
   needed = @pending.size + 1 + operands.size
-  @room = max(needed + needed / 2, 256)
+
+  // It grows through 256, 384, 512, 768 and so on. With few sizes, freed memory is soon used again.
+  step = max((1 << u64(needed).bit_width()) / 4, 1)
+  @room = max(needed.round_up(step), 256)
   @pending.reserve_exact(@room - @pending.size)
+}
+
+fn Draft.prefetch(self) {
+  if @base is :image(image) {
+    for i in 0..image.size by 2 { image.prefetch(i) }
+  }
+
+  for i in 0..@pending.size by 64 { @pending.prefetch(i) }
 }
 
 pub inline fn Draft.prefetch_end(self) {
@@ -57,25 +71,23 @@ pub inline fn Draft.add(edit self, tag: u8, operands: [u8]) {
   @pending.extend(operands)
 }
 
-// Starts again from a new base, and returns the draft as it was, or a blank one if that's to be
-// discarded.
-pub fn Draft.restart(edit self, take base: Base, discard: Bool) -> Draft {
-  var had = Draft.blank()
-  if discard {
-    @base = base
-  } else {
-    had.base = replace(edit @base, base)
-    had.pending.reserve_exact(@room)
-    had.room = @room
-    swap(edit had.pending, edit @pending)
+// Starts again from a new base, and returns the draft as it was, or a blank one if it's replaced.
+// Growing is slow, so a busy page keeps its room.
+pub fn Draft.restart(edit self, take base: Base, is_replaced: Bool, is_busy: Bool) -> Draft {
+  if not is_busy {
+    had = replace(edit self, Draft(base))
+    return if is_replaced { Draft.blank() } else { had }
   }
 
+  old_base = replace(edit @base, base)
+  had = if is_replaced { Draft.blank() } else { Draft { base: old_base, pending: copy @pending } }
   @pending.clear()
   had
 }
 
 // Overwrites `page` with the draft's bytes. If its base is stored, `page` has to hold that.
 pub fn Draft.render(self, edit page: [u8]) {
+  @prefetch()
   if @base is not :stored { page.fill(0) }
   @render_over(edit page)
 }
@@ -99,6 +111,7 @@ simd fn Draft.render_over(self, edit page: [u8]) {
 fn Draft.padded_bytes(self, page_size: PageSize) -> List<u8> {
   require @base is :image(_)
 
+  @prefetch()
   var bytes = pages.blank(page_size + block_size)
   @render_over(edit bytes[..page_size])
   bytes

@@ -3,11 +3,10 @@ import cli
 import cores
 import io
 import system
-import ./buffer { WorkerCount }
 import ./checkpoint
 import ./output
 import ./records { PageId, PageSize }
-import ./replay { BufferPages }
+import ./replay { BufferPages, WorkerCount }
 import ./script
 import ./snapshot { Snapshot }
 import ./store

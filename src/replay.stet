@@ -2,7 +2,7 @@
 import io
 import parallel
 import tasks
-import ./buffer { Buffer, WorkerCount }
+import ./buffer { Buffer, ShardCount }
 import ./checkpoint { Manifest, RestartPoint }
 import ./gate
 import ./log_file { LogError }
@@ -12,6 +12,7 @@ import ./report { Report }
 import ./store { Store }
 import ./window { Window }
 
+pub type WorkerCount = Int where 1 <= it <= 256
 pub type BufferPages = Int where 1 <= it <= 1 << 32
 
 pub data Settings {
@@ -24,7 +25,7 @@ pub data Settings {
 
 // A batch of this many records is long enough to share out, and still fits in a processor's cache.
 const max_batch_records = 16_384
-const max_window_batches = 8
+const max_window_batches = 4
 
 const poll_interval = 50ms
 
@@ -82,7 +83,7 @@ fn Replay.open(log: Path, folder: Path, settings: Settings) -> Replay {
     store,
     settings,
     page_size: point.page_size,
-    buffer: Buffer(settings.workers, point.page_size, point.sizes),
+    buffer: Buffer(settings.shards(), point.page_size, point.sizes),
     applied: point.position,
     saved: point.position,
     report: Report(settings.workers, first_commit: point.position.commit + 1),
@@ -107,7 +108,7 @@ fn Replay.advance(edit self) -> Bool {
 fn Replay.apply_until_due(edit self) -> Bool {
   var now = Clock.monotonic()
   deadline = now + @settings.checkpoint_every
-  var current = Window(@applied, @page_size, @settings.workers, @settings.window_limits())
+  var current = Window(@applied, @page_size, @settings.shards(), @settings.window_limits())
   var ahead = copy current
   current.read(@log, @applied)
 
@@ -124,6 +125,10 @@ fn Replay.apply_until_due(edit self) -> Bool {
   if current.fault is some(fault) { fail fault }
   false
 }
+
+// With many shards, a worker that's free can take another, and each one's busy pages fit in a
+// cache.
+fn Settings.shards(self) -> ShardCount { (8 * @workers).clamp(32, 256) }
 
 fn Settings.window_limits(self) -> window.Limits {
   // A record touches at most two pages, so this is about as much as the buffer may overflow by.
@@ -170,7 +175,7 @@ fn Replay.save(edit self) {
   point = RestartPoint { page_size: @page_size, position: @applied, sizes }
   next = Manifest { point, files }
   @store.save(@buffer.stored_sizes, next, (page, edit bytes) => @buffer.update(page, edit bytes))
-  @buffer = Buffer(@settings.workers, @page_size, point.sizes)
+  @buffer = Buffer(@settings.shards(), @page_size, point.sizes)
   @saved = @applied
 
   @report.add_checkpoint(Clock.monotonic() - started)

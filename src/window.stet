@@ -3,7 +3,7 @@
 import io
 import parallel
 import ./batch
-import ./buffer { Work, WorkerCount }
+import ./buffer { Work, ShardCount }
 import ./log_file { LogError }
 import ./log_format { Damage, Position }
 import ./records { PageSize }
@@ -18,7 +18,7 @@ pub data Limits {
 
 pub type Window {
   page_size: PageSize,
-  workers: WorkerCount,
+  shards: ShardCount,
   limits: Limits,
   work: List<Work>,
   pub readonly tallies: List<Tally> = [],  // one for each batch
@@ -31,10 +31,10 @@ type Outcome { start: Position, end: Position, damage: Damage? = none, tally: Ta
 pub fn Window.new(
   start: Position,
   page_size: PageSize,
-  workers: WorkerCount,
+  shards: ShardCount,
   limits: Limits,
 ) -> Window {
-  Window { page_size, workers, limits, work: List.filled(limits.batches, Work {}), end: start }
+  Window { page_size, shards, limits, work: List.filled(limits.batches, Work {}), end: start }
 }
 
 pub fn Window.batches(self) -> [Work] { @work[..@tallies.size] }
@@ -78,13 +78,13 @@ fn Window.read_batches(edit self, file: io.File, edit outcomes: List<Outcome>) {
 }
 
 fn Window.decode(edit self, edit outcomes: [Outcome]) {
-  (page_size, workers, limits) = (@page_size, @workers, @limits)
+  (page_size, shards, limits) = (@page_size, @shards, @limits)
   edit all_work = @work[..]
   parallel.each_index(outcomes.size, k => {
     edit work = all_work[k]
     start = outcomes[k].start
     decoded = batch.decode(work.log, start, page_size, limits.enough_spanning, limits.last_commit)
-    work.deal(decoded.entries, workers)
+    work.deal(decoded.entries, shards)
     outcomes[k] = Outcome {
       start,
       end: decoded.end,

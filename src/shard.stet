@@ -1,43 +1,47 @@
-// A worker owns some of the pages, and takes their records in log order. At a move it hands over
-// the page's draft, and goes on with a new one that starts from whatever the move will leave.
+// A shard is some of the pages. One worker at a time takes their records, in log order. At a move
+// it hands over the page's draft, and goes on with a new one that starts from what the move will
+// leave.
 import ./draft { Draft, Image }
 import ./log_format { Entry }
 import ./records { FileId, PageCount, PageId, PageNumber, PageSize }
 
-// Records are taken in groups of this many, so that their memory can be fetched side by side.
-const group_size = 32
+// Most of a worker's time goes in waiting for memory. So it finds the drafts for a group of records
+// first, and then fetches the end of each a few records before it's needed.
+const group_size = 512
+const lookahead = 16
 
 // An end of a move, as the schedule numbers them. A split replaces all of the page that it fills.
 pub data End { number: Size, is_replaced: Bool }
 
-// A worker's part of a batch.
+// A shard's part of a batch.
 pub data Queue {
   entries: List<Entry> = [],     // A move has one for each of its pages.
   ends: List<End> = [],          // which end of the batch's moves each of those is
   truncations: List<Size> = [],  // where the truncations are among the entries
 }
 
-// A file's length, as far as this worker has seen, and how many of its stored pages are left.
+// A file's length, as far as this shard has seen, and how many of its stored pages are left.
 pub data Extent { kept: PageCount, size: PageCount }
 
 // A page at one end of a move. It has its draft until the workers meet, and then its new image.
 pub data Parcel { end: Size, page: PageId, draft: Draft, is_awaited: Bool = false }
 
-pub type Worker {
+pub type Shard {
   page_size: PageSize,
   pub readonly drafts: Map<PageId, Draft> = Map(),
   pub readonly extents: Map<FileId, Extent> = Map(),
   pub readonly footprint: Int = 0,
+  moves_seen: Size = 0,
   pub parcels: List<Parcel> = [],
 
   // The stored pages that it needs, each for the parcel at an index, or else for the page's draft.
   pub readonly wanted: Map<PageId, Size?> = Map(),
 }
 
-pub fn Worker.new(page_size: PageSize) -> Worker { Worker { page_size } }
+pub fn Shard.new(page_size: PageSize) -> Shard { Shard { page_size } }
 
 // Takes its part of a batch, the ends of whose moves are numbered from `first_end`.
-pub fn Worker.run(
+pub fn Shard.run(
   edit self,
   queue: Queue,
   log: [u8],
@@ -58,10 +62,10 @@ pub fn Worker.run(
     for i, entry in group {
       entry.prefetch(log)
       positions[i] = @drafts.position(entry.page) else @start_draft(entry.page, stored)
-      @drafts.value_at(positions[i]).prefetch_end()
     }
 
     for i, entry in group {
+      if i + lookahead < group.size { @drafts.value_at(positions[i + lookahead]).prefetch_end() }
       if entry.is_change() {
         operands = entry.operands(log)
         if not @drafts.value_at(positions[i]).has_room(operands) {
@@ -80,14 +84,14 @@ pub fn Worker.run(
   }
 }
 
-fn Worker.extent(edit self, file: FileId, stored: Map<FileId, PageCount>) -> edit Extent {
+fn Shard.extent(edit self, file: FileId, stored: Map<FileId, PageCount>) -> edit Extent {
   @extents.get_or_insert_by(file, () => {
     size = stored.get(file) else 0  // A file that no record has named yet is empty.
     Extent { kept: size, size }
   })
 }
 
-fn Worker.start_draft(edit self, page: PageId, stored: Map<FileId, PageCount>) -> Int {
+fn Shard.start_draft(edit self, page: PageId, stored: Map<FileId, PageCount>) -> Int {
   edit extent = @extent(page.file, stored)
   extent.size = max(extent.size, Int(page.number) + 1)
   new = if page.number < extent.kept { Draft(:stored) } else { Draft.blank() }
@@ -95,7 +99,7 @@ fn Worker.start_draft(edit self, page: PageId, stored: Map<FileId, PageCount>) -
   @drafts.position_or_insert(page, new)
 }
 
-fn Worker.make_room(edit self, position: Int, operands: [u8]) {
+fn Shard.make_room(edit self, position: Int, operands: [u8]) {
   page = @drafts.key_at(position)
   edit held = @drafts.value_at(position)
   @footprint -= held.footprint()
@@ -111,18 +115,21 @@ fn Worker.make_room(edit self, position: Int, operands: [u8]) {
   @footprint += held.footprint()
 }
 
-fn Worker.hand_over(edit self, position: Int, end: Size, is_replaced: Bool) {
+fn Shard.hand_over(edit self, position: Int, end: Size, is_replaced: Bool) {
+  @moves_seen += 1
+  average_next_move = @moves_seen + @drafts.size
   page = @drafts.key_at(position)
   edit held = @drafts.value_at(position)
   @footprint -= held.footprint()
-  had = held.restart(:moved(end), is_replaced)
+  had = held.restart(:moved(end), is_replaced, is_busy: @moves_seen < held.busy_until)
+  held.busy_until = average_next_move
   @footprint += held.footprint()
 
   if had.base is :stored { @wanted[page] = @parcels.size }
   @parcels.push(Parcel { end, page, draft: had })
 }
 
-fn Worker.truncate(edit self, file: FileId, keep: PageNumber, stored: Map<FileId, PageCount>) {
+fn Shard.truncate(edit self, file: FileId, keep: PageNumber, stored: Map<FileId, PageCount>) {
   edit extent = @extent(file, stored)
   size = extent.size
   extent = Extent { kept: min(extent.kept, keep), size: min(size, keep) }
@@ -137,12 +144,12 @@ fn Worker.truncate(edit self, file: FileId, keep: PageNumber, stored: Map<FileId
   }
 }
 
-fn Worker.forget(edit self, page: PageId) {
+fn Shard.forget(edit self, page: PageId) {
   if @drafts.swap_remove(page) is some(had) { @footprint -= had.footprint() }
 }
 
 // Once it has taken all its records, works out what its pages are still waiting for.
-pub fn Worker.prepare_to_meet(edit self) {
+pub fn Shard.prepare_to_meet(edit self) {
   for edit parcel in @parcels {
     parcel.is_awaited =
       @drafts.get(parcel.page) is some(held) and held.base is :moved(end) and end == parcel.end
@@ -150,7 +157,7 @@ pub fn Worker.prepare_to_meet(edit self) {
 }
 
 // Takes a page that it wanted.
-pub fn Worker.supply(edit self, page: PageId, take image: Image) {
+pub fn Shard.supply(edit self, page: PageId, take image: Image) {
   if @wanted[page] is some(index) {
     @parcels[index].draft.base = :image(image)
   } else if @drafts.get(page) is some(held) and held.base is :stored {  // It may be gone since.
@@ -159,7 +166,7 @@ pub fn Worker.supply(edit self, page: PageId, take image: Image) {
 }
 
 // Takes back the parcels that its pages were waiting for.
-pub fn Worker.leave_meeting(edit self) {
+pub fn Shard.leave_meeting(edit self) {
   while @parcels.pop() is some(parcel) {
     if parcel.is_awaited { @rebase(parcel.page, take parcel.draft.base) }
   }
@@ -168,7 +175,7 @@ pub fn Worker.leave_meeting(edit self) {
 }
 
 // Supplies the bytes that a page's draft starts from.
-fn Worker.rebase(edit self, page: PageId, take base: draft.Base) {
+fn Shard.rebase(edit self, page: PageId, take base: draft.Base) {
   edit held = @drafts[page]
   @footprint -= held.footprint()
   held.base = base
