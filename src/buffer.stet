@@ -75,8 +75,12 @@ pub fn Buffer.new(
   Buffer { page_size, shards: List.filled(shards, Shard(page_size)), stored_sizes }
 }
 
-// Returns about how many bytes of memory it takes.
-pub fn Buffer.footprint(self) -> Int { @shards.sum(shard => shard.footprint) }
+// Returns whether it holds this many pages, and they take as much memory as whole ones would.
+pub fn Buffer.fills(self, pages: Int) -> Bool {
+  @shards.sum(shard => shard.drafts.size) >= pages and @footprint() >= pages * @page_size
+}
+
+fn Buffer.footprint(self) -> Int { @shards.sum(shard => shard.footprint) }
 
 // Has the workers take each shard's records of some batches. Returns the stored pages that `finish`
 // needs, in the order that suits the disk.

@@ -94,9 +94,29 @@ test "a page takes bounded room however often it changes, and none once it's cut
   var buffer = Buffer(2, page_size, Map())
   change = Record.change(PageId { file: 1, number: 0 }, :insert(0, "some bytes"))
   expect buffer.apply(List.filled(2000, change), Files()) == 0
-  expect page_size < buffer.footprint() < 3 * page_size
+  expect page_size < buffer.footprint() < 2 * page_size
+  expect buffer.fills(1) and not buffer.fills(2)
+
+  // These changes can't be made until the workers have met.
+  split = Move {
+    from: PageId { file: 1, number: 1 },
+    from_at: 0,
+    to: PageId { file: 1, number: 0 },
+    to_at: 0,
+  }
+
+  expect buffer.apply([Record.move(split)] + List.filled(2000, change), Files()) == 1
+  expect buffer.footprint() < 2 * page_size
 
   _ = buffer.apply(serial.random_commits(1, 9, records: 90, pages: 9).flatten(), Files())
   _ = buffer.apply([:truncate(0, 0), :truncate(1, 0)], Files())
   expect buffer.footprint() == 0
+}
+
+test "pages with few changes take less of the buffer than whole ones" {
+  var buffer = Buffer(2, page_size, Map())
+  changes =
+    List.filled_by(100, i => Record.change(PageId { file: 1, number: u32(i) }, :write(0, "a")))
+  _ = buffer.apply(changes, Files())
+  expect buffer.fills(50) and not buffer.fills(100)
 }

@@ -27,13 +27,13 @@ pub type Draft {
   pub busy_until: Size = 0,
 }
 
+const least_room = 256
+
 // What a draft costs besides its lists' items, in the tables that hold it and in the allocator.
 const overhead = 128
 
 pub fn Draft.new(take base: Base) -> Draft { Draft { base } }
 pub fn Draft.blank() -> Draft { Draft(:image([])) }
-
-pub fn Draft.pending_size(self) -> Size { @pending.size }
 
 // Returns about how many bytes of memory it takes.
 pub fn Draft.footprint(self) -> Int {
@@ -43,13 +43,31 @@ pub fn Draft.footprint(self) -> Int {
 
 pub inline fn Draft.has_room(self, operands: [u8]) -> Bool { @pending.size + operands.size < @room }
 
-pub fn Draft.make_room(edit self, operands: [u8]) {
-  if @has_room(operands) { return }
+// Returns whether its pending changes take more room than they should, once its base is known.
+pub fn Draft.is_overgrown(self, page_size: PageSize) -> Bool { @room > most_pending(page_size) }
+
+// With less, settling takes too much of the time. This is one of the sizes that `make_room` picks.
+fn most_pending(page_size: PageSize) -> Size { max(page_size / 8 * 3, least_room) }
+
+// Adds a change that may not fit. If that would be too many to keep, it makes them all.
+pub fn Draft.add_or_settle(edit self, tag: u8, operands: [u8], page_size: PageSize) {
+  if @base is :image(_) and @pending.size + operands.size >= most_pending(page_size) {
+    var bytes = @padded_bytes(page_size)
+    pages.apply(edit bytes[..page_size], log_format.read_change(tag, operands).0)
+    @base = :image(pack(bytes[..page_size]))
+    @pending.clear()
+  } else {
+    if not @has_room(operands) { @make_room(operands) }
+    @add(tag, operands)
+  }
+}
+
+fn Draft.make_room(edit self, operands: [u8]) {
   needed = @pending.size + 1 + operands.size
 
   // It grows through 256, 384, 512, 768 and so on. With few sizes, freed memory is soon used again.
   step = max((1 << u64(needed).bit_width()) / 4, 1)
-  @room = max(needed.round_up(step), 256)
+  @room = max(needed.round_up(step), least_room)
   @pending.reserve_exact(@room - @pending.size)
 }
 
@@ -117,10 +135,9 @@ fn Draft.padded_bytes(self, page_size: PageSize) -> List<u8> {
   bytes
 }
 
-// Makes the pending changes.
+// Makes the pending changes, and gives up their room.
 pub fn Draft.settle(edit self, page_size: PageSize) {
-  @base = :image(pack(@padded_bytes(page_size)[..page_size]))
-  @pending.clear()
+  self = Draft(:image(pack(@padded_bytes(page_size)[..page_size])))
 }
 
 // Leaves each draft as just an image of its page after the move.

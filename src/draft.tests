@@ -6,8 +6,7 @@ fn add_changes(edit draft: Draft, edit page: [u8], seed: Int) {
     if record is :change(_, change) {
       var encoded = List<u8>()
       log_format.put_record(edit encoded, record)
-      draft.make_room(encoded[9..])
-      draft.add(encoded[0], encoded[9..])
+      draft.add_or_settle(encoded[0], encoded[9..], page_size)
       pages.apply(edit page, change)
     }
   }
@@ -33,7 +32,7 @@ test "a draft has the bytes of a page that was changed at once" (first: Int, sec
   expect draft.bytes() == page
 
   draft.settle(page_size)
-  expect draft.pending_size() == 0
+  expect draft.pending.is_empty()
   add_changes(edit draft, edit page, second)
   expect draft.bytes() == page
 }

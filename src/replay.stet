@@ -117,7 +117,7 @@ fn Replay.apply_until_due(edit self) -> Bool {
     started = replace(edit now, Clock.monotonic())
     @report.add_window(current.tallies, meetings, now - started)
 
-    is_full = @buffer.footprint() >= @settings.buffer_pages * @page_size
+    is_full = @buffer.fills(@settings.buffer_pages)
     if is_full or now >= deadline or gate.is_anyone_waiting(@folder) { return true }
     swap(edit current, edit ahead)
   }

@@ -68,11 +68,11 @@ pub fn Shard.run(
       if i + lookahead < group.size { @drafts.value_at(positions[i + lookahead]).prefetch_end() }
       if entry.is_change() {
         operands = entry.operands(log)
-        if not @drafts.value_at(positions[i]).has_room(operands) {
-          @make_room(positions[i], operands)
+        if @drafts.value_at(positions[i]).has_room(operands) {
+          @drafts.value_at(positions[i]).add(entry.tag, operands)
+        } else {
+          @add_to_full_draft(positions[i], entry.tag, operands)
         }
-
-        @drafts.value_at(positions[i]).add(entry.tag, operands)
       } else {
         end = queue.ends[ends_done]
         @hand_over(positions[i], first_end + end.number, end.is_replaced)
@@ -99,20 +99,13 @@ fn Shard.start_draft(edit self, page: PageId, stored: Map<FileId, PageCount>) ->
   @drafts.position_or_insert(page, new)
 }
 
-fn Shard.make_room(edit self, position: Int, operands: [u8]) {
+fn Shard.add_to_full_draft(edit self, position: Int, tag: u8, operands: [u8]) {
   page = @drafts.key_at(position)
   edit held = @drafts.value_at(position)
   @footprint -= held.footprint()
-  if held.pending_size() >= @page_size / 2 {
-    match held.base {
-      :image(_) => held.settle(@page_size)
-      :stored => @wanted[page] = none
-      :moved(_) => {}
-    }
-  }
-
-  held.make_room(operands)
+  held.add_or_settle(tag, operands, @page_size)
   @footprint += held.footprint()
+  if held.base is :stored and held.is_overgrown(@page_size) { @wanted[page] = none }
 }
 
 fn Shard.hand_over(edit self, position: Int, end: Size, is_replaced: Bool) {
@@ -168,9 +161,13 @@ pub fn Shard.supply(edit self, page: PageId, take image: Image) {
 // Takes back the parcels that its pages were waiting for.
 pub fn Shard.leave_meeting(edit self) {
   while @parcels.pop() is some(parcel) {
-    if parcel.is_awaited { @rebase(parcel.page, take parcel.draft.base) }
+    if parcel.is_awaited {
+      @rebase(parcel.page, take parcel.draft.base)
+      @settle_if_overgrown(parcel.page)
+    }
   }
 
+  for page in @wanted.keys() { @settle_if_overgrown(page) }
   @wanted.clear()
 }
 
@@ -180,4 +177,12 @@ fn Shard.rebase(edit self, page: PageId, take base: draft.Base) {
   @footprint -= held.footprint()
   held.base = base
   @footprint += held.footprint()
+}
+
+fn Shard.settle_if_overgrown(edit self, page: PageId) {
+  if edit @drafts.get(page) is some(held) and held.is_overgrown(@page_size) {
+    @footprint -= held.footprint()
+    held.settle(@page_size)
+    @footprint += held.footprint()
+  }
 }
