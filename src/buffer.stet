@@ -77,7 +77,7 @@ pub fn Buffer.new(
 
 // Returns whether it holds this many pages, and they take as much memory as whole ones would.
 pub fn Buffer.fills(self, pages: Int) -> Bool {
-  @shards.sum(shard => shard.drafts.size) >= pages and @footprint() >= pages * @page_size
+  @shards.sum(shard => shard.drafts.pages.size) >= pages and @footprint() >= pages * @page_size
 }
 
 fn Buffer.footprint(self) -> Int { @shards.sum(shard => shard.footprint) }
@@ -173,7 +173,7 @@ pub fn Buffer.changes(self) -> List<FileChange> {
       change.size = max(change.size, extent.size)
     }
 
-    for page, _ in shard.drafts { changes[page.file].pages.push(page.number) }
+    for page in shard.drafts.pages { changes[page.file].pages.push(page.number) }
   }
 
   var files = changes.values()

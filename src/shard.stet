@@ -3,10 +3,11 @@
 // leave.
 import ./draft { Draft, Image }
 import ./log_format { Entry }
+import ./page_map { PageMap }
 import ./records { FileId, PageCount, PageId, PageNumber, PageSize }
 
 // Most of a worker's time goes in waiting for memory. So it finds the drafts for a group of records
-// first, and then fetches the end of each a few records before it's needed.
+// before it adds to them, and in both loops fetches what it will need a few records ahead.
 const group_size = 512
 const lookahead = 16
 
@@ -28,7 +29,7 @@ pub data Parcel { end: Size, page: PageId, draft: Draft, is_awaited: Bool = fals
 
 pub type Shard {
   page_size: PageSize,
-  pub readonly drafts: Map<PageId, Draft> = Map(),
+  pub readonly drafts: PageMap<Draft> = PageMap.new(),
   pub readonly extents: Map<FileId, Extent> = Map(),
   pub readonly footprint: Int = 0,
   moves_seen: Size = 0,
@@ -60,12 +61,17 @@ pub fn Shard.run(
 
     group = queue.entries[done..stop].first_items(group_size)
     for i, entry in group {
-      entry.prefetch(log)
+      if i + lookahead < group.size { @drafts.prefetch(group[i + lookahead].page) }
       positions[i] = @drafts.position(entry.page) else @start_draft(entry.page, stored)
+      @drafts.prefetch_value(positions[i])
     }
 
     for i, entry in group {
-      if i + lookahead < group.size { @drafts.value_at(positions[i + lookahead]).prefetch_end() }
+      if i + lookahead < group.size {
+        group[i + lookahead].prefetch(log)
+        @drafts.value_at(positions[i + lookahead]).prefetch_end()
+      }
+
       if entry.is_change() {
         operands = entry.operands(log)
         if @drafts.value_at(positions[i]).has_room(operands) {
@@ -96,11 +102,11 @@ fn Shard.start_draft(edit self, page: PageId, stored: Map<FileId, PageCount>) ->
   extent.size = max(extent.size, Int(page.number) + 1)
   new = if page.number < extent.kept { Draft(:stored) } else { Draft.blank() }
   @footprint += new.footprint()
-  @drafts.position_or_insert(page, new)
+  @drafts.add(page, new)
 }
 
 fn Shard.add_to_full_draft(edit self, position: Int, tag: u8, operands: [u8]) {
-  page = @drafts.key_at(position)
+  page = @drafts.pages[position]
   edit held = @drafts.value_at(position)
   @footprint -= held.footprint()
   held.add_or_settle(tag, operands, @page_size)
@@ -110,8 +116,8 @@ fn Shard.add_to_full_draft(edit self, position: Int, tag: u8, operands: [u8]) {
 
 fn Shard.hand_over(edit self, position: Int, end: Size, is_replaced: Bool) {
   @moves_seen += 1
-  average_next_move = @moves_seen + @drafts.size
-  page = @drafts.key_at(position)
+  average_next_move = @moves_seen + @drafts.pages.size
+  page = @drafts.pages[position]
   edit held = @drafts.value_at(position)
   @footprint -= held.footprint()
   had = held.restart(:moved(end), is_replaced, is_busy: @moves_seen < held.busy_until)
@@ -128,17 +134,17 @@ fn Shard.truncate(edit self, file: FileId, keep: PageNumber, stored: Map<FileId,
   extent = Extent { kept: min(extent.kept, keep), size: min(size, keep) }
 
   // Trimming a few pages off a large file shouldn't visit all of the rest.
-  if size - keep < @drafts.size {
+  if size - keep < @drafts.pages.size {
     for number in Int(keep)..size { @forget(PageId { file, number: u32(number) }) }
   } else {
-    for page in @drafts.keys() {
+    for page in copy @drafts.pages {
       if page.file == file and page.number >= keep { @forget(page) }
     }
   }
 }
 
 fn Shard.forget(edit self, page: PageId) {
-  if @drafts.swap_remove(page) is some(had) { @footprint -= had.footprint() }
+  if @drafts.remove(page) is some(had) { @footprint -= had.footprint() }
 }
 
 // Once it has taken all its records, works out what its pages are still waiting for.
@@ -173,7 +179,7 @@ pub fn Shard.leave_meeting(edit self) {
 
 // Supplies the bytes that a page's draft starts from.
 fn Shard.rebase(edit self, page: PageId, take base: draft.Base) {
-  edit held = @drafts[page]
+  edit held = @drafts.get(page) else panic("the page has a draft")
   @footprint -= held.footprint()
   held.base = base
   @footprint += held.footprint()
