@@ -18,6 +18,10 @@ import ./draft { Image }
 import ./pages
 import ./records { FileId, PageCount, PageId, PageNumber, PageSize }
 
+// A thread that extends a file mostly waits for its sync, so it takes many to keep the disk busy.
+const writers_per_core = 8
+const max_writers = 64
+
 pub type Store { folder: Path }
 
 pub data NoRestartPoint {}
@@ -91,11 +95,16 @@ pub fn Store.save(
   }
 
   page_size = next.point.page_size
-  files = cores.map(next.files, change => {
-    @append(change, stored_sizes.get(change.file) else 0, page_size, update)
+  writers = min(next.files.size, min(writers_per_core * cores.count(), max_writers))
+  cores.each(writers, writer => {
+    for i in writer..next.files.size by writers {
+      change = next.files[i]
+      @append(change, stored_sizes.get(change.file) else 0, page_size, update)
+    }
   })
 
   io.sync(@pages_path())
+  files = next.files.map(change => after_appending(change, stored_sizes.get(change.file) else 0))
   rest = Manifest { point: next.point, files }
   journal = checkpoint.save_journal(@journal_path(), rest, (change, numbers) => {
     kept = numbers[..numbers.partition_point(number => number < change.kept)]
@@ -111,24 +120,23 @@ pub fn Store.save(
   @install(journal)
 }
 
-// Writes the pages that go past a file's stored end, and returns what's left of the change.
+// Writes the pages that go past a file's stored end.
 fn Store.append(
   self,
   change: FileChange,
   stored: PageCount,
   page_size: PageSize,
   update: concurrent fn(PageId, edit [u8]),
-) -> FileChange {
+) {
   claim before io.File.write_at(_, at, _) { at >= stored * page_size and not io.File.sync called }
   claim io.File.resize never called
   claim if succeeds and change.size > stored { io.File.sync returned _ }
 
-  if change.size <= stored { return change }
+  if change.size <= stored { return }
   file = io.open_to_write(@file_path(change.file), durable: false)
   if file.size() != stored * page_size { fail Damaged { file: file.name } }
 
-  appended = change.size - stored
-  at_once = min(appended, piece_size / page_size)
+  at_once = min(change.size - stored, piece_size / page_size)
   var piece = List.filled(at_once * page_size, u8(0)), written: Int = stored
   while written < change.size {
     count = min(at_once, change.size - written)
@@ -141,6 +149,10 @@ fn Store.append(
   }
 
   file.sync()
+}
+
+fn after_appending(change: FileChange, stored: PageCount) -> FileChange {
+  appended = max(change.size - stored, 0)
   FileChange { ..change, pages: change.pages.filter(number => number < stored), appended }
 }
 
