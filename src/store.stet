@@ -65,6 +65,7 @@ pub fn Store.recover(self, first: RestartPoint) -> RestartPoint {
 fn Store.drop_pages_past(self, point: RestartPoint) {
   for entry in io.list(@pages_path()) {
     id = records.parse_u32(entry.name) else continue
+    if entry.name != "{id}" { continue }
     match point.sizes.get(id) {
       none => io.remove(@file_path(id))
       some(size) => if entry.stat.size > size * point.page_size {
@@ -90,15 +91,19 @@ pub fn Store.save(
 
   // The journal is saved only after the pages that it leaves out.
   claim before checkpoint.save_journal(_, _, _) {
-    io.sync returned _
-      and every change in next.files { Store.append(_, change, _, _, _) returned _ }
+    io.sync returned _ and every change in next.files {
+      if change.size > (stored_sizes.get(change.file) else 0) {
+        Store.append(_, change, _, _, _) returned _
+      }
+    }
   }
 
   page_size = next.point.page_size
-  writers = min(next.files.size, min(writers_per_core * cores.count(), max_writers))
+  growing = next.files.filter(change => change.size > (stored_sizes.get(change.file) else 0))
+  writers = min(growing.size, min(writers_per_core * cores.count(), max_writers))
   cores.each(writers, writer => {
-    for i in writer..next.files.size by writers {
-      change = next.files[i]
+    for i in writer..growing.size by writers {
+      change = growing[i]
       @append(change, stored_sizes.get(change.file) else 0, page_size, update)
     }
   })
@@ -128,11 +133,11 @@ fn Store.append(
   page_size: PageSize,
   update: concurrent fn(PageId, edit [u8]),
 ) {
+  require change.size > stored
   claim before io.File.write_at(_, at, _) { at >= stored * page_size and not io.File.sync called }
   claim io.File.resize never called
-  claim if succeeds and change.size > stored { io.File.sync returned _ }
+  claim if succeeds { io.File.sync returned _ }
 
-  if change.size <= stored { return }
   file = io.open_to_write(@file_path(change.file), durable: false)
   if file.size() != stored * page_size { fail Damaged { file: file.name } }
 

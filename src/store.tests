@@ -132,9 +132,9 @@ test "pages with no restart point aren't overwritten" {
 test "pages and files that were added before a journal was saved are removed again" {
   store = store_after_first()
   io.save("standby/pages/7", filled('a').repeat(5))
-  io.save("standby/pages/8", filled('a'))
+  for name in ["8", "09", "notes"] { io.save("standby/pages/{name}", filled('a')) }
   expect_pages_at(store.recover(point_at(0, 0)))
-  expect io.list_names("standby/pages") == ["7"]
+  expect io.list_names("standby/pages") == ["09", "7", "notes"]
 }
 
 test "a checkpoint of many pieces, with gaps between its pages" {
