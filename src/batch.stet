@@ -20,7 +20,7 @@ pub fn decode(
   last_commit: Size?,
 ) -> Batch {
   tested claim every entry in result.entries { entry.record(log).is_valid(page_size) }
-  tested claim if last_commit is some(last) and start.commit <= last { result.end.commit <= last }
+  claim if last_commit is some(last) and start.commit <= last { result.end.commit <= last }
 
   var batch = Batch { end: start, damage: none, entries: [], spanning: [] }, at: Size = 0
   batch.entries.reserve(log.size / log_format.typical_record_size)

@@ -133,7 +133,7 @@ pub fn bytes_needed(bytes: [u8]) -> Size {
 // Returns the size of the frame that `bytes` begins with, or none if only a part of it is there.
 pub fn check_commit(bytes: [u8], previous_checksum: u32) -> Size? {
   // A commit only passes if its checksum, which ends it, continues from the one before.
-  tested claim if succeeds and result is some(size) {
+  claim if succeeds and result is some(size) {
     size <= bytes.size
       and size == Int(bytes.load_le32(0)) + 12
       and bytes.load_le32(size - 4) == crc.crc32(

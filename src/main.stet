@@ -12,13 +12,7 @@ import ./snapshot { Snapshot }
 import ./store
 
 // Pages are written, and the restart point is saved, only where the store's claims cover it.
-claim never uses io.File.write_at except [
-  store.Store.append,
-  store.Store.update_file,
-  io.save,
-  io.save_with,
-]
-
+claim never uses io.File.write_at except [store.Store.append, store.Store.update_file, io.save_with]
 claim never uses checkpoint.save_restart_point except [store.Store.install, store.Store.recover]
 
 // Replays a page log into a standby, on several workers at once.
@@ -34,11 +28,10 @@ type Command =
 type Pages = List<PageId> where it.size > 0
 
 data Replay {
-  follow: Bool,           // keep running, and apply commits as they arrive
-  until: Size?,           // stop after this commit
+  follow: Bool,  // keep running, and apply commits as they arrive
+  until: Size?,  // stop after this commit
   workers: WorkerCount?,  // how many workers share the pages (default: one for each core)
-  // save a checkpoint once changes take this many pages of memory
-  buffer_pages: BufferPages = 32_768,
+  buffer_pages: BufferPages = 32_768,  // save a checkpoint once changes fill this many pages
   checkpoint_every: Duration = 10s,  // save one at least this often
 }
 

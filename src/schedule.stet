@@ -11,19 +11,16 @@
 // `is_awaited` says whether a page that's still there starts from it.
 pub fn plan(sources: [Size?], is_awaited: [Bool]) -> List<Size?> {
   require sources.size % 2 == 0, is_awaited.size == sources.size
-  require every end in 0..sources.size {
-    if sources[end] is some(source) { source / 2 < end / 2 }
-  }
-
-  tested claim result.size == sources.size / 2
+  require are_earlier(sources)
+  claim result.size == sources.size / 2
 
   // A move is made if a page is waiting for it.
-  tested claim every end in 0..sources.size {
+  claim every end in 0..sources.size {
     if is_awaited[end] { result[end / 2] is not none }
   }
 
   // So is every move whose bytes that one needs, and in an earlier round.
-  tested claim every end in 0..sources.size {
+  claim every end in 0..sources.size {
     if result[end / 2] is some(round) and sources[end] is some(source) {
       result[source / 2] is some(earlier) and earlier < round
     }
@@ -34,7 +31,25 @@ pub fn plan(sources: [Size?], is_awaited: [Bool]) -> List<Size?> {
   List.filled_by(rounds.size, move => if is_needed[move] { rounds[move] } else { none })
 }
 
+fn are_earlier(sources: [Size?]) -> Bool {
+  every end in 0..sources.size {
+    if sources[end] is some(source) { source / 2 < end / 2 } else { true }
+  }
+}
+
 fn needed_moves(sources: [Size?], is_awaited: [Bool]) -> List<Bool> {
+  require sources.size % 2 == 0
+  claim result.size == sources.size / 2
+  claim every move in 0..result.size {
+    if is_awaited[2 * move] or is_awaited[2 * move + 1] { result[move] }
+  }
+
+  claim if are_earlier(sources) {
+    every end in 0..sources.size {
+      if result[end / 2] and sources[end] is some(source) { result[source / 2] }
+    }
+  }
+
   var is_needed =
     List.filled_by(sources.size / 2, move => is_awaited[2 * move] or is_awaited[2 * move + 1])
   for end in reverse 0..sources.size {
@@ -45,6 +60,13 @@ fn needed_moves(sources: [Size?], is_awaited: [Bool]) -> List<Bool> {
 }
 
 fn earliest_rounds(sources: [Size?]) -> List<Size> {
+  claim result.size == sources.size / 2
+  claim if are_earlier(sources) {
+    every end in 0..sources.size {
+      if sources[end] is some(source) { result[source / 2] < result[end / 2] }
+    }
+  }
+
   var rounds = List<Size>.filled(sources.size / 2, 0)
   for end in 0..sources.size {
     if sources[end] is some(source) {

@@ -90,8 +90,9 @@ pub fn Store.save(
   claim before Store.update_file(_, _, _, _) { checkpoint.save_journal returned _ }
 
   // The journal is saved only after the pages that it leaves out.
-  claim before checkpoint.save_journal(_, _, _) {
-    io.sync returned _ and every change in next.files {
+  claim before checkpoint.save_journal(_, _, _) { io.sync returned _ }
+  tested claim before checkpoint.save_journal(_, _, _) {
+    every change in next.files {
       if change.size > (stored_sizes.get(change.file) else 0) {
         Store.append(_, change, _, _, _) returned _
       }
