@@ -57,6 +57,9 @@ assert run("report", "standby").splitlines()[6].startswith("  0:0 ")
 # With a small buffer, most pages are saved and loaded again many times.
 check_replay(write_busy_log("log", commits=1000, pages=500), "--workers", 4, "--buffer-pages", 50)
 
+for page_size in [1024, 32768]:
+    check_replay(write_busy_log("log", 3000, 100, page_size), "--buffer-pages", 150)
+
 check_one_commit(moves_that_each_wait_for_the_last)
 check_one_commit(many_truncations_of_a_large_file)
 check_one_commit(more_files_than_can_be_open_at_once)
