@@ -24,9 +24,14 @@
 - `--until N` fails if the standby is already past N. Without `--follow`, it also fails if the log
   ends sooner, after saving what there was.
 - Only one replay runs on a standby at a time. A second is refused at once.
-- A read waits for up to a batch and a checkpoint, and replay waits for the reads under way.
+- A read waits for up to a window and a checkpoint, and replay waits for the reads under way.
 - After a crash, a read may show a commit that's ahead of the restart point. Only the restart point's
   commit is promised to survive a power cut.
+- The buffer is full once `--buffer-pages` pages have changed and they take as much memory as that
+  many whole pages. So a checkpoint and its journal may have far more pages than that. A busy page
+  with no blank parts takes about 1.5 times its size, or 2 times for the smallest pages.
+- After a crash, STANDBY/pages may have pages and files that no read shows. The next replay removes
+  them.
 - A commit is applied whole in memory, so one that changes many pages can exceed `--buffer-pages`.
 - Blank pages take up room on the disk, so a record far past the end of a file can fill it.
 - A file exists once any record has named it, even a truncation, and is never removed.

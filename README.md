@@ -63,42 +63,64 @@ Numbers are little-endian. A record's kind takes 1 byte, a position or a count 2
 
 ## How it works
 
-- **Workers.** Each page belongs to one worker. A batch of whole commits runs in rounds, and the
-  workers meet between rounds. A split's bytes leave in one round and arrive in a later one, and a
-  truncation waits for all earlier work on its file. Records that depend on neither go in the first
-  round. See src/schedule.stet, src/buffer.stet and src/worker.stet.
-- **Checkpoints.** Changed pages stay in memory until the buffer is full, time is up, the log runs
-  out or a reader is waiting. They're then saved in a journal, written in place and synced, and only
-  then does the restart point move. See src/store.stet.
-- **Reads.** A running replay finishes its batch, saves a checkpoint and waits for the readers. After
-  a crash, a read lays the journal over the files. See src/gate.stet and src/snapshot.stet.
+- **Reading the log.** A batch is about a megabyte of whole commits, and a window is four batches.
+  Those are checked and decoded side by side, while the window before is applied. See
+  src/window.stet and src/batch.stet.
+- **Workers.** The pages are divided into shards, and one worker at a time takes a shard's records,
+  in log order. It only adds each change to the page's *draft*. Those are made together later, when
+  there are many, a move needs the page's bytes or a checkpoint does. See src/shard.stet and
+  src/draft.stet.
+- **Meetings.** A window's moves then run in rounds, and the workers meet between rounds. A move
+  waits only for those whose bytes it needs, and is skipped if all that it leaves is overwritten. A
+  truncation goes to every shard, and all of them have taken it before the window ends. The report's
+  meetings are the rounds. See src/schedule.stet and src/buffer.stet.
+- **Checkpoints.** Drafts stay in memory until the buffer is full, time is up, the log runs out or a
+  reader is waiting. Pages past a file's stored end are then written and synced. The others are
+  saved in a journal, written in place and synced, and only then does the restart point move. See
+  src/store.stet.
+- **Reads.** A running replay finishes its window, saves a checkpoint and waits for the readers.
+  After a crash, a read lays the journal over the files. See src/gate.stet and src/snapshot.stet.
 
-On four cores, 5 million records on 130 MB of pages took about 5 s with one worker, 3.8 s with two
-and 2.8 s with four. When the changes are scattered over far more pages than the buffer holds, the
-disk sets the pace: a million records on 1 GB took 24 s, of which checkpoints were 22 s, and 390 MB
-of memory. `report` shows that. With a `--buffer-pages` that held them all, the same log took 2.8 s.
+## Speed
+
+These are for a new standby and a log of 10 million records (675 MB), with the default options, on
+four cores and a disk that writes about 2 GB a second. They vary by a fifth or more between runs.
+
+| The log | Database | Time | Of which checkpoints | Memory |
+|-|-|-|-|-|
+| `python3 bench/load.py tmp/log 16000 0.8` | 130 MB | 0.4 s | 0.06 s | 107 MB |
+| `python3 bench/load.py tmp/log 128000 0.9` | 1 GB | 0.9 s | 0.5 s | 179 MB |
+
+The first takes 1.5 s with one worker, and 0.8 s with two. The second needs only one checkpoint,
+since a page with few changes has a small draft. It takes 2.4 s on a standby that has its pages
+already, as each is then written twice. If the drafts don't fit in the buffer, the disk sets the
+pace: with a quarter of the default `--buffer-pages` it takes 8 s. `report` shows that.
 
 ## What's proved, and what's only tested
 
 **Proved:**
-- A write, an insert, a delete and each half of a move leave exactly the bytes described above, and
-  merging a split page gives it back.
-- The schedule never puts a record in an earlier round, on any page, than one that came before it on
-  that page. A move arrives in a later round than it leaves.
-- A commit is decoded only if all of it is there, its checksum continues from the one that it's
-  given, and each of its records has passed the bounds check. Decoding never goes past the last
-  commit that it's asked for.
-- A checkpoint touches no page until its journal has been saved. It moves the restart point only
-  after each page that it lists has been written and a sync has followed, and removes the journal
-  only after that. That it lists all that changed, and opens the right files, is only tested.
+- Made on a page's bytes, a write, an insert, a delete and each half of a merge leave exactly the
+  bytes described above. Drafts, and the shorter way in which they split a page, are only tested.
+- The schedule gives a round to every move that a page is waiting for, and an earlier round to each
+  move whose bytes that one needs. Finding which those are is only tested.
+- A commit passes its check only if all of it is there, and its checksum continues from the one that
+  it's given. A batch's decoding never goes past the last commit that it's asked for.
+- A checkpoint writes nothing before the end that it's given for a file until its journal has been
+  saved. It moves the restart point only after each run of the journal's pages has been written and
+  a sync has followed, and removes the journal only after that. Extending a file succeeds only if a
+  sync followed its writes. That the runs and extensions cover all that changed, in the right files,
+  is only tested.
 
 **Only tested:**
 - That the workers follow the schedule, so that the files match serial replay's byte for byte. They're
   compared with a plain model on generated logs, and on real threads with a source written in Python.
+- That every record of a decoded batch is within its pages, and that every file that grows has been
+  extended before the journal is saved. These two are stated as claims, which aren't proved yet.
 - That a read shows exactly one commit, beside a running replay and other readers, and after a crash.
 - That nothing is lost or done twice after a kill, a power cut or a failing disk. Those are simulated
   at each file operation, and the built program is also killed for real.
-- That valid commits are accepted, that replay stops at damage, and the report's numbers.
+- That valid commits are accepted, that replay stops at damage, and the report's numbers. The
+  decoder and the search for the longest chain are each compared with a plain version.
 
 **Checked as it runs:** the checksums of the log, the journal and the restart point, that the log is
 the one that the standby came from, and that a file has the pages that are read from it or kept.
