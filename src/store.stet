@@ -227,18 +227,51 @@ fn write_blanks(file: io.File, from: Int, to: Int, page_size: PageSize) {
 
 // Reads pages that the files have, on several threads.
 pub fn Store.load(self, wanted: [PageId], page_size: PageSize) -> List<(PageId, Image)> {
-  var parts = List<[PageId]>(), loaded = List<(PageId, Image)>()
-  for of_one_file in wanted.chunks_by(page => page.file) {
-    for part in of_one_file.chunks(piece_size / page_size) { parts.push(part) }
+  // No page is left out, however many pieces they take.
+  claim if succeeds { result.map(((page, _)) => page) == wanted }
+
+  parts = pieces_of(wanted, piece_size / page_size)
+  results = cores.map(parts, part => @load_piece(part, page_size))
+  prove every i in 0..parts.size { results[i].map(((page, _)) => page) == parts[i] }
+
+  var loaded = List<(PageId, Image)>()
+  for i, part in take results {
+    invariant loaded.map(((page, _)) => page) == parts[..i].flat_map(piece => piece)
+
+    prove part.map(((page, _)) => page) == parts[i]
+    loaded.append(part)
   }
 
-  results = cores.map(parts, part => {
-    found = @read_pages(part[0].file, part.map(page => page.number), page_size)
-    List.filled_by(part.size, i => (part[i], draft.pack(found.chunk(i, page_size))))
-  })
-
-  for part in take results { loaded.append(part) }
   loaded
+}
+
+// Divides pages into pieces of one file each.
+fn pieces_of(wanted: [PageId], most: Size) -> List<[PageId]> {
+  claim result.flat_map(piece => piece) == wanted
+  claim every piece in result { is_of_one_file(piece) }
+
+  var pieces = List<[PageId]>()
+  by_file = wanted.chunks_by(page => page.file)
+  for i, of_one_file in by_file {
+    invariant pieces.flat_map(piece => piece) == by_file[..i].flat_map(piece => piece)
+
+    prove is_of_one_file(of_one_file)
+    pieces.append(of_one_file.chunks(most).list())
+  }
+
+  pieces
+}
+
+spec fn is_of_one_file(piece: [PageId]) -> Bool {
+  every page in piece { page.file == piece[0].file }
+}
+
+fn Store.load_piece(self, piece: [PageId], page_size: PageSize) -> List<(PageId, Image)> {
+  proved require is_of_one_file(piece)
+  claim if succeeds { result.map(((page, _)) => page) == piece }
+
+  found = @read_pages(piece[0].file, piece.map(page => page.number), page_size)
+  List.filled_by(piece.size, i => (piece[i], draft.pack(found.chunk(i, page_size))))
 }
 
 // Returns some pages of a file, end to end.

@@ -60,6 +60,22 @@ test "a checkpoint's pages can be loaded" {
   expect io.list_names("standby") == ["pages", "restart"]
 }
 
+test "several pieces of several files are loaded at once" {
+  store = Store.create("standby")
+  piece = piece_size / page_size
+  var expected = List<(PageId, Image)>()
+  for file, count in [2 * piece + 1, 1, piece, piece + 1] {
+    // Every page is different, and only every other one is wanted.
+    stored = List.filled_by(2 * count, number => "{file}:{number}".pad_end(page_size))
+    io.save("standby/pages/{file}", stored.join(""))
+    for number in 1..stored.size by 2 {
+      expected.push((PageId { file: u32(file), number: u32(number) }, draft.pack(stored[number])))
+    }
+  }
+
+  expect store.load(expected.map(((page, _)) => page), page_size) == expected
+}
+
 test "wherever the power fails, the pages are those of the restart point" {
   store = store_after_first()
   Disk.power_loss_after = each(0..30)

@@ -54,6 +54,12 @@ for workers in [1, 2, 4, 7, 256]:
 # Every commit updates page 0:0, so the report has to list it first.
 assert run("report", "standby").splitlines()[6].startswith("  0:0 ")
 
+# A standby that's resumed needs many pieces of each file's stored pages at once.
+shutil.rmtree("standby")
+for last in [2000, 11_000, busy.commits]:
+    assert run("replay", "log", "standby", "--until", last) == f"replayed to commit {last}\n"
+busy.check_standby("standby")
+
 # With a small buffer, most pages are saved and loaded again many times.
 check_replay(write_busy_log("log", commits=1000, pages=500), "--workers", 4, "--buffer-pages", 50)
 
