@@ -63,6 +63,11 @@ pub fn Store.recover(self, first: RestartPoint) -> RestartPoint {
 
 // Removes the pages and files that a checkpoint added, if it never got as far as its journal.
 fn Store.drop_pages_past(self, point: RestartPoint) {
+  // What it cuts off can't come back in a power cut.
+  claim if succeeds {
+    after io.File.resize(file, _) returned _ { io.File.sync(file) returned _ }
+  }
+
   for entry in io.list(@pages_path()) {
     id = records.parse_u32(entry.name) else continue
     if entry.name != "{id}" { continue }

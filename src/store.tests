@@ -151,6 +151,25 @@ test "pages and files that were added before a journal was saved are removed aga
   for name in ["8", "09", "notes"] { io.save("standby/pages/{name}", filled('a')) }
   expect_pages_at(store.recover(point_at(0, 0)))
   expect io.list_names("standby/pages") == ["09", "7", "notes"]
+
+  // A replay may finish without touching these files again, and they may then be copied.
+  Disk.restart(each(0..6))
+  expect_pages_at(first().point)
+  expect io.list_names("standby/pages") == ["09", "7", "notes"]
+}
+
+test "wherever a checkpoint is stopped, and then its recovery too, the next recovery is durable" {
+  store = store_after_first()
+  Disk.failing_changes = [each(0..24), each(0..14)]
+  store.save_letters(second()) catch _ {}
+  _ = store.recover(point_at(0, 0)) catch _ {}
+  Disk.failing_changes = []
+  Disk.restart(each(0..3))
+
+  point = store.recover(point_at(0, 0))
+  Disk.restart(0)
+  expect store.restart_point() == point
+  expect_pages_at(point)
 }
 
 test "a checkpoint of many pieces, with gaps between its pages" {
