@@ -12,13 +12,14 @@
 // commit.
 import cores
 import io
+import tasks
 import ./buffer { FileChange }
 import ./checkpoint { Damaged, Journal, Manifest, RestartPoint, Run, piece_size }
 import ./draft { Image }
 import ./pages
 import ./records { FileId, PageCount, PageId, PageNumber, PageSize }
 
-// A thread that extends a file mostly waits for its sync, so it takes many to keep the disk busy.
+// A task that extends a file mostly waits for its sync, so it takes many to keep the disk busy.
 const writers_per_core = 8
 const max_writers = 64
 
@@ -96,26 +97,14 @@ pub fn Store.save(
 
   // The journal is saved only after the pages that it leaves out.
   claim before checkpoint.save_journal(_, _, _) { io.sync returned _ }
-  tested claim before checkpoint.save_journal(_, _, _) {
-    every change in next.files {
-      if change.size > (stored_sizes.get(change.file) else 0) {
-        Store.append(_, change, _, _, _) returned _
-      }
-    }
+  claim before checkpoint.save_journal(_, _, _) {
+    are_extended(next.files, stored_sizes, next.point.page_size)
   }
 
   page_size = next.point.page_size
-  growing = next.files.filter(change => change.size > (stored_sizes.get(change.file) else 0))
-  writers = min(growing.size, min(writers_per_core * cores.count(), max_writers))
-  cores.each(writers, writer => {
-    for i in writer..growing.size by writers {
-      change = growing[i]
-      @append(change, stored_sizes.get(change.file) else 0, page_size, update)
-    }
-  })
-
+  @append_all(next.files, stored_sizes, page_size, update)
   io.sync(@pages_path())
-  files = next.files.map(change => after_appending(change, stored_sizes.get(change.file) else 0))
+  files = next.files.map(change => after_appending(change, stored_size(stored_sizes, change)))
   rest = Manifest { point: next.point, files }
   journal = checkpoint.save_journal(@journal_path(), rest, (change, numbers) => {
     kept = numbers[..numbers.partition_point(number => number < change.kept)]
@@ -129,6 +118,66 @@ pub fn Store.save(
   })
 
   @install(journal)
+}
+
+fn Store.append_all(
+  self,
+  changes: [FileChange],
+  stored_sizes: Map<FileId, PageCount>,
+  page_size: PageSize,
+  update: concurrent fn(PageId, edit [u8]),
+) {
+  claim if succeeds { are_extended(changes, stored_sizes, page_size) }
+
+  // The files are dealt out in order of how much they grow, so that the cores get even shares.
+  growing = changes
+    .filter(change => change.size > stored_size(stored_sizes, change))
+    .sorted_by(change => stored_size(stored_sizes, change) - change.size)
+  shares = shares_of(growing, cores.count())
+  writers = (max_writers / cores.count()).clamp(1, writers_per_core)
+  _ = cores.map(shares, share => tasks.map(share, max_tasks: writers, change => {
+    @append(change, stored_size(stored_sizes, change), page_size, update)
+  }))
+
+  prove every share in shares { are_extended(share, stored_sizes, page_size) }
+  prove are_extended(growing, stored_sizes, page_size)
+}
+
+spec fn are_extended(
+  changes: [FileChange],
+  stored_sizes: Map<FileId, PageCount>,
+  page_size: PageSize,
+) -> Bool {
+  every change in changes {
+    stored = stored_sizes.get(change.file) else 0
+    if change.size > stored { Store.append(_, change, stored, page_size, _) returned _ }
+  }
+}
+
+// A file that no record has named before is empty.
+fn stored_size(stored_sizes: Map<FileId, PageCount>, change: FileChange) -> PageCount {
+  stored_sizes.get(change.file) else 0
+}
+
+fn shares_of(changes: [FileChange], most: Size) -> List<List<FileChange>> {
+  claim every change in changes {
+    any share in result { share.has(change) }
+  }
+
+  claim result.sum(share => share.size) == changes.size
+
+  var shares = List.filled(min(changes.size, most), List<FileChange>())
+  for i, change in changes {
+    invariant every k in 0..i {
+      any share in shares { share.has(changes[k]) }
+    }
+
+    invariant shares.sum(share => share.size) == i
+
+    shares[i % shares.size].push(change)
+  }
+
+  shares
 }
 
 // Writes the pages that go past a file's stored end.
