@@ -58,6 +58,10 @@ pub fn save_journal(
   manifest: Manifest,
   contents: concurrent fn(FileChange, [PageNumber]) -> List<u8> fails io.Error | Damaged,
 ) -> Journal {
+  claim if succeeds {
+    identical(result.manifest, manifest) and io.save_with returned _
+  }
+
   page_size = manifest.point.page_size
   var pieces = List<(Size, [PageNumber])>()
   for i, change in manifest.files {
@@ -108,8 +112,23 @@ fn Journal.block_size(self) -> Size { @page_size() + block_overhead }
 
 // Divides the pages of one of the manifest's files into runs, each of at most one piece.
 pub fn Journal.runs(self, change: FileChange) -> List<Run> {
+  // They have just those pages, and each at its own block of the journal.
+  claim result.flat_map(run => run.numbers()) == change.pages
+  claim every run in result { @is_run_of(change, run) }
+  claim every number in change.pages {
+    any run in result { run.has(number) }
+  }
+
   var runs = List<Run>()
   for i, number in change.pages {
+    invariant runs.flat_map(run => run.numbers()) == change.pages[..i]
+    invariant every k in 0..i {
+      any run in runs { run.has(change.pages[k]) }
+    }
+
+    invariant every run in runs { @is_run_of(change, run) }
+    invariant if runs.last() is some(run) { @is_run_at(change, run, i - run.count) }
+
     if edit runs.last() is some(run)
         and run.first + run.count == number
         and run.count * @page_size() < piece_size {
@@ -122,12 +141,29 @@ pub fn Journal.runs(self, change: FileChange) -> List<Run> {
   runs
 }
 
+pub spec fn Run.has(self, number: Int) -> Bool { @first <= number < @first + @count }
+spec fn Run.numbers(self) -> [Int] { range_list(@first, @first + @count) }
+
+spec fn Journal.is_run_of(self, change: FileChange, run: Run) -> Bool {
+  any i in 0..change.pages.size { @is_run_at(change, run, i) }
+}
+
+// Whether a run is of the file's listed pages from index `i` on.
+spec fn Journal.is_run_at(self, change: FileChange, run: Run, i: Int) -> Bool {
+  0 <= i < i + run.count <= change.pages.size
+    and (every k in i..i + run.count { change.pages[k] == run.first + k - i })
+    and @starts.get(change.file) is some(start)
+    and run.offset == start + i * @block_size()
+}
+
 fn Journal.run_of_one(self, change: FileChange, i: Size) -> Run {
   Run { first: change.pages[i], count: 1, offset: @starts[change.file] + i * @block_size() }
 }
 
 // Returns a run's pages, end to end.
 pub fn Journal.read(self, run: Run) -> List<u8> {
+  claim if succeeds { result.size == run.count * @page_size() }
+
   var found = read_exactly(@file, run.offset, run.count * @block_size())
   for i in 0..run.count {
     if not is_intact(found.chunk(i, @block_size())) { fail Damaged { file: @file.name } }

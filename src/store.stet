@@ -47,7 +47,7 @@ pub fn Store.interrupted_checkpoint(self) -> Journal? { checkpoint.read_journal(
 // standby gets `first` as its own.
 pub fn Store.recover(self, first: RestartPoint) -> RestartPoint {
   // No page is touched until the journal's name has been synced.
-  claim before Store.update_file(_, _, _, _) { io.sync returned _ }
+  claim before Store.update_file(_, _, _, _) { io.sync(@folder) returned _ }
 
   io.sync(@folder)  // The last run may have been killed before a name here was durable.
   if @interrupted_checkpoint() is some(interrupted) { @install(interrupted) }
@@ -92,21 +92,42 @@ pub fn Store.save(
   next: Manifest,
   update: concurrent fn(PageId, edit [u8]),
 ) {
+  // The restart point moves only after every changed page has been written, and its file synced.
+  claim before checkpoint.save_restart_point(_, _) {
+    every change in next.files {
+      @is_synced(change.file) and @are_written(change, next.point.page_size)
+    }
+  }
+
+  claim before checkpoint.save_restart_point(_, point) { identical(point, next.point) }
+  claim if succeeds { checkpoint.save_restart_point returned _ }
+
   // No stored page is touched until the journal is durable.
   claim before Store.update_file(_, _, _, _) { checkpoint.save_journal returned _ }
 
   // The journal is saved only after the pages that it leaves out.
-  claim before checkpoint.save_journal(_, _, _) { io.sync returned _ }
+  claim before checkpoint.save_journal(_, _, _) { io.sync(@pages_path()) returned _ }
   claim before checkpoint.save_journal(_, _, _) {
-    are_extended(next.files, stored_sizes, next.point.page_size)
+    @are_extended(next.files, stored_sizes, next.point.page_size)
   }
 
-  page_size = next.point.page_size
-  @append_all(next.files, stored_sizes, page_size, update)
+  @append_all(next.files, stored_sizes, next.point.page_size, update)
   io.sync(@pages_path())
-  files = next.files.map(change => after_appending(change, stored_size(stored_sizes, change)))
-  rest = Manifest { point: next.point, files }
-  journal = checkpoint.save_journal(@journal_path(), rest, (change, numbers) => {
+  journal = @save_journal(after_appending(next, stored_sizes), update)
+  @install(journal)
+}
+
+fn Store.save_journal(
+  self,
+  manifest: Manifest,
+  update: concurrent fn(PageId, edit [u8]),
+) -> Journal {
+  claim if succeeds {
+    identical(result.manifest, manifest) and checkpoint.save_journal returned _
+  }
+
+  page_size = manifest.point.page_size
+  checkpoint.save_journal(@journal_path(), manifest, (change, numbers) => {
     kept = numbers[..numbers.partition_point(number => number < change.kept)]
     var contents = @read_pages(change.file, kept, page_size)
     contents.grow_to(numbers.size * page_size, 0)
@@ -116,8 +137,6 @@ pub fn Store.save(
 
     contents
   })
-
-  @install(journal)
 }
 
 fn Store.append_all(
@@ -127,30 +146,46 @@ fn Store.append_all(
   page_size: PageSize,
   update: concurrent fn(PageId, edit [u8]),
 ) {
-  claim if succeeds { are_extended(changes, stored_sizes, page_size) }
+  claim if succeeds { @are_extended(changes, stored_sizes, page_size) }
 
   // The files are dealt out in order of how much they grow, so that the cores get even shares.
   growing = changes
     .filter(change => change.size > stored_size(stored_sizes, change))
     .sorted_by(change => stored_size(stored_sizes, change) - change.size)
   shares = shares_of(growing, cores.count())
-  writers = (max_writers / cores.count()).clamp(1, writers_per_core)
-  _ = cores.map(shares, share => tasks.map(share, max_tasks: writers, change => {
-    @append(change, stored_size(stored_sizes, change), page_size, update)
-  }))
+  _ = cores.map(shares, share => @append_share(share, stored_sizes, page_size, update))
 
-  prove every share in shares { are_extended(share, stored_sizes, page_size) }
-  prove are_extended(growing, stored_sizes, page_size)
+  prove every share in shares { @are_extended(share, stored_sizes, page_size) }
+  prove @are_extended(growing, stored_sizes, page_size)
 }
 
-spec fn are_extended(
+fn Store.append_share(
+  self,
+  share: [FileChange],
+  stored_sizes: Map<FileId, PageCount>,
+  page_size: PageSize,
+  update: concurrent fn(PageId, edit [u8]),
+) {
+  claim if succeeds { @are_extended(share, stored_sizes, page_size) }
+
+  writers = (max_writers / cores.count()).clamp(1, writers_per_core)
+  _ = tasks.map(share, max_tasks: writers, change => {
+    @append(change, stored_size(stored_sizes, change), page_size, update)
+  })
+}
+
+spec fn Store.are_extended(
+  self,
   changes: [FileChange],
   stored_sizes: Map<FileId, PageCount>,
   page_size: PageSize,
 ) -> Bool {
   every change in changes {
     stored = stored_sizes.get(change.file) else 0
-    if change.size > stored { Store.append(_, change, stored, page_size, _) returned _ }
+    if change.size > stored {
+      Store.append(_, change, stored, page_size, _) returned _
+        and every number in stored..change.size { @is_written(change.file, number, page_size) }
+    }
   }
 }
 
@@ -189,9 +224,17 @@ fn Store.append(
   update: concurrent fn(PageId, edit [u8]),
 ) {
   require change.size > stored
+
+  // It leaves the stored pages alone.
   claim before io.File.write_at(_, at, _) { at >= stored * page_size and not io.File.sync called }
   claim io.File.resize never called
-  claim if succeeds { io.File.sync returned _ }
+
+  // It writes all the others to the right file, and then syncs that.
+  claim before io.File.write_at(file, _, _) { @is_name_of(change.file, file.name) }
+  claim if succeeds { @is_synced(change.file) }
+  claim if succeeds {
+    every number in stored..change.size { @is_written(change.file, number, page_size) }
+  }
 
   file = io.open_to_write(@file_path(change.file), durable: false)
   if file.size() != stored * page_size { fail Damaged { file: file.name } }
@@ -199,6 +242,8 @@ fn Store.append(
   at_once = min(change.size - stored, piece_size / page_size)
   var piece = List.filled(at_once * page_size, u8(0)), written: Int = stored
   while written < change.size {
+    invariant every number in stored..written { @is_written(change.file, number, page_size) }
+
     count = min(at_once, change.size - written)
     for i in 0..count {
       update(PageId { file: change.file, number: u32(written + i) }, edit piece.chunk(i, page_size))
@@ -211,27 +256,70 @@ fn Store.append(
   file.sync()
 }
 
-fn after_appending(change: FileChange, stored: PageCount) -> FileChange {
-  appended = max(change.size - stored, 0)
-  FileChange { ..change, pages: change.pages.filter(number => number < stored), appended }
+spec fn Store.are_written(self, change: FileChange, page_size: Int) -> Bool {
+  every number in change.pages {
+    if number < change.size { @is_written(change.file, number, page_size) }
+  }
+}
+
+// Whether a write has covered all of a page.
+spec fn Store.is_written(self, id: FileId, number: Int, page_size: Int) -> Bool {
+  any io.File.write_at(file, at, bytes) returned _ {
+    @is_name_of(id, file.name) and covers(at, bytes.size, number, page_size)
+  }
+}
+
+spec fn Store.is_name_of(self, id: FileId, name: Str) -> Bool {
+  opaque
+  @file_path(id) returns _ and name == @file_path(id).display()
+}
+
+spec fn covers(at: Int, size: Int, number: Int, page_size: Int) -> Bool {
+  opaque
+  at <= number * page_size and (number + 1) * page_size <= at + size
+}
+
+spec fn Store.is_synced(self, id: FileId) -> Bool {
+  any io.File.sync(file) returned _ { @is_name_of(id, file.name) }
+}
+
+// Returns what's left for the journal.
+fn after_appending(next: Manifest, stored_sizes: Map<FileId, PageCount>) -> Manifest {
+  claim identical(result.point, next.point) and result.files.size == next.files.size
+  claim every i, change in next.files {
+    rest = result.files[i]
+    rest.file == change.file and rest.size == change.size and every number in change.pages {
+      if number < stored_size(stored_sizes, change) { rest.pages.has(number) }
+    }
+  }
+
+  files = next.files.map(change => {
+    stored = stored_size(stored_sizes, change)
+    appended = max(change.size - stored, 0)
+    FileChange { ..change, pages: change.pages.filter(number => number < stored), appended }
+  })
+
+  Manifest { point: next.point, files }
 }
 
 fn Store.install(self, journal: Journal) {
   // The restart point moves only after every file has been updated, and its name synced.
   claim before checkpoint.save_restart_point(_, _) {
-    io.sync returned _
+    io.sync(@pages_path()) returned _
       and every change in journal.manifest.files { Store.update_file(_, _, change, _) returned _ }
   }
 
   claim before checkpoint.save_restart_point(_, point) { identical(point, journal.manifest.point) }
+  claim before checkpoint.save_restart_point(_, _) {
+    every change in journal.manifest.files {
+      @is_synced(change.file) and @are_written(change, journal.page_size())
+    }
+  }
 
   // The journal is kept until then.
   claim before io.remove(_, _) { checkpoint.save_restart_point returned _ }
 
-  _ = cores.map(
-    journal.manifest.files,
-    change => @update_file(journal, change, journal.runs(change)),
-  )
+  @update_files(journal)
   io.sync(@pages_path())
   checkpoint.save_restart_point(@restart_path(), journal.manifest.point)
 
@@ -239,9 +327,33 @@ fn Store.install(self, journal: Journal) {
   io.remove(@journal_path(), durable: false)
 }
 
+fn Store.update_files(self, journal: Journal) {
+  spec files = journal.manifest.files
+  claim if succeeds {
+    every change in files { Store.update_file(_, _, change, _) returned _ }
+  }
+
+  claim if succeeds {
+    every change in files { @is_synced(change.file) }
+  }
+
+  claim if succeeds {
+    every change in files { @are_written(change, journal.page_size()) }
+  }
+
+  _ = cores.map(
+    journal.manifest.files,
+    change => @update_file(journal, change, journal.runs(change)),
+  )
+}
+
 fn Store.update_file(self, journal: Journal, change: FileChange, runs: [Run]) {
+  proved require every number in change.pages {
+    any run in runs { run.has(number) }
+  }
+
   // It succeeds only if a sync did, and nothing is written after that.
-  claim if succeeds { io.File.sync returned _ }
+  claim if succeeds { @is_synced(change.file) }
   claim before io.File.write_at(_, _, _) { not io.File.sync called }
   claim before io.File.resize(_, _) { not io.File.sync called }
   claim if succeeds {
@@ -250,6 +362,17 @@ fn Store.update_file(self, journal: Journal, change: FileChange, runs: [Run]) {
         asked == run
           and io.File.write_at(_, Int(run.first) * journal.page_size(), contents) returned _
       }
+    }
+  }
+
+  // Every changed page goes to the right file.
+  claim before io.File.write_at(file, _, _) { @is_name_of(change.file, file.name) }
+  claim if succeeds { @are_written(change, journal.page_size()) }
+
+  // So does every page that was cut off and has come back, even a blank one.
+  claim if succeeds {
+    every number in change.kept..change.size - change.appended {
+      @is_written(change.file, number, journal.page_size())
     }
   }
 
@@ -264,9 +387,17 @@ fn Store.update_file(self, journal: Journal, change: FileChange, runs: [Run]) {
 
   var written: Int = change.kept
   for run in runs {
+    invariant every number in change.kept..written { @is_written(change.file, number, page_size) }
+
     write_blanks(file, written, run.first, page_size)
     file.write_at(Int(run.first) * page_size, journal.read(run))
     written = max(written, run.first + run.count)
+  }
+
+  prove every run in runs {
+    every number in Int(run.first)..run.first + run.count {
+      @is_written(change.file, number, journal.page_size())
+    }
   }
 
   write_blanks(file, written, change.size - change.appended, page_size)
@@ -276,6 +407,14 @@ fn Store.update_file(self, journal: Journal, change: FileChange, runs: [Run]) {
 // A file can't be left with holes. If a later checkpoint wrote into one and its sync failed, only
 // cutting the file off there would repair it, and that would lose the pages after it.
 fn write_blanks(file: io.File, from: Int, to: Int, page_size: PageSize) {
+  claim if succeeds {
+    every number in from..to {
+      any io.File.write_at(written, at, bytes) returned _ {
+        written.name == file.name and covers(at, bytes.size, number, page_size)
+      }
+    }
+  }
+
   for number in from..to { file.write_at(number * page_size, pages.blank(page_size)) }
 }
 
