@@ -19,12 +19,37 @@ pub fn decode(
   enough_spanning: Int,
   last_commit: Size?,
 ) -> Batch {
-  tested claim every entry in result.entries { entry.record(log).is_valid(page_size) }
+  spec commits = result.end.commit - start.commit
+  claim every entry in result.entries {
+    entry.record(log) returns _ and entry.record(log).is_valid(page_size)
+  }
+
   claim if last_commit is some(last) and start.commit <= last { result.end.commit <= last }
+
+  // It ends at the end of a commit, and every commit up to there has passed its check.
+  claim result.end.offset == start.offset + commits_size(log, commits)
+  claim every n in 0..commits { is_intact(log, start, n) }
+
+  // The records are from those commits alone, and in log order.
+  claim every entry in result.entries {
+    entry.is_in(log, page_size) and entry.end() <= commits_size(log, commits)
+  }
+
+  claim every i in 1..result.entries.size { result.entries[i - 1].end() <= result.entries[i].start }
 
   var batch = Batch { end: start, damage: none, entries: [], spanning: [] }, at: Size = 0
   batch.entries.reserve(log.size / log_format.typical_record_size)
   while batch.spanning.size < enough_spanning and batch.end.commit != last_commit {
+    spec done = batch.end.commit - start.commit
+
+    invariant done >= 0 and at == commits_size(log, done) and batch.end.offset == start.offset + at
+    invariant batch.end.checksum == checksum_after(log, start, done)
+    invariant every n in 0..done { is_intact(log, start, n) }
+    invariant every entry in batch.entries { entry.is_in(log, page_size) and entry.end() <= at }
+    invariant every i in 1..batch.entries.size {
+      batch.entries[i - 1].end() <= batch.entries[i].start
+    }
+
     (entry_count, spanning_count) = (batch.entries.size, batch.spanning.size)
     size = {
       checked = log_format.check_commit(log[at..], batch.end.checksum) else break
@@ -48,4 +73,28 @@ pub fn decode(
   }
 
   batch
+}
+
+// How many bytes the first `count` commits take, going by their sizes.
+spec fn commits_size(log: [u8], count: Int) -> Int {
+  claim result >= 0
+
+  if count <= 0 { return 0 }
+  at = commits_size(log, count - 1)
+  if at + 4 <= log.size { at + Int(log.load_le32(at)) + 12 } else { at }
+}
+
+spec fn checksum_after(log: [u8], start: Position, count: Int) -> u32? {
+  if count == 0 { return start.checksum }
+  at = commits_size(log, count)
+  if 4 <= at <= log.size { log.load_le32(at - 4) } else { none }
+}
+
+// Whether the commit after the first `count` passes its check.
+spec fn is_intact(log: [u8], start: Position, count: Int) -> Bool {
+  opaque
+  at = commits_size(log, count)
+  at <= log.size
+    and checksum_after(log, start, count) is some(previous)
+    and (log_format.check_commit(log[at..], previous) catch _ { none }) is not none
 }

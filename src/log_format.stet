@@ -185,9 +185,34 @@ pub fn list_records(
 ) {
   require log.size >= checksum_size
 
+  spec had = old entries.size
+  claim (old entries).is_prefix_of(entries)
+  claim every i in had..entries.size { entries[i].is_in(log, page_size) }
+
+  // Each begins where the last one ended, and together they're all of the frame's records.
+  claim every i in had..entries.size {
+    entries[i].start == if i == had { frame_start + 8 } else { entries[i - 1].end() }
+  }
+
+  claim if succeeds and frame_start + 8 < log.size - 4 {
+    entries.size > had and entries[entries.size - 1].end() == log.size - 4
+  }
+
   body = log[..log.size - checksum_size]
   var start = frame_start + frame_head_size
   while start < body.size {
+    invariant (old entries).is_prefix_of(entries)
+    invariant every i in had..entries.size { entries[i].is_in(log, page_size) }
+    invariant every i in had..entries.size {
+      entries[i].start == if i == had { frame_start + 8 } else { entries[i - 1].end() }
+    }
+
+    invariant if entries.size == had {
+      start == frame_start + 8
+    } else {
+      start == entries[entries.size - 1].end() and start <= body.size
+    }
+
     size = checked_size(body[start..], page_size) else fail Damage.bad_record
     entry = Entry {
       page: page_at(body, start + 1),
@@ -239,6 +264,38 @@ fn move_at(bytes: [u8]) -> Move {
     to: page_at(bytes, operands_start + 2),
     to_at: bytes.load_le16(operands_start + 10),
   }
+}
+
+pub spec fn Entry.end(self) -> Int { Int(@start) + @size }
+
+// Whether `log` has a whole and valid record there, with this tag and page.
+pub spec fn Entry.is_in(self, log: [u8], page_size: Int) -> Bool {
+  opaque
+  9 <= @size
+    and @end() <= log.size
+    and @tag == log[@start]
+    and @page == PageId { file: log.load_le32(@start + 1), number: log.load_le32(@start + 5) }
+    and are_operands(@tag, @page, log[@start + 9..@end()], page_size)
+}
+
+pub spec fn are_operands(tag: u8, page: PageId, bytes: [u8], page_size: Int) -> Bool {
+  match tag {
+    1..=3 => is_one_change(tag, bytes) and bytes.load_le16(0) + bytes.load_le16(2) <= page_size
+    4 => {
+      bytes.size == 12
+        and page != PageId { file: bytes.load_le32(2), number: bytes.load_le32(6) }
+        and bytes.load_le16(0) <= page_size
+        and bytes.load_le16(10) <= page_size
+    }
+    5 => bytes.size == 0
+    else => false
+  }
+}
+
+// Whether these are the operands of one change, and nothing more.
+pub spec fn is_one_change(tag: u8, operands: [u8]) -> Bool {
+  operands.size >= 4
+    and operands.size == 4 + if tag == 3 { 0 } else { Int(operands[2]) + 256 * Int(operands[3]) }
 }
 
 pub fn Entry.is_change(self) -> Bool { @tag <= delete_tag }
