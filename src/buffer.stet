@@ -1,11 +1,9 @@
 // The pages that have changed since the last checkpoint, spread over the shards that change them.
 import ./draft { Draft, Image }
-import ./log_format { Entry }
 import ./records { FileId, Move, PageCount, PageId, PageNumber, PageSize }
 import ./schedule
-import ./shard { End, Queue, Shard }
-
-pub type ShardCount = Int where 1 <= it <= 256
+import ./shard { Shard }
+import ./work { ShardCount, Work }
 
 // How to bring a file up to date: keep its first `kept` pages, blank the rest up to `size`, and
 // write these pages, which are in order. Doing that twice is the same as doing it once.
@@ -19,43 +17,6 @@ pub data FileChange {
 
 // Waking the other threads takes longer than a round with fewer moves than this.
 const min_parallel_moves = 4
-
-// A batch, dealt out to the shards.
-pub data Work { log: List<u8> = [], queues: List<Queue> = [], moves: List<Move> = [] }
-
-// Hands each record in `log` to the shards that own its pages.
-pub fn Work.deal(edit self, entries: [Entry], shards: ShardCount) {
-  @moves.clear()
-  @queues.grow_to(shards, Queue {})
-  for edit queue in @queues {
-    queue.entries.clear()
-    queue.ends.clear()
-    queue.truncations.clear()
-  }
-
-  for entry in entries {
-    if entry.is_change() {
-      @queues[entry.page.spread(shards)].entries.push(entry)
-    } else if entry.record(@log) is :move(move) {
-      for side, page in [move.from, move.to] {
-        edit queue = @queues[page.spread(shards)]
-        queue.entries.push(Entry { ..entry, page })
-        queue.ends.push(End {
-          number: 2 * @moves.size + side,
-          is_replaced: side == 1 and move.to_at == 0,
-        })
-      }
-
-      @moves.push(move)
-    } else {
-      // Any shard may hold some of a truncated file's pages.
-      for edit queue in @queues {
-        queue.truncations.push(queue.entries.size)
-        queue.entries.push(entry)
-      }
-    }
-  }
-}
 
 // Which shard has the parcel for an end of a move, and where.
 type Holder { shard: u16, index: u32 }

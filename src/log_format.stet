@@ -4,7 +4,7 @@
 // The header and every frame end with a checksum that continues from the one before. So those four
 // bytes identify the whole history up to that point.
 import crc
-import ./records { Change, Move, PageId, PageSize, Record }
+import ./records { Change, Move, PageId, PageSize, Record, max_page_size }
 
 must only panic explicitly
 
@@ -294,11 +294,35 @@ pub spec fn are_operands(tag: u8, page: PageId, bytes: [u8], page_size: Int) -> 
 
 // Whether these are the operands of one change, and nothing more.
 pub spec fn is_one_change(tag: u8, operands: [u8]) -> Bool {
-  operands.size >= 4
-    and operands.size == 4 + if tag == 3 { 0 } else { Int(operands[2]) + 256 * Int(operands[3]) }
+  operands.size == operands_size(tag, operands)
+}
+
+// The size of the change's operands that `bytes` begins with, which may be cut short.
+pub spec fn operands_size(tag: u8, bytes: [u8]) -> Int {
+  if tag == 3 or bytes.size < 4 { 4 } else { 4 + number_at(bytes, 2) }
+}
+
+// The change whose operands `bytes` begins with.
+pub spec fn change_of(tag: u8, bytes: [u8]) -> Change {
+  require operands_size(tag, bytes) <= bytes.size
+
+  (at, count) = (number_at(bytes, 0), number_at(bytes, 2))
+  match tag {
+    1 => :write(at, bytes[4..4 + count])
+    3 => :delete(at, count)
+    else => :insert(at, bytes[4..4 + count])
+  }
+}
+
+spec fn number_at(bytes: [u8], at: Int) -> u16 {
+  require 0 <= at <= bytes.size - 2
+
+  u16(Int(bytes[at]) + 256 * Int(bytes[at + 1]))
 }
 
 pub fn Entry.is_change(self) -> Bool { @tag <= delete_tag }
+pub spec fn Entry.is_move(self) -> Bool { @tag == move_tag }
+pub spec fn Entry.is_truncation(self) -> Bool { @tag == truncate_tag }
 
 pub inline fn Entry.operands(self, log: [u8]) -> [u8] {
   log.slice(Int(@start) + operands_start, Int(@start) + @size) else panic("it's in this log")
@@ -310,7 +334,30 @@ pub inline fn Entry.prefetch(self, log: [u8]) {
   log.prefetch(Int(@start) + @size - 1)
 }
 
+// The record that README.md says these bytes are.
+pub spec fn Entry.meaning(self, log: [u8]) -> Record {
+  operands = @operands_in(log)
+  if @tag <= 3 and is_one_change(@tag, operands) {
+    return :change(@page, change_of(@tag, operands))
+  }
+
+  if @tag != 4 or operands.size != 12 { return :truncate(@page.file, @page.number) }
+
+  :move(Move {
+    from: @page,
+    from_at: operands.load_le16(0),
+    to: PageId { file: operands.load_le32(2), number: operands.load_le32(6) },
+    to_at: operands.load_le16(10),
+  })
+}
+
+pub spec fn Entry.operands_in(self, log: [u8]) -> [u8] {
+  if 9 <= @size and @end() <= log.size { log[@start + 9..@end()] } else { [] }
+}
+
 pub fn Entry.record(self, log: [u8]) -> Record {
+  claim if @is_in(log, max_page_size) { result == @meaning(log) }
+
   if @is_change() { return :change(@page, read_change(@tag, @operands(log)).0) }
   if @tag == truncate_tag { return :truncate(@page.file, @page.number) }
   :move(move_at(log.slice(@start, Int(@start) + move_size) else panic("it's in this log")))
@@ -318,6 +365,10 @@ pub fn Entry.record(self, log: [u8]) -> Record {
 
 // Returns the change whose operands `bytes` begins with, and the bytes after those.
 pub inline fn read_change(tag: u8, bytes: [u8]) -> (Change, [u8]) {
+  claim operands_size(tag, bytes) <= bytes.size
+    and result.0 == change_of(tag, bytes)
+    and result.1 == bytes[operands_size(tag, bytes)..]
+
   if bytes.size < 4 { panic("the operands are whole") }
   (at, count, rest) = (bytes.load_le16(0), bytes.load_le16(2), bytes[4..])
   if tag == delete_tag { return (:delete(at, count), rest) }

@@ -5,6 +5,8 @@
 
 // Pages are whole disk sectors, and every position in one fits in the log's 16 bits.
 pub type PageSize = Int where 512 <= it <= 32_768 and it.is_power_of_two()
+pub const max_page_size: PageSize = 32_768
+
 pub type FileId = u32
 pub type PageNumber = u32
 
@@ -27,6 +29,8 @@ pub fn PageId.key(self) -> u64 { (u64(@file) << 32) | u64(@number) }
 // Picks one of `count` places. Fibonacci hashing spreads both neighboring pages and evenly spaced
 // ones.
 pub fn PageId.spread(self, count: Size) -> Size {
+  claim count == 0 or result < count
+
   Int((@key() *% 0x9e37_79b9_7f4a_7c15).mul_high(u64(count)))
 }
 

@@ -2,7 +2,7 @@
 import io
 import parallel
 import tasks
-import ./buffer { Buffer, ShardCount }
+import ./buffer { Buffer }
 import ./checkpoint { Manifest, RestartPoint }
 import ./gate
 import ./log_file { LogError }
@@ -11,6 +11,7 @@ import ./records { PageSize }
 import ./report { Report }
 import ./store { Store }
 import ./window { Window }
+import ./work { ShardCount }
 
 pub type WorkerCount = Int where 1 <= it <= 256
 pub type BufferPages = Int where 1 <= it <= 1 << 32

@@ -2,24 +2,14 @@
 // it hands over the page's draft, and goes on with a new one that starts from what the move will
 // leave.
 import ./draft { Draft, Image }
-import ./log_format { Entry }
 import ./page_map { PageMap }
 import ./records { FileId, PageCount, PageId, PageNumber, PageSize }
+import ./work { Queue }
 
 // Most of a worker's time goes in waiting for memory. So it finds the drafts for a group of records
 // before it adds to them, and in both loops fetches what it will need a few records ahead.
 const group_size = 512
 const lookahead = 16
-
-// An end of a move, as the schedule numbers them. A split replaces all of the page that it fills.
-pub data End { number: Size, is_replaced: Bool }
-
-// A shard's part of a batch.
-pub data Queue {
-  entries: List<Entry> = [],     // A move has one for each of its pages.
-  ends: List<End> = [],          // which end of the batch's moves each of those is
-  truncations: List<Size> = [],  // where the truncations are among the entries
-}
 
 // A file's length, as far as this shard has seen, and how many of its stored pages are left.
 pub data Extent { kept: PageCount, size: PageCount }

@@ -3,11 +3,11 @@
 import io
 import parallel
 import ./batch
-import ./buffer { Work, ShardCount }
 import ./log_file { LogError }
 import ./log_format { Damage, Position }
 import ./records { PageSize }
 import ./report { Tally }
+import ./work { ShardCount, Work }
 
 pub data Limits {
   batches: Size,
@@ -25,6 +25,7 @@ pub type Window {
   pub readonly end: Position,
   pub readonly fault: LogError? = none,  // what's wrong with the log at `end`
 }
+  claim @tallies.size <= @work.size and every k in 0..@tallies.size { @work[k].is_dealt() }
 
 type Outcome { start: Position, end: Position, damage: Damage? = none, tally: Tally = Tally {} }
 
@@ -37,7 +38,11 @@ pub fn Window.new(
   Window { page_size, shards, limits, work: List.filled(limits.batches, Work {}), end: start }
 }
 
-pub fn Window.batches(self) -> [Work] { @work[..@tallies.size] }
+pub fn Window.batches(self) -> [Work] {
+  claim every batch in result { batch.is_dealt() }
+
+  @work[..@tallies.size]
+}
 
 // Fills the window with whole commits from `start` on. A fault in the log only ends it, so that the
 // good commits before that get replayed.
@@ -65,6 +70,8 @@ pub fn Window.read(edit self, log: Path, start: Position) {
 // Each batch starts where the sizes in the last one say that it ends. They haven't been checked
 // yet.
 fn Window.read_batches(edit self, file: io.File, edit outcomes: List<Outcome>) {
+  proved require @tallies.size == 0
+
   var start = @end, room = @limits.batches * @limits.batch_size
   for edit work in @work {
     if start.commit == @limits.last_commit or room <= 0 { break }
@@ -78,6 +85,9 @@ fn Window.read_batches(edit self, file: io.File, edit outcomes: List<Outcome>) {
 }
 
 fn Window.decode(edit self, edit outcomes: [Outcome]) {
+  proved require @tallies.size == 0
+  claim every k in 0..outcomes.size { k < @work.size and @work[k].is_dealt() }
+
   (page_size, shards, limits) = (@page_size, @shards, @limits)
   edit all_work = @work[..]
   parallel.each_index(outcomes.size, k => {
