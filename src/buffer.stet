@@ -46,6 +46,8 @@ fn Buffer.footprint(self) -> Int { @shards.sum(shard => shard.footprint) }
 // Has the workers take each shard's records of some batches. Returns the stored pages that `finish`
 // needs, in the order that suits the disk.
 pub fn Buffer.begin(edit self, batches: [Work]) -> List<PageId> {
+  proved require every batch in batches { batch.is_dealt() }
+
   stored = @stored_sizes
   @shards.parallel_each((k, edit shard) => {
     var first_end = 0

@@ -1,6 +1,6 @@
 // What each record does to the bytes of one page. A move comes in two halves, `give` and `receive`,
 // because its two pages may belong to different workers.
-import ./records { Change }
+import ./records { Change, Move }
 
 must not panic
 
@@ -27,9 +27,47 @@ spec fn byte_after(page: [u8], change: Change, i: Int) -> u8 {
   }
 }
 
+pub spec fn after_change(page: [u8], change: Change) -> [u8] {
+  opaque
+
+  claim result.size == page.size
+  claim every i in 0..page.size { result[i] == byte_after(page, change, i) }
+
+  range_list(0, page.size).map(i => byte_after(page, change, i))
+}
+
+// A move takes one page's bytes from a position on, and leaves zeros.
+pub spec fn after_giving(from: [u8], move: Move) -> [u8] {
+  opaque
+
+  claim result.size == from.size
+  claim every i in 0..from.size {
+    result[i] == if i < move.from_at { from[i] } else { 0 }
+  }
+
+  range_list(0, from.size).map(i => if i < move.from_at { from[i] } else { u8(0) })
+}
+
+// They replace another page's bytes from a position on, cut or padded with zeros to fit.
+pub spec fn after_receiving(to: [u8], from: [u8], move: Move) -> [u8] {
+  opaque
+
+  claim result.size == to.size
+  claim every i in 0..to.size { result[i] == byte_received(to, from, move, i) }
+
+  range_list(0, to.size).map(i => byte_received(to, from, move, i))
+}
+
+spec fn byte_received(to: [u8], from: [u8], move: Move, i: Int) -> u8 {
+  require 0 <= i < to.size
+
+  if i < move.to_at { to[i] } else { from.get(move.from_at + i - move.to_at) else 0 }
+}
+
 pub fn apply(edit page: [u8], change: Change) {
   require change.fits(page.size)
   claim every i in 0..page.size { page[i] == byte_after(old page, change, i) }
+  claim page == after_change(old page, change)
 
   match change {
     :write(at, bytes) => page[at..at + bytes.size].copy_from(bytes)

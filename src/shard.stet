@@ -2,6 +2,7 @@
 // it hands over the page's draft, and goes on with a new one that starts from what the move will
 // leave.
 import ./draft { Draft, Image }
+import ./log_format
 import ./page_map { PageMap }
 import ./records { FileId, PageCount, PageId, PageNumber, PageSize }
 import ./work { Queue }
@@ -39,6 +40,8 @@ pub fn Shard.run(
   first_end: Size,
   stored: Map<FileId, PageCount>,
 ) {
+  proved require queue.is_in(log)
+
   var done = 0, ends_done = 0, truncations_done = 0, positions = [0; group_size]
   while done < queue.entries.size {
     stop = queue.truncations.get(truncations_done) else queue.entries.size
@@ -96,6 +99,8 @@ fn Shard.start_draft(edit self, page: PageId, stored: Map<FileId, PageCount>) ->
 }
 
 fn Shard.add_to_full_draft(edit self, position: Int, tag: u8, operands: [u8]) {
+  proved require log_format.is_one_change(tag, operands)
+
   page = @drafts.pages[position]
   edit held = @drafts.value_at(position)
   @footprint -= held.footprint()
