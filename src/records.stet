@@ -24,7 +24,11 @@ pub PageId is Shown, FromText {
   }
 }
 
-pub fn PageId.key(self) -> u64 { (u64(@file) << 32) | u64(@number) }
+pub fn PageId.key(self) -> u64 {
+  claim result == @file * (1 << 32) + @number
+
+  (u64(@file) << 32) | u64(@number)
+}
 
 // Picks one of `count` places. Fibonacci hashing spreads both neighboring pages and evenly spaced
 // ones.

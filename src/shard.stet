@@ -91,6 +91,8 @@ fn Shard.extent(edit self, file: FileId, stored: Map<FileId, PageCount>) -> edit
 }
 
 fn Shard.start_draft(edit self, page: PageId, stored: Map<FileId, PageCount>) -> Int {
+  proved require not @drafts.pages.has(page)
+
   edit extent = @extent(page.file, stored)
   extent.size = max(extent.size, Int(page.number) + 1)
   new = if page.number < extent.kept { Draft(:stored) } else { Draft.blank() }
