@@ -67,6 +67,15 @@ pub fn Buffer.begin(edit self, batches: [Work]) -> List<PageId> {
 pub fn Buffer.finish(edit self, take loaded: List<(PageId, Image)>) -> Int {
   for (page, image) in take loaded { @shards[page.spread(@shards.size)].supply(page, image) }
 
+  (rounds, holders) = @plan()
+  for round in rounds { @make_moves(round, holders) }
+  @shards.parallel_each((_, edit shard) => shard.leave_meeting())
+  rounds.size
+}
+
+// Returns the numbers of each round's moves, and the holder of each end. The shards check each
+// parcel as it's used, so a wrong plan would end in a panic, and not in a wrong page.
+fn Buffer.plan(self) -> (List<List<Size>>, List<Holder>) {
   ends = 2 * @moves.size
   var holders = List.filled(ends, Holder { shard: 0, index: 0 })
   var sources = List<Size?>.filled(ends, none), is_awaited = List.filled(ends, false)
@@ -74,7 +83,9 @@ pub fn Buffer.finish(edit self, take loaded: List<(PageId, Image)>) -> Int {
     for index, parcel in shard.parcels {
       holders[parcel.end] = Holder { shard: u16(k), index: u32(index) }
       is_awaited[parcel.end] = parcel.is_awaited
-      if parcel.draft.base is :moved(source) { sources[parcel.end] = source }
+      if parcel.contents is :given(had) and had.base is :moved(source) {
+        sources[parcel.end] = source
+      }
     }
   }
 
@@ -85,9 +96,7 @@ pub fn Buffer.finish(edit self, take loaded: List<(PageId, Image)>) -> Int {
     rounds[round].push(number)
   }
 
-  for round in rounds { @make_moves(round, holders) }
-  @shards.parallel_each((_, edit shard) => shard.leave_meeting())
-  rounds.size
+  (rounds, holders)
 }
 
 type Job { move: Move, from: Draft, to: Draft }
@@ -109,21 +118,25 @@ fn Buffer.make_moves(edit self, numbers: [Size], holders: [Holder]) {
   }
 
   // This is where the workers meet.
-  for i, edit job in jobs {
-    swap(edit @draft_at(holders[2 * numbers[i]]), edit job.from)
-    swap(edit @draft_at(holders[2 * numbers[i] + 1]), edit job.to)
+  for i, job in take jobs {
+    @put_image(2 * numbers[i], take job.from, holders)
+    @put_image(2 * numbers[i] + 1, take job.to, holders)
   }
-}
-
-fn Buffer.draft_at(self, holder: Holder) -> edit Draft {
-  @shards[holder.shard].parcels[holder.index].draft
 }
 
 // Takes the draft at an end of a move, with what an earlier move left for it.
 fn Buffer.take_draft(edit self, end: Size, holders: [Holder]) -> Draft {
-  var taken = replace(edit @draft_at(holders[end]), Draft(:moved(end)))
-  if taken.base is :moved(source) { swap(edit taken.base, edit @draft_at(holders[source]).base) }
+  var taken = @shards[holders[end].shard].take_given(holders[end].index, end)
+  if taken.base is :moved(source) {
+    taken.base = :image(@shards[holders[source].shard].take_left(holders[source].index, source))
+  }
+
   taken
+}
+
+fn Buffer.put_image(edit self, end: Size, take made: Draft, holders: [Holder]) {
+  :image(image) = take made.base else panic("a move leaves images")
+  @shards[holders[end].shard].put_left(holders[end].index, end, image)
 }
 
 pub fn Buffer.changes(self) -> List<FileChange> {

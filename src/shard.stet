@@ -15,8 +15,13 @@ const lookahead = 16
 // A file's length, as far as this shard has seen, and how many of its stored pages are left.
 pub data Extent { kept: PageCount, size: PageCount }
 
-// A page at one end of a move. It has its draft until the workers meet, and then its new image.
-pub data Parcel { end: Size, page: PageId, draft: Draft, is_awaited: Bool = false }
+// A page at one end of a move.
+pub data Parcel { end: Size, page: PageId, contents: Contents, is_awaited: Bool = false }
+
+pub type Contents =
+  | given(Draft)  // the page before the move
+  | left(Image)   // the page after it
+  | taken
 
 pub type Shard {
   page_size: PageSize,
@@ -24,7 +29,7 @@ pub type Shard {
   pub readonly extents: Map<FileId, Extent> = Map(),
   pub readonly footprint: Int = 0,
   moves_seen: Size = 0,
-  pub parcels: List<Parcel> = [],
+  pub readonly parcels: List<Parcel> = [],
 
   // The stored pages that it needs, each for the parcel at an index, or else for the page's draft.
   pub readonly wanted: Map<PageId, Size?> = Map(),
@@ -122,7 +127,7 @@ fn Shard.hand_over(edit self, position: Int, end: Size, is_replaced: Bool) {
   @footprint += held.footprint()
 
   if had.base is :stored { @wanted[page] = @parcels.size }
-  @parcels.push(Parcel { end, page, draft: had })
+  @parcels.push(Parcel { end, page, contents: :given(had) })
 }
 
 fn Shard.truncate(edit self, file: FileId, keep: PageNumber, stored: Map<FileId, PageCount>) {
@@ -146,28 +151,60 @@ fn Shard.forget(edit self, page: PageId) {
 
 // Once it has taken all its records, works out what its pages are still waiting for.
 pub fn Shard.prepare_to_meet(edit self) {
-  for edit parcel in @parcels {
-    parcel.is_awaited =
-      @drafts.get(parcel.page) is some(held) and held.base is :moved(end) and end == parcel.end
-  }
+  for index in 0..@parcels.size { @parcels[index].is_awaited = @awaits(@parcels[index]) }
+}
+
+fn Shard.awaits(self, parcel: Parcel) -> Bool {
+  @drafts.get(parcel.page) is some(held) and held.base is :moved(end) and end == parcel.end
 }
 
 // Takes a page that it wanted.
 pub fn Shard.supply(edit self, page: PageId, take image: Image) {
   if @wanted[page] is some(index) {
-    @parcels[index].draft.base = :image(image)
+    edit parcel = @parcels[index]
+    if parcel.page == page and edit parcel.contents is :given(had) and had.base is :stored {
+      had.base = :image(image)
+    } else {
+      panic("the parcel is waiting for this page")
+    }
   } else if @drafts.get(page) is some(held) and held.base is :stored {  // It may be gone since.
-    @rebase(page, :image(image))
+    @rebase(page, image)
   }
+}
+
+// Gives up the draft at an end of a move, so that the move can be made.
+pub fn Shard.take_given(edit self, index: Size, end: Size) -> Draft {
+  :given(had) = @exchange(index, end, :taken) else panic("a move is made just once")
+  had
+}
+
+pub fn Shard.put_left(edit self, index: Size, end: Size, take image: Image) {
+  _ = @exchange(index, end, :left(image))
+}
+
+pub fn Shard.take_left(edit self, index: Size, end: Size) -> Image {
+  :left(image) =
+    @exchange(index, end, :taken) else panic("a move is made before its bytes are used")
+  image
+}
+
+fn Shard.exchange(edit self, index: Size, end: Size, take contents: Contents) -> Contents {
+  require @parcels[index].end == end
+
+  replace(edit @parcels[index].contents, contents)
 }
 
 // Takes back the parcels that its pages were waiting for.
 pub fn Shard.leave_meeting(edit self) {
-  while @parcels.pop() is some(parcel) {
-    if parcel.is_awaited {
-      @rebase(parcel.page, take parcel.draft.base)
-      @settle_if_overgrown(parcel.page)
+  while @parcels.last() is some(parcel) {
+    (page, end) = (parcel.page, parcel.end)
+    if @awaits(parcel) {
+      image = @take_left(@parcels.size - 1, end)
+      @rebase(page, image)
+      @settle_if_overgrown(page)
     }
+
+    _ = @parcels.pop()
   }
 
   for page in @wanted.keys() { @settle_if_overgrown(page) }
@@ -175,10 +212,10 @@ pub fn Shard.leave_meeting(edit self) {
 }
 
 // Supplies the bytes that a page's draft starts from.
-fn Shard.rebase(edit self, page: PageId, take base: draft.Base) {
+fn Shard.rebase(edit self, page: PageId, take image: Image) {
   edit held = @drafts.get(page) else panic("the page has a draft")
   @footprint -= held.footprint()
-  held.base = base
+  held.base = :image(image)
   @footprint += held.footprint()
 }
 
