@@ -3,7 +3,7 @@
 // one page together is several times faster, since it stays in the processor's nearest cache.
 import ./log_format { change_of, is_one_change, operands_size }
 import ./pages { after_change }
-import ./records { Move, PageSize, max_page_size }
+import ./records { Change, Move, PageSize, max_page_size }
 
 part proofs/draft
 
@@ -34,6 +34,14 @@ pub type Draft {
 // and then only its size matters.
 pub spec fn Draft.page(self, start: [u8]) -> [u8] {
   @over(if @base is :image(image) { unpacked(image, start.size) } else { start })
+}
+
+// Whether it's an earlier draft with one more change.
+pub spec fn Draft.has_added(self, before: Draft, change: Change, page_size: Int) -> Bool {
+  (@base == before.base or (@base is :image(_) and before.base is :image(_)))
+    and every start: List<u8> {
+      if start.size == page_size { @page(start) == after_change(before.page(start), change) }
+    }
 }
 
 // What its pending changes make of a page.
@@ -106,11 +114,7 @@ fn most_pending(page_size: PageSize) -> Size { max(page_size / 8 * 3, least_room
 // Adds a change that may not fit. If that would be too many to keep, it makes them all.
 pub fn Draft.add_or_settle(edit self, tag: u8, operands: [u8], page_size: PageSize) {
   proved require is_one_change(tag, operands)
-  claim every start: List<u8> {
-    if start.size == page_size {
-      @page(start) == after_change((old self).page(start), change_of(tag, operands))
-    }
-  }
+  claim @has_added(old self, change_of(tag, operands), page_size)
 
   if @base is :image(_) and @pending.size + operands.size >= most_pending(page_size) {
     var bytes = @padded_bytes(page_size)

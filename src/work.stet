@@ -1,6 +1,7 @@
 // Deals a batch's records out to the shards.
 import ./log_format { Entry, change_of, is_one_change }
-import ./records { Change, FileId, Move, PageId, PageNumber, Record, max_page_size }
+import ./records { Move, Record, max_page_size }
+import ./steps { Owner, Step, moves_in }
 
 pub type ShardCount = Int where 1 <= it <= 256
 
@@ -154,42 +155,44 @@ fn Queue.add_truncation(edit self, entry: Entry) {
 
 // ## Terms for the claims
 
-// A record as one shard sees it.
-pub spec type Step =
-  | change(page: PageId, change: Change)
-  | end(page: PageId, number: Int, is_replaced: Bool)
-  | truncate(file: FileId, keep: PageNumber)
+pub spec fn Queue.steps(self, log: [u8], first_end: Int) -> [Step] {
+  opaque
 
-// One of the shards.
-pub data Owner { index: Size, of: Size }
+  claim result.size == @entries.size
+  claim every at in 0..@entries.size { result[at] == step_at(@entries, @ends, log, first_end, at) }
 
-pub spec fn Owner.has(self, page: PageId) -> Bool { page.spread(@of) == @index }
-
-// The steps that it has to take for some records, the ends of whose moves are numbered from
-// `first_end`.
-pub spec fn Owner.share(self, records: [Record], first_end: Int) -> [Step] {
-  last = records.last() else return []
-  earlier = records[..records.size - 1]
-  @share(earlier, first_end) + @steps_for(last, first_end + 2 * moves_in(earlier).size)
+  steps_by_index(@entries, @ends, log, first_end)
+  steps_of(@entries, @ends, log, first_end)
 }
 
-pub spec fn Owner.steps_for(self, record: Record, end: Int) -> [Step] {
-  match record {
-    :change(page, change) => @if_owned(page, :change(page, change))
-    :move(move) => {
-      @if_owned(move.from, :end(move.from, end, false))
-        + @if_owned(move.to, :end(move.to, end + 1, move.to_at == 0))
-    }
-    :truncate(file, keep) => [:truncate(file, keep)]
+pub spec fn step_at(entries: [Entry], ends: [End], log: [u8], first_end: Int, at: Int) -> Step {
+  require 0 <= at < entries.size
+
+  if entries[at].is_move()
+      and ends.get(entries[..at].count(entry => entry.is_move())) is some(end) {
+    return :end(entries[at].page, first_end + end.number, end.is_replaced)
   }
+
+  step_of(entries[at], log)
 }
 
-pub spec fn Owner.if_owned(self, page: PageId, step: Step) -> [Step] {
-  if @has(page) { [step] } else { [] }
-}
+proof fn steps_by_index(entries: [Entry], ends: [End], log: [u8], first_end: Int) {
+  require ends.size == entries.count(entry => entry.is_move())
+  decreases entries.size
+  claim steps_of(entries, ends, log, first_end).size == entries.size
+  claim every at in 0..entries.size {
+    steps_of(entries, ends, log, first_end)[at] == step_at(entries, ends, log, first_end, at)
+  }
 
-pub spec fn moves_in(records: [Record]) -> [Move] {
-  records.flat_map(record => if record is :move(move) { [move] } else { [] })
+  if entries.last() is some(last) {
+    earlier = entries[..entries.size - 1]
+    earlier_ends = if last.is_move() { ends[..ends.size - 1] } else { ends }
+    steps_by_index(earlier, earlier_ends, log, first_end)
+    prove every at in 0..earlier.size {
+      step_at(earlier, earlier_ends, log, first_end, at)
+        == step_at(entries, ends, log, first_end, at)
+    }
+  }
 }
 
 // The steps that a queue's entries and ends stand for.
