@@ -1,8 +1,11 @@
 // The pages that have changed since the last checkpoint, spread over the shards that change them.
+import ./database { Database }
 import ./draft { Draft, Image }
+import ./pages
 import ./records { FileId, Move, PageCount, PageId, PageNumber, PageSize }
 import ./schedule
 import ./shard { Shard }
+import ./steps { Unknowns }
 import ./work { ShardCount, Work }
 
 // How to bring a file up to date: keep its first `kept` pages, blank the rest up to `size`, and
@@ -63,14 +66,82 @@ pub fn Buffer.begin(edit self, batches: [Work]) -> List<PageId> {
   @shards.flat_map(shard => shard.wanted.keys()).sorted_by(page => page.key())
 }
 
+pub spec fn are_stored(loaded: [(PageId, Image)], stored: Database) -> Bool {
+  every (page, image) in loaded { draft.unpacked(image, stored.page_size) == stored.page(page) }
+}
+
+spec fn Buffer.is_right(self, unknowns: Unknowns) -> Bool {
+  opaque
+  unknowns.stored.page_size == @page_size
+    and unknowns.fit_all(@moves)
+    and every shard in @shards { shard.is_right(unknowns) }
+}
+
+spec fn Buffer.is_like(self, before: Buffer, unknowns: Unknowns) -> Bool {
+  opaque
+  @shards.size == before.shards.size
+    and every k, shard in @shards { shard.is_like(before.shards[k], unknowns) }
+}
+
+// Whether each page stands for what it did before.
+spec fn Buffer.has_pages_of(self, before: Buffer) -> Bool {
+  every unknowns: Unknowns {
+    if before.is_right(unknowns) { @is_right(unknowns) and @is_like(before, unknowns) }
+  }
+}
+
+spec fn Buffer.has_extents_of(self, before: Buffer) -> Bool {
+  @shards.size == before.shards.size
+    and every k, shard in @shards { identical(shard.extents, before.shards[k].extents) }
+}
+
 // Makes the moves, given the pages that `begin` asked for. Returns how many times the workers met.
 pub fn Buffer.finish(edit self, take loaded: List<(PageId, Image)>) -> Int {
-  for (page, image) in take loaded { @shards[page.spread(@shards.size)].supply(page, image) }
+  claim @has_extents_of(old self) and every shard in @shards { shard.parcels.is_empty() }
+  claim every unknowns: Unknowns {
+    if (old self).is_right(unknowns) and are_stored(loaded, unknowns.stored) {
+      @is_like(old self, unknowns)
+    }
+  }
+
+  @supply(loaded)
+  spec supplied = self
+  prove every unknowns: Unknowns {
+    if (old self).is_right(unknowns) and @is_like(old self, unknowns) { @is_right(unknowns) }
+  }
 
   (rounds, holders) = @plan()
-  for round in rounds { @make_moves(round, holders) }
-  @shards.parallel_each((_, edit shard) => shard.leave_meeting())
+  for round in rounds {
+    invariant @has_pages_of(supplied) and @has_extents_of(supplied)
+
+    @make_moves(round, holders)
+  }
+
+  @leave_meeting()
   rounds.size
+}
+
+fn Buffer.supply(edit self, take loaded: List<(PageId, Image)>) {
+  claim @has_extents_of(old self)
+  claim every unknowns: Unknowns {
+    if are_stored(loaded, unknowns.stored) { @is_like(old self, unknowns) }
+  }
+
+  for (page, image) in take loaded {
+    invariant @has_extents_of(old self)
+    invariant every unknowns: Unknowns {
+      if are_stored(old loaded, unknowns.stored) { @is_like(old self, unknowns) }
+    }
+
+    @shards[page.spread(@shards.size)].supply(page, image)
+  }
+}
+
+fn Buffer.leave_meeting(edit self) {
+  claim @has_pages_of(old self) and @has_extents_of(old self)
+  claim every shard in @shards { shard.parcels.is_empty() }
+
+  @shards.parallel_each((_, edit shard) => shard.leave_meeting())
 }
 
 // Returns the numbers of each round's moves, and the holder of each end. The shards check each
@@ -99,34 +170,118 @@ fn Buffer.plan(self) -> (List<List<Size>>, List<Holder>) {
   (rounds, holders)
 }
 
-type Job { move: Move, from: Draft, to: Draft }
+type Job { number: Size, move: Move, from: Draft, to: Draft }
+
+spec fn Job.is_ready(self, unknowns: Unknowns) -> Bool {
+  opaque
+  unknowns.fit(@move, @number)
+    and unknowns.is_given(@from, 2 * @number)
+    and unknowns.is_given(@to, 2 * @number + 1)
+}
+
+spec fn Job.is_made(self, unknowns: Unknowns) -> Bool {
+  opaque
+  unknowns.is_left(@from, 2 * @number) and unknowns.is_left(@to, 2 * @number + 1)
+}
+
+fn Job.make(edit self, page_size: PageSize) {
+  claim every unknowns: Unknowns {
+    if unknowns.stored.page_size == page_size and (old self).is_ready(unknowns) {
+      @is_made(unknowns)
+    }
+  }
+
+  draft.move(edit @from, edit @to, @move, page_size)
+  spec blank = repeated_byte(0, page_size)
+  prove @from.page(blank) == pages.after_giving((old @from).page(blank), @move)
+  prove @to.page(blank)
+    == pages.after_receiving((old @to).page(blank), (old @from).page(blank), @move)
+}
 
 fn Buffer.make_moves(edit self, numbers: [Size], holders: [Holder]) {
+  claim @has_pages_of(old self) and @has_extents_of(old self)
+
+  var jobs = @take_jobs(numbers, holders)
+  make_all(edit jobs, @page_size)
+  @put_back(jobs, holders)  // This is where the workers meet.
+}
+
+fn Buffer.take_jobs(edit self, numbers: [Size], holders: [Holder]) -> List<Job> {
+  claim @has_pages_of(old self) and @has_extents_of(old self)
+  claim every job in result {
+    every unknowns: Unknowns {
+      if (old self).is_right(unknowns) { job.is_ready(unknowns) }
+    }
+  }
+
   var jobs = List<Job>()
   jobs.reserve(numbers.size)
   for number in numbers {
+    invariant @has_pages_of(old self) and @has_extents_of(old self)
+    invariant every job in jobs {
+      every unknowns: Unknowns {
+        if (old self).is_right(unknowns) { job.is_ready(unknowns) }
+      }
+    }
+
     from = @take_draft(2 * number, holders)
     to = @take_draft(2 * number + 1, holders)
-    jobs.push(Job { move: @moves[number], from, to })
+    jobs.push(Job { number, move: @moves[number], from, to })
   }
 
-  page_size = @page_size
+  jobs
+}
+
+fn make_all(edit jobs: [Job], page_size: PageSize) {
+  claim every i, job in jobs {
+    every unknowns: Unknowns {
+      if unknowns.stored.page_size == page_size and (old jobs)[i].is_ready(unknowns) {
+        job.is_made(unknowns)
+      }
+    }
+  }
+
   if jobs.size < min_parallel_moves {
-    for edit job in jobs { draft.move(edit job.from, edit job.to, job.move, page_size) }
+    for edit job in jobs { job.make(page_size) }
   } else {
-    jobs.parallel_each((_, edit job) => draft.move(edit job.from, edit job.to, job.move, page_size))
+    jobs.parallel_each((_, edit job) => job.make(page_size))
+  }
+}
+
+fn Buffer.put_back(edit self, take jobs: List<Job>, holders: [Holder]) {
+  claim @has_extents_of(old self)
+  claim every unknowns: Unknowns {
+    if (old self).is_right(unknowns) and are_made(jobs, unknowns) {
+      @is_right(unknowns) and @is_like(old self, unknowns)
+    }
   }
 
-  // This is where the workers meet.
-  for i, job in take jobs {
-    @put_image(2 * numbers[i], take job.from, holders)
-    @put_image(2 * numbers[i] + 1, take job.to, holders)
+  for job in take jobs {
+    invariant @has_extents_of(old self)
+    invariant every unknowns: Unknowns {
+      if (old self).is_right(unknowns) and are_made(old jobs, unknowns) {
+        @is_right(unknowns) and @is_like(old self, unknowns)
+      }
+    }
+
+    @put_image(2 * job.number, take job.from, holders)
+    @put_image(2 * job.number + 1, take job.to, holders)
   }
+}
+
+spec fn are_made(jobs: [Job], unknowns: Unknowns) -> Bool {
+  every job in jobs { job.is_made(unknowns) }
 }
 
 // Takes the draft at an end of a move, with what an earlier move left for it.
 fn Buffer.take_draft(edit self, end: Size, holders: [Holder]) -> Draft {
+  claim @has_pages_of(old self) and @has_extents_of(old self)
+  claim every unknowns: Unknowns {
+    if (old self).is_right(unknowns) { unknowns.is_given(result, end) }
+  }
+
   var taken = @shards[holders[end].shard].take_given(holders[end].index, end)
+  prove @has_pages_of(old self)
   if taken.base is :moved(source) {
     taken.base = :image(@shards[holders[source].shard].take_left(holders[source].index, source))
   }
@@ -135,6 +290,13 @@ fn Buffer.take_draft(edit self, end: Size, holders: [Holder]) -> Draft {
 }
 
 fn Buffer.put_image(edit self, end: Size, take made: Draft, holders: [Holder]) {
+  claim @has_extents_of(old self)
+  claim every unknowns: Unknowns {
+    if (old self).is_right(unknowns) and unknowns.is_left(made, end) {
+      @is_right(unknowns) and @is_like(old self, unknowns)
+    }
+  }
+
   :image(image) = take made.base else panic("a move leaves images")
   @shards[holders[end].shard].put_left(holders[end].index, end, image)
 }

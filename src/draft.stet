@@ -248,6 +248,7 @@ fn Draft.padded_bytes(self, page_size: PageSize) -> List<u8> {
 
 // Makes the pending changes, and gives up their room.
 pub fn Draft.settle(edit self, page_size: PageSize) {
+  claim (old @base) is :image(_) and @base is :image(_)
   claim every start: List<u8> {
     if start.size == page_size { @page(start) == (old self).page(start) }
   }
@@ -257,6 +258,7 @@ pub fn Draft.settle(edit self, page_size: PageSize) {
 
 // Leaves each draft as just an image of its page after the move.
 pub fn move(edit from: Draft, edit to: Draft, how: Move, page_size: PageSize) {
+  claim (old from).base is :image(_) and (how.to_at == 0 or (old to).base is :image(_))
   claim from.base is :image(_) and from.is_settled() and to.base is :image(_) and to.is_settled()
   claim every start: List<u8> {
     if start.size == page_size {

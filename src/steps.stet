@@ -68,6 +68,31 @@ pub spec fn Unknowns.start(self, held: Draft, page: PageId) -> [u8] {
   if held.base is :moved(end) { @left(end) } else { @stored.page(page) }
 }
 
+// Whether what a move leaves follows from what it's given.
+pub spec fn Unknowns.fit(self, move: Move, number: Int) -> Bool {
+  (from, to) = (@given(2 * number), @given(2 * number + 1))
+  @left(2 * number) == pages.after_giving(from, move)
+    and @left(2 * number + 1) == pages.after_receiving(to, from, move)
+}
+
+pub spec fn Unknowns.fit_all(self, moves: [Move]) -> Bool {
+  opaque
+  every number, move in moves { @fit(move, number) }
+}
+
+// Whether a draft stands for the page before a move, unless it's still waiting for a stored one.
+pub spec fn Unknowns.is_given(self, held: Draft, end: Int) -> Bool {
+  match held.base {
+    :image(image) => held.over(@unpacked(image)) == @given(end)
+    :moved(source) => held.over(@left(source)) == @given(end)
+    :stored => true
+  }
+}
+
+pub spec fn Unknowns.is_left(self, held: Draft, end: Int) -> Bool {
+  held.base is :image(image) and @unpacked(image) == @left(end)
+}
+
 // A page after some steps, or none if it reaches a move with bytes other than the given ones.
 pub spec fn Unknowns.after_all(self, had: List<u8>?, page: PageId, steps: [Step]) -> List<u8>? {
   last = steps.last() else return had

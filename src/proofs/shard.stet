@@ -146,3 +146,48 @@ proof fn one_more_parcel(parcels: [Parcel], parcel: Parcel) {
     }
   }
 }
+
+spec fn Shard.is_waiting_for(self, parcel: Parcel) -> Bool {
+  @drafts.value_of(parcel.page)?.base is some(:moved(end)) and end == parcel.end
+}
+
+proof fn one_parcel_changed(before: Shard, after: Shard, index: Int) {
+  require 0 <= index < before.parcels.size, after.parcels.size == before.parcels.size
+  require every i, parcel in after.parcels { i == index or parcel == before.parcels[i] }
+  require after.parcels[index].page == before.parcels[index].page
+  require after.page_size == before.page_size,
+    identical(after.drafts, before.drafts),
+    identical(after.extents, before.extents)
+  claim every unknowns: Unknowns {
+    if after.parcels[index].is_right(unknowns) == before.parcels[index].is_right(unknowns) {
+      after.is_like(before, unknowns)
+    }
+  }
+
+  claim every unknowns: Unknowns {
+    before.parcels[index].is_right(unknowns) or not before.is_right(unknowns)
+  }
+
+  prove every unknowns: Unknowns {
+    before.parcels[index].is_right(unknowns)
+      or before.page(before.parcels[index].page, unknowns) is none
+  }
+}
+
+proof fn one_draft_replaced(before: Shard, after: Shard, page: PageId) {
+  require after.page_size == before.page_size,
+    after.parcels == before.parcels,
+    identical(after.extents, before.extents)
+  require after.drafts.pages == before.drafts.pages
+  require every i, other in after.drafts.pages {
+    other == page or after.drafts.values[i] == before.drafts.values[i]
+  }
+
+  claim every unknowns: Unknowns {
+    if before.drafts.value_of(page) is some(had)
+        and after.drafts.value_of(page) is some(held)
+        and unknowns.bytes(held, page) == unknowns.bytes(had, page) {
+      after.is_like(before, unknowns)
+    }
+  }
+}
