@@ -1,5 +1,4 @@
 import ./batch { decode }
-import ./records { Record }
 import ./serial { Files, page_size }
 
 fn load_from(disk: Files, wanted: [PageId]) -> List<(PageId, Image)> {

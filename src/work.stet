@@ -39,6 +39,8 @@ pub spec fn Work.is_dealt(self) -> Bool {
     }
 }
 
+pub spec fn records_in(batches: [Work]) -> [Record] { batches.flat_map(batch => batch.records) }
+
 pub spec fn Queue.is_share(self, log: [u8], records: [Record], owner: Owner) -> Bool {
   opaque
   @is_in(log) and every first_end: Size {

@@ -108,7 +108,7 @@ proof fn one_draft_changed(before: Shard, after: Shard, position: Int, change: C
   }
 }
 
-proof fn taken_in_turn(
+pub proof fn taken_in_turn(
   start: Shard,
   middle: Shard,
   end: Shard,
@@ -190,4 +190,10 @@ proof fn one_draft_replaced(before: Shard, after: Shard, page: PageId) {
       after.is_like(before, unknowns)
     }
   }
+}
+
+// With no parcels, no page depends on a move.
+pub proof fn ignores_moves(shard: Shard, one: Unknowns, other: Unknowns) {
+  require shard.parcels.is_empty(), identical(one.stored, other.stored)
+  claim every page: PageId { shard.page(page, one) == shard.page(page, other) }
 }
