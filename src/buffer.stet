@@ -32,6 +32,11 @@ pub type Buffer {
   pub readonly stored_sizes: Map<FileId, PageCount>,
   moves: List<Move> = [],  // those that `begin` has left for `finish`
 } where shards.size > 0
+  claim every index, shard in @shards { owns_drafts(Owner { index, of: @shards.size }, shard) }
+
+spec fn owns_drafts(owner: Owner, shard: Shard) -> Bool {
+  every page in shard.drafts.pages { owner.has(page) }
+}
 
 // Whether the buffer, laid over the stored database, gives exactly this one.
 pub spec fn Buffer.shows(self, shown: Database, stored: Database) -> Bool {
@@ -139,12 +144,14 @@ pub fn Buffer.begin(edit self, batches: [Work]) -> List<PageId> {
 fn take_share(edit shard: Shard, owner: Owner, batches: [Work], stored: Map<FileId, PageCount>) {
   proved require every batch in batches { batch.is_dealt() and batch.queues.size == owner.of }
   claim shard.has_taken(old shard, owner.share(records_in(batches), 0), stored)
+  claim if owns_drafts(owner, old shard) { owns_drafts(owner, shard) }
 
   var first_end = 0
   for done, work in batches {
     spec earlier = records_in(batches[..done])
 
     invariant first_end == 2 * moves_in(earlier).size
+    invariant if owns_drafts(owner, old shard) { owns_drafts(owner, shard) }
     invariant shard.has_taken(old shard, owner.share(earlier, 0), stored)
 
     spec before = shard
@@ -417,26 +424,152 @@ fn Buffer.put_image(edit self, end: Size, take made: Draft, holders: [Holder]) {
   @shards[holders[end].shard].put_left(holders[end].index, end, image)
 }
 
-pub fn Buffer.changes(self) -> List<FileChange> {
-  var changes = Map<FileId, FileChange>()
-  for shard in @shards {
-    // Every shard has seen each truncation, but only its own pages have extended the file.
-    for file, extent in shard.extents {
-      edit change =
-        changes.get_or_insert(file, FileChange { file, kept: extent.kept, size: 0, pages: [] })
-      change.size = max(change.size, extent.size)
-    }
+// ## Checkpoints
 
-    for page in shard.drafts.pages { changes[page.file].pages.push(page.number) }
+pub fn Buffer.changes(self) -> List<FileChange> {
+  // They have all that differs from what's stored.
+  claim every shown: Database {
+    every stored: Database {
+      if @shows(shown, stored) { are_all_changes(result, stored, shown) }
+    }
+  }
+
+  claim @is_listed_in(result)
+  claim every change in result { change.pages.is_sorted() }
+
+  var changes = Map<FileId, FileChange>()
+  for done, shard in @shards {
+    invariant every file: FileId { is_change_of(@shards[..done], file, changes.get(file)) }
+
+    spec before = changes
+    add_extents(edit changes, shard.extents)
+    add_pages(edit changes, shard.drafts.pages)
+    prove every file: FileId { is_change_of(@shards[..done + 1], file, changes.get(file)) } by {
+      prove is_change_of(@shards[..done], file, before.get(file))
+      prove @shards[..done + 1] == @shards[..done] + [shard]
+    }
   }
 
   var files = changes.values()
-  files.parallel_each((_, edit change) => change.pages.sort_by_int(number => number))
+  prove @is_listed_in(files)
+  sort_pages(edit files)
+  prove @is_listed_in(files)
+  prove every shown: Database {
+    every stored: Database {
+      if @shows(shown, stored) { are_all_changes(files, stored, shown) }
+    }
+  } by {
+    nothing_is_left_out(self, files, shown, stored)
+  }
+
   files
+}
+
+// Every shard has seen each truncation, but only its own pages have extended the file.
+fn add_extents(edit changes: Map<FileId, FileChange>, extents: Map<FileId, Extent>) {
+  claim every file: FileId {
+    changes.get(file) == with_extent((old changes).get(file), file, extents.get(file))
+  }
+
+  for file, extent in extents {
+    invariant every id: FileId {
+      changes.get(id) == with_extent(
+        (old changes).get(id),
+        id,
+        if _rest.has(id) { none } else { extents.get(id) },
+      )
+    }
+
+    edit change =
+      changes.get_or_insert(file, FileChange { file, kept: extent.kept, size: 0, pages: [] })
+    change.size = max(change.size, extent.size)
+  }
+}
+
+fn add_pages(edit changes: Map<FileId, FileChange>, changed: [PageId]) {
+  claim every file: FileId {
+    has_added(changes.get(file), (old changes).get(file), file, changed)
+  }
+
+  for done, page in changed {
+    invariant every file: FileId {
+      has_added(changes.get(file), (old changes).get(file), file, changed[..done])
+    }
+
+    changes[page.file].pages.push(page.number)
+  }
+}
+
+fn sort_pages(edit files: [FileChange]) {
+  claim every i, change in files { change.is_in_order((old files)[i]) }
+
+  files.parallel_each((_, edit change) => change.sort())
+}
+
+fn FileChange.sort(edit self) {
+  claim @is_in_order(old self)
+
+  @pages.sort_by_int(number => number)
+}
+
+// Whether these changes take one database to another, given the bytes of the pages that they list.
+pub spec fn are_all_changes(files: [FileChange], from: Database, to: Database) -> Bool {
+  opaque
+  (every change in files { change.leads(from, to) }) and every page: PageId {
+    (any change in files { change.file == page.file })
+      or (to.size(page.file) == from.size(page.file) and to.page(page) == from.page(page))
+  }
+}
+
+spec fn FileChange.leads(self, from: Database, to: Database) -> Bool {
+  opaque
+  @size == to.size(@file) and every number: PageNumber {
+    page = PageId { file: @file, number }
+    if @pages.has(number) {
+      number < @size
+    } else {
+      to.page(page) == if number < @kept { from.page(page) } else { from.blank() }
+    }
+  }
+}
+
+// Whether the changes list just the pages that have drafts.
+spec fn Buffer.is_listed_in(self, files: [FileChange]) -> Bool {
+  (every change in files { is_change_of(@shards, change.file, change) }) and every file: FileId {
+    (any change in files { change.file == file }) or is_change_of(@shards, file, none)
+  }
+}
+
+spec fn is_change_of(shards: [Shard], file: FileId, listed: FileChange?) -> Bool {
+  opaque
+  change = listed else return every shard in shards { not shard.extents.has(file) }
+  change.file == file
+    and (any shard in shards { shard.extents.get(file)?.kept == change.kept })
+    and (any shard in shards { shard.extents.get(file)?.size == change.size })
+    and (every shard in shards { (shard.extents.get(file)?.size else 0) <= change.size })
+    and every number: PageNumber {
+      change.pages.has(number)
+        == any shard in shards { shard.drafts.pages.has(PageId { file, number }) }
+    }
 }
 
 // Brings a page up to date, if it has changed or isn't among those that are kept.
 pub fn Buffer.update(self, page: PageId, edit bytes: [u8]) {
+  require bytes.size == @page_size
+  claim every shown: Database {
+    every stored: Database {
+      every change: FileChange {
+        is_given = page.number >= change.kept
+          or (change.pages.has(page.number) and old bytes == stored.page(page))
+        if @shows(shown, stored) and is_change_of(@shards, page.file, change) and is_given {
+          bytes == shown.page(page)
+        }
+      }
+    }
+  } by {
+    page_is_shown(self, page, change, shown, stored)
+  }
+
   match @shards[page.spread(@shards.size)].drafts.get(page) {
     some(held) => held.render(edit bytes)
     none => bytes.fill(0)

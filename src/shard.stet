@@ -44,6 +44,13 @@ pub type Shard {
     @extents.get(page.file) is some(extent) and page.number < extent.size
   }
 
+  // Only a page that's kept starts from its stored bytes.
+  claim every page in @drafts.pages {
+    if @drafts.value_of(page)?.base is some(:stored) {
+      @extents.get(page.file) is some(extent) and page.number < extent.kept
+    }
+  }
+
   // A draft that waits for a move has a parcel there.
   claim every page in @drafts.pages {
     if @drafts.value_of(page) is some(held) and held.base is :moved(end) {
@@ -105,6 +112,13 @@ pub spec fn Shard.has_taken(
     }
 }
 
+pub spec fn Shard.has_only_drafts_for(self, before: Shard, taken: [Step]) -> Bool {
+  opaque
+  every page in @drafts.pages {
+    before.drafts.pages.has(page) or any step in taken { step.is_on(page) }
+  }
+}
+
 pub fn Shard.new(page_size: PageSize) -> Shard { Shard { page_size } }
 
 // Takes its part of a batch, the ends of whose moves are numbered from `first_end`.
@@ -118,10 +132,12 @@ pub fn Shard.run(
   spec all = queue.steps(log, first_end)
   proved require queue.is_in(log)
   claim @has_taken(old self, all, stored)
+  claim @has_only_drafts_for(old self, all)
 
   var done = 0, ends_done = 0, truncations_done = 0, positions = [0; group_size]
   while done < queue.entries.size {
     invariant 0 <= done <= all.size and @has_taken(old self, all[..done], stored)
+    invariant @has_only_drafts_for(old self, all)
     invariant ends_done == queue.entries[..done].count(entry => entry.is_move())
     invariant 0 <= truncations_done <= queue.truncations.size
     invariant every k, at in queue.truncations { (k < truncations_done) == (at < done) }
@@ -159,14 +175,14 @@ inline fn Shard.find_drafts(
   require group.size <= group_size
   proved require taken.size == group.size and every i, entry in group { taken[i].is_on(entry.page) }
   claim every i, entry in group { @drafts.pages.get(positions[i]) == entry.page }
-  claim @has_pages_of(old self, stored)
+  claim @has_pages_of(old self, stored) and @has_only_drafts_for(old self, taken)
   claim every file: FileId {
     @extent_of(file, stored) == extent_after_all((old self).extent_of(file, stored), file, taken)
   }
 
   for i, entry in group {
     invariant every k in 0..i { @drafts.pages.get(positions[k]) == group[k].page }
-    invariant @has_pages_of(old self, stored)
+    invariant @has_pages_of(old self, stored) and @has_only_drafts_for(old self, taken)
     invariant every file: FileId {
       @extent_of(file, stored)
         == extent_after_all((old self).extent_of(file, stored), file, taken[..i])

@@ -19,6 +19,10 @@ pub spec fn Owner.has(self, page: PageId) -> Bool { page.spread(@of) == @index }
 // The steps that it has to take for some records, the ends of whose moves are numbered from
 // `first_end`.
 pub spec fn Owner.share(self, records: [Record], first_end: Int) -> [Step] {
+  claim every step in result {
+    every page: PageId { @has(page) or not step.is_on(page) }
+  }
+
   last = records.last() else return []
   earlier = records[..records.size - 1]
   @share(earlier, first_end) + @steps_for(last, first_end + 2 * moves_in(earlier).size)

@@ -312,3 +312,110 @@ proof fn nothing_is_unknown(before: Buffer, after: Buffer, shown: Database, stor
     }
   }
 }
+
+// ## Checkpoints
+
+spec fn with_extent(had: FileChange?, file: FileId, extent: Extent?) -> FileChange? {
+  Extent { kept, size } = extent else return had
+  change = had else FileChange { file, kept, size, pages: [] }
+  FileChange { ..change, size: max(change.size, size) }
+}
+
+spec fn has_added(now: FileChange?, before: FileChange?, file: FileId, changed: [PageId]) -> Bool {
+  had = before else return now is none
+  now is some(change)
+    and change == FileChange { ..had, pages: change.pages }
+    and every number: PageNumber {
+      change.pages.has(number) == (had.pages.has(number) or changed.has(PageId { file, number }))
+    }
+}
+
+spec fn FileChange.is_in_order(self, before: FileChange) -> Bool {
+  @pages.is_sorted()
+    and self == FileChange { ..before, pages: @pages }
+    and every number: PageNumber { @pages.has(number) == before.pages.has(number) }
+}
+
+proof fn extent_is_shown(buffer: Buffer, change: FileChange, shown: Database, stored: Database) {
+  require buffer.shows(shown, stored), is_change_of(buffer.shards, change.file, change)
+  claim change.size == shown.size(change.file)
+  claim every shard in buffer.shards {
+    shard.extent_of(change.file, buffer.stored_sizes).kept == change.kept
+  }
+
+  extents = buffer.extents_of(change.file)
+  prove add_up_to(extents, shown.size(change.file))
+  prove every k, shard in buffer.shards {
+    extents[k] == shard.extent_of(change.file, buffer.stored_sizes)
+      and extents[k].kept <= extents[k].size
+  }
+}
+
+proof fn page_is_shown(
+  buffer: Buffer,
+  page: PageId,
+  change: FileChange,
+  shown: Database,
+  stored: Database,
+) {
+  require buffer.shows(shown, stored), is_change_of(buffer.shards, page.file, change)
+
+  spec owner = buffer.shards[page.spread(buffer.shards.size)]
+  claim change.pages.has(page.number) == owner.drafts.pages.has(page)
+  claim match owner.drafts.value_of(page) {
+    some(held) => (held.base is :moved(_) or shown.page(page) == held.page(stored.page(page)))
+      and (held.base is not :stored or page.number < change.kept)
+    none => shown.page(page)
+      == if page.number < change.kept { stored.page(page) } else { stored.blank() }
+  }
+
+  extent_is_shown(buffer, change, shown, stored)
+  owner_has_page(buffer, page, shown, stored)
+}
+
+proof fn owner_has_page(buffer: Buffer, page: PageId, shown: Database, stored: Database) {
+  require buffer.shows(shown, stored)
+
+  spec unknowns = Unknowns { stored, all_given: [], all_left: [] }
+  claim buffer.shards[page.spread(buffer.shards.size)].page(page, unknowns) == shown.page(page)
+
+  prove buffer.holds(shown, unknowns)
+}
+
+proof fn nothing_is_left_out(
+  buffer: Buffer,
+  files: [FileChange],
+  shown: Database,
+  stored: Database,
+) {
+  require buffer.shows(shown, stored), buffer.is_listed_in(files)
+  claim are_all_changes(files, stored, shown)
+
+  prove every change in files { change.leads(stored, shown) } by {
+    change_leads(buffer, change, shown, stored)
+  }
+
+  prove every page: PageId {
+    if is_change_of(buffer.shards, page.file, none) {
+      shown.size(page.file) == stored.size(page.file) and shown.page(page) == stored.page(page)
+    }
+  } by {
+    owner_has_page(buffer, page, shown, stored)
+    prove add_up_to(buffer.extents_of(page.file), shown.size(page.file))
+  }
+}
+
+proof fn change_leads(buffer: Buffer, change: FileChange, shown: Database, stored: Database) {
+  require buffer.shows(shown, stored), is_change_of(buffer.shards, change.file, change)
+  claim change.leads(stored, shown)
+
+  extent_is_shown(buffer, change, shown, stored)
+  prove every number in change.pages { number < change.size }
+  prove every number: PageNumber {
+    page = PageId { file: change.file, number }
+    change.pages.has(number)
+      or shown.page(page) == if number < change.kept { stored.page(page) } else { stored.blank() }
+  } by {
+    page_is_shown(buffer, PageId { file: change.file, number }, change, shown, stored)
+  }
+}

@@ -17,7 +17,7 @@ spec fn Shard.has_found(
   stored: Map<FileId, PageCount>,
 ) -> Bool {
   @drafts.pages.get(position) == page
-    and before.drafts.pages.is_prefix_of(@drafts.pages)
+    and (@drafts.pages == before.drafts.pages or @drafts.pages == before.drafts.pages + [page])
     and @has_pages_of(before, stored)
     and every file: FileId {
       had = before.extent_of(file, stored)
