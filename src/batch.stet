@@ -19,23 +19,17 @@ pub fn decode(
   enough_spanning: Int,
   last_commit: Size?,
 ) -> Batch {
-  spec commits = result.end.commit - start.commit
   claim every entry in result.entries {
     entry.record(log) returns _ and entry.record(log).is_valid(page_size)
   }
 
   claim if last_commit is some(last) and start.commit <= last { result.end.commit <= last }
 
-  // It ends at the end of a commit, and every commit up to there has passed its check.
-  claim result.end.offset == start.offset + commits_size(log, commits)
-  claim every n in 0..commits { is_intact(log, start, n) }
+  claim every entry in result.entries { entry.is_in(log, page_size) }
 
-  // The records are from those commits alone, and in log order.
-  claim every entry in result.entries {
-    entry.is_in(log, page_size) and entry.end() <= commits_size(log, commits)
-  }
-
-  claim every i in 1..result.entries.size { result.entries[i - 1].end() <= result.entries[i].start }
+  // It has all the records of some whole commits, in order, and each of those passed its check.
+  claim are_whole_commits(log, start, result.end)
+  claim result.entries == entries_of(log, result.end.commit - start.commit)
 
   var batch = Batch { end: start, damage: none, entries: [], spanning: [] }, at: Size = 0
   batch.entries.reserve(log.size / log_format.typical_record_size)
@@ -45,10 +39,8 @@ pub fn decode(
     invariant done >= 0 and at == commits_size(log, done) and batch.end.offset == start.offset + at
     invariant batch.end.checksum == checksum_after(log, start, done)
     invariant every n in 0..done { is_intact(log, start, n) }
-    invariant every entry in batch.entries { entry.is_in(log, page_size) and entry.end() <= at }
-    invariant every i in 1..batch.entries.size {
-      batch.entries[i - 1].end() <= batch.entries[i].start
-    }
+    invariant every entry in batch.entries { entry.is_in(log, page_size) }
+    invariant batch.entries == entries_of(log, done)
 
     (entry_count, spanning_count) = (batch.entries.size, batch.spanning.size)
     size = {
@@ -73,6 +65,23 @@ pub fn decode(
   }
 
   batch
+}
+
+// Whether `log` begins with the commits from one position to another, and they're all intact.
+pub spec fn are_whole_commits(log: [u8], start: Position, end: Position) -> Bool {
+  opaque
+  count = end.commit - start.commit
+  count >= 0
+    and end.offset == start.offset + commits_size(log, count)
+    and end.checksum == checksum_after(log, start, count)
+    and every n in 0..count { is_intact(log, start, n) }
+}
+
+// The records of the first `count` commits.
+pub spec fn entries_of(log: [u8], count: Int) -> [Entry] {
+  if count <= 0 { return [] }
+  (start, end) = (commits_size(log, count - 1) + 8, commits_size(log, count) - 4)
+  entries_of(log, count - 1) + log_format.entries_from(log[..end.clamp(0, log.size)], start)
 }
 
 // How many bytes the first `count` commits take, going by their sizes.

@@ -27,7 +27,7 @@ const min_parallel_moves = 4
 type Holder { shard: u16, index: u32 }
 
 pub type Buffer {
-  page_size: PageSize,
+  pub readonly page_size: PageSize,
   shards: List<Shard>,
   pub readonly stored_sizes: Map<FileId, PageCount>,
   moves: List<Move> = [],  // those that `begin` has left for `finish`
@@ -512,18 +512,48 @@ fn FileChange.sort(edit self) {
   @pages.sort_by_int(number => number)
 }
 
+// Returns each file's length once these changes have been made.
+pub fn sizes_after(
+  files: [FileChange],
+  take sizes: Map<FileId, PageCount>,
+) -> Map<FileId, PageCount> {
+  claim every from: Database {
+    every to: Database {
+      if from.has_sizes(sizes) and are_all_changes(files, from, to) { to.has_sizes(result) }
+    }
+  }
+
+  for done, change in files {
+    invariant every file: FileId {
+      (any it in files[..done] { it.file == file and sizes.get(file) == it.size })
+        or (sizes.get(file) == (old sizes).get(file)
+          and every it in files[..done] { it.file != file })
+    }
+
+    sizes[change.file] = change.size
+  }
+
+  sizes
+}
+
 // Whether these changes take one database to another, given the bytes of the pages that they list.
 pub spec fn are_all_changes(files: [FileChange], from: Database, to: Database) -> Bool {
   opaque
-  (every change in files { change.leads(from, to) }) and every page: PageId {
-    (any change in files { change.file == page.file })
-      or (to.size(page.file) == from.size(page.file) and to.page(page) == from.page(page))
-  }
+  to.page_size == from.page_size
+    and (every change in files { change.leads(from, to) })
+    and (every file: FileId { is_listed(file, files) or to.size(file) == from.size(file) })
+    and every page: PageId {
+      is_listed(page.file, files) or to.page(page) == from.page(page)
+    }
+}
+
+spec fn is_listed(file: FileId, files: [FileChange]) -> Bool {
+  any change in files { change.file == file }
 }
 
 spec fn FileChange.leads(self, from: Database, to: Database) -> Bool {
   opaque
-  @size == to.size(@file) and every number: PageNumber {
+  @kept <= @size and @size == to.size(@file) and every number: PageNumber {
     page = PageId { file: @file, number }
     if @pages.has(number) {
       number < @size
@@ -535,9 +565,8 @@ spec fn FileChange.leads(self, from: Database, to: Database) -> Bool {
 
 // Whether the changes list just the pages that have drafts.
 spec fn Buffer.is_listed_in(self, files: [FileChange]) -> Bool {
-  (every change in files { is_change_of(@shards, change.file, change) }) and every file: FileId {
-    (any change in files { change.file == file }) or is_change_of(@shards, file, none)
-  }
+  (every change in files { is_change_of(@shards, change.file, change) })
+    and every file: FileId { is_listed(file, files) or is_change_of(@shards, file, none) }
 }
 
 spec fn is_change_of(shards: [Shard], file: FileId, listed: FileChange?) -> Bool {

@@ -189,13 +189,8 @@ pub fn list_records(
   claim (old entries).is_prefix_of(entries)
   claim every i in had..entries.size { entries[i].is_in(log, page_size) }
 
-  // Each begins where the last one ended, and together they're all of the frame's records.
-  claim every i in had..entries.size {
-    entries[i].start == if i == had { frame_start + 8 } else { entries[i - 1].end() }
-  }
-
-  claim if succeeds and frame_start + 8 < log.size - 4 {
-    entries.size > had and entries[entries.size - 1].end() == log.size - 4
+  claim if succeeds {
+    entries == old entries + entries_from(log[..log.size - 4], frame_start + 8)
   }
 
   body = log[..log.size - checksum_size]
@@ -203,15 +198,8 @@ pub fn list_records(
   while start < body.size {
     invariant (old entries).is_prefix_of(entries)
     invariant every i in had..entries.size { entries[i].is_in(log, page_size) }
-    invariant every i in had..entries.size {
-      entries[i].start == if i == had { frame_start + 8 } else { entries[i - 1].end() }
-    }
-
-    invariant if entries.size == had {
-      start == frame_start + 8
-    } else {
-      start == entries[entries.size - 1].end() and start <= body.size
-    }
+    invariant entries + entries_from(body, start)
+      == old entries + entries_from(body, frame_start + 8)
 
     size = checked_size(body[start..], page_size) else fail Damage.bad_record
     entry = Entry {
@@ -225,6 +213,30 @@ pub fn list_records(
     if not entry.is_change() { spanning.push(entry) }
     start += size
   }
+}
+
+// The records from `start` to the end of `body`, each beginning where the last one ends.
+pub spec fn entries_from(body: [u8], start: Int) -> [Entry] {
+  decreases body.size - start
+
+  entry = entry_at(body, start) else return []
+  [entry] + entries_from(body, start + entry.size)
+}
+
+spec fn entry_at(body: [u8], start: Int) -> Entry? {
+  claim if result is some(entry) { 0 < entry.size <= body.size - start }
+
+  if not (0 <= start <= body.size - 9) { return none }
+  tag = body[start]
+  size = match tag {
+    4 => 21
+    5 => 9
+    else => 9 + operands_size(tag, body[start + 9..])
+  }
+
+  if start + size > body.size { return none }
+  page = PageId { file: body.load_le32(start + 1), number: body.load_le32(start + 5) }
+  Entry { page, start: try u32.of(start), size: try u16.of(size), tag }
 }
 
 // Returns the size of the record that `bytes` begins with, if it's whole and valid.

@@ -3,7 +3,8 @@ import io
 import parallel
 import tasks
 import ./buffer { Buffer }
-import ./checkpoint { Manifest, RestartPoint }
+import ./checkpoint { Damaged, Manifest, RestartPoint }
+import ./database { Database }
 import ./gate
 import ./log_file { LogError }
 import ./log_format { Position, typical_record_size }
@@ -53,6 +54,7 @@ type Replay {
   report: Report,
   _only_replay: io.Lock,
 }
+  claim @buffer.page_size == @page_size
 
 // Replays what the standby lacks of the log, and returns the new restart point.
 pub fn run(log: Path, folder: Path, settings: Settings) -> Position {
@@ -114,6 +116,8 @@ fn Replay.apply_until_due(edit self) -> Bool {
   current.read(@log, @applied)
 
   while not current.batches().is_empty() {
+    invariant current.start() == @applied
+
     meetings = @apply(current, edit ahead)
     started = replace(edit now, Clock.monotonic())
     @report.add_window(current.tallies, meetings, now - started)
@@ -142,8 +146,23 @@ fn Settings.window_limits(self) -> window.Limits {
   }
 }
 
-// Returns how many times the workers met.
-fn Replay.apply(edit self, current: Window, edit ahead: Window) -> Int {
+// Returns how many times the workers met. It mustn't fail with a LogError, since a checkpoint
+// follows that, and would save half a window.
+fn Replay.apply(edit self, current: Window, edit ahead: Window) -> Int fails io.Error | Damaged {
+  // No commit is skipped or applied twice.
+  proved require current.start() == @applied
+  claim if succeeds { @applied == current.end and ahead.start() == @applied }
+
+  // The buffer then has what serial replay makes of the window's records, if the disk gave back
+  // what was stored.
+  claim every shown: Database {
+    every stored: Database {
+      if succeeds and (old @buffer).shows(shown, stored) and have_loaded_from(stored) {
+        @buffer.shows(shown.after_all(current.records()), stored)
+      }
+    }
+  }
+
   log = @log
   edit held = @buffer
   (_, (wanted, early_meetings)) = parallel.both_complete(
@@ -166,13 +185,39 @@ fn Replay.apply(edit self, current: Window, edit ahead: Window) -> Int {
   meetings
 }
 
+spec fn have_loaded_from(stored: Database) -> Bool {
+  every Store.load returned loaded { buffer.are_stored(loaded, stored) }
+}
+
 fn Replay.save(edit self) {
+  // A checkpoint has all that has changed up to its restart point, which is the end of a window.
+  claim before Store.save(_, _, next, _) {
+    next.point.position == old @applied and every shown: Database {
+      every stored: Database {
+        if (old @buffer).shows(shown, stored) {
+          buffer.are_all_changes(next.files, stored, shown) and shown.has_sizes(next.point.sizes)
+        }
+      }
+    }
+  }
+
+  claim @saved == old @saved or Store.save returned _
+  claim if succeeds { @saved == @applied }
+
+  // The new buffer goes on from there.
+  claim every shown: Database {
+    every stored: Database {
+      if succeeds and (old @buffer).shows(shown, stored) {
+        @buffer.shows(shown, if @saved == old @saved { stored } else { shown })
+      }
+    }
+  }
+
   if @applied == @saved { return }
 
   started = Clock.monotonic()
   files = @buffer.changes()
-  var sizes = @buffer.stored_sizes
-  for change in files { sizes[change.file] = change.size }
+  sizes = buffer.sizes_after(files, @buffer.stored_sizes)
   point = RestartPoint { page_size: @page_size, position: @applied, sizes }
   next = Manifest { point, files }
   @store.save(@buffer.stored_sizes, next, (page, edit bytes) => @buffer.update(page, edit bytes))

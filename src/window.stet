@@ -5,9 +5,9 @@ import parallel
 import ./batch
 import ./log_file { LogError }
 import ./log_format { Damage, Position }
-import ./records { PageSize }
+import ./records { PageSize, Record }
 import ./report { Tally }
-import ./work { ShardCount, Work }
+import ./work { ShardCount, Work, records_in }
 
 pub data Limits {
   batches: Size,
@@ -24,8 +24,23 @@ pub type Window {
   pub readonly tallies: List<Tally> = [],  // one for each batch
   pub readonly end: Position,
   pub readonly fault: LogError? = none,  // what's wrong with the log at `end`
+  bounds: ProofOnly<List<Position>>,     // where each batch starts, and then where the last ends
 }
   claim @tallies.size <= @work.size and every k in 0..@tallies.size { @work[k].is_dealt() }
+
+  // Its batches are whole commits, one after another, up to its end.
+  claim @bounds.size == @tallies.size + 1 and @bounds[@tallies.size] == @end
+  claim every k in 0..@tallies.size { has_commits(@work[k], @bounds[k], @bounds[k + 1]) }
+
+spec fn has_commits(work: Work, start: Position, end: Position) -> Bool {
+  opaque
+  batch.are_whole_commits(work.log, start, end)
+    and work.records
+      == batch.entries_of(work.log, end.commit - start.commit).map(entry => entry.meaning(work.log))
+}
+
+pub spec fn Window.start(self) -> Position { @bounds[0] }
+pub spec fn Window.records(self) -> [Record] { records_in(@work[..@tallies.size]) }
 
 type Outcome { start: Position, end: Position, damage: Damage? = none, tally: Tally = Tally {} }
 
@@ -35,7 +50,8 @@ pub fn Window.new(
   shards: ShardCount,
   limits: Limits,
 ) -> Window {
-  Window { page_size, shards, limits, work: List.filled(limits.batches, Work {}), end: start }
+  work = List.filled(limits.batches, Work {})
+  Window { page_size, shards, limits, work, end: start, bounds: proof_only([start]) }
 }
 
 pub fn Window.batches(self) -> [Work] {
@@ -47,7 +63,10 @@ pub fn Window.batches(self) -> [Work] {
 // Fills the window with whole commits from `start` on. A fault in the log only ends it, so that the
 // good commits before that get replayed.
 pub fn Window.read(edit self, log: Path, start: Position) {
+  claim @start() == start
+
   (@tallies, @end, @fault) = ([], start, none)
+  @bounds = proof_only([start])
   var outcomes = List<Outcome>()
   @read_batches(io.open(log), edit outcomes) catch LogError(fault) {
     if outcomes.is_empty() { @fault = fault }  // Otherwise a later window comes to it.
@@ -55,7 +74,9 @@ pub fn Window.read(edit self, log: Path, start: Position) {
 
   @decode(edit outcomes)
   var spanning = 0
-  for outcome in take outcomes {
+  for k, outcome in take outcomes {
+    invariant @tallies.size == k and @start() == start
+
     // Nothing after a batch that ended early can be used.
     if outcome.start != @end or spanning >= @limits.enough_spanning { break }
 
@@ -64,6 +85,7 @@ pub fn Window.read(edit self, log: Path, start: Position) {
     @end = outcome.end
     spanning += outcome.tally.spanning_records
     @tallies.push(outcome.tally)
+    @bounds = proof_only(@bounds + [@end])
   }
 }
 
@@ -86,7 +108,11 @@ fn Window.read_batches(edit self, file: io.File, edit outcomes: List<Outcome>) {
 
 fn Window.decode(edit self, edit outcomes: [Outcome]) {
   proved require @tallies.size == 0
-  claim every k in 0..outcomes.size { k < @work.size and @work[k].is_dealt() }
+  claim every k in 0..outcomes.size {
+    k < @work.size
+      and @work[k].is_dealt()
+      and has_commits(@work[k], outcomes[k].start, outcomes[k].end)
+  }
 
   (page_size, shards, limits) = (@page_size, @shards, @limits)
   edit all_work = @work[..]
