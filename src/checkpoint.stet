@@ -176,6 +176,10 @@ pub fn Journal.read(self, run: Run) -> List<u8> {
 
 // Returns a page of one of the manifest's files, or none if it isn't listed.
 pub fn Journal.page(self, change: FileChange, number: PageNumber) -> List<u8>? {
+  claim if succeeds and change.pages.is_sorted() {
+    (result is not none) == change.pages.has(number)
+  }
+
   i = change.pages.partition_point(it => it < number)
   if change.pages.get(i) != number { return none }
   @read(@run_of_one(change, i))

@@ -13,7 +13,12 @@ import ./store
 
 // Pages are written, and the restart point is saved, only where the store's claims cover it.
 claim never uses io.File.write_at except [store.Store.append, store.Store.update_file, io.save_with]
+claim never uses io.File.resize except [store.Store.update_file, store.Store.drop_pages_past]
 claim never uses checkpoint.save_restart_point except [store.Store.install, store.Store.recover]
+
+// Pages are changed only where replay's claims say that it has waited for the readers.
+claim never uses store.Store.save except [replay.Replay.advance]
+claim never uses store.Store.recover except [replay.Replay.open]
 
 // Replays a page log into a standby, on several workers at once.
 data Options { command: Command }

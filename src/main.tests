@@ -263,6 +263,24 @@ test "every reader gets a turn before the replay ends" {
   })
 }
 
+test "a reader beside a short replay sees all of a split or none of it" {
+  with_tool(() => {
+    script = "write 0:0 0 ab\nwrite 1:0 0 c\ncommit\nsplit 0:0 1 1:0\ncommit"
+    _ = run_command("encode - log --page-size 512", input: script)
+    _ = run_command("replay log standby --until 1")
+    (replayed, shown) = simulate(
+      only: [],
+      () => tasks.all(
+        () => run_command("replay log standby"),
+        () => run_command("read standby 0:0 1:0"),
+      ),
+    )
+
+    expect replayed == replayed_to(2)
+    expect shown.stdout is "commit 1\n0:0 ab\n1:0 c\n" | "commit 2\n0:0 a\n1:0 b\n"
+  })
+}
+
 table Concurrent | arguments: Str {
   replay         | "replay log standby"
   read           | read_everything

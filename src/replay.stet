@@ -72,6 +72,8 @@ pub fn run(log: Path, folder: Path, settings: Settings) -> Position {
 }
 
 fn Replay.open(log: Path, folder: Path, settings: Settings) -> Replay {
+  claim before Store.recover(_, _) { gate.enter_to_replay(folder) returned _ }
+
   (page_size, start) = log_file.read_start(log)
   store = Store.create(folder)
   only_replay = io.lock("{folder}/replay.lock", wait: 0s) catch io.Error { reason: :busy, .. } {
@@ -97,6 +99,8 @@ fn Replay.open(log: Path, folder: Path, settings: Settings) -> Replay {
 // Applies batches until a checkpoint is due, and saves it. Returns false if there are no more
 // commits to apply. Readers get their turn between calls.
 fn Replay.advance(edit self) -> Bool {
+  claim before Store.save(_, _, _, _) { gate.enter_to_replay(old @folder) returned _ }
+
   _pages = gate.enter_to_replay(@folder)
   has_more = @apply_until_due() catch LogError(e) {
     @save()  // The commits before the fault are good.

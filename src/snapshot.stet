@@ -23,6 +23,9 @@ pub NoStandby is Shown {
 
 // Waits for a running replay to pause at a commit.
 pub fn Snapshot.open(folder: Path) -> Snapshot {
+  // It looks at nothing until replay has paused.
+  claim before io.open(_) { gate.enter_to_read(folder) returned _ }
+
   pause = gate.enter_to_read(folder) catch io.Error { reason: :missing, .. } { fail NoStandby {} }
   store = Store.at(folder)
   restart_point = store.restart_point() else fail NoStandby {}

@@ -1,0 +1,98 @@
+// These runs are short, so that a simulation can try many orders. src/main.tests has longer ones.
+import sim
+import system { FakeDisk }
+import tasks
+import ./records { Move, Record }
+import ./replay
+import ./serial { Files }
+
+with Fs, Disk, FileInfo, FileControl = FakeDisk.new()
+
+const left = PageId { file: 0, number: 0 }
+const right = PageId { file: 1, number: 1 }
+const added = PageId { file: 1, number: 3 }
+
+// The second commit changes stored pages of two files. The third cuts one off, and grows it again.
+fn commits() -> List<List<Record>> {
+  [
+    [:change(left, :write(0, "boiler")), :change(right, :write(0, "pump"))],
+    [:move(Move { from: left, from_at: 3, to: right, to_at: 0 }), :change(left, :insert(0, "a"))],
+    [:truncate(1, 1), :move(Move { from: left, from_at: 2, to: added, to_at: 0 })],
+  ]
+}
+
+// Saves a checkpoint after each commit.
+fn replay_until(last: Size) {
+  settings = replay.Settings { workers: 1, buffer_pages: 1, checkpoint_every: 0s, until: last }
+  _ = replay.run("log", "standby", settings)
+}
+
+fn start_standby() {
+  io.save("log", serial.log_of(commits()))
+  replay_until(1)
+}
+
+// Reads every page, with a pause after each file. It expects one commit's, and returns that commit.
+fn checked_read(pause: Duration = 0s) -> Int {
+  standby = Snapshot.open("standby")
+  var files = Files()
+  for file, size in standby.visible.sizes {
+    files[file] = List
+      .filled_by(size, number => {
+        standby.page(PageId { file, number: u32(number) }) else panic("it's within its file")
+      })
+      .flatten()
+
+    _ = tasks.sleep(pause)
+  }
+
+  commit = standby.visible.position.commit
+  expect files == serial.replay(commits()[..commit])
+  expect commit >= standby.restart_point.position.commit
+  commit
+}
+
+fn read_beside_replay(delay: Duration) -> (Int, Int) {
+  (_, quick, slow) =
+    tasks.all(() => replay_until(3), () => read_late(delay, 0s), () => read_late(delay + 3ms, 20ms))
+  (quick, slow)
+}
+
+fn read_late(delay: Duration, pause: Duration) -> Int {
+  _ = tasks.sleep(delay)
+  checked_read(pause)
+}
+
+test "a quick reader and a slow one see whole commits, whenever in a replay they come" {
+  var seen = Set<Int>()
+  for delay in 0..120 {
+    io.remove_tree("standby")
+    start_standby()
+    seen.add(read_beside_replay(1ms * delay).0)
+  }
+
+  expect seen == Set.of([1, 2, 3])
+}
+
+test "readers see whole commits, in whatever order their tasks and replay's run" {
+  start_standby()
+  _ = simulate(only: [], () => read_beside_replay(1ms * Sim.below(60)))
+  expect checked_read() == 3
+}
+
+test "a read shows one commit wherever replay is stopped, and then its recovery too" {
+  start_standby()
+  is_power_cut = each(false, true)
+  for changes in [each(0..60), each(0..14)] {
+    Disk.power_loss_after = if is_power_cut { changes } else { -1 }
+    Disk.failing_changes = if is_power_cut { [] } else { [changes] }
+    replay_until(3) catch _ {}
+
+    (Disk.power_loss_after, Disk.failing_changes) = (-1, [])
+    if is_power_cut { Disk.restart(changes) }
+    _ = checked_read()
+  }
+
+  _ = read_beside_replay(0s)
+  expect checked_read() == 3
+}
