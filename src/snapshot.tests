@@ -96,3 +96,26 @@ test "a read shows one commit wherever replay is stopped, and then its recovery 
   _ = read_beside_replay(0s)
   expect checked_read() == 3
 }
+
+test "recovery waits for a read that's under way" {
+  start_standby()
+  for changes in 0..60 {
+    if io.exists("standby/journal") { break }
+    Disk.failing_changes = [changes]
+    expect replay_until(2) fails io.Error { .. }
+  }
+
+  _ = tasks.all(
+    () => {
+      standby = Snapshot.open("standby")
+      _ = tasks.sleep(5s)
+      expect standby.journal is not none and io.exists("standby/journal")
+    },
+    () => {
+      _ = tasks.sleep(1s)
+      replay_until(2)
+    },
+  )
+
+  expect checked_read() == 2 and not io.exists("standby/journal")
+}

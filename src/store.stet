@@ -469,14 +469,42 @@ fn Store.load_piece(self, piece: [PageId], page_size: PageSize) -> List<(PageId,
 
 // Returns some pages of a file, end to end.
 pub fn Store.read_pages(self, id: FileId, numbers: [PageNumber], page_size: PageSize) -> List<u8> {
+  claim never uses files except [files.read]
+  claim if succeeds { result.size == numbers.size * page_size }
+  claim every contents: List<u8> {
+    if succeeds and io.holds(@file_path(id).display(), contents) {
+      are_pages_of(contents, numbers, result, page_size)
+    }
+  }
+
   file = io.open(@file_path(id))
   var found = List.filled(numbers.size * page_size, u8(0))
   for i, number in numbers {
+    invariant every contents: List<u8> {
+      if io.holds(file.name, contents) {
+        are_pages_of(contents, numbers[..i], found[..i * page_size], page_size)
+      }
+    }
+
     size = file.read_at(Int(number) * page_size, edit found.chunk(i, page_size))
     if size < page_size { fail Damaged { file: file.name } }
   }
 
   found
+}
+
+spec fn are_pages_of(
+  contents: [u8],
+  numbers: [PageNumber],
+  found: [u8],
+  page_size: PageSize,
+) -> Bool {
+  found == numbers.flat_map(number => page_of(contents, number, page_size))
+}
+
+spec fn page_of(contents: [u8], number: PageNumber, page_size: PageSize) -> [u8] {
+  at = number * page_size
+  if at + page_size <= contents.size { contents[at..at + page_size] } else { [] }
 }
 
 pub fn Store.save_report(self, text: Str) { io.save(@report_path(), text) }

@@ -130,6 +130,7 @@ test "a damaged journal or restart point is refused" {
   saved[each(0, 5, 7, 20, saved.size / 2, saved.size - 1)] ^= 0x40
   io.save("standby/{name}", saved)
   expect store.recover(point_at(0, 0)) fails Damaged { .. }
+  expect_pages_at(first().point)
 }
 
 test "a file that has lost pages isn't taken to be blank" {
@@ -137,6 +138,11 @@ test "a file that has lost pages isn't taken to be blank" {
   io.save("standby/pages/7", filled('a'))
   expect store.load([PageId { file: 7, number: 1 }], page_size) fails Damaged { .. }
   expect store.save_letters(second()) fails Damaged { .. }
+
+  change = FileChange { file: 7, kept: 3, size: 3, pages: [0] }
+  same_size = Checkpoint { point: point_at(2, 3), change, letters: ['b', 'a', 'a'] }
+  expect store.save_letters(same_size) fails Damaged { .. }
+  expect io.read("standby/pages/7") == filled('a')
 }
 
 test "pages with no restart point aren't overwritten" {
@@ -185,6 +191,40 @@ test "a checkpoint of many pieces, with gaps between its pages" {
     store.save_letters(Checkpoint { point: point_at(commit + 2, 200), change, letters })
     expect io.read("standby/pages/7") == letters.flat_map(filled)
   }
+}
+
+test "a journal with more pieces than are prepared at once" {
+  store = store_after_first()
+  size = 33 * piece_size / page_size + 1
+  pages = List.filled_by(size, i => u32(i))
+  for commit, kept in [3, size] {
+    point = RestartPoint {
+      ..point_at(commit + 2, 0),
+      sizes: Map.of_pairs([(u32(7), PageCount(size))]),
+    }
+
+    letters = pages.map(number => u8((number + commit) % 251))
+    store.save_letters(Checkpoint {
+      point,
+      change: FileChange { file: 7, kept, size, pages },
+      letters,
+    })
+
+    expect io.read("standby/pages/7") == letters.flat_map(filled)
+  }
+}
+
+test "pages that a journal adds are durable, even if a sync of them failed at first" {
+  store = store_after_first()
+  manifest = Manifest { point: second().point, files: [second().change] }
+  _ = store.save_journal(manifest, (page, edit bytes) => bytes.fill(second().letters[page.number]))
+  Disk.syncs_before_failure = each(0..4)
+  expect store.recover(point_at(0, 0)) fails io.Error { .. }
+  Disk.syncs_before_failure = none
+
+  expect store.recover(point_at(0, 0)) == second().point
+  Disk.restart(each(0..4))
+  expect_pages_at(second().point)
 }
 
 // The first release left this journal, which cuts file 7 to one page and writes "c" in page 3.

@@ -1,0 +1,15 @@
+import system { FakeDisk }
+import ./serial
+
+with Fs, Disk, FileInfo, FileControl = FakeDisk.new()
+
+test "after a short read, the next goes on from where that stopped" {
+  log = serial.log_of([[], [], []])
+  io.save("log", log)
+
+  // This answer fills in no bytes, so they're there already.
+  var bytes = copy log[16..21]
+  Disk.read_at.answer_next(:ok(5))
+  read_part(edit bytes, io.open("log"), serial.start_of(log), log.size - 16)
+  expect bytes == log[16..]
+}
