@@ -97,14 +97,29 @@ test "a read shows one commit wherever replay is stopped, and then its recovery 
   expect checked_read() == 3
 }
 
-test "recovery waits for a read that's under way" {
+fn leave_a_journal() {
   start_standby()
   for changes in 0..60 {
     if io.exists("standby/journal") { break }
     Disk.failing_changes = [changes]
     expect replay_until(2) fails io.Error { .. }
   }
+}
 
+test "a read waits for a recovery that's under way" {
+  leave_a_journal()
+  _ = tasks.all(
+    () => replay_until(2),
+    () => {
+      while io.read("standby/pages/0").starts_with("boiler") { _ = tasks.sleep(1ms) }
+      expect io.exists("standby/journal")
+      expect Snapshot.open("standby").journal is none
+    },
+  )
+}
+
+test "recovery waits for a read that's under way" {
+  leave_a_journal()
   _ = tasks.all(
     () => {
       standby = Snapshot.open("standby")
