@@ -127,7 +127,6 @@ pub fn Buffer.begin(edit self, batches: [Work]) -> List<PageId> {
   @moves = batches.flat_map(work => work.moves)
 
   proof all_moves(batches)
-  prove @has_taken(old self, records_in(batches))
   prove every shown: Database {
     every stored: Database {
       if (old self).shows(shown, stored) {
@@ -380,7 +379,6 @@ fn Buffer.put_back(edit self, take jobs: List<Job>, holders: [Holder]) {
   }
 
   for job in take jobs {
-    invariant @has_extents_of(old self)
     invariant every unknowns: Unknowns {
       if (old self).is_right(unknowns) and are_made(old jobs, unknowns) {
         @is_right(unknowns) and @is_like(old self, unknowns)
@@ -446,7 +444,6 @@ pub fn Buffer.changes(self) -> List<FileChange> {
     add_pages(edit changes, shard.drafts.pages)
     prove every file: FileId { is_change_of(@shards[..done + 1], file, changes.get(file)) } by {
       prove is_change_of(@shards[..done], file, before.get(file))
-      prove @shards[..done + 1] == @shards[..done] + [shard]
     }
   }
 

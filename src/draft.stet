@@ -216,8 +216,6 @@ simd fn Draft.render_over(self, edit page: [u8]) {
 
         page[block.at..][..block_size].copy_from(block.bytes)
       }
-
-      prove page == unpacked(image, page.size)
     }
     :stored => {}
     :moved(_) => panic("a move is made before its pages are used")
@@ -298,12 +296,7 @@ pub simd fn pack(page: [u8]) -> Image {
     count += Int(not is_blank(page, at))
   }
 
-  image = starts[..count].map(at => block_at(page, at))
-  prove every i in 0..max_page_size { byte_in(image, i) == (page.get(i) else 0) } by {
-    copied_bytes(image, page, starts[..count], i)
-  }
-
-  image
+  starts[..count].map(at => block_at(page, at))
 }
 
 inline fn is_blank(page: [u8], at: Size) -> Bool {

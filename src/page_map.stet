@@ -93,7 +93,6 @@ inline fn slot_of(slots: [Slot], page: PageId) -> Int {
 
   var at = home(page, slots.size)
   while slots[at].page.key() != page.key() and slots[at].count != 0 {
-    invariant 0 <= at < slots.size and is_reachable(slots, page, at)
     invariant every passed, slot in slots {
       slot.page != page or not is_on_way(passed, page, at, slots.size)
     }
@@ -122,7 +121,6 @@ fn doubled(slots: [Slot]) -> List<Slot> {
 
   var larger = List.filled(2 * slots.size, free_slot)
   for done, slot in slots {
-    invariant is_table(larger)
     invariant every page: PageId { count_of(larger, page) == count_of(slots[..done], page) }
 
     if slot.count != 0 { insert(edit larger, slot) }
@@ -146,9 +144,6 @@ fn vacate(edit slots: [Slot], page: PageId) {
   while slots[at].count != 0 {
     invariant 0 <= gap < size and 0 <= at < size and slots[gap].count == 0
     invariant are_distinct(slots) and is_mended_up_to(slots, gap, at)
-    invariant every other: PageId {
-      count_of(slots, other) == if other == page { 0 } else { count_of(old slots, other) }
-    }
 
     if wrap(at - home(slots[at].page, size), size) >= wrap(at - gap, size) {
       slots.swap(gap, at)

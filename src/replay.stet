@@ -120,6 +120,7 @@ fn Replay.apply_until_due(edit self) -> Bool {
   current.read(@log, @applied)
 
   while not current.batches().is_empty() {
+    // Each window starts where the last one ended.
     invariant current.start() == @applied
 
     meetings = @apply(current, edit ahead)

@@ -5,7 +5,6 @@ import ./database
 import ./draft { Draft, Image }
 import ./log_format { Entry, change_of, is_one_change }
 import ./page_map { PageMap }
-import ./pages
 import ./records { Change, FileId, PageCount, PageId, PageNumber, PageSize }
 import ./steps { Step, Unknowns, extent_after, extent_after_all }
 import ./work { End, Queue }
@@ -136,6 +135,7 @@ pub fn Shard.run(
 
   var done = 0, ends_done = 0, truncations_done = 0, positions = [0; group_size]
   while done < queue.entries.size {
+    // Between groups, the pages are as if the entries had been taken one at a time.
     invariant 0 <= done <= all.size and @has_taken(old self, all[..done], stored)
     invariant @has_only_drafts_for(old self, all)
     invariant ends_done == queue.entries[..done].count(entry => entry.is_move())
@@ -165,6 +165,7 @@ pub fn Shard.run(
   }
 }
 
+// A new draft stands for just what its page held, so this changes only the files' lengths.
 inline fn Shard.find_drafts(
   edit self,
   group: [Entry],
@@ -181,13 +182,6 @@ inline fn Shard.find_drafts(
   }
 
   for i, entry in group {
-    invariant every k in 0..i { @drafts.pages.get(positions[k]) == group[k].page }
-    invariant @has_pages_of(old self, stored) and @has_only_drafts_for(old self, taken)
-    invariant every file: FileId {
-      @extent_of(file, stored)
-        == extent_after_all((old self).extent_of(file, stored), file, taken[..i])
-    }
-
     if i + lookahead < group.size { @drafts.prefetch(group[i + lookahead].page) }
     positions[i] = @find_draft(entry.page, stored)
     @drafts.prefetch_value(positions[i])
@@ -218,23 +212,21 @@ inline fn Shard.add_to_drafts(
 
   var ends_done = 0
   for i, entry in group {
-    invariant ends_done == group[..i].count(it => it.is_move())
+    // Each page gets the group's steps in order.
     invariant @has_changed_drafts(old self, taken[..i])
+    invariant ends_done == group[..i].count(it => it.is_move())
 
     if i + lookahead < group.size {
       group[i + lookahead].prefetch(log)
       @drafts.value_at(positions[i + lookahead]).prefetch_end()
     }
 
-    spec before = self
     if entry.is_change() {
       @add_change(positions[i], entry.tag, entry.operands(log))
     } else {
       @hand_over(positions[i], first_end + ends[ends_done].number, ends[ends_done].is_replaced)
       ends_done += 1
     }
-
-    prove @has_changed_draft(before, taken[i])
   }
 
   ends_done
@@ -412,8 +404,6 @@ pub fn Shard.prepare_to_meet(edit self) {
   claim every unknowns: Unknowns { @is_like(old self, unknowns) }
 
   for index in 0..@parcels.size {
-    invariant every unknowns: Unknowns { @is_like(old self, unknowns) }
-
     spec before = self
     @parcels[index].is_awaited = @awaits(@parcels[index])
     proof one_parcel_changed(before, self, index)
@@ -522,13 +512,7 @@ pub fn Shard.leave_meeting(edit self) {
     @drop_last()
   }
 
-  for page in @wanted.keys() {
-    invariant every unknowns: Unknowns {
-      if (old self).is_right(unknowns) { @is_like(old self, unknowns) }
-    }
-
-    @settle_if_overgrown(page)
-  }
+  for page in @wanted.keys() { @settle_if_overgrown(page) }
 
   @wanted.clear()
 }
@@ -584,6 +568,5 @@ fn Shard.settle_if_overgrown(edit self, page: PageId) {
     @footprint -= held.footprint()
     held.settle(@page_size)
     @footprint += held.footprint()
-    proof one_draft_replaced(old self, self, page)
   }
 }

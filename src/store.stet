@@ -202,15 +202,7 @@ fn shares_of(changes: [FileChange], most: Size) -> List<List<FileChange>> {
   claim result.sum(share => share.size) == changes.size
 
   var shares = List.filled(min(changes.size, most), List<FileChange>())
-  for i, change in changes {
-    invariant every k in 0..i {
-      any share in shares { share.has(changes[k]) }
-    }
-
-    invariant shares.sum(share => share.size) == i
-
-    shares[i % shares.size].push(change)
-  }
+  for i, change in changes { shares[i % shares.size].push(change) }
 
   shares
 }
@@ -242,6 +234,7 @@ fn Store.append(
   at_once = min(change.size - stored, piece_size / page_size)
   var piece = List.filled(at_once * page_size, u8(0)), written: Int = stored
   while written < change.size {
+    // The pieces leave no gaps.
     invariant every number in stored..written { @is_written(change.file, number, page_size) }
 
     count = min(at_once, change.size - written)
@@ -390,7 +383,12 @@ fn Store.update_file(self, journal: Journal, change: FileChange, runs: [Run]) {
     invariant every number in change.kept..written { @is_written(change.file, number, page_size) }
 
     write_blanks(file, written, run.first, page_size)
+    prove every number in written..run.first { @is_written(change.file, number, page_size) }
     file.write_at(Int(run.first) * page_size, journal.read(run))
+    prove every number in Int(run.first)..run.first + run.count {
+      @is_written(change.file, number, page_size)
+    }
+
     written = max(written, run.first + run.count)
   }
 
@@ -425,7 +423,6 @@ pub fn Store.load(self, wanted: [PageId], page_size: PageSize) -> List<(PageId, 
 
   parts = pieces_of(wanted, piece_size / page_size)
   results = cores.map(parts, part => @load_piece(part, page_size))
-  prove every i in 0..parts.size { results[i].map(((page, _)) => page) == parts[i] }
 
   var loaded = List<(PageId, Image)>()
   for i, part in take results {

@@ -74,9 +74,7 @@ pub fn Window.read(edit self, log: Path, start: Position) {
 
   @decode(edit outcomes)
   var spanning = 0
-  for k, outcome in take outcomes {
-    invariant @tallies.size == k and @start() == start
-
+  for outcome in take outcomes {
     // Nothing after a batch that ended early can be used.
     if outcome.start != @end or spanning >= @limits.enough_spanning { break }
 

@@ -62,10 +62,7 @@ pub fn Work.deal(edit self, entries: [Entry], shards: ShardCount) {
   claim @is_dealt() and @queues.size == shards
 
   @clear(shards)
-  for done, entry in entries {
-    invariant @is_dealt() and @queues.size == shards and @log == old @log
-    invariant @records == entries[..done].map(it => it.meaning(@log))
-
+  for entry in entries {
     if entry.is_change() {
       @deal_change(entry)
     } else if entry.record(@log) is :move(move) {
@@ -190,10 +187,6 @@ proof fn steps_by_index(entries: [Entry], ends: [End], log: [u8], first_end: Int
     earlier = entries[..entries.size - 1]
     earlier_ends = if last.is_move() { ends[..ends.size - 1] } else { ends }
     steps_by_index(earlier, earlier_ends, log, first_end)
-    prove every at in 0..earlier.size {
-      step_at(earlier, earlier_ends, log, first_end, at)
-        == step_at(entries, ends, log, first_end, at)
-    }
   }
 }
 

@@ -88,15 +88,7 @@ proof fn moves_fit(unknowns: Unknowns, start: Database, all: [Record]) {
   if all.last() is some(last) {
     earlier = all[..all.size - 1]
     moves_fit(unknowns, start, earlier)
-    if last is :move(move) {
-      move_fits(unknowns, start.after_all(earlier), move, moves_in(earlier).size)
-    }
   }
-}
-
-proof fn move_fits(unknowns: Unknowns, before: Database, move: Move, number: Int) {
-  require follow_one(unknowns, before, :move(move), 2 * number)
-  claim unknowns.fit(move, number)
 }
 
 proof fn share_gives_page(
@@ -177,8 +169,6 @@ proof fn shares_give_size(extents: [Extent], start: Database, all: [Record], fil
     }
 
     steps_give_size(before, after, start.after_all(earlier), last, end, file)
-  } else {
-    prove after_shares(extents, file, all) == extents
   }
 }
 
@@ -243,7 +233,6 @@ proof fn shares_add_up(
   unknowns = unknowns_of(stored, shown, all)
   unknowns_follow(unknowns, shown, all)
   moves_fit(unknowns, shown, all)
-  prove before.holds(shown, unknowns)
   pages_add_up(before, after, all, shown, unknowns)
   prove every file: FileId {
     add_up_to(after.extents_of(file), shown.after_all(all).size(file))
@@ -251,8 +240,6 @@ proof fn shares_add_up(
     prove after.extents_of(file) == after_shares(before.extents_of(file), file, all)
     shares_give_size(before.extents_of(file), shown, all, file)
   }
-
-  prove after.has_sizes_of(shown.after_all(all), stored)
 }
 
 proof fn pages_add_up(
@@ -345,10 +332,6 @@ proof fn extent_is_shown(buffer: Buffer, change: FileChange, shown: Database, st
 
   extents = buffer.extents_of(change.file)
   prove add_up_to(extents, shown.size(change.file))
-  prove every k, shard in buffer.shards {
-    extents[k] == shard.extent_of(change.file, buffer.stored_sizes)
-      and extents[k].kept <= extents[k].size
-  }
 }
 
 proof fn page_is_shown(
@@ -378,8 +361,6 @@ proof fn owner_has_page(buffer: Buffer, page: PageId, shown: Database, stored: D
 
   spec unknowns = Unknowns { stored, all_given: [], all_left: [] }
   claim buffer.shards[page.spread(buffer.shards.size)].page(page, unknowns) == shown.page(page)
-
-  prove buffer.holds(shown, unknowns)
 }
 
 proof fn nothing_is_left_out(

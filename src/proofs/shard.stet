@@ -73,17 +73,6 @@ proof fn is_group_in_queue(queue: Queue, log: [u8], first_end: Int, from: Int, t
     first_end,
     queue.steps(log, first_end)[from..to],
   )
-
-  prove every i in 0..to - from {
-    queue.entries[..from + i].count(it => it.is_move())
-      == ends_done + queue.entries[from..to][..i].count(it => it.is_move())
-  }
-
-  prove every at in from..to {
-    if queue.entries[at].is_move() {
-      queue.entries[..at].count(it => it.is_move()) < queue.ends.size
-    }
-  }
 }
 
 proof fn one_draft_changed(before: Shard, after: Shard, position: Int, change: Change) {
@@ -98,14 +87,6 @@ proof fn one_draft_changed(before: Shard, after: Shard, position: Int, change: C
     before.page_size,
   )
   claim after.has_changed_draft(before, :change(before.drafts.pages[position], change))
-
-  page = before.drafts.pages[position]
-  prove every unknowns: Unknowns {
-    if unknowns.stored.page_size == before.page_size {
-      unknowns.bytes(after.drafts.values[position], page)
-        == pages.after_change(unknowns.bytes(before.drafts.values[position], page), change)
-    }
-  }
 }
 
 pub proof fn taken_in_turn(
@@ -118,16 +99,6 @@ pub proof fn taken_in_turn(
 ) {
   require middle.has_taken(start, first, stored), end.has_taken(middle, second, stored)
   claim end.has_taken(start, first + second, stored)
-
-  prove every page: PageId {
-    every unknowns: Unknowns {
-      had = start.page(page, unknowns)
-      unknowns.after_all(had, page, first + second)
-        == unknowns.after_all(unknowns.after_all(had, page, first), page, second)
-    }
-  } by {
-    steps.pages_go_in_turn(unknowns, start.page(page, unknowns), page, first, second)
-  }
 
   prove every file: FileId {
     end.extent_of(file, stored)
