@@ -30,65 +30,6 @@ pub type Draft {
 }
   claim are_whole(@pending)
 
-// The page that a draft stands for. `start` is what its base stands for, unless that's an image,
-// and then only its size matters.
-pub spec fn Draft.page(self, start: [u8]) -> [u8] {
-  @over(if @base is :image(image) { unpacked(image, start.size) } else { start })
-}
-
-// Whether it's an earlier draft with one more change.
-pub spec fn Draft.has_added(self, before: Draft, change: Change, page_size: Int) -> Bool {
-  (@base == before.base or (@base is :image(_) and before.base is :image(_)))
-    and every start: List<u8> {
-      if start.size == page_size { @page(start) == after_change(before.page(start), change) }
-    }
-}
-
-// What its pending changes make of a page.
-pub spec fn Draft.over(self, page: [u8]) -> [u8] { after_changes(page, @pending) }
-
-pub spec fn Draft.is_settled(self) -> Bool { @pending.size == 0 }
-
-spec fn after_changes(page: [u8], pending: [u8]) -> [u8] {
-  decreases pending.size
-  claim result.size == page.size
-
-  if not begins_with_change(pending) { return page }
-  after_changes(after_change(page, change_of(pending[0], pending[1..])), after_first(pending))
-}
-
-spec fn are_whole(pending: [u8]) -> Bool {
-  decreases pending.size
-
-  pending.size == 0 or (begins_with_change(pending) and are_whole(after_first(pending)))
-}
-
-spec fn begins_with_change(pending: [u8]) -> Bool {
-  pending.size > 0 and operands_size(pending[0], pending[1..]) < pending.size
-}
-
-spec fn after_first(pending: [u8]) -> [u8] {
-  require begins_with_change(pending)
-
-  pending[1 + operands_size(pending[0], pending[1..])..]
-}
-
-pub spec fn unpacked(image: [Block], size: Int) -> [u8] {
-  opaque
-
-  require size >= 0
-  claim result.size == size
-  claim every i in 0..size { result[i] == byte_in(image, i) }
-
-  range_list(0, size).map(i => byte_in(image, i))
-}
-
-spec fn byte_in(image: [Block], i: Int) -> u8 {
-  block = image.last() else return 0
-  if block.at <= i < block.at + block_size { return block.bytes[i - block.at] }
-  byte_in(image[..image.size - 1], i)
-}
-
 const least_room = 256
 
 // What a draft costs besides its lists' items, in the tables that hold it and in the allocator.
@@ -319,4 +260,65 @@ inline fn block_at(page: [u8], at: u16) -> Block {
   var bytes = [u8(0); block_size]
   bytes.copy_from(page[at..][..block_size])
   Block { at, bytes }
+}
+
+// ## Terms for the claims
+
+// The page that a draft stands for. `start` is what its base stands for, unless that's an image,
+// and then only its size matters.
+pub spec fn Draft.page(self, start: [u8]) -> [u8] {
+  @over(if @base is :image(image) { unpacked(image, start.size) } else { start })
+}
+
+// Whether it's an earlier draft with one more change.
+pub spec fn Draft.has_added(self, before: Draft, change: Change, page_size: Int) -> Bool {
+  (@base == before.base or (@base is :image(_) and before.base is :image(_)))
+    and every start: List<u8> {
+      if start.size == page_size { @page(start) == after_change(before.page(start), change) }
+    }
+}
+
+// What its pending changes make of a page.
+pub spec fn Draft.over(self, page: [u8]) -> [u8] { after_changes(page, @pending) }
+
+pub spec fn Draft.is_settled(self) -> Bool { @pending.size == 0 }
+
+spec fn after_changes(page: [u8], pending: [u8]) -> [u8] {
+  decreases pending.size
+  claim result.size == page.size
+
+  if not begins_with_change(pending) { return page }
+  after_changes(after_change(page, change_of(pending[0], pending[1..])), after_first(pending))
+}
+
+spec fn are_whole(pending: [u8]) -> Bool {
+  decreases pending.size
+
+  pending.size == 0 or (begins_with_change(pending) and are_whole(after_first(pending)))
+}
+
+spec fn begins_with_change(pending: [u8]) -> Bool {
+  pending.size > 0 and operands_size(pending[0], pending[1..]) < pending.size
+}
+
+spec fn after_first(pending: [u8]) -> [u8] {
+  require begins_with_change(pending)
+
+  pending[1 + operands_size(pending[0], pending[1..])..]
+}
+
+pub spec fn unpacked(image: [Block], size: Int) -> [u8] {
+  opaque
+
+  require size >= 0
+  claim result.size == size
+  claim every i in 0..size { result[i] == byte_in(image, i) }
+
+  range_list(0, size).map(i => byte_in(image, i))
+}
+
+spec fn byte_in(image: [Block], i: Int) -> u8 {
+  block = image.last() else return 0
+  if block.at <= i < block.at + block_size { return block.bytes[i - block.at] }
+  byte_in(image[..image.size - 1], i)
 }

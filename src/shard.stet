@@ -9,7 +9,7 @@ import ./records { Change, FileId, PageCount, PageId, PageNumber, PageSize }
 import ./steps { Step, Unknowns, extent_after, extent_after_all }
 import ./work { End, Queue }
 
-part proofs/shard
+part shard/meeting, proofs/shard
 
 // Most of a worker's time goes in waiting for memory. So it finds the drafts for a group of records
 // before it adds to them, and in both loops fetches what it will need a few records ahead.
@@ -56,67 +56,6 @@ pub type Shard {
       any parcel in @parcels { parcel.page == page and parcel.end == end }
     }
   }
-
-// What it says that a page holds, or none if it has handed over other bytes than the given ones.
-pub spec fn Shard.page(self, page: PageId, unknowns: Unknowns) -> List<u8>? {
-  opaque
-  if unknowns.stored.page_size != @page_size or not are_right(@parcels, page, unknowns) {
-    return none
-  }
-
-  if @drafts.value_of(page) is some(held) { return unknowns.bytes(held, page) }
-  if @extents.get(page.file) is some(extent) and page.number >= extent.kept {
-    return unknowns.stored.blank()
-  }
-
-  unknowns.stored.page(page)
-}
-
-spec fn are_right(parcels: [Parcel], page: PageId, unknowns: Unknowns) -> Bool {
-  opaque
-  every parcel in parcels { parcel.page != page or parcel.is_right(unknowns) }
-}
-
-pub spec fn Parcel.is_right(self, unknowns: Unknowns) -> Bool {
-  opaque
-  match @contents {
-    :given(had) => unknowns.bytes(had, @page) == unknowns.given(@end)
-    :left(image) => unknowns.unpacked(image) == unknowns.left(@end)
-    :taken => true
-  }
-}
-
-pub spec fn Shard.extent_of(self, file: FileId, stored: Map<FileId, PageCount>) -> Extent {
-  size = stored.get(file) else 0
-  @extents.get(file) else Extent { kept: size, size }
-}
-
-// Whether every page and file is as these steps leave it, taken one at a time and in order.
-pub spec fn Shard.has_taken(
-  self,
-  before: Shard,
-  taken: [Step],
-  stored: Map<FileId, PageCount>,
-) -> Bool {
-  opaque
-  (every page: PageId {
-    every unknowns: Unknowns {
-      if unknowns.stored.has_sizes(stored) {
-        @page(page, unknowns) == unknowns.after_all(before.page(page, unknowns), page, taken)
-      }
-    }
-  })
-    and every file: FileId {
-      @extent_of(file, stored) == extent_after_all(before.extent_of(file, stored), file, taken)
-    }
-}
-
-pub spec fn Shard.has_only_drafts_for(self, before: Shard, taken: [Step]) -> Bool {
-  opaque
-  every page in @drafts.pages {
-    before.drafts.pages.has(page) or any step in taken { step.is_on(page) }
-  }
-}
 
 pub fn Shard.new(page_size: PageSize) -> Shard { Shard { page_size } }
 
@@ -386,187 +325,65 @@ fn Shard.forget(edit self, page: PageId) {
   if @drafts.remove(page) is some(had) { @footprint -= had.footprint() }
 }
 
-// ## Meetings
-// Nothing here changes what a page stands for. It only fills in what was unknown.
+// ## Terms for the claims
 
-pub spec fn Shard.is_right(self, unknowns: Unknowns) -> Bool {
+// What it says that a page holds, or none if it has handed over other bytes than the given ones.
+pub spec fn Shard.page(self, page: PageId, unknowns: Unknowns) -> List<u8>? {
   opaque
-  every page: PageId { @page(page, unknowns) is not none }
+  if unknowns.stored.page_size != @page_size or not are_right(@parcels, page, unknowns) {
+    return none
+  }
+
+  if @drafts.value_of(page) is some(held) { return unknowns.bytes(held, page) }
+  if @extents.get(page.file) is some(extent) and page.number >= extent.kept {
+    return unknowns.stored.blank()
+  }
+
+  unknowns.stored.page(page)
 }
 
-pub spec fn Shard.is_like(self, before: Shard, unknowns: Unknowns) -> Bool {
+spec fn are_right(parcels: [Parcel], page: PageId, unknowns: Unknowns) -> Bool {
   opaque
-  every page: PageId { @page(page, unknowns) == before.page(page, unknowns) }
+  every parcel in parcels { parcel.page != page or parcel.is_right(unknowns) }
 }
 
-// Once it has taken all its records, works out what its pages are still waiting for.
-pub fn Shard.prepare_to_meet(edit self) {
-  claim every unknowns: Unknowns { @is_like(old self, unknowns) }
-
-  for index in 0..@parcels.size {
-    spec before = self
-    @parcels[index].is_awaited = @awaits(@parcels[index])
-    proof one_parcel_changed(before, self, index)
+pub spec fn Parcel.is_right(self, unknowns: Unknowns) -> Bool {
+  opaque
+  match @contents {
+    :given(had) => unknowns.bytes(had, @page) == unknowns.given(@end)
+    :left(image) => unknowns.unpacked(image) == unknowns.left(@end)
+    :taken => true
   }
 }
 
-fn Shard.awaits(self, parcel: Parcel) -> Bool {
-  claim result == @is_waiting_for(parcel)
-
-  @drafts.get(parcel.page) is some(held) and held.base is :moved(end) and end == parcel.end
+pub spec fn Shard.extent_of(self, file: FileId, stored: Map<FileId, PageCount>) -> Extent {
+  size = stored.get(file) else 0
+  @extents.get(file) else Extent { kept: size, size }
 }
 
-// Takes a page that it wanted.
-pub fn Shard.supply(edit self, page: PageId, take image: Image) {
-  claim every unknowns: Unknowns {
-    if unknowns.unpacked(image) == unknowns.stored.page(page) { @is_like(old self, unknowns) }
-  }
-
-  if @wanted[page] is some(index) {
-    @parcels[index].supply(page, image)
-    proof one_parcel_changed(old self, self, index)
-  } else if @drafts.get(page) is some(held) and held.base is :stored {  // It may be gone since.
-    @rebase(page, image)
-  }
-}
-
-fn Parcel.supply(edit self, page: PageId, take image: Image) {
-  require @page == page
-  claim every unknowns: Unknowns {
-    if unknowns.unpacked(image) == unknowns.stored.page(page) {
-      @is_right(unknowns) == (old self).is_right(unknowns)
+// Whether every page and file is as these steps leave it, taken one at a time and in order.
+pub spec fn Shard.has_taken(
+  self,
+  before: Shard,
+  taken: [Step],
+  stored: Map<FileId, PageCount>,
+) -> Bool {
+  opaque
+  (every page: PageId {
+    every unknowns: Unknowns {
+      if unknowns.stored.has_sizes(stored) {
+        @page(page, unknowns) == unknowns.after_all(before.page(page, unknowns), page, taken)
+      }
     }
-  }
-
-  if edit @contents is :given(had) and had.base is :stored {
-    had.base = :image(image)
-  } else {
-    panic("the parcel is waiting for a stored page")
-  }
-}
-
-// Gives up the draft at an end of a move, so that the move can be made.
-pub fn Shard.take_given(edit self, index: Size, end: Size) -> Draft {
-  claim every unknowns: Unknowns {
-    if (old self).is_right(unknowns) {
-      @is_like(old self, unknowns) and unknowns.is_given(result, end)
+  })
+    and every file: FileId {
+      @extent_of(file, stored) == extent_after_all(before.extent_of(file, stored), file, taken)
     }
-  }
-
-  :given(had) = @exchange(index, end, :taken) else panic("a move is made just once")
-  had
 }
 
-pub fn Shard.put_left(edit self, index: Size, end: Size, take image: Image) {
-  claim every unknowns: Unknowns {
-    if (old self).is_right(unknowns) and unknowns.unpacked(image) == unknowns.left(end) {
-      @is_like(old self, unknowns)
-    }
-  }
-
-  _ = @exchange(index, end, :left(image))
-}
-
-pub fn Shard.take_left(edit self, index: Size, end: Size) -> Image {
-  claim every unknowns: Unknowns {
-    if (old self).is_right(unknowns) {
-      @is_like(old self, unknowns) and unknowns.unpacked(result) == unknowns.left(end)
-    }
-  }
-
-  :left(image) =
-    @exchange(index, end, :taken) else panic("a move is made before its bytes are used")
-  image
-}
-
-fn Shard.exchange(edit self, index: Size, end: Size, take contents: Contents) -> Contents {
-  require @parcels[index].end == end
-  spec parcel = (old @parcels)[index]
-  claim result == parcel.contents
-    and @parcels == (old @parcels).with_item_at(index, Parcel { ..parcel, contents })
-  claim every unknowns: Unknowns {
-    if (old self).is_right(unknowns) {
-      parcel.is_right(unknowns)
-        and (@is_like(old self, unknowns) or not @parcels[index].is_right(unknowns))
-    }
-  }
-
-  had = replace(edit @parcels[index].contents, contents)
-  proof one_parcel_changed(old self, self, index)
-  had
-}
-
-// Takes back the parcels that its pages were waiting for.
-pub fn Shard.leave_meeting(edit self) {
-  claim @parcels.is_empty()
-  claim every unknowns: Unknowns {
-    if (old self).is_right(unknowns) { @is_like(old self, unknowns) }
-  }
-
-  while @parcels.last() is some(parcel) {
-    invariant every unknowns: Unknowns {
-      if (old self).is_right(unknowns) { @is_like(old self, unknowns) }
-    }
-
-    if @awaits(parcel) { @unpack_last() }
-    @drop_last()
-  }
-
-  for page in @wanted.keys() { @settle_if_overgrown(page) }
-
-  @wanted.clear()
-}
-
-fn Shard.unpack_last(edit self) {
-  proved require @parcels.last() is some(parcel) and @is_waiting_for(parcel)
-  claim @parcels.last() is some(parcel) and not @is_waiting_for(parcel)
-  claim every unknowns: Unknowns {
-    if (old self).is_right(unknowns) { @is_like(old self, unknowns) }
-  }
-
-  index = @parcels.size - 1
-  Parcel { page, end, .. } = @parcels[index]
-  image = @take_left(index, end)
-  @rebase(page, image)
-  @settle_if_overgrown(page)
-}
-
-fn Shard.drop_last(edit self) {
-  proved require @parcels.last() is some(parcel) and not @is_waiting_for(parcel)
-  claim every unknowns: Unknowns {
-    if (old self).is_right(unknowns) { @is_like(old self, unknowns) }
-  }
-
-  _ = @parcels.pop()
-}
-
-// Supplies the bytes that a page's draft starts from.
-fn Shard.rebase(edit self, page: PageId, take image: Image) {
-  claim @drafts.value_of(page)?.base is some(:image(_))
-  claim every unknowns: Unknowns {
-    if (old @drafts).value_of(page) is some(had)
-        and had.base is not :image(_)
-        and unknowns.unpacked(image) == unknowns.start(had, page) {
-      @is_like(old self, unknowns)
-    }
-  }
-
-  edit held = @drafts.get(page) else panic("the page has a draft")
-  @footprint -= held.footprint()
-  held.base = :image(image)
-  @footprint += held.footprint()
-  proof one_draft_replaced(old self, self, page)
-}
-
-fn Shard.settle_if_overgrown(edit self, page: PageId) {
-  claim every unknowns: Unknowns { @is_like(old self, unknowns) }
-  claim if (old @drafts).value_of(page)?.base is some(:image(_)) {
-    @drafts.value_of(page)?.base is some(:image(_))
-  }
-
-  if edit @drafts.get(page) is some(held) and held.is_overgrown(@page_size) {
-    @footprint -= held.footprint()
-    held.settle(@page_size)
-    @footprint += held.footprint()
+pub spec fn Shard.has_only_drafts_for(self, before: Shard, taken: [Step]) -> Bool {
+  opaque
+  every page in @drafts.pages {
+    before.drafts.pages.has(page) or any step in taken { step.is_on(page) }
   }
 }

@@ -19,9 +19,7 @@ import ./draft { Image }
 import ./pages
 import ./records { FileId, PageCount, PageId, PageNumber, PageSize }
 
-// A task that extends a file mostly waits for its sync, so it takes many to keep the disk busy.
-const writers_per_core = 8
-const max_writers = 64
+part store/appending, store/reading
 
 pub type Store { folder: Path }
 
@@ -137,162 +135,6 @@ fn Store.save_journal(
 
     contents
   })
-}
-
-fn Store.append_all(
-  self,
-  changes: [FileChange],
-  stored_sizes: Map<FileId, PageCount>,
-  page_size: PageSize,
-  update: concurrent fn(PageId, edit [u8]),
-) {
-  claim if succeeds { @are_extended(changes, stored_sizes, page_size) }
-
-  // The files are dealt out in order of how much they grow, so that the cores get even shares.
-  growing = changes
-    .filter(change => change.size > stored_size(stored_sizes, change))
-    .sorted_by(change => stored_size(stored_sizes, change) - change.size)
-  shares = shares_of(growing, cores.count())
-  _ = cores.map(shares, share => @append_share(share, stored_sizes, page_size, update))
-
-  prove every share in shares { @are_extended(share, stored_sizes, page_size) }
-  prove @are_extended(growing, stored_sizes, page_size)
-}
-
-fn Store.append_share(
-  self,
-  share: [FileChange],
-  stored_sizes: Map<FileId, PageCount>,
-  page_size: PageSize,
-  update: concurrent fn(PageId, edit [u8]),
-) {
-  claim if succeeds { @are_extended(share, stored_sizes, page_size) }
-
-  writers = (max_writers / cores.count()).clamp(1, writers_per_core)
-  _ = tasks.map(share, max_tasks: writers, change => {
-    @append(change, stored_size(stored_sizes, change), page_size, update)
-  })
-}
-
-spec fn Store.are_extended(
-  self,
-  changes: [FileChange],
-  stored_sizes: Map<FileId, PageCount>,
-  page_size: PageSize,
-) -> Bool {
-  every change in changes {
-    stored = stored_sizes.get(change.file) else 0
-    if change.size > stored {
-      Store.append(_, change, stored, page_size, _) returned _
-        and every number in stored..change.size { @is_written(change.file, number, page_size) }
-    }
-  }
-}
-
-// A file that no record has named before is empty.
-fn stored_size(stored_sizes: Map<FileId, PageCount>, change: FileChange) -> PageCount {
-  stored_sizes.get(change.file) else 0
-}
-
-fn shares_of(changes: [FileChange], most: Size) -> List<List<FileChange>> {
-  claim every change in changes {
-    any share in result { share.has(change) }
-  }
-
-  claim result.sum(share => share.size) == changes.size
-
-  var shares = List.filled(min(changes.size, most), List<FileChange>())
-  for i, change in changes { shares[i % shares.size].push(change) }
-
-  shares
-}
-
-// Writes the pages that go past a file's stored end.
-fn Store.append(
-  self,
-  change: FileChange,
-  stored: PageCount,
-  page_size: PageSize,
-  update: concurrent fn(PageId, edit [u8]),
-) {
-  require change.size > stored
-
-  // It leaves the stored pages alone.
-  claim before io.File.write_at(_, at, _) { at >= stored * page_size and not io.File.sync called }
-  claim io.File.resize never called
-
-  // It writes all the others to the right file, and then syncs that.
-  claim before io.File.write_at(file, _, _) { @is_name_of(change.file, file.name) }
-  claim if succeeds { @is_synced(change.file) }
-  claim if succeeds {
-    every number in stored..change.size { @is_written(change.file, number, page_size) }
-  }
-
-  file = io.open_to_write(@file_path(change.file), durable: false)
-  if file.size() != stored * page_size { fail Damaged { file: file.name } }
-
-  at_once = min(change.size - stored, piece_size / page_size)
-  var piece = List.filled(at_once * page_size, u8(0)), written: Int = stored
-  while written < change.size {
-    // The pieces leave no gaps.
-    invariant every number in stored..written { @is_written(change.file, number, page_size) }
-
-    count = min(at_once, change.size - written)
-    for i in 0..count {
-      update(PageId { file: change.file, number: u32(written + i) }, edit piece.chunk(i, page_size))
-    }
-
-    file.write_at(written * page_size, piece[..count * page_size])
-    written += count
-  }
-
-  file.sync()
-}
-
-spec fn Store.are_written(self, change: FileChange, page_size: Int) -> Bool {
-  every number in change.pages {
-    if number < change.size { @is_written(change.file, number, page_size) }
-  }
-}
-
-// Whether a write has covered all of a page.
-spec fn Store.is_written(self, id: FileId, number: Int, page_size: Int) -> Bool {
-  any io.File.write_at(file, at, bytes) returned _ {
-    @is_name_of(id, file.name) and covers(at, bytes.size, number, page_size)
-  }
-}
-
-spec fn Store.is_name_of(self, id: FileId, name: Str) -> Bool {
-  opaque
-  @file_path(id) returns _ and name == @file_path(id).display()
-}
-
-spec fn covers(at: Int, size: Int, number: Int, page_size: Int) -> Bool {
-  opaque
-  at <= number * page_size and (number + 1) * page_size <= at + size
-}
-
-spec fn Store.is_synced(self, id: FileId) -> Bool {
-  any io.File.sync(file) returned _ { @is_name_of(id, file.name) }
-}
-
-// Returns what's left for the journal.
-fn after_appending(next: Manifest, stored_sizes: Map<FileId, PageCount>) -> Manifest {
-  claim identical(result.point, next.point) and result.files.size == next.files.size
-  claim every i, change in next.files {
-    rest = result.files[i]
-    rest.file == change.file and rest.size == change.size and every number in change.pages {
-      if number < stored_size(stored_sizes, change) { rest.pages.has(number) }
-    }
-  }
-
-  files = next.files.map(change => {
-    stored = stored_size(stored_sizes, change)
-    appended = max(change.size - stored, 0)
-    FileChange { ..change, pages: change.pages.filter(number => number < stored), appended }
-  })
-
-  Manifest { point: next.point, files }
 }
 
 fn Store.install(self, journal: Journal) {
@@ -416,94 +258,6 @@ fn write_blanks(file: io.File, from: Int, to: Int, page_size: PageSize) {
   for number in from..to { file.write_at(number * page_size, pages.blank(page_size)) }
 }
 
-// Reads pages that the files have, on several threads.
-pub fn Store.load(self, wanted: [PageId], page_size: PageSize) -> List<(PageId, Image)> {
-  // No page is left out, however many pieces they take.
-  claim if succeeds { result.map(((page, _)) => page) == wanted }
-
-  parts = pieces_of(wanted, piece_size / page_size)
-  results = cores.map(parts, part => @load_piece(part, page_size))
-
-  var loaded = List<(PageId, Image)>()
-  for i, part in take results {
-    invariant loaded.map(((page, _)) => page) == parts[..i].flat_map(piece => piece)
-
-    prove part.map(((page, _)) => page) == parts[i]
-    loaded.append(part)
-  }
-
-  loaded
-}
-
-// Divides pages into pieces of one file each.
-fn pieces_of(wanted: [PageId], most: Size) -> List<[PageId]> {
-  claim result.flat_map(piece => piece) == wanted
-  claim every piece in result { is_of_one_file(piece) }
-
-  var pieces = List<[PageId]>()
-  by_file = wanted.chunks_by(page => page.file)
-  for i, of_one_file in by_file {
-    invariant pieces.flat_map(piece => piece) == by_file[..i].flat_map(piece => piece)
-
-    prove is_of_one_file(of_one_file)
-    pieces.append(of_one_file.chunks(most).list())
-  }
-
-  pieces
-}
-
-spec fn is_of_one_file(piece: [PageId]) -> Bool {
-  every page in piece { page.file == piece[0].file }
-}
-
-fn Store.load_piece(self, piece: [PageId], page_size: PageSize) -> List<(PageId, Image)> {
-  proved require is_of_one_file(piece)
-  claim if succeeds { result.map(((page, _)) => page) == piece }
-
-  found = @read_pages(piece[0].file, piece.map(page => page.number), page_size)
-  List.filled_by(piece.size, i => (piece[i], draft.pack(found.chunk(i, page_size))))
-}
-
-// Returns some pages of a file, end to end.
-pub fn Store.read_pages(self, id: FileId, numbers: [PageNumber], page_size: PageSize) -> List<u8> {
-  claim never uses files except [files.read]
-  claim if succeeds { result.size == numbers.size * page_size }
-  claim every contents: List<u8> {
-    if succeeds and io.holds(@file_path(id).display(), contents) {
-      are_pages_of(contents, numbers, result, page_size)
-    }
-  }
-
-  file = io.open(@file_path(id))
-  var found = List.filled(numbers.size * page_size, u8(0))
-  for i, number in numbers {
-    invariant every contents: List<u8> {
-      if io.holds(file.name, contents) {
-        are_pages_of(contents, numbers[..i], found[..i * page_size], page_size)
-      }
-    }
-
-    size = file.read_at(Int(number) * page_size, edit found.chunk(i, page_size))
-    if size < page_size { fail Damaged { file: file.name } }
-  }
-
-  found
-}
-
-spec fn are_pages_of(
-  contents: [u8],
-  numbers: [PageNumber],
-  found: [u8],
-  page_size: PageSize,
-) -> Bool {
-  found == numbers.flat_map(number => page_of(contents, number, page_size))
-}
-
-spec fn page_of(contents: [u8], number: PageNumber, page_size: PageSize) -> [u8] {
-  at = number * page_size
-  if at + page_size <= contents.size { contents[at..at + page_size] } else { [] }
-}
-
 pub fn Store.save_report(self, text: Str) { io.save(@report_path(), text) }
 
 pub fn Store.report(self) -> Text? {
@@ -515,3 +269,32 @@ fn Store.file_path(self, file: FileId) -> Path { "{@folder}/pages/{file}" }
 fn Store.restart_path(self) -> Path { "{@folder}/restart" }
 fn Store.journal_path(self) -> Path { "{@folder}/journal" }
 fn Store.report_path(self) -> Path { "{@folder}/report" }
+
+// ## Terms for the claims
+
+spec fn Store.are_written(self, change: FileChange, page_size: Int) -> Bool {
+  every number in change.pages {
+    if number < change.size { @is_written(change.file, number, page_size) }
+  }
+}
+
+// Whether a write has covered all of a page.
+spec fn Store.is_written(self, id: FileId, number: Int, page_size: Int) -> Bool {
+  any io.File.write_at(file, at, bytes) returned _ {
+    @is_name_of(id, file.name) and covers(at, bytes.size, number, page_size)
+  }
+}
+
+spec fn Store.is_name_of(self, id: FileId, name: Str) -> Bool {
+  opaque
+  @file_path(id) returns _ and name == @file_path(id).display()
+}
+
+spec fn covers(at: Int, size: Int, number: Int, page_size: Int) -> Bool {
+  opaque
+  at <= number * page_size and (number + 1) * page_size <= at + size
+}
+
+spec fn Store.is_synced(self, id: FileId) -> Bool {
+  any io.File.sync(file) returned _ { @is_name_of(id, file.name) }
+}
