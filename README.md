@@ -68,12 +68,12 @@ Numbers are little-endian. A record's kind takes 1 byte, a position or a count 2
   src/window.stet and src/batch.stet.
 - **Workers.** The pages are divided into shards, and one worker at a time takes a shard's records,
   in log order. It only adds each change to the page's *draft*. Those are made together later, when
-  there are many, a move needs the page's bytes or a checkpoint does. See src/shard.stet and
-  src/draft.stet.
+  there are many, a move needs the page's bytes or a checkpoint does. See src/work.stet,
+  src/shard.stet and src/draft.stet.
 - **Meetings.** A window's moves then run in rounds, and the workers meet between rounds. A move
   waits only for those whose bytes it needs, and is skipped if all that it leaves is overwritten. A
   truncation goes to every shard, and all of them have taken it before the window ends. The report's
-  meetings are the rounds. See src/schedule.stet and src/buffer.stet.
+  meetings are the rounds. See src/schedule.stet and src/buffer/meeting.stet.
 - **Checkpoints.** Drafts stay in memory until the buffer is full, time is up, the log runs out or a
   reader is waiting. Pages past a file's stored end are then written and synced. The others are
   saved in a journal, written in place and synced, and only then does the restart point move. See
@@ -98,30 +98,61 @@ pace: with a quarter of the default `--buffer-pages` it takes 8 s. `report` show
 
 ## What's proved, and what's only tested
 
+The proofs go from the log's bytes to the pages in memory, and cover the order of a checkpoint's
+writes and syncs. What the disk then holds, and what other processes see, are only tested. Each
+proof is about one step, such as a window or a checkpoint, and none says that replay never panics
+or hangs.
+
 **Proved:**
-- Made on a page's bytes, a write, an insert, a delete and each half of a merge leave exactly the
-  bytes described above. Drafts, and the shorter way in which they split a page, are only tested.
+- **Replay applies whole commits, each once.** A window starts where the last one ended, and has all
+  the records of its commits, in order, and no others. Each of those commits is all there, with a
+  checksum that continues from the one before, and each record is within its pages. Decoding never
+  goes past the last commit that it's asked for. Reading the log's bytes from its file is only
+  tested. See `batch.decode`, `Window` and `Replay.apply`.
+- **A record leaves exactly the bytes described above,** whether it's made at once or kept in a
+  draft. That includes packing a page, and the short way to split one. See src/pages.stet and
+  src/draft.stet.
+- **Records that touch the same page take effect in log order.** Each goes to its pages' shards once
+  and in order, and a shard leaves each page as if it took them one at a time. See `Work.deal` and
+  `Shard.run`.
+- **The pages in memory are serial replay's, for any number of workers.** A new buffer shows the
+  stored database, and each window takes every page and every file's length to what serial replay
+  gives, if the pages that were loaded are the stored ones. src/database.stet says what serial replay
+  is. It doesn't tell an empty file from a missing one, so that's only tested. See `Replay.apply`.
+- **A checkpoint lists all that changed,** with the right length for each file, and its restart point
+  is the end of the last window. The buffer gives serial replay's bytes for each page that's listed.
+  See `Replay.save`, `Buffer.changes` and `Buffer.update`.
+- **The restart point moves only after every changed page has been written and synced,** at its place
+  in the right file, and the files' folder has been synced. That includes blank pages, and finishing
+  a journal after a crash. Pages past a file's stored end are written and synced before the journal
+  is saved, and no other is touched until then. A journal's runs have exactly its pages, and it's
+  removed only after the restart point has moved. That the bytes written are the buffer's, directly
+  or by way of the journal, is only tested. See `Store.save`, `Store.install` and `Journal.runs`.
+- Recovery syncs each file that it cuts back. Loading returns every page that's asked for, and reading
+  stored pages gives the bytes that the file has there. That each loaded page gets its own bytes is
+  only tested.
+- A checkpoint, a recovery and a read each take the pages' lock first. That they keep it, and that it
+  keeps the others out, is only tested.
 - The schedule gives a round to every move that a page is waiting for, and an earlier round to each
   move whose bytes that one needs. Finding which those are is only tested.
-- A commit passes its check only if all of it is there, and its checksum continues from the one that
-  it's given. A batch's decoding never goes past the last commit that it's asked for.
-- A checkpoint writes nothing before the end that it's given for a file until its journal has been
-  saved. It moves the restart point only after each run of the journal's pages has been written and
-  a sync has followed, and removes the journal only after that. Extending a file succeeds only if a
-  sync followed its writes. That the runs and extensions cover all that changed, in the right files,
-  is only tested.
 
 **Only tested:**
-- That the workers follow the schedule, so that the files match serial replay's byte for byte. They're
-  compared with a plain model on generated logs, and on real threads with a source written in Python.
-- That every record of a decoded batch is within its pages, and that every file that grows has been
-  extended before the journal is saved. These two are stated as claims, which aren't proved yet.
-- That a read shows exactly one commit, beside a running replay and other readers, and after a crash.
+- That the files on the disk match serial replay's byte for byte. They're compared with a plain model
+  on generated logs, and on real threads with a source written in Python, for new and resumed
+  standbys.
+- That a read shows exactly one commit, beside a running replay, a recovery and other readers, and
+  after a crash. Short replays are tried with readers that come at every millisecond, and in many
+  orders.
 - That nothing is lost or done twice after a kill, a power cut or a failing disk. Those are simulated
-  at each file operation, and the built program is also killed for real.
-- That valid commits are accepted, that replay stops at damage, and the report's numbers. The
-  decoder and the search for the longest chain are each compared with a plain version.
+  at each file operation, the last two also in the recovery that follows, and the built program is
+  killed for real.
+- That valid commits are accepted, that damage is reported, and the report's numbers. The decoder and
+  the search for the longest chain are each compared with a plain version.
 
-**Checked as it runs:** the checksums of the log, the journal and the restart point, that the log is
-the one that the standby came from, and that a file has the pages that are read from it or kept.
-Pages have no checksums of their own, so bytes that rot in STANDBY/pages aren't noticed.
+**Checked as it runs:**
+- The checksums of the log, the journal and the restart point, that the log is the one that the
+  standby came from, and that a file has the pages that are read from it or kept. Pages have no
+  checksums of their own, so bytes that rot in STANDBY/pages aren't noticed.
+- That each move is made at most once, and only after the moves and stored pages that it needs, and
+  that no page is left waiting for one. The proof about the pages relies on these checks, so a wrong
+  schedule would stop replay with a panic.

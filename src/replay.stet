@@ -173,6 +173,7 @@ fn Replay.apply(edit self, current: Window, edit ahead: Window) -> Int fails io.
   (_, (wanted, early_meetings)) = parallel.both_complete(
     () => ahead.read(log, current.end),
     () => {
+      // allow(slow-guard): a window has at most four batches.
       lacking = held.begin(current.batches())
       meetings = if lacking.is_empty() { held.finish([]) } else { 0 }
       (lacking, meetings)
