@@ -104,6 +104,7 @@ pub fn Store.save(
   claim before Store.update_file(_, _, _, _) { checkpoint.save_journal returned _ }
 
   // The journal is saved only after the pages that it leaves out.
+  claim before io.sync(_) { Store.append_all returned _ }
   claim before checkpoint.save_journal(_, _, _) { io.sync(@pages_path()) returned _ }
   claim before checkpoint.save_journal(_, _, _) {
     @are_extended(next.files, stored_sizes, next.point.page_size)
@@ -139,6 +140,7 @@ fn Store.save_journal(
 
 fn Store.install(self, journal: Journal) {
   // The restart point moves only after every file has been updated, and its name synced.
+  claim before io.sync(_) { Store.update_files returned _ }
   claim before checkpoint.save_restart_point(_, _) {
     io.sync(@pages_path()) returned _
       and every change in journal.manifest.files { Store.update_file(_, _, change, _) returned _ }
@@ -225,8 +227,12 @@ fn Store.update_file(self, journal: Journal, change: FileChange, runs: [Run]) {
     invariant every number in change.kept..written { @is_written(change.file, number, page_size) }
 
     write_blanks(file, written, run.first, page_size)
+
+    // Without this step and the next, the proof takes a long search.
     prove every number in written..run.first { @is_written(change.file, number, page_size) }
     file.write_at(Int(run.first) * page_size, journal.read(run))
+
+    // One write covers the whole run.
     prove every number in Int(run.first)..run.first + run.count {
       @is_written(change.file, number, page_size)
     }

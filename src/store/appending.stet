@@ -119,6 +119,11 @@ fn Store.append(
 fn after_appending(next: Manifest, stored_sizes: Map<FileId, PageCount>) -> Manifest {
   claim identical(result.point, next.point) and result.files.size == next.files.size
   claim every i, change in next.files {
+    result.files[i].kept == change.kept
+      and result.files[i].appended == max(change.size - stored_size(stored_sizes, change), 0)
+  }
+
+  claim every i, change in next.files {
     rest = result.files[i]
     rest.file == change.file and rest.size == change.size and every number in change.pages {
       if number < stored_size(stored_sizes, change) { rest.pages.has(number) }
