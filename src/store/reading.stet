@@ -11,6 +11,7 @@ pub fn Store.load(self, wanted: [PageId], page_size: PageSize) -> List<(PageId, 
 
   var loaded = List<(PageId, Image)>()
   for i, part in take results {
+    // It has the pages of all the pieces so far.
     invariant loaded.map(((page, _)) => page) == parts[..i].flat_map(piece => piece)
 
     prove part.map(((page, _)) => page) == parts[i]
