@@ -30,3 +30,17 @@ test "a checkpoint is saved when its time is up, even if the buffer has room" {
   var replay = open_replay(0s)
   expect replay.advance() and replay.saved.commit == 1
 }
+
+// ## Others at the same standby
+
+test "no commit is applied twice, even if the lock file is removed and a second replay starts" {
+  var first = open_replay(0s)
+  expect first.advance()
+  io.remove("standby/replay.lock")
+  var second = open_replay(0s)
+
+  expect first.advance()
+  _ = second.advance() catch _ {}
+  expect first.store.restart_point()?.position.commit == 2
+  expect io.read("standby/pages/0") == concat(["baba", List.filled(508, u8(0))])
+}
