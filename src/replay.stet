@@ -207,6 +207,13 @@ fn Replay.save(edit self) {
     }
   }
 
+  // It only goes on top of the checkpoint that the buffer started from, with no other half done.
+  claim before Store.save(_, _, _, _) {
+    last Store.restart_point returned some(found)
+      and found.position == old @saved
+      and Store.interrupted_checkpoint returned none
+  }
+
   claim @saved == old @saved or Store.save returned _
   claim if succeeds { @saved == @applied }
 
