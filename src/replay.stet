@@ -31,13 +31,14 @@ const max_window_batches = 4
 
 const poll_interval = 50ms
 
-pub type Refusal = already_replaying | already_past(commit: Size)
+pub type Refusal = already_replaying | already_past(commit: Size) | standby_changed
 
 pub Refusal is Shown {
   fn text(self) -> Text {
     match self {
       :already_replaying => "another replay is running on this standby"
       :already_past(commit) => "the standby is already past commit {commit}"
+      :standby_changed => "something else changed the standby while this replay was running"
     }
   }
 }
@@ -227,6 +228,11 @@ fn Replay.save(edit self) {
   }
 
   if @applied == @saved { return }
+
+  // The lock doesn't stop anyone from removing its file, or from restoring a copy of the standby.
+  if @store.restart_point()?.position != @saved or @store.interrupted_checkpoint() is not none {
+    fail Refusal.standby_changed
+  }
 
   started = Clock.monotonic()
   files = @buffer.changes()

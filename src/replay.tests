@@ -40,7 +40,34 @@ test "no commit is applied twice, even if the lock file is removed and a second 
   var second = open_replay(0s)
 
   expect first.advance()
-  _ = second.advance() catch _ {}
+  expect second.advance() fails Refusal.standby_changed
   expect first.store.restart_point()?.position.commit == 2
+  expect io.read("standby/pages/0") == concat(["baba", List.filled(508, u8(0))])
+}
+
+test "replay stops if an older copy of the standby is restored under it" {
+  var replay = open_replay(0s)
+  expect replay.advance()
+  (page, restart) = (io.read("standby/pages/0"), io.read("standby/restart"))
+  expect replay.advance()
+  io.save("standby/pages/0", page)
+  io.save("standby/restart", restart)
+
+  expect replay.advance() fails Refusal.standby_changed
+  expect io.read("standby/pages/0") == page and io.read("standby/restart") == restart
+}
+
+test "wherever a second replay is stopped, the first goes on only from a whole checkpoint" {
+  var first = open_replay(0s)
+  expect first.advance()
+  io.remove("standby/replay.lock")
+  var second = open_replay(0s)
+  Disk.failing_changes = [each(0..30)]
+  _ = second.advance() catch _ {}
+  Disk.failing_changes = []
+
+  _ = first.advance() catch Refusal(:standby_changed) { false }
+  _ = take second
+  expect open_replay(0s).saved.commit == 2
   expect io.read("standby/pages/0") == concat(["baba", List.filled(508, u8(0))])
 }
