@@ -134,3 +134,29 @@ test "recovery waits for a read that's under way" {
 
   expect checked_read() == 2 and not io.exists("standby/journal")
 }
+
+// ## A standby that's replaced while it's in use
+
+// Leaves the standby at commit 2, and a backup of it at commit 1.
+fn start_with_backup() {
+  start_standby()
+  io.rename("standby", "backup")
+  replay_until(2)
+}
+
+fn swap_with_backup() {
+  expect io.Folder.open_to_edit(".").swap("standby", "backup", durable: false)
+}
+
+test "a backup that's swapped in late in a checkpoint doesn't get its restart point" {
+  start_with_backup()
+  _ = tasks.all(
+    () => replay_until(3) catch _ {},
+    () => {
+      while io.read("standby/pages/1") != serial.replay(commits())[1] { _ = tasks.sleep(1ms) }
+      swap_with_backup()
+    },
+  )
+
+  expect checked_read() == 1
+}
