@@ -160,3 +160,23 @@ test "a backup that's swapped in late in a checkpoint doesn't get its restart po
 
   expect checked_read() == 1
 }
+
+test "whenever a standby and its backup are swapped, neither is mixed with the other" {
+  start_with_backup()
+  delay = 1ms * each(0..100)
+  _ = tasks.all(
+    () => replay_until(3) catch _ {},
+    () => read_late(10ms, 10ms),
+    () => {
+      _ = tasks.sleep(delay)
+      swap_with_backup()
+    },
+  )
+
+  for _ in 0..2 {
+    _ = checked_read()
+    replay_until(3)
+    expect checked_read() == 3
+    swap_with_backup()
+  }
+}
