@@ -24,8 +24,11 @@
 - `--until N` fails if the standby is already past N. Without `--follow`, it also fails if the log
   ends sooner, after saving what there was.
 - Only one replay runs on a standby at a time. A second is refused at once.
-- If something else moves the restart point, as by restoring a copy of the standby, a running replay
-  fails at its next checkpoint, and saves nothing. Run it again to go on from there.
+- A replay or a read stays with the folder that it opened, even if that's renamed and another takes
+  its name. STANDBY may be a link, but no link inside it is followed.
+- If something else moves the restart point, as by copying a backup over the standby, a running
+  replay fails at its next checkpoint, and saves nothing. Run it again to go on from there. Stop it
+  before such a copy, since one that's made during a checkpoint may not be noticed.
 - A read waits for up to a window and a checkpoint, and replay waits for the reads under way.
 - After a crash, a read may show a commit that's ahead of the restart point. Only the restart point's
   commit is promised to survive a power cut.

@@ -8,6 +8,9 @@ import ./buffer { FileChange }
 import ./log_format { Position }
 import ./records { FileId, PageCount, PageId, PageNumber, PageSize }
 
+pub const restart_name = "restart"
+pub const journal_name = "journal"
+
 const block_head_size = 8
 const block_overhead = block_head_size + 4
 
@@ -43,23 +46,23 @@ pub Damaged is Shown {
   fn text(self) -> Text { "the standby's file {@file} is damaged" }
 }
 
-pub fn save_restart_point(path: Path, point: RestartPoint) {
-  io.save(path, block_of(bytes.encode(point)))
+pub fn save_restart_point(folder: io.Folder, point: RestartPoint) {
+  folder.save(restart_name, block_of(bytes.encode(point)))
 }
 
-pub fn read_restart_point(path: Path) -> RestartPoint? {
-  file = io.open(path) catch io.Error { reason: :missing, .. } { return none }
+pub fn read_restart_point(folder: io.Folder) -> RestartPoint? {
+  file = folder.open(restart_name) catch io.Error { reason: :missing, .. } { return none }
   bytes.try_decode<RestartPoint>(read_first_block(file)) else fail Damaged { file: file.name }
 }
 
 // `contents` returns the new bytes of some pages of a file, end to end.
 pub fn save_journal(
-  path: Path,
+  folder: io.Folder,
   manifest: Manifest,
   contents: concurrent fn(FileChange, [PageNumber]) -> List<u8> fails io.Error | Damaged,
 ) -> Journal {
   claim if succeeds {
-    identical(result.manifest, manifest) and io.save_with returned _
+    identical(result.manifest, manifest) and io.Folder.save_with returned _
   }
 
   page_size = manifest.point.page_size
@@ -69,7 +72,7 @@ pub fn save_journal(
   }
 
   first_block = block_of(bytes.encode(manifest))
-  io.save_with(path, add => {
+  folder.save_with(journal_name, add => {
     add(first_block)
     for group in pieces.chunks(pieces_at_once) {
       prepared = cores.map(group, ((i, numbers)) => {
@@ -80,13 +83,13 @@ pub fn save_journal(
     }
   })
 
-  Journal(io.open(path), manifest, first_block.size)
+  Journal(folder.open(journal_name), manifest, first_block.size)
 }
 
 // Checks all of the journal. It gets its name only once it's whole, so one that's cut short is
 // damaged.
-pub fn read_journal(path: Path) -> Journal? {
-  file = io.open(path) catch io.Error { reason: :missing, .. } { return none }
+pub fn read_journal(folder: io.Folder) -> Journal? {
+  file = folder.open(journal_name) catch io.Error { reason: :missing, .. } { return none }
   encoded = read_first_block(file)
   manifest = bytes.try_decode<Manifest>(encoded) else fail Damaged { file: file.name }
   journal = Journal(file, manifest, encoded.size + block_overhead)

@@ -5,16 +5,16 @@
 // waiting, and stops a stream of readers from keeping replay out.
 import io
 
-pub fn enter_to_replay(folder: Path) -> io.Lock { enter(folder, shared: false) }
-pub fn enter_to_read(folder: Path) -> io.Lock { enter(folder, shared: true) }
+pub fn enter_to_replay(folder: io.Folder) -> io.Lock { enter(folder, shared: false) }
+pub fn enter_to_read(folder: io.Folder) -> io.Lock { enter(folder, shared: true) }
 
-pub fn is_anyone_waiting(folder: Path) -> Bool {
-  _turnstile = io.lock("{folder}/", wait: 0s) catch io.Error { reason: :busy, .. } { return true }
+pub fn is_anyone_waiting(folder: io.Folder) -> Bool {
+  _turnstile = folder.lock(wait: 0s) catch io.Error { reason: :busy, .. } { return true }
   false
 }
 
-fn enter(folder: Path, shared: Bool) -> io.Lock {
+fn enter(folder: io.Folder, shared: Bool) -> io.Lock {
   // Locks aren't granted in order. So readers wait side by side, and all get in at the same pause.
-  _turnstile = io.lock("{folder}/", shared: shared)
-  io.lock("{folder}/pages/", shared: shared)
+  _turnstile = folder.lock(shared: shared)
+  folder.subfolder("pages").lock(shared: shared)
 }

@@ -105,7 +105,8 @@ NoReport is Shown {
 }
 
 fn print_report(standby: Path) {
-  io.write_stdout(store.Store.at(standby).report() else fail NoReport {})
+  text = store.Store.open_to_read(standby).report() catch io.Error { reason: :missing, .. } { none }
+  io.write_stdout(text else fail NoReport {})
 }
 
 fn run(command: Command) {

@@ -366,7 +366,7 @@ test "the report names the pages that the others had to wait for" {
       workers: 3
       records: 6, of which 1 span pages
       meetings: 1
-      time: 0 ms applying, 38 ms saving checkpoints
+      time: 0 ms applying, 36 ms saving checkpoints
       records that had to go one after another: 4 (1 in 1.5), on these pages:
         1:0 3 (75%)
         1:1 1 (25%)

@@ -45,7 +45,6 @@ pub Refusal is Shown {
 
 type Replay {
   log: Path,
-  folder: Path,
   store: Store,
   settings: Settings,
   page_size: PageSize,
@@ -53,7 +52,7 @@ type Replay {
   applied: Position,
   saved: Position,
   report: Report,
-  _only_replay: io.Lock,
+  _only_replay: io.File,
 }
   claim @buffer.page_size == @page_size
 
@@ -73,19 +72,17 @@ pub fn run(log: Path, folder: Path, settings: Settings) -> Position {
 }
 
 fn Replay.open(log: Path, folder: Path, settings: Settings) -> Replay {
-  claim before Store.recover(_, _) { gate.enter_to_replay(folder) returned _ }
+  claim before Store.recover(store, _) { has_entered(store) }
 
   (page_size, start) = log_file.read_start(log)
   store = Store.create(folder)
-  only_replay = io.lock("{folder}/replay.lock", wait: 0s) catch io.Error { reason: :busy, .. } {
-    fail Refusal.already_replaying
-  }
+  only_replay = store.folder.open_to_write("replay.lock", mode: 0o600, durable: false)
+  only_replay.lock(wait: 0s) catch io.Error { reason: :busy, .. } { fail Refusal.already_replaying }
 
-  _pages = gate.enter_to_replay(folder)
+  _pages = gate.enter_to_replay(store.folder)
   point = store.recover(RestartPoint { page_size, position: start, sizes: Map() })
   Replay {
     log,
-    folder,
     store,
     settings,
     page_size: point.page_size,
@@ -97,12 +94,16 @@ fn Replay.open(log: Path, folder: Path, settings: Settings) -> Replay {
   }
 }
 
+spec fn has_entered(store: Store) -> Bool {
+  any gate.enter_to_replay(folder) returned _ { folder.name == store.folder.name }
+}
+
 // Applies batches until a checkpoint is due, and saves it. Returns false if there are no more
 // commits to apply. Readers get their turn between calls.
 fn Replay.advance(edit self) -> Bool {
-  claim before Store.save(_, _, _, _) { gate.enter_to_replay(old @folder) returned _ }
+  claim before Store.save(store, _, _, _) { has_entered(store) }
 
-  _pages = gate.enter_to_replay(@folder)
+  _pages = gate.enter_to_replay(@store.folder)
   has_more = @apply_until_due() catch LogError(e) {
     @save()  // The commits before the fault are good.
     fail e
@@ -129,7 +130,7 @@ fn Replay.apply_until_due(edit self) -> Bool {
     @report.add_window(current.tallies, meetings, now - started)
 
     is_full = @buffer.fills(@settings.buffer_pages)
-    if is_full or now >= deadline or gate.is_anyone_waiting(@folder) { return true }
+    if is_full or now >= deadline or gate.is_anyone_waiting(@store.folder) { return true }
     swap(edit current, edit ahead)
   }
 

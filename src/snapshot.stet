@@ -22,12 +22,17 @@ pub NoStandby is Shown {
 }
 
 // Waits for a running replay to pause at a commit.
-pub fn Snapshot.open(folder: Path) -> Snapshot {
+pub fn Snapshot.open(path: Path) -> Snapshot {
   // It looks at nothing until replay has paused.
-  claim before io.open(_) { gate.enter_to_read(folder) returned _ }
+  claim before io.Folder.open(folder, _) {
+    any gate.enter_to_read(entered) returned _ { entered.name == folder.name }
+  }
 
-  pause = gate.enter_to_read(folder) catch io.Error { reason: :missing, .. } { fail NoStandby {} }
-  store = Store.at(folder)
+  store = Store.open_to_read(path) catch io.Error { reason: :missing, .. } { fail NoStandby {} }
+  pause = gate.enter_to_read(store.folder) catch io.Error { reason: :missing, .. } {
+    fail NoStandby {}
+  }
+
   restart_point = store.restart_point() else fail NoStandby {}
   journal = store.interrupted_checkpoint()
   visible = copy (journal?.manifest.point else restart_point)

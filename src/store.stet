@@ -21,7 +21,12 @@ import ./records { FileId, PageCount, PageId, PageNumber, PageSize }
 
 part store/appending, store/reading
 
-pub type Store { folder: Path }
+const pages_name = "pages"
+const report_name = "report"
+
+// It keeps the folder open, so all that it does stays in one standby, even if another gets its
+// name.
+pub type Store { pub readonly folder: io.Folder }
 
 pub data NoRestartPoint {}
 
@@ -29,25 +34,26 @@ pub NoRestartPoint is Shown {
   fn text(self) -> Text { "the standby has pages, but its restart point is missing" }
 }
 
-pub fn Store.at(take folder: Path) -> Store { Store { folder } }
+pub fn Store.open_to_read(path: Path) -> Store { Store { folder: io.Folder.open_to_read(path) } }
 
 // Makes the folders that are missing.
-pub fn Store.create(take folder: Path) -> Store {
-  io.make_folders("{folder}/pages")
+pub fn Store.create(path: Path) -> Store {
+  folder = io.Folder.open_or_create(path)
+  folder.make_folders(pages_name)
   Store { folder }
 }
 
-pub fn Store.restart_point(self) -> RestartPoint? { checkpoint.read_restart_point(@restart_path()) }
+pub fn Store.restart_point(self) -> RestartPoint? { checkpoint.read_restart_point(@folder) }
 
-pub fn Store.interrupted_checkpoint(self) -> Journal? { checkpoint.read_journal(@journal_path()) }
+pub fn Store.interrupted_checkpoint(self) -> Journal? { checkpoint.read_journal(@folder) }
 
 // Finishes or undoes a checkpoint that was interrupted, and returns the restart point. A new
 // standby gets `first` as its own.
 pub fn Store.recover(self, first: RestartPoint) -> RestartPoint {
   // No page is touched until the journal's name has been synced.
-  claim before Store.update_file(_, _, _, _) { io.sync(@folder) returned _ }
+  claim before Store.update_file(_, _, _, _) { io.Folder.sync(_, "") returned _ }
 
-  io.sync(@folder)  // The last run may have been killed before a name here was durable.
+  @folder.sync()  // The last run may have been killed before a name here was durable.
   if @interrupted_checkpoint() is some(interrupted) { @install(interrupted) }
 
   if @restart_point() is some(point) {
@@ -55,8 +61,8 @@ pub fn Store.recover(self, first: RestartPoint) -> RestartPoint {
     return point
   }
 
-  if not io.list_names(@pages_path()).is_empty() { fail NoRestartPoint {} }
-  checkpoint.save_restart_point(@restart_path(), first)
+  if not @folder.list_names(pages_name).is_empty() { fail NoRestartPoint {} }
+  checkpoint.save_restart_point(@folder, first)
   first
 }
 
@@ -67,13 +73,13 @@ fn Store.drop_pages_past(self, point: RestartPoint) {
     after io.File.resize(file, _) returned _ { io.File.sync(file) returned _ }
   }
 
-  for entry in io.list(@pages_path()) {
+  for entry in @folder.list(pages_name) {
     id = records.parse_u32(entry.name) else continue
     if entry.name != "{id}" { continue }
     match point.sizes.get(id) {
-      none => io.remove(@file_path(id))
+      none => @folder.remove(file_name(id))
       some(size) => if entry.stat.size > size * point.page_size {
-        file = io.open_to_write(@file_path(id), durable: false)
+        file = @folder.open_to_write(file_name(id), durable: false)
         file.resize(size * point.page_size)
         file.sync()
       }
@@ -104,14 +110,14 @@ pub fn Store.save(
   claim before Store.update_file(_, _, _, _) { checkpoint.save_journal returned _ }
 
   // The journal is saved only after the pages that it leaves out.
-  claim before io.sync(_) { Store.append_all returned _ }
-  claim before checkpoint.save_journal(_, _, _) { io.sync(@pages_path()) returned _ }
+  claim before io.Folder.sync(_, _) { Store.append_all returned _ }
+  claim before checkpoint.save_journal(_, _, _) { io.Folder.sync(_, pages_name) returned _ }
   claim before checkpoint.save_journal(_, _, _) {
     @are_extended(next.files, stored_sizes, next.point.page_size)
   }
 
   @append_all(next.files, stored_sizes, next.point.page_size, update)
-  io.sync(@pages_path())
+  @folder.sync(pages_name)
   journal = @save_journal(after_appending(next, stored_sizes), update)
   @install(journal)
 }
@@ -126,7 +132,7 @@ fn Store.save_journal(
   }
 
   page_size = manifest.point.page_size
-  checkpoint.save_journal(@journal_path(), manifest, (change, numbers) => {
+  checkpoint.save_journal(@folder, manifest, (change, numbers) => {
     kept = numbers[..numbers.partition_point(number => number < change.kept)]
     var contents = @read_pages(change.file, kept, page_size)
     contents.grow_to(numbers.size * page_size, 0)
@@ -140,9 +146,9 @@ fn Store.save_journal(
 
 fn Store.install(self, journal: Journal) {
   // The restart point moves only after every file has been updated, and its name synced.
-  claim before io.sync(_) { Store.update_files returned _ }
+  claim before io.Folder.sync(_, _) { Store.update_files returned _ }
   claim before checkpoint.save_restart_point(_, _) {
-    io.sync(@pages_path()) returned _
+    io.Folder.sync(_, pages_name) returned _
       and every change in journal.manifest.files { Store.update_file(_, _, change, _) returned _ }
   }
 
@@ -154,14 +160,14 @@ fn Store.install(self, journal: Journal) {
   }
 
   // The journal is kept until then.
-  claim before io.remove(_, _) { checkpoint.save_restart_point returned _ }
+  claim before io.Folder.remove(_, _, _) { checkpoint.save_restart_point returned _ }
 
   @update_files(journal)
-  io.sync(@pages_path())
-  checkpoint.save_restart_point(@restart_path(), journal.manifest.point)
+  @folder.sync(pages_name)
+  checkpoint.save_restart_point(@folder, journal.manifest.point)
 
   // If a power cut brings the journal back, installing it again changes nothing.
-  io.remove(@journal_path(), durable: false)
+  @folder.remove(checkpoint.journal_name, durable: false)
 }
 
 fn Store.update_files(self, journal: Journal) {
@@ -214,7 +220,7 @@ fn Store.update_file(self, journal: Journal, change: FileChange, runs: [Run]) {
   }
 
   page_size = journal.page_size()
-  file = io.open_to_write(@file_path(change.file), durable: false)
+  file = @folder.open_to_write(file_name(change.file), durable: false)
   durable = if change.appended > 0 { change.size } else { change.kept }
   if file.size() < durable * page_size { fail Damaged { file: file.name } }
 
@@ -264,17 +270,13 @@ fn write_blanks(file: io.File, from: Int, to: Int, page_size: PageSize) {
   for number in from..to { file.write_at(number * page_size, pages.blank(page_size)) }
 }
 
-pub fn Store.save_report(self, text: Str) { io.save(@report_path(), text) }
+pub fn Store.save_report(self, text: Str) { @folder.save(report_name, text) }
 
 pub fn Store.report(self) -> Text? {
-  io.read_text(@report_path()) catch io.Error { reason: :missing, .. } { return none }
+  @folder.read_text(report_name) catch io.Error { reason: :missing, .. } { return none }
 }
 
-fn Store.pages_path(self) -> Path { "{@folder}/pages" }
-fn Store.file_path(self, file: FileId) -> Path { "{@folder}/pages/{file}" }
-fn Store.restart_path(self) -> Path { "{@folder}/restart" }
-fn Store.journal_path(self) -> Path { "{@folder}/journal" }
-fn Store.report_path(self) -> Path { "{@folder}/report" }
+fn file_name(file: FileId) -> Text { "{pages_name}/{file}" }
 
 // ## Terms for the claims
 
@@ -293,7 +295,7 @@ spec fn Store.is_written(self, id: FileId, number: Int, page_size: Int) -> Bool 
 
 spec fn Store.is_name_of(self, id: FileId, name: Str) -> Bool {
   opaque
-  @file_path(id) returns _ and name == @file_path(id).display()
+  name == @folder.name_of(file_name(id))
 }
 
 spec fn covers(at: Int, size: Int, number: Int, page_size: Int) -> Bool {

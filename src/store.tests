@@ -41,6 +41,9 @@ fn store_after_first() -> Store {
   store
 }
 
+// A power cut closes the folder, and a failed sync spoils it. The next run opens it again.
+fn reopened() -> Store { Store { folder: io.Folder.open_to_edit("standby") } }
+
 fn expect_pages_at(point: RestartPoint) {
   expect point == first().point or point == second().point
   expect io.read("standby/pages/7")
@@ -83,7 +86,7 @@ test "wherever the power fails, the pages are those of the restart point" {
   store.save_letters(second()) catch _ { is_saved = false }
   Disk.restart(each(0..6))
 
-  point = store.recover(point_at(0, 0))
+  point = reopened().recover(point_at(0, 0))
   expect_pages_at(point)
   if is_saved { expect point == second().point }
 }
@@ -94,9 +97,9 @@ test "pages whose sync failed are durable once the checkpoint has been finished"
   expect store.save_letters(second()) fails io.Error { .. }
   Disk.syncs_before_failure = none
 
-  point = store.recover(point_at(0, 0))
+  point = reopened().recover(point_at(0, 0))
   Disk.restart(each(0..4))
-  expect store.recover(point_at(0, 0)) == point
+  expect reopened().recover(point_at(0, 0)) == point
   expect_pages_at(point)
 }
 
@@ -109,7 +112,7 @@ test "so is a page that was written into a gap in its file" {
   expect store.save_letters(third) fails io.Error { .. }
   Disk.syncs_before_failure = none
 
-  expect store.recover(point_at(0, 0)) == point_at(3, 4)
+  expect reopened().recover(point_at(0, 0)) == point_at(3, 4)
   Disk.restart(each(0..4))
   expect io.read("standby/pages/7") == concat([filled('b'), filled('a'), filled('d'), filled('c')])
 }
@@ -120,7 +123,7 @@ test "a damaged journal or restart point is refused" {
   if name == "journal" {
     manifest = Manifest { point: second().point, files: [second().change] }
     _ = checkpoint.save_journal(
-      "standby/journal",
+      store.folder,
       manifest,
       (_, numbers) => filled('b').repeat(numbers.size),
     )
@@ -168,13 +171,13 @@ test "wherever a checkpoint is stopped, and then its recovery too, the next reco
   store = store_after_first()
   Disk.failing_changes = [each(0..24), each(0..14)]
   store.save_letters(second()) catch _ {}
-  _ = store.recover(point_at(0, 0)) catch _ {}
+  _ = reopened().recover(point_at(0, 0)) catch _ {}
   Disk.failing_changes = []
   Disk.restart(each(0..3))
 
-  point = store.recover(point_at(0, 0))
+  point = reopened().recover(point_at(0, 0))
   Disk.restart(0)
-  expect store.restart_point() == point
+  expect reopened().restart_point() == point
   expect_pages_at(point)
 }
 
@@ -219,10 +222,10 @@ test "pages that a journal adds are durable, even if a sync of them failed at fi
   manifest = Manifest { point: second().point, files: [second().change] }
   _ = store.save_journal(manifest, (page, edit bytes) => bytes.fill(second().letters[page.number]))
   Disk.syncs_before_failure = each(0..4)
-  expect store.recover(point_at(0, 0)) fails io.Error { .. }
+  expect reopened().recover(point_at(0, 0)) fails io.Error { .. }
   Disk.syncs_before_failure = none
 
-  expect store.recover(point_at(0, 0)) == second().point
+  expect reopened().recover(point_at(0, 0)) == second().point
   Disk.restart(each(0..4))
   expect_pages_at(second().point)
 }

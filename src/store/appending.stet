@@ -94,7 +94,7 @@ fn Store.append(
     every number in stored..change.size { @is_written(change.file, number, page_size) }
   }
 
-  file = io.open_to_write(@file_path(change.file), durable: false)
+  file = @folder.open_to_write(file_name(change.file), durable: false)
   if file.size() != stored * page_size { fail Damaged { file: file.name } }
 
   at_once = min(change.size - stored, piece_size / page_size)

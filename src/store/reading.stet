@@ -55,12 +55,12 @@ pub fn Store.read_pages(self, id: FileId, numbers: [PageNumber], page_size: Page
   claim never uses files except [files.read]
   claim if succeeds { result.size == numbers.size * page_size }
   claim every contents: List<u8> {
-    if succeeds and io.holds(@file_path(id).display(), contents) {
+    if succeeds and io.holds(@folder.name_of(file_name(id)), contents) {
       are_pages_of(contents, numbers, result, page_size)
     }
   }
 
-  file = io.open(@file_path(id))
+  file = @folder.open(file_name(id))
   var found = List.filled(numbers.size * page_size, u8(0))
   for i, number in numbers {
     invariant every contents: List<u8> {
