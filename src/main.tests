@@ -147,6 +147,16 @@ test "another database's log is refused" {
   })
 }
 
+test "replay doesn't report success for a standby that has lost pages" {
+  with_tool(() => {
+    _ = run_command("encode - log", input: "write 0:3 0 a\ncommit\nwrite 1:0 0 b\ncommit")
+    expect run_command("replay log standby --until 1") == replayed_to(1)
+    write_file("standby/pages/0", "")
+    expect run_command("replay log standby")
+      == refusal("the standby's file standby/pages/0 is damaged")
+  })
+}
+
 // ## Reads
 
 test "read and status, worked by hand" {
