@@ -180,3 +180,27 @@ test "whenever a standby and its backup are swapped, neither is mixed with the o
     swap_with_backup()
   }
 }
+
+// ## A standby that has lost pages
+
+test "whatever a standby's files have lost, a replay that succeeds leaves serial replay's" {
+  // File 2 is empty, and the last commit changes nothing.
+  all = commits() + [[:truncate(2, 0)], []]
+  io.save("log", serial.log_of(all))
+  replay_until(each(1, 4, 5))
+  name = io.list_names("standby/pages").get(each(0..3)) else return
+  had = io.read("standby/pages/{name}")
+  size = had.size - each(0, 1, serial.page_size, had.size, had.size + 1)
+  if size < 0 {
+    io.remove("standby/pages/{name}")
+  } else {
+    io.save("standby/pages/{name}", had[..size])
+  }
+
+  replay_until(5) catch _ {
+    expect size < had.size
+    return
+  }
+
+  for file, bytes in serial.replay(all) { expect io.read("standby/pages/{file}") == bytes }
+}
