@@ -37,6 +37,8 @@
   with no blank parts takes about 1.5 times its size, or 2 times for the smallest pages.
 - After a crash, STANDBY/pages may have pages and files that no read shows. The next replay removes
   them.
+- Replay refuses to start on a standby that has lost a file, or the end of one. Its other pages can
+  still be read.
 - A commit is applied whole in memory, so one that changes many pages can exceed `--buffer-pages`.
 - Blank pages take up room on the disk, so a record far past the end of a file can fill it.
 - A file exists once any record has named it, even a truncation, and is never removed.

@@ -57,6 +57,7 @@ pub fn Store.recover(self, first: RestartPoint) -> RestartPoint {
   if @interrupted_checkpoint() is some(interrupted) { @install(interrupted) }
 
   if @restart_point() is some(point) {
+    @check_lengths(point)
     @drop_pages_past(point)
     return point
   }
@@ -64,6 +65,15 @@ pub fn Store.recover(self, first: RestartPoint) -> RestartPoint {
   if not @folder.list_names(pages_name).is_empty() { fail NoRestartPoint {} }
   checkpoint.save_restart_point(@folder, first)
   first
+}
+
+// Fails if a file is missing or has lost pages. Replay may never touch it again, and so not notice.
+fn Store.check_lengths(self, point: RestartPoint) {
+  for id, size in point.sizes {
+    name = file_name(id)
+    is_whole = @folder.stat(name) is some(found) and found.size >= size * point.page_size
+    if not is_whole { fail Damaged { file: @folder.name_of(name) } }
+  }
 }
 
 // Removes the pages and files that a checkpoint added, if it never got as far as its journal.
