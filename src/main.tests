@@ -157,6 +157,15 @@ test "replay doesn't report success for a standby that has lost pages" {
   })
 }
 
+test "the report doesn't overwrite a log that has its name" {
+  log = log_of(sample(1, 2))
+  with_tool(() => {
+    write_file("standby/report", log)
+    _ = run_command("replay standby/report standby")
+    expect read_file_bytes("standby/report") == log
+  })
+}
+
 // ## Reads
 
 test "read and status, worked by hand" {
