@@ -71,3 +71,21 @@ test "wherever a second replay is stopped, the first goes on only from a whole c
   expect open_replay(0s).saved.commit == 2
   expect io.read("standby/pages/0") == concat(["baba", List.filled(508, u8(0))])
 }
+
+// ## A log inside the standby
+
+test "replay never changes its log, whichever of the standby's names that has" {
+  var replay = open_replay(0s)
+  expect replay.advance()
+  settings = replay.settings
+  _ = take replay
+
+  names = io.list_names("standby").filter(name => name != "pages") + ["journal", "log"]
+  name = each(names + ["pages/0", "pages/1", "pages/log"])
+  log = io.read("log")
+  standby: Path = "standby"
+  path = standby.inside(name) else panic("it's a plain name")
+  io.save(path, log)
+  _ = run(path, standby, settings) catch _ { expect name != "log" }
+  expect io.read(path) == log
+}
