@@ -20,7 +20,8 @@
 - At a damaged commit, replay saves the good commits before it, and fails.
 - Replay fails if the log ends before the restart point, even with `--follow`, as it may if the log's
   own copy lost its end in a power cut. Run it again once the log has caught up.
-- The log is one file, which the standby never changes or trims.
+- The log is one file, which the standby never changes or trims. It may be in STANDBY, but replay
+  refuses one that's in STANDBY/pages, or is STANDBY's restart, journal or report.
 - `--until N` fails if the standby is already past N. Without `--follow`, it also fails if the log
   ends sooner, after saving what there was.
 - Only one replay runs on a standby at a time. A second is refused at once.

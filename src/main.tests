@@ -161,7 +161,8 @@ test "the report doesn't overwrite a log that has its name" {
   log = log_of(sample(1, 2))
   with_tool(() => {
     write_file("standby/report", log)
-    _ = run_command("replay standby/report standby")
+    expect run_command("replay standby/report standby")
+      == refusal("the log is where the standby keeps its own files")
     expect read_file_bytes("standby/report") == log
   })
 }

@@ -31,7 +31,7 @@ const max_window_batches = 4
 
 const poll_interval = 50ms
 
-pub type Refusal = already_replaying | already_past(commit: Size) | standby_changed
+pub type Refusal = already_replaying | already_past(commit: Size) | standby_changed | log_in_standby
 
 pub Refusal is Shown {
   fn text(self) -> Text {
@@ -39,6 +39,7 @@ pub Refusal is Shown {
       :already_replaying => "another replay is running on this standby"
       :already_past(commit) => "the standby is already past commit {commit}"
       :standby_changed => "something else changed the standby while this replay was running"
+      :log_in_standby => "the log is where the standby keeps its own files"
     }
   }
 }
@@ -58,6 +59,8 @@ type Replay {
 
 // Replays what the standby lacks of the log, and returns the new restart point.
 pub fn run(log: Path, folder: Path, settings: Settings) -> Position {
+  if store.may_replace(folder, log) { fail Refusal.log_in_standby }
+
   var replay = Replay.open(log, folder, settings)
   if settings.until is some(last) and replay.saved.commit > last { fail Refusal.already_past(last) }
 

@@ -34,6 +34,12 @@ pub NoRestartPoint is Shown {
   fn text(self) -> Text { "the standby has pages, but its restart point is missing" }
 }
 
+// Returns whether a standby in this folder may overwrite or remove what's at `path`.
+pub fn may_replace(folder: Path, path: Path) -> Bool {
+  names = [pages_name, checkpoint.restart_name, checkpoint.journal_name, report_name]
+  names.any(name => io.is_within(path, "{folder}/{name}"))
+}
+
 pub fn Store.open_to_read(path: Path) -> Store { Store { folder: io.Folder.open_to_read(path) } }
 
 // Makes the folders that are missing.
