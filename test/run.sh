@@ -22,3 +22,9 @@ page size: 8192
 file 1: 2 pages
 file 2: 0 pages
 END
+
+# The log mustn't overwrite its script, even if that comes by standard input.
+echo commit > script
+if "$PROGRAM" encode - script < script 2> error; then exit 1; fi
+echo "standby: the log would overwrite its script" | diff - error
+echo commit | diff - script
