@@ -61,10 +61,19 @@ LogIsScript is Shown {
   fn text(self) -> Text { "the log would overwrite its script" }
 }
 
-fn encode(source: Path?, log: Path, page_size: PageSize) {
-  if source is some(path) and io.is_same_file(path, log) { fail LogIsScript {} }
+fn open_script(source: Path?, log: Path) -> io.Reader {
+  if source is some(path) {
+    if io.is_same_file(path, log) { fail LogIsScript {} }
+    return io.reader(path)
+  }
 
-  var input = io.reader_or_stdin(source), out = List<u8>()
+  redirected = io.open_stdin() else return io.stdin()
+  if io.stat(log) is some(found) and found.is_same_file(redirected.stat()) { fail LogIsScript {} }
+  redirected.into_reader()
+}
+
+fn encode(source: Path?, log: Path, page_size: PageSize) {
+  var input = open_script(source, log), out = List<u8>()
   var encoder = script.Encoder(edit out, page_size)
   io.save_with(log, add => {
     add(out)
