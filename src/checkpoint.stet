@@ -47,6 +47,8 @@ pub Damaged is Shown {
 }
 
 pub fn save_restart_point(folder: io.Folder, point: RestartPoint) {
+  claim if succeeds { io.Folder.save(_, restart_name, durable: true) returned _ }
+
   folder.save(restart_name, block_of(bytes.encode(point)))
 }
 
@@ -62,7 +64,8 @@ pub fn save_journal(
   contents: concurrent fn(FileChange, [PageNumber]) -> List<u8> fails io.Error | Damaged,
 ) -> Journal {
   claim if succeeds {
-    identical(result.manifest, manifest) and io.Folder.save_with returned _
+    identical(result.manifest, manifest)
+      and io.Folder.save_with(_, journal_name, durable: true) returned _
   }
 
   page_size = manifest.point.page_size

@@ -77,6 +77,16 @@ pub fn run(log: Path, folder: Path, settings: Settings) -> Position {
 fn Replay.open(log: Path, folder: Path, settings: Settings) -> Replay {
   claim before Store.recover(store, _) { has_entered(store) }
 
+  // It goes on from the restart point that recovery found.
+  claim if succeeds {
+    any Store.recover(_, _) returned point {
+      result.applied == point.position
+        and result.saved == point.position
+        and result.page_size == point.page_size
+        and identical(result.buffer.stored_sizes, point.sizes)
+    }
+  }
+
   (page_size, start) = log_file.read_start(log)
   store = Store.create(folder)
   only_replay = store.folder.open_to_write("replay.lock", mode: 0o600, durable: false)
