@@ -1,6 +1,16 @@
 # Notes
 
 ## Open questions about the spec
+- **Should a log name its database, or have a stronger checksum?** Today only a CRC-32 tells two logs
+  apart, and that can't see into bytes that end with their own CRC-32, as some databases' pages do.
+  Two logs that differ only in such bytes are taken for one, which breaks rule 5 with no warning. We
+  kept the format, since a cure changes what every shipper writes.
+- **Should pages have checksums?** We assume not, since the files are the source's byte for byte. So
+  a byte that rots in STANDBY/pages is read and built on with no warning. They could be kept apart.
+- **Should a file's length have a limit?** We assume not. So one record for page 4,000,000,000 fills
+  the disk with blank pages at every try, and only `--until` can save the commits just before it.
+- **Should replay sync the log before it applies it?** We assume that's the shipper's job. Otherwise
+  a power cut can leave the standby ahead of its log, and it can't go on until the log catches up.
 - **Whose log is it?** SPEC.md names no format, so the engine has its own. A real source needs a
   shipper that writes it.
 - **Can transactions interleave in the log?** We assume not: each commit's records are logged

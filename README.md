@@ -104,11 +104,11 @@ proof is about one step, such as a window or a checkpoint, and none says that re
 or hangs.
 
 **Proved:**
-- **Replay applies whole commits, each once.** A window starts where the last one ended, and has all
-  the records of its commits, in order, and no others. Each of those commits is all there, with a
-  checksum that continues from the one before, and each record is within its pages. Decoding never
-  goes past the last commit that it's asked for. Reading the log's bytes from its file is only
-  tested. See `batch.decode`, `Window` and `Replay.apply`.
+- **Replay applies whole commits, each once.** It starts at the restart point. A window starts where
+  the last one ended, and has all the records of its commits, in order, and no others. Each of those
+  commits is all there, with a checksum that continues from the one before, and each record is
+  within its pages. Reading the log's bytes from its file, and stopping at `--until`, are only
+  tested. See `Replay.open`, `batch.decode`, `Window` and `Replay.apply`.
 - **A record leaves exactly the bytes described above,** whether it's made at once or kept in a
   draft. That includes packing a page, and the short way to split one. See src/pages.stet and
   src/draft.stet.
@@ -122,6 +122,9 @@ or hangs.
 - **A checkpoint lists all that changed,** with the right length for each file, and its restart point
   is the end of the last window. The buffer gives serial replay's bytes for each page that's listed.
   See `Replay.save`, `Buffer.changes` and `Buffer.update`.
+- **A checkpoint only goes on top of the one that its changes started from.** It begins only if the
+  saved restart point is still the one that this replay knows, and there's no journal. That rule is
+  checked on every checkpoint. See `Replay.save`.
 - **The restart point moves only after every changed page has been written and synced,** at its place
   in the right file, and the files' folder has been synced. That includes blank pages, and finishing
   a journal after a crash. Pages past a file's stored end are written and synced before the journal
@@ -131,8 +134,8 @@ or hangs.
 - Recovery syncs each file that it cuts back. Loading returns every page that's asked for, and reading
   stored pages gives the bytes that the file has there. That each loaded page gets its own bytes is
   only tested.
-- A checkpoint, a recovery and a read each take the pages' lock first. That they keep it, and that it
-  keeps the others out, is only tested.
+- A checkpoint, a recovery and a read each go through src/gate.stet first. That this locks the
+  pages, and keeps the others out until they've finished, is only tested.
 - The schedule gives a round to every move that a page is waiting for, and an earlier round to each
   move whose bytes that one needs. Finding which those are is only tested.
 
@@ -146,12 +149,16 @@ or hangs.
 - That nothing is lost or done twice after a kill, a power cut or a failing disk. Those are simulated
   at each file operation, the last two also in the recovery that follows, and the built program is
   killed for real.
+- That a standby isn't mixed with a backup that takes its name during a replay or a read, and that
+  replay never changes its log.
 - That valid commits are accepted, that damage is reported, and the report's numbers. The decoder and
   the search for the longest chain are each compared with a plain version.
 
 **Checked as it runs:**
-- The checksums of the log, the journal and the restart point, that the log is the one that the
-  standby came from, and that a file has the pages that are read from it or kept. Pages have no
+- The checksums of the log, the journal and the restart point.
+- That the log has the same checksum at the restart point as the one that the standby came from.
+  Another database's log can pass that check, as NOTES.md explains.
+- That no file has lost pages, when replay starts and when the file is read or changed. Pages have no
   checksums of their own, so bytes that rot in STANDBY/pages aren't noticed.
 - That each move is made at most once, and only after the moves and stored pages that it needs, and
   that no page is left waiting for one. The proof about the pages relies on these checks, so a wrong
