@@ -5,17 +5,8 @@
   apart, and that can't see into bytes that end with their own CRC-32, as some databases' pages do.
   Two logs that differ only in such bytes are taken for one, which breaks rule 5 with no warning. We
   kept the format, since a cure changes what every shipper writes.
-- **Should pages have checksums?** We assume not, since the files are the source's byte for byte. So
-  a byte that rots in STANDBY/pages is read and built on with no warning. They could be kept apart.
 - **Should a file's length have a limit?** We assume not. So one record for page 4,000,000,000 fills
   the disk with blank pages at every try, and only `--until` can save the commits just before it.
-- **Should replay sync the log before it applies it?** We assume that's the shipper's job. Otherwise
-  a power cut can leave the standby ahead of its log, and it can't go on until the log catches up.
-- **Whose log is it?** SPEC.md names no format, so the engine has its own. A real source needs a
-  shipper that writes it.
-- **Can transactions interleave in the log?** We assume not: each commit's records are logged
-  together, so the end of every commit is a state that existed at the source.
-- **Can a standby start from a backup?** We assume not: it starts empty, at the log's first commit.
 
 ## Rules that must always hold
 1. My pages are byte for byte what serial replay gives, however many workers I use.
@@ -25,6 +16,11 @@
 5. Nothing from a damaged log, or from another database's log, gets into my pages.
 
 ## Other rules
+- The log's format is our own, and a source needs a shipper that writes it. Each commit's records are
+  logged together, so the end of every commit is a state that existed at the source.
+- Syncing the log is the shipper's job. Otherwise a power cut can leave the standby ahead of its log.
+- Pages have no checksums. Noticing bytes that rot in STANDBY/pages is the file system's job.
+- For now, a standby starts empty, at the log's first commit, and never from a backup.
 - A commit that has only partly arrived isn't an error. Replay stops before it, or with `--follow`
   waits for the rest. So a log has to grow by appending, and can't be preallocated with zeros.
 - At a damaged commit, replay saves the good commits before it, and fails.
