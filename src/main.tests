@@ -147,6 +147,29 @@ test "another database's log is refused" {
   })
 }
 
+test "another database's log is refused, even if its pages end with their own CRC-32" {
+  with_tool(() => {
+    _ = run_command("encode - a.log", input: """
+      write 1:0 0 boiler%3Don.%8E%A5%B9%8B
+      commit
+      write 1:1 0 from-a
+      commit
+      """)
+    _ = run_command("encode - b.log", input: """
+      write 1:0 0 boiler%3Dno.%F8%FE%60%93
+      commit
+      write 1:1 0 from-b
+      commit
+      """)
+
+    expect run_command("replay a.log site --until 1") == replayed_to(1)
+    expect run_command("replay b.log site")
+      == refusal("this isn't the log that the standby replayed up to commit 1")
+    expect run_command("read site 1:0 1:1").stdout
+      == "commit 1\n1:0 boiler%3Don.%8E%A5%B9%8B\n1:1 (past the end)\n"
+  })
+}
+
 test "replay doesn't report success for a standby that has lost pages" {
   with_tool(() => {
     _ = run_command("encode - log", input: "write 0:3 0 a\ncommit\nwrite 1:0 0 b\ncommit")
