@@ -1,5 +1,9 @@
+import crc
+import random
 import system { FakeDisk }
+import ./records { PageId, Record }
 import ./script
+import ./serial { Files }
 
 with Fs, Disk, FileInfo, FileControl = FakeDisk.new()
 
@@ -88,4 +92,57 @@ test "replay never changes its log, whichever of the standby's names that has" {
   io.save(path, log)
   _ = run(path, standby, settings) catch _ { expect name != "log" }
   expect io.read(path) == log
+}
+
+// ## Another database's log
+
+const plain_settings = Settings { workers: 2, buffer_pages: 99, checkpoint_every: 1h }
+
+fn standby_files() -> Files {
+  var files = Files()
+  for name in io.list_names("standby/pages") {
+    files[records.parse_u32(name) else panic("it's a file's number")] =
+      io.read("standby/pages/{name}")
+  }
+
+  files
+}
+
+// Replays the first `count` of our commits, and then offers the standby their log. It has to go on
+// if that begins with the same commits, and otherwise stay as it is.
+fn check_other_log(ours: [List<Record>], count: Size, theirs: [List<Record>]) {
+  io.save("log", serial.log_of(ours[..count]))
+  _ = run("log", "standby", plain_settings)
+
+  io.save("log", serial.log_of(theirs))
+  if theirs.starts_with(ours[..count]) {
+    expect run("log", "standby", plain_settings).commit == theirs.size
+    expect standby_files() == serial.replay(theirs)
+  } else {
+    expect run("log", "standby", plain_settings) fails LogError.other_history(_)
+    expect standby_files() == serial.replay(ours[..count])
+  }
+}
+
+// Each CRC is blind to bytes that end with their own.
+type Seal = plain | crc32 | crc32c | crc64
+
+fn Seal.added_to(self, bytes: [u8]) -> List<u8> {
+  match self {
+    :plain => copy bytes
+    :crc32 => concat([bytes, crc.crc32(0, bytes).le_bytes()])
+    :crc32c => concat([bytes, crc.crc32c(0, bytes).le_bytes()])
+    :crc64 => concat([bytes, crc.crc64(0, bytes).le_bytes()])
+  }
+}
+
+fn write_of(bytes: [u8]) -> Record { :change(PageId { file: 1, number: 0 }, :write(0, bytes)) }
+
+test "two logs count as one just if they're the same up to the restart point" (seed: Int) {
+  var rng = random.new(seed), ours = serial.random_commits(seed, 3, records: 4, pages: 4)
+  var theirs = copy ours
+  (seal, differing, size) = (each(Seal.all), rng.below(3), rng.between(1, 200))
+  ours[differing].push(write_of(seal.added_to(rng.bytes(size))))
+  theirs[differing].push(write_of(seal.added_to(rng.bytes(size))))
+  check_other_log(ours, each(0..=3), theirs)
 }
