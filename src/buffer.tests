@@ -21,7 +21,7 @@ fn install(edit disk: Files, buffer: Buffer) {
 
 fn work_of(commit: [Record], shards: ShardCount) -> Work {
   log = serial.log_of([commit.list()])
-  var work = Work { log: log[16..] }
+  var work = Work { log: serial.frames_of(log) }
   work.deal(decode(work.log, serial.start_of(log), page_size, 1, none).entries, shards)
   work
 }

@@ -12,8 +12,9 @@ fn split(from: u32, to: u32) -> Record {
 
 fn longest_in(commit: [Record]) -> List<PageId> {
   log = serial.log_of([commit.list()])
-  decoded = decode(log[16..], serial.start_of(log), serial.page_size, 1, none)
-  longest(log[16..], decoded.entries, decoded.spanning)
+  frames = serial.frames_of(log)
+  decoded = decode(frames, serial.start_of(log), serial.page_size, 1, none)
+  longest(frames, decoded.entries, decoded.spanning)
     .flat_map(stretch => List.filled(stretch.records, stretch.page))
 }
 

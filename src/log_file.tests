@@ -8,8 +8,8 @@ test "after a short read, the next goes on from where that stopped" {
   io.save("log", log)
 
   // This answer fills in no bytes, so they're there already.
-  var bytes = copy log[16..21]
+  var bytes = copy log[header_size..][..5]
   Disk.read_at.answer_next(:ok(5))
-  read_part(edit bytes, io.open("log"), serial.start_of(log), log.size - 16)
-  expect bytes == log[16..]
+  read_part(edit bytes, io.open("log"), serial.start_of(log), log.size - header_size)
+  expect bytes == log[header_size..]
 }

@@ -5,6 +5,7 @@ import server/scenarios {
   CommandResult, check_concurrent, power_loss, read_file_bytes, run_command, set_disk_fault,
   start_command, wait, write_file,
 }
+import ./log_format { header_size }
 import ./records { Record }
 import ./serial { Files, log_of }
 
@@ -72,7 +73,7 @@ test "the files match serial replay's, however the log arrives" (
 ) {
   commits = sample(seed, 10)
   log = log_of(commits)
-  arrived = 16 + Int(cut) * 37 % (log.size - 16)
+  arrived = header_size + Int(cut) * 37 % (log.size - header_size)
   whole = (List.filled_by(11, n => log_of(commits[..n]).size)).count(size => size <= arrived) - 1
   with_tool(() => {
     write_file("log", log[..arrived])

@@ -1,3 +1,5 @@
+import ./serial
+
 fn encoded(text: Str) -> List<u8> {
   var log = List<u8>()
   var encoder = Encoder(edit log, 512)
@@ -36,8 +38,9 @@ test "each line becomes its record" {
     :truncate(1, 3),
   ]
 
-  commit = log_format.read_commit(log[16..], 512, log.load_le32(12))
-  expect commit is some(found) and found.records == expected and 16 + found.size == log.size
+  frames = serial.frames_of(log)
+  commit = log_format.read_commit(frames, 512, serial.start_of(log).checksum)
+  expect commit is some(found) and found.records == expected and found.size == frames.size
 }
 
 test mistake_in {

@@ -1,7 +1,7 @@
 // Serial replay, written plainly from README.md's words, and random logs to try it on. The replay
 // shares nothing with the engine but the records' types.
 import random
-import ./log_format
+import ./log_format { header_size }
 import ./records { Move, PageId, Record }
 
 pub const page_size = 512
@@ -117,5 +117,8 @@ pub fn log_of(commits: [List<Record>]) -> List<u8> {
 
 // Returns the position before a log's first commit.
 pub fn start_of(log: [u8]) -> log_format.Position {
-  log_format.Position { commit: 0, offset: 16, checksum: log.load_le32(12) }
+  log_format.Position { commit: 0, offset: header_size, checksum: log.load_le32(12) }
 }
+
+// Returns a log's commits, as the decoder takes them.
+pub fn frames_of(log: [u8]) -> List<u8> { copy log[header_size..] }

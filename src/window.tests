@@ -1,4 +1,5 @@
 import system { FakeDisk }
+import ./log_format { header_size }
 import ./records { PageId, Record }
 import ./serial { page_size }
 
@@ -29,13 +30,13 @@ test "a window ends at the first of its limits" {
   expect first_window(log, Limits { ..roomy, enough_spanning: 1 }).end.commit == 1
   expect first_window(log, Limits { ..roomy, enough_spanning: 3 }).end.commit == 4
   expect first_window(log, Limits { ..roomy, batch_size: 10 }).end.commit == 2
-  expect first_window(log[..16 + 4 * commit_size - 1], roomy).end.commit == 3
+  expect first_window(log[..header_size + 4 * commit_size - 1], roomy).end.commit == 3
 }
 
 test "whichever byte is damaged, the commits before it are read, and none after" {
   var log = sample_log()
   at = each(0..10 * commit_size)
-  log[16 + at] ^= 0x10
+  log[header_size + at] ^= 0x10
 
   var window = first_window(log, roomy)
   while window.fault is none and not window.batches().is_empty() { window.read("log", window.end) }
