@@ -21,6 +21,8 @@
 - Syncing the log is the shipper's job. Otherwise a power cut can leave the standby ahead of its log.
 - Pages have no checksums. Noticing bytes that rot in STANDBY/pages is the file system's job.
 - For now, a standby starts empty, at the log's first commit, and never from a backup.
+- A log that begins with `STANDBY1` is refused as an older format, and nothing is changed. So is a
+  standby that was made from one, by every command that takes a standby.
 - A commit that has only partly arrived isn't an error. Replay stops before it, or with `--follow`
   waits for the rest. So a log has to grow by appending, and can't be preallocated with zeros.
 - At a damaged commit, replay saves the good commits before it, and fails.

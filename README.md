@@ -56,7 +56,7 @@ bytes from a position on, cut or padded with zeros to fit.
 Numbers are little-endian. A record's kind takes 1 byte, a position or a count 2, and a file or KEEP
 4. A page is its file and then its number, in 4 bytes each. Checksums are zlib's CRC-32.
 
-- **The header** is `STANDBY1`, the page size in 4 bytes, and the checksum of those 12 bytes. The
+- **The header** is `STANDBY2`, the page size in 4 bytes, and the checksum of those 12 bytes. The
   page size is a power of two from 512 to 32,768.
 - **Each commit** is the size of its records in 4 bytes, the checksum of that size, the records, and
   a checksum of the size and the records that continues from the four bytes before the commit.

@@ -43,7 +43,7 @@ def any_record():
 
 
 with open(options.log, "wb") as log:
-    header = b"STANDBY1" + struct.pack("<I", PAGE_SIZE)
+    header = b"STANDBY2" + struct.pack("<I", PAGE_SIZE)
     checksum = zlib.crc32(header)
     log.write(header + struct.pack("<I", checksum))
     commits = written = 0

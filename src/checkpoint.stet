@@ -1,11 +1,12 @@
 // What a standby saves besides its pages: the restart point, and the journal of a checkpoint that's
-// under way. Each is a series of blocks, and a block is a size, some bytes and their checksum.
+// under way. Each is a series of blocks, and a block is a size, some bytes and their checksum. The
+// first block's bytes begin with the name of the log's format.
 import bytes { Bytes }
 import cores
 import crc
 import io
 import ./buffer { FileChange }
-import ./log_format { Position }
+import ./log_format { Position, magic }
 import ./records { FileId, PageCount, PageId, PageNumber, PageSize }
 
 pub const restart_name = "restart"
@@ -46,10 +47,21 @@ pub Damaged is Shown {
   fn text(self) -> Text { "the standby's file {@file} is damaged" }
 }
 
+pub data OlderFormat {}
+
+pub OlderFormat is Shown {
+  fn text(self) -> Text { "the standby is in an older format" }
+}
+
+// Fails if the standby is in an older format. Damage is left to whoever needs the restart point.
+pub fn check_format(folder: io.Folder) {
+  _ = read_restart_point(folder) catch Damaged(_) { none }
+}
+
 pub fn save_restart_point(folder: io.Folder, point: RestartPoint) {
   claim if succeeds { io.Folder.save(_, restart_name, durable: true) returned _ }
 
-  folder.save(restart_name, block_of(bytes.encode(point)))
+  folder.save(restart_name, first_block_of(bytes.encode(point)))
 }
 
 pub fn read_restart_point(folder: io.Folder) -> RestartPoint? {
@@ -74,7 +86,7 @@ pub fn save_journal(
     for numbers in change.pages.chunks(piece_size / page_size) { pieces.push((i, numbers)) }
   }
 
-  first_block = block_of(bytes.encode(manifest))
+  first_block = first_block_of(bytes.encode(manifest))
   folder.save_with(journal_name, add => {
     add(first_block)
     for group in pieces.chunks(pieces_at_once) {
@@ -95,7 +107,7 @@ pub fn read_journal(folder: io.Folder) -> Journal? {
   file = folder.open(journal_name) catch io.Error { reason: :missing, .. } { return none }
   encoded = read_first_block(file)
   manifest = bytes.try_decode<Manifest>(encoded) else fail Damaged { file: file.name }
-  journal = Journal(file, manifest, encoded.size + block_overhead)
+  journal = Journal(file, manifest, magic.size + encoded.size + block_overhead)
   for change in journal.manifest.files {
     for run in journal.runs(change) { _ = journal.read(run) }
   }
@@ -191,7 +203,10 @@ pub fn Journal.page(self, change: FileChange, number: PageNumber) -> List<u8>? {
   @read(@run_of_one(change, i))
 }
 
-fn block_of(contents: [u8]) -> List<u8> { blocks_of(contents, contents.size) }
+fn first_block_of(encoded: [u8]) -> List<u8> {
+  contents = concat([magic, encoded])
+  blocks_of(contents, contents.size)
+}
 
 fn blocks_of(contents: [u8], size: Size) -> List<u8> {
   var blocks = List<u8>()
@@ -216,7 +231,7 @@ fn read_first_block(file: io.File) -> List<u8> {
   if size > u64(file.size()) { fail Damaged { file: file.name } }
   block = read_exactly(file, 0, Int(size) + block_overhead)
   if not is_intact(block) { fail Damaged { file: file.name } }
-  copy block[block_head_size..][..Int(size)]
+  copy (block[block_head_size..][..Int(size)].strip_prefix(magic) else fail OlderFormat {})
 }
 
 fn read_exactly(file: io.File, at: Int, size: Int) -> List<u8> {

@@ -1,11 +1,12 @@
 // Reads a log in batches of whole commits. Nothing is kept between batches but a position, so the
 // log may grow, or be replaced by a longer copy, at any time.
 import io
-import ./log_format { Damage, Position, checksum_size, header_size }
+import ./log_format { Damage, Position, checksum_size, header_size, older_magic }
 import ./records { PageSize }
 
 pub type LogError =
   | not_a_log
+  | older_format
   | other_history(commit: Size)
   | too_short(commit: Size)
   | damaged(after: Position, damage: Damage)
@@ -14,6 +15,7 @@ pub LogError is Shown {
   fn text(self) -> Text {
     match self {
       :not_a_log => "the log doesn't begin with a page log's header"
+      :older_format => "the log is in an older format"
       :other_history(commit) => "this isn't the log that the standby replayed up to commit {commit}"
       :too_short(commit) => "the log ends before commit {commit}"
       :damaged(after, damage) => {
@@ -25,7 +27,12 @@ pub LogError is Shown {
 
 // Returns the log's page size, and the position before its first commit.
 pub fn read_start(path: Path) -> (PageSize, Position) {
-  bytes = io.open(path).read_exact(0, header_size) else fail LogError.not_a_log
+  file = io.open(path)
+  if file.read_exact(0, older_magic.size)?.starts_with(older_magic) == true {
+    fail LogError.older_format
+  }
+
+  bytes = file.read_exact(0, header_size) else fail LogError.not_a_log
   header = log_format.read_header(bytes) else fail LogError.not_a_log
   (header.page_size, Position { commit: 0, offset: header_size, checksum: header.checksum })
 }

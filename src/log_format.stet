@@ -8,7 +8,8 @@ import ./records { Change, Move, PageId, PageSize, Record, max_page_size }
 
 must only panic explicitly
 
-const magic = "STANDBY1"
+pub const magic = "STANDBY2"
+pub const older_magic = "STANDBY1"
 pub const header_size = 16
 pub const checksum_size = 4
 const frame_head_size = 8

@@ -1,9 +1,10 @@
 // These tests run the real main on a simulated machine.
+import codec
 import sim
 import tasks
 import server/scenarios {
-  CommandResult, check_concurrent, power_loss, read_file_bytes, run_command, set_disk_fault,
-  start_command, wait, write_file,
+  CommandResult, check_concurrent, main_host, power_loss, read_file_bytes, run_command,
+  set_disk_fault, start_command, wait, write_file,
 }
 import ./log_format { header_size }
 import ./records { Record }
@@ -188,6 +189,44 @@ test "the report doesn't overwrite a log that has its name" {
     expect run_command("replay standby/report standby")
       == refusal("the log is where the standby keeps its own files")
     expect read_file_bytes("standby/report") == log
+  })
+}
+
+// ## The older format
+
+// The last release made these from the script "write 1:0 0 a", in 512-byte pages.
+const older_log =
+  "5354414e44425931000200001ee078550e0000002fa89bc10101000000000000000000010061567a54ea"
+
+const older_restart_point =
+  "1c0000000000000083c8a145dd65e96201018387ab02c7b7e31b567a54ea182a0119000218391373"
+
+fn from_hex(digits: Str) -> List<u8> { codec.from_hex(digits) else panic("it's hex") }
+
+fn check_refused_untouched(command: Str, message: Str) {
+  before = main_host().edit_disk(disk => (disk.files, disk.folders))
+  expect run_command(command) == refusal(message)
+  expect main_host().edit_disk(disk => (disk.files, disk.folders)) == before
+}
+
+test "a log in the older format is refused, even if it has no commits" {
+  log = from_hex(older_log)[..each(16, 42)].list()
+  with_tool(() => {
+    write_file("log", log)
+    check_refused_untouched("replay log standby", "the log is in an older format")
+  })
+}
+
+test "every command refuses a standby in the older format" {
+  command = each("replay log standby", "read standby 1:0", "status standby", "report standby")
+  with_tool(() => {
+    write_file("log", log_of(sample(1, 2)))
+    write_file("standby/restart", from_hex(older_restart_point))
+    write_file("standby/report", "commits: 1 to 1\n")
+
+    // A recovery would cut off the second page.
+    write_file("standby/pages/1", "a".repeat(2 * 512))
+    check_refused_untouched(command, "the standby is in an older format")
   })
 }
 

@@ -40,11 +40,16 @@ pub fn may_replace(folder: Path, path: Path) -> Bool {
   names.any(name => io.is_within(path, "{folder}/{name}"))
 }
 
-pub fn Store.open_to_read(path: Path) -> Store { Store { folder: io.Folder.open_to_read(path) } }
+pub fn Store.open_to_read(path: Path) -> Store {
+  folder = io.Folder.open_to_read(path)
+  checkpoint.check_format(folder)
+  Store { folder }
+}
 
 // Makes the folders that are missing.
 pub fn Store.create(path: Path) -> Store {
   folder = io.Folder.open_or_create(path)
+  checkpoint.check_format(folder)
   folder.make_folders(pages_name)
   Store { folder }
 }

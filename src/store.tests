@@ -231,7 +231,7 @@ test "pages that a journal adds are durable, even if a sync of them failed at fi
 }
 
 // The first release left this journal, which cuts file 7 to one page and writes "c" in page 3.
-test "a journal from before pages were appended is still installed" {
+test "a journal in an older format isn't installed" {
   manifest =
     "3000000000000000823f74777e83c8a145dd65e96207048387ab02c7b7e31b2326feeb185b02190002a1042f3e"
       + "38affcfaa9fd4103010407c078fbd0"
@@ -240,7 +240,6 @@ test "a journal from before pages were appended is still installed" {
   io.save("standby/journal", codec.from_hex(manifest + page) else panic("it's hex"))
   io.save("standby/pages/7", "a".repeat(3 * 512))
 
-  expect store.recover(point_at(0, 0)).position.commit == 2
-  expect io.read("standby/pages/7")
-    == concat(["a".repeat(512), pages.blank(1024), "c", pages.blank(511)])
+  expect store.recover(point_at(0, 0)) fails checkpoint.OlderFormat {}
+  expect io.read_text("standby/pages/7") == "a".repeat(3 * 512) and io.exists("standby/journal")
 }

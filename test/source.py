@@ -12,7 +12,7 @@ class Source:
         self.files = {}  # Each file is a list of pages.
         self.commits = 0
         self.records = []
-        fields = b"STANDBY1" + struct.pack("<I", page_size)
+        fields = b"STANDBY2" + struct.pack("<I", page_size)
         self.checksum = zlib.crc32(fields)
         self.header = fields + struct.pack("<I", self.checksum)
 
