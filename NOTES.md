@@ -1,10 +1,6 @@
 # Notes
 
 ## Open questions about the spec
-- **Should a log name its database, or have a stronger checksum?** Today only a CRC-32 tells two logs
-  apart, and that can't see into bytes that end with their own CRC-32, as some databases' pages do.
-  Two logs that differ only in such bytes are taken for one, which breaks rule 5 with no warning. We
-  kept the format, since a cure changes what every shipper writes.
 - **Should a file's length have a limit?** We assume not. So one record for page 4,000,000,000 fills
   the disk with blank pages at every try, and only `--until` can save the commits just before it.
 

@@ -19,7 +19,7 @@ Build it with `stet build -o tmp/standby`, and then:
     replayed to commit 3
     $ tmp/standby status tmp/site
     commit 3
-    restart point: commit 3, byte 182 of the log
+    restart point: commit 3, byte 294 of the log
     page size: 8192
     file 1: 2 pages
     file 2: 0 pages
@@ -54,12 +54,13 @@ A *move* takes one page's bytes from a position on, and leaves zeros. They repla
 bytes from a position on, cut or padded with zeros to fit.
 
 Numbers are little-endian. A record's kind takes 1 byte, a position or a count 2, and a file or KEEP
-4. A page is its file and then its number, in 4 bytes each. Checksums are zlib's CRC-32.
+4. A page is its file and then its number, in 4 bytes each. A digest is the 32 bytes of a SHA-256.
 
-- **The header** is `STANDBY2`, the page size in 4 bytes, and the checksum of those 12 bytes. The
-  page size is a power of two from 512 to 32,768.
-- **Each commit** is the size of its records in 4 bytes, the checksum of that size, the records, and
-  a checksum of the size and the records that continues from the four bytes before the commit.
+- **The header** is `STANDBY2`, the page size in 4 bytes, and the digest of those 12 bytes. The page
+  size is a power of two from 512 to 32,768.
+- **Each commit** is the size of its records in 4 bytes, zlib's CRC-32 of those 4 bytes in another 4,
+  the records, and its digest. That's the digest of the 32 bytes before the commit, followed by the
+  records.
 
 ## How it works
 

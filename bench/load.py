@@ -3,6 +3,7 @@
 Each commit has 2 to 20 records, and writes the counter in page 0:0. Its other records are 55%
 writes, 30% inserts, 13% deletes and 2% splits. Every 2,000th commit also truncates a file."""
 import argparse
+import hashlib
 import random
 import struct
 import zlib
@@ -44,8 +45,8 @@ def any_record():
 
 with open(options.log, "wb") as log:
     header = b"STANDBY2" + struct.pack("<I", PAGE_SIZE)
-    checksum = zlib.crc32(header)
-    log.write(header + struct.pack("<I", checksum))
+    digest = hashlib.sha256(header).digest()
+    log.write(header + digest)
     commits = written = 0
     while written < options.records:
         commits += 1
@@ -57,6 +58,6 @@ with open(options.log, "wb") as log:
 
         body = b"".join(records)
         size = struct.pack("<I", len(body))
-        checksum = zlib.crc32(size + body, checksum)
-        log.write(size + struct.pack("<I", zlib.crc32(size)) + body + struct.pack("<I", checksum))
+        digest = hashlib.sha256(digest + body).digest()
+        log.write(size + struct.pack("<I", zlib.crc32(size)) + body + digest)
         written += len(records)

@@ -1,6 +1,6 @@
 // Some whole commits from the log. Each batch is checked and decoded apart from the others, and its
 // records stay where they are in its bytes.
-import ./log_format { Damage, Entry, Position }
+import ./log_format { Damage, Digest, Entry, Position }
 import ./records { PageSize }
 
 pub data Batch {
@@ -37,14 +37,14 @@ pub fn decode(
     spec done = batch.end.commit - start.commit
 
     invariant done >= 0 and at == commits_size(log, done) and batch.end.offset == start.offset + at
-    invariant batch.end.checksum == checksum_after(log, start, done)
+    invariant batch.end.digest == digest_after(log, start, done)
     invariant every n in 0..done { is_intact(log, start, n) }
     invariant every entry in batch.entries { entry.is_in(log, page_size) }
     invariant batch.entries == entries_of(log, done)
 
     (entry_count, spanning_count) = (batch.entries.size, batch.spanning.size)
     size = {
-      checked = log_format.check_commit(log[at..], batch.end.checksum) else break
+      checked = log_format.check_commit(log[at..], batch.end.digest) else break
       log_format.list_records(
         log[..at + checked],
         at,
@@ -73,14 +73,14 @@ pub spec fn are_whole_commits(log: [u8], start: Position, end: Position) -> Bool
   count = end.commit - start.commit
   count >= 0
     and end.offset == start.offset + commits_size(log, count)
-    and end.checksum == checksum_after(log, start, count)
+    and end.digest == digest_after(log, start, count)
     and every n in 0..count { is_intact(log, start, n) }
 }
 
 // The records of the first `count` commits.
 pub spec fn entries_of(log: [u8], count: Int) -> [Entry] {
   if count <= 0 { return [] }
-  (start, end) = (commits_size(log, count - 1) + 8, commits_size(log, count) - 4)
+  (start, end) = (commits_size(log, count - 1) + 8, commits_size(log, count) - 32)
   entries_of(log, count - 1) + log_format.entries_from(log[..end.clamp(0, log.size)], start)
 }
 
@@ -90,13 +90,13 @@ spec fn commits_size(log: [u8], count: Int) -> Int {
 
   if count <= 0 { return 0 }
   at = commits_size(log, count - 1)
-  if at + 4 <= log.size { at + Int(log.load_le32(at)) + 12 } else { at }
+  if at + 4 <= log.size { at + Int(log.load_le32(at)) + 40 } else { at }
 }
 
-spec fn checksum_after(log: [u8], start: Position, count: Int) -> u32? {
-  if count == 0 { return start.checksum }
+spec fn digest_after(log: [u8], start: Position, count: Int) -> Digest? {
+  if count == 0 { return start.digest }
   at = commits_size(log, count)
-  if 4 <= at <= log.size { log.load_le32(at - 4) } else { none }
+  if 32 <= at <= log.size { log_format.last_digest(log[..at]) } else { none }
 }
 
 // Whether the commit after the first `count` passes its check.
@@ -104,6 +104,6 @@ spec fn is_intact(log: [u8], start: Position, count: Int) -> Bool {
   opaque
   at = commits_size(log, count)
   at <= log.size
-    and checksum_after(log, start, count) is some(previous)
+    and digest_after(log, start, count) is some(previous)
     and (log_format.check_commit(log[at..], previous) catch _ { none }) is not none
 }

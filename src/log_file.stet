@@ -1,7 +1,7 @@
 // Reads a log in batches of whole commits. Nothing is kept between batches but a position, so the
 // log may grow, or be replaced by a longer copy, at any time.
 import io
-import ./log_format { Damage, Position, checksum_size, header_size, older_magic }
+import ./log_format { Damage, Position, digest_size, header_size, older_magic }
 import ./records { PageSize }
 
 pub type LogError =
@@ -34,15 +34,15 @@ pub fn read_start(path: Path) -> (PageSize, Position) {
 
   bytes = file.read_exact(0, header_size) else fail LogError.not_a_log
   header = log_format.read_header(bytes) else fail LogError.not_a_log
-  (header.page_size, Position { commit: 0, offset: header_size, checksum: header.checksum })
+  (header.page_size, Position { commit: 0, offset: header_size, digest: header.digest })
 }
 
 // Reads up to `size` bytes from `start` on, or more if it takes more to hold the next commit.
 pub fn read_into(edit bytes: List<u8>, file: io.File, start: Position, size: Size) {
   available = file.size() - start.offset
-  behind = file.read_exact(start.offset - checksum_size, checksum_size)
+  behind = file.read_exact(start.offset - digest_size, digest_size)
     else fail LogError.too_short(start.commit)
-  if behind.le32(0) != start.checksum { fail LogError.other_history(start.commit) }
+  if behind != start.digest { fail LogError.other_history(start.commit) }
 
   read_part(edit bytes, file, start, min(size, max(available, 0)))
   needed = log_format.bytes_needed(bytes) catch damage { fail LogError.damaged(start, damage) }

@@ -1,17 +1,19 @@
 // The bytes of a log, which README.md lays out. A log is a header and then one frame for each
 // commit, so a commit that has only partly arrived is never decoded.
 //
-// The header and every frame end with a checksum that continues from the one before. So those four
-// bytes identify the whole history up to that point.
+// The header and every frame end with a SHA-256 digest that takes in the one before. So a digest
+// identifies the whole history up to that point.
 import crc
+import sha256 { Sha256 }
 import ./records { Change, Move, PageId, PageSize, Record, max_page_size }
 
 must only panic explicitly
 
 pub const magic = "STANDBY2"
 pub const older_magic = "STANDBY1"
-pub const header_size = 16
-pub const checksum_size = 4
+pub const digest_size = 32
+const header_fields_size = 12
+pub const header_size = header_fields_size + digest_size
 const frame_head_size = 8
 
 pub const typical_record_size = 64
@@ -33,10 +35,12 @@ pub table Damage | message: Str {
   bad_record     | "it has an invalid record"
 }
 
-pub data Header { page_size: PageSize, checksum: u32 }
+pub type Digest = [u8; digest_size]
+
+pub data Header { page_size: PageSize, digest: Digest }
 
 // The end of a commit, which is numbered from 1. The end of the header counts as commit 0.
-pub data Position { commit: Size, offset: Size, checksum: u32 } where offset >= header_size
+pub data Position { commit: Size, offset: Size, digest: Digest } where offset >= header_size
 
 // Where a record is among some bytes of the log, and how it begins.
 pub data Entry { page: PageId, start: u32, size: u16, tag: u8 }
@@ -46,24 +50,24 @@ pub data CommitTooLarge {}
 
 // ## Writing
 
-// Appends a log's header, and returns its checksum.
-pub fn put_header(edit out: List<u8>, page_size: PageSize) -> u32 {
+// Appends a log's header, and returns its digest.
+pub fn put_header(edit out: List<u8>, page_size: PageSize) -> Digest {
   fields = concat([magic, u32(page_size).le_bytes()])
-  checksum = crc.crc32(0, fields)
+  digest = sha256.sha256(fields)
   out.extend(fields)
-  out.put_le32(checksum)
-  checksum
+  out.extend(digest)
+  digest
 }
 
-// Appends a frame around records that `put_record` wrote, and returns its checksum.
-pub fn put_commit(edit out: List<u8>, body: [u8], previous_checksum: u32) -> u32 {
+// Appends a frame around records that `put_record` wrote, and returns its digest.
+pub fn put_commit(edit out: List<u8>, body: [u8], previous: Digest) -> Digest {
   size = u32.of(body.size) else fail CommitTooLarge {}
-  checksum = frame_checksum(previous_checksum, size, body)
+  digest = commit_digest(previous, body)
   out.put_le32(size)
   out.put_le32(crc.crc32(0, size.le_bytes()))
   out.extend(body)
-  out.put_le32(checksum)
-  checksum
+  out.extend(digest)
+  digest
 }
 
 pub fn put_record(edit body: List<u8>, record: Record) {
@@ -108,17 +112,31 @@ fn put_bytes(edit body: List<u8>, bytes: [u8]) {
   body.extend(bytes)
 }
 
-fn frame_checksum(previous_checksum: u32, size: u32, body: [u8]) -> u32 {
-  crc.crc32(crc.crc32(previous_checksum, size.le_bytes()), body)
+fn commit_digest(previous: Digest, body: [u8]) -> Digest {
+  claim if body.size <= 1 << 32 { result[..] == sha256.sha256_of(previous[..] + body) }
+
+  var hash = Sha256.new()
+  hash.add(previous)
+  hash.add(body)
+  hash.digest()
 }
 
 // ## Reading
 
 pub fn read_header(bytes: [u8]) -> Header? {
   if bytes.size != header_size or not bytes.starts_with(magic) { return none }
-  checksum = crc.crc32(0, bytes[..12])
-  if bytes.load_le32(12) != checksum { return none }
-  Header { page_size: try PageSize.of(bytes.load_le32(8)), checksum }
+  digest = sha256.sha256(bytes[..header_fields_size])
+  if last_digest(bytes) != digest { return none }
+  Header { page_size: try PageSize.of(bytes.load_le32(magic.size)), digest }
+}
+
+// Returns the digest that a header or a frame ends with.
+pub fn last_digest(bytes: [u8]) -> Digest {
+  require bytes.size >= digest_size
+
+  var digest: Digest = [0; digest_size]
+  digest.copy_from(bytes[bytes.size - digest_size..])
+  digest
 }
 
 // Returns how many bytes it takes to read the frame that `bytes` begins with. If its head is cut
@@ -128,37 +146,33 @@ pub fn bytes_needed(bytes: [u8]) -> Size {
 
   // Without a checksum of its own, a damaged size would look like a commit that's still arriving.
   if bytes.load_le32(4) != crc.crc32(0, bytes[..4]) { fail Damage.bad_size }
-  frame_head_size + Int(bytes.load_le32(0)) + checksum_size
+  frame_head_size + Int(bytes.load_le32(0)) + digest_size
 }
 
 // Returns the size of the frame that `bytes` begins with, or none if only a part of it is there.
-pub fn check_commit(bytes: [u8], previous_checksum: u32) -> Size? {
-  // A commit only passes if its checksum, which ends it, continues from the one before.
+pub fn check_commit(bytes: [u8], previous: Digest) -> Size? {
+  // A commit only passes if it ends with the SHA-256 of the digest before it and its records.
   claim if succeeds and result is some(size) {
     size <= bytes.size
-      and size == Int(bytes.load_le32(0)) + 12
-      and bytes.load_le32(size - 4) == crc.crc32(
-        crc.crc32(previous_checksum, bytes.load_le32(0).le_bytes()),
-        bytes[8..size - 4],
-      )
+      and size == Int(bytes.load_le32(0)) + 40
+      and bytes[size - 32..size] == sha256.sha256_of(previous[..] + bytes[8..size - 32])
   }
 
   size = bytes_needed(bytes)
   if size > bytes.size { return none }
-  body = bytes[frame_head_size..size - checksum_size]
-  checksum = frame_checksum(previous_checksum, bytes.load_le32(0), body)
-  if bytes.load_le32(size - checksum_size) != checksum { fail Damage.bad_checksum }
+  body = bytes[frame_head_size..size - digest_size]
+  if last_digest(bytes[..size]) != commit_digest(previous, body) { fail Damage.bad_checksum }
   size
 }
 
 // Returns the position at the end of the frame that begins at this one.
 pub fn Position.after(self, frame: [u8]) -> Position {
-  require frame.size >= checksum_size
+  require frame.size >= digest_size
 
   Position {
     commit: Size.of(@commit + 1) else panic("a log has fewer commits than bytes"),
     offset: Size.of(@offset + frame.size) else panic("the frame came from a file"),
-    checksum: frame.load_le32(frame.size - checksum_size),
+    digest: last_digest(frame),
   }
 }
 
@@ -166,7 +180,7 @@ pub fn Position.after(self, frame: [u8]) -> Position {
 pub fn skim(log: [u8], start: Position, last_commit: Size?) -> Position {
   var end = start, rest = log
   while end.commit != last_commit and rest.le32(0) is some(body_size) {
-    size = frame_head_size + Int(body_size) + checksum_size
+    size = frame_head_size + Int(body_size) + digest_size
     if size > rest.size { break }
     end = end.after(rest[..size])
     rest = rest[size..]
@@ -184,17 +198,17 @@ pub fn list_records(
   edit entries: List<Entry>,
   edit spanning: List<Entry>,
 ) {
-  require log.size >= checksum_size
+  require log.size >= digest_size
 
   spec had = old entries.size
   claim (old entries).is_prefix_of(entries)
   claim every i in had..entries.size { entries[i].is_in(log, page_size) }
 
   claim if succeeds {
-    entries == old entries + entries_from(log[..log.size - 4], frame_start + 8)
+    entries == old entries + entries_from(log[..log.size - 32], frame_start + 8)
   }
 
-  body = log[..log.size - checksum_size]
+  body = log[..log.size - digest_size]
   var start = frame_start + frame_head_size
   while start < body.size {
     invariant (old entries).is_prefix_of(entries)

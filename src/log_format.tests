@@ -3,6 +3,7 @@ import random
 import ./serial
 
 const page = PageId { file: 1, number: 2 }
+const history: Digest = [99; 32]
 
 fn one_of_each() -> List<Record> {
   [
@@ -16,7 +17,7 @@ fn one_of_each() -> List<Record> {
 
 fn frame_around(body: [u8]) -> List<u8> {
   var frame = List<u8>()
-  _ = put_commit(edit frame, body, 99) catch _ { panic("the commit is small") }
+  _ = put_commit(edit frame, body, history) catch _ { panic("the commit is small") }
   frame
 }
 
@@ -28,8 +29,8 @@ fn frame_of(commit: [Record]) -> List<u8> {
 
 pub data Commit { records: List<Record>, size: Size }
 
-pub fn read_commit(bytes: [u8], page_size: PageSize, previous_checksum: u32) -> Commit? {
-  size = try check_commit(bytes, previous_checksum)
+pub fn read_commit(bytes: [u8], page_size: PageSize, previous: Digest) -> Commit? {
+  size = try check_commit(bytes, previous)
   var entries = List<Entry>(), spanning = List<Entry>()
   list_records(bytes[..size], 0, page_size, edit entries, edit spanning)
   expect spanning == entries.filter(entry => entry.record(bytes) is not :change(_, _))
@@ -45,14 +46,14 @@ test "a record's bytes, worked by hand" {
 test "a commit reads back, whatever follows it" (rest: List<u8>) {
   frame = frame_of(one_of_each())
   bytes = frame + rest
-  expect read_commit(bytes, 512, 99) is some(commit)
+  expect read_commit(bytes, 512, history) is some(commit)
     and commit.records == one_of_each()
     and commit.size == frame.size
 }
 
 test "a commit that has only partly arrived is neither read nor damaged" {
   frame = frame_of(one_of_each())
-  for size in 0..frame.size { expect read_commit(frame[..size], 512, 99) is none }
+  for size in 0..frame.size { expect read_commit(frame[..size], 512, history) is none }
 }
 
 test "any flipped bit in a commit is found" {
@@ -60,25 +61,31 @@ test "any flipped bit in a commit is found" {
   for bit in 0..frame.size * 8 {
     var damaged = copy frame
     damaged[bit / 8] ^= u8(1 << (bit % 8))
-    expect read_commit(damaged, 512, 99) fails :bad_size | :bad_checksum
+    expect read_commit(damaged, 512, history) fails :bad_size | :bad_checksum
   }
 }
 
 test "a commit from another history is refused, even an empty one" {
-  expect read_commit(frame_of(one_of_each()), 512, 100) fails :bad_checksum
-  expect read_commit(frame_of([]), 512, 100) fails :bad_checksum
+  var other = history
+  other[each(0..digest_size)] ^= 1
+  expect read_commit(frame_of(one_of_each()), 512, other) fails :bad_checksum
+  expect read_commit(frame_of([]), 512, other) fails :bad_checksum
 }
 
 test "an invalid record is refused, even with a good checksum" {
-  expect read_commit(frame_of([:change(page, :write(511, "ab"))]), 512, 99) fails :bad_record
-  expect read_commit(frame_around([1, 1, 0]), 512, 99) fails :bad_record
-  expect read_commit(frame_around([9, 1, 0, 0, 0, 2, 0, 0, 0, 0, 0]), 512, 99) fails :bad_record
+  expect read_commit(frame_of([:change(page, :write(511, "ab"))]), 512, history) fails :bad_record
+  expect read_commit(frame_around([1, 1, 0]), 512, history) fails :bad_record
+  expect read_commit(
+    frame_around([9, 1, 0, 0, 0, 2, 0, 0, 0, 0, 0]),
+    512,
+    history,
+  ) fails :bad_record
 }
 
 test "a header reads back, unless any byte of it has changed" {
   var header = List<u8>()
-  checksum = put_header(edit header, 4096)
-  expect read_header(header) == Header { page_size: 4096, checksum }
+  digest = put_header(edit header, 4096)
+  expect read_header(header) == Header { page_size: 4096, digest }
 
   header[each(0..header_size)] ^= 1
   expect read_header(header) is none
@@ -135,8 +142,8 @@ test "records are read or refused as the plain decoder does, however they're man
 
     frame = frame_around(body)
     match plain_records(body) {
-      some(expected) => expect read_commit(frame, 512, 99)?.records == expected
-      none => expect read_commit(frame, 512, 99) fails :bad_record
+      some(expected) => expect read_commit(frame, 512, history)?.records == expected
+      none => expect read_commit(frame, 512, history) fails :bad_record
     }
   }
 }

@@ -26,7 +26,7 @@ test "a longer script gives a log that continues the shorter one's" {
     shorter = log_bytes()
     write_file("script", "write 1:0 0 a\ncommit\ntruncate 1 0\ncommit\n")
     expect run_command("encode script log") == CommandResult {}
-    expect log_bytes().starts_with(shorter) and log_bytes().size == shorter.size + 21
+    expect log_bytes().starts_with(shorter) and log_bytes().size == shorter.size + 49
   })
 }
 
@@ -249,7 +249,7 @@ test "read and status, worked by hand" {
       """
     expect run_command("status standby").stdout == """
       commit 1
-      restart point: commit 1, byte 70 of the log
+      restart point: commit 1, byte 126 of the log
       page size: 8192
       file 1: 3 pages
 

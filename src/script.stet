@@ -1,6 +1,6 @@
 // Turns a script, which is a log written as text, into the log's bytes. This stands in for the
 // source database, in a demo or a test.
-import ./log_format
+import ./log_format { Digest }
 import ./records { Move, PageId, PageSize, Record }
 
 table Mistake      | message: Str {
@@ -22,14 +22,14 @@ pub Invalid is Shown {
 
 pub type Encoder {
   page_size: PageSize,
-  checksum: u32,
+  digest: Digest,
   open_commit: List<u8> = [],
   line_number: Int = 0,
 }
 
 // Starts a log, and appends its header to `out`.
 pub fn Encoder.new(edit out: List<u8>, page_size: PageSize) -> Encoder {
-  Encoder { page_size, checksum: log_format.put_header(edit out, page_size) }
+  Encoder { page_size, digest: log_format.put_header(edit out, page_size) }
 }
 
 // Takes the script's next line. If that ends a commit, it appends the commit to `out`.
@@ -56,7 +56,7 @@ fn Encoder.encode_line(edit self, edit out: List<u8>, line: [u8]) {
   match text.words().list() {
     [] => {}
     ["commit"] => {
-      @checksum = log_format.put_commit(edit out, @open_commit, @checksum)
+      @digest = log_format.put_commit(edit out, @open_commit, @digest)
       @open_commit.clear()
     }
     ["write", page, at, bytes] => {

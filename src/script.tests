@@ -39,7 +39,7 @@ test "each line becomes its record" {
   ]
 
   frames = serial.frames_of(log)
-  commit = log_format.read_commit(frames, 512, serial.start_of(log).checksum)
+  commit = log_format.read_commit(frames, 512, serial.start_of(log).digest)
   expect commit is some(found) and found.records == expected and found.size == frames.size
 }
 

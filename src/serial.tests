@@ -105,11 +105,11 @@ pub fn random_commits(seed: Int, count: Size, records: Size, pages: Size) -> Lis
 
 pub fn log_of(commits: [List<Record>]) -> List<u8> {
   var log = List<u8>()
-  var checksum = log_format.put_header(edit log, page_size)
+  var digest = log_format.put_header(edit log, page_size)
   for commit in commits {
     var body = List<u8>()
     for record in commit { log_format.put_record(edit body, record) }
-    checksum = log_format.put_commit(edit log, body, checksum) catch _ { panic("it's small") }
+    digest = log_format.put_commit(edit log, body, digest) catch _ { panic("it's small") }
   }
 
   log
@@ -117,7 +117,11 @@ pub fn log_of(commits: [List<Record>]) -> List<u8> {
 
 // Returns the position before a log's first commit.
 pub fn start_of(log: [u8]) -> log_format.Position {
-  log_format.Position { commit: 0, offset: header_size, checksum: log.load_le32(12) }
+  log_format.Position {
+    commit: 0,
+    offset: header_size,
+    digest: log_format.last_digest(log[..header_size]),
+  }
 }
 
 // Returns a log's commits, as the decoder takes them.

@@ -9,7 +9,7 @@ const page_size = 4096
 fn filled(letter: u8) -> List<u8> { List.filled(page_size, letter) }
 
 fn point_at(commit: Size, pages: u8) -> RestartPoint {
-  position = Position { commit, offset: header_size + commit, checksum: 0 }
+  position = Position { commit, offset: header_size + commit, digest: [0; 32] }
   RestartPoint { page_size, position, sizes: Map.of_pairs([(u32(7), PageCount(pages))]) }
 }
 

@@ -5,7 +5,7 @@ import ./serial { page_size }
 
 with Fs, Disk, FileInfo, FileControl = FakeDisk.new()
 
-const commit_size = 35
+const commit_size = 63
 
 // Each of the 12 commits has a write and a truncation, and a batch has room for two of them.
 fn sample_log() -> List<u8> {
@@ -13,7 +13,7 @@ fn sample_log() -> List<u8> {
   serial.log_of(List.filled(12, commit))
 }
 
-const roomy = Limits { batches: 4, batch_size: 80, enough_spanning: 99, last_commit: none }
+const roomy = Limits { batches: 4, batch_size: 144, enough_spanning: 99, last_commit: none }
 
 fn first_window(log: [u8], limits: Limits) -> Window {
   io.save("log", log)
@@ -29,7 +29,7 @@ test "a window ends at the first of its limits" {
   expect first_window(log, Limits { ..roomy, last_commit: 5 }).end.commit == 5
   expect first_window(log, Limits { ..roomy, enough_spanning: 1 }).end.commit == 1
   expect first_window(log, Limits { ..roomy, enough_spanning: 3 }).end.commit == 4
-  expect first_window(log, Limits { ..roomy, batch_size: 10 }).end.commit == 2
+  expect first_window(log, Limits { ..roomy, batch_size: 18 }).end.commit == 2
   expect first_window(log[..header_size + 4 * commit_size - 1], roomy).end.commit == 3
 }
 

@@ -17,7 +17,7 @@ commit 2
 1:1 pump.
 replayed to commit 3
 commit 3
-restart point: commit 3, byte 182 of the log
+restart point: commit 3, byte 294 of the log
 page size: 8192
 file 1: 2 pages
 file 2: 0 pages

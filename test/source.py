@@ -1,5 +1,6 @@
 """A source database for the scripts, written from README.md. It keeps its files in memory, and logs
 each change that it makes to them."""
+import hashlib
 import os
 import random
 import struct
@@ -13,8 +14,8 @@ class Source:
         self.commits = 0
         self.records = []
         fields = b"STANDBY2" + struct.pack("<I", page_size)
-        self.checksum = zlib.crc32(fields)
-        self.header = fields + struct.pack("<I", self.checksum)
+        self.digest = hashlib.sha256(fields).digest()
+        self.header = fields + self.digest
 
     def page(self, file, number):
         pages = self.files.setdefault(file, [])
@@ -50,10 +51,10 @@ class Source:
         """Returns the frame for the changes since the last commit."""
         body = b"".join(self.records)
         size = struct.pack("<I", len(body))
-        self.checksum = zlib.crc32(size + body, self.checksum)
+        self.digest = hashlib.sha256(self.digest + body).digest()
         self.records = []
         self.commits += 1
-        return size + struct.pack("<I", zlib.crc32(size)) + body + struct.pack("<I", self.checksum)
+        return size + struct.pack("<I", zlib.crc32(size)) + body + self.digest
 
     def check_standby(self, folder):
         assert sorted(os.listdir(f"{folder}/pages")) == sorted(map(str, self.files))
