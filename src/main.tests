@@ -172,6 +172,16 @@ test "another database's log is refused, even if its pages end with their own CR
   })
 }
 
+test "another database's log is refused, even if --until leaves nothing to apply" {
+  with_tool(() => {
+    _ = run_command("encode - a.log", input: "write 1:0 0 a\ncommit")
+    _ = run_command("encode - b.log", input: "write 1:0 0 b\ncommit")
+    expect run_command("replay a.log site") == replayed_to(1)
+    expect run_command("replay b.log site --until 1")
+      == refusal("this isn't the log that the standby replayed up to commit 1")
+  })
+}
+
 test "replay doesn't report success for a standby that has lost pages" {
   with_tool(() => {
     _ = run_command("encode - log", input: "write 0:3 0 a\ncommit\nwrite 1:0 0 b\ncommit")
