@@ -108,19 +108,23 @@ fn standby_files() -> Files {
   files
 }
 
-// Replays the first `count` of our commits, and then offers the standby their log. It has to go on
-// if that begins with the same commits, and otherwise stay as it is.
+// Replays the first `count` of our commits, and then offers the standby their log. Wherever it's
+// told to stop, it has to go on if that begins with the same commits, and otherwise stay as it is.
 fn check_other_log(ours: [List<Record>], count: Size, theirs: [List<Record>]) {
   io.save("log", serial.log_of(ours[..count]))
   _ = run("log", "standby", plain_settings)
 
   io.save("log", serial.log_of(theirs))
-  if theirs.starts_with(ours[..count]) {
-    expect run("log", "standby", plain_settings).commit == theirs.size
-    expect standby_files() == serial.replay(theirs)
-  } else {
-    expect run("log", "standby", plain_settings) fails LogError.other_history(_)
-    expect standby_files() == serial.replay(ours[..count])
+  for until in [some(count), none] {
+    settings = Settings { ..plain_settings, until }
+    if theirs.starts_with(ours[..count]) {
+      last = until else theirs.size
+      expect run("log", "standby", settings).commit == last
+      expect standby_files() == serial.replay(theirs[..last])
+    } else {
+      expect run("log", "standby", settings) fails LogError.other_history(_)
+      expect standby_files() == serial.replay(ours[..count])
+    }
   }
 }
 
