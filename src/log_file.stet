@@ -37,13 +37,16 @@ pub fn read_start(path: Path) -> (PageSize, Position) {
   (header.page_size, Position { commit: 0, offset: header_size, digest: header.digest })
 }
 
+// Fails unless the log has the history that leads to this position.
+pub fn check_history(file: io.File, end: Position) {
+  behind =
+    file.read_exact(end.offset - digest_size, digest_size) else fail LogError.too_short(end.commit)
+  if behind != end.digest { fail LogError.other_history(end.commit) }
+}
+
 // Reads up to `size` bytes from `start` on, or more if it takes more to hold the next commit.
 pub fn read_into(edit bytes: List<u8>, file: io.File, start: Position, size: Size) {
   available = file.size() - start.offset
-  behind = file.read_exact(start.offset - digest_size, digest_size)
-    else fail LogError.too_short(start.commit)
-  if behind != start.digest { fail LogError.other_history(start.commit) }
-
   read_part(edit bytes, file, start, min(size, max(available, 0)))
   needed = log_format.bytes_needed(bytes) catch damage { fail LogError.damaged(start, damage) }
   if bytes.size < needed <= available { read_part(edit bytes, file, start, needed) }

@@ -92,6 +92,7 @@ pub fn Window.read(edit self, log: Path, start: Position) {
 fn Window.read_batches(edit self, file: io.File, edit outcomes: List<Outcome>) {
   proved require @tallies.size == 0
 
+  log_file.check_history(file, @end)
   var start = @end, room = @limits.batches * @limits.batch_size
   for edit work in @work {
     if start.commit == @limits.last_commit or room <= 0 { break }
