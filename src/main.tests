@@ -182,6 +182,21 @@ test "another database's log is refused, even if --until leaves nothing to apply
   })
 }
 
+test "another database's log is refused, even if one of its pages holds a copy of ours" {
+  with_tool(() => {
+    _ = run_command("encode - a.log", input: "write 1:0 0 a\ncommit\nwrite 1:1 0 stray\ncommit")
+    expect run_command("replay a.log site --until 1") == replayed_to(1)
+
+    // The copy begins where a first write's bytes do, so each byte is at its own offset.
+    ours = read_file_bytes("a.log") else panic("it was encoded")
+    copied = ours[header_size + 21..].percent_encode()
+    _ = run_command("encode - b.log", input: "write 1:0 0 {copied}\ncommit")
+    result = run_command("replay b.log site")
+    expect run_command("read site 1:0 1:1").stdout == "commit 1\n1:0 a\n1:1 (past the end)\n"
+    expect result == refusal("this isn't the log that the standby replayed up to commit 1")
+  })
+}
+
 test "replay doesn't report success for a standby that has lost pages" {
   with_tool(() => {
     _ = run_command("encode - log", input: "write 0:3 0 a\ncommit\nwrite 1:0 0 b\ncommit")
