@@ -150,3 +150,23 @@ test "two logs count as one just if they're the same up to the restart point" (s
   theirs[differing].push(write_of(seal.added_to(rng.bytes(size))))
   check_other_log(ours, each(0..=3), theirs)
 }
+
+test "no bytes in a record make its log pass for another" (seed: Int) {
+  var rng = random.new(seed)
+  shared_start = serial.random_commits(seed, rng.below(3), records: 4, pages: 4)
+  (last, next) = (rng.bytes(rng.below(200)), rng.bytes(rng.below(200)))
+  ours = shared_start + [[write_of(last)], [write_of(next)]]
+  our_log = serial.log_of(ours)
+
+  // Their record's bytes lie across our restart point. Each try changes those that didn't come out
+  // as our log has them, which would undo any fixed way of hiding them.
+  start = serial.log_of(shared_start + [[write_of([])]]).size - log_format.digest_size
+  wanted = our_log[start..]
+  var forged = copy wanted
+  for _ in 0..each(0..3) {
+    their_log = serial.log_of(shared_start + [[write_of(forged)]])
+    for i, byte in wanted { forged[i] ^= byte ^ their_log[start + i] }
+  }
+
+  check_other_log(ours, shared_start.size + 1, shared_start + [[write_of(forged)]])
+}
