@@ -59,8 +59,13 @@ Numbers are little-endian. A record's kind takes 1 byte, a position or a count 2
 - **The header** is `STANDBY2`, the page size in 4 bytes, and the digest of those 12 bytes. The page
   size is a power of two from 512 to 32,768.
 - **Each commit** is the size of its records in 4 bytes, zlib's CRC-32 of those 4 bytes in another 4,
-  the records, and its digest. That's the digest of the 32 bytes before the commit, followed by the
-  records.
+  the masked records, and its digest. That's the digest of the 32 bytes before the commit, followed
+  by the records as the table gives them. To mask them, XOR their byte number i, from 0, with that
+  digest's byte number i mod 32.
+
+A digest stands for the whole log up to there, so a standby that resumes checks only the one at its
+restart point. The mask keeps a record's bytes from passing for it. test/source.py writes this format
+with Python's standard library.
 
 ## How it works
 

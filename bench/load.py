@@ -59,5 +59,8 @@ with open(options.log, "wb") as log:
         body = b"".join(records)
         size = struct.pack("<I", len(body))
         digest = hashlib.sha256(digest + body).digest()
+        mask = (digest * (len(body) // 32 + 1))[:len(body)]
+        masked = int.from_bytes(body, "little") ^ int.from_bytes(mask, "little")
+        body = masked.to_bytes(len(body), "little")
         log.write(size + struct.pack("<I", zlib.crc32(size)) + body + digest)
         written += len(records)

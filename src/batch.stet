@@ -10,8 +10,8 @@ pub data Batch {
   spanning: List<Entry>,  // the moves and truncations among those
 }
 
-// Decodes the whole commits that `log` begins with. It stops after `last_commit`, or once it has
-// `enough_spanning` records that span pages.
+// Decodes the whole commits that `log` begins with, which have been unmasked. It stops after
+// `last_commit`, or once it has `enough_spanning` records that span pages.
 pub fn decode(
   log: [u8],
   start: Position,

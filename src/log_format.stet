@@ -3,6 +3,10 @@
 //
 // The header and every frame end with a SHA-256 digest that takes in the one before. So a digest
 // identifies the whole history up to that point.
+//
+// A replay that resumes looks only at the digest before its restart point, so no record may pass
+// for one. That's why a frame's records are masked with its own digest: whoever chooses their bytes
+// can't choose what the log holds.
 import crc
 import sha256 { Sha256 }
 import ./records { Change, Move, PageId, PageSize, Record, max_page_size }
@@ -66,6 +70,7 @@ pub fn put_commit(edit out: List<u8>, body: [u8], previous: Digest) -> Digest {
   out.put_le32(size)
   out.put_le32(crc.crc32(0, size.le_bytes()))
   out.extend(body)
+  toggle_mask(edit out[out.size - body.size..], digest)
   out.extend(digest)
   digest
 }
@@ -119,6 +124,19 @@ fn commit_digest(previous: Digest, body: [u8]) -> Digest {
   hash.add(previous)
   hash.add(body)
   hash.digest()
+}
+
+// XORs records with a digest, which is repeated to their length.
+fn toggle_mask(edit body: [u8], digest: Digest) {
+  claim every i in 0..body.size { body[i] == (old body)[i] ^ digest[i % digest_size] }
+
+  whole = body.size / digest_size
+  for n in 0..whole {
+    edit part = body.chunk(n, digest_size)
+    for i in 0..digest_size { part[i] ^= digest[i] }
+  }
+
+  for i, edit byte in body[whole * digest_size..] { byte ^= digest[i] }
 }
 
 // ## Reading
@@ -179,14 +197,28 @@ pub fn Position.after(self, frame: [u8]) -> Position {
 // Returns where the whole commits that `log` begins with would end, going by their sizes alone.
 pub fn skim(log: [u8], start: Position, last_commit: Size?) -> Position {
   var end = start, rest = log
-  while end.commit != last_commit and rest.le32(0) is some(body_size) {
-    size = frame_head_size + Int(body_size) + digest_size
-    if size > rest.size { break }
+  while end.commit != last_commit and whole_frame_size(rest) is some(size) {
     end = end.after(rest[..size])
     rest = rest[size..]
   }
 
   end
+}
+
+// Unmasks the records of the whole commits that `log` begins with, going by their sizes alone. That
+// has to come before they're checked or decoded.
+pub fn unmask(edit log: [u8]) {
+  var at: Size = 0
+  while whole_frame_size(log[at..]) is some(size) {
+    digest = last_digest(log[at..at + size])
+    toggle_mask(edit log[at + frame_head_size..at + size - digest_size], digest)
+    at += size
+  }
+}
+
+fn whole_frame_size(bytes: [u8]) -> Size? {
+  size = frame_head_size + Int(try bytes.le32(0)) + digest_size
+  if size <= bytes.size { size } else { none }
 }
 
 // Adds an entry for each record of the last frame in `log`, which begins at `frame_start`. Those

@@ -21,6 +21,11 @@ fn frame_around(body: [u8]) -> List<u8> {
   frame
 }
 
+fn unmasked(take frames: List<u8>) -> List<u8> {
+  unmask(edit frames)
+  frames
+}
+
 fn frame_of(commit: [Record]) -> List<u8> {
   var body = List<u8>()
   for record in commit { put_record(edit body, record) }
@@ -45,15 +50,19 @@ test "a record's bytes, worked by hand" {
 
 test "a commit reads back, whatever follows it" (rest: List<u8>) {
   frame = frame_of(one_of_each())
-  bytes = frame + rest
+  bytes = unmasked(frame + rest)
   expect read_commit(bytes, 512, history) is some(commit)
     and commit.records == one_of_each()
     and commit.size == frame.size
 }
 
+fn size_read(frames: [u8], previous: Digest = history) -> Size? {
+  read_commit(unmasked(frames), 512, previous)?.size
+}
+
 test "a commit that has only partly arrived is neither read nor damaged" {
   frame = frame_of(one_of_each())
-  for size in 0..frame.size { expect read_commit(frame[..size], 512, history) is none }
+  for size in 0..frame.size { expect size_read(frame[..size]) is none }
 }
 
 test "any flipped bit in a commit is found" {
@@ -61,25 +70,21 @@ test "any flipped bit in a commit is found" {
   for bit in 0..frame.size * 8 {
     var damaged = copy frame
     damaged[bit / 8] ^= u8(1 << (bit % 8))
-    expect read_commit(damaged, 512, history) fails :bad_size | :bad_checksum
+    expect size_read(damaged) fails :bad_size | :bad_checksum
   }
 }
 
 test "a commit from another history is refused, even an empty one" {
   var other = history
   other[each(0..digest_size)] ^= 1
-  expect read_commit(frame_of(one_of_each()), 512, other) fails :bad_checksum
-  expect read_commit(frame_of([]), 512, other) fails :bad_checksum
+  expect size_read(frame_of(one_of_each()), other) fails :bad_checksum
+  expect size_read(frame_of([]), other) fails :bad_checksum
 }
 
 test "an invalid record is refused, even with a good checksum" {
-  expect read_commit(frame_of([:change(page, :write(511, "ab"))]), 512, history) fails :bad_record
-  expect read_commit(frame_around([1, 1, 0]), 512, history) fails :bad_record
-  expect read_commit(
-    frame_around([9, 1, 0, 0, 0, 2, 0, 0, 0, 0, 0]),
-    512,
-    history,
-  ) fails :bad_record
+  expect size_read(frame_of([:change(page, :write(511, "ab"))])) fails :bad_record
+  expect size_read(frame_around([1, 1, 0])) fails :bad_record
+  expect size_read(frame_around([9, 1, 0, 0, 0, 2, 0, 0, 0, 0, 0])) fails :bad_record
 }
 
 test "a header reads back, unless any byte of it has changed" {
@@ -140,7 +145,7 @@ test "records are read or refused as the plain decoder does, however they're man
 
     if rng.below(4) == 0 { body.truncate(rng.between(0, body.size)) }
 
-    frame = frame_around(body)
+    frame = unmasked(frame_around(body))
     match plain_records(body) {
       some(expected) => expect read_commit(frame, 512, history)?.records == expected
       none => expect read_commit(frame, 512, history) fails :bad_record

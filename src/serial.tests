@@ -125,4 +125,8 @@ pub fn start_of(log: [u8]) -> log_format.Position {
 }
 
 // Returns a log's commits, as the decoder takes them.
-pub fn frames_of(log: [u8]) -> List<u8> { copy log[header_size..] }
+pub fn frames_of(log: [u8]) -> List<u8> {
+  var frames = copy log[header_size..]
+  log_format.unmask(edit frames)
+  frames
+}

@@ -118,6 +118,7 @@ fn Window.decode(edit self, edit outcomes: [Outcome]) {
   parallel.each_index(outcomes.size, k => {
     edit work = all_work[k]
     start = outcomes[k].start
+    log_format.unmask(edit work.log)
     decoded = batch.decode(work.log, start, page_size, limits.enough_spanning, limits.last_commit)
     work.deal(decoded.entries, shards)
     outcomes[k] = Outcome {

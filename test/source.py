@@ -52,6 +52,9 @@ class Source:
         body = b"".join(self.records)
         size = struct.pack("<I", len(body))
         self.digest = hashlib.sha256(self.digest + body).digest()
+        mask = (self.digest * (len(body) // 32 + 1))[:len(body)]
+        masked = int.from_bytes(body, "little") ^ int.from_bytes(mask, "little")
+        body = masked.to_bytes(len(body), "little")
         self.records = []
         self.commits += 1
         return size + struct.pack("<I", zlib.crc32(size)) + body + self.digest
