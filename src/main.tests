@@ -447,6 +447,25 @@ test "--follow applies each commit once its last byte has arrived" {
   })
 }
 
+// ## Growth
+
+fn too_far(commit: Int, page: Str, limit: Int = 131_072) -> CommandResult {
+  refusal(
+    "commit {commit} is refused: page {page} would grow its file by more than --max-growth {limit}"
+  )
+}
+
+test "one stray record doesn't fill the disk, and the commit before it is saved" {
+  with_tool(() => {
+    main_host().edit_disk(disk => { disk.max_file_size = 1 << 20 })
+    script = "write 1:0 0 good\ncommit\nwrite 1:4000000000 0 x\ncommit"
+    _ = run_command("encode - log", input: script)
+    expect run_command("replay log standby") == too_far(2, "1:4000000000")
+    expect run_command("read standby 1:0").stdout == "commit 1\n1:0 good\n"
+    expect standby_files()[1].size == 8192
+  })
+}
+
 // ## The report
 
 test "the report names the pages that the others had to wait for" {
