@@ -1,5 +1,6 @@
 // These tests run the real main on a simulated machine.
 import codec
+import random
 import sim
 import tasks
 import server/scenarios {
@@ -7,7 +8,7 @@ import server/scenarios {
   set_disk_fault, start_command, wait, write_file,
 }
 import ./log_format { header_size }
-import ./records { Record }
+import ./records { Move, PageId, Record }
 import ./serial { Files, log_of }
 
 with scenarios
@@ -463,6 +464,36 @@ test "one stray record doesn't fill the disk, and the commit before it is saved"
     expect run_command("replay log standby") == too_far(2, "1:4000000000")
     expect run_command("read standby 1:0").stdout == "commit 1\n1:0 good\n"
     expect standby_files()[1].size == 8192
+  })
+}
+
+// Returns a record of any kind that extends a file, with this page at either end if it's a move.
+fn record_on(page: PageId, kind: Int) -> Record {
+  near = PageId { file: 0, number: 0 }
+  match kind {
+    0 => :change(page, :write(0, ""))
+    1 => :change(page, :insert(0, "a"))
+    2 => :change(page, :delete(0, 1))
+    3 => :move(Move { from: page, from_at: 1, to: near, to_at: 0 })
+    else => :move(Move { from: near, from_at: 0, to: page, to_at: 1 })
+  }
+}
+
+test "wherever a stray record is, the standby gets the commits before it, and no more" (seed: Int) {
+  var rng = random.new(seed), commits = sample(seed, 4)
+  stray = PageId {
+    file: u32(rng.below(2)),
+    number: u32(rng.between(131_072 + world_pages, u32.max_value())),
+  }
+
+  good = rng.below(commits.size)
+  commits[good].insert(rng.between(0, commits[good].size), record_on(stray, each(0..5)))
+  with_tool(() => {
+    main_host().edit_disk(disk => { disk.max_file_size = 1 << 20 })
+    write_file("log", log_of(commits))
+    result = run_command("replay log standby --buffer-pages {rng.between(1, 40)}")
+    expect restart_commit() == good and standby_files() == serial.replay(commits[..good])
+    expect result == too_far(good + 1, "{stray}")
   })
 }
 
