@@ -1,15 +1,18 @@
 # Notes
 
 ## Open questions about the spec
-- **Should a file's length have a limit?** We assume not. So one record for page 4,000,000,000 fills
-  the disk with blank pages at every try, and only `--until` can save the commits just before it.
+None.
 
 ## Rules that must always hold
 1. My pages are byte for byte what serial replay gives, however many workers I use.
 2. A read never shows me half a split or half a commit. All that it shows is from one commit.
 3. The restart point never passes a change that isn't durable.
 4. After a crash, a power cut or a failing disk, replay goes on with no change lost or made twice.
-5. Nothing from a damaged log, or from another database's log, gets into my pages.
+5. Nothing from a damaged log, or from another database's log, gets into my pages, whatever bytes it
+   holds.
+6. Whether a commit is refused depends only on the log and `--max-growth`, and never on the workers,
+   the checkpoints or where replay was resumed.
+7. A refused commit leaves nothing of itself in the standby, and every commit before it is saved.
 
 ## Other rules
 - The log's format is our own, and a source needs a shipper that writes it. Each commit's records are
@@ -45,7 +48,9 @@
 - Replay refuses to start on a standby that has lost a file, or the end of one. Its other pages can
   still be read.
 - A commit is applied whole in memory, so one that changes many pages can exceed `--buffer-pages`.
-- Blank pages take up room on the disk, so a record far past the end of a file can fill it.
+- Blank pages take up room on the disk. `--max-growth` limits each record, so many can still fill it.
+- If both pages of a split or a merge are too far, the message names FROM. A commit that's both
+  damaged and too far is reported as damaged.
 - A file exists once any record has named it, even a truncation, and is never removed.
 - The report covers the latest run that applied a commit, up to its last checkpoint. It counts a
   truncation against the first page that it cuts off.

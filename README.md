@@ -26,7 +26,7 @@ Build it with `stet build -o tmp/standby`, and then:
 
 | Command | What it does |
 |-|-|
-| `replay LOG STANDBY` | Applies the log's new commits to the folder STANDBY, and creates that if it's missing. `--follow` waits for more, and `--until N` stops after commit N. `--workers`, `--buffer-pages` and `--checkpoint-every` tune it. It's safe to kill at any time. |
+| `replay LOG STANDBY` | Applies the log's new commits to the folder STANDBY, and creates that if it's missing. `--follow` waits for more, and `--until N` stops after commit N. `--max-growth PAGES` limits what one record may add to a file. `--workers`, `--buffer-pages` and `--checkpoint-every` tune it. It's safe to kill at any time. |
 | `read STANDBY FILE:PAGE...` | Prints pages, all from one commit, percent-encoded and without the zeros at their end. |
 | `status STANDBY` | Prints the commit that reads see, the restart point and each file's length. |
 | `report STANDBY` | Prints where the latest replay's time went, and the ten pages with the most records on each batch's longest chain of dependent records. More workers can't speed those up. |
@@ -34,6 +34,12 @@ Build it with `stet build -o tmp/standby`, and then:
 
 It exits with 1 if a command fails, and with 2 for a wrong command line. The database's file N is
 STANDBY/pages/N. Copy those files only after a replay has finished, and use `read` while one runs.
+
+Replay refuses a record that would make a file more than `--max-growth` pages longer than it is just
+before that record. The limit is from 1 to 4,294,967,296, and 131,072 by default. Both pages of a
+split or a merge are measured against the lengths before it, and a truncation is never refused.
+Replay then saves the commits before that record's, applies none of that one, and fails, even with
+`--follow`. Run it with a higher limit to go on.
 
 ## The log
 

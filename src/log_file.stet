@@ -2,7 +2,7 @@
 // log may grow, or be replaced by a longer copy, at any time.
 import io
 import ./log_format { Damage, Position, digest_size, header_size, older_magic }
-import ./records { PageSize }
+import ./records { PageId, PageSize }
 
 pub type LogError =
   | not_a_log
@@ -10,6 +10,7 @@ pub type LogError =
   | other_history(commit: Size)
   | too_short(commit: Size)
   | damaged(after: Position, damage: Damage)
+  | too_far(after: Position, page: PageId, max_growth: Int)
 
 pub LogError is Shown {
   fn text(self) -> Text {
@@ -20,6 +21,10 @@ pub LogError is Shown {
       :too_short(commit) => "the log ends before commit {commit}"
       :damaged(after, damage) => {
         "commit {after.commit + 1}, at byte {after.offset} of the log, is damaged: {damage.message}"
+      }
+      :too_far(after, page, max_growth) => {
+        "commit {after.commit + 1} is refused: page {page} would grow its file by more than "
+          + "--max-growth {max_growth}"
       }
     }
   }

@@ -4,6 +4,7 @@ import cores
 import io
 import system
 import ./checkpoint
+import ./growth { MaxGrowth }
 import ./output
 import ./records { PageId, PageSize }
 import ./replay { BufferPages, WorkerCount }
@@ -35,6 +36,8 @@ type Pages = List<PageId> where it.size > 0
 data Replay {
   follow: Bool,  // keep running, and apply commits as they arrive
   until: Size?,  // stop after this commit
+  // the most pages that a record may add to a file
+  max_growth: MaxGrowth = replay.default_max_growth,
   workers: WorkerCount?,  // how many workers share the pages (default: one for each core)
   buffer_pages: BufferPages = 32_768,  // save a checkpoint once changes fill this many pages
   checkpoint_every: Duration = 10s,  // save one at least this often
@@ -48,6 +51,7 @@ Options is cli.Cli { command as "COMMAND" }
 
 Replay is cli.Cli {
   until as "--until COMMIT"
+  max_growth as "--max-growth PAGES"
   workers as "--workers N"
   buffer_pages as "--buffer-pages N"
   checkpoint_every as "--checkpoint-every TIME"
@@ -94,6 +98,7 @@ fn replay_log(log: Path, standby: Path, options: Replay) {
     workers,
     buffer_pages: options.buffer_pages,
     checkpoint_every: options.checkpoint_every,
+    max_growth: options.max_growth,
     until: options.until,
     follow: options.follow,
   })

@@ -6,6 +6,7 @@ import ./buffer { Buffer }
 import ./checkpoint { Damaged, Manifest, RestartPoint }
 import ./database { Database }
 import ./gate
+import ./growth { Growth, MaxGrowth }
 import ./log_file { LogError }
 import ./log_format { Position, typical_record_size }
 import ./records { PageSize }
@@ -17,10 +18,13 @@ import ./work { ShardCount }
 pub type WorkerCount = Int where 1 <= it <= 256
 pub type BufferPages = Int where 1 <= it <= 1 << 32
 
+pub const default_max_growth: MaxGrowth = 131_072
+
 pub data Settings {
   workers: WorkerCount,
   buffer_pages: BufferPages,
   checkpoint_every: Duration,
+  max_growth: MaxGrowth = default_max_growth,
   until: Size? = none,
   follow: Bool = false,
 }
@@ -128,17 +132,21 @@ fn Replay.advance(edit self) -> Bool {
 
 // Each window is read and decoded while the one before it is applied.
 fn Replay.apply_until_due(edit self) -> Bool {
+  // The stored lengths are then the ones to go on from.
+  require @applied == @saved
+
   var now = Clock.monotonic()
   deadline = now + @settings.checkpoint_every
   var current = Window(@applied, @page_size, @settings.shards(), @settings.window_limits())
   var ahead = copy current
-  current.read(@log, @applied)
+  var growth = Growth(@settings.max_growth, @buffer.stored_sizes)
+  current.read(@log, @applied, edit growth)
 
   while not current.batches().is_empty() {
     // Each window starts where the last one ended.
     invariant current.start() == @applied
 
-    meetings = @apply(current, edit ahead)
+    meetings = @apply(current, edit ahead, edit growth)
     started = replace(edit now, Clock.monotonic())
     @report.add_window(current.tallies, meetings, now - started)
 
@@ -168,7 +176,8 @@ fn Settings.window_limits(self) -> window.Limits {
 
 // Returns how many times the workers met. It mustn't fail with a LogError, since a checkpoint
 // follows that, and would save half a window.
-fn Replay.apply(edit self, current: Window, edit ahead: Window) -> Int fails io.Error | Damaged {
+fn Replay.apply(edit self, current: Window, edit ahead: Window, edit growth: Growth) -> Int
+    fails io.Error | Damaged {
   // No commit is skipped or applied twice.
   proved require current.start() == @applied
   claim if succeeds { @applied == current.end and ahead.start() == @applied }
@@ -186,7 +195,7 @@ fn Replay.apply(edit self, current: Window, edit ahead: Window) -> Int fails io.
   log = @log
   edit held = @buffer
   (_, (wanted, early_meetings)) = parallel.both_complete(
-    () => ahead.read(log, current.end),
+    () => ahead.read(log, current.end, edit growth),
     () => {
       // allow(slow-guard): a window has at most four batches.
       lacking = held.begin(current.batches())

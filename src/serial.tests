@@ -54,6 +54,30 @@ pub fn replay(commits: [List<Record>]) -> Files {
   files
 }
 
+// Returns how many commits come before the first record that would grow a file by more than `limit`
+// pages, and that record's page.
+pub fn first_refused(commits: [List<Record>], limit: Int) -> (Int, PageId)? {
+  var files = Files()
+  for count, commit in commits {
+    for record in commit {
+      named: List<PageId> = match record {
+        :change(page, _) => [page]
+        :move(move) => [move.from, move.to]
+        :truncate(_, _) => []
+      }
+
+      for page in named {
+        had = (files.get(page.file)?.size else 0) / page_size
+        if Int(page.number) + 1 > had + limit { return (count, page) }
+      }
+
+      apply(edit files, record)
+    }
+  }
+
+  none
+}
+
 const letters = "abcdefghijklmnopqrstuvwxyz".repeat(21)
 
 // Most positions are near the start, where records overlap, and some are at the very end.

@@ -3,8 +3,9 @@
 import io
 import parallel
 import ./batch
+import ./growth { Growth }
 import ./log_file { LogError }
-import ./log_format { Damage, Position }
+import ./log_format { Entry, Position }
 import ./records { PageSize, Record }
 import ./report { Tally }
 import ./work { ShardCount, Work, records_in }
@@ -42,7 +43,13 @@ spec fn has_commits(work: Work, start: Position, end: Position) -> Bool {
 pub spec fn Window.start(self) -> Position { @bounds[0] }
 pub spec fn Window.records(self) -> [Record] { records_in(@work[..@tallies.size]) }
 
-type Outcome { start: Position, end: Position, damage: Damage? = none, tally: Tally = Tally {} }
+type Outcome {
+  start: Position,
+  end: Position,
+  fault: LogError? = none,
+  entries: List<Entry> = [],
+  tally: Tally = Tally {},
+}
 
 pub fn Window.new(
   start: Position,
@@ -61,8 +68,8 @@ pub fn Window.batches(self) -> [Work] {
 }
 
 // Fills the window with whole commits from `start` on. A fault in the log only ends it, so that the
-// good commits before that get replayed.
-pub fn Window.read(edit self, log: Path, start: Position) {
+// good commits before that get replayed. `growth` goes from the window's start to its end.
+pub fn Window.read(edit self, log: Path, start: Position, edit growth: Growth) {
   claim @start() == start
 
   (@tallies, @end, @fault) = ([], start, none)
@@ -74,11 +81,12 @@ pub fn Window.read(edit self, log: Path, start: Position) {
 
   @decode(edit outcomes)
   var spanning = 0
-  for outcome in take outcomes {
+  for decoded in take outcomes {
     // Nothing after a batch that ended early can be used.
-    if outcome.start != @end or spanning >= @limits.enough_spanning { break }
+    if decoded.start != @end or spanning >= @limits.enough_spanning { break }
 
-    if outcome.damage is some(damage) { @fault = LogError.damaged(outcome.end, damage) }
+    outcome = @admit(decoded, edit growth)
+    @fault = outcome.fault
     if outcome.end == @end { break }
     @end = outcome.end
     spanning += outcome.tally.spanning_records
@@ -117,15 +125,35 @@ fn Window.decode(edit self, edit outcomes: [Outcome]) {
   edit all_work = @work[..]
   parallel.each_index(outcomes.size, k => {
     edit work = all_work[k]
-    start = outcomes[k].start
     log_format.unmask(edit work.log)
-    decoded = batch.decode(work.log, start, page_size, limits.enough_spanning, limits.last_commit)
-    work.deal(decoded.entries, shards)
-    outcomes[k] = Outcome {
-      start,
-      end: decoded.end,
-      damage: decoded.damage,
-      tally: Tally.of(decoded, work.log),
-    }
+    outcomes[k] = prepare(edit work, outcomes[k].start, page_size, shards, limits)
   })
+}
+
+// Decodes a batch, and deals it out.
+fn prepare(
+  edit work: Work,
+  start: Position,
+  page_size: PageSize,
+  shards: ShardCount,
+  limits: Limits,
+) -> Outcome {
+  decoded = batch.decode(work.log, start, page_size, limits.enough_spanning, limits.last_commit)
+  work.deal(decoded.entries, shards)
+  tally = Tally.of(decoded, work.log)
+  fault = decoded.damage.map(damage => LogError.damaged(decoded.end, damage))
+  Outcome { start, end: decoded.end, fault, entries: take decoded.entries, tally }
+}
+
+// Checks the next batch's growth. If a record is refused, the batch is prepared again, to end
+// before that record's commit.
+fn Window.admit(edit self, take whole: Outcome, edit growth: Growth) -> Outcome {
+  edit work = @work[@tallies.size]
+  excess = growth.admit(whole.entries, work.log) else return whole
+
+  last = log_format.skim(work.log[..whole.entries[excess.index].start], whole.start, none).commit
+  limits = Limits { ..@limits, last_commit: last }
+  shorter = prepare(edit work, whole.start, @page_size, @shards, limits)
+  if growth.admit(shorter.entries, work.log) is not none { panic("they were within the limit") }
+  Outcome { ..shorter, fault: LogError.too_far(shorter.end, excess.page, growth.limit) }
 }

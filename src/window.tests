@@ -15,10 +15,16 @@ fn sample_log() -> List<u8> {
 
 const roomy = Limits { batches: 4, batch_size: 144, enough_spanning: 99, last_commit: none }
 
+// No record of the sample is near the limit, whatever the lengths that it starts from.
+fn Window.read_on(edit self) {
+  var growth = Growth(99, Map())
+  @read("log", @end, edit growth)
+}
+
 fn first_window(log: [u8], limits: Limits) -> Window {
   io.save("log", log)
   var window = Window(serial.start_of(log), page_size, 2, limits)
-  window.read("log", window.end)
+  window.read_on()
   expect window.tallies.sum(tally => tally.records) == 2 * window.end.commit
   window
 }
@@ -39,7 +45,7 @@ test "whichever byte is damaged, the commits before it are read, and none after"
   log[header_size + at] ^= 0x10
 
   var window = first_window(log, roomy)
-  while window.fault is none and not window.batches().is_empty() { window.read("log", window.end) }
+  while window.fault is none and not window.batches().is_empty() { window.read_on() }
   expect window.end.commit == at / commit_size
   expect window.fault is some(:damaged(after, _)) and after == window.end
 }
