@@ -56,3 +56,37 @@ fn Growth.extend(self, edit changed: Sizes, page: PageId) {
 fn Growth.size(self, changed: Sizes, file: FileId) -> PageCount {
   changed.get(file) else @sizes.get(file) else 0
 }
+
+// ## Sifting
+
+// The file has at least this many pages.
+type Reach { file: FileId, size: PageCount }
+
+const known_files = 1024
+
+// Leaves out most of the records that can't change a file's length, because an earlier one has
+// reached as far. That needs no lengths, so batches are sifted side by side, and `admit` has little
+// to do.
+pub fn sift(entries: [Entry], log: [u8]) -> List<Entry> {
+  var kept = List<Entry>(), known = [Reach { file: 0, size: 0 }; known_files]
+  for entry in entries {
+    page = entry.page
+    if entry.is_change() {
+      if is_known(known, page) { continue }
+      known[page.file % known_files] = Reach { file: page.file, size: Int(page.number) + 1 }
+    } else if entry.record(log) is :move(move) {
+      if is_known(known, move.from) and is_known(known, move.to) { continue }
+    } else {
+      known[page.file % known_files].size = 0
+    }
+
+    kept.push(entry)
+  }
+
+  kept
+}
+
+inline fn is_known(known: [Reach; known_files], page: PageId) -> Bool {
+  reach = known[page.file % known_files]
+  reach.file == page.file and page.number < reach.size
+}

@@ -47,7 +47,7 @@ type Outcome {
   start: Position,
   end: Position,
   fault: LogError? = none,
-  entries: List<Entry> = [],
+  sifted: List<Entry> = [],  // the records that may change a file's length
   tally: Tally = Tally {},
 }
 
@@ -140,20 +140,24 @@ fn prepare(
 ) -> Outcome {
   decoded = batch.decode(work.log, start, page_size, limits.enough_spanning, limits.last_commit)
   work.deal(decoded.entries, shards)
-  tally = Tally.of(decoded, work.log)
-  fault = decoded.damage.map(damage => LogError.damaged(decoded.end, damage))
-  Outcome { start, end: decoded.end, fault, entries: take decoded.entries, tally }
+  Outcome {
+    start,
+    end: decoded.end,
+    fault: decoded.damage.map(damage => LogError.damaged(decoded.end, damage)),
+    sifted: growth.sift(decoded.entries, work.log),
+    tally: Tally.of(decoded, work.log),
+  }
 }
 
 // Checks the next batch's growth. If a record is refused, the batch is prepared again, to end
 // before that record's commit.
 fn Window.admit(edit self, take whole: Outcome, edit growth: Growth) -> Outcome {
   edit work = @work[@tallies.size]
-  excess = growth.admit(whole.entries, work.log) else return whole
+  excess = growth.admit(whole.sifted, work.log) else return whole
 
-  last = log_format.skim(work.log[..whole.entries[excess.index].start], whole.start, none).commit
+  last = log_format.skim(work.log[..whole.sifted[excess.index].start], whole.start, none).commit
   limits = Limits { ..@limits, last_commit: last }
   shorter = prepare(edit work, whole.start, @page_size, @shards, limits)
-  if growth.admit(shorter.entries, work.log) is not none { panic("they were within the limit") }
+  if growth.admit(shorter.sifted, work.log) is not none { panic("they were within the limit") }
   Outcome { ..shorter, fault: LogError.too_far(shorter.end, excess.page, growth.limit) }
 }
