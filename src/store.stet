@@ -40,11 +40,7 @@ pub fn may_replace(folder: Path, path: Path) -> Bool {
   names.any(name => io.is_within(path, "{folder}/{name}"))
 }
 
-pub fn Store.open_to_read(path: Path) -> Store {
-  folder = io.Folder.open_to_read(path)
-  checkpoint.check_format(folder)
-  Store { folder }
-}
+pub fn Store.open_to_read(path: Path) -> Store { Store { folder: io.Folder.open_to_read(path) } }
 
 // Makes the folders that are missing.
 pub fn Store.create(path: Path) -> Store {
@@ -294,6 +290,7 @@ fn write_blanks(file: io.File, from: Int, to: Int, page_size: PageSize) {
 pub fn Store.save_report(self, text: Str) { @folder.save(report_name, text) }
 
 pub fn Store.report(self) -> Text? {
+  checkpoint.check_format(@folder)
   @folder.read_text(report_name) catch io.Error { reason: :missing, .. } { return none }
 }
 
