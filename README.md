@@ -78,6 +78,8 @@ with Python's standard library.
 - **Reading the log.** A batch is about a megabyte of whole commits, and a window is four batches.
   Those are checked and decoded side by side, while the window before is applied. See
   src/window.stet and src/batch.stet.
+- **Growth.** Each file's length is followed through a window before the workers see it. A batch with
+  a refused record is cut short before that record's commit. See src/growth.stet.
 - **Workers.** The pages are divided into shards, and one worker at a time takes a shard's records,
   in log order. It only adds each change to the page's *draft*. Those are made together later, when
   there are many, a move needs the page's bytes or a checkpoint does. See src/work.stet,
@@ -118,9 +120,13 @@ or hangs.
 **Proved:**
 - **Replay applies whole commits, each once.** It starts at the restart point. A window starts where
   the last one ended, and has all the records of its commits, in order, and no others. Each of those
-  commits is all there, with a checksum that continues from the one before, and each record is
-  within its pages. Reading the log's bytes from its file, and stopping at `--until`, are only
-  tested. See `Replay.open`, `batch.decode`, `Window` and `Replay.apply`.
+  commits is all there, ends with the SHA-256 of the digest before it and its records, and has each
+  record within its pages. Reading the log's bytes from its file, unmasking them and stopping at
+  `--until` are only tested. See `Replay.open`, `batch.decode`, `Window` and `Replay.apply`.
+- **No record that's applied grows a file by more than the limit,** going by serial replay's lengths
+  from the last checkpoint on, and a batch whose records are all within it is left whole. That the
+  commits just before a refused one are kept, the message, and that `--max-growth` sets the limit are
+  only tested. See `Growth.admit`, `Window.admit` and `Replay.apply_until_due`.
 - **A record leaves exactly the bytes described above,** whether it's made at once or kept in a
   draft. That includes packing a page, and the short way to split one. See src/pages.stet and
   src/draft.stet.
@@ -163,13 +169,17 @@ or hangs.
   killed for real.
 - That a standby isn't mixed with a backup that takes its name during a replay or a read, and that
   replay never changes its log.
+- That another database's log is refused, even if its records end with their own CRCs or hold a copy
+  of this log's bytes. That rests on SHA-256, and so does the mask.
+- That the same commit is refused for any workers, checkpoints and restarts, as in a plain model, and
+  that logs and standbys in the older format are refused and left as they are.
 - That valid commits are accepted, that damage is reported, and the report's numbers. The decoder and
   the search for the longest chain are each compared with a plain version.
 
 **Checked as it runs:**
-- The checksums of the log, the journal and the restart point.
-- That the log has the same checksum at the restart point as the one that the standby came from.
-  Another database's log can pass that check, as NOTES.md explains.
+- The digests and checksums of the log, the journal and the restart point.
+- That the log has the same digest at the restart point as the one that the standby came from. The
+  commits before that aren't read again, so later damage to them isn't noticed, and does no harm.
 - That no file has lost pages, when replay starts and when the file is read or changed. Pages have no
   checksums of their own, so bytes that rot in STANDBY/pages aren't noticed.
 - That each move is made at most once, and only after the moves and stored pages that it needs, and

@@ -77,6 +77,18 @@ pub spec fn Database.size_after(self, record: Record, file: FileId) -> PageCount
   }
 }
 
+// Whether a record makes no file more than `limit` pages longer than it is.
+pub spec fn Database.allows(self, record: Record, limit: Int) -> Bool {
+  every file: FileId { @size_after(record, file) - @size(file) <= limit }
+}
+
+// Whether that's so of each record, just after those before it.
+pub spec fn Database.allows_all(self, records: [Record], limit: Int) -> Bool {
+  last = records.last() else return true
+  earlier = records[..records.size - 1]
+  @allows_all(earlier, limit) and @after_all(earlier).allows(last, limit)
+}
+
 // A file's length after a record has changed a page, which may be another file's.
 pub spec fn extended(size: PageCount, file: FileId, page: PageId) -> PageCount {
   if page.file == file { max(size, Int(page.number) + 1) } else { size }

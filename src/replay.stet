@@ -6,10 +6,10 @@ import ./buffer { Buffer }
 import ./checkpoint { Damaged, Manifest, RestartPoint }
 import ./database { Database }
 import ./gate
-import ./growth { Growth, MaxGrowth }
+import ./growth { Growth, MaxGrowth, leads_in_turn }
 import ./log_file { LogError }
 import ./log_format { Position, typical_record_size }
-import ./records { PageSize }
+import ./records { PageSize, Record }
 import ./report { Report }
 import ./store { Store }
 import ./window { Window }
@@ -140,13 +140,21 @@ fn Replay.apply_until_due(edit self) -> Bool {
   var current = Window(@applied, @page_size, @settings.shards(), @settings.window_limits())
   var ahead = copy current
   var growth = Growth(@settings.max_growth, @buffer.stored_sizes)
+  spec stored = growth
+  spec var taken: [Record] = []
   current.read(@log, @applied, edit growth)
 
   while not current.batches().is_empty() {
     // Each window starts where the last one ended.
     invariant current.start() == @applied
 
+    // Going by the stored lengths and the windows since, none of its records is over the limit.
+    invariant stored.leads_to(growth, taken + current.records())
+
+    spec before = growth
     meetings = @apply(current, edit ahead, edit growth)
+    spec taken += current.records()
+    proof leads_in_turn(stored, before, growth, taken, ahead.records())
     started = replace(edit now, Clock.monotonic())
     @report.add_window(current.tallies, meetings, now - started)
 
@@ -181,6 +189,9 @@ fn Replay.apply(edit self, current: Window, edit ahead: Window, edit growth: Gro
   // No commit is skipped or applied twice.
   proved require current.start() == @applied
   claim if succeeds { @applied == current.end and ahead.start() == @applied }
+
+  // No record of the next window grows a file too far.
+  claim if succeeds { (old growth).leads_to(growth, ahead.records()) }
 
   // The buffer then has what serial replay makes of the window's records, if the disk gave back
   // what was stored.

@@ -3,10 +3,11 @@
 import io
 import parallel
 import ./batch
-import ./growth { Growth }
+import ./database { Database }
+import ./growth { Growth, grow_alike, leads_in_turn, meanings }
 import ./log_file { LogError }
 import ./log_format { Entry, Position }
-import ./records { PageSize, Record }
+import ./records { PageSize, Record, max_page_size }
 import ./report { Tally }
 import ./work { ShardCount, Work, records_in }
 
@@ -51,6 +52,16 @@ type Outcome {
   tally: Tally = Tally {},
 }
 
+spec fn Outcome.is_of(self, work: Work) -> Bool {
+  work.is_dealt() and has_commits(work, @start, @end) and is_sifted_from(@sifted, work)
+}
+
+spec fn is_sifted_from(sifted: [Entry], work: Work) -> Bool {
+  opaque
+  (every entry in sifted { entry.is_in(work.log, max_page_size) })
+    and grow_alike(meanings(sifted, work.log), work.records)
+}
+
 pub fn Window.new(
   start: Position,
   page_size: PageSize,
@@ -72,6 +83,9 @@ pub fn Window.batches(self) -> [Work] {
 pub fn Window.read(edit self, log: Path, start: Position, edit growth: Growth) {
   claim @start() == start
 
+  // None of its records grows a file too far.
+  claim if succeeds { (old growth).leads_to(growth, @records()) }
+
   (@tallies, @end, @fault) = ([], start, none)
   @bounds = proof_only([start])
   var outcomes = List<Outcome>()
@@ -81,11 +95,18 @@ pub fn Window.read(edit self, log: Path, start: Position, edit growth: Growth) {
 
   @decode(edit outcomes)
   var spanning = 0
-  for decoded in take outcomes {
+  for k, decoded in outcomes {
+    invariant @tallies.size == k and @start() == start
+    invariant every j in k..outcomes.size { j < @work.size and outcomes[j].is_of(@work[j]) }
+    invariant (old growth).leads_to(growth, @records())
+
     // Nothing after a batch that ended early can be used.
     if decoded.start != @end or spanning >= @limits.enough_spanning { break }
 
+    spec before = growth
+    spec earlier = @records()
     outcome = @admit(decoded, edit growth)
+    proof leads_in_turn(old growth, before, growth, earlier, @work[k].records)
     @fault = outcome.fault
     if outcome.end == @end { break }
     @end = outcome.end
@@ -115,11 +136,7 @@ fn Window.read_batches(edit self, file: io.File, edit outcomes: List<Outcome>) {
 
 fn Window.decode(edit self, edit outcomes: [Outcome]) {
   proved require @tallies.size == 0
-  claim every k in 0..outcomes.size {
-    k < @work.size
-      and @work[k].is_dealt()
-      and has_commits(@work[k], outcomes[k].start, outcomes[k].end)
-  }
+  claim every k in 0..outcomes.size { k < @work.size and outcomes[k].is_of(@work[k]) }
 
   (page_size, shards, limits) = (@page_size, @shards, @limits)
   edit all_work = @work[..]
@@ -138,6 +155,8 @@ fn prepare(
   shards: ShardCount,
   limits: Limits,
 ) -> Outcome {
+  claim result.is_of(work) and result.start == start
+
   decoded = batch.decode(work.log, start, page_size, limits.enough_spanning, limits.last_commit)
   work.deal(decoded.entries, shards)
   Outcome {
@@ -152,6 +171,21 @@ fn prepare(
 // Checks the next batch's growth. If a record is refused, the batch is prepared again, to end
 // before that record's commit.
 fn Window.admit(edit self, take whole: Outcome, edit growth: Growth) -> Outcome {
+  spec k = (old @tallies).size
+  proved require k < @work.size and whole.is_of(@work[k])
+  claim @work.size == old @work.size
+    and every j in 0..@work.size { j == k or @work[j] == (old @work)[j] }
+  claim result.is_of(@work[k]) and result.start == whole.start
+  claim (old growth).leads_to(growth, @work[k].records)
+
+  // A batch that's within the limit is left whole.
+  claim every before: Database {
+    if (old growth).has_sizes_of(before)
+        and before.allows_all((old @work)[k].records, growth.limit) {
+      result.end == whole.end and result.fault == whole.fault
+    }
+  }
+
   edit work = @work[@tallies.size]
   excess = growth.admit(whole.sifted, work.log) else return whole
 
