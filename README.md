@@ -180,6 +180,7 @@ or hangs.
 - The digests and checksums of the log, the journal and the restart point.
 - That the log has the same digest at the restart point as the one that the standby came from. The
   commits before that aren't read again, so later damage to them isn't noticed, and does no harm.
+- That a batch which was cut short before a refused commit is within the limit.
 - That no file has lost pages, when replay starts and when the file is read or changed. Pages have no
   checksums of their own, so bytes that rot in STANDBY/pages aren't noticed.
 - That each move is made at most once, and only after the moves and stored pages that it needs, and

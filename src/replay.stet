@@ -142,6 +142,12 @@ fn Replay.apply_until_due(edit self) -> Bool {
   var growth = Growth(@settings.max_growth, @buffer.stored_sizes)
   spec stored = growth
   spec var taken: [Record] = []
+
+  // The invariant below is about the user's limit, and the lengths at the last checkpoint.
+  prove stored.limit == @settings.max_growth and every saved: Database {
+    if saved.has_sizes(@buffer.stored_sizes) { stored.has_sizes_of(saved) }
+  }
+
   current.read(@log, @applied, edit growth)
 
   while not current.batches().is_empty() {

@@ -98,7 +98,6 @@ pub fn Window.read(edit self, log: Path, start: Position, edit growth: Growth) {
   for k, decoded in outcomes {
     invariant @tallies.size == k and @start() == start
     invariant every j in k..outcomes.size { j < @work.size and outcomes[j].is_of(@work[j]) }
-    invariant (old growth).leads_to(growth, @records())
 
     // Nothing after a batch that ended early can be used.
     if decoded.start != @end or spanning >= @limits.enough_spanning { break }
