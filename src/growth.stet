@@ -75,7 +75,7 @@ fn Growth.apply(self, record: Record, edit changed: Sizes) -> PageId? {
   }
 
   match record {
-    :change(page, _) => {
+    :change(page, _) => if page.number >= @size(changed, page.file) {
       if @is_too_far(changed, page) { return page }
       @extend(edit changed, page)
     }
@@ -96,7 +96,7 @@ fn Growth.is_too_far(self, changed: Sizes, page: PageId) -> Bool {
 }
 
 fn Growth.extend(self, edit changed: Sizes, page: PageId) {
-  changed[page.file] = max(@size(changed, page.file), Int(page.number) + 1)
+  if page.number >= @size(changed, page.file) { changed[page.file] = Int(page.number) + 1 }
 }
 
 fn Growth.size(self, changed: Sizes, file: FileId) -> PageCount {
