@@ -70,8 +70,8 @@ Numbers are little-endian. A record's kind takes 1 byte, a position or a count 2
   digest's byte number i mod 32.
 
 A digest stands for the whole log up to there, so a standby that resumes checks only the one at its
-restart point. The mask keeps a record's bytes from passing for it. test/source.py writes this format
-with Python's standard library.
+restart point, and goes on with any log that's the same so far. The mask keeps a record's bytes from
+passing for that digest. test/source.py writes this format with Python's standard library.
 
 ## How it works
 
@@ -97,18 +97,22 @@ with Python's standard library.
 
 ## Speed
 
-These are for a new standby and a log of 10 million records (675 MB), with the default options, on
-four cores and a disk that writes about 2 GB a second. They vary by a fifth or more between runs.
+These are for a new standby and a log of 10 million records (700 MB), with the default options, on
+four cores with SHA instructions and a disk that writes about 2 GB a second. They vary by a fifth or
+more between runs.
 
 | The log | Database | Time | Of which checkpoints | Memory |
 |-|-|-|-|-|
-| `python3 bench/load.py tmp/log 16000 0.8` | 130 MB | 0.4 s | 0.06 s | 107 MB |
-| `python3 bench/load.py tmp/log 128000 0.9` | 1 GB | 0.9 s | 0.5 s | 179 MB |
+| `python3 bench/load.py tmp/log 16000 0.8` | 130 MB | 0.8 s | 0.1 s | 102 MB |
+| `python3 bench/load.py tmp/log 128000 0.9` | 1 GB | 1.3 s | 0.55 s | 169 MB |
 
-The first takes 1.5 s with one worker, and 0.8 s with two. The second needs only one checkpoint,
-since a page with few changes has a small draft. It takes 2.4 s on a standby that has its pages
+Timed in turn with these, the older format took 0.55 s and 1.1 s. Nearly all of the difference is
+SHA-256, which costs more on a processor without those instructions.
+
+The first takes 2.5 s with one worker, and 1.3 s with two. The second needs only one checkpoint,
+since a page with few changes has a small draft. It takes 2.3 s on a standby that has its pages
 already, as each is then written twice. If the drafts don't fit in the buffer, the disk sets the
-pace: with a quarter of the default `--buffer-pages` it takes 8 s. `report` shows that.
+pace: with a quarter of the default `--buffer-pages` it takes 10 s. `report` shows that.
 
 ## What's proved, and what's only tested
 
