@@ -13,13 +13,17 @@ None.
 6. Whether a commit is refused depends only on the log and `--max-growth`, and never on the workers,
    the checkpoints or where replay was resumed.
 7. A refused commit leaves nothing of itself in the standby, and every commit before it is saved.
+8. Trimming never removes a commit that a named standby still needs, even if a crash or a power cut
+   follows.
+9. A backup holds exactly one commit's pages, and replaying on from it gives serial replay's pages,
+   byte for byte.
 
 ## Other rules
 - The log's format is our own, and a source needs a shipper that writes it. Each commit's records are
   logged together, so the end of every commit is a state that existed at the source.
 - Syncing the log is the shipper's job. Otherwise a power cut can leave the standby ahead of its log.
 - Pages have no checksums. Noticing bytes that rot in STANDBY/pages is the file system's job.
-- For now, a standby starts empty, at the log's first commit, and never from a backup.
+- A standby starts empty, at commit 1, or from a backup.
 - A log that begins with `STANDBY1` is refused as an older format, and nothing is changed. So is a
   standby that was made from one, by every command that takes a standby.
 - A commit that has only partly arrived isn't an error. Replay stops before it, or with `--follow`
@@ -27,8 +31,20 @@ None.
 - At a damaged commit, replay saves the good commits before it, and fails.
 - Replay fails if the log ends before the restart point, even with `--follow`, as it may if the log's
   own copy lost its end in a power cut. Run it again once the log has caught up.
-- The log is one file, which the standby never changes or trims. It may be in STANDBY, but replay
-  refuses one that's in STANDBY/pages, or is STANDBY's restart, journal or report.
+- The log is one file or a folder of segments, and only `trim` changes it. It may be in STANDBY, but
+  replay refuses one that's in STANDBY/pages, or is STANDBY's restart, journal or report.
+- Each commit is read from the last segment that's named for it or an earlier one. So replay ignores
+  whatever a segment has past the commit before the next one's first, as it must when it resumes
+  there. 0000000000000000.seg isn't a segment's name, and a segment can't be a link.
+- Until the header of a log's first segment has arrived, the page size isn't known. Replay then
+  creates no standby, and says that it replayed to commit 0, or with `--follow` waits.
+- `--until N` doesn't mind if commit N + 1 is missing or damaged, so long as the log has commit N.
+- `backup` and `encode --segment-commits` need the folder above their target to exist. They work in
+  .partial-tree-of-NAME beside it, which a kill leaves until the same command is run again.
+- A backup gets the permissions of a new standby, and not those of STANDBY. Replay waits while its
+  pages are copied.
+- `trim` goes by each standby's restart point, even if a read shows a later commit. It also refuses a
+  log that's too damaged at a restart point to tell whose it is. Two trims of a log take turns.
 - `--until N` fails if the standby is already past N. Without `--follow`, it also fails if the log
   ends sooner, after saving what there was.
 - Only one replay runs on a standby at a time. A second is refused at once.
