@@ -30,7 +30,7 @@ Build it with `stet build -o tmp/standby`, and then:
 | `read STANDBY FILE:PAGE...` | Prints pages, all from one commit, percent-encoded and without the zeros at their end. |
 | `status STANDBY` | Prints the commit that reads see, the restart point and each file's length. |
 | `report STANDBY` | Prints where the latest replay's time went, and the ten pages with the most records on each batch's longest chain of dependent records. More workers can't speed those up. |
-| `encode SCRIPT LOG` | Stands in for the source, by turning a script into a log. `-` is standard input, and `--page-size` is 8192 by default. |
+| `encode SCRIPT LOG` | Stands in for the source, by turning a script into a log. `-` is standard input, and `--page-size` is 8192 by default. With `--segment-commits N`, LOG is a new folder with N commits in each segment but the last. |
 
 It exits with 1 if a command fails, and with 2 for a wrong command line. The database's file N is
 STANDBY/pages/N. Copy those files only after a replay has finished, and use `read` while one runs.
@@ -72,6 +72,25 @@ Numbers are little-endian. A record's kind takes 1 byte, a position or a count 2
 A digest stands for the whole log up to there, so a standby that resumes checks only the one at its
 restart point, and goes on with any log that's the same so far. The mask keeps a record's bytes from
 passing for that digest. test/source.py writes this format with Python's standard library.
+
+### Segments
+
+LOG may also be a folder of segments. A segment holds consecutive whole commits, and is named for its
+first, in 16 digits, as 0000000000000003.seg is. Other names are ignored. The shipper appends to the
+newest segment, and finishes it before starting the next.
+
+A segment is a header of 92 bytes, and then its commits, byte for byte as they'd be in one file.
+
+| At byte | Size | The header has |
+|-|-|-|
+| 0 | 8 | `STANDSEG` |
+| 8 | 4 | The page size. |
+| 12 | 8 | The number of its first commit, as in its name. |
+| 20 | 8 | The byte at which that commit would begin in one untrimmed file. That's 44 for commit 1. |
+| 28 | 32 | The digest that would come just before it there. For commit 1, that's the digest of `STANDBY2` and the page size. |
+| 60 | 32 | The digest of these 60 bytes. |
+
+That last digest only guards the header. The first commit is chained to the one at byte 28.
 
 ## How it works
 

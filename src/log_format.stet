@@ -63,6 +63,12 @@ pub fn put_header(edit out: List<u8>, page_size: PageSize) -> Digest {
   digest
 }
 
+// Returns the position before the first commit of any log with this page size.
+pub fn start_of(page_size: PageSize) -> Position {
+  var header = List<u8>()
+  Position { commit: 0, offset: header_size, digest: put_header(edit header, page_size) }
+}
+
 // Appends a frame around records that `put_record` wrote, and returns its digest.
 pub fn put_commit(edit out: List<u8>, body: [u8], previous: Digest) -> Digest {
   size = u32.of(body.size) else fail CommitTooLarge {}

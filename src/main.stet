@@ -4,11 +4,11 @@ import cores
 import io
 import system
 import ./checkpoint
+import ./encoding { SegmentCommits }
 import ./growth { MaxGrowth }
 import ./output
 import ./records { PageId, PageSize }
 import ./replay { BufferPages, WorkerCount }
-import ./script
 import ./snapshot { Snapshot }
 import ./store
 
@@ -44,7 +44,8 @@ data Replay {
 }
 
 data Encode {
-  page_size: PageSize = 8192,  // in bytes: a power of two from 512 to 32768
+  page_size: PageSize = 8192,        // in bytes: a power of two from 512 to 32768
+  segment_commits: SegmentCommits?,  // write a new folder, with N commits in each segment
 }
 
 Options is cli.Cli { command as "COMMAND" }
@@ -57,7 +58,9 @@ Replay is cli.Cli {
   checkpoint_every as "--checkpoint-every TIME"
 }
 
-Encode is cli.Cli { page_size as "--page-size BYTES" }
+Encode is cli.Cli {
+  page_size as "--page-size BYTES", segment_commits as "--segment-commits N"
+}
 
 data LogIsScript {}
 
@@ -76,19 +79,12 @@ fn open_script(source: Path?, log: Path) -> io.Reader {
   redirected.into_reader()
 }
 
-fn encode(source: Path?, log: Path, page_size: PageSize) {
-  var input = open_script(source, log), out = List<u8>()
-  var encoder = script.Encoder(edit out, page_size)
-  io.save_with(log, add => {
-    add(out)
-    while input.read_line() is some(line) {
-      out.clear()
-      encoder.add_line(edit out, line)
-      add(out)
-    }
-
-    encoder.finish()
-  })
+fn encode(source: Path?, log: Path, options: Encode) {
+  var input = open_script(source, log)
+  match options.segment_commits {
+    none => encoding.save_file(edit input, log, options.page_size)
+    some(most) => encoding.save_segments(edit input, log, options.page_size, most)
+  }
 }
 
 fn replay_log(log: Path, standby: Path, options: Replay) {
@@ -129,7 +125,7 @@ fn run(command: Command) {
     :read(standby, pages) => print_from(standby.path(), it => output.pages(it, pages))
     :status(standby) => print_from(standby.path(), output.status)
     :report(standby) => print_report(standby.path())
-    :encode(source, log, options) => encode(source.path(), log.path(), options.page_size)
+    :encode(source, log, options) => encode(source.path(), log.path(), options)
   }
 }
 

@@ -1,6 +1,7 @@
 // These tests run the real main on a simulated machine.
 import codec
 import random
+import sha256
 import sim
 import tasks
 import server/scenarios {
@@ -613,5 +614,80 @@ test "the report names the pages that the others had to wait for" {
         1:1 1 (25%)
 
       """
+  })
+}
+
+// ## Segments
+
+// Returns the names of the files that are right in a folder.
+fn names_in(folder: Str) -> List<Text> {
+  paths = main_host().edit_disk(disk => disk.files.keys())
+  paths.filter_map(path => path.strip_prefix("{folder}/").map(name => copy name)).sorted()
+}
+
+const five_commits = """
+  write 1:0 0 boiler.pump.
+  commit
+  insert 1:0 7 lift.
+  split 1:0 12 1:1
+  commit
+  delete 1:1 0 5
+  insert 1:1 0 ventilator.
+  commit
+  write 2:0 0 sorting
+  commit
+  truncate 2 0
+  insert 1:0 0 new.
+  commit
+  """
+
+test "a log's segments have the same frames as its one file" {
+  (most, firsts) = each((1, [1, 2, 3, 4, 5].list()), (2, [1, 3, 5].list()), (5, [1].list()))
+  with_tool(() => {
+    expect run_command("encode - log", input: five_commits) == CommandResult {}
+    expect run_command("encode - folder --segment-commits {most}", input: five_commits)
+      == CommandResult {}
+
+    expect names_in("folder") == firsts.map(first => "000000000000000{first}.seg")
+    var joined = copy log_bytes()[..header_size]
+    for i, name in names_in("folder") {
+      bytes = read_file_bytes("folder/{name}") else panic("it was listed")
+      fields = concat([
+        "STANDSEG",
+        u32(8192).le_bytes(),
+        u64(firsts[i]).le_bytes(),
+        u64(joined.size).le_bytes(),
+        joined.last_items(32),
+      ])
+
+      joined.extend(
+        bytes.strip_prefix(concat([fields, sha256.sha256(fields)])) else panic("header")
+      )
+    }
+
+    expect joined == log_bytes()
+  })
+}
+
+test "a script without commits gives one empty segment" {
+  with_tool(() => {
+    expect run_command("encode - log --segment-commits 3", input: "# none") == CommandResult {}
+    expect names_in("log") == ["0000000000000001.seg"]
+    expect read_file_bytes("log/0000000000000001.seg")?.size == 92
+  })
+}
+
+test "segments aren't written over anything, or from an invalid script" {
+  with_tool(() => {
+    write_file("script", "commit\ncommit\nwrite 1:0 0 a")
+    check_refused_untouched(
+      "encode script log --segment-commits 1",
+      "line 3: the last records have no commit",
+    )
+
+    write_file("script", five_commits)
+    expect run_command("encode script log --segment-commits 0").exit_code == 2
+    write_file(each("log", "log/notes"), "mine")
+    check_refused_untouched("encode script log --segment-commits 1", "log: it already exists")
   })
 }
