@@ -1,12 +1,16 @@
-// Reads a log in batches of whole commits. Nothing is kept between batches but a position, so the
-// log may grow, or be replaced by a longer copy, at any time.
+// One file of a log, which is the whole log or a segment of it, and what can be wrong with a log.
 import io
-import ./log_format { Damage, Position, digest_size, header_size, older_magic }
+import ./log_format { Damage, Position, digest_size, frame_head_size, header_size, older_magic }
 import ./records { PageId, PageSize }
 
 pub type LogError =
   | not_a_log
+  | no_segments
+  | not_begun
   | older_format
+  | missing(commit: Size)
+  | damaged_segment(name: Text)
+  | unreadable(io.Error)
   | other_history(commit: Size)
   | too_short(commit: Size)
   | damaged(after: Position, damage: Damage)
@@ -16,6 +20,11 @@ pub LogError is Shown {
   fn text(self) -> Text {
     match self {
       :not_a_log => "the log doesn't begin with a page log's header"
+      :no_segments => "the log's folder has no segments"
+      :not_begun => "the header of the log's first segment hasn't arrived"
+      :missing(commit) => "commit {commit} is missing from the log"
+      :damaged_segment(name) => "the log's segment {name} is damaged"
+      :unreadable(failure) => failure.unquoted()
       :older_format => "the log is in an older format"
       :other_history(commit) => "this isn't the log that the standby replayed up to commit {commit}"
       :too_short(commit) => "the log ends before commit {commit}"
@@ -28,6 +37,12 @@ pub LogError is Shown {
       }
     }
   }
+}
+
+pub data LogFile {
+  file: io.File,
+  skipped: Int = 0,           // a byte's place in the log, less its place in the file
+  last_commit: Size? = none,  // the one before the next segment's first
 }
 
 // Returns the log's page size, and the position before its first commit.
@@ -43,30 +58,54 @@ pub fn read_start(path: Path) -> (PageSize, Position) {
 }
 
 // Fails unless the log has the history that leads to this position.
-pub fn check_history(file: io.File, end: Position) {
-  behind =
-    file.read_exact(end.offset - digest_size, digest_size) else fail LogError.too_short(end.commit)
+pub fn LogFile.check_history(self, end: Position) {
+  behind = @file.read_exact(end.offset - @skipped - digest_size, digest_size)
+    else fail LogError.too_short(end.commit)
   if behind != end.digest { fail LogError.other_history(end.commit) }
 }
 
-// Reads up to `size` bytes from `start` on, or more if it takes more to hold the next commit.
-pub fn read_into(edit bytes: List<u8>, file: io.File, start: Position, size: Size) {
-  available = file.size() - start.offset
-  read_part(edit bytes, file, start, min(size, max(available, 0)))
-  needed = log_format.bytes_needed(bytes) catch damage { fail LogError.damaged(start, damage) }
-  if bytes.size < needed <= available { read_part(edit bytes, file, start, needed) }
+// Returns the byte of the log at which the file ends.
+pub fn LogFile.end(self) -> Int { @skipped + @file.size() }
+
+// Returns where the frame at this byte of the log ends, or none if only a part of it is there. It
+// fails if the frame's size is damaged.
+pub fn LogFile.frame_end(self, at: Int) -> Int? {
+  head = try @file.read_exact(at - @skipped, frame_head_size)
+  end = at + log_format.bytes_needed(head)
+  if end <= @end() { end } else { none }
+}
+
+// Reads up to `size` bytes from `start` on, into `bytes` from `to` on, and returns how many. For
+// the start of a batch, it reads more if it takes more to hold the next commit.
+pub fn LogFile.read_into(
+  self,
+  edit bytes: List<u8>,
+  to: Size,
+  start: Position,
+  size: Size,
+) -> Size {
+  available = @end() - start.offset
+  count = min(max(size, frame_head_size), max(available, 0))
+  @read_part(edit bytes, to, start, count)
+  needed = log_format.bytes_needed(bytes[to..to + count]) catch damage {
+    fail LogError.damaged(start, damage)
+  }
+
+  if to > 0 or not (count < needed <= available) { return count }
+  @read_part(edit bytes, to, start, needed)
+  needed
 }
 
 // This runs beside the workers, where a call may block but can't wait, as `io.File.read_at` does.
-fn read_part(edit bytes: List<u8>, file: io.File, start: Position, size: Size) {
-  bytes.truncate(size)
-  bytes.grow_to(size, 0)
+fn LogFile.read_part(self, edit bytes: List<u8>, to: Size, start: Position, size: Size) {
+  bytes.grow_to(to + size, 0)
   var done = 0
   while done < size {
-    match Disk.read_at(file.handle, start.offset + done, edit bytes[done..]) {
+    at = start.offset - @skipped + done
+    match Disk.read_at(@file.handle, at, edit bytes[to + done..to + size]) {
       :ok(0) => fail LogError.too_short(start.commit)
       :ok(count) => done += count
-      :failed(reason) => fail file.error(reason)
+      :failed(reason) => fail @file.error(reason)
     }
   }
 }

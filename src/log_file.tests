@@ -10,6 +10,7 @@ test "after a short read, the next goes on from where that stopped" {
   // This answer fills in no bytes, so they're there already.
   var bytes = copy log[header_size..][..5]
   Disk.read_at.answer_next(:ok(5))
-  read_part(edit bytes, io.open("log"), serial.start_of(log), log.size - header_size)
+  file = LogFile { file: io.open("log") }
+  file.read_part(edit bytes, 0, serial.start_of(log), log.size - header_size)
   expect bytes == log[header_size..]
 }

@@ -18,7 +18,7 @@ pub const older_magic = "STANDBY1"
 pub const digest_size = 32
 const header_fields_size = 12
 pub const header_size = header_fields_size + digest_size
-const frame_head_size = 8
+pub const frame_head_size = 8
 
 pub const typical_record_size = 64
 

@@ -691,3 +691,44 @@ test "segments aren't written over anything, or from an invalid script" {
     check_refused_untouched("encode script log --segment-commits 1", "log: it already exists")
   })
 }
+
+fn segment_path(first: Int) -> Text { "log/{first.zero_pad(16)}.seg" }
+
+fn write_segments(commits: [List<Record>], firsts: [Int]) {
+  for first, bytes in serial.segments_of(commits, firsts) { write_file(segment_path(first), bytes) }
+}
+
+test "a standby goes on the same way with one file or with segments of any size" (
+  seed: Int,
+  workers: FewWorkers,
+  buffer_pages: FewPages,
+) {
+  var rng = random.new(seed)
+  commits = serial.random_commits(seed, 12, records: 6, pages: 8)
+  with_tool(() => {
+    write_file("single", log_of(commits))
+    write_segments(commits, serial.random_firsts(edit rng, 12))
+    for last in [rng.below(5), 4 + rng.below(5), 12] {
+      options = "--workers {workers} --buffer-pages {buffer_pages} --max-growth 6 --until {last}"
+      log = if rng.below(4) == 0 { "single" } else { "log" }
+      expect run_command("replay {log} standby {options}")
+        == run_command("replay single other {options}")
+      expect run_command("status standby") == run_command("status other")
+      expect standby_files() == serial.replay(commits[..restart_commit()])
+    }
+  })
+}
+
+test "--follow stops at a missing commit, once a later segment shows that it won't come" {
+  commits = sample(8, 5)
+  with_tool(() => {
+    write_segments(commits[..2], [1])
+    replay = start_command("replay log standby --follow")
+    wait(1s)
+    expect replay.exit_code() is none
+    write_file(segment_path(5), "")
+    expect replay.wait_for_exit(1m) == 1
+    expect replay.stderr() == "standby: commit 3 is missing from the log\n"
+    expect checked_read(commits) == 2
+  })
+}

@@ -7,6 +7,7 @@ import ./checkpoint { Damaged, Manifest, RestartPoint }
 import ./database { Database }
 import ./gate
 import ./growth { Growth, MaxGrowth, leads_in_turn }
+import ./page_log { PageLog }
 import ./log_file { LogError }
 import ./log_format { Position, typical_record_size }
 import ./records { PageSize, Record }
@@ -91,13 +92,13 @@ fn Replay.open(log: Path, folder: Path, settings: Settings) -> Replay {
     }
   }
 
-  (page_size, start) = log_file.read_start(log)
+  first = first_point(PageLog.open(log), folder)
   store = Store.create(folder)
   only_replay = store.folder.open_to_write("replay.lock", mode: 0o600, durable: false)
   only_replay.lock(wait: 0s) catch io.Error { reason: :busy, .. } { fail Refusal.already_replaying }
 
   _pages = gate.enter_to_replay(store.folder)
-  point = store.recover(RestartPoint { page_size, position: start, sizes: Map() })
+  point = store.recover(first)
   Replay {
     log,
     store,
@@ -109,6 +110,14 @@ fn Replay.open(log: Path, folder: Path, settings: Settings) -> Replay {
     report: Report(settings.workers, first_commit: point.position.commit + 1),
     _only_replay: only_replay,
   }
+}
+
+// Returns a new standby's restart point, or none if there's no need of one. A standby that's
+// resumed doesn't look at the first segment, which may have been trimmed.
+fn first_point(log: PageLog, folder: Path) -> RestartPoint? {
+  if log is :folder(_) and store.has_restart_point(folder) { return none }
+  (page_size, start) = log.read_start()
+  RestartPoint { page_size, position: start, sizes: Map() }
 }
 
 spec fn has_entered(store: Store) -> Bool {
@@ -148,7 +157,8 @@ fn Replay.apply_until_due(edit self) -> Bool {
     if saved.has_sizes(@buffer.stored_sizes) { stored.has_sizes_of(saved) }
   }
 
-  current.read(@log, @applied, edit growth)
+  log = PageLog.open(@log)
+  current.read(log, @applied, edit growth)
 
   while not current.batches().is_empty() {
     // Each window starts where the last one ended.
@@ -158,7 +168,7 @@ fn Replay.apply_until_due(edit self) -> Bool {
     invariant stored.leads_to(growth, taken + current.records())
 
     spec before = growth
-    meetings = @apply(current, edit ahead, edit growth)
+    meetings = @apply(log, current, edit ahead, edit growth)
     spec taken += current.records()
     proof leads_in_turn(stored, before, growth, taken, ahead.records())
     started = replace(edit now, Clock.monotonic())
@@ -190,8 +200,13 @@ fn Settings.window_limits(self) -> window.Limits {
 
 // Returns how many times the workers met. It mustn't fail with a LogError, since a checkpoint
 // follows that, and would save half a window.
-fn Replay.apply(edit self, current: Window, edit ahead: Window, edit growth: Growth) -> Int
-    fails io.Error | Damaged {
+fn Replay.apply(
+  edit self,
+  log: PageLog,
+  current: Window,
+  edit ahead: Window,
+  edit growth: Growth,
+) -> Int fails io.Error | Damaged {
   // No commit is skipped or applied twice.
   proved require current.start() == @applied
   claim if succeeds { @applied == current.end and ahead.start() == @applied }
@@ -209,7 +224,6 @@ fn Replay.apply(edit self, current: Window, edit ahead: Window, edit growth: Gro
     }
   }
 
-  log = @log
   edit held = @buffer
   (_, (wanted, early_meetings)) = parallel.both_complete(
     () => ahead.read(log, current.end, edit growth),

@@ -1,6 +1,7 @@
 // Serial replay, written plainly from README.md's words, and random logs to try it on. The replay
 // shares nothing with the engine but the records' types.
 import random
+import sha256
 import ./log_format { header_size }
 import ./records { Move, PageId, Record }
 
@@ -153,4 +154,52 @@ pub fn frames_of(log: [u8]) -> List<u8> {
   var frames = copy log[header_size..]
   log_format.unmask(edit frames)
   frames
+}
+
+// ## Segments
+
+pub const segment_header_size = 92
+
+// Returns the segments that begin with these commits, by their first.
+pub fn segments_of(commits: [List<Record>], firsts: [Int]) -> Map<Int, List<u8>> {
+  var segments = Map<Int, List<u8>>()
+  for i, first in firsts {
+    before = log_of(commits[..first - 1])
+    next = firsts.get(i + 1) else (commits.size + 1)
+    fields = concat([
+      "STANDSEG",
+      u32(page_size).le_bytes(),
+      u64(first).le_bytes(),
+      u64(before.size).le_bytes(),
+      before.last_items(32),
+    ])
+
+    frames = log_of(commits[..next - 1])[before.size..]
+    segments[first] = concat([fields, sha256.sha256(fields), frames])
+  }
+
+  segments
+}
+
+// Divides this many commits into segments, of which the last may be empty.
+pub fn random_firsts(edit rng: random.Rng, commits: Size) -> List<Int> {
+  var firsts: List<Int> = [1]
+  usual_size = rng.between(1, 5)
+  for first in 2..=commits + 1 {
+    if rng.below(usual_size) == 0 { firsts.push(first) }
+  }
+
+  firsts
+}
+
+pub fn other_names() -> List<Text> {
+  [
+    "0000000000000000.seg",
+    "000000000000009.seg",
+    "00000000000000009.seg",
+    "+000000000000009.seg",
+    "0000000000000009.SEG",
+    "0000000000000009.seg.part",
+    "0000000000000009",
+  ]
 }

@@ -40,6 +40,8 @@ pub fn may_replace(folder: Path, path: Path) -> Bool {
   names.any(name => io.is_within(path, "{folder}/{name}"))
 }
 
+pub fn has_restart_point(folder: Path) -> Bool { io.exists("{folder}/{checkpoint.restart_name}") }
+
 pub fn Store.open_to_read(path: Path) -> Store { Store { folder: io.Folder.open_to_read(path) } }
 
 // Makes the folders that are missing.
@@ -56,7 +58,7 @@ pub fn Store.interrupted_checkpoint(self) -> Journal? { checkpoint.read_journal(
 
 // Finishes or undoes a checkpoint that was interrupted, and returns the restart point. A new
 // standby gets `first` as its own.
-pub fn Store.recover(self, first: RestartPoint) -> RestartPoint {
+pub fn Store.recover(self, first: RestartPoint?) -> RestartPoint {
   // No page is touched until the journal's name has been synced.
   claim before Store.update_file(_, _, _, _) { io.Folder.sync(_, "") returned _ }
 
@@ -70,8 +72,9 @@ pub fn Store.recover(self, first: RestartPoint) -> RestartPoint {
   }
 
   if not @folder.list_names(pages_name).is_empty() { fail NoRestartPoint {} }
-  checkpoint.save_restart_point(@folder, first)
-  first
+  point = first else fail NoRestartPoint {}
+  checkpoint.save_restart_point(@folder, point)
+  point
 }
 
 // Fails if a file is missing or has lost pages. Replay may never touch it again, and so not notice.

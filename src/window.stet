@@ -1,10 +1,10 @@
 // The next few batches of the log, which are read one after another and decoded side by side. Their
 // memory is used again for each window.
-import io
 import parallel
 import ./batch
 import ./database { Database }
 import ./growth { Growth, grow_alike, leads_in_turn, meanings }
+import ./page_log { PageLog }
 import ./log_file { LogError }
 import ./log_format { Entry, Position }
 import ./records { PageSize, Record, max_page_size }
@@ -80,7 +80,7 @@ pub fn Window.batches(self) -> [Work] {
 
 // Fills the window with whole commits from `start` on. A fault in the log only ends it, so that the
 // good commits before that get replayed. `growth` goes from the window's start to its end.
-pub fn Window.read(edit self, log: Path, start: Position, edit growth: Growth) {
+pub fn Window.read(edit self, log: PageLog, start: Position, edit growth: Growth) {
   claim @start() == start
 
   // None of its records grows a file too far.
@@ -89,7 +89,7 @@ pub fn Window.read(edit self, log: Path, start: Position, edit growth: Growth) {
   (@tallies, @end, @fault) = ([], start, none)
   @bounds = proof_only([start])
   var outcomes = List<Outcome>()
-  @read_batches(io.open(log), edit outcomes) catch LogError(fault) {
+  @read_batches(log, edit outcomes) catch LogError(fault) {
     if outcomes.is_empty() { @fault = fault }  // Otherwise a later window comes to it.
   }
 
@@ -117,15 +117,13 @@ pub fn Window.read(edit self, log: Path, start: Position, edit growth: Growth) {
 
 // Each batch starts where the sizes in the last one say that it ends. They haven't been checked
 // yet.
-fn Window.read_batches(edit self, file: io.File, edit outcomes: List<Outcome>) {
+fn Window.read_batches(edit self, log: PageLog, edit outcomes: List<Outcome>) {
   proved require @tallies.size == 0
 
-  log_file.check_history(file, @end)
   var start = @end, room = @limits.batches * @limits.batch_size
   for edit work in @work {
-    if start.commit == @limits.last_commit or room <= 0 { break }
-    log_file.read_into(edit work.log, file, start, @limits.batch_size)
-    end = log_format.skim(work.log, start, @limits.last_commit)
+    if room <= 0 { break }
+    end = log.read_batch(edit work.log, start, @limits.batch_size, @limits.last_commit)
     if end == start { break }
     outcomes.push(Outcome { start, end })
     room -= end.offset - start.offset

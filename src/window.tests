@@ -1,3 +1,4 @@
+import io
 import system { FakeDisk }
 import ./log_format { header_size }
 import ./records { PageId, Record }
@@ -18,7 +19,7 @@ const roomy = Limits { batches: 4, batch_size: 144, enough_spanning: 99, last_co
 // No record of the sample is near the limit, whatever the lengths that it starts from.
 fn Window.read_on(edit self) {
   var growth = Growth(99, Map())
-  @read("log", @end, edit growth)
+  @read(PageLog.open("log"), @end, edit growth)
 }
 
 fn first_window(log: [u8], limits: Limits) -> Window {
