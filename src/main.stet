@@ -90,7 +90,7 @@ fn encode(source: Path?, log: Path, options: Encode) {
 fn replay_log(log: Path, standby: Path, options: Replay) {
   workers = options.workers else cores.count()
   cores.at_most(workers)
-  end = replay.run(log, standby, replay.Settings {
+  commit = replay.run(log, standby, replay.Settings {
     workers,
     buffer_pages: options.buffer_pages,
     checkpoint_every: options.checkpoint_every,
@@ -99,7 +99,7 @@ fn replay_log(log: Path, standby: Path, options: Replay) {
     follow: options.follow,
   })
 
-  Console.print("replayed to commit {end.commit}")
+  Console.print("replayed to commit {commit}")
 }
 
 // Replay goes on before anything is printed, so that a slow pipe can't hold it up.

@@ -732,3 +732,38 @@ test "--follow stops at a missing commit, once a later segment shows that it won
     expect checked_read(commits) == 2
   })
 }
+
+test "--follow picks up each segment, from the first byte of the first" {
+  commits = sample(8, 5)
+  with_tool(() => {
+    write_file(segment_path(1), "")
+    replay = start_command("replay log standby --follow --until 5")
+    for first, bytes in serial.segments_of(commits, [1, 3, 5]) {
+      for size in [0, 1, 91, 92, 95, bytes.size] {
+        expect replay.exit_code() is none
+        write_file(segment_path(first), bytes[..size])
+        wait(200ms)
+      }
+
+      wait(1s)
+      expect checked_read(commits) == min(first + 1, 5)
+    }
+
+    expect replay.exit_code() == 0 and replay.stdout() == "replayed to commit 5\n"
+  })
+}
+
+test "before the first header has arrived, there's nothing to replay, and no standby" {
+  first = serial.segments_of([], [1])[1]
+  with_tool(() => {
+    write_file(segment_path(1), first[..each(0, 91)])
+    expect run_command("replay log standby") == replayed_to(0)
+    expect run_command("replay log standby --until 0 --follow") == replayed_to(0)
+    check_refused_untouched("replay log standby --until 1", "the log ends before commit 1")
+    expect names_in("standby") == []
+
+    write_file(segment_path(1), first)
+    expect run_command("replay log standby") == replayed_to(0)
+    expect checked_read([]) == 0
+  })
+}

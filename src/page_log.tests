@@ -25,7 +25,7 @@ fn cut(first: Int, size: Int) {
 }
 
 fn replay_until(until: Size? = none) -> Int {
-  replay.run("log", "standby", Settings { ..settings, until }).commit
+  replay.run("log", "standby", Settings { ..settings, until })
 }
 
 // Starts the standby from a log of one file.

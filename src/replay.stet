@@ -62,21 +62,38 @@ type Replay {
 }
   claim @buffer.page_size == @page_size
 
-// Replays what the standby lacks of the log, and returns the new restart point.
-pub fn run(log: Path, folder: Path, settings: Settings) -> Position {
+// Replays what the standby lacks of the log, and returns the last commit that it then has.
+pub fn run(log: Path, folder: Path, settings: Settings) -> Size {
   if store.may_replace(folder, log) { fail Refusal.log_in_standby }
 
+  commit = replay_once_begun(log, folder, settings)
+  if settings.until is some(last) and commit < last { fail LogError.too_short(last) }
+  commit
+}
+
+// There can't be a standby until the log has given its page size.
+fn replay_once_begun(log: Path, folder: Path, settings: Settings) -> Size {
+  loop {
+    return replay_commits(log, folder, settings) catch LogError(:not_begun) {
+      if waits_for_more(settings, 0) { continue }
+      0
+    }
+  }
+}
+
+fn replay_commits(log: Path, folder: Path, settings: Settings) -> Size {
   var replay = Replay.open(log, folder, settings)
   if settings.until is some(last) and replay.saved.commit > last { fail Refusal.already_past(last) }
 
   loop {
-    while replay.advance() {}
-    if replay.saved.commit == settings.until or not settings.follow { break }
-    if tasks.sleep(poll_interval) is not :woke { break }
+    replay.catch_up()
+    if not waits_for_more(settings, replay.saved.commit) { return replay.saved.commit }
   }
+}
 
-  if settings.until is some(last) and replay.saved.commit < last { fail LogError.too_short(last) }
-  replay.saved
+// Gives the log some time to grow, or returns false if replay ends at this commit.
+fn waits_for_more(settings: Settings, commit: Size) -> Bool {
+  settings.follow and commit != settings.until and tasks.sleep(poll_interval) is :woke
 }
 
 fn Replay.open(log: Path, folder: Path, settings: Settings) -> Replay {
@@ -122,6 +139,21 @@ fn first_point(log: PageLog, folder: Path) -> RestartPoint? {
 
 spec fn has_entered(store: Store) -> Bool {
   any gate.enter_to_replay(folder) returned _ { folder.name == store.folder.name }
+}
+
+// A list of segments may leave out one that came while it was made, or have one that has been
+// trimmed since. So a commit only counts as missing if it's still missing with a new list.
+fn Replay.catch_up(edit self) {
+  var doubted: Size? = none
+  loop {
+    has_more = @advance() catch LogError(:missing(commit)) {
+      if commit == doubted { fail LogError.missing(commit) }
+      doubted = commit
+      true
+    }
+
+    if not has_more { return }
+  }
 }
 
 // Applies batches until a checkpoint is due, and saves it. Returns false if there are no more

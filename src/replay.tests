@@ -4,6 +4,7 @@ import system { FakeDisk }
 import ./records { PageId, Record }
 import ./script
 import ./serial { Files }
+import ./segment
 
 with Fs, Disk, FileInfo, FileControl = FakeDisk.new()
 
@@ -119,7 +120,7 @@ fn check_other_log(ours: [List<Record>], count: Size, theirs: [List<Record>]) {
     settings = Settings { ..plain_settings, until }
     if theirs.starts_with(ours[..count]) {
       last = until else theirs.size
-      expect run("log", "standby", settings).commit == last
+      expect run("log", "standby", settings) == last
       expect standby_files() == serial.replay(theirs[..last])
     } else {
       expect run("log", "standby", settings) fails LogError.other_history(_)
@@ -169,4 +170,22 @@ test "no bytes in a record make its log pass for another" (seed: Int) {
   }
 
   check_other_log(ours, shared_start.size + 1, shared_start + [[write_of(forged)]])
+}
+
+// ## Segments that come and go
+
+test "a commit isn't missing just because the list of segments was out of date" {
+  commits = serial.random_commits(1, 5, records: 4, pages: 4)
+  io.save("single", serial.log_of(commits[..2]))
+  _ = run("single", "standby", plain_settings)
+  io.make_folders("log")
+  for first, bytes in serial.segments_of(commits, [3, 4, 5]) {
+    io.save("log/{segment.name_of(first)}", bytes)
+  }
+
+  var replay = Replay.open("log", "standby", plain_settings)
+  listed = each([1].list(), [5].list(), [3, 5].list())
+  Fs.list.answer_next(:ok(listed.map(first => segment.name_of(first))))
+  replay.catch_up()
+  expect replay.saved.commit == 5 and standby_files() == serial.replay(commits)
 }
