@@ -30,10 +30,12 @@ Build it with `stet build -o tmp/standby`, and then:
 | `read STANDBY FILE:PAGE...` | Prints pages, all from one commit, percent-encoded and without the zeros at their end. |
 | `status STANDBY` | Prints the commit that reads see, the restart point and each file's length. |
 | `report STANDBY` | Prints where the latest replay's time went, and the ten pages with the most records on each batch's longest chain of dependent records. More workers can't speed those up. |
+| `backup STANDBY COPY` | Makes COPY a new, independent standby, at the commit that a read would show. It needs no log, and works beside a replay or after a crash. COPY is whole or absent, whatever stops it. |
 | `encode SCRIPT LOG` | Stands in for the source, by turning a script into a log. `-` is standard input, and `--page-size` is 8192 by default. With `--segment-commits N`, LOG is a new folder with N commits in each segment but the last. |
 
 It exits with 1 if a command fails, and with 2 for a wrong command line. The database's file N is
-STANDBY/pages/N. Copy those files only after a replay has finished, and use `read` while one runs.
+STANDBY/pages/N. Copy those files only after a replay has finished, and use `read` or `backup` while
+one runs.
 
 Replay refuses a record that would make a file more than `--max-growth` pages longer than it is just
 before that record. The limit is from 1 to 4,294,967,296, and 131,072 by default. Both pages of a

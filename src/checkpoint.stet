@@ -61,8 +61,10 @@ pub fn check_format(folder: io.Folder) {
 pub fn save_restart_point(folder: io.Folder, point: RestartPoint) {
   claim if succeeds { io.Folder.save(_, restart_name, durable: true) returned _ }
 
-  folder.save(restart_name, first_block_of(bytes.encode(point)))
+  folder.save(restart_name, point.file_bytes())
 }
+
+pub fn RestartPoint.file_bytes(self) -> List<u8> { first_block_of(bytes.encode(self)) }
 
 pub fn read_restart_point(folder: io.Folder) -> RestartPoint? {
   file = folder.open(restart_name) catch io.Error { reason: :missing, .. } { return none }

@@ -3,6 +3,7 @@ import cli
 import cores
 import io
 import system
+import ./backup
 import ./checkpoint
 import ./encoding { SegmentCommits }
 import ./growth { MaxGrowth }
@@ -29,6 +30,7 @@ type Command =
   | read(standby: cli.File, pages: Pages)  // print pages, each named as FILE:PAGE, from one commit
   | status(standby: cli.File)  // print the commit, the restart point and the files
   | report(standby: cli.File)  // print which pages limited the latest replay
+  | backup(standby: cli.File, target: cli.File)  // copy a standby to a new folder
   | encode(script: cli.FileOrDash, log: cli.File, Encode)  // turn a script into a log
 
 type Pages = List<PageId> where it.size > 0
@@ -125,6 +127,9 @@ fn run(command: Command) {
     :read(standby, pages) => print_from(standby.path(), it => output.pages(it, pages))
     :status(standby) => print_from(standby.path(), output.status)
     :report(standby) => print_report(standby.path())
+    :backup(standby, target) => {
+      Console.print("backed up commit {backup.run(standby.path(), target.path())}")
+    }
     :encode(source, log, options) => encode(source.path(), log.path(), options)
   }
 }

@@ -5,7 +5,7 @@ import sha256
 import sim
 import tasks
 import server/scenarios {
-  CommandResult, check_concurrent, main_host, power_loss, read_file_bytes, run_command,
+  CommandResult, check_concurrent, main_host, power_loss, read_file_bytes, remove_file, run_command,
   set_disk_fault, start_command, wait, write_file,
 }
 import ./log_format { header_size }
@@ -46,10 +46,10 @@ test "a script with a mistake leaves no log" {
 
 // ## Replay
 
-fn standby_files() -> Files {
+fn standby_files(folder: Str = "standby") -> Files {
   var files = Files()
   for file in [u32(0), 1] {
-    if read_file_bytes("standby/pages/{file}") is some(bytes) { files[file] = bytes }
+    if read_file_bytes("{folder}/pages/{file}") is some(bytes) { files[file] = bytes }
   }
 
   files
@@ -245,7 +245,13 @@ test "a log in the older format is refused, even if it has no commits" {
 }
 
 test "every command refuses a standby in the older format" {
-  command = each("replay log standby", "read standby 1:0", "status standby", "report standby")
+  command = each(
+    "replay log standby",
+    "read standby 1:0",
+    "status standby",
+    "report standby",
+    "backup standby copy",
+  )
   with_tool(() => {
     write_file("log", log_of(sample(1, 2)))
     write_file("standby/restart", from_hex(older_restart_point))
@@ -765,5 +771,113 @@ test "before the first header has arrived, there's nothing to replay, and no sta
     write_file(segment_path(1), first)
     expect run_command("replay log standby") == replayed_to(0)
     expect checked_read([]) == 0
+  })
+}
+
+// ## Backups
+
+fn backed_up(commit: Int) -> CommandResult {
+  CommandResult { stdout: "backed up commit {commit}\n" }
+}
+
+// Expects a whole standby at this commit, which goes on to the end of the log.
+fn check_copy(commits: [List<Record>], commit: Int) {
+  expect standby_files("copy") == serial.replay(commits[..commit])
+  expect run_command("status copy").stdout.lines()[..2] == [
+    "commit {commit}",
+    "restart point: commit {commit}, byte {log_of(commits[..commit]).size} of the log",
+  ]
+  expect run_command("report copy") == refusal("no commit has been replayed into that folder")
+  expect run_command("replay log copy") == replayed_to(commits.size)
+  expect standby_files("copy") == serial.replay(commits)
+}
+
+fn files_under(folder: Str) -> Map<Text, List<u8>> {
+  Map.of(names_in(folder), name => (copy name, read_file_bytes("{folder}/{name}") else []))
+}
+
+test "a backup is a standby of its own, and needs no log" (seed: Int) {
+  (commits, count) = (sample(seed, 5), seed.floor_mod(6))
+  with_tool(() => {
+    write_file("log", log_of(commits[..count]))
+    _ = run_command("replay log standby")
+    remove_file("log")
+    before = files_under("standby")
+    expect run_command("backup standby copy") == backed_up(count)
+
+    power_loss()
+    write_file("log", log_of(commits))
+    check_copy(commits, count)
+    expect files_under("standby") == before
+  })
+}
+
+test "whatever stopped a replay, a backup is at the commit that a read shows" {
+  set_time_limit(120s)
+  commits = sample(each(3, 4), 4)
+  with_tool(() => {
+    start_standby(commits)
+    _ = simulate(() => run_command("replay log standby --buffer-pages 3"))
+
+    // The simulation may cut the power after this command, and so take an unsynced journal away.
+    restart = restart_commit()
+    (commit, before) = (checked_read(commits), files_under("standby"))
+    expect run_command("backup standby copy") == backed_up(commit) and commit >= restart
+    expect files_under("standby") == before
+    check_copy(commits, commit)
+  })
+}
+
+test "whatever stops a backup, the copy is whole, or it's absent and can be made again" {
+  commits = sample(3, 3)
+  with_tool(() => {
+    start_standby(commits)
+    first = simulate(() => run_command("backup standby copy"))
+    if each(true, false) { power_loss() }
+
+    if not main_host().edit_disk(disk => disk.is_folder("copy")) {
+      expect first.exit_code != 0 and run_command("backup standby copy") == backed_up(1)
+    }
+
+    check_copy(commits, 1)
+  })
+}
+
+test "a backup beside a replay has one commit's pages" {
+  commits = sample(5, 6)
+  delay = 40ms * each(0..8)
+  with_tool(() => {
+    start_standby(commits)
+    set_disk_fault(:slow(3ms))
+    replay = start_command("replay log standby --buffer-pages 2")
+    wait(delay)
+    said = run_command("backup standby copy").stdout
+    expect replay.wait_for_exit(1m) == 0 and standby_files() == serial.replay(commits)
+    check_copy(commits, said.trim_prefix("backed up commit ").trim().to_int() else panic("{said}"))
+  })
+}
+
+test "a backup that's refused changes nothing" {
+  with_tool(() => {
+    write_file("other/notes", "mine")
+    for name in ["standby", "other"] {
+      check_refused_untouched("backup {name} copy", "there's no standby in that folder")
+    }
+
+    _ = run_command("encode - log", input: "write 0:1 0 a\ntruncate 1 0\ncommit")
+    _ = run_command("replay log standby")
+    for name in ["other", "log"] {
+      check_refused_untouched("backup standby {name}", "{name}: it already exists")
+    }
+
+    for name in ["standby", "standby/copy", "standby/pages/7", "standby/a/b"] {
+      check_refused_untouched("backup standby {name}", "the copy would be inside the standby")
+    }
+
+    // File 1 is empty.
+    (file, size) = each((0, 2 * 8192 - 1), (0, 0), (0, -1), (1, -1))
+    name = "standby/pages/{file}"
+    if size < 0 { remove_file(name) } else { write_file(name, "a".repeat(size)) }
+    check_refused_untouched("backup standby copy", "the standby's file {name} is damaged")
   })
 }

@@ -1,9 +1,10 @@
 // Reading a standby. It changes nothing, so it works even if replay has stopped on a full disk.
 import io
-import ./checkpoint { Journal, RestartPoint }
+import ./buffer { FileChange }
+import ./checkpoint { Damaged, Journal, RestartPoint, piece_size }
 import ./gate
 import ./pages
-import ./records { PageId }
+import ./records { FileId, PageId, PageNumber }
 import ./store { Store }
 
 // The standby at the end of one commit. Replay is paused until this is dropped.
@@ -43,13 +44,50 @@ pub fn Snapshot.open(path: Path) -> Snapshot {
 pub fn Snapshot.page(self, page: PageId) -> List<u8>? {
   if page.number >= try @visible.sizes.get(page.file) { return none }
 
-  if @journal is some(journal)
-      and journal.manifest.files.first_where(change => change.file == page.file) is some(change) {
-    if journal.page(change, page.number) is some(bytes) { return bytes }
-    if change.kept <= page.number < change.size - change.appended {
-      return pages.blank(@visible.page_size)
-    }
+  if @change_to(page.file) is some(change) and @journaled(change, page.number) is some(bytes) {
+    return bytes
   }
 
   @store.read_pages(page.file, [page.number], @visible.page_size)
+}
+
+// Passes on all of a file's pages, in order and a piece at a time. Fails if it has lost any.
+pub fn Snapshot.read_file<E>(self, id: FileId, add: fn([u8]) fails E) {
+  (size, page_size, change) = (@visible.sizes[id], @visible.page_size, @change_to(id))
+  stored = if change is some(it) { store.durable_size(it) } else { size }
+
+  // A journal may name a file that isn't there yet.
+  file = if stored == 0 and change is not none { none } else { some(@store.open_file(id)) }
+
+  at_once = min(size, piece_size / page_size)
+  var piece = List.filled(at_once * page_size, u8(0)), first = 0
+  while first < size {
+    count = min(at_once, size - first)
+    wanted = (stored - first).clamp(0, count) * page_size
+    if file is some(found) and found.read_at(first * page_size, edit piece[..wanted]) < wanted {
+      fail Damaged { file: found.name }
+    }
+
+    for i in 0..count {
+      if change is some(it) and @journaled(it, u32(first + i)) is some(bytes) {
+        piece.chunk(i, page_size).copy_from(bytes)
+      }
+    }
+
+    add(piece[..count * page_size])
+    first += count
+  }
+}
+
+fn Snapshot.change_to(self, file: FileId) -> read FileChange? {
+  journal = try @journal
+  journal.manifest.files.first_where(change => change.file == file)
+}
+
+// Returns a page as the journal leaves it, or none if the file has it right already.
+fn Snapshot.journaled(self, change: FileChange, number: PageNumber) -> List<u8>? {
+  journal = try @journal
+  if journal.page(change, number) is some(bytes) { return bytes }
+  is_blank = change.kept <= number < change.size - change.appended
+  if is_blank { pages.blank(@visible.page_size) } else { none }
 }

@@ -46,6 +46,12 @@ fn checked_read(pause: Duration = 0s) -> Int {
     _ = tasks.sleep(pause)
   }
 
+  for file, bytes in files {
+    var whole = List<u8>()
+    standby.read_file(file, piece => whole.extend(piece))
+    expect whole == bytes
+  }
+
   commit = standby.visible.position.commit
   expect files == serial.replay(commits()[..commit])
   expect commit >= standby.restart_point.position.commit
@@ -203,4 +209,40 @@ test "whatever a standby's files have lost, a replay that succeeds leaves serial
   }
 
   for file, bytes in serial.replay(all) { expect io.read("standby/pages/{file}") == bytes }
+}
+
+// ## Whole files
+
+test "a file of several pieces is read whole, wherever its checkpoint was stopped" {
+  piece = u32(piece_size / serial.page_size)
+  all: List<List<Record>> = [
+    [0, piece - 1, piece, 2 * piece + 1].map(number => mark(number, "old")),
+    [mark(piece - 1, "new"), :truncate(0, piece), mark(piece + 1, "new"), :truncate(5, 0)]
+      + [mark(each(2 * piece, 3 * piece), "end")],
+  ]
+
+  io.save("log", serial.log_of(all))
+  replay_until(1)
+  Disk.failing_changes = [each(0..30)]
+  replay_until(2) catch _ {}
+  Disk.failing_changes = []
+
+  standby = Snapshot.open("standby")
+  var files = Files()
+  for file, _ in standby.visible.sizes {
+    edit whole = files.get_or_insert(file, [])
+    standby.read_file(file, bytes => whole.extend(bytes))
+  }
+
+  expect files == serial.replay(all[..standby.visible.position.commit])
+}
+
+fn mark(number: u32, bytes: [u8]) -> Record {
+  :change(PageId { file: 0, number }, :write(0, bytes))
+}
+
+test "a journal doesn't hide that a file has lost pages" {
+  leave_a_journal()
+  io.save("standby/pages/1", "")
+  expect Snapshot.open("standby").read_file(1, _ => {}) fails Damaged { .. }
 }

@@ -21,7 +21,7 @@ import ./records { FileId, PageCount, PageId, PageNumber, PageSize }
 
 part store/appending, store/reading
 
-const pages_name = "pages"
+pub const pages_name = "pages"
 const report_name = "report"
 
 // It keeps the folder open, so all that it does stays in one standby, even if another gets its
@@ -241,8 +241,7 @@ fn Store.update_file(self, journal: Journal, change: FileChange, runs: [Run]) {
 
   page_size = journal.page_size()
   file = @folder.open_to_write(file_name(change.file), durable: false)
-  durable = if change.appended > 0 { change.size } else { change.kept }
-  if file.size() < durable * page_size { fail Damaged { file: file.name } }
+  if file.size() < durable_size(change) * page_size { fail Damaged { file: file.name } }
 
   // Besides a truncation's pages, this drops those that an interrupted try added. If its sync
   // failed, writing over them wouldn't make them durable.
@@ -276,6 +275,11 @@ fn Store.update_file(self, journal: Journal, change: FileChange, runs: [Run]) {
   file.sync()
 }
 
+// Returns how many pages a file has for sure, however little of its journal has been installed.
+pub fn durable_size(change: FileChange) -> PageCount {
+  if change.appended > 0 { change.size } else { change.kept }
+}
+
 // A file can't be left with holes. If a later checkpoint wrote into one and its sync failed, only
 // cutting the file off there would repair it, and that would lose the pages after it.
 fn write_blanks(file: io.File, from: Int, to: Int, page_size: PageSize) {
@@ -297,7 +301,7 @@ pub fn Store.report(self) -> Text? {
   @folder.read_text(report_name) catch io.Error { reason: :missing, .. } { return none }
 }
 
-fn file_name(file: FileId) -> Text { "{pages_name}/{file}" }
+pub fn file_name(file: FileId) -> Text { "{pages_name}/{file}" }
 
 // ## Terms for the claims
 

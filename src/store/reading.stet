@@ -76,6 +76,12 @@ pub fn Store.read_pages(self, id: FileId, numbers: [PageNumber], page_size: Page
   found
 }
 
+pub fn Store.open_file(self, id: FileId) -> io.File {
+  @folder.open(file_name(id)) catch io.Error { reason: :missing, .. } {
+    fail Damaged { file: @folder.name_of(file_name(id)) }
+  }
+}
+
 spec fn are_pages_of(
   contents: [u8],
   numbers: [PageNumber],
