@@ -31,6 +31,7 @@ Build it with `stet build -o tmp/standby`, and then:
 | `status STANDBY` | Prints the commit that reads see, the restart point and each file's length. |
 | `report STANDBY` | Prints where the latest replay's time went, and the ten pages with the most records on each batch's longest chain of dependent records. More workers can't speed those up. |
 | `backup STANDBY COPY` | Makes COPY a new, independent standby, at the commit that a read would show. It needs no log, and works beside a replay or after a crash. COPY is whole or absent, whatever stops it. |
+| `trim LOG STANDBY...` | Removes each segment whose commits are all at or before every named standby's restart point, but keeps the newest that has a whole commit, and any after it. It may run beside replays and the shipper. Name your backups too, or they may not be able to go on. |
 | `encode SCRIPT LOG` | Stands in for the source, by turning a script into a log. `-` is standard input, and `--page-size` is 8192 by default. With `--segment-commits N`, LOG is a new folder with N commits in each segment but the last. |
 
 It exits with 1 if a command fails, and with 2 for a wrong command line. The database's file N is

@@ -12,6 +12,7 @@ import ./records { PageId, PageSize }
 import ./replay { BufferPages, WorkerCount }
 import ./snapshot { Snapshot }
 import ./store
+import ./trim
 
 // Pages are written, and the restart point is saved, only where the store's claims cover it.
 claim never uses io.File.write_at except [store.Store.append, store.Store.update_file, io.save_with]
@@ -31,9 +32,11 @@ type Command =
   | status(standby: cli.File)  // print the commit, the restart point and the files
   | report(standby: cli.File)  // print which pages limited the latest replay
   | backup(standby: cli.File, target: cli.File)  // copy a standby to a new folder
+  | trim(log: cli.File, standbys: Standbys)  // remove the segments that they've all replayed
   | encode(script: cli.FileOrDash, log: cli.File, Encode)  // turn a script into a log
 
 type Pages = List<PageId> where it.size > 0
+type Standbys = List<cli.File> where it.size > 0
 
 data Replay {
   follow: Bool,  // keep running, and apply commits as they arrive
@@ -104,6 +107,12 @@ fn replay_log(log: Path, standby: Path, options: Replay) {
   Console.print("replayed to commit {commit}")
 }
 
+fn trim_log(log: Path, standbys: [Path]) {
+  trimmed = trim.run(log, standbys)
+  Console.print("removed {trimmed.removed.with_noun("segment", "segments")}")
+  Console.print("the log starts at commit {trimmed.first_commit}")
+}
+
 // Replay goes on before anything is printed, so that a slow pipe can't hold it up.
 fn print_from<E>(standby: Path, describe: fn(Snapshot) -> Text fails E) {
   text = describe(Snapshot.open(standby))
@@ -130,6 +139,7 @@ fn run(command: Command) {
     :backup(standby, target) => {
       Console.print("backed up commit {backup.run(standby.path(), target.path())}")
     }
+    :trim(log, standbys) => trim_log(log.path(), standbys.map(standby => standby.path()))
     :encode(source, log, options) => encode(source.path(), log.path(), options)
   }
 }

@@ -113,6 +113,17 @@ pub fn Segments.open(self, index: Size) -> Segment? {
   Segment.open(@folder, @firsts[index], last_commit: @firsts.get(index + 1).map(next => next - 1))
 }
 
+// Fails unless a standby at this restart point came from this log, and the log reaches that far
+// back and forward. A lone segment without a header passes, as it does for replay.
+pub fn Segments.check_history(self, point: Position) {
+  ahead = @open_at(point) catch LogError(fault) {
+    if fault is :other_history(_) or @fault_behind(point) is not none { fail fault }
+    return
+  }
+
+  if ahead is none and @firsts.size > 1 and @fault_behind(point) is some(fault) { fail fault }
+}
+
 // Returns which segment a commit belongs in, or none if they all start after it.
 fn Segments.index_of(self, commit: Int) -> Size? {
   Size.of(@firsts.partition_point(first => first <= commit) - 1)

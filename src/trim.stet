@@ -1,0 +1,112 @@
+// Removes the segments that some standbys have no more need of.
+import io
+import ./log_file { LogError }
+import ./log_format { Position }
+import ./page_log { Segments }
+import ./segment
+import ./snapshot { NoStandby }
+import ./store { Store, pages_name }
+
+pub data Trimmed { removed: Size, first_commit: Size }
+
+pub type Refusal = single_file | standby(name: Text, reason: Text)
+
+pub Refusal is Shown {
+  fn text(self) -> Text {
+    match self {
+      :single_file => "the log is a single file, and only a folder of segments can be trimmed"
+      :standby(name, reason) => "{name}: {reason}"
+    }
+  }
+}
+
+// A standby, and a restart point that no crash or power cut can take it back before.
+data Reached { name: Text, point: Position }
+
+pub fn run(log: Path, standbys: [Path]) -> Trimmed {
+  require standbys.size > 0
+
+  folder = io.Folder.open_to_edit(log) catch io.Error { reason: :not_folder, .. } {
+    fail Refusal.single_file
+  }
+
+  _turn = folder.lock()
+
+  // The log is listed last, so that it has all that a running replay has saved.
+  reached = standbys.map(standby => read_standby(standby))
+  segments = Segments.list(folder)
+  removed = remove_spent(segments, reached)
+  Trimmed { removed, first_commit: segments.firsts[removed] }
+}
+
+fn read_standby(path: Path) -> Reached {
+  store = Store.open_to_read(path) catch io.Error(e) {
+    if e.reason is :missing | :not_folder { fail refusal(e.path, "{NoStandby {}}") }
+    fail e
+  }
+
+  name = store.folder.name
+  found = store.restart_point() catch e { fail refusal(name, "{e}") }
+  point = found else fail refusal(name, "{NoStandby {}}")
+  if not store.folder.exists(pages_name) { fail refusal(name, "{NoStandby {}}") }
+
+  // Replay may have just renamed it into place, or have been killed before it synced that. The same
+  // goes for a backup and its folder.
+  store.folder.sync()
+  io.sync_parent(path)
+  Reached { name, point: point.position }
+}
+
+fn refusal(name: Str, reason: Str) -> Refusal { :standby(name, reason) }
+
+// Returns how many it removed.
+fn remove_spent(segments: Segments, reached: [Reached]) -> Size {
+  for standby in reached {
+    segments.check_history(standby.point) catch LogError(e) { fail refusal(standby.name, "{e}") }
+  }
+
+  count = count_spent(segments, reached)
+
+  // Each removal is durable before the next begins, and so is the last of a trim that was killed.
+  // Otherwise a power cut could bring back a segment without the one after it.
+  segments.folder.sync()
+  for first in segments.firsts[..count] { segments.folder.remove(segment.name_of(first)) }
+  count
+}
+
+// Counts the oldest segments that are behind every standby, up to the one that's always kept.
+fn count_spent(segments: Segments, reached: [Reached]) -> Size {
+  kept = newest_with_a_commit(segments)
+  for index in 0..kept {
+    (first, next) = (segments.firsts[index], segments.firsts[index + 1])
+    end = end_of(segments, index)
+    if not reached.all(standby => is_behind(first, next, end, standby.point)) { return index }
+  }
+
+  kept
+}
+
+// Returns whether all of a segment's commits are at or before a restart point. Its own end counts
+// for more than the next one's name, which says too much if there's a gap between them.
+fn is_behind(first: Size, next_first: Size, end: Int?, point: Position) -> Bool {
+  first <= point.commit and match end {
+    some(offset) => offset <= point.offset
+    none => next_first - 1 <= point.commit
+  }
+}
+
+// Returns the byte of the log at which a segment ends, or none if its header can't say.
+fn end_of(segments: Segments, index: Size) -> Int? {
+  found = segments.open(index) catch LogError(:damaged_segment(_)) { none }
+  found?.contents.end()
+}
+
+// Returns the oldest if none has a whole commit.
+fn newest_with_a_commit(segments: Segments) -> Size {
+  for index in reverse 0..segments.firsts.size {
+    has_commit = segments.open(index)?.has_commits(1) catch LogError(:damaged_segment(_)) { false }
+    if has_commit == true { return index }
+  }
+
+  0
+}

@@ -1,0 +1,149 @@
+import random
+import system { FakeDisk }
+import ./records { Record }
+import ./replay { Settings }
+import ./serial { log_of }
+
+with Fs, Disk, FileInfo, FileControl = FakeDisk.new()
+
+const settings = Settings { workers: 1, buffer_pages: 99, checkpoint_every: 1h }
+
+fn sample(seed: Int, count: Size) -> List<List<Record>> {
+  serial.random_commits(seed, count, records: 3, pages: 4)
+}
+
+fn path_of(first: Int) -> Path { "log/{segment.name_of(first)}" }
+
+fn ship(commits: [List<Record>], firsts: [Int]) {
+  io.make_folders("log")
+  for first, bytes in serial.segments_of(commits, firsts) { io.save(path_of(first), bytes) }
+}
+
+fn start_standby(name: Path, commits: [List<Record>]) {
+  io.save("single", log_of(commits))
+  _ = replay.run("single", name, settings)
+}
+
+fn firsts_left() -> List<Int> {
+  segment.list(io.Folder.open_to_read("log")).map(first => Int(first))
+}
+
+fn expect_to_catch_up(name: Path, commits: [List<Record>]) {
+  expect replay.run("log", name, settings) == commits.size
+  for file, bytes in serial.replay(commits) { expect io.read("{name}/pages/{file}") == bytes }
+}
+
+test "it removes just what a plain model does, and each standby can go on" (seed: Int) {
+  var rng = random.new(seed)
+  commits = sample(seed, 8)
+  firsts = serial.random_firsts(edit rng, 8)
+  (a, b) = (rng.between(0, 8), rng.between(4, 8))
+  start_standby("a", commits[..a])
+  start_standby("b", commits[..b])
+  ship(commits, firsts)
+  for name in serial.other_names() { io.save("log/{name}", "mine") }
+
+  // A part of commit 9 has arrived, or of the header before it.
+  newest = serial.segments_of(commits + sample(seed, 1), firsts)[firsts[firsts.size - 1]]
+  least = if firsts.has(9) { 0 } else { io.read(path_of(firsts[firsts.size - 1])).size }
+  io.save(path_of(firsts[firsts.size - 1]), newest[..rng.between(least, newest.size - 1)])
+
+  // Commit 8 is the last that's whole.
+  holder_of_8 = firsts.filter(first => first <= 8).max() else panic("one starts at 1")
+  var kept = List<Int>()
+  for i, first in firsts {
+    if first >= holder_of_8 or firsts[i + 1] - 1 > min(a, b) { kept.push(first) }
+  }
+
+  for removed in [firsts.size - kept.size, 0] {
+    trimmed = if seed % 2 == 0 { run("log", ["a", "b"]) } else { run("log", ["b", "a"]) }
+    expect trimmed.removed == removed and trimmed.first_commit == kept[0] and firsts_left() == kept
+  }
+
+  expect serial.other_names().all(name => Fs.files.has("log/{name}"))
+  expect_to_catch_up("a", commits)
+  expect_to_catch_up("b", commits)
+}
+
+test "wherever a replay was stopped, a trim and then a power cut leave it what it needs" {
+  commits = sample(1, 4)
+  ship(commits, [1, 2, 3, 4])
+  start_standby("a", commits[..1])
+  Disk.failing_changes = [each(0..40)]
+  _ = replay.run("log", "a", Settings { ..settings, until: 3 }) catch _ { 0 }
+  Disk.failing_changes = []
+
+  _ = run("log", ["a"]) catch _ {}
+  Disk.restart(each(0..4))
+  expect_to_catch_up("a", commits)
+}
+
+test "a restart point that hasn't been synced yet is made durable first" {
+  commits = sample(1, 4)
+  ship(commits, [1, 3])
+  start_standby("a", [])
+  start_standby("ahead", commits[..2])
+  io.remove_tree("a/pages")
+  io.rename("ahead/pages", "a/pages")
+  io.save("a/next", io.read("ahead/restart"))
+  io.rename("a/next", "a/restart", durable: false)
+
+  expect run("log", ["a"]).removed == 1
+  Disk.restart(each(0..6))
+  expect_to_catch_up("a", commits)
+}
+
+test "wherever the power fails, there's no gap, even after a trim that was killed" {
+  commits = sample(1, 5)
+  ship(commits, [1, 2, 3, 4, 5])
+  start_standby("a", commits[..4])
+  if each(false, true) { io.remove(path_of(1), durable: false) }
+
+  Disk.power_loss_after = each(0..14)
+  _ = run("log", ["a"]) catch _ {}
+  Disk.restart(each(0..8))
+  left = firsts_left()
+  expect left.size > 0 and [1, 2, 3, 4, 5].ends_with(left)
+}
+
+test "nothing is removed unless the log is shown to be every standby's" {
+  (ours, theirs) = (sample(1, 7), sample(2, 7))
+  start_standby("a", ours[..6])
+  start_standby("b", theirs[..each(1..=7)])
+  ship(ours, [1, 3, 5, 7])
+  if each(false, true) { io.save(path_of(7), "STAND") }
+  if each(false, true) { io.save(path_of(5), "rubbish") }
+
+  expect run("log", ["b", "a"]) fails Refusal.standby("b", _)
+  expect run("log", ["a", "b"]) fails Refusal.standby(_, _)
+  expect firsts_left() == [1, 3, 5, 7]
+}
+
+// Returns the segments that are left of four, after some harm and a trim to commit 4.
+fn left_after(harm: Str) -> List<Int> {
+  commits = sample(1, 8)
+  start_standby("a", commits[..4])
+  ship(commits, [1, 3, 5, 7])
+  match harm {
+    "1 is damaged" => io.save(path_of(1), "rubbish")
+    "3 is empty" => io.save(path_of(3), "")
+    "3 is absent" => io.remove(path_of(3))
+    "3 runs on" => io.save(path_of(3), serial.segments_of(commits, [3])[3])
+    "5 is absent" => io.remove(path_of(5))
+    "5 is damaged" => io.save(path_of(5), "rubbish")
+    else => for first in [5, 7] { io.save(path_of(first), "rubbish") }
+  }
+
+  _ = run("log", ["a"])
+  firsts_left()
+}
+
+test left_after {
+  "1 is damaged"        => [5, 7]
+  "3 is empty"          => [5, 7]
+  "3 is absent"         => [5, 7]
+  "3 runs on"           => [3, 5, 7]
+  "5 is absent"         => [7]
+  "5 is damaged"        => [5, 7]
+  "5 and 7 are damaged" => [3, 5, 7]
+}
