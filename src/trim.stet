@@ -26,6 +26,12 @@ data Reached { name: Text, point: Position }
 pub fn run(log: Path, standbys: [Path]) -> Trimmed {
   require standbys.size > 0
 
+  // Only `remove_spent` removes anything, and it's told of every standby.
+  claim never uses io.Folder.remove except [remove_spent]
+  claim before remove_spent(_, given) {
+    given.size == standbys.size and every read_standby returned found { given.has(found) }
+  }
+
   folder = io.Folder.open_to_edit(log) catch io.Error { reason: :not_folder, .. } {
     fail Refusal.single_file
   }
@@ -40,6 +46,19 @@ pub fn run(log: Path, standbys: [Path]) -> Trimmed {
 }
 
 fn read_standby(path: Path) -> Reached {
+  // The restart point is synced after it has been read.
+  claim if succeeds {
+    any Store.restart_point returned some(found) { found.position == result.point }
+  }
+
+  claim if succeeds {
+    after Store.restart_point(store) returned _ {
+      any io.Folder.sync(folder, path_in) returned _ {
+        path_in == "" and folder.name == store.folder.name
+      }
+    }
+  }
+
   store = Store.open_to_read(path) catch io.Error(e) {
     if e.reason is :missing | :not_folder { fail refusal(e.path, "{NoStandby {}}") }
     fail e
@@ -61,6 +80,24 @@ fn refusal(name: Str, reason: Str) -> Refusal { :standby(name, reason) }
 
 // Returns how many it removed.
 fn remove_spent(segments: Segments, reached: [Reached]) -> Size {
+  // Nothing is removed until the log has passed for every standby's, and its folder is synced.
+  claim before io.Folder.remove(_, _, _) {
+    io.Folder.sync(_, "") returned _
+      and every standby in reached { Segments.check_history(_, standby.point) returned _ }
+  }
+
+  // The oldest goes first, and each removal is durable. The newest stays, and so does any that a
+  // standby needs.
+  claim before io.Folder.remove(_, name, durable) {
+    index = io.Folder.remove.calls.size
+    durable
+      and index + 1 < segments.firsts.size
+      and name == segment.name_of(segments.firsts[index])
+      and every standby in reached { is_unneeded(segments, index, standby.point) }
+  }
+
+  claim if succeeds { result == io.Folder.remove.calls.size }
+
   for standby in reached {
     segments.check_history(standby.point) catch LogError(e) { fail refusal(standby.name, "{e}") }
   }
@@ -74,10 +111,30 @@ fn remove_spent(segments: Segments, reached: [Reached]) -> Size {
   count
 }
 
+// A standby still needs the commits after its restart point. This segment is named for none of
+// them, and either it ends before their bytes begin, or a later segment is named for the first.
+spec fn is_unneeded(segments: Segments, index: Int, point: Position) -> Bool {
+  0 <= index < segments.firsts.size - 1
+    and segments.firsts[index] <= point.commit
+    and (segments.firsts[index + 1] <= point.commit + 1
+      or any end_of(_, asked) returned some(end) { asked == index and end <= point.offset })
+}
+
 // Counts the oldest segments that are behind every standby, up to the one that's always kept.
 fn count_spent(segments: Segments, reached: [Reached]) -> Size {
+  claim if succeeds { result == 0 or result < segments.firsts.size }
+  claim if succeeds {
+    every index in 0..result {
+      every standby in reached { is_unneeded(segments, index, standby.point) }
+    }
+  }
+
   kept = newest_with_a_commit(segments)
   for index in 0..kept {
+    invariant every earlier in 0..index {
+      every standby in reached { is_unneeded(segments, earlier, standby.point) }
+    }
+
     (first, next) = (segments.firsts[index], segments.firsts[index + 1])
     end = end_of(segments, index)
     if not reached.all(standby => is_behind(first, next, end, standby.point)) { return index }

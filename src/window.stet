@@ -97,6 +97,7 @@ pub fn Window.read(edit self, log: PageLog, start: Position, edit growth: Growth
   var spanning = 0
   for k, decoded in outcomes {
     invariant @tallies.size == k and @start() == start
+    invariant (old growth).leads_to(growth, @records())
     invariant every j in k..outcomes.size { j < @work.size and outcomes[j].is_of(@work[j]) }
 
     // Nothing after a batch that ended early can be used.
