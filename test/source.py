@@ -91,3 +91,24 @@ def write_busy_log(path, commits, pages, page_size=8192):
                 source.truncate(rng.randrange(4), pages - rng.randrange(pages // 10))
             log.write(source.commit())
     return source
+
+
+def split_log(path, folder, commits_each):
+    """Writes a log of one file as a folder of segments."""
+    os.mkdir(folder)
+    with open(path, "rb") as log:
+        header = log.read(44)
+        commit, digest = 1, header[12:]
+        while log.peek(1):
+            with open(f"{folder}/{commit:016}.seg", "wb") as segment:
+                segment.write(segment_header(header, commit, log.tell(), digest))
+                for _ in range(commits_each):
+                    if head := log.read(8):
+                        frame = head + log.read(struct.unpack("<I", head[:4])[0] + 32)
+                        segment.write(frame)
+                        commit, digest = commit + 1, frame[-32:]
+
+
+def segment_header(log_header, first_commit, offset, digest):
+    fields = b"STANDSEG" + log_header[8:12] + struct.pack("<QQ", first_commit, offset) + digest
+    return fields + hashlib.sha256(fields).digest()
