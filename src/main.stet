@@ -109,7 +109,8 @@ fn replay_log(log: Path, standby: Path, options: Replay) {
 
 fn trim_log(log: Path, standbys: [Path]) {
   trimmed = trim.run(log, standbys)
-  Console.print("removed {trimmed.removed.with_noun("segment", "segments")}")
+  noun = if trimmed.removed == 1 { "segment" } else { "segments" }
+  Console.print("removed {trimmed.removed} {noun}")
   Console.print("the log starts at commit {trimmed.first_commit}")
 }
 

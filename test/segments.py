@@ -115,3 +115,10 @@ def first_hole(path):
 
 
 assert first_hole("wide-copy/pages/0") == first_hole("wide/pages/0")
+
+# A script can read how many segments were removed, as the number has no commas.
+with open("script", "w") as script:
+    script.write("commit\n" * 1001)
+run("encode", "script", "many", "--segment-commits", 1)
+assert run("replay", "many", "idle") == "replayed to commit 1001\n"
+assert run("trim", "many", "idle") == "removed 1000 segments\nthe log starts at commit 1001\n"
