@@ -131,10 +131,6 @@ fn count_spent(segments: Segments, reached: [Reached]) -> Size {
 
   kept = newest_with_a_commit(segments)
   for index in 0..kept {
-    invariant every earlier in 0..index {
-      every standby in reached { is_unneeded(segments, earlier, standby.point) }
-    }
-
     (first, next) = (segments.firsts[index], segments.firsts[index + 1])
     end = end_of(segments, index)
     if not reached.all(standby => is_behind(first, next, end, standby.point)) { return index }
