@@ -26,8 +26,9 @@ None.
 - A standby starts empty, at commit 1, or from a backup.
 - A log that begins with `STANDBY1` is refused as an older format, and nothing is changed. So is a
   standby that was made from one, by every command that takes a standby.
-- A commit that has only partly arrived isn't an error. Replay stops before it, or with `--follow`
-  waits for the rest. So a log has to grow by appending, and can't be preallocated with zeros.
+- A commit that has only partly arrived at the log's end isn't an error. Replay stops before it, or
+  with `--follow` waits for the rest. So a log has to grow by appending, and can't be preallocated
+  with zeros.
 - At a damaged commit, replay saves the good commits before it, and fails.
 - Replay fails if the log ends before the restart point, even with `--follow`, as it may if the log's
   own copy lost its end in a power cut. Run it again once the log has caught up.

@@ -26,7 +26,7 @@ Build it with `stet build -o tmp/standby`, and then:
 
 | Command | What it does |
 |-|-|
-| `replay LOG STANDBY` | Applies the log's new commits to the folder STANDBY, and creates that if it's missing. `--follow` waits for more, and `--until N` stops after commit N. `--max-growth PAGES` limits what one record may add to a file. `--workers`, `--buffer-pages` and `--checkpoint-every` tune it. It's safe to kill at any time. |
+| `replay LOG STANDBY` | Applies the new commits of LOG, a file or a folder of segments, to the folder STANDBY, and creates that if it's missing. `--follow` waits for more, and `--until N` stops after commit N. `--max-growth PAGES` limits what one record may add to a file. `--workers`, `--buffer-pages` and `--checkpoint-every` tune it. It's safe to kill at any time. |
 | `read STANDBY FILE:PAGE...` | Prints pages, all from one commit, percent-encoded and without the zeros at their end. |
 | `status STANDBY` | Prints the commit that reads see, the restart point and each file's length. |
 | `report STANDBY` | Prints where the latest replay's time went, and the ten pages with the most records on each batch's longest chain of dependent records. More workers can't speed those up. |
@@ -95,11 +95,28 @@ A segment is a header of 92 bytes, and then its commits, byte for byte as they'd
 
 That last digest only guards the header. The first commit is chained to the one at byte 28.
 
+The same commits are the same log, in one file or in segments of any size. Any standby goes on with
+either, and the bytes that `status` and the messages give are those of one untrimmed file. Resuming
+needs no segment whose commits are all at or before the restart point. The newest segment may have
+only partly arrived. If the next commit is absent or unfinished though a later segment exists, replay
+saves the commits before it and fails with `commit N is missing`, even with `--follow`.
+
+    $ tmp/standby encode examples/facilities.txt tmp/segments --segment-commits 1
+    $ tmp/standby backup tmp/site tmp/spare
+    backed up commit 3
+    $ tmp/standby trim tmp/segments tmp/site tmp/spare
+    removed 2 segments
+    the log starts at commit 3
+
+`trim` removes nothing if the log is a single file or another database's, if it starts too late for a
+named standby or ends before its restart point, or if a named folder isn't a standby. `backup` fails
+if COPY exists or would be inside STANDBY, or if STANDBY has lost pages.
+
 ## How it works
 
 - **Reading the log.** A batch is about a megabyte of whole commits, and a window is four batches.
-  Those are checked and decoded side by side, while the window before is applied. See
-  src/window.stet and src/batch.stet.
+  Those are checked and decoded side by side, while the window before is applied. A batch runs on
+  from one segment into the next. See src/page_log.stet, src/window.stet and src/batch.stet.
 - **Growth.** Each file's length is followed through a window before the workers see it. A batch with
   a refused record is cut short before that record's commit. See src/growth.stet.
 - **Workers.** The pages are divided into shards, and one worker at a time takes a shard's records,
@@ -116,6 +133,11 @@ That last digest only guards the header. The first commit is chained to the one 
   src/store.stet.
 - **Reads.** A running replay finishes its window, saves a checkpoint and waits for the readers.
   After a crash, a read lays the journal over the files. See src/gate.stet and src/snapshot.stet.
+- **Backups.** A backup is a read of every page, a piece at a time, into a folder that gets its name
+  once it's whole and synced. See src/backup.stet.
+- **Trimming.** It takes no lock on a standby, since a restart point only moves forward once it's
+  durable. So it syncs each one that it reads, and then removes segments oldest first, with a sync
+  after each. See src/trim.stet.
 
 ## Speed
 
@@ -136,6 +158,13 @@ since a page with few changes has a small draft. It takes 2.3 s on a standby tha
 already, as each is then written twice. If the drafts don't fit in the buffer, the disk sets the
 pace: with a quarter of the default `--buffer-pages` it takes 10 s. `report` shows that.
 
+In segments of 1,000 commits, both logs take within 5% of their time in one file. In 90,000 segments
+of 10 commits, the first takes 1.8 times as long. `--follow` lists the folder each time it looks for
+more, which takes 1% of a core with 900 segments, and 30% with 90,000. Trimming those took 7 s.
+
+Backing up the 1 GB database takes 1 s and 3 MB of memory. After a crash it also holds the journal's
+list of pages, as a read does, which took 12 MB for a journal of 1.5 million.
+
 ## What's proved, and what's only tested
 
 The proofs go from the log's bytes to the pages in memory, and cover the order of a checkpoint's
@@ -147,7 +176,7 @@ or hangs.
 - **Replay applies whole commits, each once.** It starts at the restart point. A window starts where
   the last one ended, and has all the records of its commits, in order, and no others. Each of those
   commits is all there, ends with the SHA-256 of the digest before it and its records, and has each
-  record within its pages. Reading the log's bytes from its file, unmasking them and stopping at
+  record within its pages. Reading the log's bytes from its files, unmasking them and stopping at
   `--until` are only tested. See `Replay.open`, `batch.decode`, `Window` and `Replay.apply`.
 - **No record that's applied grows a file by more than the limit,** going by serial replay's lengths
   from the last checkpoint on, and a batch whose records are all within it is left whole. That the
@@ -175,6 +204,12 @@ or hangs.
   is saved, and no other is touched until then. A journal's runs have exactly its pages, and it's
   removed only after the restart point has moved. That the bytes written are the buffer's, directly
   or by way of the journal, is only tested. See `Store.save`, `Store.install` and `Journal.runs`.
+- **A trim removes only segments that are behind every restart point that it read,** oldest first,
+  each durably, and never the newest. Such a segment is named for a commit at or before the restart
+  point, and either ends by that point's byte or has a successor that starts by the next commit. Each
+  standby's folder is synced after its restart point is read, and the log is checked against them
+  all before anything is removed. That the check is right, finding where a segment ends, keeping the
+  newest whole commit, and that all the rest do go, are only tested. See src/trim.stet.
 - Recovery syncs each file that it cuts back. Loading returns every page that's asked for, and reading
   stored pages gives the bytes that the file has there. That each loaded page gets its own bytes is
   only tested.
@@ -199,13 +234,19 @@ or hangs.
   of this log's bytes. That rests on SHA-256, and so does the mask.
 - That the same commit is refused for any workers, checkpoints and restarts, as in a plain model, and
   that logs and standbys in the older format are refused and left as they are.
+- That segments give the same batches, pages and status as one file, and what replay does with one
+  that's cut short or damaged at any byte, absent, misnamed or another database's.
+- That a backup has exactly one commit's pages, beside a replay and after a crash, and is whole or
+  absent after a kill, a power cut or a failing disk. That those leave no gap in a log that's being
+  trimmed. The built program is also run and killed beside a shipper, backups and trims.
 - That valid commits are accepted, that damage is reported, and the report's numbers. The decoder and
   the search for the longest chain are each compared with a plain version.
 
 **Checked as it runs:**
-- The digests and checksums of the log, the journal and the restart point.
+- The digests and checksums of the log, each segment's header, the journal and the restart point.
 - That the log has the same digest at the restart point as the one that the standby came from. The
   commits before that aren't read again, so later damage to them isn't noticed, and does no harm.
+  If all that's left of the log is a segment whose header hasn't arrived, that waits until it has.
 - That a batch which was cut short before a refused commit is within the limit.
 - That no file has lost pages, when replay starts and when the file is read or changed. Pages have no
   checksums of their own, so bytes that rot in STANDBY/pages aren't noticed.

@@ -8,6 +8,9 @@ set -eu
   "$PROGRAM" read site 1:0 1:1
   "$PROGRAM" replay log site
   "$PROGRAM" status site
+  "$PROGRAM" encode "$(dirname "$0")/../examples/facilities.txt" segments --segment-commits 1
+  "$PROGRAM" backup site spare
+  "$PROGRAM" trim segments site spare
 } > out
 
 diff - out <<END
@@ -21,6 +24,9 @@ restart point: commit 3, byte 294 of the log
 page size: 8192
 file 1: 2 pages
 file 2: 0 pages
+backed up commit 3
+removed 2 segments
+the log starts at commit 3
 END
 
 # The log mustn't overwrite its script, even if that comes by standard input.
