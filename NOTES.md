@@ -41,7 +41,8 @@ None.
   creates no standby, and says that it replayed to commit 0, or with `--follow` waits.
 - `--until N` doesn't mind if commit N + 1 is missing or damaged, so long as the log has commit N.
 - `backup` and `encode --segment-commits` need the folder above their target to exist. They work in
-  .partial-tree-of-NAME beside it, which a kill leaves until the same command is run again.
+  .partial-tree-of-NAME beside it, which a kill or a power cut may leave. Running the same command
+  again reuses it, and once the target is there it can be removed.
 - A backup gets the permissions of a new standby, and not those of STANDBY. Replay waits while its
   pages are copied.
 - `trim` goes by each standby's restart point, even if a read shows a later commit. It also refuses a

@@ -821,14 +821,14 @@ test "whatever stopped a replay, a backup is at the commit that a read shows" {
 
     // The simulation may cut the power after this command, and so take an unsynced journal away.
     restart = restart_commit()
-    (commit, before) = (checked_read(commits), files_under("standby"))
+    commit = checked_read(commits)
     expect run_command("backup standby copy") == backed_up(commit) and commit >= restart
-    expect files_under("standby") == before
     check_copy(commits, commit)
   })
 }
 
 test "whatever stops a backup, the copy is whole, or it's absent and can be made again" {
+  set_time_limit(120s)
   commits = sample(3, 3)
   with_tool(() => {
     start_standby(commits)

@@ -2,11 +2,13 @@
 import sim
 import system { FakeDisk }
 import tasks
+import unix
+import ./backup
 import ./records { Move, Record }
 import ./replay
 import ./serial { Files }
 
-with Fs, Disk, FileInfo, FileControl = FakeDisk.new()
+with Fs, Disk, FileInfo, FileControl = FakeDisk.new(), Process = unix.FakeProcess.new()
 
 const left = PageId { file: 0, number: 0 }
 const right = PageId { file: 1, number: 1 }
@@ -101,6 +103,25 @@ test "a read shows one commit wherever replay is stopped, and then its recovery 
 
   _ = read_beside_replay(0s)
   expect checked_read() == 3
+}
+
+test "wherever replay is stopped, a backup has what a read shows, and changes nothing" {
+  start_standby()
+  (is_power_cut, changes) = (each(false, true), each(0..60))
+  Disk.power_loss_after = if is_power_cut { changes } else { -1 }
+  Disk.failing_changes = if is_power_cut { [] } else { [changes] }
+  replay_until(3) catch _ {}
+
+  (Disk.power_loss_after, Disk.failing_changes) = (-1, [])
+  if is_power_cut { Disk.restart(changes) }
+  (commit, before) = (checked_read(), copy Fs.files)
+  expect backup.run("standby", "copy") == commit
+  for file, bytes in serial.replay(commits()[..commit]) {
+    expect io.read("copy/pages/{file}") == bytes
+  }
+
+  io.remove_tree("copy")
+  expect Fs.files == before
 }
 
 fn leave_a_journal() {
