@@ -819,10 +819,13 @@ test "whatever stopped a replay, a backup is at the commit that a read shows" {
     start_standby(commits)
     _ = simulate(() => run_command("replay log standby --buffer-pages 3"))
 
-    // The simulation may cut the power after this command, and so take an unsynced journal away.
-    restart = restart_commit()
-    commit = checked_read(commits)
-    expect run_command("backup standby copy") == backed_up(commit) and commit >= restart
+    // The simulation may cut the power after any command, and so take an unsynced journal away. The
+    // backup agrees with the read on its own side of that cut. Without one, both reads are the
+    // same.
+    (restart, before) = (restart_commit(), checked_read(commits))
+    result = run_command("backup standby copy")
+    commit = if result == backed_up(before) { before } else { checked_read(commits) }
+    expect result == backed_up(commit) and commit >= restart
     check_copy(commits, commit)
   })
 }
