@@ -17,6 +17,8 @@ None.
    follows.
 9. A backup holds exactly one commit's pages, and replaying on from it gives serial replay's pages,
    byte for byte.
+10. `--saved` never causes a checkpoint.
+11. `--saved` never shows me a commit older than the restart point was when the command began.
 
 ## Other rules
 - The log's format is our own, and a source needs a shipper that writes it. Each commit's records are
@@ -55,9 +57,14 @@ None.
 - If something else moves the restart point, as by copying a backup over the standby, a running
   replay fails at its next checkpoint, and saves nothing. Run it again to go on from there. Stop it
   before such a copy, since one that's made during a checkpoint may not be noticed.
-- A read waits for up to a window and a checkpoint, and replay waits for the reads under way.
-- After a crash, a read may show a commit that's ahead of the restart point. Only the restart point's
-  commit is promised to survive a power cut.
+- A plain read waits for up to a window and a checkpoint, and replay waits for those under way.
+- `--saved` doesn't wait for a checkpoint, even one that's under way. If one overtakes it, it starts
+  again, and replay begins no other until it has its answer. So a long one can hold replay up.
+- Replay keeps an empty file for that, STANDBY/checkpoint.lock, which `--saved` can do without.
+- After a crash, or with `--saved` during a checkpoint, a read may show a commit that's ahead of the
+  restart point. Only the restart point's commit is promised to survive a power cut.
+- `--saved` calls a journal damaged if it's older than the restart point, as after a newer backup is
+  copied over a standby that crashed. A plain read shows the journal's commit, but rule 11 forbids it.
 - The buffer is full once `--buffer-pages` pages have changed and they take as much memory as that
   many whole pages. So a checkpoint and its journal may have far more pages than that. A busy page
   with no blank parts takes about 1.5 times its size, or 2 times for the smallest pages.
