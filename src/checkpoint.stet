@@ -106,15 +106,26 @@ pub fn save_journal(
 // Checks all of the journal. It gets its name only once it's whole, so one that's cut short is
 // damaged.
 pub fn read_journal(folder: io.Folder) -> Journal? {
-  file = folder.open(journal_name) catch io.Error { reason: :missing, .. } { return none }
-  encoded = read_first_block(file)
-  manifest = bytes.try_decode<Manifest>(encoded) else fail Damaged { file: file.name }
-  journal = Journal(file, manifest, magic.size + encoded.size + block_overhead)
+  journal = try open_journal(folder)
   for change in journal.manifest.files {
     for run in journal.runs(change) { _ = journal.read(run) }
   }
 
   journal
+}
+
+fn open_journal(folder: io.Folder) -> Journal? {
+  file = folder.open(journal_name) catch io.Error { reason: :missing, .. } { return none }
+  encoded = read_first_block(file)
+  manifest = bytes.try_decode<Manifest>(encoded) else fail Damaged { file: file.name }
+  Journal(file, manifest, magic.size + encoded.size + block_overhead)
+}
+
+// Returns the position of the last checkpoint that may have touched a stored page. The journal is
+// looked for first, since it goes only once the restart point has moved.
+pub fn latest_position(folder: io.Folder) -> Position? {
+  if open_journal(folder) is some(journal) { return journal.manifest.point.position }
+  read_restart_point(folder)?.position
 }
 
 fn Journal.new(take file: io.File, take manifest: Manifest, first_block_size: Size) -> Journal {

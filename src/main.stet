@@ -28,8 +28,9 @@ data Options { command: Command }
 
 type Command =
   | replay(log: cli.File, standby: cli.File, Replay)  // apply the log's new commits
-  | read(standby: cli.File, pages: Pages)  // print pages, each named as FILE:PAGE, from one commit
-  | status(standby: cli.File)  // print the commit, the restart point and the files
+  // print pages, each named as FILE:PAGE, from one commit
+  | read(standby: cli.File, pages: Pages, Read)
+  | status(standby: cli.File, Read)  // print the commit, the restart point and the files
   | report(standby: cli.File)  // print which pages limited the latest replay
   | backup(standby: cli.File, target: cli.File)  // copy a standby to a new folder
   | trim(log: cli.File, standbys: Standbys)  // remove the segments that they've all replayed
@@ -46,6 +47,10 @@ data Replay {
   workers: WorkerCount?,  // how many workers share the pages (default: one for each core)
   buffer_pages: BufferPages = 32_768,  // save a checkpoint once changes fill this many pages
   checkpoint_every: Duration = 10s,  // save one at least this often
+}
+
+data Read {
+  saved: Bool,  // show the last commit that replay has saved, without making it save another
 }
 
 data Encode {
@@ -115,8 +120,13 @@ fn trim_log(log: Path, standbys: [Path]) {
 }
 
 // Replay goes on before anything is printed, so that a slow pipe can't hold it up.
-fn print_from<E>(standby: Path, describe: fn(Snapshot) -> Text fails E) {
-  text = describe(Snapshot.open(standby))
+fn print_from<E>(standby: Path, options: Read, describe: fn(Snapshot) -> Text fails E) {
+  text = if options.saved {
+    snapshot.read_saved(standby, describe)
+  } else {
+    describe(Snapshot.open(standby))
+  }
+
   io.write_stdout(text)
 }
 
@@ -134,8 +144,8 @@ fn print_report(standby: Path) {
 fn run(command: Command) {
   match command {
     :replay(log, standby, options) => replay_log(log.path(), standby.path(), options)
-    :read(standby, pages) => print_from(standby.path(), it => output.pages(it, pages))
-    :status(standby) => print_from(standby.path(), output.status)
+    :read(standby, pages, how) => print_from(standby.path(), how, it => output.pages(it, pages))
+    :status(standby, how) => print_from(standby.path(), how, output.status)
     :report(standby) => print_report(standby.path())
     :backup(standby, target) => {
       Console.print("backed up commit {backup.run(standby.path(), target.path())}")

@@ -248,7 +248,9 @@ test "every command refuses a standby in the older format" {
   command = each(
     "replay log standby",
     "read standby 1:0",
+    "read standby 1:0 --saved",
     "status standby",
+    "status standby --saved",
     "report standby",
     "backup standby copy",
   )
@@ -294,8 +296,8 @@ test "read and status, worked by hand" {
 const read_everything = "read standby 0:0 0:1 0:2 0:3 1:0 1:1 1:2 1:3"
 
 // Reads every page, expects them all to be as they were at the end of one commit, and returns it.
-fn checked_read(commits: [List<Record>]) -> Int {
-  result = run_command(read_everything)
+fn checked_read(commits: [List<Record>], command: Str = read_everything) -> Int {
+  result = run_command(command)
   expect result.exit_code == 0
   lines = result.stdout.lines()
   commit = lines[0].trim_prefix("commit ").to_int() else panic("a read names its commit")
@@ -412,6 +414,106 @@ test "two commands at once act as if one ran after the other" {
       reads: [read_everything],
       busy: ["another replay is running"],
     )
+  })
+}
+
+// ## Reading what's already saved
+
+test "--saved, worked by hand" {
+  with_tool(() => {
+    _ = run_command("encode - log --page-size 512 --segment-commits 2", input: """
+      write 1:0 0 ward-a.ward-b.
+      commit
+      split 1:0 7 1:1
+      write 2:0 0 oxygen
+      commit
+      merge 1:1 1:0 7
+      truncate 1 1
+      insert 2:0 0 no-
+      commit
+      """)
+
+    expect run_command("replay log site --until 2") == replayed_to(2)
+    expect run_command("read site 1:0 1:1 2:0 3:0 --saved") == CommandResult {
+      stdout: "commit 2\n1:0 ward-a.\n1:1 ward-b.\n2:0 oxygen\n3:0 (past the end)\n",
+    }
+
+    expect run_command("replay log site") == replayed_to(3)
+    expect run_command("status site --saved") == CommandResult {
+      stdout: """
+        commit 3
+        restart point: commit 3, byte 277 of the log
+        page size: 512
+        file 1: 1 page
+        file 2: 1 page
+
+        """,
+    }
+
+    expect run_command("read --saved site 1:0 1:1 2:0") == CommandResult {
+      stdout: "commit 3\n1:0 ward-a.ward-b.\n1:1 (past the end)\n2:0 no-oxygen\n",
+    }
+
+    expect run_command("status log --saved") == refusal("there's no standby in that folder")
+  })
+}
+
+test "only read and status take --saved" {
+  with_tool(() => {
+    for command in ["read", "status"] {
+      expect run_command("{command} --help").stdout.contains("--saved")
+    }
+
+    for command in ["replay a b", "report a", "backup a b", "trim a b", "encode a b"] {
+      result = run_command("{command} --saved")
+      expect result.exit_code == 2 and result.stdout == ""
+    }
+  })
+}
+
+test "with no replay running, --saved answers as a plain read does, and changes nothing" {
+  with_tool(() => {
+    write_file("log", log_of(sample(1, 4)))
+    _ = run_command("replay log standby")
+    _ = run_command("backup standby copy")
+    write_file("bare/restart", read_file_bytes("copy/restart") else panic("it was backed up"))
+    write_file("lost/pages/0", "")
+
+    folder = each("standby", "copy")
+    for damaged in ["", "pages/0", "journal", "restart"] {
+      if damaged != "" { write_file("{folder}/{damaged}", "cut short") }
+      before = main_host().edit_disk(disk => (disk.files, disk.folders))
+      for name in [folder, "absent", "log", "bare", "lost"] {
+        for command in ["status {name}", "read {name} 0:0 0:3 1:1 2:0"] {
+          expect run_command("{command} --saved") == run_command(command)
+        }
+      }
+
+      expect main_host().edit_disk(disk => (disk.files, disk.folders)) == before
+    }
+  })
+}
+
+test "saved reads beside a replay see whole commits, and add no checkpoint" {
+  commits = sample(5, 12)
+  with_tool(() => {
+    start_standby(commits)
+    set_disk_fault(:slow(3ms))
+
+    // Each batch has a few commits, but they all fit in the buffer.
+    replay = start_command("replay log standby --buffer-pages 9 --checkpoint-every 1h")
+    _ = tasks.map_index(3, _ => {
+      var seen = List<Int>()
+      while seen.last() != 12 {
+        seen.push(checked_read(commits, "{read_everything} --saved"))
+        wait(10ms)
+      }
+
+      seen.dedup()
+      expect seen == [1, 12]
+    })
+
+    expect replay.wait_for_exit(1m) == 0
   })
 }
 

@@ -1,10 +1,12 @@
 import crc
 import random
 import system { FakeDisk }
+import ./output
 import ./records { PageId, Record }
 import ./script
 import ./serial { Files }
 import ./segment
+import ./snapshot
 
 with Fs, Disk, FileInfo, FileControl = FakeDisk.new()
 
@@ -29,6 +31,23 @@ test "a waiting reader makes replay stop after the batch that it's on" {
   var replay = open_replay(1h)
   _turnstile = io.lock("standby/", shared: true)
   expect replay.apply_until_due() and replay.applied.commit == 1
+}
+
+test "a saved read leaves out what's only in memory, and doesn't wait for it" {
+  var replay = open_replay(0s)
+  expect replay.advance()
+  _pages = gate.enter_to_replay(replay.store.folder)
+  expect replay.apply_until_due() and replay.applied.commit == 2
+  expect snapshot.read_saved("standby", it => output.pages(it, [PageId { file: 0, number: 0 }]))
+    == "commit 1\n0:0 ba\n"
+}
+
+test "a saved read doesn't make replay stop" {
+  var replay = open_replay(1h)
+  _ = snapshot.read_saved("standby", saved => {
+    expect not replay.apply_until_due() and replay.applied.commit == 20
+    output.status(saved)
+  })
 }
 
 test "a checkpoint is saved when its time is up, even if the buffer has room" {

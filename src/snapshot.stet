@@ -5,15 +5,15 @@ import ./checkpoint { Damaged, Journal, RestartPoint, piece_size }
 import ./gate
 import ./pages
 import ./records { FileId, PageId, PageNumber }
-import ./store { Store }
+import ./store { Store, pages_name }
 
-// The standby at the end of one commit. Replay is paused until this is dropped.
+// The standby at the end of one commit.
 pub type Snapshot {
   pub readonly visible: RestartPoint,
   pub readonly restart_point: RestartPoint,  // This is behind `visible` if there's a journal.
   journal: Journal?,
   store: Store,
-  _pause: io.Lock,
+  _pause: io.Lock?,  // Only `read_saved` does without this.
 }
 
 pub data NoStandby {}
@@ -22,7 +22,7 @@ pub NoStandby is Shown {
   fn text(self) -> Text { "there's no standby in that folder" }
 }
 
-// Waits for a running replay to pause at a commit.
+// Waits for a running replay to pause at a commit. It stays paused until the result is dropped.
 pub fn Snapshot.open(path: Path) -> Snapshot {
   // It looks at nothing until replay has paused.
   claim before io.Folder.open(folder, _) {
@@ -34,10 +34,52 @@ pub fn Snapshot.open(path: Path) -> Snapshot {
     fail NoStandby {}
   }
 
+  Snapshot(store, pause)
+}
+
+// Describes the last checkpoint, while replay goes on. A later one may change the pages meanwhile,
+// so what `describe` returns or fails with is only kept if none has begun to.
+pub fn read_saved<E>(path: Path, describe: fn(Snapshot) -> Text fails E) -> Text {
+  var saved = Snapshot(open_unpaused(path), pause: none)
+  loop {
+    if saved.describe_unless_overtaken(describe) is some(text) { return text }
+    saved = Snapshot(take saved.store, pause: none)
+  }
+}
+
+// Refuses the same folders as `Snapshot.open`.
+fn open_unpaused(path: Path) -> Store {
+  store = Store.open_to_read(path) catch io.Error { reason: :missing, .. } { fail NoStandby {} }
+  _ = store.folder.subfolder(pages_name) catch io.Error { reason: :missing, .. } {
+    fail NoStandby {}
+  }
+
+  store
+}
+
+fn Snapshot.new(take store: Store, take pause: io.Lock?) -> Snapshot {
   restart_point = store.restart_point() else fail NoStandby {}
   journal = store.interrupted_checkpoint()
   visible = copy (journal?.manifest.point else restart_point)
   Snapshot { visible, restart_point, journal, store, _pause: pause }
+}
+
+fn Snapshot.describe_unless_overtaken<E>(self, describe: fn(Snapshot) -> Text fails E) -> Text? {
+  // No replay leaves such a journal, but copying a newer backup over a crashed standby does.
+  if @visible.position.commit < @restart_point.position.commit {
+    fail Damaged { file: @store.folder.name_of(checkpoint.journal_name) }
+  }
+
+  text = describe(self) catch e {
+    if @is_overtaken() { return none }
+    fail e
+  }
+
+  if @is_overtaken() { none } else { text }
+}
+
+fn Snapshot.is_overtaken(self) -> Bool {
+  checkpoint.latest_position(@store.folder) != @visible.position
 }
 
 // Returns none for a page that's past the end of its file.

@@ -4,6 +4,7 @@ import system { FakeDisk }
 import tasks
 import unix
 import ./backup
+import ./output
 import ./records { Move, Record }
 import ./replay
 import ./serial { Files }
@@ -34,20 +35,25 @@ fn start_standby() {
   replay_until(1)
 }
 
-// Reads every page, with a pause after each file. It expects one commit's, and returns that commit.
-fn checked_read(pause: Duration = 0s) -> Int {
-  standby = Snapshot.open("standby")
+fn Snapshot.every_page<E>(self, after_each_file: fn() fails E) -> Files {
   var files = Files()
-  for file, size in standby.visible.sizes {
+  for file, size in @visible.sizes {
     files[file] = List
       .filled_by(size, number => {
-        standby.page(PageId { file, number: u32(number) }) else panic("it's within its file")
+        @page(PageId { file, number: u32(number) }) else panic("it's within its file")
       })
       .flatten()
 
-    _ = tasks.sleep(pause)
+    after_each_file()
   }
 
+  files
+}
+
+// Reads every page, with a pause after each file. It expects one commit's, and returns that commit.
+fn checked_read(pause: Duration = 0s) -> Int {
+  standby = Snapshot.open("standby")
+  files = standby.every_page(() => { _ = tasks.sleep(pause) })
   for file, bytes in files {
     var whole = List<u8>()
     standby.read_file(file, piece => whole.extend(piece))
@@ -162,6 +168,100 @@ test "recovery waits for a read that's under way" {
   expect checked_read() == 2 and not io.exists("standby/journal")
 }
 
+// ## What's already saved
+
+// Expects one commit's pages, from the restart point on, and returns that commit.
+fn checked_saved_read<E>(after_each_file: fn() fails E) -> Int {
+  restart = Store.open_to_read("standby").restart_point() else panic("there's a standby")
+  text = read_saved("standby", saved => {
+    "{saved.visible.position.commit} {saved.every_page(after_each_file)}"
+  })
+
+  commit = text.cut(' ').0.to_int() else panic("it begins with the commit")
+  expect text == "{commit} {serial.replay(commits()[..commit])}"
+  expect commit >= restart.position.commit
+  commit
+}
+
+fn read_saved_late(delay: Duration, pause: Duration) -> Int {
+  _ = tasks.sleep(delay)
+  checked_saved_read(() => { _ = tasks.sleep(pause) })
+}
+
+fn read_saved_beside_replay(delay: Duration) -> Int {
+  (_, quick, _) = tasks.all(
+    () => replay_until(3),
+    () => read_saved_late(delay, 0s),
+    () => read_saved_late(delay + 3ms, 10ms),
+  )
+
+  quick
+}
+
+test "saved reads see whole commits, whenever in a replay or a recovery they come" {
+  has_crashed = each(false, true)
+  var seen = Set<Int>()
+  for delay in 0..120 {
+    io.remove_tree("standby")
+    if has_crashed { leave_a_journal() } else { start_standby() }
+    seen.add(read_saved_beside_replay(1ms * delay))
+  }
+
+  expect seen == if has_crashed { Set.of([2, 3]) } else { Set.of([1, 2, 3]) }
+}
+
+test "saved reads see whole commits, in whatever order their tasks and replay's run" {
+  start_standby()
+  _ = simulate(only: [], () => read_saved_beside_replay(1ms * Sim.below(60)))
+  expect checked_read() == 3
+}
+
+// Replays to the end, unless it's stopped after this many changes to the disk.
+fn replay_for(changes: Int) {
+  Disk.failing_changes = [changes]
+  replay_until(3) catch _ {}
+  Disk.failing_changes = []
+}
+
+test "however far replay gets in the middle of a saved read, that shows what a plain one then does" {
+  if each(false, true) { leave_a_journal() } else { start_standby() }
+  var changes: Int? = each(0..60)
+  commit = checked_saved_read(() => {
+    if changes.take() is some(count) { replay_for(count) }
+  })
+
+  expect commit == checked_read()
+}
+
+test "wherever replay is stopped, a saved read shows what a plain one does, and changes nothing" {
+  start_standby()
+  replay_for(each(0..60))
+  if each(false, true) { Disk.restart(0) }
+
+  before = Disk.changes_tried
+  expect read_saved("standby", output.status) == output.status(Snapshot.open("standby"))
+  expect read_saved_late(0s, 0s) == checked_read() and Disk.changes_tried == before
+}
+
+test "a page that's cut off under a saved read isn't taken for damage" {
+  io.save("log", serial.log_of([[mark(1, "cut")], [:truncate(0, 1)]]))
+  replay_until(1)
+  text = read_saved("standby", saved => {
+    if saved.visible.position.commit == 1 { replay_until(2) }
+    output.pages(saved, [PageId { file: 0, number: 1 }])
+  })
+
+  expect text == "commit 2\n0:1 (past the end)\n"
+}
+
+test "a saved read doesn't show a journal that's older than the restart point" {
+  leave_a_journal()
+  journal = io.read("standby/journal")
+  replay_until(3)
+  io.save("standby/journal", journal)
+  expect read_saved("standby", output.status) fails Damaged { file: "standby/journal" }
+}
+
 // ## A standby that's replaced while it's in use
 
 // Leaves the standby at commit 2, and a backup of it at commit 1.
@@ -186,6 +286,20 @@ test "a backup that's swapped in late in a checkpoint doesn't get its restart po
   )
 
   expect checked_read() == 1
+}
+
+test "a saved read that starts again stays with its standby" {
+  start_with_backup()
+  text = read_saved("standby", saved => {
+    if saved.visible.position.commit == 2 {
+      replay_until(3)
+      swap_with_backup()
+    }
+
+    output.pages(saved, [])
+  })
+
+  expect text == "commit 3\n"
 }
 
 test "whenever a standby and its backup are swapped, neither is mixed with the other" {
