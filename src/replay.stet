@@ -314,6 +314,7 @@ fn Replay.save(edit self) {
   }
 
   if @applied == @saved { return }
+  gate.wait_for_holds(@store.folder)
 
   // The lock doesn't stop anyone from removing its file, or from restoring a copy of the standby.
   if @store.restart_point()?.position != @saved or @store.interrupted_checkpoint() is not none {

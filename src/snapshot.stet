@@ -40,9 +40,12 @@ pub fn Snapshot.open(path: Path) -> Snapshot {
 // Describes the last checkpoint, while replay goes on. A later one may change the pages meanwhile,
 // so what `describe` returns or fails with is only kept if none has begun to.
 pub fn read_saved<E>(path: Path, describe: fn(Snapshot) -> Text fails E) -> Text {
-  var saved = Snapshot(open_unpaused(path), pause: none)
+  var saved = Snapshot(open_unpaused(path), pause: none), hold: io.File? = none
   loop {
     if saved.describe_unless_overtaken(describe) is some(text) { return text }
+
+    // With a hold, only a checkpoint that has already begun can overtake it again.
+    if hold is none { hold = gate.hold_checkpoints(saved.store.folder) }
     saved = Snapshot(take saved.store, pause: none)
   }
 }

@@ -254,6 +254,42 @@ test "a page that's cut off under a saved read isn't taken for damage" {
   expect text == "commit 2\n0:1 (past the end)\n"
 }
 
+test "slow saved reads finish beside a replay that never rests, and don't keep it out" {
+  last = 30
+  numbers = List.filled_by(last, i => "{i + 1}")
+  io.save("log", serial.log_of(numbers.map(number => [mark(0, number)])))
+  replay_until(1)
+  delay = 5ms * each(0..10)
+  _ = tasks.all(
+    () => replay_until(last),
+    () => tasks.map_index(3, reader => {
+      _ = tasks.sleep(delay + 70ms * reader)
+      var commit = 0
+      while commit < last {
+        var tries = 0
+        text = read_saved("standby", saved => {
+          (tries, commit) = (tries + 1, saved.visible.position.commit)
+          _ = tasks.sleep(200ms)  // That's long enough for several checkpoints.
+          output.pages(saved, [left])
+        })
+
+        expect text == "commit {commit}\n0:0 {commit}\n" and tries <= 3
+      }
+    }),
+  )
+}
+
+test "a saved read starts again even if the standby has no lock to hold" {
+  start_standby()
+  text = read_saved("standby", saved => {
+    if saved.visible.position.commit == 1 { replay_until(2) }
+    io.remove("standby/checkpoint.lock")
+    output.pages(saved, [])
+  })
+
+  expect text == "commit 2\n"
+}
+
 test "a saved read doesn't show a journal that's older than the restart point" {
   leave_a_journal()
   journal = io.read("standby/journal")
