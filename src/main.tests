@@ -494,26 +494,24 @@ test "with no replay running, --saved answers as a plain read does, and changes 
   })
 }
 
-test "saved reads beside a replay see whole commits, and add no checkpoint" {
+test "while replay is stuck with commits in memory, a plain read waits, and saved ones don't" {
   commits = sample(5, 12)
   with_tool(() => {
-    start_standby(commits)
-    set_disk_fault(:slow(3ms))
+    write_segments(commits, [1, 12])
+    expect run_command("replay log standby --until 1") == replayed_to(1)
+    set_disk_fault(:stalled(segment_path(12)))
+    replay = start_command("replay log standby --buffer-pages 9")
+    wait(1s)
+    plain = start_command("status standby")
+    wait(1s)
 
-    // Each batch has a few commits, but they all fit in the buffer.
-    replay = start_command("replay log standby --buffer-pages 9 --checkpoint-every 1h")
-    _ = tasks.map_index(3, _ => {
-      var seen = List<Int>()
-      while seen.last() != 12 {
-        seen.push(checked_read(commits, "{read_everything} --saved"))
-        wait(10ms)
-      }
+    expect tasks.map_index(3, _ => checked_read(commits, "{read_everything} --saved")) == [1, 1, 1]
+    expect run_command("status standby --saved").stdout.starts_with("commit 1\n")
+    expect plain.exit_code() is none
 
-      seen.dedup()
-      expect seen == [1, 12]
-    })
-
-    expect replay.wait_for_exit(1m) == 0
+    set_disk_fault(:ok)
+    expect replay.wait_for_exit(1m) == 0 and plain.wait_for_exit(1m) == 0
+    expect checked_read(commits, "{read_everything} --saved") == 12
   })
 }
 
