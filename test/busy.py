@@ -60,6 +60,17 @@ for last in [2000, 11_000, busy.commits]:
     assert run("replay", "log", "standby", "--until", last) == f"replayed to commit {last}\n"
 busy.check_standby("standby")
 
+# The buffer has room for all of it, so watching with --saved leaves just the last checkpoint.
+shutil.rmtree("standby")
+run("replay", "log", "standby", "--until", 1)
+command = [os.environ["PROGRAM"], "replay", "log", "standby", "--checkpoint-every", "1h"]
+with subprocess.Popen(command, stdout=subprocess.DEVNULL) as replay:
+    while replay.poll() is None:
+        for shown in [run("status", "standby", "--saved"), run("read", "standby", "0:0", "--saved")]:
+            assert int(shown.split()[1]) in (1, busy.commits), "--saved caused a checkpoint"
+assert replay.returncode == 0
+busy.check_standby("standby")
+
 # With a small buffer, most pages are saved and loaded again many times.
 check_replay(write_busy_log("log", commits=1000, pages=500), "--workers", 4, "--buffer-pages", 50)
 

@@ -1,6 +1,6 @@
 #!/usr/bin/env python3
 """Ships a log in ragged pieces to a following replay, which is killed again and again while several
-readers check that each read shows exactly one of the source's commits."""
+readers, some with --saved, check that each read shows exactly one of the source's commits."""
 import os
 import random
 import subprocess
@@ -32,12 +32,15 @@ def parse_page(line):
     return {"(past the end)": None, "(blank)": b""}.get(shown, unquote_to_bytes(shown))
 
 
-def read_commit():
-    names = [f"{file}:{number}" for file, number in PAGES]
-    output = subprocess.check_output([PROGRAM, "read", "standby", *names], text=True, timeout=120)
-    first, *lines = output.splitlines()
+def lines_of(*arguments):
+    return subprocess.check_output([PROGRAM, *arguments], text=True, timeout=120).splitlines()
+
+
+def read_commit(*options, repeats=1):
+    names = [f"{file}:{number}" for file, number in PAGES] * repeats
+    first, *lines = lines_of("read", "standby", *names, *options)
     commit = int(first.removeprefix("commit "))
-    assert list(map(parse_page, lines)) == states[commit], f"a read isn't commit {commit}"
+    assert list(map(parse_page, lines)) == states[commit] * repeats, f"a read isn't commit {commit}"
     return commit
 
 
@@ -46,6 +49,16 @@ def keep_reading():
     while not finished.is_set():
         seen.append(read_commit())
     assert seen == sorted(seen), "a read went back in time"
+
+
+def keep_reading_saved(repeats):
+    seen = []
+    while not finished.is_set():
+        restart = lines_of("status", "standby", "--saved")[1]
+        seen.append(int(restart.removeprefix("restart point: commit ").split(",")[0]))
+        seen.append(read_commit("--saved", repeats=repeats))
+        assert seen[-1] >= seen[-2], "a saved read is behind the restart point"
+    assert seen[1::2] == sorted(seen[1::2]), "a saved read went back in time"
 
 
 def start_replay():
@@ -68,10 +81,13 @@ unsent = b"".join(frames)
 piece_size = len(unsent) // 40 + 1
 
 finished = threading.Event()
-with open("log", "wb", buffering=0) as log, ThreadPoolExecutor() as pool:
+with open("log", "wb", buffering=0) as log, ThreadPoolExecutor(5) as pool:
     log.write(source.header)
     subprocess.run([PROGRAM, "replay", "log", "standby"], check=True)
     readers = [pool.submit(keep_reading) for _ in range(3)]
+
+    # The long reads are the ones that checkpoints overtake.
+    readers += [pool.submit(keep_reading_saved, repeats) for repeats in [1, 1000]]
     replay = start_replay()
     try:
         while unsent:
