@@ -24,6 +24,7 @@ claim never uses store.Store.save except [replay.Replay.advance]
 claim never uses store.Store.recover except [replay.Replay.open]
 
 // Replays a page log into a standby, on several workers at once.
+// To watch one without causing checkpoints, give read or status --saved.
 data Options { command: Command }
 
 type Command =
