@@ -124,6 +124,8 @@ fn open_journal(folder: io.Folder) -> Journal? {
 // Returns the position of the last checkpoint that may have touched a stored page. The journal is
 // looked for first, since it goes only once the restart point has moved.
 pub fn latest_position(folder: io.Folder) -> Position? {
+  claim before read_restart_point(_) { open_journal returned none }
+
   if open_journal(folder) is some(journal) { return journal.manifest.point.position }
   read_restart_point(folder)?.position
 }

@@ -301,6 +301,7 @@ fn Replay.save(edit self) {
       and Store.interrupted_checkpoint returned none
   }
 
+  claim before Store.save(_, _, _, _) { gate.wait_for_holds returned _ }
   claim @saved == old @saved or Store.save returned _
   claim if succeeds { @saved == @applied }
 

@@ -40,6 +40,14 @@ pub fn Snapshot.open(path: Path) -> Snapshot {
 // Describes the last checkpoint, while replay goes on. A later one may change the pages meanwhile,
 // so what `describe` returns or fails with is only kept if none has begun to.
 pub fn read_saved<E>(path: Path, describe: fn(Snapshot) -> Text fails E) -> Text {
+  // It changes nothing, and takes neither of the gate's locks, which are all that replay looks at.
+  claim never uses files except [files.read, io.File.lock]
+  claim never uses io.Folder.lock
+
+  claim if succeeds {
+    last Snapshot.describe_unless_overtaken returned some(text) and text == result
+  }
+
   var saved = Snapshot(open_unpaused(path), pause: none), hold: io.File? = none
   loop {
     if saved.describe_unless_overtaken(describe) is some(text) { return text }
@@ -61,6 +69,10 @@ fn open_unpaused(path: Path) -> Store {
 }
 
 fn Snapshot.new(take store: Store, take pause: io.Lock?) -> Snapshot {
+  claim if succeeds {
+    any Store.restart_point returned some(found) { found.position == result.restart_point.position }
+  }
+
   restart_point = store.restart_point() else fail NoStandby {}
   journal = store.interrupted_checkpoint()
   visible = copy (journal?.manifest.point else restart_point)
@@ -68,6 +80,13 @@ fn Snapshot.new(take store: Store, take pause: io.Lock?) -> Snapshot {
 }
 
 fn Snapshot.describe_unless_overtaken<E>(self, describe: fn(Snapshot) -> Text fails E) -> Text? {
+  // An answer is from the restart point on, and no later checkpoint had begun when it was checked.
+  claim if succeeds and result is not none {
+    @visible.position.commit >= @restart_point.position.commit
+      and last checkpoint.latest_position returned some(latest)
+      and latest == @visible.position
+  }
+
   // No replay leaves such a journal, but copying a newer backup over a crashed standby does.
   if @visible.position.commit < @restart_point.position.commit {
     fail Damaged { file: @store.folder.name_of(checkpoint.journal_name) }
