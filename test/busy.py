@@ -66,7 +66,8 @@ run("replay", "log", "standby", "--until", 1)
 command = [os.environ["PROGRAM"], "replay", "log", "standby", "--checkpoint-every", "1h"]
 with subprocess.Popen(command, stdout=subprocess.DEVNULL) as replay:
     while replay.poll() is None:
-        for shown in [run("status", "standby", "--saved"), run("read", "standby", "0:0", "--saved")]:
+        for watch in [("status", "standby"), ("read", "standby", "0:0")]:
+            shown = run(*watch, "--saved")
             assert int(shown.split()[1]) in (1, busy.commits), "--saved caused a checkpoint"
 assert replay.returncode == 0
 busy.check_standby("standby")
