@@ -27,8 +27,8 @@ Build it with `stet build -o tmp/standby`, and then:
 | Command | What it does |
 |-|-|
 | `replay LOG STANDBY` | Applies the new commits of LOG, a file or a folder of segments, to the folder STANDBY, and creates that if it's missing. `--follow` waits for more, and `--until N` stops after commit N. `--max-growth PAGES` limits what one record may add to a file. `--workers`, `--buffer-pages` and `--checkpoint-every` tune it. It's safe to kill at any time. |
-| `read STANDBY FILE:PAGE...` | Prints pages, all from one commit, percent-encoded and without the zeros at their end. |
-| `status STANDBY` | Prints the commit that reads see, the restart point and each file's length. |
+| `read STANDBY FILE:PAGE...` | Prints pages, all from one commit, percent-encoded and without the zeros at their end. It takes `--saved`. |
+| `status STANDBY` | Prints the commit that reads see, the restart point and each file's length. It takes `--saved`. |
 | `report STANDBY` | Prints where the latest replay's time went, and the ten pages with the most records on each batch's longest chain of dependent records. More workers can't speed those up. |
 | `backup STANDBY COPY` | Makes COPY a new, independent standby, at the commit that a read would show. It needs no log, and works beside a replay or after a crash. COPY is whole or absent, whatever stops it. |
 | `trim LOG STANDBY...` | Removes each segment whose commits are all at or before every named standby's restart point, but keeps the newest that has a whole commit, and any after it. It may run beside replays and the shipper. Name your backups too, or they may not be able to go on. |
@@ -37,6 +37,12 @@ Build it with `stet build -o tmp/standby`, and then:
 It exits with 1 if a command fails, and with 2 for a wrong command line. The database's file N is
 STANDBY/pages/N. Copy those files only after a replay has finished, and use `read` or `backup` while
 one runs.
+
+A plain `read` or `status` makes a running replay save a checkpoint, so polling slows it down. To
+watch a standby, add `--saved`. That shows the last commit that replay has saved, and leaves out those
+that it has only in memory. It causes no checkpoint and waits for none, and never shows a commit
+older than the restart point was when it began. Its output and errors have the same form, and with
+no replay running it gives the same answer. It changes nothing, and several may run at once.
 
 Replay refuses a record that would make a file more than `--max-growth` pages longer than it is just
 before that record. The limit is from 1 to 4,294,967,296, and 131,072 by default. Both pages of a
@@ -133,6 +139,9 @@ if COPY exists or would be inside STANDBY, or if STANDBY has lost pages.
   src/store.stet.
 - **Reads.** A running replay finishes its window, saves a checkpoint and waits for the readers.
   After a crash, a read lays the journal over the files. See src/gate.stet and src/snapshot.stet.
+- **Saved reads.** `--saved` reads the files and any journal while replay goes on, and then looks
+  whether a later checkpoint has begun to change them. If so it starts again, and holds off the next
+  ones, so that a long read takes at most three tries. See `snapshot.read_saved`.
 - **Backups.** A backup is a read of every page, a piece at a time, into a folder that gets its name
   once it's whole and synced. See src/backup.stet.
 - **Trimming.** It takes no lock on a standby, since a restart point only moves forward once it's
@@ -161,6 +170,10 @@ pace: with a quarter of the default `--buffer-pages` it takes 10 s. `report` sho
 In segments of 1,000 commits, both logs take within 5% of their time in one file. In 90,000 segments
 of 10 commits, the first takes 1.8 times as long. `--follow` lists the folder each time it looks for
 more, which takes 1% of a core with 900 segments, and 30% with 90,000. Trimming those took 7 s.
+
+Timed on another day, the second log's first 5 million records took 1.15 s alone, and 1.35 s with
+`status --saved` or a `read --saved` of three pages run one after another. Each of those takes about
+2 ms, but during a checkpoint it checks the whole journal, which took 0.5 s for 1 GB.
 
 Backing up the 1 GB database takes 1 s and 3 MB of memory. After a crash it also holds the journal's
 list of pages, as a read does, which took 12 MB for a journal of 1.5 million.
@@ -213,8 +226,13 @@ or hangs.
 - Recovery syncs each file that it cuts back. Loading returns every page that's asked for, and reading
   stored pages gives the bytes that the file has there. That each loaded page gets its own bytes is
   only tested.
-- A checkpoint, a recovery and a read each go through src/gate.stet first. That this locks the
+- A checkpoint, a recovery and a plain read each go through src/gate.stet first. That this locks the
   pages, and keeps the others out until they've finished, is only tested.
+- **`--saved` changes no file and locks no folder,** so it can't take the lock that asks replay for a
+  checkpoint. It gives an answer only if that's at or past the restart point that it read, and a look
+  at the journal and then the restart point finds the same checkpoint. Those two rules are checked
+  on every read. That the look comes after the pages are read, and is enough to show that they're all
+  one commit's, is only tested. See `snapshot.read_saved`.
 - The schedule gives a round to every move that a page is waiting for, and an earlier round to each
   move whose bytes that one needs. Finding which those are is only tested.
 
@@ -225,6 +243,9 @@ or hangs.
 - That a read shows exactly one commit, beside a running replay, a recovery and other readers, and
   after a crash. Short replays are tried with readers that come at every millisecond, and in many
   orders.
+- That `--saved` shows exactly one commit, wherever a checkpoint or a recovery has got to, and what a
+  plain read does if no replay is running. That it adds no checkpoint, that slow ones finish beside a
+  replay that never rests, and that they don't keep it out.
 - That nothing is lost or done twice after a kill, a power cut or a failing disk. Those are simulated
   at each file operation, the last two also in the recovery that follows, and the built program is
   killed for real.
