@@ -185,12 +185,17 @@ writes and syncs. What the disk then holds, and what other processes see, are on
 proof is about one step, such as a window or a checkpoint, and none says that replay never panics
 or hangs.
 
+After a crash, reads and replay trust the journal that they find. Nothing proves or checks that it
+belongs with the pages beside it. So a backup that's copied over a crashed standby can give wrong
+pages, with no warning. See REVIEWS.md.
+
 **Proved:**
-- **Replay applies whole commits, each once.** It starts at the restart point. A window starts where
-  the last one ended, and has all the records of its commits, in order, and no others. Each of those
-  commits is all there, ends with the SHA-256 of the digest before it and its records, and has each
-  record within its pages. Reading the log's bytes from its files, unmasking them and stopping at
-  `--until` are only tested. See `Replay.open`, `batch.decode`, `Window` and `Replay.apply`.
+- **A run of replay applies whole commits, each once.** A window starts where the last one ended, and
+  has all the records of its commits, in order, and no others. Each of those commits is all there,
+  ends with the SHA-256 of the digest before it and its records, and has each record within its
+  pages. The first window starts at the restart point that recovery gives. Finding that point, reading
+  and unmasking the log's bytes, and stopping at `--until` are only tested. See `Replay.open`,
+  `batch.decode`, `Window` and `Replay.apply`.
 - **No record that's applied grows a file by more than the limit,** going by serial replay's lengths
   from the last checkpoint on, and a batch whose records are all within it is left whole. That the
   commits just before a refused one are kept, the message, and that `--max-growth` sets the limit are
@@ -208,31 +213,29 @@ or hangs.
 - **A checkpoint lists all that changed,** with the right length for each file, and its restart point
   is the end of the last window. The buffer gives serial replay's bytes for each page that's listed.
   See `Replay.save`, `Buffer.changes` and `Buffer.update`.
-- **A checkpoint only goes on top of the one that its changes started from.** It begins only if the
-  saved restart point is still the one that this replay knows, and there's no journal. That rule is
-  checked on every checkpoint. See `Replay.save`.
-- **The restart point moves only after every changed page has been written and synced,** at its place
-  in the right file, and the files' folder has been synced. That includes blank pages, and finishing
-  a journal after a crash. Pages past a file's stored end are written and synced before the journal
-  is saved, and no other is touched until then. A journal's runs have exactly its pages, and it's
-  removed only after the restart point has moved. That the bytes written are the buffer's, directly
-  or by way of the journal, is only tested. See `Store.save`, `Store.install` and `Journal.runs`.
+- **Replay begins a checkpoint only if the restart point is where it left it,** and there's no
+  journal. That rule is checked on every new checkpoint, but not when one is finished after a crash.
+  See `Replay.save`.
+- **A checkpoint moves the restart point only after every changed page has been written and synced,**
+  at its place in the right file, and the files' folder has been synced. That includes blank pages,
+  and a checkpoint that's finished after a crash. No stored page is touched until the new pages have
+  been synced and the journal saved, and the journal stays until the restart point has moved. That
+  the right bytes are written, and that recovery doesn't move the restart point in some other way,
+  are only tested. See `Store.save`, `Store.install` and `Journal.runs`.
 - **A trim removes only segments that are behind every restart point that it read,** oldest first,
-  each durably, and never the newest. Such a segment is named for a commit at or before the restart
-  point, and either ends by that point's byte or has a successor that starts by the next commit. Each
-  standby's folder is synced after its restart point is read, and the log is checked against them
-  all before anything is removed. That the check is right, finding where a segment ends, keeping the
-  newest whole commit, and that all the rest do go, are only tested. See src/trim.stet.
+  each durably, and never the newest. Before it removes any, it syncs those standbys' folders and
+  checks the log against each one. That it reads every standby that's named, that the check is right,
+  finding where a segment ends, keeping the newest whole commit, and that all the rest do go, are only
+  tested. It doesn't look at whether a standby has lost pages. See src/trim.stet.
 - Recovery syncs each file that it cuts back. Loading returns every page that's asked for, and reading
   stored pages gives the bytes that the file has there. That each loaded page gets its own bytes is
   only tested.
-- A checkpoint, a recovery and a plain read each go through src/gate.stet first. That this locks the
-  pages, and keeps the others out until they've finished, is only tested.
-- **`--saved` changes no file and locks no folder,** so it can't take the lock that asks replay for a
-  checkpoint. It gives an answer only if that's at or past the restart point that it read, and a look
-  at the journal and then the restart point finds the same checkpoint. Those two rules are checked
-  on every read. That the look comes after the pages are read, and is enough to show that they're all
-  one commit's, is only tested. See `snapshot.read_saved`.
+- A checkpoint, a recovery and a plain read each ask for their turn at the pages first. That this
+  keeps the others out until they've finished is only tested. See src/gate.stet.
+- **A saved read changes no file, and can't take the lock that asks replay for a checkpoint.** It
+  answers only if its commit is at or past the restart point that it read, and it finds no later
+  checkpoint. Those two rules are checked on every read. That `--saved` selects this kind of read, and
+  that its pages are all one commit's, are only tested. See `snapshot.read_saved`.
 - The schedule gives a round to every move that a page is waiting for, and an earlier round to each
   move whose bytes that one needs. Finding which those are is only tested.
 
