@@ -1077,3 +1077,89 @@ test "a shipper, a replay and two trims at once" {
     expect replay.wait_for_exit(1m) == 0 and standby_files() == serial.replay(commits)
   })
 }
+
+// ## Restoring a backup
+
+const three_pages = """
+  write 1:0 0 a1
+  write 1:1 0 b1
+  write 1:2 0 c1
+  commit
+  insert 1:0 0 a2
+  commit
+  insert 1:1 0 b3
+  commit
+  insert 1:2 0 c4
+  commit
+  """
+
+const all_three_pages = "commit 4\n1:0 a2a1\n1:1 b3b1\n1:2 c4c1\n"
+
+// Encodes a script as the log, and leaves a backup of one of its commits in spare.
+fn make_spare(script: Str, commit: Int, log: Str = "log") {
+  expect run_command("encode - {log} --page-size 512 --segment-commits 1", input: script)
+    == CommandResult {}
+  expect run_command("replay {log} source --until {commit}") == replayed_to(commit)
+  expect run_command("backup source spare") == backed_up(commit)
+}
+
+// Stops site's replay from this commit to the next, once it has saved its journal.
+fn crash_after(commit: Int) {
+  expect run_command("replay log site --until {commit}") == replayed_to(commit)
+  var changes = 0
+  while read_file_bytes("site/journal") is none {
+    main_host().edit_disk(disk => { disk.failing_changes = [changes] })
+    expect run_command("replay log site --until {commit + 1}").exit_code == 1
+    changes += 1
+  }
+}
+
+// Does what `cp -r spare/. site/` does.
+fn copy_spare_over_site() {
+  for name, bytes in files_under("spare") { write_file("site/{name}", bytes) }
+}
+
+const foreign_journal =
+  "the standby's journal doesn't belong with its pages, as when a backup is copied over a standby "
+    + "that crashed: restore into a new folder"
+
+test "a crashed standby is refused once an older, a newer or another database's backup is over it" {
+  (crash, backup, is_ours) = each((2, 1, true), (1, 3, true), (1, 1, false), (1, 2, false))
+  with_tool(() => {
+    if is_ours {
+      make_spare(three_pages, backup)
+    } else {
+      make_spare(three_pages.replace("c1", "Z1"), backup, "other")
+      _ = run_command("encode - log --page-size 512", input: three_pages)
+    }
+
+    crash_after(crash)
+    copy_spare_over_site()
+    for command in [
+      "read site 1:0",
+      "read site 1:0 --saved",
+      "status site",
+      "status site --saved",
+      "backup site copy",
+      "replay log site",
+    ] {
+      check_refused_untouched(command, foreign_journal)
+    }
+  })
+}
+
+test "a crashed standby goes on from a backup of either end of its checkpoint" {
+  backup = each(2, 3)
+  with_tool(() => {
+    make_spare(three_pages, backup)
+    crash_after(2)
+    copy_spare_over_site()
+    for option in ["", " --saved"] {
+      expect run_command("read site 1:0 1:1 1:2{option}").stdout
+        == "commit 3\n1:0 a2a1\n1:1 b3b1\n1:2 c1\n"
+    }
+
+    expect run_command("replay log site") == replayed_to(4)
+    expect run_command("read site 1:0 1:1 1:2").stdout == all_three_pages
+  })
+}
