@@ -19,6 +19,7 @@ None.
    byte for byte.
 10. `--saved` never causes a checkpoint.
 11. `--saved` never shows me a commit older than the restart point was when the command began.
+12. A leftover journal never gives me pages that didn't exist at the source.
 
 ## Other rules
 - The log's format is our own, and a source needs a shipper that writes it. Each commit's records are
@@ -63,8 +64,9 @@ None.
 - Replay keeps an empty file for that, STANDBY/checkpoint.lock, which `--saved` can do without.
 - After a crash, or with `--saved` during a checkpoint, a read may show a commit that's ahead of the
   restart point. Only the restart point's commit is promised to survive a power cut.
-- `--saved` calls a journal damaged if it's older than the restart point, as after a newer backup is
-  copied over a standby that crashed. A plain read shows the journal's commit, but rule 11 forbids it.
+- A journal isn't installed if the restart point is missing or damaged, since it can't be checked.
+- An earlier release's journal doesn't say where its checkpoint started. It's accepted beside its own
+  commit, or any earlier one with the same page size. Earlier releases call today's journals damaged.
 - The buffer is full once `--buffer-pages` pages have changed and they take as much memory as that
   many whole pages. So a checkpoint and its journal may have far more pages than that. A busy page
   with no blank parts takes about 1.5 times its size, or 2 times for the smallest pages.

@@ -96,7 +96,8 @@ fn try_every_command(commits: [List<Record>]) -> List<Bool> {
 fn check_pages(standby: Snapshot, commits: [List<Record>]) -> Text {
   for file, bytes in serial.replay(commits[..standby.visible.position.commit]) {
     for number, page in bytes.chunks(serial.page_size).list() {
-      expect standby.page(PageId { file, number: u32(number) }) == page.list()
+      shown = standby.page(PageId { file, number: u32(number) })
+      expect shown == page.list()
     }
   }
 

@@ -26,7 +26,11 @@ pub data RestartPoint { page_size: PageSize, position: Position, sizes: Map<File
 
 // The changes that take the files from the last restart point to this one. It's a journal's first
 // block, and each page that it lists follows in a block of its own.
-pub data Manifest { point: RestartPoint, files: List<FileChange> }
+pub data Manifest {
+  point: RestartPoint,
+  files: List<FileChange>,
+  start: Position? = none,  // The last restart point's. Earlier releases didn't save it.
+}
 
 RestartPoint is Bytes { is_saved = true }
 Manifest is Bytes { is_saved = true }
@@ -45,6 +49,15 @@ pub data Damaged { file: Text }
 
 pub Damaged is Shown {
   fn text(self) -> Text { "the standby's file {@file} is damaged" }
+}
+
+pub data ForeignJournal {}
+
+pub ForeignJournal is Shown {
+  fn text(self) -> Text {
+    "the standby's journal doesn't belong with its pages, as when a backup is copied over a "
+      + "standby that crashed: restore into a new folder"
+  }
 }
 
 pub data OlderFormat {}
@@ -138,6 +151,17 @@ fn Journal.new(take file: io.File, take manifest: Manifest, first_block_size: Si
   }
 
   Journal { manifest, file, starts }
+}
+
+// A journal only gives a commit's pages if it's laid over those that its checkpoint started from or
+// was saving. A position's digest stands for the database too.
+pub fn Journal.belongs_with(self, restart: RestartPoint) -> Bool {
+  end = @manifest.point.position
+  if restart.position.commit >= end.commit { return restart.position == end }
+  match @manifest.start {
+    some(start) => restart.position == start
+    none => restart.page_size == @page_size()
+  }
 }
 
 pub fn Journal.page_size(self) -> PageSize { @manifest.point.page_size }

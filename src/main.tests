@@ -1163,3 +1163,33 @@ test "a crashed standby goes on from a backup of either end of its checkpoint" {
     expect run_command("read site 1:0 1:1 1:2").stdout == all_three_pages
   })
 }
+
+// The last release left this journal, as it went from commit 2 of `three_pages` to commit 3.
+fn journal_without_a_start() -> List<u8> {
+  manifest =
+    "58000000000000005354414e44425932823f74777e83c8a145dd65e962010383f9ac02c7b7e35820c14208c3"
+      + "38c54c9965a4dfb2a7533adf2c392b6f91ff091d4dfa0b0ca582efe618ef03190002a1052f3e496138affcfa"
+      + "a9fd410100030301be7fbb94"
+  from_hex(manifest + "0002000000000000" + "62336231" + "00".repeat(508) + "7b8a5032")
+}
+
+test "a standby that crashed under the last release recovers" {
+  with_tool(() => {
+    make_spare(three_pages, each(2, 3))
+    write_file("spare/journal", journal_without_a_start())
+    expect run_command("read spare 1:1").stdout == "commit 3\n1:1 b3b1\n"
+    expect run_command("replay log spare") == replayed_to(4)
+    expect run_command("read spare 1:0 1:1 1:2").stdout == all_three_pages
+  })
+}
+
+test "the last release's journal is refused where it plainly doesn't belong" {
+  (script, commit) = each((copy three_pages, 4), (three_pages.replace("c1", "Z1"), 3))
+  with_tool(() => {
+    make_spare(script, commit)
+    write_file("source/journal", journal_without_a_start())
+    for command in ["status source", "replay log source"] {
+      check_refused_untouched(command, foreign_journal)
+    }
+  })
+}

@@ -301,6 +301,7 @@ fn Replay.save(edit self) {
       and Store.interrupted_checkpoint returned none
   }
 
+  claim before Store.save(_, _, next, _) { next.start == old @saved }
   claim before Store.save(_, _, _, _) { gate.wait_for_holds returned _ }
   claim @saved == old @saved or Store.save returned _
   claim if succeeds { @saved == @applied }
@@ -326,7 +327,7 @@ fn Replay.save(edit self) {
   files = @buffer.changes()
   sizes = buffer.sizes_after(files, @buffer.stored_sizes)
   point = RestartPoint { page_size: @page_size, position: @applied, sizes }
-  next = Manifest { point, files }
+  next = Manifest { point, files, start: @saved }
   @store.save(@buffer.stored_sizes, next, (page, edit bytes) => @buffer.update(page, edit bytes))
   @buffer = Buffer(@settings.shards(), @page_size, point.sizes)
   @saved = @applied

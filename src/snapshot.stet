@@ -1,7 +1,7 @@
 // Reading a standby. It changes nothing, so it works even if replay has stopped on a full disk.
 import io
 import ./buffer { FileChange }
-import ./checkpoint { Damaged, Journal, RestartPoint, piece_size }
+import ./checkpoint { Damaged, ForeignJournal, Journal, RestartPoint, piece_size }
 import ./gate
 import ./pages
 import ./records { FileId, PageId, PageNumber }
@@ -15,6 +15,7 @@ pub type Snapshot {
   store: Store,
   _pause: io.Lock?,  // Only `read_saved` does without this.
 }
+  claim @visible.position == (@journal?.manifest.point.position else @restart_point.position)
 
 pub data NoStandby {}
 
@@ -29,12 +30,16 @@ pub fn Snapshot.open(path: Path) -> Snapshot {
     any gate.enter_to_read(entered) returned _ { entered.name == folder.name }
   }
 
+  claim if succeeds { result.is_from_either_end() }
+
   store = Store.open_to_read(path) catch io.Error { reason: :missing, .. } { fail NoStandby {} }
   pause = gate.enter_to_read(store.folder) catch io.Error { reason: :missing, .. } {
     fail NoStandby {}
   }
 
-  Snapshot(store, pause)
+  paused = Snapshot(store, pause)
+  if paused.has_foreign_journal() { fail ForeignJournal {} }
+  paused
 }
 
 // Describes the last checkpoint, while replay goes on. A later one may change the pages meanwhile,
@@ -87,9 +92,12 @@ fn Snapshot.describe_unless_overtaken<E>(self, describe: fn(Snapshot) -> Text fa
       and latest == @visible.position
   }
 
-  // No replay leaves such a journal, but copying a newer backup over a crashed standby does.
-  if @visible.position.commit < @restart_point.position.commit {
-    fail Damaged { file: @store.folder.name_of(checkpoint.journal_name) }
+  claim if succeeds and result is not none { @is_from_either_end() }
+
+  if @has_foreign_journal() {
+    // A whole checkpoint may have come between the restart point and the journal that were read.
+    if @store.restart_point()?.position != @restart_point.position { return none }
+    fail ForeignJournal {}
   }
 
   text = describe(self) catch e {
@@ -98,6 +106,14 @@ fn Snapshot.describe_unless_overtaken<E>(self, describe: fn(Snapshot) -> Text fa
   }
 
   if @is_overtaken() { none } else { text }
+}
+
+fn Snapshot.has_foreign_journal(self) -> Bool {
+  @journal is some(journal) and not journal.belongs_with(@restart_point)
+}
+
+spec fn Snapshot.is_from_either_end(self) -> Bool {
+  if @journal is some(journal) { store.is_at_either_end(@restart_point, journal.manifest) }
 }
 
 fn Snapshot.is_overtaken(self) -> Bool {

@@ -14,7 +14,7 @@ import cores
 import io
 import tasks
 import ./buffer { FileChange }
-import ./checkpoint { Damaged, Journal, Manifest, RestartPoint, Run, piece_size }
+import ./checkpoint { Damaged, ForeignJournal, Journal, Manifest, RestartPoint, Run, piece_size }
 import ./draft { Image }
 import ./pages
 import ./records { FileId, PageCount, PageId, PageNumber, PageSize }
@@ -62,26 +62,44 @@ pub fn Store.recover(self, first: RestartPoint?) -> RestartPoint {
   // No page is touched until the journal's name has been synced.
   claim before Store.update_file(_, _, _, _) { io.Folder.sync(_, "") returned _ }
 
-  @folder.sync()  // The last run may have been killed before a name here was durable.
-  if @interrupted_checkpoint() is some(interrupted) { @install(interrupted) }
+  // A journal is installed only beside the restart point that it started from or leads to.
+  claim before Store.install(_, journal) {
+    last Store.restart_point returned some(found) and is_at_either_end(found, journal.manifest)
+  }
 
-  if @restart_point() is some(point) {
-    @check_lengths(point)
-    @drop_pages_past(point)
+  @folder.sync()  // The last run may have been killed before a name here was durable.
+  interrupted = @interrupted_checkpoint()
+  restart = @restart_point() else {
+    is_new = interrupted is none and @folder.list_names(pages_name).is_empty()
+    if not is_new { fail NoRestartPoint {} }
+    point = first else fail NoRestartPoint {}
+    checkpoint.save_restart_point(@folder, point)
     return point
   }
 
-  if not @folder.list_names(pages_name).is_empty() { fail NoRestartPoint {} }
-  point = first else fail NoRestartPoint {}
-  checkpoint.save_restart_point(@folder, point)
+  if interrupted is some(journal) and not journal.belongs_with(restart) { fail ForeignJournal {} }
+  @check_files(restart, interrupted)
+
+  if interrupted is some(journal) { @install(journal) }
+  point = copy (interrupted?.manifest.point else restart)
+  @drop_pages_past(point)
   point
 }
 
-// Fails if a file is missing or has lost pages. Replay may never touch it again, and so not notice.
-fn Store.check_lengths(self, point: RestartPoint) {
-  for id, size in point.sizes {
+// Fails if a file is missing or has lost pages, unless the journal has all of it. Replay may never
+// touch it again, and so not notice.
+fn Store.check_files(self, restart: RestartPoint, interrupted: Journal?) {
+  var needed = copy restart.sizes
+  if interrupted is some(journal) {
+    for change in journal.manifest.files {
+      size = durable_size(change)
+      if size > 0 { needed[change.file] = size } else { _ = needed.swap_remove(change.file) }
+    }
+  }
+
+  for id, size in needed {
     name = file_name(id)
-    is_whole = @folder.stat(name) is some(found) and found.size >= size * point.page_size
+    is_whole = @folder.stat(name) is some(found) and found.size >= size * restart.page_size
     if not is_whole { fail Damaged { file: @folder.name_of(name) } }
   }
 }
@@ -304,6 +322,13 @@ pub fn Store.report(self) -> Text? {
 pub fn file_name(file: FileId) -> Text { "{pages_name}/{file}" }
 
 // ## Terms for the claims
+
+// If a journal doesn't say where it started, any earlier commit may be that.
+pub spec fn is_at_either_end(restart: RestartPoint, manifest: Manifest) -> Bool {
+  restart.position == manifest.point.position
+    or restart.position == manifest.start
+    or (manifest.start is none and restart.position.commit < manifest.point.position.commit)
+}
 
 spec fn Store.are_written(self, change: FileChange, page_size: Int) -> Bool {
   every number in change.pages {

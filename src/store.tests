@@ -154,6 +154,23 @@ test "pages with no restart point aren't overwritten" {
   expect store.recover(point_at(0, 0)) fails NoRestartPoint {}
 }
 
+test "a journal isn't installed without a restart point to check it against" {
+  store = store_after_first()
+  manifest = Manifest {
+    point: second().point,
+    files: [second().change],
+    start: first().point.position,
+  }
+
+  _ = store.save_journal(manifest, (page, edit bytes) => bytes.fill(second().letters[page.number]))
+
+  io.save("standby/restart", "")
+  expect store.recover(point_at(0, 0)) fails Damaged { file: "standby/restart" }
+  io.remove("standby/restart")
+  expect store.recover(point_at(0, 0)) fails NoRestartPoint {}
+  expect_pages_at(first().point)
+}
+
 test "pages and files that were added before a journal was saved are removed again" {
   store = store_after_first()
   io.save("standby/pages/7", filled('a').repeat(5))

@@ -117,7 +117,8 @@ fn Store.append(
 
 // Returns what's left for the journal.
 fn after_appending(next: Manifest, stored_sizes: Map<FileId, PageCount>) -> Manifest {
-  claim identical(result.point, next.point) and result.files.size == next.files.size
+  claim identical(result.point, next.point) and result.start == next.start
+  claim result.files.size == next.files.size
   claim every i, change in next.files {
     result.files[i].kept == change.kept
       and result.files[i].appended == max(change.size - stored_size(stored_sizes, change), 0)
@@ -136,5 +137,5 @@ fn after_appending(next: Manifest, stored_sizes: Map<FileId, PageCount>) -> Mani
     FileChange { ..change, pages: change.pages.filter(number => number < stored), appended }
   })
 
-  Manifest { point: next.point, files }
+  Manifest { ..next, files }
 }
