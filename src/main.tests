@@ -1114,9 +1114,9 @@ fn crash_after(commit: Int) {
   }
 }
 
-// Does what `cp -r spare/. site/` does.
-fn copy_spare_over_site() {
-  for name, bytes in files_under("spare") { write_file("site/{name}", bytes) }
+// Does what `cp -r BACKUP/. site/` does.
+fn copy_over_site(backup: Str) {
+  for name, bytes in files_under(backup) { write_file("site/{name}", bytes) }
 }
 
 const foreign_journal =
@@ -1134,7 +1134,7 @@ test "a crashed standby is refused once an older, a newer or another database's 
     }
 
     crash_after(crash)
-    copy_spare_over_site()
+    copy_over_site("spare")
     for command in [
       "read site 1:0",
       "read site 1:0 --saved",
@@ -1153,7 +1153,7 @@ test "a crashed standby goes on from a backup of either end of its checkpoint" {
   with_tool(() => {
     make_spare(three_pages, backup)
     crash_after(2)
-    copy_spare_over_site()
+    copy_over_site("spare")
     for option in ["", " --saved"] {
       expect run_command("read site 1:0 1:1 1:2{option}").stdout
         == "commit 3\n1:0 a2a1\n1:1 b3b1\n1:2 c1\n"
@@ -1161,6 +1161,26 @@ test "a crashed standby goes on from a backup of either end of its checkpoint" {
 
     expect run_command("replay log site") == replayed_to(4)
     expect run_command("read site 1:0 1:1 1:2").stdout == all_three_pages
+  })
+}
+
+test "the right backup doesn't vouch for a file that a wrong one left" {
+  with_tool(() => {
+    make_spare("write 1:0 0 a1\ncommit\nwrite 2:0 0 b2\ncommit\ninsert 2:0 0 b3\ncommit", 1)
+    _ = run_command("replay log newer")
+    crash_after(1)
+
+    // Commit 1 has no file 2, so that stays as commit 3 has it.
+    copy_over_site("newer")
+    copy_over_site("spare")
+    for command in [
+      "read site 2:0",
+      "read site 2:0 --saved",
+      "backup site copy",
+      "replay log site",
+    ] {
+      check_refused_untouched(command, foreign_journal)
+    }
   })
 }
 
