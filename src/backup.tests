@@ -21,15 +21,6 @@ fn replay_until(log: Path, standby: Path, last: Size) {
   _ = replay.run(log, standby, settings)
 }
 
-// Replaces spare with a backup of the last of these commits.
-fn make_spare(commits: [List<Record>]) {
-  io.remove_tree("source")
-  io.remove_tree("spare")
-  io.save("source.log", serial.log_of(commits))
-  replay_until("source.log", "source", commits.size)
-  _ = run("source", "spare")
-}
-
 fn stop_replay(last: Size, changes: Int) {
   Disk.failing_changes = [changes]
   replay_until("log", "site", last) catch io.Error(_) {}
@@ -49,8 +40,14 @@ fn crash(edit rng: random.Rng, from: Size, to: Size) {
   io.save("site/journal", journal)  // A power cut can bring it back.
 }
 
-// Does what `cp -r spare/. site/` does.
-fn copy_spare_over_site() {
+// Makes spare a backup of the last of these commits, and does what `cp -r spare/. site/` does.
+fn restore(commits: [List<Record>]) {
+  io.remove_tree("source")
+  io.remove_tree("spare")
+  io.save("source.log", serial.log_of(commits))
+  replay_until("source.log", "source", commits.size)
+  _ = run("source", "spare")
+
   io.save("site/restart", io.read("spare/restart"))
   for name in io.list_names("spare/pages") {
     io.save("site/pages/{name}", io.read("spare/pages/{name}"))
@@ -104,25 +101,41 @@ fn check_pages(standby: Snapshot, commits: [List<Record>]) -> Text {
   output.status(standby)
 }
 
-test "whatever backup is copied over a crashed standby, its pages are the source's or refused" (
+// Copies a backup of any commit over site, usually this database's, and returns its commits.
+fn restore_any(edit rng: random.Rng, ours: [List<Record>]) -> List<List<Record>> {
+  history = if rng.below(4) == 0 { sample(rng.below(1000)) } else { copy ours }
+  restored = copy history[..rng.below(last_commit + 1)]
+  restore(restored)
+  restored
+}
+
+// Returns whether site has lost a page that `later` has and `earlier` doesn't, or has other bytes
+// there. A checkpoint writes such pages straight to the files, so its journal can't mend them.
+fn has_spoiled_added_pages(earlier: Files, later: Files) -> Bool {
+  found = files_of("site")
+  later.any((file, bytes) => {
+    had = earlier.get(file)?.size else 0
+    bytes.size > had and found.get(file)?.slice(had, bytes.size) != bytes[had..]
+  })
+}
+
+test "whatever backups are copied over a crashed standby, its pages are the source's or refused" (
   seed: Int,
 ) {
   var rng = random.new(seed)
-  (ours, theirs) = (sample(seed), sample(seed ^ 1))
+  ours = sample(seed)
   from = rng.below(last_commit)
   to = rng.between(from + 1, last_commit)
   io.save("log", serial.log_of(ours))
   crash(edit rng, from, to)
 
-  restored = (if rng.below(4) == 0 { theirs } else { ours }).first_items(rng.below(last_commit + 1))
-  make_spare(restored)
-  copy_spare_over_site()
+  var restored = restore_any(edit rng, ours)
+  if each(false, true) {
+    restored = copy ours[..if rng.below(4) == 0 { to } else { from }]
+    restore(restored)
+  }
 
-  // The copy cuts off what the checkpoint had added to the backup's files, and no journal has that.
-  cuts_pages_off = serial.replay(restored).any((file, bytes) => {
-    serial.replay(ours[..to]).get(file) is some(later) and later.size > bytes.size
-  })
-
-  fits = restored == ours[..from] or restored == ours[..to]
-  expect try_every_command(ours) == List.filled(4, fits and not cuts_pages_off)
+  can_go_on = (restored == ours[..from] or restored == ours[..to])
+    and not has_spoiled_added_pages(serial.replay(ours[..from]), serial.replay(ours[..to]))
+  expect try_every_command(ours) == List.filled(4, can_go_on)
 }
