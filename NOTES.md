@@ -65,6 +65,8 @@ None.
 - After a crash, or with `--saved` during a checkpoint, a read may show a commit that's ahead of the
   restart point. Only the restart point's commit is promised to survive a power cut.
 - A journal isn't installed if the restart point is missing or damaged, since it can't be checked.
+- A journal doesn't hold the pages that its checkpoint added past a file's end. If one has changed, as
+  after two restores in turn, replay and backup refuse the standby, and so does a read of that page.
 - An earlier release's journal doesn't say where its checkpoint started. It's accepted beside its own
   commit, or any earlier one with the same page size. Earlier releases call today's journals damaged.
 - The buffer is full once `--buffer-pages` pages have changed and they take as much memory as that

@@ -5,6 +5,7 @@ import bytes { Bytes }
 import cores
 import crc
 import io
+import xxh
 import ./buffer { FileChange }
 import ./log_format { Position, magic }
 import ./records { FileId, PageCount, PageId, PageNumber, PageSize }
@@ -25,12 +26,17 @@ const pieces_at_once = 32
 pub data RestartPoint { page_size: PageSize, position: Position, sizes: Map<FileId, PageCount> }
 
 // The changes that take the files from the last restart point to this one. It's a journal's first
-// block, and each page that it lists follows in a block of its own.
+// block, and each page that it lists follows in a block of its own. Earlier releases saved neither
+// of the last two fields.
 pub data Manifest {
   point: RestartPoint,
   files: List<FileChange>,
-  start: Position? = none,  // The last restart point's. Earlier releases didn't save it.
+  start: Position? = none,  // the last restart point's
+  appended: AppendedHashes = Map(),
 }
+
+// A hash of each page that was added past its file's stored end, and so isn't in the journal.
+pub type AppendedHashes = Map<FileId, List<u64>>
 
 RestartPoint is Bytes { is_saved = true }
 Manifest is Bytes { is_saved = true }
@@ -162,6 +168,16 @@ pub fn Journal.belongs_with(self, restart: RestartPoint) -> Bool {
     some(start) => restart.position == start
     none => restart.page_size == @page_size()
   }
+}
+
+// A CRC wouldn't do, since it's the same for all pages that end with their own.
+pub fn hash_of(page: [u8]) -> u64 { xxh.xxh64(page) }
+
+// Fails if the checkpoint appended this page with other bytes. Restoring the commit that it started
+// from doesn't undo what another backup did to a file that it created.
+pub fn Journal.check_stored(self, change: FileChange, number: Int, page: [u8]) {
+  hash = @manifest.appended.get(change.file)?.get(number - (change.size - change.appended))
+  if hash is some(saved) and saved != hash_of(page) { fail ForeignJournal {} }
 }
 
 pub fn Journal.page_size(self) -> PageSize { @manifest.point.page_size }

@@ -124,11 +124,12 @@ fn Snapshot.is_overtaken(self) -> Bool {
 pub fn Snapshot.page(self, page: PageId) -> List<u8>? {
   if page.number >= try @visible.sizes.get(page.file) { return none }
 
-  if @change_to(page.file) is some(change) and @journaled(change, page.number) is some(bytes) {
-    return bytes
-  }
+  change = @change_to(page.file)
+  if change is some(it) and @journaled(it, page.number) is some(bytes) { return bytes }
 
-  @store.read_pages(page.file, [page.number], @visible.page_size)
+  stored = @store.read_pages(page.file, [page.number], @visible.page_size)
+  @check_stored(change, page.number, stored)
+  stored
 }
 
 // Passes on all of a file's pages, in order and a piece at a time. Fails if it has lost any.
@@ -151,6 +152,8 @@ pub fn Snapshot.read_file<E>(self, id: FileId, add: fn([u8]) fails E) {
     for i in 0..count {
       if change is some(it) and @journaled(it, u32(first + i)) is some(bytes) {
         piece.chunk(i, page_size).copy_from(bytes)
+      } else {
+        @check_stored(change, first + i, piece.chunk(i, page_size))
       }
     }
 
@@ -162,6 +165,10 @@ pub fn Snapshot.read_file<E>(self, id: FileId, add: fn([u8]) fails E) {
 fn Snapshot.change_to(self, file: FileId) -> read FileChange? {
   journal = try @journal
   journal.manifest.files.first_where(change => change.file == file)
+}
+
+fn Snapshot.check_stored(self, change: read FileChange?, number: Int, page: [u8]) {
+  if @journal is some(journal) and change is some(it) { journal.check_stored(it, number, page) }
 }
 
 // Returns a page as the journal leaves it, or none if the file has it right already.

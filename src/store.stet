@@ -14,12 +14,14 @@ import cores
 import io
 import tasks
 import ./buffer { FileChange }
-import ./checkpoint { Damaged, ForeignJournal, Journal, Manifest, RestartPoint, Run, piece_size }
+import ./checkpoint {
+  AppendedHashes, Damaged, ForeignJournal, Journal, Manifest, RestartPoint, Run, piece_size,
+}
 import ./draft { Image }
 import ./pages
 import ./records { FileId, PageCount, PageId, PageNumber, PageSize }
 
-part store/appending, store/reading
+part store/appending, store/checking, store/reading
 
 pub const pages_name = "pages"
 const report_name = "report"
@@ -86,24 +88,6 @@ pub fn Store.recover(self, first: RestartPoint?) -> RestartPoint {
   point
 }
 
-// Fails if a file is missing or has lost pages, unless the journal has all of it. Replay may never
-// touch it again, and so not notice.
-fn Store.check_files(self, restart: RestartPoint, interrupted: Journal?) {
-  var needed = copy restart.sizes
-  if interrupted is some(journal) {
-    for change in journal.manifest.files {
-      size = durable_size(change)
-      if size > 0 { needed[change.file] = size } else { _ = needed.swap_remove(change.file) }
-    }
-  }
-
-  for id, size in needed {
-    name = file_name(id)
-    is_whole = @folder.stat(name) is some(found) and found.size >= size * restart.page_size
-    if not is_whole { fail Damaged { file: @folder.name_of(name) } }
-  }
-}
-
 // Removes the pages and files that a checkpoint added, if it never got as far as its journal.
 fn Store.drop_pages_past(self, point: RestartPoint) {
   // What it cuts off can't come back in a power cut.
@@ -154,9 +138,9 @@ pub fn Store.save(
     @are_extended(next.files, stored_sizes, next.point.page_size)
   }
 
-  @append_all(next.files, stored_sizes, next.point.page_size, update)
+  hashes = @append_all(next.files, stored_sizes, next.point.page_size, update)
   @folder.sync(pages_name)
-  journal = @save_journal(after_appending(next, stored_sizes), update)
+  journal = @save_journal(after_appending(next, stored_sizes, hashes), update)
   @install(journal)
 }
 

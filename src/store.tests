@@ -154,6 +154,34 @@ test "pages with no restart point aren't overwritten" {
   expect store.recover(point_at(0, 0)) fails NoRestartPoint {}
 }
 
+test "a journal isn't installed if any page that its checkpoint appended has changed" {
+  _ = store_after_first()
+  size = 3 + 2 * piece_size / page_size + 1
+  next = Checkpoint {
+    point: point_at(2, u8(size)),
+    change: FileChange { file: 7, kept: 3, size, pages: [] },
+    letters: List.filled_by(size, number => u8(number)),
+  }
+
+  for changes in 0..60 {
+    if io.exists("standby/journal") { break }
+    _ = reopened().recover(none)
+    Disk.failing_changes = [changes]
+    reopened().save_letters(next) catch _ {}
+  }
+
+  whole = io.read("standby/pages/7")
+  for number in [3, 66, 67, size - 1] {
+    var changed = copy whole
+    changed[number * page_size + 9] ^= 1
+    io.save("standby/pages/7", changed)
+    expect reopened().recover(none) fails ForeignJournal {}
+  }
+
+  io.save("standby/pages/7", whole)
+  expect reopened().recover(none) == next.point
+}
+
 test "a journal isn't installed without a restart point to check it against" {
   store = store_after_first()
   manifest = Manifest {

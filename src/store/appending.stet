@@ -11,7 +11,7 @@ fn Store.append_all(
   stored_sizes: Map<FileId, PageCount>,
   page_size: PageSize,
   update: concurrent fn(PageId, edit [u8]),
-) {
+) -> AppendedHashes {
   claim if succeeds { @are_extended(changes, stored_sizes, page_size) }
 
   // The files are dealt out in order of how much they grow, so that the cores get even shares.
@@ -19,10 +19,11 @@ fn Store.append_all(
     .filter(change => change.size > stored_size(stored_sizes, change))
     .sorted_by(change => stored_size(stored_sizes, change) - change.size)
   shares = shares_of(growing, cores.count())
-  _ = cores.map(shares, share => @append_share(share, stored_sizes, page_size, update))
+  hashes = cores.map(shares, share => @append_share(share, stored_sizes, page_size, update))
 
   prove every share in shares { @are_extended(share, stored_sizes, page_size) }
   prove @are_extended(growing, stored_sizes, page_size)
+  Map.of_pairs(hashes.flatten())
 }
 
 fn Store.append_share(
@@ -31,12 +32,12 @@ fn Store.append_share(
   stored_sizes: Map<FileId, PageCount>,
   page_size: PageSize,
   update: concurrent fn(PageId, edit [u8]),
-) {
+) -> List<(FileId, List<u64>)> {
   claim if succeeds { @are_extended(share, stored_sizes, page_size) }
 
   writers = (max_writers / cores.count()).clamp(1, writers_per_core)
-  _ = tasks.map(share, max_tasks: writers, change => {
-    @append(change, stored_size(stored_sizes, change), page_size, update)
+  tasks.map(share, max_tasks: writers, change => {
+    (change.file, @append(change, stored_size(stored_sizes, change), page_size, update))
   })
 }
 
@@ -73,14 +74,14 @@ fn shares_of(changes: [FileChange], most: Size) -> List<List<FileChange>> {
   shares
 }
 
-// Writes the pages that go past a file's stored end.
+// Writes the pages that go past a file's stored end, and returns their hashes.
 fn Store.append(
   self,
   change: FileChange,
   stored: PageCount,
   page_size: PageSize,
   update: concurrent fn(PageId, edit [u8]),
-) {
+) -> List<u64> {
   require change.size > stored
 
   // It leaves the stored pages alone.
@@ -99,6 +100,7 @@ fn Store.append(
 
   at_once = min(change.size - stored, piece_size / page_size)
   var piece = List.filled(at_once * page_size, u8(0)), written: Int = stored
+  var hashes = List<u64>()
   while written < change.size {
     // The pieces leave no gaps.
     invariant every number in stored..written { @is_written(change.file, number, page_size) }
@@ -106,6 +108,7 @@ fn Store.append(
     count = min(at_once, change.size - written)
     for i in 0..count {
       update(PageId { file: change.file, number: u32(written + i) }, edit piece.chunk(i, page_size))
+      hashes.push(checkpoint.hash_of(piece.chunk(i, page_size)))
     }
 
     file.write_at(written * page_size, piece[..count * page_size])
@@ -113,10 +116,15 @@ fn Store.append(
   }
 
   file.sync()
+  hashes
 }
 
 // Returns what's left for the journal.
-fn after_appending(next: Manifest, stored_sizes: Map<FileId, PageCount>) -> Manifest {
+fn after_appending(
+  next: Manifest,
+  stored_sizes: Map<FileId, PageCount>,
+  take hashes: AppendedHashes,
+) -> Manifest {
   claim identical(result.point, next.point) and result.start == next.start
   claim result.files.size == next.files.size
   claim every i, change in next.files {
@@ -137,5 +145,5 @@ fn after_appending(next: Manifest, stored_sizes: Map<FileId, PageCount>) -> Mani
     FileChange { ..change, pages: change.pages.filter(number => number < stored), appended }
   })
 
-  Manifest { ..next, files }
+  Manifest { ..next, files, appended: hashes }
 }
