@@ -1213,3 +1213,32 @@ test "the last release's journal is refused where it plainly doesn't belong" {
     }
   })
 }
+
+// ## Trimming for a damaged standby
+
+test "a trim removes nothing for a standby that can't go on, and gives replay's reason" {
+  with_tool(() => {
+    make_spare(three_pages, 4)
+    reason = match each("removed", "cut short", "journal", "restored") {
+      "restored" => {
+        crash_after(2)
+        copy_over_site("spare")
+        copy foreign_journal
+      }
+      harm => {
+        copy_over_site("spare")
+        name = if harm == "journal" { "site/journal" } else { "site/pages/1" }
+        if harm == "removed" { remove_file(name) } else { write_file(name, "a2a1") }
+        "the standby's file {name} is damaged"
+      }
+    }
+
+    for names in ["site", "spare site", "site spare"] {
+      check_refused_untouched("trim log {names}", "site: {reason}")
+    }
+
+    expect run_command("replay log site") == refusal(reason)
+    expect run_command("trim log spare") == trimmed("3 segments", 4)
+    expect run_command("read spare 1:0 1:1 1:2").stdout == all_three_pages
+  })
+}
