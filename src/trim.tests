@@ -1,6 +1,6 @@
 import random
 import system { FakeDisk }
-import ./records { Record }
+import ./records { PageId, Record }
 import ./replay { Settings }
 import ./serial { log_of }
 
@@ -146,4 +146,50 @@ test left_after {
   "5 is absent"         => [7]
   "5 is damaged"        => [5, 7]
   "5 and 7 are damaged" => [3, 5, 7]
+}
+
+// ## Standbys that can't go on
+
+type Harm = nothing | removed | cut_short | changed | made_a_folder | other_restart_point
+
+// Does one kind of harm to any of the standby's files.
+fn do_harm(edit rng: random.Rng, harm: Harm, commits: [List<Record>]) {
+  names = io.list_names("a/pages").map(name => "pages/{name}") + ["pages", "restart", "journal"]
+  (standby, name) = (io.Folder.open_to_edit("a"), names[rng.below(names.size)])
+  var bytes = if standby.stat(name)?.kind == :file { standby.read(name) } else { [] }
+  match harm {
+    :nothing => {}
+    :removed => standby.remove_tree(name)
+    :cut_short | :changed => if not bytes.is_empty() {
+      at = rng.below(bytes.size)
+      if harm == :changed { bytes[at] ^= 1 } else { bytes.truncate(at) }
+      standby.save(name, bytes)
+    }
+    :made_a_folder => if name.starts_with("pages/") {
+      standby.remove(name)
+      standby.make_folders(name)
+    }
+    :other_restart_point => {
+      start_standby("b", commits[..rng.between(1, commits.size)])
+      standby.save("restart", io.read("b/restart"))
+    }
+  }
+}
+
+test "whatever harm a standby has come to, a trim refuses it just if replay does" (seed: Int) {
+  var rng = random.new(seed), commits = sample(seed, 5)
+  commits[0].push(:change(PageId { file: 0, number: 0 }, :write(0, "first")))
+  ship(commits, [1, 2, 3, 4, 5])
+  start_standby("a", commits[..rng.between(1, 4)])
+  Disk.failing_changes = [rng.below(30)]
+  _ = replay.run("log", "a", settings) catch io.Error(_) { 0 }
+  Disk.failing_changes = []
+  harm = each(Harm.all)
+  do_harm(edit rng, harm, commits)
+
+  var said: Text? = none, reason: Text? = none
+  _ = run("log", ["a"]) catch e { said = "{e}" }
+  _ = replay.run("log", "a", settings) catch e { reason = "a: {e}" }
+  expect said == reason
+  if reason is not none { expect harm != :nothing and firsts_left() == [1, 2, 3, 4, 5] }
 }
