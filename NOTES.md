@@ -20,6 +20,7 @@ None.
 10. `--saved` never causes a checkpoint.
 11. `--saved` never shows me a commit older than the restart point was when the command began.
 12. A leftover journal never gives me pages that didn't exist at the source.
+13. A trim never removes anything for a standby that's too damaged to go on.
 
 ## Other rules
 - The log's format is our own, and a source needs a shipper that writes it. Each commit's records are
@@ -50,6 +51,8 @@ None.
   pages are copied.
 - `trim` goes by each standby's restart point, even if a read shows a later commit. It also refuses a
   log that's too damaged at a restart point to tell whose it is. Two trims of a log take turns.
+- `trim` looks at a standby as `--saved` does, so it too can hold a running replay up. It accepts one
+  whose journal has all of a file that's lost, since replay does.
 - `--until N` fails if the standby is already past N. Without `--follow`, it also fails if the log
   ends sooner, after saving what there was.
 - Only one replay runs on a standby at a time. A second is refused at once.

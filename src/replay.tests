@@ -7,6 +7,7 @@ import ./script
 import ./serial { Files }
 import ./segment
 import ./snapshot
+import ./trim
 
 with Fs, Disk, FileInfo, FileControl = FakeDisk.new()
 
@@ -48,6 +49,15 @@ test "a saved read doesn't make replay stop" {
     expect not replay.apply_until_due() and replay.applied.commit == 20
     output.status(saved)
   })
+}
+
+test "a trim doesn't wait for replay, or make it stop" {
+  var replay = open_replay(1h)
+  io.make_folders("segments")
+  io.save("segments/{segment.name_of(1)}", serial.segments_of([], [1])[1])
+  _pages = gate.enter_to_replay(replay.store.folder)
+  expect trim.run("segments", ["standby"]).removed == 0
+  expect not replay.apply_until_due() and replay.applied.commit == 20
 }
 
 test "a checkpoint is saved when its time is up, even if the buffer has room" {

@@ -53,7 +53,23 @@ pub fn read_saved<E>(path: Path, describe: fn(Snapshot) -> Text fails E) -> Text
     last Snapshot.describe_unless_overtaken returned some(text) and text == result
   }
 
-  var saved = Snapshot(open_unpaused(path), pause: none), hold: io.File? = none
+  describe_unpaused(open_unpaused(path), describe)
+}
+
+// Fails as replay would, if the standby is too damaged to go on. It looks at the last checkpoint as
+// `read_saved` does, so a running replay's changes aren't taken for damage.
+pub fn check_can_go_on(take store: Store) {
+  claim never uses files except [files.read, io.File.lock]
+  claim never uses io.Folder.lock
+
+  _ = describe_unpaused(store, saved => {
+    saved.store.check_files(saved.restart_point, saved.journal)
+    ""
+  })
+}
+
+fn describe_unpaused<E>(take store: Store, describe: fn(Snapshot) -> Text fails E) -> Text {
+  var saved = Snapshot(store, pause: none), hold: io.File? = none
   loop {
     if saved.describe_unless_overtaken(describe) is some(text) { return text }
 

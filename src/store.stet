@@ -70,15 +70,14 @@ pub fn Store.recover(self, first: RestartPoint?) -> RestartPoint {
   }
 
   @folder.sync()  // The last run may have been killed before a name here was durable.
-  interrupted = @interrupted_checkpoint()
   restart = @restart_point() else {
-    is_new = interrupted is none and @folder.list_names(pages_name).is_empty()
-    if not is_new { fail NoRestartPoint {} }
+    @check_is_new()
     point = first else fail NoRestartPoint {}
     checkpoint.save_restart_point(@folder, point)
     return point
   }
 
+  interrupted = @interrupted_checkpoint()
   if interrupted is some(journal) and not journal.belongs_with(restart) { fail ForeignJournal {} }
   @check_files(restart, interrupted)
 

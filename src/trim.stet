@@ -46,34 +46,51 @@ pub fn run(log: Path, standbys: [Path]) -> Trimmed {
 }
 
 fn read_standby(path: Path) -> Reached {
-  // The restart point is synced after it has been read.
   claim if succeeds {
-    any Store.restart_point returned some(found) { found.position == result.point }
+    any synced_restart_point returned point { point == result.point }
   }
 
-  claim if succeeds {
-    after Store.restart_point(store) returned _ {
-      any io.Folder.sync(folder, path_in) returned _ {
-        path_in == "" and folder.name == store.folder.name
-      }
-    }
-  }
+  claim if succeeds { snapshot.check_can_go_on returned _ }
 
   store = Store.open_to_read(path) catch io.Error(e) {
     if e.reason is :missing | :not_folder { fail refusal(e.path, "{NoStandby {}}") }
     fail e
   }
 
+  name = copy store.folder.name
+  point = synced_restart_point(store, path)
+  has_pages_folder = store.folder.exists(pages_name)
+  snapshot.check_can_go_on(store) catch e { fail refusal(name, "{e}") }
+  if not has_pages_folder { fail refusal(name, "{NoStandby {}}") }
+  Reached { name, point }
+}
+
+fn synced_restart_point(store: Store, path: Path) -> Position {
+  // The restart point is synced after it has been read.
+  claim if succeeds {
+    any Store.restart_point returned some(found) { found.position == result }
+  }
+
+  claim if succeeds {
+    after Store.restart_point(asked) returned _ {
+      any io.Folder.sync(folder, path_in) returned _ {
+        path_in == "" and folder.name == asked.folder.name
+      }
+    }
+  }
+
   name = store.folder.name
   found = store.restart_point() catch e { fail refusal(name, "{e}") }
-  point = found else fail refusal(name, "{NoStandby {}}")
-  if not store.folder.exists(pages_name) { fail refusal(name, "{NoStandby {}}") }
+  point = found else {
+    store.check_is_new() catch e { fail refusal(name, "{e}") }
+    fail refusal(name, "{NoStandby {}}")
+  }
 
   // Replay may have just renamed it into place, or have been killed before it synced that. The same
   // goes for a backup and its folder.
   store.folder.sync()
   io.sync_parent(path)
-  Reached { name, point: point.position }
+  point.position
 }
 
 fn refusal(name: Str, reason: Str) -> Refusal { :standby(name, reason) }

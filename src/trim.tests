@@ -1,5 +1,7 @@
 import random
+import sim
 import system { FakeDisk }
+import tasks
 import ./records { PageId, Record }
 import ./replay { Settings }
 import ./serial { log_of }
@@ -192,4 +194,31 @@ test "whatever harm a standby has come to, a trim refuses it just if replay does
   _ = replay.run("log", "a", settings) catch e { reason = "a: {e}" }
   expect said == reason
   if reason is not none { expect harm != :nothing and firsts_left() == [1, 2, 3, 4, 5] }
+}
+
+test "whenever in a replay or a recovery it comes, a trim accepts the standby" {
+  // Each checkpoint cuts off pages that the one before had, or adds some.
+  commits = List.filled_by(5, i => {
+    page = PageId { file: 0, number: if i % 2 == 0 { 3 } else { 0 } }
+    [Record.truncate(0, 1), :change(page, :insert(0, "a"))].list()
+  })
+
+  ship(commits, [1, 2, 3, 4, 5])
+  start_standby("a", commits[..1])
+  Disk.failing_changes = [each(0, 12)]
+  eager = Settings { ..settings, buffer_pages: 1, checkpoint_every: 0s }
+  _ = replay.run("log", "a", eager) catch io.Error(_) { 0 }
+
+  _ = simulate(
+    only: [],
+    () => tasks.all(
+      () => replay.run("log", "a", eager),
+      () => {
+        _ = tasks.sleep(1ms * Sim.below(100))
+        for _ in 0..4 { _ = run("log", ["a"]) }
+      },
+    ),
+  )
+
+  expect_to_catch_up("a", commits)
 }

@@ -1,30 +1,33 @@
 // Finds out whether replay can go on from what's stored, and changes nothing.
 part of store
 
-fn Store.check_files(self, restart: RestartPoint, interrupted: Journal?) {
-  @check_lengths(restart, interrupted)
-  journal = interrupted else return
-  for change in journal.manifest.files {
-    if change.appended > 0 { @check_appended(journal, change) }
-  }
+// Fails if a standby with no restart point must once have had one.
+pub fn Store.check_is_new(self) {
+  has_pages = @folder.exists(pages_name) and not @folder.list_names(pages_name).is_empty()
+  if @interrupted_checkpoint() is not none or has_pages { fail NoRestartPoint {} }
 }
 
-// Fails if a file is missing or has lost pages, unless the journal has all of it. Replay may never
-// touch it again, and so not notice.
-fn Store.check_lengths(self, restart: RestartPoint, interrupted: Journal?) {
-  var needed = copy restart.sizes
+// Fails if a file is missing or has lost pages, unless the journal has them. Replay may never touch
+// it again, and so not notice.
+pub fn Store.check_files(self, restart: RestartPoint, interrupted: Journal?) {
+  var unchanged = copy restart.sizes
   if interrupted is some(journal) {
     for change in journal.manifest.files {
+      _ = unchanged.swap_remove(change.file)
       size = durable_size(change)
-      if size > 0 { needed[change.file] = size } else { _ = needed.swap_remove(change.file) }
+      if size == 0 and not @folder.exists(file_name(change.file)) { continue }
+      @check_length(change.file, size * restart.page_size)
+      if change.appended > 0 { @check_appended(journal, change) }
     }
   }
 
-  for id, size in needed {
-    name = file_name(id)
-    is_whole = @folder.stat(name) is some(found) and found.size >= size * restart.page_size
-    if not is_whole { fail Damaged { file: @folder.name_of(name) } }
-  }
+  for id, size in unchanged { @check_length(id, size * restart.page_size) }
+}
+
+fn Store.check_length(self, id: FileId, least: Int) {
+  name = file_name(id)
+  is_whole = @folder.stat(name) is some(found) and found.kind == :file and found.size >= least
+  if not is_whole { fail Damaged { file: @folder.name_of(name) } }
 }
 
 fn Store.check_appended(self, journal: Journal, change: FileChange) {
