@@ -1040,6 +1040,20 @@ test "a trim that's refused removes nothing" {
   })
 }
 
+test "a leftover later segment doesn't make a trim remove the one that's being written" {
+  commits = sample(1, 8)
+  with_tool(() => {
+    write_segments(commits[..6], [1, 5])
+    expect run_command("replay log standby") == replayed_to(6)
+    write_segments(sample(2, 101), [101])
+    expect run_command("trim log standby") == trimmed("1 segment", 5)
+
+    remove_file(segment_path(101))
+    write_segments(commits, [5])
+    expect run_command("replay log standby") == replayed_to(8)
+  })
+}
+
 test "whatever stops a trim, it leaves no gap" {
   commits = sample(1, 4)
   with_tool(() => {
