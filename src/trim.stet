@@ -128,13 +128,12 @@ fn remove_spent(segments: Segments, reached: [Reached]) -> Size {
   count
 }
 
-// A standby still needs the commits after its restart point. This segment is named for none of
-// them, and either it ends before their bytes begin, or a later segment is named for the first.
+// A standby still needs the commits after its restart point, even those that haven't arrived. Each
+// is read from the last segment that's named for it or an earlier one, which is never this one.
 spec fn is_unneeded(segments: Segments, index: Int, point: Position) -> Bool {
   0 <= index < segments.firsts.size - 1
     and segments.firsts[index] <= point.commit
-    and (segments.firsts[index + 1] <= point.commit + 1
-      or any end_of(_, asked) returned some(end) { asked == index and end <= point.offset })
+    and segments.firsts[index + 1] <= point.commit + 1
 }
 
 // Counts the oldest segments that are behind every standby, up to the one that's always kept.

@@ -67,6 +67,25 @@ test "it removes just what a plain model does, and each standby can go on" (seed
   expect_to_catch_up("b", commits)
 }
 
+test "whatever segments are left over, a shipper can go on appending after a trim" (seed: Int) {
+  var rng = random.new(seed)
+  (commits, arrived) = (sample(seed, 8), rng.between(1, 7))
+  firsts = serial.random_firsts(edit rng, arrived)
+  start_standby("a", commits[..arrived])
+  start_standby("b", commits[..min(arrived, rng.between(1, 12))])
+  ship(commits[..arrived], firsts)
+  leftover = rng.between(arrived + 2, 12)
+  ship(sample(seed ^ each(0, 1), 12), [leftover])
+
+  newest = firsts[firsts.size - 1]
+  shipper = io.open_to_write(path_of(newest))
+  _ = run("log", ["a", "b"])
+  shipper.add(serial.segments_of(commits, firsts)[newest][shipper.size()..])
+  io.remove(path_of(leftover))
+  expect_to_catch_up("a", commits)
+  expect_to_catch_up("b", commits)
+}
+
 test "wherever a replay was stopped, a trim and then a power cut leave it what it needs" {
   commits = sample(1, 4)
   ship(commits, [1, 2, 3, 4])
