@@ -155,13 +155,12 @@ fn count_spent(segments: Segments, reached: [Reached]) -> Size {
   kept
 }
 
-// Returns whether all of a segment's commits are at or before a restart point. Its own end counts
-// for more than the next one's name, which says too much if there's a gap between them.
+// Returns whether all of a segment's commits are at or before a restart point, and always will be.
+// If there's a gap after it, the next one may be a leftover, and the shipper still writing this
+// one.
 fn is_behind(first: Size, next_first: Size, end: Int?, point: Position) -> Bool {
-  first <= point.commit and match end {
-    some(offset) => offset <= point.offset
-    none => next_first - 1 <= point.commit
-  }
+  runs_past = end is some(offset) and offset > point.offset
+  first <= point.commit and next_first - 1 <= point.commit and not runs_past
 }
 
 // Returns the byte of the log at which a segment ends, or none if its header can't say.

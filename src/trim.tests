@@ -164,7 +164,7 @@ test left_after {
   "3 is empty"          => [5, 7]
   "3 is absent"         => [5, 7]
   "3 runs on"           => [3, 5, 7]
-  "5 is absent"         => [7]
+  "5 is absent"         => [3, 7]
   "5 is damaged"        => [5, 7]
   "5 and 7 are damaged" => [3, 5, 7]
 }
