@@ -1,4 +1,5 @@
 // Restores backups in the ways that an operator might.
+import file_details
 import random
 import system { FakeDisk }
 import unix
@@ -138,4 +139,42 @@ test "whatever backups are copied over a crashed standby, its pages are the sour
   can_go_on = (restored == ours[..from] or restored == ours[..to])
     and not has_spoiled_added_pages(serial.replay(ours[..from]), serial.replay(ours[..to]))
   expect try_every_command(ours) == List.filled(4, can_go_on)
+}
+
+// ## Hard links
+
+fn names_in(standby: io.Folder) -> List<Text> {
+  standby.walk(_ => true).filter(entry => entry.stat.kind == :file).map(entry => copy entry.name)
+}
+
+fn contents_of(standby: io.Folder) -> Map<Text, List<u8>> {
+  Map.of(names_in(standby), name => (copy name, standby.read(name)))
+}
+
+test "whichever files two standbys share, replaying one never changes the other" (seed: Int) {
+  var rng = random.new(seed)
+  commits = sample(seed)
+  io.save("log", serial.log_of(commits))
+  replay_until("log", "first", rng.below(last_commit))
+  Disk.failing_changes = [rng.below(30)]
+  replay_until("log", "first", last_commit) catch io.Error(_) {}
+  Disk.failing_changes = []
+
+  // Each file is linked, copied or, if it's a lock, perhaps left out as a backup would leave it.
+  (top, first) = (io.Folder.open_to_edit("."), io.Folder.open_to_read("first"))
+  top.make_folders("site/pages")
+  var shares_pages = false
+  for name in names_in(first) {
+    if rng.below(3) == 0 {
+      file_details.make_hard_link_in(top, "first/{name}", "site/{name}")
+      if name.starts_with("pages/") { shares_pages = true }
+    } else if not name.ends_with(".lock") or rng.below(2) == 0 {
+      top.save("site/{name}", first.read(name))
+    }
+  }
+
+  before = contents_of(first)
+  accepted = try_every_command(commits)
+  expect contents_of(first) == before
+  expect accepted == [true, true, true, not shares_pages]
 }
