@@ -21,6 +21,7 @@ None.
 11. `--saved` never shows me a commit older than the restart point was when the command began.
 12. A leftover journal never gives me pages that didn't exist at the source.
 13. A trim never removes anything for a standby that's too damaged to go on.
+14. Replaying one standby never changes another.
 
 ## Other rules
 - The log's format is our own, and a source needs a shipper that writes it. Each commit's records are
@@ -79,6 +80,8 @@ None.
   them.
 - Replay refuses to start on a standby that has lost a file, or the end of one. Its other pages can
   still be read.
+- Replay looks for other hard links to every file in STANDBY/pages, whatever its name. So after
+  `cp -al`, it refuses the original too, until the links are gone.
 - A commit is applied whole in memory, so one that changes many pages can exceed `--buffer-pages`.
 - Blank pages take up room on the disk. `--max-growth` limits each record, so many can still fill it.
 - If both pages of a split or a merge are too far, the message names FROM. A commit that's both

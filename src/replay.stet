@@ -35,6 +35,7 @@ const max_batch_records = 16_384
 const max_window_batches = 4
 
 const poll_interval = 50ms
+const lock_name = "replay.lock"
 
 pub type Refusal = already_replaying | already_past(commit: Size) | standby_changed | log_in_standby
 
@@ -111,9 +112,7 @@ fn Replay.open(log: Path, folder: Path, settings: Settings) -> Replay {
 
   first = first_point(PageLog.open(log), folder)
   store = Store.create(folder)
-  only_replay = store.folder.open_to_write("replay.lock", mode: 0o600, durable: false)
-  only_replay.lock(wait: 0s) catch io.Error { reason: :busy, .. } { fail Refusal.already_replaying }
-
+  only_replay = lock_out_others(store)
   _pages = gate.enter_to_replay(store.folder)
   point = store.recover(first)
   Replay {
@@ -127,6 +126,21 @@ fn Replay.open(log: Path, folder: Path, settings: Settings) -> Replay {
     report: Report(settings.workers, first_commit: point.position.commit + 1),
     _only_replay: only_replay,
   }
+}
+
+fn lock_out_others(store: Store) -> io.File {
+  // A standby that's refused mustn't gain even the lock's file. But once it has one, another replay
+  // may be changing it.
+  if not store.folder.exists(lock_name) {
+    _ = store.check_for_replay() catch e {
+      if not store.folder.exists(lock_name) { fail e }
+      none
+    }
+  }
+
+  file = store.folder.open_to_write(lock_name, mode: 0o600, durable: false)
+  file.lock(wait: 0s) catch io.Error { reason: :busy, .. } { fail Refusal.already_replaying }
+  file
 }
 
 // Returns a new standby's restart point, or none if there's no need of one. A standby that's

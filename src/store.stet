@@ -11,6 +11,7 @@
 // So the files, with the journal laid over them if there is one, always hold the end of some
 // commit.
 import cores
+import file_details
 import io
 import tasks
 import ./buffer { FileChange }
@@ -69,17 +70,18 @@ pub fn Store.recover(self, first: RestartPoint?) -> RestartPoint {
     last Store.restart_point returned some(found) and is_at_either_end(found, journal.manifest)
   }
 
+  // It changes no file, and replay can't go on, until they've all been checked.
+  claim before io.Folder.open_to_write(_, _) { Store.check_unshared returned _ }
+  claim if succeeds {
+    Store.check_unshared returned _ or Store.check_is_new returned _
+  }
+
   @folder.sync()  // The last run may have been killed before a name here was durable.
-  restart = @restart_point() else {
-    @check_is_new()
+  (restart, interrupted) = @check_for_replay() else {
     point = first else fail NoRestartPoint {}
     checkpoint.save_restart_point(@folder, point)
     return point
   }
-
-  interrupted = @interrupted_checkpoint()
-  if interrupted is some(journal) and not journal.belongs_with(restart) { fail ForeignJournal {} }
-  @check_files(restart, interrupted)
 
   if interrupted is some(journal) { @install(journal) }
   point = copy (interrupted?.manifest.point else restart)

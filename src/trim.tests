@@ -1,3 +1,4 @@
+import file_details
 import random
 import sim
 import system { FakeDisk }
@@ -213,6 +214,14 @@ test "whatever harm a standby has come to, a trim refuses it just if replay does
   _ = replay.run("log", "a", settings) catch e { reason = "a: {e}" }
   expect said == reason
   if reason is not none { expect harm != :nothing and firsts_left() == [1, 2, 3, 4, 5] }
+}
+
+test "hard links don't keep a trim from accepting a standby" {
+  commits = sample(1, 4)
+  ship(commits, [1, 3])
+  start_standby("a", commits)
+  file_details.make_hard_link("a/pages/0", "elsewhere")
+  expect run("log", ["a"]).removed == 1
 }
 
 test "whenever in a replay or a recovery it comes, a trim accepts the standby" {

@@ -1,6 +1,28 @@
 // Finds out whether replay can go on from what's stored, and changes nothing.
 part of store
 
+pub data SharedFile { file: Text }
+
+pub SharedFile is Shown {
+  fn text(self) -> Text {
+    "the standby's file {@file} has another hard link, which replay would change too"
+  }
+}
+
+// Returns the restart point and any journal, or none for a new standby.
+pub fn Store.check_for_replay(self) -> (RestartPoint, Journal?)? {
+  restart = @restart_point() else {
+    @check_is_new()
+    return none
+  }
+
+  interrupted = @interrupted_checkpoint()
+  if interrupted is some(journal) and not journal.belongs_with(restart) { fail ForeignJournal {} }
+  @check_files(restart, interrupted)
+  @check_unshared()
+  (restart, interrupted)
+}
+
 // Fails if a standby with no restart point must once have had one.
 pub fn Store.check_is_new(self) {
   has_pages = @folder.exists(pages_name) and not @folder.list_names(pages_name).is_empty()
@@ -39,6 +61,18 @@ fn Store.check_appended(self, journal: Journal, change: FileChange) {
       else fail Damaged { file: file.name }
     for i in 0..count {
       journal.check_stored(change, first + i, piece.chunk(i, page_size))
+    }
+  }
+}
+
+// Pages are changed in place. The standby's other files are replaced whole, or stay empty.
+fn Store.check_unshared(self) {
+  for entry in @folder.list_names(pages_name) {
+    name = "{pages_name}/{entry}"
+    if file_details.metadata_in(@folder, name) is some(found)
+        and found.kind == :file
+        and found.links > 1 {
+      fail SharedFile { file: @folder.name_of(name) }
     }
   }
 }
