@@ -1,0 +1,42 @@
+#!/usr/bin/env python3
+"""Kills a replay in a checkpoint of very many files, and compares what each command costs then with
+its cost after recovery. The number of files may be given as an argument."""
+import os
+import resource
+import subprocess
+import sys
+
+PROGRAM = os.environ["PROGRAM"]
+FILES = int(sys.argv[1]) if len(sys.argv) > 1 else 100_000
+
+
+def run(*arguments, script=None):
+    return subprocess.check_output([PROGRAM, *arguments], input=script, text=True, timeout=600)
+
+
+def measure(*arguments):
+    """Returns a command's output and its time outside the kernel, which the disk can't change."""
+    before = resource.getrusage(resource.RUSAGE_CHILDREN).ru_utime
+    output = run(*arguments)
+    return output, resource.getrusage(resource.RUSAGE_CHILDREN).ru_utime - before
+
+
+def measure_commands(copy):
+    return {"backup": measure("backup", "site", copy)}
+
+
+script = "".join(f"write {n}:0 0 tmp\ncommit\ntruncate {n} 0\ncommit\n" for n in range(FILES))
+run("encode", "-", "log", "--page-size", "512", script=script)
+options = ["--workers", "1", "--buffer-pages", "1000000", "--checkpoint-every", "1h"]
+with subprocess.Popen([PROGRAM, "replay", "log", "site", *options]) as replay:
+    while not os.path.exists("site/journal") and replay.poll() is None:
+        pass
+    replay.kill()
+assert os.path.exists("site/journal"), "the kill came too late"
+
+crashed = measure_commands("one")
+assert run("replay", "log", "site") == f"replayed to commit {2 * FILES}\n"
+for name, (output, seconds) in measure_commands("two").items():
+    crashed_output, crashed_seconds = crashed[name]
+    print(f"{name}: {crashed_seconds:.2f} s after the crash, and {seconds:.2f} s after recovery")
+    assert crashed_output == output and crashed_seconds <= 2 * seconds + 1
