@@ -22,11 +22,26 @@ def measure(*arguments):
 
 
 def measure_commands(copy):
-    return {"backup": measure("backup", "site", copy)}
+    pages = [f"{file}:0" for file in range(0, FILES, 10)][-10_000:] * 5
+    return {
+        "backup": measure("backup", "site", copy),
+        "read": measure("read", "site", *pages),
+        "read --saved": measure("read", "site", *pages, "--saved"),
+        "status": measure("status", "site"),
+        "trim": measure("trim", "log", "site"),
+    }
 
 
-script = "".join(f"write {n}:0 0 tmp\ncommit\ntruncate {n} 0\ncommit\n" for n in range(FILES))
-run("encode", "-", "log", "--page-size", "512", script=script)
+def without_restart_point(output):
+    return [line for line in output.splitlines() if not line.startswith("restart point")]
+
+
+# Every tenth file keeps its page.
+script = "".join(
+    f"write {file}:0 0 tmp\ncommit\ntruncate {file} {int(file % 10 == 0)}\ncommit\n"
+    for file in range(FILES)
+)
+run("encode", "-", "log", "--page-size", "512", "--segment-commits", str(2 * FILES), script=script)
 options = ["--workers", "1", "--buffer-pages", "1000000", "--checkpoint-every", "1h"]
 with subprocess.Popen([PROGRAM, "replay", "log", "site", *options]) as replay:
     while not os.path.exists("site/journal") and replay.poll() is None:
@@ -36,7 +51,11 @@ assert os.path.exists("site/journal"), "the kill came too late"
 
 crashed = measure_commands("one")
 assert run("replay", "log", "site") == f"replayed to commit {2 * FILES}\n"
+slow = []
 for name, (output, seconds) in measure_commands("two").items():
     crashed_output, crashed_seconds = crashed[name]
     print(f"{name}: {crashed_seconds:.2f} s after the crash, and {seconds:.2f} s after recovery")
-    assert crashed_output == output and crashed_seconds <= 2 * seconds + 1
+    assert without_restart_point(crashed_output) == without_restart_point(output)
+    if crashed_seconds > 2 * seconds + 1:
+        slow.append(name)
+assert not slow, f"too slow after a crash: {slow}"
