@@ -45,7 +45,8 @@ Manifest is Bytes { is_saved = true }
 pub type Journal {
   pub readonly manifest: Manifest,
   file: io.File,
-  starts: Map<FileId, Int>,  // where each file's blocks begin
+  starts: Map<FileId, Int>,    // where each file's blocks begin
+  indexes: Map<FileId, Size>,  // where each file is in the manifest
 }
 
 // Neighboring pages of one file, whose blocks begin at `offset` in the journal.
@@ -151,12 +152,18 @@ pub fn latest_position(folder: io.Folder) -> Position? {
 
 fn Journal.new(take file: io.File, take manifest: Manifest, first_block_size: Size) -> Journal {
   var starts = Map<FileId, Int>(), offset: Int = first_block_size
-  for change in manifest.files {
+  var indexes = Map<FileId, Size>()
+  for i, change in manifest.files {
+    indexes[change.file] = i
     starts[change.file] = offset
     offset += change.pages.size * (manifest.point.page_size + block_overhead)
   }
 
-  Journal { manifest, file, starts }
+  Journal { manifest, file, starts, indexes }
+}
+
+pub fn Journal.change_to(self, file: FileId) -> read FileChange? {
+  @manifest.files[try @indexes.get(file)]
 }
 
 // A journal only gives a commit's pages if it's laid over those that its checkpoint started from or

@@ -180,7 +180,7 @@ pub fn Snapshot.read_file<E>(self, id: FileId, add: fn([u8]) fails E) {
 
 fn Snapshot.change_to(self, file: FileId) -> read FileChange? {
   journal = try @journal
-  journal.manifest.files.first_where(change => change.file == file)
+  journal.change_to(file)
 }
 
 fn Snapshot.check_stored(self, change: read FileChange?, number: Int, page: [u8]) {
