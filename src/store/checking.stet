@@ -67,12 +67,9 @@ fn Store.check_appended(self, journal: Journal, change: FileChange) {
 
 // Pages are changed in place. The standby's other files are replaced whole, or stay empty.
 fn Store.check_unshared(self) {
-  for entry in @folder.list_names(pages_name) {
-    name = "{pages_name}/{entry}"
-    if file_details.metadata_in(@folder, name) is some(found)
-        and found.kind == :file
-        and found.links > 1 {
-      fail SharedFile { file: @folder.name_of(name) }
-    }
+  stored = @folder.subfolder(pages_name)
+  for name in stored.list_names() {
+    found = file_details.metadata_in(stored, name) else continue
+    if found.kind == :file and found.links > 1 { fail SharedFile { file: stored.name_of(name) } }
   }
 }
