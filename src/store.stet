@@ -70,7 +70,7 @@ pub fn Store.recover(self, first: RestartPoint?) -> RestartPoint {
     last Store.restart_point returned some(found) and is_at_either_end(found, journal.manifest)
   }
 
-  // It changes no file, and replay can't go on, until they've all been checked.
+  // Neither it nor replay writes to a file of pages until it has looked for hard links.
   claim before io.Folder.open_to_write(_, _) { Store.check_unshared returned _ }
   claim if succeeds {
     Store.check_unshared returned _ or Store.check_is_new returned _

@@ -50,7 +50,9 @@ fn read_standby(path: Path) -> Reached {
     any synced_restart_point returned point { point == result.point }
   }
 
-  claim if succeeds { snapshot.check_can_go_on returned _ }
+  claim if succeeds {
+    any snapshot.check_can_go_on(checked) returned _ { checked.folder.name == result.name }
+  }
 
   store = Store.open_to_read(path) catch io.Error(e) {
     if e.reason is :missing | :not_folder { fail refusal(e.path, "{NoStandby {}}") }
@@ -156,8 +158,7 @@ fn count_spent(segments: Segments, reached: [Reached]) -> Size {
 }
 
 // Returns whether all of a segment's commits are at or before a restart point, and always will be.
-// If there's a gap after it, the next one may be a leftover, and the shipper still writing this
-// one.
+// A segment after a gap may be a leftover, and then the shipper may still be writing this one.
 fn is_behind(first: Size, next_first: Size, end: Int?, point: Position) -> Bool {
   runs_past = end is some(offset) and offset > point.offset
   first <= point.commit and next_first - 1 <= point.commit and not runs_past
