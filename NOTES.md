@@ -1,7 +1,10 @@
 # Notes
 
 ## Open questions about the spec
-None.
+- Should a backup of the commit that an interrupted checkpoint started from always work, if it's
+  copied over the standby? Today replay refuses it as damaged if the checkpoint had lengthened one
+  of its files. The copy cuts off pages that the journal doesn't hold, and looks just like a lost
+  end.
 
 ## Rules that must always hold
 1. My pages are byte for byte what serial replay gives, however many workers I use.
@@ -27,7 +30,7 @@ None.
 - The log's format is our own, and a source needs a shipper that writes it. Each commit's records are
   logged together, so the end of every commit is a state that existed at the source.
 - Syncing the log is the shipper's job. Otherwise a power cut can leave the standby ahead of its log.
-- Pages have no checksums. Noticing bytes that rot in STANDBY/pages is the file system's job.
+- Stored pages have no checksums. Noticing bytes that rot in STANDBY/pages is the file system's job.
 - A standby starts empty, at commit 1, or from a backup.
 - A log that begins with `STANDBY1` is refused as an older format, and nothing is changed. So is a
   standby that was made from one, by every command that takes a standby.
@@ -52,8 +55,10 @@ None.
   pages are copied.
 - `trim` goes by each standby's restart point, even if a read shows a later commit. It also refuses a
   log that's too damaged at a restart point to tell whose it is. Two trims of a log take turns.
-- `trim` looks at a standby as `--saved` does, so it too can hold a running replay up. It accepts one
-  whose journal has all of a file that's lost, since replay does.
+- `trim` looks at a standby as `--saved` does, so it too can hold a running replay up. It accepts
+  one whose journal has all that a file has lost, since replay does.
+- `trim` locks the log's folder. If that's STANDBY itself, replay takes it for a waiting reader, and
+  saves a checkpoint.
 - `--until N` fails if the standby is already past N. Without `--follow`, it also fails if the log
   ends sooner, after saving what there was.
 - Only one replay runs on a standby at a time. A second is refused at once.
@@ -63,6 +68,7 @@ None.
   replay fails at its next checkpoint, and saves nothing. Run it again to go on from there. Stop it
   before such a copy, since one that's made during a checkpoint may not be noticed.
 - A plain read waits for up to a window and a checkpoint, and replay waits for those under way.
+  Beside a follower, even an idle one, a plain read may also wait for a whole backup.
 - `--saved` doesn't wait for a checkpoint, even one that's under way. If one overtakes it, it starts
   again, and replay begins no other until it has its answer. So a long one can hold replay up.
 - Replay keeps an empty file for that, STANDBY/checkpoint.lock, which `--saved` can do without.
@@ -87,5 +93,6 @@ None.
 - If both pages of a split or a merge are too far, the message names FROM. A commit that's both
   damaged and too far is reported as damaged.
 - A file exists once any record has named it, even a truncation, and is never removed.
-- The report covers the latest run that applied a commit, up to its last checkpoint. It counts a
-  truncation against the first page that it cuts off.
+- The report covers the latest run that applied a commit, up to its last checkpoint. It may leave
+  out a checkpoint that was finished after a crash, and then show an earlier run or none. It counts
+  a truncation against the first page that it cuts off.

@@ -31,7 +31,7 @@ Build it with `stet build -o tmp/standby`, and then:
 | `status STANDBY` | Prints the commit that reads see, the restart point and each file's length. It takes `--saved`. |
 | `report STANDBY` | Prints where the latest replay's time went, and the ten pages with the most records on each batch's longest chain of dependent records. More workers can't speed those up. |
 | `backup STANDBY COPY` | Makes COPY a new, independent standby, at the commit that a read would show. It needs no log, and works beside a replay or after a crash. COPY is whole or absent, whatever stops it. |
-| `trim LOG STANDBY...` | Removes each segment whose commits are all at or before every named standby's restart point, but keeps the newest that has a whole commit, and any after it. It may run beside replays and the shipper. Name your backups too, or they may not be able to go on. |
+| `trim LOG STANDBY...` | Removes each segment whose commits are all at or before every named standby's restart point, but keeps the newest that has a whole commit, and any after it. It also keeps the one with a named standby's last saved commit, unless the next is named for the very next commit. It may run beside replays and the shipper, and causes no checkpoint. Name your backups too, or they may not be able to go on. |
 | `encode SCRIPT LOG` | Stands in for the source, by turning a script into a log. `-` is standard input, and `--page-size` is 8192 by default. With `--segment-commits N`, LOG is a new folder with N commits in each segment but the last. |
 
 It exits with 1 if a command fails, and with 2 for a wrong command line. The database's file N is
@@ -49,6 +49,30 @@ before that record. The limit is from 1 to 4,294,967,296, and 131,072 by default
 split or a merge are measured against the lengths before it, and a truncation is never refused.
 Replay then saves the commits before that record's, applies none of that one, and fails, even with
 `--follow`. Run it with a higher limit to go on.
+
+## Restoring a backup
+
+Restore into a new folder, and leave the backup as it is:
+
+1. Stop the standby's replay.
+2. Move the standby aside, with `mv site site.old`.
+3. Run `standby backup spare site`. That makes a checked copy, which is whole or absent.
+4. Run `standby replay log site`, and remove site.old once you're satisfied.
+
+**Don't copy a backup over a standby.** One that crashed in a checkpoint has a journal, which only
+fits the commit that the checkpoint started from or was saving. Beside any other backup, `replay`,
+`read`, `status`, `backup` and `trim` fail, change nothing, and say to restore into a new folder.
+Even a backup of the first of those commits cuts off any pages that the checkpoint had added to its
+files, and replay then calls those files damaged.
+
+**Don't restore with hard links,** as `cp -al` does, since replay changes pages in place. It refuses
+to start if a file of pages has another hard link, names the file and changes nothing. The other
+commands accept such a standby, so `backup` can make a copy that replay will take.
+
+These may not be noticed, and can give wrong pages:
+- A copy or a link that's made beside a running replay, or a copy that's stopped partway.
+- A journal that's removed. If one is damaged or refused, restore a backup, and don't remove it.
+- A copy over a standby that crashed under an earlier release, whose journal says less.
 
 ## The log
 
@@ -114,9 +138,11 @@ saves the commits before it and fails with `commit N is missing`, even with `--f
     removed 2 segments
     the log starts at commit 3
 
-`trim` removes nothing if the log is a single file or another database's, if it starts too late for a
-named standby or ends before its restart point, or if a named folder isn't a standby. `backup` fails
-if COPY exists or would be inside STANDBY, or if STANDBY has lost pages.
+`trim` removes nothing if the log is a single file or another database's, if it starts too late for
+a named standby or ends before its restart point, or if a named folder isn't a standby. Nor does it
+if a named standby has lost a file or the end of one, or has a journal that's damaged or doesn't
+fit, and then it gives replay's reason. `backup` fails if COPY exists or would be inside STANDBY, or
+if STANDBY has lost pages.
 
 ## How it works
 
@@ -135,8 +161,9 @@ if COPY exists or would be inside STANDBY, or if STANDBY has lost pages.
   meetings are the rounds. See src/schedule.stet and src/buffer/meeting.stet.
 - **Checkpoints.** Drafts stay in memory until the buffer is full, time is up, the log runs out or a
   reader is waiting. Pages past a file's stored end are then written and synced. The others are
-  saved in a journal, written in place and synced, and only then does the restart point move. See
-  src/store.stet.
+  saved in a journal, written in place and synced, and only then does the restart point move. The
+  journal also has the position that the checkpoint started from, and a hash of each page that was
+  added. See src/store.stet and src/store/checking.stet.
 - **Reads.** A running replay finishes its window, saves a checkpoint and waits for the readers.
   After a crash, a read lays the journal over the files. See src/gate.stet and src/snapshot.stet.
 - **Saved reads.** `--saved` reads the files and any journal while replay goes on, and then looks
@@ -144,9 +171,9 @@ if COPY exists or would be inside STANDBY, or if STANDBY has lost pages.
   ones, so that a long read takes at most three tries. See `snapshot.read_saved`.
 - **Backups.** A backup is a read of every page, a piece at a time, into a folder that gets its name
   once it's whole and synced. See src/backup.stet.
-- **Trimming.** It takes no lock on a standby, since a restart point only moves forward once it's
-  durable. So it syncs each one that it reads, and then removes segments oldest first, with a sync
-  after each. See src/trim.stet.
+- **Trimming.** It doesn't pause a standby, since a restart point only moves forward once it's
+  durable. So it syncs each one that it reads, and makes recovery's checks in a saved read. Then it
+  removes segments oldest first, with a sync after each. See src/trim.stet.
 
 ## Speed
 
@@ -176,7 +203,9 @@ Timed on another day, the second log's first 5 million records took 1.15 s alone
 2 ms, but during a checkpoint it checks the whole journal, which took 0.5 s for 1 GB.
 
 Backing up the 1 GB database takes 1 s and 3 MB of memory. After a crash it also holds the journal's
-list of pages, as a read does, which took 12 MB for a journal of 1.5 million.
+list of pages, as a read does, which took 12 MB for a journal of 1.5 million. Backing up 300,000
+empty files took 4.3 s beside a journal of them all, and 7.5 s after recovery. Checking that many
+takes `trim` 1 s, and replay 2 s as it starts.
 
 ## What's proved, and what's only tested
 
@@ -184,10 +213,6 @@ The proofs go from the log's bytes to the pages in memory, and cover the order o
 writes and syncs. What the disk then holds, and what other processes see, are only tested. Each
 proof is about one step, such as a window or a checkpoint, and none says that replay never panics
 or hangs.
-
-After a crash, reads and replay trust the journal that they find. Nothing proves or checks that it
-belongs with the pages beside it. So a backup that's copied over a crashed standby can give wrong
-pages, with no warning. See REVIEWS.md.
 
 **Proved:**
 - **A run of replay applies whole commits, each once.** A window starts where the last one ended, and
@@ -222,11 +247,20 @@ pages, with no warning. See REVIEWS.md.
   been synced and the journal saved, and the journal stays until the restart point has moved. That
   the right bytes are written, and that recovery doesn't move the restart point in some other way,
   are only tested. See `Store.save`, `Store.install` and `Journal.runs`.
-- **A trim removes only segments that are behind every restart point that it read,** oldest first,
-  each durably, and never the newest. Before it removes any, it syncs those standbys' folders and
-  checks the log against each one. That it reads every standby that's named, that the check is right,
-  finding where a segment ends, keeping the newest whole commit, and that all the rest do go, are only
-  tested. It doesn't look at whether a standby has lost pages. See src/trim.stet.
+- **A journal is installed or shown only beside a restart point at one end of its checkpoint.** An
+  earlier release's journal doesn't give its start, so any earlier commit passes for that. The rule
+  is checked on every recovery and read. That the journal on the disk has the right start, that a
+  healthy standby passes, and that the pages go with their restart point, are only tested. See
+  `Store.recover` and `Snapshot.open`.
+- **A trim never removes a segment that a later commit would be read from,** for any restart point
+  that it read, even if that commit hasn't arrived. It goes oldest first, each durably, and never
+  removes the newest. Before it removes any, it syncs those standbys' folders, checks each for
+  damage and checks the log against each. The check for damage changes no file, and can't take the
+  lock that asks for a checkpoint. That it reads every standby that's named, that the checks are
+  right, listing the segments in order, keeping the newest whole commit, and that all the rest do
+  go, are only tested. See src/trim.stet.
+- Recovery looks for hard links before it writes to a file of pages or lets replay go on, unless the
+  standby is new. That it finds them is only tested.
 - Recovery syncs each file that it cuts back. Loading returns every page that's asked for, and reading
   stored pages gives the bytes that the file has there. That each loaded page gets its own bytes is
   only tested.
@@ -263,6 +297,11 @@ pages, with no warning. See REVIEWS.md.
 - That a backup has exactly one commit's pages, beside a replay and after a crash, and is whole or
   absent after a kill, a power cut or a failing disk. That those leave no gap in a log that's being
   trimmed. The built program is also run and killed beside a shipper, backups and trims.
+- That whatever backups are copied over a crashed standby, each command gives the source's pages or
+  fails and changes nothing. That replaying a standby never changes one that shares its files.
+- That a trim refuses a damaged standby just if replay does, with the same reason, and accepts one
+  wherever its replay or recovery has got to.
+- That no read, backup or trim takes much longer beside a journal of 100,000 files than without it.
 - That valid commits are accepted, that damage is reported, and the report's numbers. The decoder and
   the search for the longest chain are each compared with a plain version.
 
@@ -272,8 +311,9 @@ pages, with no warning. See REVIEWS.md.
   commits before that aren't read again, so later damage to them isn't noticed, and does no harm.
   If all that's left of the log is a segment whose header hasn't arrived, that waits until it has.
 - That a batch which was cut short before a refused commit is within the limit.
-- That no file has lost pages, when replay starts and when the file is read or changed. Pages have no
-  checksums of their own, so bytes that rot in STANDBY/pages aren't noticed.
+- That no file has lost pages, when replay or a trim starts and when the file is read or changed.
+  Pages have no checksums of their own, so bytes that rot in STANDBY/pages aren't noticed.
+- That each page which an interrupted checkpoint added has the hash that its journal gives.
 - That each move is made at most once, and only after the moves and stored pages that it needs, and
   that no page is left waiting for one. The proof about the pages relies on these checks, so a wrong
   schedule would stop replay with a panic.
