@@ -44,6 +44,16 @@ test "a script with a mistake leaves no log" {
   })
 }
 
+test "a script's record can't pass the end of its page" {
+  with_tool(() => {
+    write_file("bad.txt", "commit\nwrite 1:0 509 wxyz\ncommit\n")
+    check_refused_untouched(
+      "encode bad.txt log --page-size 512",
+      "line 2: the record passes the end of its page, or moves a page onto itself",
+    )
+  })
+}
+
 // ## Replay
 
 fn standby_files(folder: Str = "standby") -> Files {
@@ -1254,5 +1264,50 @@ test "a trim removes nothing for a standby that can't go on, and gives replay's 
     expect run_command("replay log site") == refusal(reason)
     expect run_command("trim log spare") == trimmed("3 segments", 4)
     expect run_command("read spare 1:0 1:1 1:2").stdout == all_three_pages
+  })
+}
+
+// ## A small site, from its script to a trim
+
+test "a session with each command's refusal, worked by hand" {
+  with_tool(() => {
+    expect run_command("encode - log --page-size 512 --segment-commits 2", input: """
+      # Ward 7
+      write 1:2 0 bed%201%00%FF
+      commit
+      commit # nothing changed
+
+      write 1:0 508 wxyz
+      insert 1:0 0 ab
+      delete 1:0 2 508
+      truncate 3 5
+      commit
+
+      """)
+      == CommandResult {}
+
+    expect run_command("replay log site --until 9") == refusal("the log ends before commit 9")
+    expect run_command("read site 1:0 1:1 1:2 3:0") == CommandResult {
+      stdout: "commit 3\n1:0 abwx\n1:1 (blank)\n1:2 bed%201%00%FF\n3:0 (past the end)\n",
+    }
+
+    check_refused_untouched("replay log site --until 1", "the standby is already past commit 1")
+    write_file("lost/pages/1", "pages without a restart point")
+    check_refused_untouched(
+      "trim log site lost",
+      "lost: the standby has pages, but its restart point is missing",
+    )
+
+    check_refused_untouched("backup site lost", "lost: it already exists")
+    expect run_command("status site") == CommandResult {
+      stdout: """
+        commit 3
+        restart point: commit 3, byte 238 of the log
+        page size: 512
+        file 1: 3 pages
+        file 3: 0 pages
+
+        """,
+    }
   })
 }
