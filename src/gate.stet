@@ -8,6 +8,7 @@
 // the next ones by a third, or it might never finish. A stream of those can't keep replay out,
 // since none is overtaken while replay waits.
 import io
+import ./store { pages_name }
 
 const checkpoint_lock_name = "checkpoint.lock"
 
@@ -35,5 +36,5 @@ pub fn wait_for_holds(folder: io.Folder) {
 fn enter(folder: io.Folder, shared: Bool) -> io.Lock {
   // Locks aren't granted in order. So readers wait side by side, and all get in at the same pause.
   _turnstile = folder.lock(shared: shared)
-  folder.subfolder("pages").lock(shared: shared)
+  folder.subfolder(pages_name).lock(shared: shared)
 }

@@ -5,7 +5,7 @@ import ./checkpoint { Damaged, ForeignJournal, Journal, RestartPoint, piece_size
 import ./gate
 import ./pages
 import ./records { FileId, PageId, PageNumber }
-import ./store { Store, pages_name }
+import ./store { Store }
 
 // The standby at the end of one commit.
 pub type Snapshot {
@@ -17,12 +17,6 @@ pub type Snapshot {
 }
   claim @visible.position == (@journal?.manifest.point.position else @restart_point.position)
 
-pub data NoStandby {}
-
-pub NoStandby is Shown {
-  fn text(self) -> Text { "there's no standby in that folder" }
-}
-
 // Waits for a running replay to pause at a commit. It stays paused until the result is dropped.
 pub fn Snapshot.open(path: Path) -> Snapshot {
   // It looks at nothing until replay has paused.
@@ -32,11 +26,8 @@ pub fn Snapshot.open(path: Path) -> Snapshot {
 
   claim if succeeds { result.is_from_either_end() }
 
-  store = Store.open_to_read(path) catch io.Error { reason: :missing, .. } { fail NoStandby {} }
-  pause = gate.enter_to_read(store.folder) catch io.Error { reason: :missing, .. } {
-    fail NoStandby {}
-  }
-
+  store = Store.find_for_read(path)
+  pause = gate.enter_to_read(store.folder)
   paused = Snapshot(store, pause)
   if paused.has_foreign_journal() { fail ForeignJournal {} }
   paused
@@ -53,7 +44,7 @@ pub fn read_saved<E>(path: Path, describe: fn(Snapshot) -> Text fails E) -> Text
     last Snapshot.describe_unless_overtaken returned some(text) and text == result
   }
 
-  describe_unpaused(open_unpaused(path), describe)
+  describe_unpaused(Store.find_for_read(path), describe)
 }
 
 // Fails as replay would, if the standby is too damaged to go on. It looks at the last checkpoint as
@@ -64,6 +55,9 @@ pub fn check_can_go_on(take store: Store) {
 
   _ = describe_unpaused(store, saved => {
     saved.store.check_files(saved.restart_point, saved.journal)
+
+    // This comes second, since a standby whose files went with that folder is a damaged one.
+    saved.store.check_has_pages_folder()
     ""
   })
 }
@@ -79,22 +73,12 @@ fn describe_unpaused<E>(take store: Store, describe: fn(Snapshot) -> Text fails 
   }
 }
 
-// Refuses the same folders as `Snapshot.open`.
-fn open_unpaused(path: Path) -> Store {
-  store = Store.open_to_read(path) catch io.Error { reason: :missing, .. } { fail NoStandby {} }
-  _ = store.folder.subfolder(pages_name) catch io.Error { reason: :missing, .. } {
-    fail NoStandby {}
-  }
-
-  store
-}
-
 fn Snapshot.new(take store: Store, take pause: io.Lock?) -> Snapshot {
   claim if succeeds {
     any Store.restart_point returned some(found) { found.position == result.restart_point.position }
   }
 
-  restart_point = store.restart_point() else fail NoStandby {}
+  restart_point = store.restart_point_for_read()
   journal = store.interrupted_checkpoint()
   visible = copy (journal?.manifest.point else restart_point)
   Snapshot { visible, restart_point, journal, store, _pause: pause }

@@ -300,13 +300,13 @@ test "a saved read doesn't show a journal that's older than the restart point" {
 
 test "a saved read starts again if a whole checkpoint came before it looked for a journal" {
   start_standby()
-  stale = open_unpaused("standby").restart_point() else panic("there's a standby")
+  stale = Store.find_for_read("standby").restart_point() else panic("there's a standby")
   replay_until(2)
   for changes in 0..60 {
     if not io.exists("standby/journal") { replay_for(changes) }
   }
 
-  saved = Snapshot { ..Snapshot(open_unpaused("standby"), pause: none), restart_point: stale }
+  saved = Snapshot { ..Snapshot(Store.find_for_read("standby"), pause: none), restart_point: stale }
   expect saved.journal is not none and saved.describe_unless_overtaken(output.status) is none
 }
 

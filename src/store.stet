@@ -22,7 +22,7 @@ import ./draft { Image }
 import ./pages
 import ./records { FileId, PageCount, PageId, PageNumber, PageSize }
 
-part store/appending, store/checking, store/reading
+part store/appending, store/checking, store/finding, store/reading
 
 pub const pages_name = "pages"
 const report_name = "report"

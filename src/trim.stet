@@ -4,8 +4,8 @@ import ./log_file { LogError }
 import ./log_format { Position }
 import ./page_log { Segments }
 import ./segment
-import ./snapshot { NoStandby }
-import ./store { Store, pages_name }
+import ./snapshot
+import ./store { NoStandby, Store }
 
 pub data Trimmed { removed: Size, first_commit: Size }
 
@@ -54,16 +54,10 @@ fn read_standby(path: Path) -> Reached {
     any snapshot.check_can_go_on(checked) returned _ { checked.folder.name == result.name }
   }
 
-  store = Store.open_to_read(path) catch io.Error(e) {
-    if e.reason is :missing | :not_folder { fail refusal(e.path, "{NoStandby {}}") }
-    fail e
-  }
-
+  store = Store.find_for_trim(path) catch NoStandby(e) { fail refusal(path.display(), "{e}") }
   name = copy store.folder.name
   point = synced_restart_point(store, path)
-  has_pages_folder = store.folder.exists(pages_name)
   snapshot.check_can_go_on(store) catch e { fail refusal(name, "{e}") }
-  if not has_pages_folder { fail refusal(name, "{NoStandby {}}") }
   Reached { name, point }
 }
 
@@ -81,12 +75,7 @@ fn synced_restart_point(store: Store, path: Path) -> Position {
     }
   }
 
-  name = store.folder.name
-  found = store.restart_point() catch e { fail refusal(name, "{e}") }
-  point = found else {
-    store.check_is_new() catch e { fail refusal(name, "{e}") }
-    fail refusal(name, "{NoStandby {}}")
-  }
+  point = store.restart_point_for_trim() catch e { fail refusal(store.folder.name, "{e}") }
 
   // Replay may have just renamed it into place, or have been killed before it synced that. The same
   // goes for a backup and its folder.

@@ -11,11 +11,7 @@ pub SharedFile is Shown {
 
 // Returns the restart point and any journal, or none for a new standby.
 pub fn Store.check_for_replay(self) -> (RestartPoint, Journal?)? {
-  restart = @restart_point() else {
-    @check_is_new()
-    return none
-  }
-
+  restart = try @restart_point_unless_new()
   interrupted = @interrupted_checkpoint()
   if interrupted is some(journal) and not journal.belongs_with(restart) { fail ForeignJournal {} }
   @check_files(restart, interrupted)
@@ -23,8 +19,14 @@ pub fn Store.check_for_replay(self) -> (RestartPoint, Journal?)? {
   (restart, interrupted)
 }
 
+fn Store.restart_point_unless_new(self) -> RestartPoint? {
+  found = @restart_point()
+  if found is none { @check_is_new() }
+  found
+}
+
 // Fails if a standby with no restart point must once have had one.
-pub fn Store.check_is_new(self) {
+fn Store.check_is_new(self) {
   has_pages = @folder.exists(pages_name) and not @folder.list_names(pages_name).is_empty()
   if @interrupted_checkpoint() is not none or has_pages { fail NoRestartPoint {} }
 }
