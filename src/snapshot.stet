@@ -33,18 +33,17 @@ pub fn Snapshot.open(path: Path) -> Snapshot {
   paused
 }
 
-// Describes the last checkpoint, while replay goes on. A later one may change the pages meanwhile,
-// so what `describe` returns or fails with is only kept if none has begun to.
+// Describes the last checkpoint, while replay goes on.
 pub fn read_saved<E>(path: Path, describe: fn(Snapshot) -> Text fails E) -> Text {
   // It changes nothing, and takes neither of the gate's locks, which are all that replay looks at.
   claim never uses files except [files.read, io.File.lock]
   claim never uses io.Folder.lock
 
   claim if succeeds {
-    last Snapshot.describe_unless_overtaken returned some(text) and text == result
+    last Snapshot.look_unless_overtaken<Text> returned some(text) and text == result
   }
 
-  describe_unpaused(Store.find_for_read(path), describe)
+  look_unpaused(Store.find_for_read(path), describe)
 }
 
 // Fails as replay would, if the standby is too damaged to go on. It looks at the last checkpoint as
@@ -53,19 +52,20 @@ pub fn check_can_go_on(take store: Store) {
   claim never uses files except [files.read, io.File.lock]
   claim never uses io.Folder.lock
 
-  _ = describe_unpaused(store, saved => {
+  look_unpaused(store, saved => {
     saved.store.check_files(saved.restart_point, saved.journal)
 
     // This comes second, since a standby whose files went with that folder is a damaged one.
     saved.store.check_has_pages_folder()
-    ""
   })
 }
 
-fn describe_unpaused<E>(take store: Store, describe: fn(Snapshot) -> Text fails E) -> Text {
+// A later checkpoint may change the pages meanwhile, so what `look` returns or fails with is only
+// kept if none has begun to.
+fn look_unpaused<T: Owned, E>(take store: Store, look: fn(Snapshot) -> T fails E) -> T {
   var saved = Snapshot(store, pause: none), hold: io.File? = none
   loop {
-    if saved.describe_unless_overtaken(describe) is some(text) { return text }
+    if saved.look_unless_overtaken(look) is some(found) { return found }
 
     // With a hold, only a checkpoint that has already begun can overtake it again.
     if hold is none { hold = gate.hold_checkpoints(saved.store.folder) }
@@ -84,7 +84,7 @@ fn Snapshot.new(take store: Store, take pause: io.Lock?) -> Snapshot {
   Snapshot { visible, restart_point, journal, store, _pause: pause }
 }
 
-fn Snapshot.describe_unless_overtaken<E>(self, describe: fn(Snapshot) -> Text fails E) -> Text? {
+fn Snapshot.look_unless_overtaken<T: Owned, E>(self, look: fn(Snapshot) -> T fails E) -> T? {
   // An answer is from the restart point on, and no later checkpoint had begun when it was checked.
   claim if succeeds and result is not none {
     @visible.position.commit >= @restart_point.position.commit
@@ -100,12 +100,12 @@ fn Snapshot.describe_unless_overtaken<E>(self, describe: fn(Snapshot) -> Text fa
     fail ForeignJournal {}
   }
 
-  text = describe(self) catch e {
+  found = look(self) catch e {
     if @is_overtaken() { return none }
     fail e
   }
 
-  if @is_overtaken() { none } else { text }
+  if @is_overtaken() { none } else { some(found) }
 }
 
 fn Snapshot.has_foreign_journal(self) -> Bool {

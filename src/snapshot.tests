@@ -307,7 +307,7 @@ test "a saved read starts again if a whole checkpoint came before it looked for 
   }
 
   saved = Snapshot { ..Snapshot(Store.find_for_read("standby"), pause: none), restart_point: stale }
-  expect saved.journal is not none and saved.describe_unless_overtaken(output.status) is none
+  expect saved.journal is not none and saved.look_unless_overtaken(output.status) is none
 }
 
 // ## A standby that's replaced while it's in use
