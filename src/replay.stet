@@ -112,6 +112,7 @@ fn Replay.open(log: Path, folder: Path, settings: Settings) -> Replay {
 
   first = first_point(PageLog.open(log), folder)
   store = Store.create(folder)
+  refuse_before_making_lock(store)
   only_replay = lock_out_others(store)
   _pages = gate.enter_to_replay(store.folder)
   point = store.recover(first)
@@ -128,16 +129,18 @@ fn Replay.open(log: Path, folder: Path, settings: Settings) -> Replay {
   }
 }
 
-fn lock_out_others(store: Store) -> io.File {
-  // A standby that's refused mustn't gain even the lock's file. But once it has one, another replay
-  // may be changing it.
-  if not store.folder.exists(lock_name) {
-    _ = store.check_for_replay() catch e {
-      if not store.folder.exists(lock_name) { fail e }
-      none
-    }
+// A standby that's refused mustn't gain even the lock's file, so one that lacks it gets recovery's
+// checks early. Recovery makes them again, since nothing keeps others out until the lock is held.
+fn refuse_before_making_lock(store: Store) {
+  if store.folder.exists(lock_name) { return }
+  _ = store.read_sound_state() catch e {
+    // Another replay may have made the file since, and be changing the standby.
+    if store.folder.exists(lock_name) { return }
+    fail e
   }
+}
 
+fn lock_out_others(store: Store) -> io.File {
   file = store.folder.open_to_write(lock_name, mode: 0o600, durable: false)
   file.lock(wait: 0s) catch io.Error { reason: :busy, .. } { fail Refusal.already_replaying }
   file

@@ -77,7 +77,7 @@ pub fn Store.recover(self, first: RestartPoint?) -> RestartPoint {
   }
 
   @folder.sync()  // The last run may have been killed before a name here was durable.
-  (restart, interrupted) = @check_for_replay() else {
+  (restart, interrupted) = @read_sound_state() else {
     point = first else fail NoRestartPoint {}
     checkpoint.save_restart_point(@folder, point)
     return point

@@ -9,8 +9,9 @@ pub SharedFile is Shown {
   }
 }
 
-// Returns the restart point and any journal, or none for a new standby.
-pub fn Store.check_for_replay(self) -> (RestartPoint, Journal?)? {
+// Returns what recovery starts from, which is the restart point and any journal, or none for a new
+// standby. Fails unless replay can go on from there.
+pub fn Store.read_sound_state(self) -> (RestartPoint, Journal?)? {
   restart = try @restart_point_unless_new()
   interrupted = @interrupted_checkpoint()
   if interrupted is some(journal) and not journal.belongs_with(restart) { fail ForeignJournal {} }
