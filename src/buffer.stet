@@ -12,13 +12,7 @@ part buffer/changes, buffer/meeting, proofs/buffer
 
 // How to bring a file up to date: keep its first `kept` pages, blank the rest up to `size`, and
 // write these pages, which are in order. Doing that twice is the same as doing it once.
-pub data FileChange {
-  file: FileId,
-  kept: PageCount,
-  size: PageCount,
-  pages: List<PageNumber>,
-  appended: PageCount = 0,  // This many pages at its end are durable already, and are left alone.
-}
+pub data FileChange { file: FileId, kept: PageCount, size: PageCount, pages: List<PageNumber> }
 
 // Waking the other threads takes longer than a round with fewer moves than this.
 const min_parallel_moves = 4

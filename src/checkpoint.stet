@@ -6,7 +6,6 @@ import cores
 import crc
 import io
 import xxh
-import ./buffer { FileChange }
 import ./log_format { Position, magic }
 import ./records { FileId, PageCount, PageId, PageNumber, PageSize }
 
@@ -26,20 +25,49 @@ const pieces_at_once = 32
 pub data RestartPoint { page_size: PageSize, position: Position, sizes: Map<FileId, PageCount> }
 
 // The changes that take the files from the last restart point to this one. It's a journal's first
-// block, and each page that it lists follows in a block of its own. Earlier releases saved neither
-// of the last two fields.
+// block, and each page that it lists follows in a block of its own. A journal from an earlier
+// release may lack either of the last two fields.
 pub data Manifest {
   point: RestartPoint,
-  files: List<FileChange>,
+  files: List<FileEntry>,
   start: Position? = none,  // the last restart point's
-  appended: AppendedHashes = Map(),
+  appended_hashes: AppendedHashes = Map(),
 }
 
-// A hash of each page that was added past its file's stored end, and so isn't in the journal.
+// What a journal says about a file. Its first `kept` pages stay as they're stored, and the rest are
+// blank, except for two kinds. The journal has the bytes of `pages`, which are in order. And the
+// last `appended_count` went past the file's stored end, where they're durable already.
+pub data FileEntry {
+  file: FileId,
+  kept: PageCount,
+  size: PageCount,
+  pages: List<PageNumber>,
+  appended_count: PageCount = 0,
+}
+
+// A hash of each page that was appended, and so isn't in the journal.
 pub type AppendedHashes = Map<FileId, List<u64>>
 
 RestartPoint is Bytes { is_saved = true }
-Manifest is Bytes { is_saved = true }
+
+Manifest is Bytes {
+  is_saved = true
+  appended_hashes as "appended"
+}
+
+FileEntry is Bytes { appended_count as "appended" }
+
+// Returns the first page that was appended, or the file's size if none was.
+pub fn FileEntry.first_appended(self) -> Int {
+  claim result + @appended_count == @size
+
+  @size - @appended_count
+}
+
+// Returns how many pages the file has for sure, however little of its journal has been installed.
+pub fn FileEntry.durable_size(self) -> PageCount {
+  if @appended_count > 0 { @size } else { @kept }
+}
 
 // A journal that's on the disk. It may be far larger than memory, so its pages stay there.
 pub type Journal {
@@ -95,7 +123,7 @@ pub fn read_restart_point(folder: io.Folder) -> RestartPoint? {
 pub fn save_journal(
   folder: io.Folder,
   manifest: Manifest,
-  contents: concurrent fn(FileChange, [PageNumber]) -> List<u8> fails io.Error | Damaged,
+  contents: concurrent fn(FileEntry, [PageNumber]) -> List<u8> fails io.Error | Damaged,
 ) -> Journal {
   claim if succeeds {
     identical(result.manifest, manifest)
@@ -104,8 +132,8 @@ pub fn save_journal(
 
   page_size = manifest.point.page_size
   var pieces = List<(Size, [PageNumber])>()
-  for i, change in manifest.files {
-    for numbers in change.pages.chunks(piece_size / page_size) { pieces.push((i, numbers)) }
+  for i, entry in manifest.files {
+    for numbers in entry.pages.chunks(piece_size / page_size) { pieces.push((i, numbers)) }
   }
 
   first_block = first_block_of(bytes.encode(manifest))
@@ -127,8 +155,8 @@ pub fn save_journal(
 // damaged.
 pub fn read_journal(folder: io.Folder) -> Journal? {
   journal = try open_journal(folder)
-  for change in journal.manifest.files {
-    for run in journal.runs(change) { _ = journal.read(run) }
+  for entry in journal.manifest.files {
+    for run in journal.runs(entry) { _ = journal.read(run) }
   }
 
   journal
@@ -153,16 +181,16 @@ pub fn latest_position(folder: io.Folder) -> Position? {
 fn Journal.new(take file: io.File, take manifest: Manifest, first_block_size: Size) -> Journal {
   var starts = Map<FileId, Int>(), offset: Int = first_block_size
   var indexes = Map<FileId, Size>()
-  for i, change in manifest.files {
-    indexes[change.file] = i
-    starts[change.file] = offset
-    offset += change.pages.size * (manifest.point.page_size + block_overhead)
+  for i, entry in manifest.files {
+    indexes[entry.file] = i
+    starts[entry.file] = offset
+    offset += entry.pages.size * (manifest.point.page_size + block_overhead)
   }
 
   Journal { manifest, file, starts, indexes }
 }
 
-pub fn Journal.change_to(self, file: FileId) -> read FileChange? {
+pub fn Journal.entry_for(self, file: FileId) -> read FileEntry? {
   @manifest.files[try @indexes.get(file)]
 }
 
@@ -182,8 +210,8 @@ pub fn hash_of(page: [u8]) -> u64 { xxh.xxh64(page) }
 
 // Fails if the checkpoint appended this page with other bytes. Restoring the commit that it started
 // from doesn't undo what another backup did to a file that it created.
-pub fn Journal.check_stored(self, change: FileChange, number: Int, page: [u8]) {
-  hash = @manifest.appended.get(change.file)?.get(number - (change.size - change.appended))
+pub fn Journal.check_stored(self, entry: FileEntry, number: Int, page: [u8]) {
+  hash = @manifest.appended_hashes.get(entry.file)?.get(number - entry.first_appended())
   if hash is some(saved) and saved != hash_of(page) { fail ForeignJournal {} }
 }
 
@@ -191,30 +219,30 @@ pub fn Journal.page_size(self) -> PageSize { @manifest.point.page_size }
 fn Journal.block_size(self) -> Size { @page_size() + block_overhead }
 
 // Divides the pages of one of the manifest's files into runs, each of at most one piece.
-pub fn Journal.runs(self, change: FileChange) -> List<Run> {
+pub fn Journal.runs(self, entry: FileEntry) -> List<Run> {
   // They have just those pages, and each at its own block of the journal.
-  claim result.flat_map(run => run.numbers()) == change.pages
-  claim every run in result { @is_run_of(change, run) }
-  claim every number in change.pages {
+  claim result.flat_map(run => run.numbers()) == entry.pages
+  claim every run in result { @is_run_of(entry, run) }
+  claim every number in entry.pages {
     any run in result { run.has(number) }
   }
 
   var runs = List<Run>()
-  for i, number in change.pages {
-    invariant runs.flat_map(run => run.numbers()) == change.pages[..i]
+  for i, number in entry.pages {
+    invariant runs.flat_map(run => run.numbers()) == entry.pages[..i]
     invariant every k in 0..i {
-      any run in runs { run.has(change.pages[k]) }
+      any run in runs { run.has(entry.pages[k]) }
     }
 
-    invariant every run in runs { @is_run_of(change, run) }
-    invariant if runs.last() is some(run) { @is_run_at(change, run, i - run.count) }
+    invariant every run in runs { @is_run_of(entry, run) }
+    invariant if runs.last() is some(run) { @is_run_at(entry, run, i - run.count) }
 
     if edit runs.last() is some(run)
         and run.first + run.count == number
         and run.count * @page_size() < piece_size {
       run.count += 1
     } else {
-      runs.push(@run_of_one(change, i))
+      runs.push(@run_of_one(entry, i))
     }
   }
 
@@ -224,20 +252,20 @@ pub fn Journal.runs(self, change: FileChange) -> List<Run> {
 pub spec fn Run.has(self, number: Int) -> Bool { @first <= number < @first + @count }
 spec fn Run.numbers(self) -> [Int] { range_list(@first, @first + @count) }
 
-spec fn Journal.is_run_of(self, change: FileChange, run: Run) -> Bool {
-  any i in 0..change.pages.size { @is_run_at(change, run, i) }
+spec fn Journal.is_run_of(self, entry: FileEntry, run: Run) -> Bool {
+  any i in 0..entry.pages.size { @is_run_at(entry, run, i) }
 }
 
 // Whether a run is of the file's listed pages from index `i` on.
-spec fn Journal.is_run_at(self, change: FileChange, run: Run, i: Int) -> Bool {
-  0 <= i < i + run.count <= change.pages.size
-    and (every k in i..i + run.count { change.pages[k] == run.first + k - i })
-    and @starts.get(change.file) is some(start)
+spec fn Journal.is_run_at(self, entry: FileEntry, run: Run, i: Int) -> Bool {
+  0 <= i < i + run.count <= entry.pages.size
+    and (every k in i..i + run.count { entry.pages[k] == run.first + k - i })
+    and @starts.get(entry.file) is some(start)
     and run.offset == start + i * @block_size()
 }
 
-fn Journal.run_of_one(self, change: FileChange, i: Size) -> Run {
-  Run { first: change.pages[i], count: 1, offset: @starts[change.file] + i * @block_size() }
+fn Journal.run_of_one(self, entry: FileEntry, i: Size) -> Run {
+  Run { first: entry.pages[i], count: 1, offset: @starts[entry.file] + i * @block_size() }
 }
 
 // Returns a run's pages, end to end.
@@ -255,14 +283,12 @@ pub fn Journal.read(self, run: Run) -> List<u8> {
 }
 
 // Returns a page of one of the manifest's files, or none if it isn't listed.
-pub fn Journal.page(self, change: FileChange, number: PageNumber) -> List<u8>? {
-  claim if succeeds and change.pages.is_sorted() {
-    (result is not none) == change.pages.has(number)
-  }
+pub fn Journal.page(self, entry: FileEntry, number: PageNumber) -> List<u8>? {
+  claim if succeeds and entry.pages.is_sorted() { (result is not none) == entry.pages.has(number) }
 
-  i = change.pages.partition_point(it => it < number)
-  if change.pages.get(i) != number { return none }
-  @read(@run_of_one(change, i))
+  i = entry.pages.partition_point(it => it < number)
+  if entry.pages.get(i) != number { return none }
+  @read(@run_of_one(entry, i))
 }
 
 fn first_block_of(encoded: [u8]) -> List<u8> {

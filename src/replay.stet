@@ -3,7 +3,7 @@ import io
 import parallel
 import tasks
 import ./buffer { Buffer }
-import ./checkpoint { Damaged, Manifest, RestartPoint }
+import ./checkpoint { Damaged, RestartPoint }
 import ./database { Database }
 import ./gate
 import ./growth { Growth, MaxGrowth, leads_in_turn }
@@ -12,7 +12,7 @@ import ./log_file { LogError }
 import ./log_format { Position, typical_record_size }
 import ./records { PageSize, Record }
 import ./report { Report }
-import ./store { Store }
+import ./store { Checkpoint, Store }
 import ./window { Window }
 import ./work { ShardCount }
 
@@ -344,7 +344,7 @@ fn Replay.save(edit self) {
   files = @buffer.changes()
   sizes = buffer.sizes_after(files, @buffer.stored_sizes)
   point = RestartPoint { page_size: @page_size, position: @applied, sizes }
-  next = Manifest { point, files, start: @saved }
+  next = Checkpoint { start: @saved, point, files }
   @store.save(@buffer.stored_sizes, next, (page, edit bytes) => @buffer.update(page, edit bytes))
   @buffer = Buffer(@settings.shards(), @page_size, point.sizes)
   @saved = @applied

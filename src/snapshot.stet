@@ -1,7 +1,6 @@
 // Reading a standby. It changes nothing, so it works even if replay has stopped on a full disk.
 import io
-import ./buffer { FileChange }
-import ./checkpoint { Damaged, ForeignJournal, Journal, RestartPoint, piece_size }
+import ./checkpoint { Damaged, FileEntry, ForeignJournal, Journal, RestartPoint, piece_size }
 import ./gate
 import ./pages
 import ./records { FileId, PageId, PageNumber }
@@ -124,21 +123,21 @@ fn Snapshot.is_overtaken(self) -> Bool {
 pub fn Snapshot.page(self, page: PageId) -> List<u8>? {
   if page.number >= try @visible.sizes.get(page.file) { return none }
 
-  change = @change_to(page.file)
-  if change is some(it) and @journaled(it, page.number) is some(bytes) { return bytes }
+  entry = @entry_for(page.file)
+  if entry is some(it) and @journaled(it, page.number) is some(bytes) { return bytes }
 
   stored = @store.read_pages(page.file, [page.number], @visible.page_size)
-  @check_stored(change, page.number, stored)
+  @check_stored(entry, page.number, stored)
   stored
 }
 
 // Passes on all of a file's pages, in order and a piece at a time. Fails if it has lost any.
 pub fn Snapshot.read_file<E>(self, id: FileId, add: fn([u8]) fails E) {
-  (size, page_size, change) = (@visible.sizes[id], @visible.page_size, @change_to(id))
-  stored = if change is some(it) { store.durable_size(it) } else { size }
+  (size, page_size, entry) = (@visible.sizes[id], @visible.page_size, @entry_for(id))
+  stored = if entry is some(it) { it.durable_size() } else { size }
 
   // A journal may name a file that isn't there yet.
-  file = if stored == 0 and change is not none { none } else { some(@store.open_file(id)) }
+  file = if stored == 0 and entry is not none { none } else { some(@store.open_file(id)) }
 
   at_once = min(size, piece_size / page_size)
   var piece = List.filled(at_once * page_size, u8(0)), first = 0
@@ -150,10 +149,10 @@ pub fn Snapshot.read_file<E>(self, id: FileId, add: fn([u8]) fails E) {
     }
 
     for i in 0..count {
-      if change is some(it) and @journaled(it, u32(first + i)) is some(bytes) {
+      if entry is some(it) and @journaled(it, u32(first + i)) is some(bytes) {
         piece.chunk(i, page_size).copy_from(bytes)
       } else {
-        @check_stored(change, first + i, piece.chunk(i, page_size))
+        @check_stored(entry, first + i, piece.chunk(i, page_size))
       }
     }
 
@@ -162,19 +161,19 @@ pub fn Snapshot.read_file<E>(self, id: FileId, add: fn([u8]) fails E) {
   }
 }
 
-fn Snapshot.change_to(self, file: FileId) -> read FileChange? {
+fn Snapshot.entry_for(self, file: FileId) -> read FileEntry? {
   journal = try @journal
-  journal.change_to(file)
+  journal.entry_for(file)
 }
 
-fn Snapshot.check_stored(self, change: read FileChange?, number: Int, page: [u8]) {
-  if @journal is some(journal) and change is some(it) { journal.check_stored(it, number, page) }
+fn Snapshot.check_stored(self, entry: read FileEntry?, number: Int, page: [u8]) {
+  if @journal is some(journal) and entry is some(it) { journal.check_stored(it, number, page) }
 }
 
 // Returns a page as the journal leaves it, or none if the file has it right already.
-fn Snapshot.journaled(self, change: FileChange, number: PageNumber) -> List<u8>? {
+fn Snapshot.journaled(self, entry: FileEntry, number: PageNumber) -> List<u8>? {
   journal = try @journal
-  if journal.page(change, number) is some(bytes) { return bytes }
-  is_blank = change.kept <= number < change.size - change.appended
+  if journal.page(entry, number) is some(bytes) { return bytes }
+  is_blank = entry.kept <= number < entry.first_appended()
   if is_blank { pages.blank(@visible.page_size) } else { none }
 }

@@ -16,9 +16,11 @@ import io
 import tasks
 import ./buffer { FileChange }
 import ./checkpoint {
-  AppendedHashes, Damaged, ForeignJournal, Journal, Manifest, RestartPoint, Run, piece_size,
+  AppendedHashes, Damaged, FileEntry, ForeignJournal, Journal, Manifest, RestartPoint, Run,
+  piece_size,
 }
 import ./draft { Image }
+import ./log_format { Position }
 import ./pages
 import ./records { FileId, PageCount, PageId, PageNumber, PageSize }
 
@@ -30,6 +32,9 @@ const report_name = "report"
 // It keeps the folder open, so all that it does stays in one standby, even if another gets its
 // name.
 pub type Store { pub readonly folder: io.Folder }
+
+// The changes that take the files from the restart point at `start` to the next one.
+pub data Checkpoint { start: Position, point: RestartPoint, files: List<FileChange> }
 
 pub data NoRestartPoint {}
 
@@ -116,13 +121,14 @@ fn Store.drop_pages_past(self, point: RestartPoint) {
 pub fn Store.save(
   self,
   stored_sizes: Map<FileId, PageCount>,
-  next: Manifest,
+  next: Checkpoint,
   update: concurrent fn(PageId, edit [u8]),
 ) {
   // The restart point moves only after every changed page has been written, and its file synced.
   claim before checkpoint.save_restart_point(_, _) {
     every change in next.files {
-      @is_synced(change.file) and @are_written(change, next.point.page_size)
+      @is_synced(change.file)
+        and @are_written(change.file, change.pages, change.size, next.point.page_size)
     }
   }
 
@@ -155,12 +161,12 @@ fn Store.save_journal(
   }
 
   page_size = manifest.point.page_size
-  checkpoint.save_journal(@folder, manifest, (change, numbers) => {
-    kept = numbers[..numbers.partition_point(number => number < change.kept)]
-    var contents = @read_pages(change.file, kept, page_size)
+  checkpoint.save_journal(@folder, manifest, (entry, numbers) => {
+    kept = numbers[..numbers.partition_point(number => number < entry.kept)]
+    var contents = @read_pages(entry.file, kept, page_size)
     contents.grow_to(numbers.size * page_size, 0)
     for i, number in numbers {
-      update(PageId { file: change.file, number }, edit contents.chunk(i, page_size))
+      update(PageId { file: entry.file, number }, edit contents.chunk(i, page_size))
     }
 
     contents
@@ -172,13 +178,14 @@ fn Store.install(self, journal: Journal) {
   claim before io.Folder.sync(_, _) { Store.update_files returned _ }
   claim before checkpoint.save_restart_point(_, _) {
     io.Folder.sync(_, pages_name) returned _
-      and every change in journal.manifest.files { Store.update_file(_, _, change, _) returned _ }
+      and every entry in journal.manifest.files { Store.update_file(_, _, entry, _) returned _ }
   }
 
   claim before checkpoint.save_restart_point(_, point) { identical(point, journal.manifest.point) }
   claim before checkpoint.save_restart_point(_, _) {
-    every change in journal.manifest.files {
-      @is_synced(change.file) and @are_written(change, journal.page_size())
+    every entry in journal.manifest.files {
+      @is_synced(entry.file)
+        and @are_written(entry.file, entry.pages, entry.size, journal.page_size())
     }
   }
 
@@ -196,30 +203,29 @@ fn Store.install(self, journal: Journal) {
 fn Store.update_files(self, journal: Journal) {
   spec files = journal.manifest.files
   claim if succeeds {
-    every change in files { Store.update_file(_, _, change, _) returned _ }
+    every entry in files { Store.update_file(_, _, entry, _) returned _ }
   }
 
   claim if succeeds {
-    every change in files { @is_synced(change.file) }
+    every entry in files { @is_synced(entry.file) }
   }
 
   claim if succeeds {
-    every change in files { @are_written(change, journal.page_size()) }
+    every entry in files {
+      @are_written(entry.file, entry.pages, entry.size, journal.page_size())
+    }
   }
 
-  _ = cores.map(
-    journal.manifest.files,
-    change => @update_file(journal, change, journal.runs(change)),
-  )
+  _ = cores.map(journal.manifest.files, entry => @update_file(journal, entry, journal.runs(entry)))
 }
 
-fn Store.update_file(self, journal: Journal, change: FileChange, runs: [Run]) {
-  proved require every number in change.pages {
+fn Store.update_file(self, journal: Journal, entry: FileEntry, runs: [Run]) {
+  proved require every number in entry.pages {
     any run in runs { run.has(number) }
   }
 
   // It succeeds only if a sync did, and nothing is written after that.
-  claim if succeeds { @is_synced(change.file) }
+  claim if succeeds { @is_synced(entry.file) }
   claim before io.File.write_at(_, _, _) { not io.File.sync called }
   claim before io.File.resize(_, _) { not io.File.sync called }
   claim if succeeds {
@@ -232,37 +238,39 @@ fn Store.update_file(self, journal: Journal, change: FileChange, runs: [Run]) {
   }
 
   // Every changed page goes to the right file.
-  claim before io.File.write_at(file, _, _) { @is_name_of(change.file, file.name) }
-  claim if succeeds { @are_written(change, journal.page_size()) }
+  claim before io.File.write_at(file, _, _) { @is_name_of(entry.file, file.name) }
+  claim if succeeds {
+    @are_written(entry.file, entry.pages, entry.size, journal.page_size())
+  }
 
   // So does every page that was cut off and has come back, even a blank one.
   claim if succeeds {
-    every number in change.kept..change.size - change.appended {
-      @is_written(change.file, number, journal.page_size())
+    every number in entry.kept..entry.first_appended() {
+      @is_written(entry.file, number, journal.page_size())
     }
   }
 
   page_size = journal.page_size()
-  file = @folder.open_to_write(file_name(change.file), durable: false)
-  if file.size() < durable_size(change) * page_size { fail Damaged { file: file.name } }
+  file = @folder.open_to_write(file_name(entry.file), durable: false)
+  if file.size() < entry.durable_size() * page_size { fail Damaged { file: file.name } }
 
   // Besides a truncation's pages, this drops those that an interrupted try added. If its sync
   // failed, writing over them wouldn't make them durable.
-  if change.appended == 0 { file.resize(change.kept * page_size) }
+  if entry.appended_count == 0 { file.resize(entry.kept * page_size) }
 
-  var written: Int = change.kept
+  var written: Int = entry.kept
   for run in runs {
-    invariant every number in change.kept..written { @is_written(change.file, number, page_size) }
+    invariant every number in entry.kept..written { @is_written(entry.file, number, page_size) }
 
     write_blanks(file, written, run.first, page_size)
 
     // Without this step and the next, the proof takes a long search.
-    prove every number in written..run.first { @is_written(change.file, number, page_size) }
+    prove every number in written..run.first { @is_written(entry.file, number, page_size) }
     file.write_at(Int(run.first) * page_size, journal.read(run))
 
     // One write covers the whole run.
     prove every number in Int(run.first)..run.first + run.count {
-      @is_written(change.file, number, page_size)
+      @is_written(entry.file, number, page_size)
     }
 
     written = max(written, run.first + run.count)
@@ -270,17 +278,12 @@ fn Store.update_file(self, journal: Journal, change: FileChange, runs: [Run]) {
 
   prove every run in runs {
     every number in Int(run.first)..run.first + run.count {
-      @is_written(change.file, number, journal.page_size())
+      @is_written(entry.file, number, journal.page_size())
     }
   }
 
-  write_blanks(file, written, change.size - change.appended, page_size)
+  write_blanks(file, written, entry.first_appended(), page_size)
   file.sync()
-}
-
-// Returns how many pages a file has for sure, however little of its journal has been installed.
-pub fn durable_size(change: FileChange) -> PageCount {
-  if change.appended > 0 { change.size } else { change.kept }
 }
 
 // A file can't be left with holes. If a later checkpoint wrote into one and its sync failed, only
@@ -315,9 +318,16 @@ pub spec fn is_at_either_end(restart: RestartPoint, manifest: Manifest) -> Bool 
     or (manifest.start is none and restart.position.commit < manifest.point.position.commit)
 }
 
-spec fn Store.are_written(self, change: FileChange, page_size: Int) -> Bool {
-  every number in change.pages {
-    if number < change.size { @is_written(change.file, number, page_size) }
+// Whether writes have covered those of a file's listed pages that are within its size.
+spec fn Store.are_written(
+  self,
+  id: FileId,
+  listed: [PageNumber],
+  size: Int,
+  page_size: Int,
+) -> Bool {
+  every number in listed {
+    if number < size { @is_written(id, number, page_size) }
   }
 }
 

@@ -1,6 +1,6 @@
 import codec
 import system { FakeDisk }
-import ./log_format { Position, header_size }
+import ./log_format { header_size }
 
 with Fs, Disk, FileInfo, FileControl = FakeDisk.new()
 
@@ -14,25 +14,27 @@ fn point_at(commit: Size, pages: u8) -> RestartPoint {
 }
 
 // A checkpoint of file 7, and the letter that fills each of its pages afterward.
-data Checkpoint { point: RestartPoint, change: FileChange, letters: List<u8> }
+data Lettered { point: RestartPoint, change: FileChange, letters: List<u8> }
 
-fn Store.save_letters(self, next: Checkpoint) {
+fn Store.save_letters(self, next: Lettered) {
   stored = @restart_point() else panic("the store has been recovered")
-  @save(stored.sizes, Manifest { point: next.point, files: [next.change] }, (page, edit bytes) => {
-    bytes.fill(next.letters[page.number])
-  })
+  saved = Checkpoint { start: stored.position, point: next.point, files: [next.change] }
+  @save(stored.sizes, saved, (page, edit bytes) => bytes.fill(next.letters[page.number]))
 }
 
-fn first() -> Checkpoint {
+fn first() -> Lettered {
   change = FileChange { file: 7, kept: 0, size: 3, pages: [0, 1, 2] }
-  Checkpoint { point: point_at(1, 3), change, letters: ['a', 'a', 'a'] }
+  Lettered { point: point_at(1, 3), change, letters: ['a', 'a', 'a'] }
 }
 
 // The file is cut to two pages, and then grows again.
-fn second() -> Checkpoint {
+fn second() -> Lettered {
   change = FileChange { file: 7, kept: 2, size: 4, pages: [0, 3] }
-  Checkpoint { point: point_at(2, 4), change, letters: ['b', 'a', 0, 'c'] }
+  Lettered { point: point_at(2, 4), change, letters: ['b', 'a', 0, 'c'] }
 }
+
+// The second checkpoint's change, as it would be if the journal had all of its pages.
+fn second_entry() -> FileEntry { FileEntry { file: 7, kept: 2, size: 4, pages: [0, 3] } }
 
 fn store_after_first() -> Store {
   store = Store.create("standby")
@@ -107,7 +109,7 @@ test "so is a page that was written into a gap in its file" {
   store = store_after_first()
   store.save_letters(second())
   change = FileChange { file: 7, kept: 4, size: 4, pages: [2] }
-  third = Checkpoint { point: point_at(3, 4), change, letters: ['b', 'a', 'd', 'c'] }
+  third = Lettered { point: point_at(3, 4), change, letters: ['b', 'a', 'd', 'c'] }
   Disk.syncs_before_failure = each(3..6)
   expect store.save_letters(third) fails io.Error { .. }
   Disk.syncs_before_failure = none
@@ -121,7 +123,7 @@ test "a damaged journal or restart point is refused" {
   store = store_after_first()
   name = each("journal", "restart")
   if name == "journal" {
-    manifest = Manifest { point: second().point, files: [second().change] }
+    manifest = Manifest { point: second().point, files: [second_entry()] }
     _ = checkpoint.save_journal(
       store.folder,
       manifest,
@@ -143,7 +145,7 @@ test "a file that has lost pages isn't taken to be blank" {
   expect store.save_letters(second()) fails Damaged { .. }
 
   change = FileChange { file: 7, kept: 3, size: 3, pages: [0] }
-  same_size = Checkpoint { point: point_at(2, 3), change, letters: ['b', 'a', 'a'] }
+  same_size = Lettered { point: point_at(2, 3), change, letters: ['b', 'a', 'a'] }
   expect store.save_letters(same_size) fails Damaged { .. }
   expect io.read("standby/pages/7") == filled('a')
 }
@@ -157,7 +159,7 @@ test "pages with no restart point aren't overwritten" {
 test "a journal isn't installed if any page that its checkpoint appended has changed" {
   _ = store_after_first()
   size = 3 + 2 * piece_size / page_size + 1
-  next = Checkpoint {
+  next = Lettered {
     point: point_at(2, u8(size)),
     change: FileChange { file: 7, kept: 3, size, pages: [] },
     letters: List.filled_by(size, number => u8(number)),
@@ -186,7 +188,7 @@ test "a journal isn't installed without a restart point to check it against" {
   store = store_after_first()
   manifest = Manifest {
     point: second().point,
-    files: [second().change],
+    files: [second_entry()],
     start: first().point.position,
   }
 
@@ -236,7 +238,7 @@ test "a checkpoint of many pieces, with gaps between its pages" {
     for number in pages { letters[number] = u8(number + commit + 1) }
 
     change = FileChange { file: 7, kept, size: 200, pages }
-    store.save_letters(Checkpoint { point: point_at(commit + 2, 200), change, letters })
+    store.save_letters(Lettered { point: point_at(commit + 2, 200), change, letters })
     expect io.read("standby/pages/7") == letters.flat_map(filled)
   }
 }
@@ -252,7 +254,7 @@ test "a journal with more pieces than are prepared at once" {
     }
 
     letters = pages.map(number => u8((number + commit) % 251))
-    store.save_letters(Checkpoint {
+    store.save_letters(Lettered {
       point,
       change: FileChange { file: 7, kept, size, pages },
       letters,
@@ -264,7 +266,7 @@ test "a journal with more pieces than are prepared at once" {
 
 test "pages that a journal adds are durable, even if a sync of them failed at first" {
   store = store_after_first()
-  manifest = Manifest { point: second().point, files: [second().change] }
+  manifest = Manifest { point: second().point, files: [second_entry()] }
   _ = store.save_journal(manifest, (page, edit bytes) => bytes.fill(second().letters[page.number]))
   Disk.syncs_before_failure = each(0..4)
   expect reopened().recover(point_at(0, 0)) fails io.Error { .. }

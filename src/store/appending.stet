@@ -121,7 +121,7 @@ fn Store.append(
 
 // Returns what's left for the journal.
 fn after_appending(
-  next: Manifest,
+  next: Checkpoint,
   stored_sizes: Map<FileId, PageCount>,
   take hashes: AppendedHashes,
 ) -> Manifest {
@@ -129,7 +129,7 @@ fn after_appending(
   claim result.files.size == next.files.size
   claim every i, change in next.files {
     result.files[i].kept == change.kept
-      and result.files[i].appended == max(change.size - stored_size(stored_sizes, change), 0)
+      and result.files[i].appended_count == max(change.size - stored_size(stored_sizes, change), 0)
   }
 
   claim every i, change in next.files {
@@ -141,9 +141,14 @@ fn after_appending(
 
   files = next.files.map(change => {
     stored = stored_size(stored_sizes, change)
-    appended = max(change.size - stored, 0)
-    FileChange { ..change, pages: change.pages.filter(number => number < stored), appended }
+    FileEntry {
+      file: change.file,
+      kept: change.kept,
+      size: change.size,
+      pages: change.pages.filter(number => number < stored),
+      appended_count: max(change.size - stored, 0),
+    }
   })
 
-  Manifest { ..next, files, appended: hashes }
+  Manifest { point: next.point, files, start: next.start, appended_hashes: hashes }
 }

@@ -37,12 +37,12 @@ fn Store.check_is_new(self) {
 pub fn Store.check_files(self, restart: RestartPoint, interrupted: Journal?) {
   var unchanged = copy restart.sizes
   if interrupted is some(journal) {
-    for change in journal.manifest.files {
-      _ = unchanged.swap_remove(change.file)
-      size = durable_size(change)
-      if size == 0 and not @folder.exists(file_name(change.file)) { continue }
-      @check_length(change.file, size * restart.page_size)
-      if change.appended > 0 { @check_appended(journal, change) }
+    for entry in journal.manifest.files {
+      _ = unchanged.swap_remove(entry.file)
+      size = entry.durable_size()
+      if size == 0 and not @folder.exists(file_name(entry.file)) { continue }
+      @check_length(entry.file, size * restart.page_size)
+      if entry.appended_count > 0 { @check_appended(journal, entry) }
     }
   }
 
@@ -55,15 +55,15 @@ fn Store.check_length(self, id: FileId, least: Int) {
   if not is_whole { fail Damaged { file: @folder.name_of(name) } }
 }
 
-fn Store.check_appended(self, journal: Journal, change: FileChange) {
-  (file, page_size) = (@open_file(change.file), journal.page_size())
+fn Store.check_appended(self, journal: Journal, entry: FileEntry) {
+  (file, page_size) = (@open_file(entry.file), journal.page_size())
   at_once = piece_size / page_size
-  for first in change.size - change.appended..change.size by at_once {
-    count = min(at_once, change.size - first)
+  for first in entry.first_appended()..entry.size by at_once {
+    count = min(at_once, entry.size - first)
     piece = file.read_exact(first * page_size, count * page_size)
       else fail Damaged { file: file.name }
     for i in 0..count {
-      journal.check_stored(change, first + i, piece.chunk(i, page_size))
+      journal.check_stored(entry, first + i, piece.chunk(i, page_size))
     }
   }
 }
