@@ -70,12 +70,10 @@ pub fn FileEntry.durable_size(self) -> PageCount {
 }
 
 // A journal that's on the disk. It may be far larger than memory, so its pages stay there.
-pub type Journal {
-  pub readonly manifest: Manifest,
-  file: io.File,
-  starts: Map<FileId, Int>,    // where each file's blocks begin
-  indexes: Map<FileId, Size>,  // where each file is in the manifest
-}
+pub type Journal { pub readonly manifest: Manifest, file: io.File, places: Map<FileId, Place> }
+
+// Where a file's entry is in the manifest, and where its pages' blocks begin in the journal.
+data Place { index: Size, offset: Int }
 
 // Neighboring pages of one file, whose blocks begin at `offset` in the journal.
 pub data Run { first: PageNumber, count: Size, offset: Int }
@@ -179,19 +177,18 @@ pub fn latest_position(folder: io.Folder) -> Position? {
 }
 
 fn Journal.new(take file: io.File, take manifest: Manifest, first_block_size: Size) -> Journal {
-  var starts = Map<FileId, Int>(), offset: Int = first_block_size
-  var indexes = Map<FileId, Size>()
-  for i, entry in manifest.files {
-    indexes[entry.file] = i
-    starts[entry.file] = offset
+  var places = Map<FileId, Place>(), offset: Int = first_block_size
+  for index, entry in manifest.files {
+    places[entry.file] = Place { index, offset }
     offset += entry.pages.size * (manifest.point.page_size + block_overhead)
   }
 
-  Journal { manifest, file, starts, indexes }
+  Journal { manifest, file, places }
 }
 
 pub fn Journal.entry_for(self, file: FileId) -> read FileEntry? {
-  @manifest.files[try @indexes.get(file)]
+  place = try @places.get(file)
+  @manifest.files[place.index]
 }
 
 // A journal only gives a commit's pages if it's laid over those that its checkpoint started from or
@@ -260,12 +257,12 @@ spec fn Journal.is_run_of(self, entry: FileEntry, run: Run) -> Bool {
 spec fn Journal.is_run_at(self, entry: FileEntry, run: Run, i: Int) -> Bool {
   0 <= i < i + run.count <= entry.pages.size
     and (every k in i..i + run.count { entry.pages[k] == run.first + k - i })
-    and @starts.get(entry.file) is some(start)
-    and run.offset == start + i * @block_size()
+    and @places.get(entry.file) is some(place)
+    and run.offset == place.offset + i * @block_size()
 }
 
 fn Journal.run_of_one(self, entry: FileEntry, i: Size) -> Run {
-  Run { first: entry.pages[i], count: 1, offset: @starts[entry.file] + i * @block_size() }
+  Run { first: entry.pages[i], count: 1, offset: @places[entry.file].offset + i * @block_size() }
 }
 
 // Returns a run's pages, end to end.
