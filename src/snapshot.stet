@@ -1,9 +1,10 @@
 // Reading a standby. It changes nothing, so it works even if replay has stopped on a full disk.
 import io
-import ./checkpoint { Damaged, FileEntry, ForeignJournal, Journal, RestartPoint, piece_size }
+import ./checkpoint { Damaged, ForeignJournal, Journal, RestartPoint, piece_size }
 import ./gate
+import ./overlay { Overlay }
 import ./pages
-import ./records { FileId, PageId, PageNumber }
+import ./records { FileId, PageId }
 import ./store { Store }
 
 // The standby at the end of one commit.
@@ -123,21 +124,24 @@ fn Snapshot.is_overtaken(self) -> Bool {
 pub fn Snapshot.page(self, page: PageId) -> List<u8>? {
   if page.number >= try @visible.sizes.get(page.file) { return none }
 
-  entry = @entry_for(page.file)
-  if entry is some(it) and @journaled(it, page.number) is some(bytes) { return bytes }
+  overlay = @overlay_for(page.file)
+  var bytes = if overlay is some(it) and it.replaces(page.number) {
+    pages.blank(@visible.page_size)  // The file may not have it.
+  } else {
+    @store.read_pages(page.file, [page.number], @visible.page_size)
+  }
 
-  stored = @store.read_pages(page.file, [page.number], @visible.page_size)
-  @check_stored(entry, page.number, stored)
-  stored
+  if overlay is some(it) { it.lay_over(page.number, edit bytes) }
+  bytes
 }
 
 // Passes on all of a file's pages, in order and a piece at a time. Fails if it has lost any.
 pub fn Snapshot.read_file<E>(self, id: FileId, add: fn([u8]) fails E) {
-  (size, page_size, entry) = (@visible.sizes[id], @visible.page_size, @entry_for(id))
-  stored = if entry is some(it) { it.durable_size() } else { size }
+  (size, page_size, overlay) = (@visible.sizes[id], @visible.page_size, @overlay_for(id))
+  stored = overlay?.entry.durable_size() else size
 
   // A journal may name a file that isn't there yet.
-  file = if stored == 0 and entry is not none { none } else { some(@store.open_file(id)) }
+  file = if stored == 0 and overlay is not none { none } else { some(@store.open_file(id)) }
 
   at_once = min(size, piece_size / page_size)
   var piece = List.filled(at_once * page_size, u8(0)), first = 0
@@ -148,32 +152,10 @@ pub fn Snapshot.read_file<E>(self, id: FileId, add: fn([u8]) fails E) {
       fail Damaged { file: found.name }
     }
 
-    for i in 0..count {
-      if entry is some(it) and @journaled(it, u32(first + i)) is some(bytes) {
-        piece.chunk(i, page_size).copy_from(bytes)
-      } else {
-        @check_stored(entry, first + i, piece.chunk(i, page_size))
-      }
-    }
-
+    if overlay is some(it) { it.lay_over(first, edit piece[..count * page_size]) }
     add(piece[..count * page_size])
     first += count
   }
 }
 
-fn Snapshot.entry_for(self, file: FileId) -> read FileEntry? {
-  journal = try @journal
-  journal.entry_for(file)
-}
-
-fn Snapshot.check_stored(self, entry: read FileEntry?, number: Int, page: [u8]) {
-  if @journal is some(journal) and entry is some(it) { journal.check_stored(it, number, page) }
-}
-
-// Returns a page as the journal leaves it, or none if the file has it right already.
-fn Snapshot.journaled(self, entry: FileEntry, number: PageNumber) -> List<u8>? {
-  journal = try @journal
-  if journal.page(entry, number) is some(bytes) { return bytes }
-  is_blank = entry.kept <= number < entry.first_appended()
-  if is_blank { pages.blank(@visible.page_size) } else { none }
-}
+fn Snapshot.overlay_for(self, file: FileId) -> Overlay? { Overlay.of(try @journal, file) }
