@@ -3,6 +3,7 @@ import file_details
 import random
 import system { FakeDisk }
 import unix
+import ./fixtures { standby_files }
 import ./output
 import ./records { PageId, Record }
 import ./replay
@@ -12,7 +13,8 @@ with Fs, Disk, FileInfo, FileControl = FakeDisk.new(), Process = unix.FakeProces
 
 const last_commit = 4
 
-fn sample(seed: Int) -> List<List<Record>> {
+// With few pages, most checkpoints change some that another has changed.
+fn random_history(seed: Int) -> List<List<Record>> {
   serial.random_commits(seed, last_commit, records: 4, pages: 3)
 }
 
@@ -55,12 +57,6 @@ fn restore(commits: [List<Record>]) {
   }
 }
 
-fn files_of(standby: Path) -> Files {
-  Map.of(io.list_names("{standby}/pages"), name => {
-    (records.parse_u32(name) else panic("it's a number"), io.read("{standby}/pages/{name}"))
-  })
-}
-
 // Returns false if the command fails, and expects it to have changed nothing then.
 fn is_accepted<E>(command: fn() fails E) -> Bool {
   before = copy Fs.files
@@ -82,11 +78,11 @@ fn try_every_command(commits: [List<Record>]) -> List<Bool> {
     }),
     is_accepted(() => {
       commit = run("site", "copy")
-      expect files_of("copy") == serial.replay(commits[..commit])
+      expect standby_files(Fs.files, "copy") == serial.replay(commits[..commit])
     }),
     is_accepted(() => {
       replay_until("log", "site", last_commit)
-      expect files_of("site") == serial.replay(commits)
+      expect standby_files(Fs.files, "site") == serial.replay(commits)
     }),
   ]
 }
@@ -104,7 +100,7 @@ fn check_pages(standby: Snapshot, commits: [List<Record>]) -> Text {
 
 // Copies a backup of any commit over site, usually this database's, and returns its commits.
 fn restore_any(edit rng: random.Rng, ours: [List<Record>]) -> List<List<Record>> {
-  history = if rng.below(4) == 0 { sample(rng.below(1000)) } else { copy ours }
+  history = if rng.below(4) == 0 { random_history(rng.below(1000)) } else { copy ours }
   restored = copy history[..rng.below(last_commit + 1)]
   restore(restored)
   restored
@@ -113,7 +109,7 @@ fn restore_any(edit rng: random.Rng, ours: [List<Record>]) -> List<List<Record>>
 // Returns whether site has lost a page that `later` has and `earlier` doesn't, or has other bytes
 // there. A checkpoint writes such pages straight to the files, so its journal can't mend them.
 fn has_spoiled_added_pages(earlier: Files, later: Files) -> Bool {
-  found = files_of("site")
+  found = standby_files(Fs.files, "site")
   later.any((file, bytes) => {
     had = earlier.get(file)?.size else 0
     bytes.size > had and found.get(file)?.slice(had, bytes.size) != bytes[had..]
@@ -124,7 +120,7 @@ test "whatever backups are copied over a crashed standby, its pages are the sour
   seed: Int,
 ) {
   var rng = random.new(seed)
-  ours = sample(seed)
+  ours = random_history(seed)
   from = rng.below(last_commit)
   to = rng.between(from + 1, last_commit)
   io.save("log", serial.log_of(ours))
@@ -143,17 +139,17 @@ test "whatever backups are copied over a crashed standby, its pages are the sour
 
 // ## Hard links
 
-fn names_in(standby: io.Folder) -> List<Text> {
+fn files_below(standby: io.Folder) -> List<Text> {
   standby.walk(_ => true).filter(entry => entry.stat.kind == :file).map(entry => copy entry.name)
 }
 
 fn contents_of(standby: io.Folder) -> Map<Text, List<u8>> {
-  Map.of(names_in(standby), name => (copy name, standby.read(name)))
+  Map.of(files_below(standby), name => (copy name, standby.read(name)))
 }
 
 test "whichever files two standbys share, replaying one never changes the other" (seed: Int) {
   var rng = random.new(seed)
-  commits = sample(seed)
+  commits = random_history(seed)
   io.save("log", serial.log_of(commits))
   replay_until("log", "first", rng.below(last_commit))
   Disk.failing_changes = [rng.below(30)]
@@ -164,7 +160,7 @@ test "whichever files two standbys share, replaying one never changes the other"
   (top, first) = (io.Folder.open_to_edit("."), io.Folder.open_to_read("first"))
   top.make_folders("site/pages")
   var shares_pages = false
-  for name in names_in(first) {
+  for name in files_below(first) {
     if rng.below(3) == 0 {
       file_details.make_hard_link_in(top, "first/{name}", "site/{name}")
       if name.starts_with("pages/") { shares_pages = true }

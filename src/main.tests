@@ -8,9 +8,10 @@ import server/scenarios {
   CommandResult, check_concurrent, main_host, power_loss, read_file_bytes, remove_file, run_command,
   set_disk_fault, start_command, wait, write_file,
 }
+import ./fixtures { sample, sample_pages, standby_files }
 import ./log_format { header_size }
 import ./records { Move, PageId, Record }
-import ./serial { Files, log_of }
+import ./serial { log_of }
 
 with scenarios
 
@@ -56,23 +57,10 @@ test "a script's record can't pass the end of its page" {
 
 // ## Replay
 
-fn standby_files(folder: Str = "standby") -> Files {
-  var files = Files()
-  for file in [u32(0), 1] {
-    if read_file_bytes("{folder}/pages/{file}") is some(bytes) { files[file] = bytes }
-  }
-
-  files
-}
+fn disk_files() -> Map<Text, List<u8>> { main_host().edit_disk(disk => disk.files) }
 
 fn replayed_to(commit: Int) -> CommandResult {
   CommandResult { stdout: "replayed to commit {commit}\n" }
-}
-
-const world_pages = 4
-
-fn sample(seed: Int, count: Size) -> List<List<Record>> {
-  serial.random_commits(seed, count, records: 8, pages: world_pages)
 }
 
 type FewWorkers = Int where 1 <= it <= 9
@@ -92,12 +80,12 @@ test "the files match serial replay's, however the log arrives" (
     write_file("log", log[..arrived])
     command = "replay log standby --buffer-pages {buffer_pages} --workers"
     expect run_command("{command} {workers.0}") == replayed_to(whole)
-    expect standby_files() == serial.replay(commits[..whole])
+    expect standby_files(disk_files()) == serial.replay(commits[..whole])
 
     write_file("log", log)
     for _ in 0..2 {
       expect run_command("{command} {workers.1}") == replayed_to(10)
-      expect standby_files() == serial.replay(commits)
+      expect standby_files(disk_files()) == serial.replay(commits)
     }
   })
 }
@@ -110,9 +98,9 @@ test "whatever fails, the next replay loses nothing and repeats nothing" {
     if first.exit_code != 0 { expect run_command("replay log standby") == replayed_to(4) }
 
     power_loss()
-    expect standby_files() == serial.replay(commits)
+    expect standby_files(disk_files()) == serial.replay(commits)
     expect run_command("replay log standby") == replayed_to(4)
-    expect standby_files() == serial.replay(commits)
+    expect standby_files(disk_files()) == serial.replay(commits)
   })
 }
 
@@ -130,12 +118,12 @@ test "replay stops at damage, and goes on once the log is mended" {
     write_file("log", damaged)
     expect run_command("replay log standby")
       == refusal("commit 3, at byte {offset} of the log, is damaged: {reason}")
-    expect standby_files() == serial.replay(commits[..2])
+    expect standby_files(disk_files()) == serial.replay(commits[..2])
     expect run_command("replay log standby --until 2") == replayed_to(2)
 
     write_file("log", log_of(commits))
     expect run_command("replay log standby") == replayed_to(4)
-    expect standby_files() == serial.replay(commits)
+    expect standby_files(disk_files()) == serial.replay(commits)
   })
 }
 
@@ -143,7 +131,7 @@ test "another database's log is refused" {
   with_tool(() => {
     _ = run_command("encode - log", input: "write 0:0 0 a\ncommit\nwrite 0:1 0 b\ncommit")
     expect run_command("replay log standby") == replayed_to(2)
-    before = standby_files()
+    before = standby_files(disk_files())
 
     // It differs only in its first commit.
     other = "write 0:0 0 z\ncommit\nwrite 0:1 0 b\ncommit\nwrite 0:0 0 c\ncommit"
@@ -157,7 +145,7 @@ test "another database's log is refused" {
     write_file("log", "this is some other kind of file")
     expect run_command("replay log standby")
       == refusal("the log doesn't begin with a page log's header")
-    expect standby_files() == before
+    expect standby_files(disk_files()) == before
   })
 }
 
@@ -313,10 +301,10 @@ fn checked_read(commits: [List<Record>], command: Str = read_everything) -> Int 
   commit = lines[0].trim_prefix("commit ").to_int() else panic("a read names its commit")
   files = serial.replay(commits[..commit])
 
-  expect lines.size == 1 + 2 * world_pages
+  expect lines.size == 1 + 2 * sample_pages
   for i, line in lines[1..] {
-    start = i % world_pages * serial.page_size
-    expected = files.get(u32(i / world_pages))?.slice(start, start + serial.page_size)
+    start = i % sample_pages * serial.page_size
+    expected = files.get(u32(i / sample_pages))?.slice(start, start + serial.page_size)
     shown = line[4..]
     expect (shown == "(past the end)") == (expected is none)
     if expected is some(page) {
@@ -335,7 +323,7 @@ fn restart_commit() -> Int {
 }
 
 // Replays the first commit, and puts the rest in the log.
-fn start_standby(commits: [List<Record>]) {
+fn replay_first_commit(commits: [List<Record>]) {
   write_file("log", log_of(commits[..1]))
   expect run_command("replay log standby") == replayed_to(1)
   write_file("log", log_of(commits))
@@ -345,7 +333,7 @@ test "whatever fails, a read shows one commit, and a power cut keeps the restart
   set_time_limit(120s)
   commits = sample(each(3, 4), 4)
   with_tool(() => {
-    start_standby(commits)
+    replay_first_commit(commits)
     _ = simulate(() => run_command("replay log standby --buffer-pages 3"))
     restart = restart_commit()
     expect checked_read(commits) >= restart
@@ -358,7 +346,7 @@ test "whatever fails, a read shows one commit, and a power cut keeps the restart
 // Has three readers read again and again during a replay, and returns the commits that each saw.
 fn read_during_replay(disk_delay: Duration) -> List<List<Int>> {
   commits = sample(5, 12)
-  start_standby(commits)
+  replay_first_commit(commits)
   set_disk_fault(:slow(disk_delay))
   replay = start_command("replay log standby --buffer-pages 2")
   seen = simulate(only: [], () => tasks.map_index(3, _ => {
@@ -417,7 +405,7 @@ table Concurrent | arguments: Str {
 test "two commands at once act as if one ran after the other" {
   set_time_limit(120s)
   with_tool(() => {
-    start_standby(sample(6, 3))
+    replay_first_commit(sample(6, 3))
     check_concurrent(
       each(Concurrent.all).arguments,
       each(Concurrent.all).arguments,
@@ -580,7 +568,7 @@ test "one stray record doesn't fill the disk, and the commit before it is saved"
     _ = run_command("encode - log", input: script)
     expect run_command("replay log standby") == too_far(2, "1:4000000000")
     expect run_command("read standby 1:0").stdout == "commit 1\n1:0 good\n"
-    expect standby_files()[1].size == 8192
+    expect standby_files(disk_files())[1].size == 8192
   })
 }
 
@@ -600,7 +588,7 @@ test "wherever a stray record is, the standby gets the commits before it, and no
   var rng = random.new(seed), commits = sample(seed, 4)
   stray = PageId {
     file: u32(rng.below(2)),
-    number: u32(rng.between(131_072 + world_pages, u32.max_value())),
+    number: u32(rng.between(131_072 + sample_pages, u32.max_value())),
   }
 
   good = rng.below(commits.size)
@@ -609,7 +597,8 @@ test "wherever a stray record is, the standby gets the commits before it, and no
     main_host().edit_disk(disk => { disk.max_file_size = 1 << 20 })
     write_file("log", log_of(commits))
     result = run_command("replay log standby --buffer-pages {rng.between(1, 40)}")
-    expect restart_commit() == good and standby_files() == serial.replay(commits[..good])
+    expect restart_commit() == good
+      and standby_files(disk_files()) == serial.replay(commits[..good])
     expect result == too_far(good + 1, "{stray}")
   })
 }
@@ -630,14 +619,15 @@ test "what's refused depends only on the log and the limit" (
       result = run_command("{command} {limit} --until {last}")
       if refused is some((good, page)) and good < last {
         expect result == too_far(good + 1, "{page}", limit)
-        expect restart_commit() == good and standby_files() == serial.replay(commits[..good])
+        expect restart_commit() == good
+          and standby_files(disk_files()) == serial.replay(commits[..good])
       } else {
         expect result == replayed_to(last)
       }
     }
 
     expect run_command("{command} 8") == replayed_to(12)
-    expect standby_files() == serial.replay(commits)
+    expect standby_files(disk_files()) == serial.replay(commits)
   })
 }
 
@@ -735,9 +725,9 @@ test "the report names the pages that the others had to wait for" {
 
 // ## Segments
 
-// Returns the names of the files that are right in a folder.
+// Returns the names of all the files below a folder, such as pages/1.
 fn names_in(folder: Str) -> List<Text> {
-  paths = main_host().edit_disk(disk => disk.files.keys())
+  paths = disk_files().keys()
   paths.filter_map(path => path.strip_prefix("{folder}/").map(name => copy name)).sorted()
 }
 
@@ -808,7 +798,7 @@ test "segments aren't written over anything, or from an invalid script" {
   })
 }
 
-fn segment_path(first: Int) -> Text { "log/{first.zero_pad(16)}.seg" }
+fn segment_path(first: Int) -> Text { fixtures.path_of(first).display() }
 
 fn write_segments(commits: [List<Record>], firsts: [Int]) {
   for first, bytes in serial.segments_of(commits, firsts) { write_file(segment_path(first), bytes) }
@@ -830,7 +820,7 @@ test "a standby goes on the same way with one file or with segments of any size"
       expect run_command("replay {log} standby {options}")
         == run_command("replay single other {options}")
       expect run_command("status standby") == run_command("status other")
-      expect standby_files() == serial.replay(commits[..restart_commit()])
+      expect standby_files(disk_files()) == serial.replay(commits[..restart_commit()])
     }
   })
 }
@@ -892,14 +882,14 @@ fn backed_up(commit: Int) -> CommandResult {
 
 // Expects a whole standby at this commit, which goes on to the end of the log.
 fn check_copy(commits: [List<Record>], commit: Int) {
-  expect standby_files("copy") == serial.replay(commits[..commit])
+  expect standby_files(disk_files(), "copy") == serial.replay(commits[..commit])
   expect run_command("status copy").stdout.lines()[..2] == [
     "commit {commit}",
     "restart point: commit {commit}, byte {log_of(commits[..commit]).size} of the log",
   ]
   expect run_command("report copy") == refusal("no commit has been replayed into that folder")
   expect run_command("replay log copy") == replayed_to(commits.size)
-  expect standby_files("copy") == serial.replay(commits)
+  expect standby_files(disk_files(), "copy") == serial.replay(commits)
 }
 
 fn files_under(folder: Str) -> Map<Text, List<u8>> {
@@ -926,7 +916,7 @@ test "whatever stopped a replay, a backup is at the commit that a read shows" {
   set_time_limit(120s)
   commits = sample(each(3, 4), 4)
   with_tool(() => {
-    start_standby(commits)
+    replay_first_commit(commits)
     _ = simulate(() => run_command("replay log standby --buffer-pages 3"))
 
     // The simulation may cut the power after any command, and so take an unsynced journal away. The
@@ -944,7 +934,7 @@ test "whatever stops a backup, the copy is whole, or it's absent and can be made
   set_time_limit(120s)
   commits = sample(3, 3)
   with_tool(() => {
-    start_standby(commits)
+    replay_first_commit(commits)
     first = simulate(() => run_command("backup standby copy"))
     if each(true, false) { power_loss() }
 
@@ -960,12 +950,12 @@ test "a backup beside a replay has one commit's pages" {
   commits = sample(5, 6)
   delay = 40ms * each(0..8)
   with_tool(() => {
-    start_standby(commits)
+    replay_first_commit(commits)
     set_disk_fault(:slow(3ms))
     replay = start_command("replay log standby --buffer-pages 2")
     wait(delay)
     said = run_command("backup standby copy").stdout
-    expect replay.wait_for_exit(1m) == 0 and standby_files() == serial.replay(commits)
+    expect replay.wait_for_exit(1m) == 0 and standby_files(disk_files()) == serial.replay(commits)
     check_copy(commits, said.trim_prefix("backed up commit ").trim().to_int() else panic("{said}"))
   })
 }
@@ -1098,7 +1088,7 @@ test "a shipper, a replay and two trims at once" {
       }
     }))
 
-    expect replay.wait_for_exit(1m) == 0 and standby_files() == serial.replay(commits)
+    expect replay.wait_for_exit(1m) == 0 and standby_files(disk_files()) == serial.replay(commits)
   })
 }
 

@@ -1,37 +1,19 @@
 import random
 import system { FakeDisk }
+import ./checkpoint
+import ./fixtures { path_of, plain_settings, ship, small_sample, start_standby }
 import ./records { PageId, Record }
 import ./replay { Settings }
 import ./serial { log_of }
-import ./checkpoint
 
 with Fs, Disk, FileInfo, FileControl = FakeDisk.new()
-
-const settings = Settings { workers: 2, buffer_pages: 99, checkpoint_every: 1h }
-
-fn sample(seed: Int, count: Size) -> List<List<Record>> {
-  serial.random_commits(seed, count, records: 3, pages: 4)
-}
-
-fn path_of(first: Int) -> Path { "log/{first.zero_pad(16)}.seg" }
-
-fn ship(commits: [List<Record>], firsts: [Int]) {
-  io.make_folders("log")
-  for first, bytes in serial.segments_of(commits, firsts) { io.save(path_of(first), bytes) }
-}
 
 fn cut(first: Int, size: Int) {
   io.save(path_of(first), io.read(path_of(first)).first_items(size))
 }
 
 fn replay_until(until: Size? = none) -> Int {
-  replay.run("log", "standby", Settings { ..settings, until })
-}
-
-// Starts the standby from a log of one file.
-fn start_standby(commits: [List<Record>]) {
-  io.save("single", log_of(commits))
-  _ = replay.run("single", "standby", settings)
+  replay.run("log", "standby", Settings { ..plain_settings, until })
 }
 
 fn expect_standby_at(commits: [List<Record>]) {
@@ -48,7 +30,7 @@ fn whole_commits(commits: [List<Record>], first: Int, size: Int) -> Int {
 
 test "the batches are the same, however the log is divided" (seed: Int) {
   var rng = random.new(seed)
-  commits = sample(seed, 12)
+  commits = small_sample(seed, 12)
   ship(commits, serial.random_firsts(edit rng, 12))
   io.save("single", log_of(commits))
   (divided, single) = (PageLog.open("log"), PageLog.open("single"))
@@ -65,7 +47,7 @@ test "the batches are the same, however the log is divided" (seed: Int) {
 }
 
 test "however much of the newest segment has arrived, its whole commits are replayed" {
-  commits = sample(1, 4)
+  commits = small_sample(1, 4)
   ship(commits, [1, 3])
   newest = io.read(path_of(3))
   for size in 0..=newest.size {
@@ -77,7 +59,7 @@ test "however much of the newest segment has arrived, its whole commits are repl
 }
 
 test "wherever an older segment is cut short, the next commit is missing" {
-  commits = sample(1, 5)
+  commits = small_sample(1, 5)
   ship(commits, [1, 3, 5])
   size = each(0..io.read(path_of(3)).size)
   cut(3, size)
@@ -93,7 +75,7 @@ test "wherever an older segment is cut short, the next commit is missing" {
 }
 
 test "no standby is made if commit 1 is missing" {
-  commits = sample(1, 3)
+  commits = small_sample(1, 3)
   ship(commits, [1, 3])
   first_end = serial.segment_header_size + log_of(commits[..1]).size - log_format.header_size
   size = each(-1..first_end)
@@ -103,7 +85,7 @@ test "no standby is made if commit 1 is missing" {
 }
 
 test "whichever byte of a segment is damaged, the commits before it are saved, and none after" {
-  commits = sample(1, 5)
+  commits = small_sample(1, 5)
   ship(commits, [1, 3, 5])
   first = each(3, 5)
   var bytes = io.read(path_of(first))
@@ -118,7 +100,7 @@ test "whichever byte of a segment is damaged, the commits before it are saved, a
 }
 
 test "a segment with another's name, or that isn't one at all, is refused" {
-  commits = sample(1, 5)
+  commits = small_sample(1, 5)
   ship(commits, [1, 3, 5])
   io.save(path_of(3), each(io.read(path_of(1)), io.read(path_of(5)), log_of(commits), [0]))
   expect replay_until() fails LogError.damaged_segment("0000000000000003.seg")
@@ -139,7 +121,7 @@ fn first_commit(bytes: [u8]) -> List<Record> {
   [:change(PageId { file: 1, number: 0 }, :write(0, bytes))]
 }
 
-fn our_commits() -> List<List<Record>> { [first_commit("ours")] + sample(1, 5) }
+fn our_commits() -> List<List<Record>> { [first_commit("ours")] + small_sample(1, 5) }
 
 test "replay stops at another database's segment" {
   ours = our_commits()
@@ -151,7 +133,7 @@ test "replay stops at another database's segment" {
 
 test "another database's segments are refused, wherever the standby is in them" {
   (ours, count) = (our_commits(), each(1..=4))
-  start_standby(ours[..count])
+  start_standby("standby", ours[..count])
   ship(other_commits(ours, each(1, 4, 9)), [1, 3, 5])
   match each(0..3) {
     0 => {}
@@ -164,8 +146,8 @@ test "another database's segments are refused, wherever the standby is in them" 
 }
 
 test "resuming needs no segment that's behind the restart point" {
-  commits = sample(1, 6)
-  start_standby(commits[..each(4, 5)])
+  commits = small_sample(1, 6)
+  start_standby("standby", commits[..each(4, 5)])
   ship(commits, [1, 3, 5])
   for first in [1, 3] {
     if each(true, false) { io.remove(path_of(first)) } else { io.save(path_of(first), "rubbish") }
@@ -176,8 +158,8 @@ test "resuming needs no segment that's behind the restart point" {
 }
 
 test "nor does it when little of the next one has arrived" {
-  commits = sample(1, 3)
-  start_standby(commits[..2])
+  commits = small_sample(1, 3)
+  start_standby("standby", commits[..2])
   ship(commits, [1, 3])
   if each(true, false) { io.remove(path_of(1)) } else { io.save(path_of(1), "rubbish") }
   cut(3, each(0, 5, 91, 92, 95))
@@ -185,8 +167,8 @@ test "nor does it when little of the next one has arrived" {
 }
 
 test "a log that ends before the restart point, or starts too late, is refused" {
-  commits = sample(1, 6)
-  start_standby(commits[..3])
+  commits = small_sample(1, 6)
+  start_standby("standby", commits[..3])
   ship(commits[..2], each([1].list(), [1, 3].list()))
   expect replay_until() fails LogError.too_short(3)
 
@@ -197,9 +179,9 @@ test "a log that ends before the restart point, or starts too late, is refused" 
 }
 
 test "what a segment has past the next one's first commit is ignored" {
-  commits = sample(1, 4)
+  commits = small_sample(1, 4)
   ship(commits, [1, 3])
-  astray = serial.segments_of(commits[..2] + sample(2, 2), [1])[1]
+  astray = serial.segments_of(commits[..2] + small_sample(2, 2), [1])[1]
   io.save(path_of(1), each(astray, concat([io.read(path_of(1)), "rubbish at its end"])))
   expect replay_until() == 4
   expect_standby_at(commits)
@@ -211,6 +193,6 @@ test "other names aren't segments" {
   expect replay_until() fails LogError.no_segments
   expect not io.exists("standby")
 
-  ship(sample(1, 2), [1])
+  ship(small_sample(1, 2), [1])
   expect replay_until() == 2
 }

@@ -1,10 +1,11 @@
 import crc
 import random
 import system { FakeDisk }
+import ./fixtures { plain_settings, ship, standby_files, start_standby }
 import ./output
 import ./records { PageId, Record }
 import ./script
-import ./serial { Files }
+import ./serial
 import ./segment
 import ./snapshot
 import ./trim
@@ -126,18 +127,6 @@ test "replay never changes its log, whichever of the standby's names that has" {
 
 // ## Another database's log
 
-const plain_settings = Settings { workers: 2, buffer_pages: 99, checkpoint_every: 1h }
-
-fn standby_files() -> Files {
-  var files = Files()
-  for name in io.list_names("standby/pages") {
-    files[records.parse_u32(name) else panic("it's a file's number")] =
-      io.read("standby/pages/{name}")
-  }
-
-  files
-}
-
 // Replays the first `count` of our commits, and then offers the standby their log. Wherever it's
 // told to stop, it has to go on if that begins with the same commits, and otherwise stay as it is.
 fn check_other_log(ours: [List<Record>], count: Size, theirs: [List<Record>]) {
@@ -150,10 +139,10 @@ fn check_other_log(ours: [List<Record>], count: Size, theirs: [List<Record>]) {
     if theirs.starts_with(ours[..count]) {
       last = until else theirs.size
       expect run("log", "standby", settings) == last
-      expect standby_files() == serial.replay(theirs[..last])
+      expect standby_files(Fs.files) == serial.replay(theirs[..last])
     } else {
       expect run("log", "standby", settings) fails LogError.other_history(_)
-      expect standby_files() == serial.replay(ours[..count])
+      expect standby_files(Fs.files) == serial.replay(ours[..count])
     }
   }
 }
@@ -205,16 +194,12 @@ test "no bytes in a record make its log pass for another" (seed: Int) {
 
 test "a commit isn't missing just because the list of segments was out of date" {
   commits = serial.random_commits(1, 5, records: 4, pages: 4)
-  io.save("single", serial.log_of(commits[..2]))
-  _ = run("single", "standby", plain_settings)
-  io.make_folders("log")
-  for first, bytes in serial.segments_of(commits, [3, 4, 5]) {
-    io.save("log/{segment.name_of(first)}", bytes)
-  }
+  start_standby("standby", commits[..2])
+  ship(commits, [3, 4, 5])
 
   var replay = Replay.open("log", "standby", plain_settings)
   listed = each([1].list(), [5].list(), [3, 5].list())
   Fs.list.answer_next(:ok(listed.map(first => segment.name_of(first))))
   replay.catch_up()
-  expect replay.saved.commit == 5 and standby_files() == serial.replay(commits)
+  expect replay.saved.commit == 5 and standby_files(Fs.files) == serial.replay(commits)
 }

@@ -3,29 +3,14 @@ import random
 import sim
 import system { FakeDisk }
 import tasks
+import ./fixtures { path_of, ship, small_sample, start_standby }
 import ./records { PageId, Record }
 import ./replay { Settings }
-import ./serial { log_of }
+import ./serial
 
 with Fs, Disk, FileInfo, FileControl = FakeDisk.new()
 
 const settings = Settings { workers: 1, buffer_pages: 99, checkpoint_every: 1h }
-
-fn sample(seed: Int, count: Size) -> List<List<Record>> {
-  serial.random_commits(seed, count, records: 3, pages: 4)
-}
-
-fn path_of(first: Int) -> Path { "log/{segment.name_of(first)}" }
-
-fn ship(commits: [List<Record>], firsts: [Int]) {
-  io.make_folders("log")
-  for first, bytes in serial.segments_of(commits, firsts) { io.save(path_of(first), bytes) }
-}
-
-fn start_standby(name: Path, commits: [List<Record>]) {
-  io.save("single", log_of(commits))
-  _ = replay.run("single", name, settings)
-}
 
 fn firsts_left() -> List<Int> {
   segment.list(io.Folder.open_to_read("log")).map(first => Int(first))
@@ -38,7 +23,7 @@ fn expect_to_catch_up(name: Path, commits: [List<Record>]) {
 
 test "it removes just what a plain model does, and each standby can go on" (seed: Int) {
   var rng = random.new(seed)
-  commits = sample(seed, 8)
+  commits = small_sample(seed, 8)
   firsts = serial.random_firsts(edit rng, 8)
   (a, b) = (rng.between(0, 8), rng.between(4, 8))
   start_standby("a", commits[..a])
@@ -47,7 +32,7 @@ test "it removes just what a plain model does, and each standby can go on" (seed
   for name in serial.other_names() { io.save("log/{name}", "mine") }
 
   // A part of commit 9 has arrived, or of the header before it.
-  newest = serial.segments_of(commits + sample(seed, 1), firsts)[firsts[firsts.size - 1]]
+  newest = serial.segments_of(commits + small_sample(seed, 1), firsts)[firsts[firsts.size - 1]]
   least = if firsts.has(9) { 0 } else { io.read(path_of(firsts[firsts.size - 1])).size }
   io.save(path_of(firsts[firsts.size - 1]), newest[..rng.between(least, newest.size - 1)])
 
@@ -70,13 +55,13 @@ test "it removes just what a plain model does, and each standby can go on" (seed
 
 test "whatever segments are left over, a shipper can go on appending after a trim" (seed: Int) {
   var rng = random.new(seed)
-  (commits, arrived) = (sample(seed, 8), rng.between(1, 7))
+  (commits, arrived) = (small_sample(seed, 8), rng.between(1, 7))
   firsts = serial.random_firsts(edit rng, arrived)
   start_standby("a", commits[..arrived])
   start_standby("b", commits[..min(arrived, rng.between(1, 12))])
   ship(commits[..arrived], firsts)
   leftover = rng.between(arrived + 2, 12)
-  ship(sample(seed ^ each(0, 1), 12), [leftover])
+  ship(small_sample(seed ^ each(0, 1), 12), [leftover])
 
   newest = firsts[firsts.size - 1]
   shipper = io.open_to_write(path_of(newest))
@@ -88,7 +73,7 @@ test "whatever segments are left over, a shipper can go on appending after a tri
 }
 
 test "wherever a replay was stopped, a trim and then a power cut leave it what it needs" {
-  commits = sample(1, 4)
+  commits = small_sample(1, 4)
   ship(commits, [1, 2, 3, 4])
   start_standby("a", commits[..1])
   Disk.failing_changes = [each(0..40)]
@@ -101,7 +86,7 @@ test "wherever a replay was stopped, a trim and then a power cut leave it what i
 }
 
 test "a restart point that hasn't been synced yet is made durable first" {
-  commits = sample(1, 4)
+  commits = small_sample(1, 4)
   ship(commits, [1, 3])
   start_standby("a", [])
   start_standby("ahead", commits[..2])
@@ -116,7 +101,7 @@ test "a restart point that hasn't been synced yet is made durable first" {
 }
 
 test "wherever the power fails, there's no gap, even after a trim that was killed" {
-  commits = sample(1, 5)
+  commits = small_sample(1, 5)
   ship(commits, [1, 2, 3, 4, 5])
   start_standby("a", commits[..4])
   if each(false, true) { io.remove(path_of(1), durable: false) }
@@ -129,7 +114,7 @@ test "wherever the power fails, there's no gap, even after a trim that was kille
 }
 
 test "nothing is removed unless the log is shown to be every standby's" {
-  (ours, theirs) = (sample(1, 7), sample(2, 7))
+  (ours, theirs) = (small_sample(1, 7), small_sample(2, 7))
   start_standby("a", ours[..6])
   start_standby("b", theirs[..each(1..=7)])
   ship(ours, [1, 3, 5, 7])
@@ -143,7 +128,7 @@ test "nothing is removed unless the log is shown to be every standby's" {
 
 // Returns the segments that are left of four, after some harm and a trim to commit 4.
 fn left_after(harm: Str) -> List<Int> {
-  commits = sample(1, 8)
+  commits = small_sample(1, 8)
   start_standby("a", commits[..4])
   ship(commits, [1, 3, 5, 7])
   match harm {
@@ -199,7 +184,7 @@ fn do_harm(edit rng: random.Rng, harm: Harm, commits: [List<Record>]) {
 }
 
 test "whatever harm a standby has come to, a trim refuses it just if replay does" (seed: Int) {
-  var rng = random.new(seed), commits = sample(seed, 5)
+  var rng = random.new(seed), commits = small_sample(seed, 5)
   commits[0].push(:change(PageId { file: 0, number: 0 }, :write(0, "first")))
   ship(commits, [1, 2, 3, 4, 5])
   start_standby("a", commits[..rng.between(1, 4)])
@@ -217,7 +202,7 @@ test "whatever harm a standby has come to, a trim refuses it just if replay does
 }
 
 test "hard links don't keep a trim from accepting a standby" {
-  commits = sample(1, 4)
+  commits = small_sample(1, 4)
   ship(commits, [1, 3])
   start_standby("a", commits)
   file_details.make_hard_link("a/pages/0", "elsewhere")
