@@ -3,7 +3,7 @@ import file_details
 import random
 import system { FakeDisk }
 import unix
-import ./fixtures { standby_files }
+import ./fixtures { crash_until, standby_files, stop_after }
 import ./output
 import ./records { PageId, Record }
 import ./replay
@@ -25,18 +25,13 @@ fn replay_until(log: Path, standby: Path, last: Size) {
 }
 
 fn stop_replay(last: Size, changes: Int) {
-  Disk.failing_changes = [changes]
-  replay_until("log", "site", last) catch io.Error(_) {}
-  Disk.failing_changes = []
+  stop_after(changes, () => replay_until("log", "site", last))
 }
 
 // Stops site's checkpoint somewhere between saving its journal and removing it.
 fn crash(edit rng: random.Rng, from: Size, to: Size) {
   replay_until("log", "site", from)
-  for changes in 0..99 {
-    if io.exists("site/journal") { break }
-    stop_replay(to, changes)
-  }
+  crash_until(() => Fs.files.has("site/journal"), changes => stop_replay(to, changes))
 
   journal = io.read("site/journal")
   stop_replay(to, rng.below(16))
@@ -152,9 +147,7 @@ test "whichever files two standbys share, replaying one never changes the other"
   commits = random_history(seed)
   io.save("log", serial.log_of(commits))
   replay_until("log", "first", rng.below(last_commit))
-  Disk.failing_changes = [rng.below(30)]
-  replay_until("log", "first", last_commit) catch io.Error(_) {}
-  Disk.failing_changes = []
+  stop_after(rng.below(30), () => replay_until("log", "first", last_commit))
 
   // Each file is linked, copied or, if it's a lock, perhaps left out as a backup would leave it.
   (top, first) = (io.Folder.open_to_edit("."), io.Folder.open_to_read("first"))

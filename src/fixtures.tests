@@ -45,3 +45,21 @@ pub fn standby_files(disk: Map<Text, List<u8>>, standby: Str = "standby") -> Fil
 
   files
 }
+
+// Runs some work on a disk that fails once it has made this many changes, unless it needs no more.
+pub fn stop_after<E>(changes: Int, work: fn() fails E | io.Error) {
+  Disk.failing_changes = [changes]
+  work() catch io.Error(_) {}
+  Disk.failing_changes = []
+}
+
+// Stops a checkpoint later and later, until it leaves a journal. `attempt` is told how many changes
+// the disk may make before it fails.
+pub fn crash_until<E>(has_journal: fn() -> Bool, attempt: fn(Int) fails E) {
+  for changes in 0..99 {
+    if has_journal() { return }
+    attempt(changes)
+  }
+
+  panic("no checkpoint got as far as its journal")
+}

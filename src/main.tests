@@ -8,7 +8,7 @@ import server/scenarios {
   CommandResult, check_concurrent, main_host, power_loss, read_file_bytes, remove_file, run_command,
   set_disk_fault, start_command, wait, write_file,
 }
-import ./fixtures { sample, sample_pages, standby_files }
+import ./fixtures { crash_until, sample, sample_pages, standby_files }
 import ./log_format { header_size }
 import ./records { Move, PageId, Record }
 import ./serial { log_of }
@@ -1120,12 +1120,13 @@ fn make_spare(script: Str, commit: Int, log: Str = "log") {
 // Stops site's replay from this commit to the next, once it has saved its journal.
 fn crash_after(commit: Int) {
   expect run_command("replay log site --until {commit}") == replayed_to(commit)
-  var changes = 0
-  while read_file_bytes("site/journal") is none {
-    main_host().edit_disk(disk => { disk.failing_changes = [changes] })
-    expect run_command("replay log site --until {commit + 1}").exit_code == 1
-    changes += 1
-  }
+  crash_until(
+    () => disk_files().has("site/journal"),
+    changes => {
+      main_host().edit_disk(disk => { disk.failing_changes = [changes] })
+      expect run_command("replay log site --until {commit + 1}").exit_code == 1
+    },
+  )
 }
 
 // Does what `cp -r BACKUP/. site/` does.

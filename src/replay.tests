@@ -1,7 +1,7 @@
 import crc
 import random
 import system { FakeDisk }
-import ./fixtures { plain_settings, ship, standby_files, start_standby }
+import ./fixtures { plain_settings, ship, standby_files, start_standby, stop_after }
 import ./output
 import ./records { PageId, Record }
 import ./script
@@ -97,9 +97,7 @@ test "wherever a second replay is stopped, the first goes on only from a whole c
   expect first.advance()
   io.remove("standby/replay.lock")
   var second = open_replay(0s)
-  Disk.failing_changes = [each(0..30)]
-  _ = second.advance() catch _ {}
-  Disk.failing_changes = []
+  stop_after(each(0..30), () => { _ = second.advance() })
 
   _ = first.advance() catch Refusal(:standby_changed) { false }
   _ = take second

@@ -4,6 +4,7 @@ import system { FakeDisk }
 import tasks
 import unix
 import ./backup
+import ./fixtures { crash_until, stop_after }
 import ./output
 import ./records { Move, Record }
 import ./replay
@@ -130,13 +131,14 @@ test "wherever replay is stopped, a backup has what a read shows, and changes no
   expect Fs.files == before
 }
 
+fn has_journal() -> Bool { Fs.files.has("standby/journal") }
+
 fn leave_a_journal() {
   start_standby()
-  for changes in 0..60 {
-    if io.exists("standby/journal") { break }
+  crash_until(has_journal, changes => {
     Disk.failing_changes = [changes]
     expect replay_until(2) fails io.Error { .. }
-  }
+  })
 }
 
 test "a read waits for a recovery that's under way" {
@@ -217,11 +219,7 @@ test "saved reads see whole commits, in whatever order their tasks and replay's 
 }
 
 // Replays to the end, unless it's stopped after this many changes to the disk.
-fn replay_for(changes: Int) {
-  Disk.failing_changes = [changes]
-  replay_until(3) catch _ {}
-  Disk.failing_changes = []
-}
+fn replay_for(changes: Int) { stop_after(changes, () => replay_until(3)) }
 
 test "however far replay gets in the middle of a saved read, that shows what a plain one then does" {
   if each(false, true) { leave_a_journal() } else { start_standby() }
@@ -302,9 +300,7 @@ test "a saved read starts again if a whole checkpoint came before it looked for 
   start_standby()
   stale = Store.find_for_read("standby").restart_point() else panic("there's a standby")
   replay_until(2)
-  for changes in 0..60 {
-    if not io.exists("standby/journal") { replay_for(changes) }
-  }
+  crash_until(has_journal, changes => replay_for(changes))
 
   saved = Snapshot { ..Snapshot(Store.find_for_read("standby"), pause: none), restart_point: stale }
   expect saved.journal is not none and saved.look_unless_overtaken(output.status) is none
@@ -406,9 +402,7 @@ test "a file of several pieces is read whole, wherever its checkpoint was stoppe
 
   io.save("log", serial.log_of(all))
   replay_until(1)
-  Disk.failing_changes = [each(0..30)]
-  replay_until(2) catch _ {}
-  Disk.failing_changes = []
+  stop_after(each(0..30), () => replay_until(2))
 
   standby = Snapshot.open("standby")
   var files = Files()

@@ -1,5 +1,6 @@
 import codec
 import system { FakeDisk }
+import ./fixtures { crash_until, stop_after }
 import ./log_format { header_size }
 
 with Fs, Disk, FileInfo, FileControl = FakeDisk.new()
@@ -165,12 +166,13 @@ test "a journal isn't installed if any page that its checkpoint appended has cha
     letters: List.filled_by(size, number => u8(number)),
   }
 
-  for changes in 0..60 {
-    if io.exists("standby/journal") { break }
-    _ = reopened().recover(none)
-    Disk.failing_changes = [changes]
-    reopened().save_letters(next) catch _ {}
-  }
+  crash_until(
+    () => Fs.files.has("standby/journal"),
+    changes => {
+      _ = reopened().recover(none)
+      stop_after(changes, () => reopened().save_letters(next))
+    },
+  )
 
   whole = io.read("standby/pages/7")
   for number in [3, 66, 67, size - 1] {

@@ -3,7 +3,7 @@ import random
 import sim
 import system { FakeDisk }
 import tasks
-import ./fixtures { path_of, ship, small_sample, start_standby }
+import ./fixtures { path_of, ship, small_sample, start_standby, stop_after }
 import ./records { PageId, Record }
 import ./replay { Settings }
 import ./serial
@@ -76,9 +76,9 @@ test "wherever a replay was stopped, a trim and then a power cut leave it what i
   commits = small_sample(1, 4)
   ship(commits, [1, 2, 3, 4])
   start_standby("a", commits[..1])
-  Disk.failing_changes = [each(0..40)]
-  _ = replay.run("log", "a", Settings { ..settings, until: 3 }) catch _ { 0 }
-  Disk.failing_changes = []
+  stop_after(each(0..40), () => {
+    _ = replay.run("log", "a", Settings { ..settings, until: 3 })
+  })
 
   _ = run("log", ["a"]) catch _ {}
   Disk.restart(each(0..4))
@@ -188,9 +188,7 @@ test "whatever harm a standby has come to, a trim refuses it just if replay does
   commits[0].push(:change(PageId { file: 0, number: 0 }, :write(0, "first")))
   ship(commits, [1, 2, 3, 4, 5])
   start_standby("a", commits[..rng.between(1, 4)])
-  Disk.failing_changes = [rng.below(30)]
-  _ = replay.run("log", "a", settings) catch io.Error(_) { 0 }
-  Disk.failing_changes = []
+  stop_after(rng.below(30), () => { _ = replay.run("log", "a", settings) })
   harm = each(Harm.all)
   do_harm(edit rng, harm, commits)
 
