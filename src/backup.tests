@@ -1,4 +1,4 @@
-// Restores backups in the ways that an operator might.
+// Makes backups, and restores them in the ways that an operator might.
 import file_details
 import random
 import system { FakeDisk }
@@ -8,6 +8,7 @@ import ./output
 import ./records { PageId, Record }
 import ./replay
 import ./serial { Files }
+import ./short_replay
 
 with Fs, Disk, FileInfo, FileControl = FakeDisk.new(), Process = unix.FakeProcess.new()
 
@@ -166,4 +167,19 @@ test "whichever files two standbys share, replaying one never changes the other"
   accepted = try_every_command(commits)
   expect contents_of(first) == before
   expect accepted == [true, true, true, not shares_pages]
+}
+
+// ## After a crash
+
+test "wherever replay is stopped, a backup has what a read shows, and changes nothing" {
+  short_replay.replay_first()
+  short_replay.interrupt_replay(each(0..60), is_power_cut: each(false, true))
+  (commit, before) = (short_replay.checked_snapshot(), copy Fs.files)
+  expect run("standby", "copy") == commit
+  for file, bytes in serial.replay(short_replay.commits()[..commit]) {
+    expect io.read("copy/pages/{file}") == bytes
+  }
+
+  io.remove_tree("copy")
+  expect Fs.files == before
 }

@@ -7,6 +7,7 @@ import ./records { PageId, Record }
 import ./script
 import ./serial
 import ./segment
+import ./short_replay
 import ./snapshot
 import ./trim
 
@@ -200,4 +201,28 @@ test "a commit isn't missing just because the list of segments was out of date" 
   Fs.list.answer_next(:ok(listed.map(first => segment.name_of(first))))
   replay.catch_up()
   expect replay.saved.commit == 5 and standby_files(Fs.files) == serial.replay(commits)
+}
+
+// ## A standby that has lost pages
+
+test "whatever a standby's files have lost, a replay that succeeds leaves serial replay's" {
+  // File 2 is empty, and the last commit changes nothing.
+  all = short_replay.commits() + [[:truncate(2, 0)], []]
+  io.save("log", serial.log_of(all))
+  short_replay.replay_until(each(1, 4, 5))
+  name = io.list_names("standby/pages").get(each(0..3)) else return
+  had = io.read("standby/pages/{name}")
+  size = had.size - each(0, 1, serial.page_size, had.size, had.size + 1)
+  if size < 0 {
+    io.remove("standby/pages/{name}")
+  } else {
+    io.save("standby/pages/{name}", had[..size])
+  }
+
+  short_replay.replay_until(5) catch _ {
+    expect size < had.size
+    return
+  }
+
+  for file, bytes in serial.replay(all) { expect io.read("standby/pages/{file}") == bytes }
 }
