@@ -1,5 +1,4 @@
 // These tests run the real main on a simulated machine.
-import codec
 import random
 import sha256
 import sim
@@ -8,18 +7,22 @@ import server/scenarios {
   CommandResult, check_concurrent, main_host, power_loss, read_file_bytes, remove_file, run_command,
   set_disk_fault, start_command, wait, write_file,
 }
-import ./fixtures { crash_until, sample, sample_pages, standby_files }
+import ./fixtures { sample, sample_pages, standby_files }
 import ./log_format { header_size }
-import ./records { Move, PageId, Record }
+import ./records { Move, Record }
 import ./serial { log_of }
+import ./commands/machine {
+  FewPages, FewWorkers, backed_up, check_refused_untouched, checked_read, disk_files, files_under,
+  five_commits, from_hex, names_in, read_everything, refusal, replay_first_commit, replayed_to,
+  restart_commit, segment_path, trimmed, write_segments,
+}
+import ./commands/small_site {
+  all_three_pages, copy_over_site, crash_after, foreign_journal, make_spare, three_pages,
+}
 
 with scenarios
 
-fn with_tool(scene: fn()) { scenarios.run(main, autostart: false, scene) }
-
-fn refusal(message: Str) -> CommandResult {
-  CommandResult { exit_code: 1, stderr: "standby: {message}\n" }
-}
+pub fn with_tool(scene: fn()) { scenarios.run(main, autostart: false, scene) }
 
 fn log_bytes() -> List<u8> { read_file_bytes("log") else panic("there's a log") }
 
@@ -56,15 +59,6 @@ test "a script's record can't pass the end of its page" {
 }
 
 // ## Replay
-
-fn disk_files() -> Map<Text, List<u8>> { main_host().edit_disk(disk => disk.files) }
-
-fn replayed_to(commit: Int) -> CommandResult {
-  CommandResult { stdout: "replayed to commit {commit}\n" }
-}
-
-type FewWorkers = Int where 1 <= it <= 9
-type FewPages = Int where 1 <= it <= 40
 
 test "the files match serial replay's, however the log arrives" (
   seed: Int,
@@ -226,14 +220,6 @@ const older_log =
 const older_restart_point =
   "1c0000000000000083c8a145dd65e96201018387ab02c7b7e31b567a54ea182a0119000218391373"
 
-fn from_hex(digits: Str) -> List<u8> { codec.from_hex(digits) else panic("it's hex") }
-
-fn check_refused_untouched(command: Str, message: Str) {
-  before = main_host().edit_disk(disk => (disk.files, disk.folders))
-  expect run_command(command) == refusal(message)
-  expect main_host().edit_disk(disk => (disk.files, disk.folders)) == before
-}
-
 test "a log in the older format is refused, even if it has no commits" {
   log = from_hex(older_log)[..each(16, 42)].list()
   with_tool(() => {
@@ -289,44 +275,6 @@ test "read and status, worked by hand" {
       """
     expect run_command("read standby 1").exit_code == 2
   })
-}
-
-const read_everything = "read standby 0:0 0:1 0:2 0:3 1:0 1:1 1:2 1:3"
-
-// Reads every page, expects them all to be as they were at the end of one commit, and returns it.
-fn checked_read(commits: [List<Record>], command: Str = read_everything) -> Int {
-  result = run_command(command)
-  expect result.exit_code == 0
-  lines = result.stdout.lines()
-  commit = lines[0].trim_prefix("commit ").to_int() else panic("a read names its commit")
-  files = serial.replay(commits[..commit])
-
-  expect lines.size == 1 + 2 * sample_pages
-  for i, line in lines[1..] {
-    start = i % sample_pages * serial.page_size
-    expected = files.get(u32(i / sample_pages))?.slice(start, start + serial.page_size)
-    shown = line[4..]
-    expect (shown == "(past the end)") == (expected is none)
-    if expected is some(page) {
-      var bytes = shown.trim_prefix("(blank)").bytes.percent_decode() else panic("it's escaped")
-      bytes.grow_to(serial.page_size, 0)
-      expect bytes == page
-    }
-  }
-
-  commit
-}
-
-fn restart_commit() -> Int {
-  line = run_command("status standby").stdout.lines()[1]
-  line.trim_prefix("restart point: commit ").cut(',').0.to_int() else panic("it's a number")
-}
-
-// Replays the first commit, and puts the rest in the log.
-fn replay_first_commit(commits: [List<Record>]) {
-  write_file("log", log_of(commits[..1]))
-  expect run_command("replay log standby") == replayed_to(1)
-  write_file("log", log_of(commits))
 }
 
 test "whatever fails, a read shows one commit, and a power cut keeps the restart point's" {
@@ -725,28 +673,6 @@ test "the report names the pages that the others had to wait for" {
 
 // ## Segments
 
-// Returns the names of all the files below a folder, such as pages/1.
-fn names_in(folder: Str) -> List<Text> {
-  paths = disk_files().keys()
-  paths.filter_map(path => path.strip_prefix("{folder}/").map(name => copy name)).sorted()
-}
-
-const five_commits = """
-  write 1:0 0 boiler.pump.
-  commit
-  insert 1:0 7 lift.
-  split 1:0 12 1:1
-  commit
-  delete 1:1 0 5
-  insert 1:1 0 ventilator.
-  commit
-  write 2:0 0 sorting
-  commit
-  truncate 2 0
-  insert 1:0 0 new.
-  commit
-  """
-
 test "a log's segments have the same frames as its one file" {
   (most, firsts) = each((1, [1, 2, 3, 4, 5].list()), (2, [1, 3, 5].list()), (5, [1].list()))
   with_tool(() => {
@@ -796,12 +722,6 @@ test "segments aren't written over anything, or from an invalid script" {
     write_file(each("log", "log/notes"), "mine")
     check_refused_untouched("encode script log --segment-commits 1", "log: it already exists")
   })
-}
-
-fn segment_path(first: Int) -> Text { fixtures.path_of(first).display() }
-
-fn write_segments(commits: [List<Record>], firsts: [Int]) {
-  for first, bytes in serial.segments_of(commits, firsts) { write_file(segment_path(first), bytes) }
 }
 
 test "a standby goes on the same way with one file or with segments of any size" (
@@ -876,10 +796,6 @@ test "before the first header has arrived, there's nothing to replay, and no sta
 
 // ## Backups
 
-fn backed_up(commit: Int) -> CommandResult {
-  CommandResult { stdout: "backed up commit {commit}\n" }
-}
-
 // Expects a whole standby at this commit, which goes on to the end of the log.
 fn check_copy(commits: [List<Record>], commit: Int) {
   expect standby_files(disk_files(), "copy") == serial.replay(commits[..commit])
@@ -890,10 +806,6 @@ fn check_copy(commits: [List<Record>], commit: Int) {
   expect run_command("report copy") == refusal("no commit has been replayed into that folder")
   expect run_command("replay log copy") == replayed_to(commits.size)
   expect standby_files(disk_files(), "copy") == serial.replay(commits)
-}
-
-fn files_under(folder: Str) -> Map<Text, List<u8>> {
-  Map.of(names_in(folder), name => (copy name, read_file_bytes("{folder}/{name}") else []))
 }
 
 test "a backup is a standby of its own, and needs no log" (seed: Int) {
@@ -986,10 +898,6 @@ test "a backup that's refused changes nothing" {
 }
 
 // ## Trimming
-
-fn trimmed(removed: Str, first: Int) -> CommandResult {
-  CommandResult { stdout: "removed {removed}\nthe log starts at commit {first}\n" }
-}
 
 test "a backup holds the trim back, and goes on from the trimmed log" {
   with_tool(() => {
@@ -1093,50 +1001,6 @@ test "a shipper, a replay and two trims at once" {
 }
 
 // ## Restoring a backup
-
-const three_pages = """
-  write 1:0 0 a1
-  write 1:1 0 b1
-  write 1:2 0 c1
-  commit
-  insert 1:0 0 a2
-  commit
-  insert 1:1 0 b3
-  commit
-  insert 1:2 0 c4
-  commit
-  """
-
-const all_three_pages = "commit 4\n1:0 a2a1\n1:1 b3b1\n1:2 c4c1\n"
-
-// Encodes a script as the log, and leaves a backup of one of its commits in spare.
-fn make_spare(script: Str, commit: Int, log: Str = "log") {
-  expect run_command("encode - {log} --page-size 512 --segment-commits 1", input: script)
-    == CommandResult {}
-  expect run_command("replay {log} source --until {commit}") == replayed_to(commit)
-  expect run_command("backup source spare") == backed_up(commit)
-}
-
-// Stops site's replay from this commit to the next, once it has saved its journal.
-fn crash_after(commit: Int) {
-  expect run_command("replay log site --until {commit}") == replayed_to(commit)
-  crash_until(
-    () => disk_files().has("site/journal"),
-    changes => {
-      main_host().edit_disk(disk => { disk.failing_changes = [changes] })
-      expect run_command("replay log site --until {commit + 1}").exit_code == 1
-    },
-  )
-}
-
-// Does what `cp -r BACKUP/. site/` does.
-fn copy_over_site(backup: Str) {
-  for name, bytes in files_under(backup) { write_file("site/{name}", bytes) }
-}
-
-const foreign_journal =
-  "the standby's journal doesn't belong with its pages, as when a backup is copied over a standby "
-    + "that crashed: restore into a new folder"
 
 test "a crashed standby is refused once an older, a newer or another database's backup is over it" {
   (crash, backup, is_ours) = each((2, 1, true), (1, 3, true), (1, 1, false), (1, 2, false))
