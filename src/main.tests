@@ -1,17 +1,8 @@
 // These tests run the real main on a simulated machine. src/commands/ has those of each command.
-import tasks
-import server/scenarios {
-  CommandResult, main_host, power_loss, remove_file, run_command, set_disk_fault, start_command,
-  wait, write_file,
-}
-import ./fixtures { sample, standby_files }
-import ./records { Record }
+import server/scenarios { CommandResult, run_command, write_file }
+import ./fixtures { sample }
 import ./serial { log_of }
-import ./commands/machine {
-  backed_up, check_refused_untouched, checked_read, disk_files, files_under, five_commits, from_hex,
-  names_in, refusal, replay_first_commit, replayed_to, restart_commit, segment_path, trimmed,
-  write_segments,
-}
+import ./commands/machine { check_refused_untouched, from_hex, refusal, replayed_to }
 import ./commands/small_site {
   all_three_pages, copy_over_site, crash_after, foreign_journal, make_spare, three_pages,
 }
@@ -70,212 +61,6 @@ test "only read and status take --saved" {
       result = run_command("{command} --saved")
       expect result.exit_code == 2 and result.stdout == ""
     }
-  })
-}
-
-// ## Backups
-
-// Expects a whole standby at this commit, which goes on to the end of the log.
-fn check_copy(commits: [List<Record>], commit: Int) {
-  expect standby_files(disk_files(), "copy") == serial.replay(commits[..commit])
-  expect run_command("status copy").stdout.lines()[..2] == [
-    "commit {commit}",
-    "restart point: commit {commit}, byte {log_of(commits[..commit]).size} of the log",
-  ]
-  expect run_command("report copy") == refusal("no commit has been replayed into that folder")
-  expect run_command("replay log copy") == replayed_to(commits.size)
-  expect standby_files(disk_files(), "copy") == serial.replay(commits)
-}
-
-test "a backup is a standby of its own, and needs no log" (seed: Int) {
-  (commits, count) = (sample(seed, 5), seed.floor_mod(6))
-  with_tool(() => {
-    write_file("log", log_of(commits[..count]))
-    _ = run_command("replay log standby")
-    remove_file("log")
-    before = files_under("standby")
-    expect run_command("backup standby copy") == backed_up(count)
-
-    power_loss()
-    write_file("log", log_of(commits))
-    check_copy(commits, count)
-    expect files_under("standby") == before
-  })
-}
-
-test "whatever stopped a replay, a backup is at the commit that a read shows" {
-  set_time_limit(120s)
-  commits = sample(each(3, 4), 4)
-  with_tool(() => {
-    replay_first_commit(commits)
-    _ = simulate(() => run_command("replay log standby --buffer-pages 3"))
-
-    // The simulation may cut the power after any command, and so take an unsynced journal away. The
-    // backup agrees with the read on its own side of that cut. Without one, both reads are the
-    // same.
-    (restart, before) = (restart_commit(), checked_read(commits))
-    result = run_command("backup standby copy")
-    commit = if result == backed_up(before) { before } else { checked_read(commits) }
-    expect result == backed_up(commit) and commit >= restart
-    check_copy(commits, commit)
-  })
-}
-
-test "whatever stops a backup, the copy is whole, or it's absent and can be made again" {
-  set_time_limit(120s)
-  commits = sample(3, 3)
-  with_tool(() => {
-    replay_first_commit(commits)
-    first = simulate(() => run_command("backup standby copy"))
-    if each(true, false) { power_loss() }
-
-    if not main_host().edit_disk(disk => disk.is_folder("copy")) {
-      expect first.exit_code != 0 and run_command("backup standby copy") == backed_up(1)
-    }
-
-    check_copy(commits, 1)
-  })
-}
-
-test "a backup beside a replay has one commit's pages" {
-  commits = sample(5, 6)
-  delay = 40ms * each(0..8)
-  with_tool(() => {
-    replay_first_commit(commits)
-    set_disk_fault(:slow(3ms))
-    replay = start_command("replay log standby --buffer-pages 2")
-    wait(delay)
-    said = run_command("backup standby copy").stdout
-    expect replay.wait_for_exit(1m) == 0 and standby_files(disk_files()) == serial.replay(commits)
-    check_copy(commits, said.trim_prefix("backed up commit ").trim().to_int() else panic("{said}"))
-  })
-}
-
-test "a backup that's refused changes nothing" {
-  with_tool(() => {
-    write_file("other/notes", "mine")
-    for name in ["standby", "other"] {
-      check_refused_untouched("backup {name} copy", "there's no standby in that folder")
-    }
-
-    _ = run_command("encode - log", input: "write 0:1 0 a\ntruncate 1 0\ncommit")
-    _ = run_command("replay log standby")
-    for name in ["other", "log"] {
-      check_refused_untouched("backup standby {name}", "{name}: it already exists")
-    }
-
-    for name in ["standby", "standby/copy", "standby/pages/7", "standby/a/b"] {
-      check_refused_untouched("backup standby {name}", "the copy would be inside the standby")
-    }
-
-    // File 1 is empty.
-    (file, size) = each((0, 2 * 8192 - 1), (0, 0), (0, -1), (1, -1))
-    name = "standby/pages/{file}"
-    if size < 0 { remove_file(name) } else { write_file(name, "a".repeat(size)) }
-    check_refused_untouched("backup standby copy", "the standby's file {name} is damaged")
-  })
-}
-
-// ## Trimming
-
-test "a backup holds the trim back, and goes on from the trimmed log" {
-  with_tool(() => {
-    write_file("s.txt", five_commits)
-    expect run_command("encode s.txt log --segment-commits 2") == CommandResult {}
-    expect run_command("replay log site --until 2") == replayed_to(2)
-    expect run_command("backup site spare") == backed_up(2)
-    expect run_command("replay log site") == replayed_to(5)
-    expect run_command("trim log site spare") == trimmed("1 segment", 3)
-    check_refused_untouched("replay log fresh", "commit 1 is missing from the log")
-    expect run_command("replay log spare --until 4") == replayed_to(4)
-    expect run_command("read spare 1:0 1:1 2:0").stdout
-      == "commit 4\n1:0 boiler.lift.\n1:1 ventilator.\n2:0 sorting\n"
-  })
-}
-
-test "a trim that's refused removes nothing" {
-  commits = sample(1, 6)
-  with_tool(() => {
-    write_file("single", log_of(commits))
-    write_file("foreign", log_of(sample(2, 3)))
-    for name, last in Map.of_pairs([("late", 0), ("standby", 4), ("early", 6)]) {
-      _ = run_command("replay single {name} --until {last}")
-    }
-
-    _ = run_command("replay foreign other")
-    write_segments(commits[..5], [2, 3, 4, 5])
-    check_refused_untouched(
-      "trim single standby",
-      "the log is a single file, and only a folder of segments can be trimmed",
-    )
-
-    check_refused_untouched("trim other standby", "the log's folder has no segments")
-    for (name, reason) in [
-      ("absent", "there's no standby in that folder"),
-      ("single", "there's no standby in that folder"),
-      ("log", "there's no standby in that folder"),
-      ("other", "this isn't the log that the standby replayed up to commit 3"),
-      ("late", "commit 1 is missing from the log"),
-      ("early", "the log ends before commit 6"),
-    ] {
-      check_refused_untouched("trim log standby {name}", "{name}: {reason}")
-    }
-
-    expect run_command("trim log").exit_code == 2
-    expect run_command("trim log standby") == trimmed("3 segments", 5)
-    expect run_command("trim log standby") == trimmed("0 segments", 5)
-  })
-}
-
-test "a leftover later segment doesn't make a trim remove the one that's being written" {
-  commits = sample(1, 8)
-  with_tool(() => {
-    write_segments(commits[..6], [1, 5])
-    expect run_command("replay log standby") == replayed_to(6)
-    write_segments(sample(2, 101), [101])
-    expect run_command("trim log standby") == trimmed("1 segment", 5)
-
-    remove_file(segment_path(101))
-    write_segments(commits, [5])
-    expect run_command("replay log standby") == replayed_to(8)
-  })
-}
-
-test "whatever stops a trim, it leaves no gap" {
-  commits = sample(1, 4)
-  with_tool(() => {
-    write_segments(commits, [1, 2, 3, 4])
-    all = names_in("log")
-    _ = run_command("replay log standby --until 3")
-    _ = simulate(() => run_command("trim log standby"))
-    power_loss()
-    expect all.ends_with(names_in("log"))
-    expect run_command("replay log standby") == replayed_to(4)
-  })
-}
-
-test "a shipper, a replay and two trims at once" {
-  commits = sample(5, 6)
-  segments = serial.segments_of(commits, [1, 2, 3, 4, 5, 6])
-  with_tool(() => {
-    write_file(segment_path(1), segments[1])
-    _ = run_command("replay log standby")
-    replay = start_command("replay log standby --follow --until 6")
-    _ = simulate(only: [], () => tasks.map_index(3, task => {
-      for first in 2..=6 {
-        if task == 0 {
-          write_file(segment_path(first), segments[first][..50])
-          wait(20ms)
-          write_file(segment_path(first), segments[first])
-        } else {
-          expect run_command("trim log standby").exit_code == 0
-        }
-
-        wait(40ms)
-      }
-    }))
-
-    expect replay.wait_for_exit(1m) == 0 and standby_files(disk_files()) == serial.replay(commits)
   })
 }
 
@@ -369,35 +154,6 @@ test "the last release's journal is refused where it plainly doesn't belong" {
     for command in ["status source", "replay log source"] {
       check_refused_untouched(command, foreign_journal)
     }
-  })
-}
-
-// ## Trimming for a damaged standby
-
-test "a trim removes nothing for a standby that can't go on, and gives replay's reason" {
-  with_tool(() => {
-    make_spare(three_pages, 4)
-    reason = match each("removed", "cut short", "journal", "restored") {
-      "restored" => {
-        crash_after(2)
-        copy_over_site("spare")
-        copy foreign_journal
-      }
-      harm => {
-        copy_over_site("spare")
-        name = if harm == "journal" { "site/journal" } else { "site/pages/1" }
-        if harm == "removed" { remove_file(name) } else { write_file(name, "a2a1") }
-        "the standby's file {name} is damaged"
-      }
-    }
-
-    for names in ["site", "spare site", "site spare"] {
-      check_refused_untouched("trim log {names}", "site: {reason}")
-    }
-
-    expect run_command("replay log site") == refusal(reason)
-    expect run_command("trim log spare") == trimmed("3 segments", 4)
-    expect run_command("read spare 1:0 1:1 1:2").stdout == all_three_pages
   })
 }
 
