@@ -1,4 +1,4 @@
-// These runs are short, so that a simulation can try many orders. src/main.tests has longer ones.
+// These runs are short, so that a simulation can try many orders. src/commands/ has longer ones.
 import sim
 import system { FakeDisk }
 import tasks
