@@ -1,17 +1,11 @@
 #!/usr/bin/env python3
 """Replays large and awkward logs on real threads, and compares the files with the source's."""
-import os
 import shutil
-import subprocess
 import sys
 
 sys.dont_write_bytecode = True
+from program import run, start
 from source import Source, write_busy_log
-
-
-def run(*arguments):
-    command = [os.environ["PROGRAM"], *map(str, arguments)]
-    return subprocess.run(command, check=True, stdout=subprocess.PIPE, text=True).stdout
 
 
 def check_replay(source, *options):
@@ -63,8 +57,7 @@ busy.check_standby("standby")
 # The buffer has room for all of it, so watching with --saved leaves just the last checkpoint.
 shutil.rmtree("standby")
 run("replay", "log", "standby", "--until", 1)
-command = [os.environ["PROGRAM"], "replay", "log", "standby", "--checkpoint-every", "1h"]
-with subprocess.Popen(command, stdout=subprocess.DEVNULL) as replay:
+with start("replay", "log", "standby", "--checkpoint-every", "1h") as replay:
     while replay.poll() is None:
         for watch in [("status", "standby"), ("read", "standby", "0:0")]:
             shown = run(*watch, "--saved")

@@ -1,9 +1,7 @@
 #!/usr/bin/env python3
 """Ships a log in ragged pieces to a following replay, which is killed again and again while several
 readers, some with --saved, check that each read shows exactly one of the source's commits."""
-import os
 import random
-import subprocess
 import sys
 import threading
 import time
@@ -11,9 +9,9 @@ from concurrent.futures import ThreadPoolExecutor
 from urllib.parse import unquote_to_bytes
 
 sys.dont_write_bytecode = True
+from program import run, start
 from source import Source
 
-PROGRAM = os.environ["PROGRAM"]
 COMMITS = 5000
 PAGES = [(file, number) for file in range(2) for number in range(4)]
 rng = random.Random(2)
@@ -32,13 +30,9 @@ def parse_page(line):
     return {"(past the end)": None, "(blank)": b""}.get(shown, unquote_to_bytes(shown))
 
 
-def lines_of(*arguments):
-    return subprocess.check_output([PROGRAM, *arguments], text=True, timeout=120).splitlines()
-
-
 def read_commit(*options, repeats=1):
     names = [f"{file}:{number}" for file, number in PAGES] * repeats
-    first, *lines = lines_of("read", "standby", *names, *options)
+    first, *lines = run("read", "standby", *names, *options).splitlines()
     commit = int(first.removeprefix("commit "))
     assert list(map(parse_page, lines)) == states[commit] * repeats, f"a read isn't commit {commit}"
     return commit
@@ -54,7 +48,7 @@ def keep_reading():
 def keep_reading_saved(repeats):
     seen = []
     while not finished.is_set():
-        restart = lines_of("status", "standby", "--saved")[1]
+        restart = run("status", "standby", "--saved").splitlines()[1]
         seen.append(int(restart.removeprefix("restart point: commit ").split(",")[0]))
         seen.append(read_commit("--saved", repeats=repeats))
         assert seen[-1] >= seen[-2], "a saved read is behind the restart point"
@@ -62,8 +56,8 @@ def keep_reading_saved(repeats):
 
 
 def start_replay():
-    options = ["--follow", "--until", str(COMMITS), "--buffer-pages", "200", "--workers", "3"]
-    return subprocess.Popen([PROGRAM, "replay", "log", "standby", *options])
+    options = ["--follow", "--until", COMMITS, "--buffer-pages", 200, "--workers", 3]
+    return start("replay", "log", "standby", *options)
 
 
 source = Source(512)
@@ -83,7 +77,7 @@ piece_size = len(unsent) // 40 + 1
 finished = threading.Event()
 with open("log", "wb", buffering=0) as log, ThreadPoolExecutor(5) as pool:
     log.write(source.header)
-    subprocess.run([PROGRAM, "replay", "log", "standby"], check=True)
+    run("replay", "log", "standby")
     readers = [pool.submit(keep_reading) for _ in range(3)]
 
     # The long reads are the ones that checkpoints overtake.

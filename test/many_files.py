@@ -3,21 +3,19 @@
 its cost after recovery. The number of files may be given as an argument."""
 import os
 import resource
-import subprocess
 import sys
 
-PROGRAM = os.environ["PROGRAM"]
+sys.dont_write_bytecode = True
+from program import run, start
+
 FILES = int(sys.argv[1]) if len(sys.argv) > 1 else 100_000
-
-
-def run(*arguments, script=None):
-    return subprocess.check_output([PROGRAM, *arguments], input=script, text=True, timeout=600)
+TIMEOUT = 600
 
 
 def measure(*arguments):
     """Returns a command's output and its time outside the kernel, which the disk can't change."""
     before = resource.getrusage(resource.RUSAGE_CHILDREN).ru_utime
-    output = run(*arguments)
+    output = run(*arguments, timeout=TIMEOUT)
     return output, resource.getrusage(resource.RUSAGE_CHILDREN).ru_utime - before
 
 
@@ -41,16 +39,16 @@ script = "".join(
     f"write {file}:0 0 tmp\ncommit\ntruncate {file} {int(file % 10 == 0)}\ncommit\n"
     for file in range(FILES)
 )
-run("encode", "-", "log", "--page-size", "512", "--segment-commits", str(2 * FILES), script=script)
-options = ["--workers", "1", "--buffer-pages", "1000000", "--checkpoint-every", "1h"]
-with subprocess.Popen([PROGRAM, "replay", "log", "site", *options]) as replay:
+run("encode", "-", "log", "--page-size", 512, "--segment-commits", 2 * FILES, script=script)
+options = ["--workers", 1, "--buffer-pages", 1_000_000, "--checkpoint-every", "1h"]
+with start("replay", "log", "site", *options) as replay:
     while not os.path.exists("site/journal") and replay.poll() is None:
         pass
     replay.kill()
 assert os.path.exists("site/journal"), "the kill came too late"
 
 crashed = measure_commands("one")
-assert run("replay", "log", "site") == f"replayed to commit {2 * FILES}\n"
+assert run("replay", "log", "site", timeout=TIMEOUT) == f"replayed to commit {2 * FILES}\n"
 slow = []
 for name, (output, seconds) in measure_commands("two").items():
     crashed_output, crashed_seconds = crashed[name]

@@ -4,26 +4,21 @@ trimmed. All three are killed now and then."""
 import os
 import random
 import shutil
-import subprocess
 import sys
 import threading
 import time
 from concurrent.futures import ThreadPoolExecutor
 
 sys.dont_write_bytecode = True
+from program import run, start
 from source import Source, split_log, write_busy_log
 
-PROGRAM = os.environ["PROGRAM"]
 COMMITS = 2000
 rng = random.Random(3)
 
 
-def run(*arguments):
-    return subprocess.check_output([PROGRAM, *map(str, arguments)], text=True, timeout=120)
-
-
 def kill_soon(*arguments):
-    process = subprocess.Popen([PROGRAM, *arguments], stdout=subprocess.DEVNULL)
+    process = start(*arguments)
     time.sleep(rng.random() / 100)
     process.kill()
     assert process.wait() in (0, -9)
@@ -38,8 +33,8 @@ def files_in(folder):
 
 
 def start_replay():
-    options = ["--follow", "--until", str(COMMITS), "--buffer-pages", "200"]
-    return subprocess.Popen([PROGRAM, "replay", "log", "standby", *options])
+    options = ["--follow", "--until", COMMITS, "--buffer-pages", 200]
+    return start("replay", "log", "standby", *options)
 
 
 def back_up_and_trim():
@@ -82,9 +77,9 @@ with ThreadPoolExecutor() as pool:
                 replay = start_replay()
             with open(f"log/{name}", "wb", buffering=0) as segment:
                 cuts = [0, rng.randrange(100), rng.randrange(100, len(contents)), len(contents)]
-                for start, end in zip(cuts, cuts[1:]):
+                for begin, end in zip(cuts, cuts[1:]):
                     time.sleep(rng.random() / 30)
-                    segment.write(contents[start:end])
+                    segment.write(contents[begin:end])
         assert replay.wait(timeout=120) == 0
     finally:
         finished.set()
