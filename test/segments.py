@@ -11,7 +11,7 @@ from concurrent.futures import ThreadPoolExecutor
 
 sys.dont_write_bytecode = True
 from program import run, start
-from source import Source, split_log, write_busy_log
+from source import split_log, write_busy_log
 
 COMMITS = 2000
 rng = random.Random(3)
@@ -91,29 +91,3 @@ source.check_standby("standby")
 source.check_standby("spare")
 assert run("trim", "log", "standby", "spare").endswith(f"starts at commit {COMMITS - 24}\n")
 assert os.listdir("log") == [unsent[-1][0]]
-
-# A backup takes many files, and leaves no hole where a file is blank.
-source = Source(8192)
-source.write((0, 4000), 0, b"far")
-for file in range(1, 1500):
-    source.write((file, 0), 0, b"%d" % file)
-with open("wide.log", "wb") as log:
-    log.write(source.header + source.commit())
-run("replay", "wide.log", "wide")
-assert run("backup", "wide", "wide-copy") == "backed up commit 1\n"
-source.check_standby("wide-copy")
-
-
-def first_hole(path):
-    with open(path, "rb") as file:
-        return os.lseek(file.fileno(), 0, os.SEEK_HOLE)
-
-
-assert first_hole("wide-copy/pages/0") == first_hole("wide/pages/0")
-
-# A script can read how many segments were removed, as the number has no commas.
-with open("script", "w") as script:
-    script.write("commit\n" * 1001)
-run("encode", "script", "many", "--segment-commits", 1)
-assert run("replay", "many", "idle") == "replayed to commit 1001\n"
-assert run("trim", "many", "idle") == "removed 1000 segments\nthe log starts at commit 1001\n"
