@@ -196,3 +196,81 @@ test "other names aren't segments" {
   ship(small_sample(1, 2), [1])
   expect replay_until() == 2
 }
+
+// ## Which state of the folder gives which answer
+
+// Makes the segment that begins with `first` one of ours or theirs, or harms it.
+fn put_segment(first: Int, state: Str) {
+  ours = our_commits()
+  commits = if state == "theirs" { other_commits(ours, 4) } else { ours }
+  bytes = serial.segments_of(commits, [1, 3, 5])[first]
+  match state {
+    "ours" | "theirs" => io.save(path_of(first), bytes)
+    "just a header" => io.save(path_of(first), bytes[..serial.segment_header_size])
+    "no header" => io.save(path_of(first), bytes[..10])
+    "rubbish" => io.save(path_of(first), "rubbish")
+    "absent" => {}
+    else => panic("there's no such state")
+  }
+}
+
+// Returns the case of a command's failure, and the commit or the segment that it names.
+fn answer_of<E>(command: fn() fails E | LogError) -> Text {
+  command() catch LogError(fault) {
+    return match fault {
+      :missing(commit) => "missing {commit}"
+      :too_short(commit) => "short {commit}"
+      :other_history(commit) => "other {commit}"
+      :damaged_segment(name) => "damaged {name[15..16]}"
+      else => "{fault}"
+    }
+  }
+
+  "ok"
+}
+
+// Returns what the log says to a replay that goes on from this commit, to one that stops there, and
+// to a trim, if segments 1, 3 and 5 are in these states.
+fn answers(commit: Size, one: Str, three: Str, five: Str) -> Text {
+  io.remove_tree("standby")
+  io.remove_tree("log")
+  io.make_folders("log")
+  for (first, state) in [(1, one), (3, three), (5, five)] { put_segment(first, state) }
+  start_standby("standby", our_commits()[..commit])
+
+  standby = io.Folder.open_to_read("standby")
+  point = checkpoint.read_restart_point(standby)?.position else panic("it exists")
+  log = PageLog.open("log")
+  var bytes = List<u8>()
+  [
+    answer_of(() => { _ = log.read_batch(edit bytes, point, 1, none) }),
+    answer_of(() => { _ = log.read_batch(edit bytes, point, 1, commit) }),
+    answer_of(() => Segments.list(io.Folder.open_to_read("log")).check_history(point)),
+  ].join(", ")
+}
+
+test answers {
+  2, "ours", "ours", "absent"               => "ok, ok, ok"
+  2, "absent", "ours", "absent"             => "ok, ok, ok"
+  2, "theirs", "ours", "absent"             => "ok, ok, ok"
+  2, "ours", "theirs", "absent"             => "other 2, ok, other 2"
+  2, "theirs", "theirs", "absent"           => "other 2, other 2, other 2"
+  2, "ours", "absent", "absent"             => "ok, ok, ok"
+  2, "ours", "absent", "ours"               => "missing 3, ok, ok"
+  2, "absent", "absent", "ours"             => "missing 3, missing 3, missing 3"
+  2, "ours", "rubbish", "absent"            => "damaged 3, ok, ok"
+  2, "theirs", "rubbish", "absent"          => "damaged 3, damaged 3, damaged 3"
+  2, "ours", "no header", "absent"          => "ok, ok, ok"
+  2, "absent", "no header", "absent"        => "ok, ok, ok"
+  2, "theirs", "no header", "absent"        => "other 2, other 2, other 2"
+  2, "rubbish", "no header", "absent"       => "ok, ok, damaged 1"
+  2, "just a header", "no header", "absent" => "ok, ok, short 2"
+  2, "no header", "no header", "absent"     => "ok, ok, short 2"
+  2, "ours", "no header", "ours"            => "missing 3, ok, ok"
+  2, "theirs", "no header", "ours"          => "missing 3, missing 3, missing 3"
+  3, "ours", "theirs", "absent"             => "other 3, other 3, other 3"
+  3, "ours", "just a header", "absent"      => "short 3, short 3, short 3"
+  3, "ours", "no header", "absent"          => "short 3, short 3, short 3"
+  3, "ours", "just a header", "ours"        => "missing 4, missing 4, missing 4"
+  3, "ours", "no header", "ours"            => "missing 4, missing 4, missing 4"
+}
