@@ -39,6 +39,9 @@ pub LogError is Shown {
   }
 }
 
+// Whether a file has the history that leads to a position, has another, or ends too soon to tell.
+pub type History = same | other | too_short
+
 pub data LogFile {
   file: io.File,
   skipped: Int = 0,           // a byte's place in the log, less its place in the file
@@ -57,11 +60,10 @@ pub fn read_start(path: Path) -> (PageSize, Position) {
   (header.page_size, Position { commit: 0, offset: header_size, digest: header.digest })
 }
 
-// Fails unless the log has the history that leads to this position.
-pub fn LogFile.check_history(self, end: Position) {
-  behind = @file.read_exact(end.offset - @skipped - digest_size, digest_size)
-    else fail LogError.too_short(end.commit)
-  if behind != end.digest { fail LogError.other_history(end.commit) }
+// Compares a position's digest with the bytes that the file has just before that position.
+pub fn LogFile.compare_digest(self, end: Position) -> History {
+  behind = @file.read_exact(end.offset - @skipped - digest_size, digest_size) else return :too_short
+  if behind == end.digest { :same } else { :other }
 }
 
 // Returns the byte of the log at which the file ends.

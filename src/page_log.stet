@@ -10,6 +10,8 @@ import ./log_format { Position }
 import ./records { PageSize }
 import ./segment { Segment }
 
+part page_log/history
+
 pub type PageLog = file(Path) | folder(Segments)
 
 // A folder, and the first commit of each segment that it had when it was listed, in order.
@@ -39,7 +41,7 @@ pub fn PageLog.read_batch(
   last_commit: Size?,
 ) -> Position {
   if start.commit == last_commit {
-    @check_history(start)
+    @check_can_stop_at(start)
     return start
   }
 
@@ -81,15 +83,19 @@ fn PageLog.open_at(self, at: Position) -> LogFile? {
   match self {
     :file(path) => {
       file = LogFile { file: io.open(path) }
-      file.check_history(at)
-      file
+      match file.compare_digest(at) {
+        :same => file
+        :other => fail LogError.other_history(at.commit)
+        :too_short => fail LogError.too_short(at.commit)
+      }
     }
     :folder(segments) => segments.open_at(at)
   }
 }
 
-// Checks the history of a replay that stops at `end`, and so has no need of the next commit.
-fn PageLog.check_history(self, end: Position) {
+// Fails unless the log leads to `end`. A replay that stops there has no need of the next commit, so
+// it's enough if the segment with the last one shows that.
+fn PageLog.check_can_stop_at(self, end: Position) {
   if self is :folder(segments) and segments.fault_behind(end) is none { return }
   _ = @open_at(end)
 }
@@ -111,49 +117,4 @@ fn Segments.read_start(self) -> (PageSize, Position) {
 
 pub fn Segments.open(self, index: Size) -> Segment? {
   Segment.open(@folder, @firsts[index], last_commit: @firsts.get(index + 1).map(next => next - 1))
-}
-
-// Fails unless a standby at this restart point came from this log, and the log reaches that far
-// back and forward. A lone segment without a header passes, as it does for replay.
-pub fn Segments.check_history(self, point: Position) {
-  ahead = @open_at(point) catch LogError(fault) {
-    if fault is :other_history(_) or @fault_behind(point) is not none { fail fault }
-    return
-  }
-
-  if ahead is none and @firsts.size > 1 and @fault_behind(point) is some(fault) { fail fault }
-}
-
-// Returns which segment a commit belongs in, or none if they all start after it.
-fn Segments.index_of(self, commit: Int) -> Size? {
-  Size.of(@firsts.partition_point(first => first <= commit) - 1)
-}
-
-fn Segments.open_at(self, at: Position) -> LogFile? {
-  next = at.commit + 1
-  index = @index_of(next) else fail LogError.missing(next)
-  @open_checked(index, at) catch LogError(fault) {
-    if fault is :missing(_) or (fault is :too_short(_) and index + 1 < @firsts.size) {
-      fail LogError.missing(next)
-    }
-
-    if fault is not :too_short(_) or @firsts[index] != next { fail fault }
-
-    // Until the newest segment's header arrives, only the one before can show whose log this is.
-    if @fault_behind(at) is some(:other_history(commit)) { fail LogError.other_history(commit) }
-    return none
-  }
-}
-
-// Returns none if the segment that has the commit before `end` shows that it leads there.
-fn Segments.fault_behind(self, end: Position) -> LogError? {
-  index = @index_of(end.commit) else return LogError.missing(end.commit)
-  _ = @open_checked(index, end) catch LogError(fault) { return fault }
-  none
-}
-
-fn Segments.open_checked(self, index: Size, at: Position) -> LogFile {
-  found = @open(index) else fail LogError.too_short(at.commit)
-  found.check_history(at)
-  take found.contents
 }

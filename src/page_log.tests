@@ -245,7 +245,7 @@ fn answers(commit: Size, one: Str, three: Str, five: Str) -> Text {
   [
     answer_of(() => { _ = log.read_batch(edit bytes, point, 1, none) }),
     answer_of(() => { _ = log.read_batch(edit bytes, point, 1, commit) }),
-    answer_of(() => Segments.list(io.Folder.open_to_read("log")).check_history(point)),
+    answer_of(() => Segments.list(io.Folder.open_to_read("log")).check_fits_standby(point)),
   ].join(", ")
 }
 

@@ -3,7 +3,7 @@
 // segment can be read without those before it.
 import io
 import sha256
-import ./log_file { LogError, LogFile }
+import ./log_file { History, LogError, LogFile }
 import ./log_format { Damage, Position, digest_size }
 import ./records { PageSize }
 
@@ -72,19 +72,16 @@ pub fn Segment.open(folder: io.Folder, first: Size, last_commit: Size?) -> Segme
   Segment { header, contents: LogFile { file, skipped, last_commit } }
 }
 
-// Fails unless the log has the history that leads to `end`, which is at its start or in it.
-pub fn Segment.check_history(self, end: Position) {
+// Compares the segment with a position at its start or in it. Unlike a bare digest, its header and
+// its commits' sizes can tell another database's log from one that hasn't all arrived.
+pub fn Segment.compare_history(self, end: Position) -> History {
   start = @header.start
-  if end == start { return }
-  if end.commit == start.commit or end.offset - digest_size <= start.offset {
-    fail LogError.other_history(end.commit)
-  }
+  if end == start { return :same }
+  if end.commit == start.commit or end.offset - digest_size <= start.offset { return :other }
 
-  @contents.check_history(end) catch LogError(:too_short(commit)) {
-    // Another database's commits may just be shorter.
-    has_commit = @has_commits(commit - start.commit)
-    fail if has_commit { LogError.other_history(commit) } else { LogError.too_short(commit) }
-  }
+  // Another database's commits may just be shorter.
+  found = @contents.compare_digest(end)
+  if found == :too_short and @has_commits(end.commit - start.commit) { :other } else { found }
 }
 
 // Returns whether it has this many whole commits, going by their sizes. It fails if one of those

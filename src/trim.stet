@@ -91,7 +91,7 @@ fn remove_spent(segments: Segments, reached: [Reached]) -> Size {
   // Nothing is removed until the log has passed for every standby's, and its folder is synced.
   claim before io.Folder.remove(_, _, _) {
     io.Folder.sync(_, "") returned _
-      and every standby in reached { Segments.check_history(_, standby.point) returned _ }
+      and every standby in reached { Segments.check_fits_standby(_, standby.point) returned _ }
   }
 
   // The oldest goes first, and each removal is durable. The newest stays, and so does any that a
@@ -107,7 +107,9 @@ fn remove_spent(segments: Segments, reached: [Reached]) -> Size {
   claim if succeeds { result == io.Folder.remove.calls.size }
 
   for standby in reached {
-    segments.check_history(standby.point) catch LogError(e) { fail refusal(standby.name, "{e}") }
+    segments.check_fits_standby(standby.point) catch LogError(e) {
+      fail refusal(standby.name, "{e}")
+    }
   }
 
   count = count_spent(segments, reached)
