@@ -25,7 +25,11 @@ pub data Stretch { page: PageId, records: Int }
 // Returns the longest chain, in order. A move counts against the page that it had to wait for, and
 // a truncation against the first page that it cuts off. `spanning` are the entries of those two.
 pub fn longest(log: [u8], entries: [Entry], spanning: [Entry]) -> List<Stretch> {
-  var chains = Chains(entries.size + spanning.size), may_be_truncated = [false; 256]
+  var chains = Chains(entries.size + spanning.size)
+
+  // Few files are truncated, and these flags spare the others' records a search of `chains.files`.
+  // Files share them, but one that's flagged for another's sake only takes the slower way.
+  var may_be_truncated = [false; 256]
   for entry in spanning {
     if entry.record(log) is :truncate(file, _) {
       chains.files[file] = FileTips {}

@@ -115,6 +115,8 @@ fn replay_log(log: Path, standby: Path, options: Replay) {
 
 fn trim_log(log: Path, standbys: [Path]) {
   trimmed = trim.run(log, standbys)
+
+  // `with_noun` would write 1,000 with a comma, and scripts read this number.
   noun = if trimmed.removed == 1 { "segment" } else { "segments" }
   Console.print("removed {trimmed.removed} {noun}")
   Console.print("the log starts at commit {trimmed.first_commit}")

@@ -1,4 +1,4 @@
-// The text that the commands print.
+// The text that `read` and `status` print.
 import ./records { PageId }
 import ./snapshot { Snapshot }
 

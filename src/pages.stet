@@ -1,5 +1,5 @@
-// What each record does to the bytes of one page. A move comes in two halves, `give` and `receive`,
-// because its two pages may belong to different workers.
+// What each record does to the bytes of one page. A move has two pages, so it comes in two halves,
+// `give` and `receive`. `draft.move` makes both together.
 import ./records { Change, Move }
 
 must not panic
@@ -106,7 +106,10 @@ pub fn receive(edit page: [u8], at: Size, given: [u8]) {
   page[at + fitting.size..].fill(0)
 }
 
-// No byte is lost when a page is split and then merged again.
+// ## A check on `give` and `receive`
+
+// The engine never calls this. It's here only for its claim, which is that no byte is lost when a
+// page is split and then merged again.
 pub fn merge_undoes_split(take left: List<u8>, take right: List<u8>, at: Size) -> List<u8> {
   require at <= left.size, right.size == left.size
   claim result == old left
