@@ -13,13 +13,13 @@ pub type Snapshot {
   pub readonly restart_point: RestartPoint,  // This is behind `visible` if there's a journal.
   journal: Journal?,
   store: Store,
-  _pause: io.Lock?,  // Only `read_saved` does without this.
+  _pause: io.Lock?,  // Only `look_unpaused` does without this.
 }
   claim @visible.position == (@journal?.manifest.point.position else @restart_point.position)
 
 // Waits for a running replay to pause at a commit. It stays paused until the result is dropped.
 pub fn Snapshot.open(path: Path) -> Snapshot {
-  // It looks at nothing until replay has paused.
+  // It opens no file until replay has paused.
   claim before io.Folder.open(folder, _) {
     any gate.enter_to_read(entered) returned _ { entered.name == folder.name }
   }
