@@ -69,12 +69,6 @@ pub fn FileEntry.was_cut_off(self, number: PageNumber) -> Bool {
   @kept <= number < @first_appended()
 }
 
-// Returns where a page is among those that are listed, or none if it isn't.
-pub fn FileEntry.index_of(self, number: PageNumber) -> Size? {
-  i = @pages.partition_point(it => it < number)
-  if @pages.get(i) == number { i } else { none }
-}
-
 // Returns how many pages the file has for sure, however little of its journal has been installed.
 pub fn FileEntry.durable_size(self) -> PageCount {
   if @appended_count > 0 { @size } else { @kept }
@@ -294,7 +288,9 @@ pub fn Journal.read(self, run: Run) -> List<u8> {
 pub fn Journal.page(self, entry: FileEntry, number: PageNumber) -> List<u8>? {
   claim if succeeds and entry.pages.is_sorted() { (result is not none) == entry.pages.has(number) }
 
-  @read(@run_of_one(entry, try entry.index_of(number)))
+  i = entry.pages.partition_point(it => it < number)
+  if entry.pages.get(i) != number { return none }
+  @read(@run_of_one(entry, i))
 }
 
 fn first_block_of(encoded: [u8]) -> List<u8> {

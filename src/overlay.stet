@@ -1,6 +1,7 @@
 // Lays a journal over one file's stored pages. That gives the pages of the journal's commit,
 // however little of it has been installed.
 import ./checkpoint { FileEntry, Journal }
+import ./pages
 import ./records { FileId, PageNumber }
 
 pub type Overlay { journal: read Journal, pub readonly entry: read FileEntry }
@@ -10,9 +11,10 @@ pub fn Overlay.of(journal: Journal, file: FileId) -> Overlay? {
   Overlay { journal, entry: try journal.entry_for(file) }
 }
 
-// Returns whether a page is the same whatever the file has there, if anything.
-pub fn Overlay.replaces(self, number: PageNumber) -> Bool {
-  @entry.index_of(number) is not none or @entry.was_cut_off(number)
+// Returns a page's new bytes, or none if the file has it right already.
+pub fn Overlay.replacement(self, number: PageNumber) -> List<u8>? {
+  if @journal.page(@entry, number) is some(bytes) { return bytes }
+  if @entry.was_cut_off(number) { pages.blank(@journal.page_size()) } else { none }
 }
 
 // Takes some neighboring pages as they're stored, and leaves them as the journal's commit has them.
@@ -21,12 +23,9 @@ pub fn Overlay.lay_over(self, first: Int, edit stored: [u8]) {
   for i in 0..stored.size / page_size {
     number = u32(first + i)
     edit page = stored.chunk(i, page_size)
-    if @journal.page(@entry, number) is some(bytes) {
-      page.copy_from(bytes)
-    } else if @entry.was_cut_off(number) {
-      page.fill(0)
-    } else {
-      @journal.check_stored(@entry, number, page)
+    match @replacement(number) {
+      some(bytes) => page.copy_from(bytes)
+      none => @journal.check_stored(@entry, number, page)
     }
   }
 }

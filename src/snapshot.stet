@@ -3,7 +3,6 @@ import io
 import ./checkpoint { Damaged, ForeignJournal, Journal, RestartPoint, piece_size }
 import ./gate
 import ./overlay { Overlay }
-import ./pages
 import ./records { FileId, PageId }
 import ./store { Store }
 
@@ -124,13 +123,11 @@ fn Snapshot.is_overtaken(self) -> Bool {
 pub fn Snapshot.page(self, page: PageId) -> List<u8>? {
   if page.number >= try @visible.sizes.get(page.file) { return none }
 
+  // The file may not have a page that's replaced.
   overlay = @overlay_for(page.file)
-  var bytes = if overlay is some(it) and it.replaces(page.number) {
-    pages.blank(@visible.page_size)  // The file may not have it.
-  } else {
-    @store.read_pages(page.file, [page.number], @visible.page_size)
-  }
+  if overlay?.replacement(page.number) is some(bytes) { return bytes }
 
+  var bytes = @store.read_pages(page.file, [page.number], @visible.page_size)
   if overlay is some(it) { it.lay_over(page.number, edit bytes) }
   bytes
 }
