@@ -23,13 +23,10 @@ There are no open questions about the spec.
 ## Other rules
 
 ### The log
-- The log's format is our own, and a source needs a shipper that writes it. Each commit's records are
-  logged together, so the end of every commit is a state that existed at the source.
-- Syncing the log is the shipper's job. Otherwise a power cut can leave the standby ahead of its log.
-  Replay then fails, even with `--follow`, until the log has caught up with the restart point.
-- A commit that has only partly arrived at the log's end isn't an error. Replay stops before it, or
-  with `--follow` waits for the rest. So a log has to grow by appending, and can't be preallocated
-  with zeros.
+- A commit that has only partly arrived at the log's end isn't an error, and nor is a newest segment
+  that has. Replay stops before it, or with `--follow` waits for the rest.
+- Replay fails if the log ends before the restart point, even with `--follow`. Run it again once the
+  log has caught up. It needs no segment whose commits are all at or before the restart point.
 - At a damaged commit, replay saves the good commits before it, and fails.
 - A log that begins with `STANDBY1` is refused as an older format, and nothing is changed. So is a
   standby that was made from one, by every command that takes a standby.
@@ -52,36 +49,46 @@ There are no open questions about the spec.
   replay fails at its next checkpoint, and saves nothing. Run it again to go on from there.
 - Replay refuses to start on a standby that has lost a file, or the end of one. Its other pages can
   still be read.
-- Replay looks for other hard links to every file in STANDBY/pages, whatever its name. So after
-  `cp -al`, it refuses the original too, until the links are gone.
+- Replay looks for other hard links to every file in STANDBY/pages, whatever its name. If it finds
+  one, it names the file and changes nothing. So after `cp -al`, it refuses the original too, until
+  the links are gone.
 - The buffer is full once `--buffer-pages` pages have changed and they take as much memory as that
   many whole pages. So a checkpoint and its journal may have far more pages than that. A busy page
   with no blank parts takes about 1.5 times its size, or 2 times for the smallest pages.
-- A commit is applied whole in memory, so one that changes many pages can exceed `--buffer-pages`.
-- Blank pages take up room on the disk. `--max-growth` limits each record, so many can still fill it.
-- If both pages of a split or a merge are too far, the message names FROM. A commit that's both
-  damaged and too far is reported as damaged.
+- `--max-growth` measures a file just before each record, so both pages of a split or a merge go by
+  the lengths before it. If both are too far, the message names FROM. A truncation is never refused.
+  A commit that's both damaged and too far is reported as damaged.
 - A file exists once any record has named it, even a truncation, and is never removed.
 - The report covers the latest run that applied a commit, up to its last checkpoint. It may leave
-  out a checkpoint that was finished after a crash, and then show an earlier run or none. It counts
-  a truncation against the first page that it cuts off.
+  out a checkpoint that was finished after a crash, and then show an earlier run or none. Its pages
+  are those with the most records on each batch's longest chain of dependent records, where a batch
+  is about a megabyte of the log. A truncation counts against the first page that it cuts off.
 
 ### Reads and backups
-- A plain read waits for up to a window and a checkpoint, and replay waits for the reads and backups
-  under way. Beside a follower, even an idle one, a plain read may also wait for a whole backup.
-- If a checkpoint overtakes `--saved`, that starts again, and replay begins no other until it has its
-  answer. So a long one can hold replay up. Replay keeps an empty file for that,
-  STANDBY/checkpoint.lock, which `--saved` can do without.
+- A plain read waits for up to four batches and a checkpoint, and replay waits for the reads and
+  backups under way. Beside a follower, even an idle one, a plain read may wait for a whole backup.
+- `--saved` waits for no checkpoint, and several may run at once. Its output and errors have a plain
+  read's form, and with no replay running they're the same.
+- If a checkpoint overtakes `--saved`, that starts again, and replay begins no other until it has
+  its answer. So a long one takes at most three tries, but can hold replay up. Replay keeps an empty
+  file for that, STANDBY/checkpoint.lock, which `--saved` can do without.
 - After a crash, or with `--saved` during a checkpoint, a read may show a commit that's ahead of the
   restart point. Only the restart point's commit is promised to survive a power cut.
 - `backup` and `encode --segment-commits` need the folder above their target to exist. They work in
   .partial-tree-of-NAME beside it, which a kill or a power cut may leave. Running the same command
   again reuses it, and once the target is there it can be removed.
-- A backup gets the permissions of a new standby, and not those of STANDBY.
+- `backup` fails if COPY exists or would be inside STANDBY, or if STANDBY has lost pages. The copy
+  gets the permissions of a new standby, and not those of STANDBY.
 
 ### Trimming
-- `trim` goes by each standby's restart point, even if a read shows a later commit. It refuses a log
-  that's too damaged at a restart point to tell whose it is.
+- `trim` removes each segment whose commits are all at or before every named standby's restart
+  point, even if a read shows a later commit. But it keeps the newest that has a whole commit, and
+  any after it. It also keeps the one with a standby's last saved commit, unless the next segment is
+  named for the very next commit.
+- `trim` removes nothing if a named folder isn't a standby, or if the log is a single file or
+  another database's, starts too late for a standby, ends before its restart point, or is too
+  damaged there to tell whose it is. For a standby that has lost pages, or whose journal is damaged
+  or doesn't fit, it gives replay's reason.
 - `trim` looks at a standby as `--saved` does, so it too can hold a running replay up. It accepts
   one whose journal has all that a file has lost, since replay does.
 - `trim` locks the log's folder, so two trims take turns. If that folder is STANDBY itself, replay
@@ -90,9 +97,9 @@ There are no open questions about the spec.
 ### After a crash
 - STANDBY/pages may have pages and files that no read shows. The next replay removes them.
 - A journal isn't installed if the restart point is missing or damaged, since it can't be checked.
-- A journal doesn't hold the pages that its checkpoint added past a file's end. If one has changed, as
-  after two restores in turn, replay and backup refuse the standby, and so does a read of that page.
-- A backup of the checkpoint's starting commit may be refused as damaged once it's copied over the
-  crashed standby. The remedy is to restore into a new folder.
-- An earlier release's journal doesn't say where its checkpoint started. It's accepted beside its own
-  commit, or any earlier one with the same page size. Earlier releases call today's journals damaged.
+- A journal doesn't hold the pages that its checkpoint added past a file's end. If one has changed,
+  as after two restores in turn, replay and backup refuse the standby, and so does a read of that
+  page.
+- An earlier release's journal doesn't say where its checkpoint started. It's accepted beside its
+  own commit, or any earlier one with the same page size. Earlier releases call today's journals
+  damaged.

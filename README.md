@@ -1,20 +1,34 @@
 # Parallel Standby Replay
 
-A standby engine that applies a page log on several workers at once, and only ever shows states that
-existed at the source. It keeps a durable restart point, pauses at complete commits for reads, and
-reports which pages limit its speed.
+This program keeps a second copy of a database up to date at a recovery site. The original database
+is the *source*, and the copy, which is a folder, is the *standby*.
+
+The source's files are divided into pages. It describes each change to them in a *record*, and
+groups the records into *commits*. A program that you supply, the *shipper*, writes those to a *log*
+at the recovery site. This program *replays* the log, which means that it applies the commits to the
+standby. It uses several workers at once so that it can keep up, but gives the same pages as
+applying the records one at a time, and only ever shows whole commits.
+
+Replay collects its changes in memory, and now and then saves them in a *checkpoint*. Each
+checkpoint moves the *restart point*, which is the commit that replay will go on from after a crash
+or a power cut. Before a checkpoint overwrites any pages, it saves their new bytes in a *journal*,
+so that it can be finished if it's interrupted. It's safe to kill replay at any time.
 
 ## Try it
 
-Build it with `stet build -o tmp/standby`, and then:
+Build the program with `stet build -o tmp/standby`. In this example, `encode` stands in for the
+source and its shipper, by turning a script of three commits into a log.
 
-    $ tmp/standby encode examples/facilities.txt tmp/log
+    $ tmp/standby encode examples/facilities.txt tmp/log --segment-commits 1
     $ tmp/standby replay tmp/log tmp/site --until 2 --workers 4
     replayed to commit 2
     $ tmp/standby read tmp/site 1:0 1:1
     commit 2
     1:0 boiler.lift.
     1:1 pump.
+
+`1:0` means page 0 of file 1. A second replay goes on from where the first one stopped.
+
     $ tmp/standby replay tmp/log tmp/site
     replayed to commit 3
     $ tmp/standby status tmp/site
@@ -24,35 +38,40 @@ Build it with `stet build -o tmp/standby`, and then:
     file 1: 2 pages
     file 2: 0 pages
 
+A log is either one file or, as here, a folder of files called *segments*. You can back the standby
+up, and then remove the segments that neither it nor the backup needs.
+
+    $ tmp/standby backup tmp/site tmp/spare
+    backed up commit 3
+    $ tmp/standby trim tmp/log tmp/site tmp/spare
+    removed 2 segments
+    the log starts at commit 3
+
+## Commands
+
 | Command | What it does |
 |-|-|
-| `replay LOG STANDBY` | Applies the new commits of LOG, a file or a folder of segments, to the folder STANDBY, and creates that if it's missing. `--follow` waits for more, and `--until N` stops after commit N. `--max-growth PAGES` limits what one record may add to a file. `--workers`, `--buffer-pages` and `--checkpoint-every` tune it. It's safe to kill at any time. |
-| `read STANDBY FILE:PAGE...` | Prints pages, all from one commit, percent-encoded and without the zeros at their end. It takes `--saved`. |
-| `status STANDBY` | Prints the commit that reads see, the restart point and each file's length. It takes `--saved`. |
-| `report STANDBY` | Prints where the latest replay's time went, and the ten pages with the most records on each batch's longest chain of dependent records. More workers can't speed those up. |
-| `backup STANDBY COPY` | Makes COPY a new, independent standby, at the commit that a read would show. It needs no log, and works beside a replay or after a crash. COPY is whole or absent, whatever stops it. |
-| `trim LOG STANDBY...` | Removes each segment whose commits are all at or before every named standby's restart point, but keeps the newest that has a whole commit, and any after it. It also keeps the one with a named standby's last saved commit, unless the next is named for the very next commit. It may run beside replays and the shipper, and causes no checkpoint. Name your backups too, or they may not be able to go on. |
-| `encode SCRIPT LOG` | Stands in for the source, by turning a script into a log. `-` is standard input, and `--page-size` is 8192 by default. With `--segment-commits N`, LOG is a new folder with N commits in each segment but the last. |
+| `replay LOG STANDBY` | It applies the log's new commits, and creates the standby if that's missing. At a real site, add `--follow` so that it waits for more. `--until N` stops after commit N. `--workers`, `--buffer-pages` and `--checkpoint-every` tune it. |
+| `read STANDBY FILE:PAGE...` | It prints pages, all from one commit, percent-encoded and without the zeros at their end. |
+| `status STANDBY` | It prints the commit that reads see, the restart point and each file's length. |
+| `report STANDBY` | It prints where the latest replay's time went, and up to ten pages whose records most often had to wait for one another. More workers can't speed those up. |
+| `backup STANDBY COPY` | It makes COPY a new, independent standby, at the commit that a read would show. It needs no log, and works beside a replay or after a crash. |
+| `trim LOG STANDBY...` | It removes the oldest segments, whose commits every named standby has saved. It may run beside replays and the shipper. Name your backups too, or they may not be able to go on. |
+| `encode SCRIPT LOG` | It turns a script, or `-` for standard input, into a log. `--page-size` is 8192 by default. With `--segment-commits N`, LOG is a new folder with N commits in each segment but the last. |
 
-It exits with 1 if a command fails, and with 2 for a wrong command line. The database's file N is
-STANDBY/pages/N. Copy those files only after a replay has finished, and use `read` or `backup` while
-one runs.
+The exit code is 1 if a command fails, and 2 for a wrong command line. NOTES.md has each command's
+finer rules.
 
 A plain `read` or `status` makes a running replay save a checkpoint, so polling slows it down. To
-watch a standby, add `--saved`. That shows the last commit that replay has saved, and leaves out those
-that it has only in memory. It causes no checkpoint and waits for none, and never shows a commit
-older than the restart point was when it began. Its output and errors have the same form, and with
-no replay running it gives the same answer. It changes nothing, and several may run at once.
+watch a standby, add `--saved`, which shows the last commit that replay has already saved.
 
-Replay refuses a record that would make a file more than `--max-growth` pages longer than it is just
-before that record. The limit is from 1 to 4,294,967,296, and 131,072 by default. Both pages of a
-split or a merge are measured against the lengths before it, and a truncation is never refused.
-Replay then saves the commits before that record's, applies none of that one, and fails, even with
-`--follow`. Run it with a higher limit to go on.
+The database's file N is STANDBY/pages/N. Copy those files only after a replay has finished, and use
+`read` or `backup` while one runs.
 
 ## Restoring a backup
 
-Restore into a new folder, and leave the backup as it is:
+Here the standby is `site` and its backup is `spare`. Restore into a new folder, and leave the
+backup as it is:
 
 1. Stop the standby's replay.
 2. Move the standby aside, with `mv site site.old`.
@@ -61,56 +80,165 @@ Restore into a new folder, and leave the backup as it is:
 
 **Don't copy a backup over a standby.** One that crashed in a checkpoint has a journal, which only
 fits the commit that the checkpoint started from or was saving. Beside any other backup, `replay`,
-`read`, `status`, `backup` and `trim` fail, change nothing, and say to restore into a new folder.
-Even a backup of the first of those commits cuts off any pages that the checkpoint had added to its
-files, and replay then calls those files damaged.
+`read`, `status`, `backup` and `trim` fail and change nothing. Even a backup of the starting commit
+may be refused as damaged. In each case, the remedy is to restore into a new folder.
 
 **Don't restore with hard links,** as `cp -al` does, since replay changes pages in place. It refuses
-to start if a file of pages has another hard link, names the file and changes nothing. The other
-commands accept such a standby, so `backup` can make a copy that replay will take.
+to start if a file of pages has another hard link. The other commands accept such a standby, so
+`backup` can make a copy that replay will take.
 
-These may not be noticed, and can give wrong pages:
-- A copy or a link that's made beside a running replay, or a copy that's stopped partway.
-- A journal that's removed. If one is damaged or refused, restore a backup, and don't remove it.
-- A copy over a standby that crashed under an earlier release, whose journal says less.
+These mistakes may not be noticed, and can give wrong pages:
+- You make a copy or a link beside a running replay, or stop a copy partway.
+- You remove a journal. If one is damaged or refused, restore a backup instead.
+- You copy over a standby that crashed under an earlier release, whose journal says less.
 
-## The log
+## Limits
 
-Files and pages are numbered from 0. A record that changes a page past the end of its file first
-extends the file with blank pages. In a script, BYTES are percent-encoded, `#` begins a comment, and
-the line `commit` ends a commit.
+- A page's size is a power of two from 512 to 32,768 bytes, and a commit's records must take less
+  than 4 GiB. Files and pages are numbered from 0 to 4,294,967,295. There can be up to 256 workers.
+- Replay refuses a record that would lengthen a file by more than `--max-growth` pages, so that one
+  stray record can't fill the disk. That's 131,072 by default, and can be from 1 to 4,294,967,296.
+  Replay saves the commits before that record's and fails, even with `--follow`. Run it with a
+  higher limit to go on. Blank pages take up room, so many records within the limit can still fill
+  the disk.
+- A commit is applied whole in memory, so one that changes many pages can exceed `--buffer-pages`.
+- Stored pages have no checksums. Noticing bytes that rot in STANDBY/pages is the file system's job.
+
+## Speed
+
+These times are for a new standby and a log of 10 million records (700 MB), with the default
+options, on four cores with SHA instructions and a disk that writes about 2 GB a second. They vary
+by a fifth or more between runs.
+
+| The log | Database | Time | Of which checkpoints | Memory |
+|-|-|-|-|-|
+| `python3 bench/load.py tmp/load 16000 0.8` | 130 MB | 0.8 s | 0.1 s | 102 MB |
+| `python3 bench/load.py tmp/load 128000 0.9` | 1 GB | 1.3 s | 0.55 s | 169 MB |
+
+The first takes 2.5 s with one worker. The second takes 2.3 s on a standby that already has its
+pages, and 10 s with a quarter of the default `--buffer-pages`. Backing up its database takes 1 s.
+
+Segments of 1,000 commits add less than 5%, but tiny ones are slow. With 90,000 segments, the first
+log takes 1.8 times as long, and an idle `--follow` takes 30% of a core.
+
+## What's proved, and what's only tested
+
+A proved rule has been checked by the compiler for every input, and a tested one only on the cases
+that were tried. Each proof is about one step, such as one checkpoint, and none says that replay
+never crashes or hangs. What the disk really holds, and what other processes see, are only tested.
+
+**Proved:**
+- **A run of replay applies whole commits, in order and each once,** from its restart point on. Each
+  matches its SHA-256 checksum, and has no record that passes the end of its page. Finding the
+  restart point, fetching and unscrambling the log's bytes, and stopping at `--until` are only
+  tested.
+- **The pages in memory, and the files' lengths, are what applying the records one at a time
+  gives,** for any number of workers, provided that the stored pages are loaded correctly. That each
+  loaded page gets its own bytes, and that an empty file is told from a missing one, are only
+  tested.
+- **No record that's applied lengthens a file by more than the limit.** That `--max-growth` sets the
+  limit, and that the commits just before a refused one are kept, are only tested.
+- **A checkpoint lists everything that has changed,** and touches no stored page until its journal
+  is saved.
+- **A checkpoint moves the restart point only after the pages that it lists have been written and
+  synced,** and keeps its journal until then, even if it's finished after a crash. That the right
+  bytes are written, and that recovery from a crash doesn't move the restart point in some other
+  way, are only tested.
+- **A trim never removes the newest segment, or one that a later commit would be read from,** for
+  any restart point that it read. It removes the oldest first, and each durably. Before it removes
+  any, it syncs those standbys' folders, checks each for damage and checks the log against each.
+  That it reads every named standby, lists the segments in order, gets those checks right, keeps the
+  newest whole commit and removes all the rest is only tested.
+- **A read of what's already saved changes no file, and can't take the lock that asks for a
+  checkpoint.** The same goes for a trim's check for damage. That `--saved` selects this kind of
+  read is only tested.
+- **A checkpoint, a recovery and a plain read each ask for their turn at the pages first.** That
+  this keeps the others out is only tested.
+- **Replay looks for hard links before it changes an existing standby's pages.** That it finds them
+  is only tested.
+
+**Checked every time, as the program runs:**
+- The log's new commits, each segment's header, the journal and the restart point must match their
+  checksums. The log must also have the checksum that the standby expects at the restart point, once
+  enough of it has arrived to tell. Earlier commits aren't read again, so damage to them isn't
+  noticed.
+- A new checkpoint begins only if the restart point is where replay left it, and there's no journal.
+- A journal is used only beside a restart point at one end of its checkpoint, and each page that the
+  checkpoint added must be unchanged. An earlier release's journal may say too little to check that.
+  That the stored pages go with their restart point is only tested.
+- `--saved` answers only with a commit that's at or past the restart point, and only if no later
+  checkpoint has begun.
+- No file may have lost pages, when replay or a trim starts and when that file is read or changed.
+- Each split or merge is made at most once, and only after the work that it depends on. The proof
+  about the pages relies on this check, so a mistake in that order would stop replay.
+
+**Only tested:**
+- The files on the disk match those of two plain models, byte for byte, whether the log is one file
+  or segments.
+- Every read and every backup has exactly one commit's pages, beside a running replay and after a
+  crash. Slow `--saved` reads finish, and don't keep replay out.
+- Nothing is lost or done twice after a kill, a power cut or a failing disk. Those leave a backup
+  whole or absent, and leave no gap in a log that's being trimmed. All three are simulated at each
+  file operation, and the built program is also killed for real.
+- A valid log is accepted. One that's damaged, incomplete, in an older format or another database's
+  is refused where replay can't go on. A commit that's refused for its growth is the same on every
+  run.
+- Whatever backups are copied over a crashed standby, each command gives the source's pages or fails
+  and changes nothing. A trim refuses a damaged standby just if replay does.
+- Replay never changes its log or another standby, even one that takes its folder's name.
+- The report's numbers are right, and a journal of 100,000 files doesn't slow reads, backups or
+  trims by much.
+
+`stet prove --thorough` checks the proofs, and `stet test --thorough --scripts` runs the tests.
+
+## Writing a shipper
+
+A shipper logs each commit's records together, so that the end of every commit is a state that
+existed at the source. It must grow the log by appending, and not preallocate it with zeros. It must
+also sync the log, or a power cut can leave the standby ahead of it. Commits are numbered from 1.
+test/source.py writes this format with Python's standard library.
+
+### Records
+
+A record that changes a page past the end of its file first extends the file with blank pages, which
+are all zeros. In a script for `encode`, BYTES are percent-encoded, `#` begins a comment, and the
+line `commit` ends a commit.
 
 | In a script | What it does | In the log |
 |-|-|-|
-| `write PAGE AT BYTES` | Overwrites bytes. | 1, page, at, count, bytes |
-| `insert PAGE AT BYTES` | Shifts the rest of the page up, and drops what passes its end. | 2, page, at, count, bytes |
-| `delete PAGE AT COUNT` | Shifts the rest of the page down, and fills its end with zeros. | 3, page, at, count |
-| `split FROM AT TO` | A move from AT to the start of TO. | 4, from, at, to, 0 |
-| `merge FROM TO AT` | A move from the start of FROM to AT. | 4, from, 0, to, at |
-| `truncate FILE KEEP` | Cuts the file to at most KEEP pages. | 5, file, keep |
+| `write PAGE AT BYTES` | It overwrites bytes. | 1, page, at, count, bytes |
+| `insert PAGE AT BYTES` | It shifts the rest of the page up, and drops what passes its end. | 2, page, at, count, bytes |
+| `delete PAGE AT COUNT` | It shifts the rest of the page down, and fills its end with zeros. | 3, page, at, count |
+| `split FROM AT TO` | It's a move from AT to the start of TO. | 4, from, at, to, 0 |
+| `merge FROM TO AT` | It's a move from the start of FROM to AT. | 4, from, 0, to, at |
+| `truncate FILE KEEP` | It cuts the file to at most KEEP pages. | 5, file, keep |
 
 A *move* takes one page's bytes from a position on, and leaves zeros. They replace another page's
-bytes from a position on, cut or padded with zeros to fit.
+bytes from a position on, cut or padded with zeros to fit. The two pages must differ. No position,
+and no position plus its count, may be more than the page size.
 
-Numbers are little-endian. A record's kind takes 1 byte, a position or a count 2, and a file or KEEP
-4. A page is its file and then its number, in 4 bytes each. A digest is the 32 bytes of a SHA-256.
+Numbers are little-endian. A record's kind takes 1 byte, a position or a count takes 2, and a file
+or KEEP takes 4. A page is its file and then its number, in 4 bytes each. A digest is the 32 bytes
+of a SHA-256.
 
-- **The header** is `STANDBY2`, the page size in 4 bytes, and the digest of those 12 bytes. The page
-  size is a power of two from 512 to 32,768.
-- **Each commit** is the size of its records in 4 bytes, zlib's CRC-32 of those 4 bytes in another 4,
-  the masked records, and its digest. That's the digest of the 32 bytes before the commit, followed
-  by the records as the table gives them. To mask them, XOR their byte number i, from 0, with that
-  digest's byte number i mod 32.
+### A log in one file
 
-A digest stands for the whole log up to there, so a standby that resumes checks only the one at its
-restart point, and goes on with any log that's the same so far. The mask keeps a record's bytes from
-passing for that digest. test/source.py writes this format with Python's standard library.
+- **The header** is `STANDBY2`, the page size in 4 bytes, and the digest of those 12 bytes.
+- **Each commit** is the size of its records in 4 bytes, zlib's CRC-32 of those 4 bytes in another
+  4, the masked records, and its digest. That's the digest of the 32 bytes before the commit,
+  followed by the records as the table gives them. To mask them, XOR their byte number i, from 0,
+  with byte number i mod 32 of the commit's own digest.
 
-### Segments
+A digest stands for the whole log up to there, so a standby goes on with any log that's the same as
+far as its restart point. The mask keeps a record's bytes from passing for a digest.
 
-LOG may also be a folder of segments. A segment holds consecutive whole commits, and is named for its
-first, in 16 digits, as 0000000000000003.seg is. Other names are ignored. The shipper appends to the
-newest segment, and finishes it before starting the next.
+### A log in segments
+
+A segment holds consecutive whole commits, and is named for its first, in 16 digits, as
+0000000000000003.seg is. Other names in the folder are ignored. The shipper appends to the newest
+segment, and finishes it before starting the next. If a commit is absent or unfinished though a
+later segment exists, replay saves the commits before it and fails with `commit N is missing`, even
+with `--follow`.
 
 A segment is a header of 92 bytes, and then its commits, byte for byte as they'd be in one file.
 
@@ -125,195 +253,13 @@ A segment is a header of 92 bytes, and then its commits, byte for byte as they'd
 
 That last digest only guards the header. The first commit is chained to the one at byte 28.
 
-The same commits are the same log, in one file or in segments of any size. Any standby goes on with
-either, and the bytes that `status` and the messages give are those of one untrimmed file. Resuming
-needs no segment whose commits are all at or before the restart point. The newest segment may have
-only partly arrived. If the next commit is absent or unfinished though a later segment exists, replay
-saves the commits before it and fails with `commit N is missing`, even with `--follow`.
+The same commits are the same log, in one file or in segments of any size, and any standby goes on
+with either. The bytes that `status` and the messages give are those of one untrimmed file.
 
-    $ tmp/standby encode examples/facilities.txt tmp/segments --segment-commits 1
-    $ tmp/standby backup tmp/site tmp/spare
-    backed up commit 3
-    $ tmp/standby trim tmp/segments tmp/site tmp/spare
-    removed 2 segments
-    the log starts at commit 3
+## Where the code is
 
-`trim` removes nothing if the log is a single file or another database's, if it starts too late for
-a named standby or ends before its restart point, or if a named folder isn't a standby. Nor does it
-if a named standby has lost a file or the end of one, or has a journal that's damaged or doesn't
-fit, and then it gives replay's reason. `backup` fails if COPY exists or would be inside STANDBY, or
-if STANDBY has lost pages.
-
-## How it works
-
-- **Reading the log.** A batch is about a megabyte of whole commits, and a window is four batches.
-  Those are checked and decoded side by side, while the window before is applied. A batch runs on
-  from one segment into the next. See src/page_log.stet, src/window.stet and src/batch.stet.
-- **Growth.** Each file's length is followed through a window before the workers see it. A batch with
-  a refused record is cut short before that record's commit. See src/growth.stet.
-- **Workers.** The pages are divided into shards, and one worker at a time takes a shard's records,
-  in log order. It only adds each change to the page's *draft*. Those are made together later, when
-  there are many, a move needs the page's bytes or a checkpoint does. See src/work.stet,
-  src/shard.stet and src/draft.stet.
-- **Meetings.** A window's moves then run in rounds, and the workers meet between rounds. A move
-  waits only for those whose bytes it needs, and is skipped if all that it leaves is overwritten. A
-  truncation goes to every shard, and all of them have taken it before the window ends. The report's
-  meetings are the rounds. See src/schedule.stet and src/buffer/meeting.stet.
-- **Checkpoints.** Drafts stay in memory until the buffer is full, time is up, the log runs out or a
-  reader is waiting. Pages past a file's stored end are then written and synced. The others are
-  saved in a journal, written in place and synced, and only then does the restart point move. The
-  journal also has the position that the checkpoint started from, and a hash of each page that was
-  added. See src/store.stet and src/store/checking.stet.
-- **Reads.** A running replay finishes its window, saves a checkpoint and waits for the readers.
-  After a crash, a read lays the journal over the files. See src/gate.stet and src/snapshot.stet.
-- **Saved reads.** `--saved` reads the files and any journal while replay goes on, and then looks
-  whether a later checkpoint has begun to change them. If so it starts again, and holds off the next
-  ones, so that a long read takes at most three tries. See `snapshot.read_saved`.
-- **Backups.** A backup is a read of every page, a piece at a time, into a folder that gets its name
-  once it's whole and synced. See src/backup.stet.
-- **Trimming.** It doesn't pause a standby, since a restart point only moves forward once it's
-  durable. So it syncs each one that it reads, and makes recovery's checks in a saved read. Then it
-  removes segments oldest first, with a sync after each. See src/trim.stet.
-
-## Speed
-
-These are for a new standby and a log of 10 million records (700 MB), with the default options, on
-four cores with SHA instructions and a disk that writes about 2 GB a second. They vary by a fifth or
-more between runs.
-
-| The log | Database | Time | Of which checkpoints | Memory |
-|-|-|-|-|-|
-| `python3 bench/load.py tmp/log 16000 0.8` | 130 MB | 0.8 s | 0.1 s | 102 MB |
-| `python3 bench/load.py tmp/log 128000 0.9` | 1 GB | 1.3 s | 0.55 s | 169 MB |
-
-Timed in turn with these, the older format took 0.55 s and 1.1 s. Nearly all of the difference is
-SHA-256, which costs more on a processor without those instructions.
-
-The first takes 2.5 s with one worker, and 1.3 s with two. The second needs only one checkpoint,
-since a page with few changes has a small draft. It takes 2.3 s on a standby that has its pages
-already, as each is then written twice. If the drafts don't fit in the buffer, the disk sets the
-pace: with a quarter of the default `--buffer-pages` it takes 10 s. `report` shows that.
-
-In segments of 1,000 commits, both logs take within 5% of their time in one file. In 90,000 segments
-of 10 commits, the first takes 1.8 times as long. `--follow` lists the folder each time it looks for
-more, which takes 1% of a core with 900 segments, and 30% with 90,000. Trimming those took 7 s.
-
-Timed on another day, the second log's first 5 million records took 1.15 s alone, and 1.35 s with
-`status --saved` or a `read --saved` of three pages run one after another. Each of those takes about
-2 ms, but during a checkpoint it checks the whole journal, which took 0.5 s for 1 GB.
-
-Backing up the 1 GB database takes 1 s and 3 MB of memory. After a crash it also holds the journal's
-list of pages, as a read does, which took 12 MB for a journal of 1.5 million. Backing up 300,000
-empty files took 4.3 s beside a journal of them all, and 7.5 s after recovery. Checking that many
-takes `trim` 1 s, and replay 2 s as it starts.
-
-## What's proved, and what's only tested
-
-The proofs go from the log's bytes to the pages in memory, and cover the order of a checkpoint's
-writes and syncs. What the disk then holds, and what other processes see, are only tested. Each
-proof is about one step, such as a window or a checkpoint, and none says that replay never panics
-or hangs.
-
-**Proved:**
-- **A run of replay applies whole commits, each once.** A window starts where the last one ended, and
-  has all the records of its commits, in order, and no others. Each of those commits is all there,
-  ends with the SHA-256 of the digest before it and its records, and has each record within its
-  pages. The first window starts at the restart point that recovery gives. Finding that point, reading
-  and unmasking the log's bytes, and stopping at `--until` are only tested. See `Replay.open`,
-  `batch.decode`, `Window` and `Replay.apply`.
-- **No record that's applied grows a file by more than the limit,** going by serial replay's lengths
-  from the last checkpoint on, and a batch whose records are all within it is left whole. That the
-  commits just before a refused one are kept, the message, and that `--max-growth` sets the limit are
-  only tested. See `Growth.admit`, `Window.admit` and `Replay.apply_until_due`.
-- **A record leaves exactly the bytes described above,** whether it's made at once or kept in a
-  draft. That includes packing a page, and the short way to split one. See src/pages.stet and
-  src/draft.stet.
-- **Records that touch the same page take effect in log order.** Each goes to its pages' shards once
-  and in order, and a shard leaves each page as if it took them one at a time. See `Work.deal` and
-  `Shard.run`.
-- **The pages in memory are serial replay's, for any number of workers.** A new buffer shows the
-  stored database, and each window takes every page and every file's length to what serial replay
-  gives, if the pages that were loaded are the stored ones. src/database.stet says what serial replay
-  is. It doesn't tell an empty file from a missing one, so that's only tested. See `Replay.apply`.
-- **A checkpoint lists all that changed,** with the right length for each file, and its restart point
-  is the end of the last window. The buffer gives serial replay's bytes for each page that's listed.
-  See `Replay.save`, `Buffer.changes` and `Buffer.update`.
-- **Replay begins a checkpoint only if the restart point is where it left it,** and there's no
-  journal. That rule is checked on every new checkpoint, but not when one is finished after a crash.
-  See `Replay.save`.
-- **A checkpoint moves the restart point only after every changed page has been written and synced,**
-  at its place in the right file, and the files' folder has been synced. That includes blank pages,
-  and a checkpoint that's finished after a crash. No stored page is touched until the new pages have
-  been synced and the journal saved, and the journal stays until the restart point has moved. That
-  the right bytes are written, and that recovery doesn't move the restart point in some other way,
-  are only tested. See `Store.save`, `Store.install` and `Journal.runs`.
-- **A journal is installed or shown only beside a restart point at one end of its checkpoint.** An
-  earlier release's journal doesn't give its start, so any earlier commit passes for that. The rule
-  is checked on every recovery and read. That the journal on the disk has the right start, that a
-  healthy standby passes, and that the pages go with their restart point, are only tested. See
-  `Store.recover` and `Snapshot.open`.
-- **A trim never removes a segment that a later commit would be read from,** for any restart point
-  that it read, even if that commit hasn't arrived. It goes oldest first, each durably, and never
-  removes the newest. Before it removes any, it syncs those standbys' folders, checks each for
-  damage and checks the log against each. The check for damage changes no file, and can't take the
-  lock that asks for a checkpoint. That it reads every standby that's named, that the checks are
-  right, listing the segments in order, keeping the newest whole commit, and that all the rest do
-  go, are only tested. See src/trim.stet.
-- Recovery looks for hard links before it writes to a file of pages or lets replay go on, unless the
-  standby is new. That it finds them is only tested.
-- Recovery syncs each file that it cuts back. Loading returns every page that's asked for, and reading
-  stored pages gives the bytes that the file has there. That each loaded page gets its own bytes is
-  only tested.
-- A checkpoint, a recovery and a plain read each ask for their turn at the pages first. That this
-  keeps the others out until they've finished is only tested. See src/gate.stet.
-- **A saved read changes no file, and can't take the lock that asks replay for a checkpoint.** It
-  answers only if its commit is at or past the restart point that it read, and it finds no later
-  checkpoint. Those two rules are checked on every read. That `--saved` selects this kind of read, and
-  that its pages are all one commit's, are only tested. See `snapshot.read_saved`.
-- The schedule gives a round to every move that a page is waiting for, and an earlier round to each
-  move whose bytes that one needs. Finding which those are is only tested.
-
-**Only tested:**
-- That the files on the disk match serial replay's byte for byte. They're compared with a plain model
-  on generated logs, and on real threads with a source written in Python, for new and resumed
-  standbys.
-- That a read shows exactly one commit, beside a running replay, a recovery and other readers, and
-  after a crash. Short replays are tried with readers that come at every millisecond, and in many
-  orders.
-- That `--saved` shows exactly one commit, wherever a checkpoint or a recovery has got to, and what a
-  plain read does if no replay is running. That it adds no checkpoint, that slow ones finish beside a
-  replay that never rests, and that they don't keep it out.
-- That nothing is lost or done twice after a kill, a power cut or a failing disk. Those are simulated
-  at each file operation, the last two also in the recovery that follows, and the built program is
-  killed for real.
-- That a standby isn't mixed with a backup that takes its name during a replay or a read, and that
-  replay never changes its log.
-- That another database's log is refused, even if its records end with their own CRCs or hold a copy
-  of this log's bytes. That rests on SHA-256, and so does the mask.
-- That the same commit is refused for any workers, checkpoints and restarts, as in a plain model, and
-  that logs and standbys in the older format are refused and left as they are.
-- That segments give the same batches, pages and status as one file, and what replay does with one
-  that's cut short or damaged at any byte, absent, misnamed or another database's.
-- That a backup has exactly one commit's pages, beside a replay and after a crash, and is whole or
-  absent after a kill, a power cut or a failing disk. That those leave no gap in a log that's being
-  trimmed. The built program is also run and killed beside a shipper, backups and trims.
-- That whatever backups are copied over a crashed standby, each command gives the source's pages or
-  fails and changes nothing. That replaying a standby never changes one that shares its files.
-- That a trim refuses a damaged standby just if replay does, with the same reason, and accepts one
-  wherever its replay or recovery has got to.
-- That no read, backup or trim takes much longer beside a journal of 100,000 files than without it.
-- That valid commits are accepted, that damage is reported, and the report's numbers. The decoder and
-  the search for the longest chain are each compared with a plain version.
-
-**Checked as it runs:**
-- The digests and checksums of the log, each segment's header, the journal and the restart point.
-- That the log has the same digest at the restart point as the one that the standby came from. The
-  commits before that aren't read again, so later damage to them isn't noticed, and does no harm.
-  If all that's left of the log is a segment whose header hasn't arrived, that waits until it has.
-- That a batch which was cut short before a refused commit is within the limit.
-- That no file has lost pages, when replay or a trim starts and when the file is read or changed.
-  Pages have no checksums of their own, so bytes that rot in STANDBY/pages aren't noticed.
-- That each page which an interrupted checkpoint added has the hash that its journal gives.
-- That each move is made at most once, and only after the moves and stored pages that it needs, and
-  that no page is left waiting for one. The proof about the pages relies on these checks, so a wrong
-  schedule would stop replay with a panic.
+src/main.stet is the command line, and src/replay.stet is the engine's main loop. That reads the log
+by src/page_log.stet, shares the pages among the workers by src/buffer.stet, and saves checkpoints
+by src/store.stet. Reads go through src/snapshot.stet. src/database.stet defines what applying the
+records one at a time means for the proofs. Each command's tests are in src/commands/, and the
+scripts in test/ run the built program.
